@@ -1,0 +1,39 @@
+# Notes
+
+## Open questions
+- **Whose units are "the company's own"?** We take them to be the lander company's, the same for every customer, so nothing is converted. They're shown as MU (mass), HU (heat) and NU (noise). Noise is added up, so its unit has to be a linear one, and not decibels.
+- **What if new figures no longer fit the instrument's deck?** Refusing them would leave figures on record that are known to be wrong. So they're saved, and that instrument comes off the deck. The form warns of this first.
+- **May customers see each other's figures?** We say yes, since "what rules out the rest" gives them away in any case. That's why nobody can join without an invitation.
+- **May an engineer waive a tolerance?** We say no. A tolerance is as hard a limit as mass is, and only its customer can raise it.
+
+## Rules that always hold
+1. A deck never carries more than its mass limit.
+2. No instrument on a deck gets more heat, or more noise, than it tolerates. What it gets is the sum from all its neighbors, leaving out its own output.
+3. Changing an instrument's figures clears every acceptance on its deck.
+4. Nobody is held to companions that they didn't accept: an instrument's joining or leaving clears every acceptance too, and an answer from an out-of-date screen is refused.
+5. Only an instrument's customer can change its details or answer for it.
+6. Only an engineer can set up a deck or put an instrument on one.
+7. An instrument is on one deck at most, and that deck exists.
+8. What a customer and the engineers write to each other is hidden from every other customer.
+9. The history is never rewritten.
+
+| Who | Sees | Does |
+|-|-|-|
+| A visitor | Nothing | Signs in, or resets their password |
+| A customer | Every instrument, deck and answer, the history, and the messages about their own instruments | Enters, edits and withdraws their own instruments. Accepts their companions, or raises a concern |
+| An integration engineer | All that, everyone's messages, and everyone's email address | Sets up decks, proposes groups, replies to messages, withdraws any instrument, and invites or disables customers |
+| An admin | The same as an engineer | The same as an engineer, and gives out roles |
+
+## Other rules
+- There's one lander, and a customer is one account.
+- A figure has at most one decimal place, and is at most 1,000,000. A mass is above zero, and the others may be zero.
+- Being exactly at a limit or a tolerance is allowed.
+- Two instruments "could share" if each tolerates the other and the strongest deck could carry both. While there are no decks, mass rules nothing out.
+- No two instruments have the same name, and no two decks, whatever the capitals.
+- Changing a name, a description or a deck's limit clears no acceptance. Nor does saving the same figures again.
+- Whatever clears a deck's acceptances clears its concerns too.
+- A deck's limit can't be set below what it carries, and only an empty deck can be removed.
+- A proposal is saved whole or not at all. Decks that it doesn't touch keep their acceptances.
+- A customer can change their answer at any time. Their neighbors see that they have a concern, but not the reason.
+- A deck is agreed when it has instruments and every one of them has accepted, even if there's only one.
+- Withdrawing an instrument deletes its messages, and keeps its history.
