@@ -1,0 +1,10 @@
+// Figures for a test, which names just those that matter to it.
+pub fn sample(
+  mass: Mass = 10,
+  heat: Level = 0,
+  heat_tolerance: Level = 100,
+  noise: Level = 0,
+  noise_tolerance: Level = 100,
+) -> Figures {
+  Figures { mass, heat, heat_tolerance, noise, noise_tolerance }
+}

@@ -1,0 +1,25 @@
+// The one query behind most screens. A lander has dozens of instruments and not thousands, so the
+// page gets them all, and can answer "what if?" as someone types or drags.
+import server/backend { User }
+import ../share/lander { Instrument, Lander }
+import ./access
+import ./account
+import ./state { State }
+
+export query get(user: User, db: State) -> Lander {
+  Lander {
+    instruments: access.instruments(db, user)
+      .map(((id, saved)) => shown_instrument(db, user, id, saved)),
+  }
+}
+
+fn shown_instrument(db: State, user: User, id: Str, saved: state.Instrument) -> Instrument {
+  Instrument {
+    id,
+    name: saved.name,
+    description: saved.description,
+    figures: saved.figures,
+    customer: account.name_of(db, saved.owner_id),
+    is_mine: access.owns(user, saved),
+  }
+}
