@@ -7,7 +7,7 @@ fn owned_by(owner_id: Str, name: Name, figures: Figures = sample()) -> Instrumen
 }
 
 // Returns the rule that stops `user_id` from making this edit, or "" if none does. Ann has a drill.
-fn broken_rule(user_id: Str, role: Role = :member, make_edit: fn(edit State)) -> Text {
+fn broken_rule(user_id: Str, role: Role = :customer, make_edit: fn(edit State)) -> Text {
   var before = State {}
   before.instruments.insert("drill", owned_by("ann", "Drill"))
   var after = copy before, tx = saved_state.fake_tx(user_id, Moment.epoch(), role.rank())
@@ -18,7 +18,7 @@ fn broken_rule(user_id: Str, role: Role = :member, make_edit: fn(edit State)) ->
 
 test "only staff can set someone else's name" {
   expect broken_rule("ann", db => db.names.put("ann", "Ann")) == ""
-  expect broken_rule("bo", :staff, db => db.names.put("ann", "Ann")) == ""
+  expect broken_rule("bo", :engineer, db => db.names.put("ann", "Ann")) == ""
   expect broken_rule("bo", db => db.names.put("ann", "Ann"))
     == "only staff can set someone else's name"
 }
@@ -29,7 +29,7 @@ test "only its customer can enter or edit an instrument" {
   expect broken_rule("ann", db => db.instruments.put(id, owned_by("ann", "Auger"))) == ""
   expect broken_rule(
     "bo",
-    each(Role.member, Role.admin),
+    each(Role.customer, Role.admin),
     db => db.instruments.put(id, owned_by("ann", "Auger")),
   ) == rule
   expect broken_rule("bo", db => db.instruments.put("drill", owned_by("bo", "Drill"))) == rule
