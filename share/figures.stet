@@ -22,6 +22,20 @@ pub table Disturbance | label: Str | unit: Str {
   noise               | "Noise"    | "NU"
 }
 
+pub fn Figures.output(self, kind: Disturbance) -> Amount {
+  match kind {
+    :heat => @heat
+    :noise => @noise
+  }
+}
+
+pub fn Figures.tolerance(self, kind: Disturbance) -> Amount {
+  match kind {
+    :heat => @heat_tolerance
+    :noise => @noise_tolerance
+  }
+}
+
 // Writes an amount as people would, as in "12" or "12.5".
 pub fn plain(amount: Amount) -> Text {
   text = amount.text()

@@ -1,0 +1,83 @@
+// Whether a group of instruments can share a deck. The server enforces this, and the page uses the
+// same code to explain it.
+import ./figures { Amount, Disturbance, Figures }
+
+// The rule, as the brief words it. It shares no helper with the code below, so a slip there can't
+// change both.
+pub spec fn is_within_limits(group: [Figures], mass_limit: Amount) -> Bool {
+  group.sum(it => it.mass.units) <= mass_limit.units
+    and every at in 0..group.size { tolerates_heat(group, at) and tolerates_noise(group, at) }
+}
+
+spec fn tolerates_heat(group: [Figures], at: Int) -> Bool {
+  group.without(at).sum(it => it.heat.units) <= group[at].heat_tolerance.units
+}
+
+spec fn tolerates_noise(group: [Figures], at: Int) -> Bool {
+  group.without(at).sum(it => it.noise.units) <= group[at].noise_tolerance.units
+}
+
+pub fn total_mass(group: [Figures]) -> Amount { group.sum(it => Amount(it.mass)) }
+
+// What the instrument at `at` gets from its neighbors.
+pub fn exposure(group: [Figures], at: Size, kind: Disturbance) -> Amount {
+  require at < group.size
+  claim if kind is :heat { result.units == group.without(at).sum(it => it.heat.units) }
+  claim if kind is :noise { result.units == group.without(at).sum(it => it.noise.units) }
+
+  group.sum(it => it.output(kind)) - group[at].output(kind)
+}
+
+// `at` is the position in the group of the instrument that gets too much.
+pub type Problem =
+  | too_heavy(mass: Amount, limit: Amount)
+  | disturbed(at: Size, kind: Disturbance, gets: Amount)
+
+// Everything that keeps this group off a deck with this limit.
+pub fn problems(group: [Figures], mass_limit: Amount) -> List<Problem> {
+  claim result.is_empty() == is_within_limits(group, mass_limit)
+
+  var found = List<Problem>()
+  mass = total_mass(group)
+  if mass > mass_limit { found.push(:too_heavy(mass, mass_limit)) }
+  found + disturbances(group, :heat) + disturbances(group, :noise)
+}
+
+fn disturbances(group: [Figures], kind: Disturbance) -> List<Problem> {
+  claim result.is_empty() == every at in 0..group.size {
+    if kind is :heat { tolerates_heat(group, at) } else { tolerates_noise(group, at) }
+  }
+
+  var found = List<Problem>()
+  for at, figures in group {
+    gets = exposure(group, at, kind)
+    if gets > figures.tolerance(kind) { found.push(:disturbed(at, kind, gets)) }
+  }
+
+  found
+}
+
+pub fn can_share(group: [Figures], mass_limit: Amount) -> Bool {
+  claim result == is_within_limits(group, mass_limit)
+
+  problems(group, mass_limit).is_empty()
+}
+
+// Nobody is ever put beside an instrument that would be too much for them by itself.
+pub proof fn no_neighbor_is_too_much(
+  group: [Figures],
+  mass_limit: Amount,
+  mine: Size,
+  theirs: Size,
+) {
+  require is_within_limits(group, mass_limit)
+  require mine < group.size and theirs < group.size and mine != theirs
+  claim group[theirs].heat <= group[mine].heat_tolerance
+  claim group[theirs].noise <= group[mine].noise_tolerance
+}
+
+// An instrument that leaves never spoils the deck for those that stay.
+pub proof fn leaving_hurts_nobody(group: [Figures], mass_limit: Amount, leaver: Size) {
+  require is_within_limits(group, mass_limit) and leaver < group.size
+  claim is_within_limits(group.without(leaver), mass_limit)
+}
