@@ -1,6 +1,6 @@
 // The lander as the page is shown it. The saved types are in src/state.stet.
 import unicode
-import ./figures { Figures }
+import ./figures { Figures, Mass }
 
 pub type Name = Text
   where not unicode.trim(it).is_empty() and it.char_count() <= 40,
@@ -20,4 +20,9 @@ pub data Instrument {
   is_mine: Bool = false,
 }
 
-pub data Lander { instruments: List<Instrument> }
+// What an engineer enters about a deck.
+pub data DeckDetails { name: Name, mass_limit: Mass }
+
+pub data Deck { key id: Text, name: Name, mass_limit: Mass }
+
+pub data Lander { decks: List<Deck>, instruments: List<Instrument> }

@@ -1,13 +1,14 @@
 // The one query behind most screens. A lander has dozens of instruments and not thousands, so the
 // page gets them all, and can answer "what if?" as someone types or drags.
 import server/backend { User }
-import ../share/lander { Instrument, Lander }
+import ../share/lander { Deck, Instrument, Lander }
 import ./access
 import ./account
 import ./state { State }
 
 export query get(user: User, db: State) -> Lander {
   Lander {
+    decks: access.decks(db, user).map(((id, saved)) => shown_deck(id, saved)),
     instruments: access.instruments(db, user)
       .map(((id, saved)) => shown_instrument(db, user, id, saved)),
   }
@@ -22,4 +23,8 @@ fn shown_instrument(db: State, user: User, id: Str, saved: state.Instrument) -> 
     customer: account.name_of(db, saved.owner_id),
     is_mine: access.owns(user, saved),
   }
+}
+
+pub fn shown_deck(id: Str, saved: state.Deck) -> Deck {
+  Deck { id, name: saved.name, mass_limit: saved.mass_limit }
 }

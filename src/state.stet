@@ -4,7 +4,7 @@ import unicode
 import server/members
 import server/saved_state
 import server/store
-import ../share/figures { Figures }
+import ../share/figures { Figures, Mass }
 import ../share/lander { Description, Name }
 import ./roles { Role }
 
@@ -22,10 +22,13 @@ pub InstrumentIndexes is store.Indexes<Text, Instrument> {
   }
 }
 
+pub data Deck { name: Name, mass_limit: Mass }
+
 pub type State {
   // By user id. Show these to others, and not email addresses.
   pub names: store.Table<Text, UserName> = store.Table(),
   pub instruments: store.Table<Text, Instrument, store.InMemory, InstrumentIndexes> = store.Table(),
+  pub decks: store.Table<Text, Deck> = store.Table(),
 }
 
 pub State is store.Tables
@@ -52,13 +55,11 @@ pub State is saved_state.Stored {
   // nothing is saved. state.tests breaks each one on purpose.
   fn rules(before: State, after: State, edit tx: saved_state.Tx) {
     // A new table won't compile until it's listed here. Give it a rule, or write `name: _`.
-    State { names, instruments } = after
+    State { names, instruments, decks } = after
+    is_staff = tx.role >= Role.engineer.rank()
 
     only_own_name = names.all_changes(before.names, (member_id, _, _) => member_id == tx.user_id)
-    tx.guard_rule(
-      "only staff can set someone else's name",
-      only_own_name or tx.role >= Role.engineer.rank(),
-    )
+    tx.guard_rule("only staff can set someone else's name", only_own_name or is_staff)
 
     only_own_details = instruments.all_new_values(
       before.instruments,
@@ -72,5 +73,12 @@ pub State is saved_state.Stored {
     kept_details =
       tx.keeps_rule("only its customer can enter or edit an instrument", only_own_details)
     proved require kept_details
+
+    same_decks = decks.all_changes(before.decks, (_, was, now) => {
+      was?.name == now?.name and was?.mass_limit == now?.mass_limit
+    })
+
+    kept_decks = tx.keeps_rule("only an engineer can set up a deck", same_decks or is_staff)
+    proved require kept_decks
   }
 }

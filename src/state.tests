@@ -10,6 +10,7 @@ fn owned_by(owner_id: Str, name: Name, figures: Figures = sample()) -> Instrumen
 fn broken_rule(user_id: Str, role: Role = :customer, make_edit: fn(edit State)) -> Text {
   var before = State {}
   before.instruments.insert("drill", owned_by("ann", "Drill"))
+  before.decks.insert("top", Deck { name: "Top", mass_limit: 30 })
   var after = copy before, tx = saved_state.fake_tx(user_id, Moment.epoch(), role.rank())
   make_edit(edit after)
   saved_state.run_rules(before, after, edit tx)
@@ -33,4 +34,12 @@ test "only its customer can enter or edit an instrument" {
     db => db.instruments.put(id, owned_by("ann", "Auger")),
   ) == rule
   expect broken_rule("bo", db => db.instruments.put("drill", owned_by("bo", "Drill"))) == rule
+}
+
+test "only an engineer can set up a deck" {
+  rule = "only an engineer can set up a deck"
+  (id, deck) = (each("top", "new"), Deck { name: "Top", mass_limit: 99 })
+  expect broken_rule("eve", :engineer, db => db.decks.put(id, deck)) == ""
+  expect broken_rule("ann", db => db.decks.put(id, deck)) == rule
+  expect broken_rule("ann", db => db.decks.remove("top")) == rule
 }

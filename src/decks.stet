@@ -1,0 +1,44 @@
+// How engineers set up the lander's decks.
+import calls { Edit, Seen }
+import unicode
+import server/backend { Staff, Tx }
+import ../share/lander { Deck, DeckDetails }
+import ./access
+import ./overview
+import ./state { State }
+
+export mutation add(_: Staff, edit db: State, edit tx: Tx, details: DeckDetails) -> Text {
+  id = tx.new_id()
+  check_name_is_free(db, id, details.name)
+  db.decks.insert(id, state.Deck { name: details.name, mass_limit: details.mass_limit })
+  id
+}
+
+export mutation update(
+  staff: Staff,
+  edit db: State,
+  id: Text,
+  change: Edit<DeckDetails>,
+) -> DeckDetails {
+  var deck = access.deck_to_change(db, staff, id)
+  details = change.over(DeckDetails { name: deck.name, mass_limit: deck.mass_limit })
+  check_name_is_free(db, id, details.name)
+  deck.name = details.name
+  deck.mass_limit = details.mass_limit
+  db.decks.put(id, deck)
+  details
+}
+
+export mutation remove(staff: Staff, edit db: State, seen: Seen<Deck>) {
+  id = seen.value.id
+  seen.check_unchanged(overview.shown_deck(id, access.deck_to_change(db, staff, id)))
+  db.decks.remove(id)
+}
+
+fn check_name_is_free(db: State, id: Str, name: Str) {
+  for row in db.decks.all() {
+    if row.key() != id and unicode.name_key(row.value().name) == unicode.name_key(name) {
+      fail calls.invalid("Another deck has that name.", field: "name")
+    }
+  }
+}

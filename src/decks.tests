@@ -1,0 +1,48 @@
+import server/scenarios { TestClient }
+import ../share/figures { Mass }
+import ../share/lander { Name }
+import ./account { joined }
+import ./main { play }
+import ./people { invited }
+
+pub fn engineer(name: Str = "eve") -> TestClient { invited(name, :engineer).0 }
+
+// Returns the new deck's id.
+pub fn added_deck(staff: TestClient, name: Name, mass_limit: Mass) -> Text {
+  staff.send(Server.decks.add(DeckDetails { name, mass_limit }))
+}
+
+fn change_limit(deck: Deck, mass_limit: Mass) -> calls.ExportCall<DeckDetails> {
+  was = DeckDetails { name: deck.name, mass_limit: deck.mass_limit }
+  Server.decks.update(deck.id, Edit.of(was, DeckDetails { ..was, mass_limit }))
+}
+
+fn first_deck(person: TestClient) -> Deck { copy person.send(Server.overview.get()).decks[0] }
+
+test "an engineer adds, changes and removes a deck" with scenarios {
+  play(() => {
+    eve = engineer()
+    _ = added_deck(eve, "Top", 30)
+    expect added_deck(eve, "TOP", 5) fails e and e.message == "Another deck has that name."
+
+    as_it_was = first_deck(eve)
+    _ = eve.send(change_limit(as_it_was, 45.5))
+    expect first_deck(eve).mass_limit == 45.5
+    expect eve.send(change_limit(as_it_was, 20)) fails e and e.code == "changed_elsewhere"
+    expect eve.send(Server.decks.remove(Seen.of(as_it_was))) fails e
+      and e.code == "changed_elsewhere"
+
+    eve.send(Server.decks.remove(Seen.of(first_deck(eve))))
+    expect eve.send(Server.overview.get()).decks.is_empty()
+  })
+}
+
+test "a customer sees the decks, but can't change them" with scenarios {
+  play(() => {
+    (ann, _) = (joined("ann"), added_deck(engineer(), "Top", 30))
+    top = first_deck(ann)
+    expect added_deck(ann, "Mine", 99) fails e and e.kind is :forbidden
+    expect ann.send(change_limit(top, 99)) fails e and e.kind is :forbidden
+    expect ann.send(Server.decks.remove(Seen.of(top))) fails e and e.kind is :forbidden
+  })
+}
