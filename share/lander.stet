@@ -1,6 +1,7 @@
 // The lander as the page is shown it. The saved types are in src/state.stet.
 import unicode
-import ./figures { Figures, Mass }
+import ./figures { Amount, Figures, Mass, mass_unit, plain }
+import ./fit { Problem }
 
 pub type Name = Text
   where not unicode.trim(it).is_empty() and it.char_count() <= 40,
@@ -18,11 +19,42 @@ pub data Instrument {
   figures: Figures,
   customer: Text = "",
   is_mine: Bool = false,
+  deck_id: Text? = none,
 }
 
 // What an engineer enters about a deck.
 pub data DeckDetails { name: Name, mass_limit: Mass }
 
-pub data Deck { key id: Text, name: Name, mass_limit: Mass }
+// `round` goes up whenever the group on the deck changes.
+pub data Deck { key id: Text, name: Name, mass_limit: Mass, round: Int = 0 }
 
 pub data Lander { decks: List<Deck>, instruments: List<Instrument> }
+
+// A deck, and the instruments on it.
+pub data Group { deck: Deck, instruments: List<Instrument> }
+
+pub fn Lander.groups(self) -> List<Group> {
+  @decks.map(deck => Group { deck, instruments: @instruments.filter(it => it.deck_id == deck.id) })
+}
+
+pub fn Lander.group(self, deck_id: Str) -> Group? {
+  @groups().first_where(it => it.deck.id == deck_id)
+}
+
+pub fn Group.figures(self) -> List<Figures> { @instruments.map(it => it.figures) }
+
+// A sentence for each thing that's wrong with the group.
+pub fn Group.problems(self) -> List<Text> {
+  fit.problems(@figures(), @deck.mass_limit).map(problem => @explain(problem))
+}
+
+fn Group.explain(self, problem: Problem) -> Text {
+  match problem {
+    :too_heavy(mass, limit) =>
+      "The deck would carry {plain(mass)} {mass_unit}, and its limit is {plain(limit)}."
+    :disturbed(at, kind, gets) => {
+      Instrument { name, figures: its, .. } = @instruments[at]
+      "{name} would get {plain(gets)} {kind.unit} of {kind.name}, and tolerates {plain(its.tolerance(kind))}."
+    }
+  }
+}

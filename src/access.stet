@@ -16,3 +16,11 @@ pub fn decks(db: State, _user: User) -> List<(Text, Deck)> { db.decks.all().to_l
 pub fn deck_to_change(db: State, _staff: Staff, id: Str) -> Deck {
   db.decks.get(id) else fail calls.not_found("That deck has been removed.")
 }
+
+pub fn instrument_to_move(db: State, _staff: Staff, id: Str) -> Instrument {
+  find_instrument(db, id)
+}
+
+fn find_instrument(db: State, id: Str) -> Instrument {
+  db.instruments.get(id) else fail calls.not_found("That instrument has been withdrawn.")
+}

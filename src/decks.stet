@@ -2,6 +2,8 @@
 import calls { Edit, Seen }
 import unicode
 import server/backend { Staff, Tx }
+import ../share/figures { mass_unit, plain }
+import ../share/fit
 import ../share/lander { Deck, DeckDetails }
 import ./access
 import ./overview
@@ -26,12 +28,24 @@ export mutation update(
   deck.name = details.name
   deck.mass_limit = details.mass_limit
   db.decks.put(id, deck)
+  if not db.deck_works(id) {
+    load = plain(fit.total_mass(db.figures_on(id)))
+    fail calls.invalid(
+      "This deck already carries {load} {mass_unit}. Take something off first.",
+      field: "mass_limit",
+    )
+  }
+
   details
 }
 
 export mutation remove(staff: Staff, edit db: State, seen: Seen<Deck>) {
   id = seen.value.id
   seen.check_unchanged(overview.shown_deck(id, access.deck_to_change(db, staff, id)))
+  if not db.is_empty_deck(id) {
+    fail calls.invalid("Take the instruments off this deck first.")
+  }
+
   db.decks.remove(id)
 }
 

@@ -2,8 +2,10 @@ import server/scenarios { TestClient }
 import ../share/figures { Mass }
 import ../share/lander { Name }
 import ./account { joined }
+import ./instruments { entered }
 import ./main { play }
 import ./people { invited }
+import ./proposals { place }
 
 pub fn engineer(name: Str = "eve") -> TestClient { invited(name, :engineer).0 }
 
@@ -44,5 +46,18 @@ test "a customer sees the decks, but can't change them" with scenarios {
     expect added_deck(ann, "Mine", 99) fails e and e.kind is :forbidden
     expect ann.send(change_limit(top, 99)) fails e and e.kind is :forbidden
     expect ann.send(Server.decks.remove(Seen.of(top))) fails e and e.kind is :forbidden
+  })
+}
+
+test "a deck can't be weakened below its load, or removed while it has one" with scenarios {
+  play(() => {
+    eve = engineer()
+    place(eve, added_deck(eve, "Top", 30), [entered(joined("ann"), "Drill")])
+    top = first_deck(eve)
+    expect eve.send(change_limit(top, 9.9)) fails e
+      and e.message == "This deck already carries 10 MU. Take something off first."
+    expect eve.send(Server.decks.remove(Seen.of(top))) fails e
+      and e.message == "Take the instruments off this deck first."
+    expect eve.send(change_limit(top, 10)).mass_limit == 10
   })
 }

@@ -6,7 +6,9 @@ import ./access
 import ./account
 import ./state { State }
 
-export query get(user: User, db: State) -> Lander {
+export query get(user: User, db: State) -> Lander { lander_for(db, user) }
+
+pub fn lander_for(db: State, user: User) -> Lander {
   Lander {
     decks: access.decks(db, user).map(((id, saved)) => shown_deck(id, saved)),
     instruments: access.instruments(db, user)
@@ -22,9 +24,10 @@ fn shown_instrument(db: State, user: User, id: Str, saved: state.Instrument) -> 
     figures: saved.figures,
     customer: account.name_of(db, saved.owner_id),
     is_mine: access.owns(user, saved),
+    deck_id: saved.deck_id,
   }
 }
 
 pub fn shown_deck(id: Str, saved: state.Deck) -> Deck {
-  Deck { id, name: saved.name, mass_limit: saved.mass_limit }
+  Deck { id, name: saved.name, mass_limit: saved.mass_limit, round: saved.round }
 }

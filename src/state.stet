@@ -5,6 +5,7 @@ import server/members
 import server/saved_state
 import server/store
 import ../share/figures { Figures, Mass }
+import ../share/fit
 import ../share/lander { Description, Name }
 import ./roles { Role }
 
@@ -12,17 +13,25 @@ import ./roles { Role }
 pub type UserName = Text
   where not it.is_blank() and it.char_count() <= 100, "Enter a name of up to 100 characters."
 
-pub data Instrument { owner_id: Text, name: Name, description: Description, figures: Figures }
+pub data Instrument {
+  owner_id: Text,
+  name: Name,
+  description: Description,
+  figures: Figures,
+  deck_id: Text? = none,
+}
 
-pub data InstrumentIndexes { name: store.Index<Text> }
+pub data InstrumentIndexes { name: store.Index<Text>, deck: store.Index<Text> }
 
 pub InstrumentIndexes is store.Indexes<Text, Instrument> {
   fn add_keys(edit self, _id: Text, instrument: Instrument) {
     @name.add_unique(unicode.name_key(instrument.name))
+    if instrument.deck_id is some(deck_id) { @deck.add(deck_id) }
   }
 }
 
-pub data Deck { name: Name, mass_limit: Mass }
+// `round` goes up whenever the group on the deck changes, even if it changes back.
+pub data Deck { name: Name, mass_limit: Mass, round: Int = 0 }
 
 pub type State {
   // By user id. Show these to others, and not email addresses.
@@ -32,6 +41,17 @@ pub type State {
 }
 
 pub State is store.Tables
+
+pub fn State.figures_on(self, deck_id: Str) -> List<Figures> {
+  @instruments.all_with_key(it => it.deck, deck_id).values().map(it => it.figures)
+}
+
+pub fn State.is_empty_deck(self, id: Str) -> Bool { @instruments.count_by(it => it.deck, id) == 0 }
+
+// Whether the deck exists, and its group is within its mass limit and every tolerance.
+pub fn State.deck_works(self, id: Str) -> Bool {
+  @decks.get(id) is some(deck) and fit.can_share(@figures_on(id), deck.mass_limit)
+}
 
 pub const database = saved_state.Database<State>.new()
 
@@ -80,5 +100,33 @@ pub State is saved_state.Stored {
 
     kept_decks = tx.keeps_rule("only an engineer can set up a deck", same_decks or is_staff)
     proved require kept_decks
+
+    none_placed = instruments.all_new_values(before.instruments, it => it.deck_id, id => id is none)
+    kept_placing =
+      tx.keeps_rule("only an engineer can put an instrument on a deck", none_placed or is_staff)
+    proved require kept_placing
+  }
+
+  // These also hold of the rows that a new release starts with.
+  fn invariants(before: State, after: State, edit checks: saved_state.Checks) {
+    State { instruments, decks, .. } = after
+
+    // A deck that only loses an instrument needs no test, by `fit.leaving_hurts_nobody`.
+    groups_work = instruments.all_new_values(
+      before.instruments,
+      it => (it.deck_id, it.figures),
+      ((deck_id, _)) => if deck_id is some(id) { after.deck_works(id) } else { true },
+    )
+    kept_groups = checks.keeps_rule("a deck's group is within every limit", groups_work)
+    proved require kept_groups
+
+    // A new deck needs no test, since the rule above covers whatever is put on it.
+    decks_hold = decks.all_changes(before.decks, (id, was, now) => match now {
+      some(deck) => was is none or was?.mass_limit == deck.mass_limit or after.deck_works(id)
+      none => after.is_empty_deck(id)
+    })
+
+    kept_limits = checks.keeps_rule("a deck isn't weakened or removed under its load", decks_hold)
+    proved require kept_limits
   }
 }

@@ -6,11 +6,17 @@ fn owned_by(owner_id: Str, name: Name, figures: Figures = sample()) -> Instrumen
   Instrument { owner_id, name, description: "", figures }
 }
 
-// Returns the rule that stops `user_id` from making this edit, or "" if none does. Ann has a drill.
+fn on_top(owner_id: Str, name: Name, figures: Figures = sample()) -> Instrument {
+  Instrument { ..owned_by(owner_id, name, figures), deck_id: "top" }
+}
+
+// Returns the rule that stops `user_id` from making this edit, or "" if none does. Ann's drill is
+// on no deck, and Bo's camera is on the top one.
 fn broken_rule(user_id: Str, role: Role = :customer, make_edit: fn(edit State)) -> Text {
   var before = State {}
   before.instruments.insert("drill", owned_by("ann", "Drill"))
   before.decks.insert("top", Deck { name: "Top", mass_limit: 30 })
+  before.instruments.insert("camera", on_top("bo", "Camera", sample(heat: 5, noise_tolerance: 5)))
   var after = copy before, tx = saved_state.fake_tx(user_id, Moment.epoch(), role.rank())
   make_edit(edit after)
   saved_state.run_rules(before, after, edit tx)
@@ -42,4 +48,38 @@ test "only an engineer can set up a deck" {
   expect broken_rule("eve", :engineer, db => db.decks.put(id, deck)) == ""
   expect broken_rule("ann", db => db.decks.put(id, deck)) == rule
   expect broken_rule("ann", db => db.decks.remove("top")) == rule
+}
+
+test "only an engineer can put an instrument on a deck" {
+  drill = on_top("ann", "Drill")
+  expect broken_rule("eve", :engineer, db => db.instruments.put("drill", drill)) == ""
+  expect broken_rule("ann", db => db.instruments.put("drill", drill))
+    == "only an engineer can put an instrument on a deck"
+}
+
+test "a deck's group is within every limit" {
+  rule = "a deck's group is within every limit"
+  drill = on_top(
+    "ann",
+    "Drill",
+    each(sample(mass: 20.1), sample(noise: 5.1), sample(heat_tolerance: 4.9)),
+  )
+  expect broken_rule("ann", :engineer, db => db.instruments.put("drill", drill)) == rule
+  expect broken_rule(
+    "bo",
+    db => db.instruments.put("camera", on_top("bo", "Camera", sample(mass: 31))),
+  ) == rule
+
+  adrift = Instrument { ..owned_by("ann", "Drill"), deck_id: "nowhere" }
+  expect broken_rule("eve", :engineer, db => db.instruments.put("drill", adrift)) == rule
+}
+
+test "a deck isn't weakened or removed under its load" {
+  rule = "a deck isn't weakened or removed under its load"
+  expect broken_rule("eve", :engineer, db => db.decks.put("top", Deck {
+    name: "Top",
+    mass_limit: 9.9,
+  })) == rule
+
+  expect broken_rule("eve", :engineer, db => db.decks.remove("top")) == rule
 }

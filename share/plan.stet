@@ -1,0 +1,30 @@
+// A plan is a list of moves that an engineer is trying out, or proposing.
+import ./lander { Lander }
+
+// `to` is a deck's id, or none to take the instrument off its deck.
+pub data Move { instrument_id: Text, to: Text? }
+
+// The lander as it would be after these moves.
+pub fn preview(now: Lander, moves: [Move]) -> Lander {
+  var planned = copy now
+  for edit instrument in planned.instruments {
+    if moves.last_where(it => it.instrument_id == instrument.id) is some(move) {
+      instrument.deck_id = move.to
+    }
+  }
+
+  planned
+}
+
+// The part of the lander that a plan depends on: the instruments that move, the decks that they
+// leave or join, and everything else on those decks.
+pub fn affected(now: Lander, moves: [Move]) -> Lander {
+  moving = now.instruments.filter(it => moves.any(move => move.instrument_id == it.id))
+  decks = now.decks.filter(deck => {
+    moves.any(move => move.to == deck.id) or moving.any(it => it.deck_id == deck.id)
+  })
+
+  instruments =
+    now.instruments.filter(it => moving.has(it) or decks.any(deck => it.deck_id == deck.id))
+  Lander { decks, instruments }
+}

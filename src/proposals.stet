@@ -1,0 +1,47 @@
+// How an engineer proposes deck groups.
+import calls { Seen }
+import server/backend { Staff, User }
+import ../share/lander { Lander }
+import ../share/plan { Move }
+import ./access
+import ./overview
+import ./placing
+import ./state { State }
+
+// Only the groups that the moves end with have to fit, so two full decks can swap instruments. A
+// refusal undoes all the moves. `seen` is what `plan.affected` gave the engineer.
+export mutation propose(staff: Staff, edit db: State, seen: Seen<Lander>, moves: List<Move>) {
+  user = User.of_staff(staff)
+  seen.check_unchanged(
+    plan.affected(overview.lander_for(db, user), moves),
+    message: "These decks have changed since you looked. Check the plan, and propose it again.",
+  )
+
+  for move in moves {
+    instrument = access.instrument_to_move(db, staff, move.instrument_id)
+    if move.to is some(deck_id) { _ = access.deck_to_change(db, staff, deck_id) }
+    if instrument.deck_id != move.to {
+      placing.move(edit db, move.instrument_id, instrument, move.to)
+    }
+  }
+
+  check_every_deck(db, user)
+}
+
+fn check_every_deck(db: State, user: User) {
+  claim if succeeds {
+    every id: Text {
+      if db.instruments.row(id)?.deck_id is some(its_deck) { db.deck_works(its_deck) }
+    }
+  }
+
+  in_use = Set.of(db.instruments.all().values().filter_map(it => it.deck_id))
+  for deck_id in in_use {
+    if not db.deck_works(deck_id) { fail misfit(overview.lander_for(db, user), deck_id) }
+  }
+}
+
+fn misfit(planned: Lander, deck_id: Str) -> calls.CallError {
+  group = planned.group(deck_id) else panic("the lander has every deck")
+  calls.invalid("That doesn't work on {group.deck.name}. {group.problems().join(" ")}")
+}
