@@ -12,6 +12,9 @@ pub type Description = Text where it.char_count() <= 300, "Keep this to 300 char
 // What a customer enters about an instrument.
 pub data Details { name: Name, description: Description, figures: Figures }
 
+// What a customer has said of their instrument's companions.
+pub type Answer = accepted | concerned
+
 pub data Instrument {
   key id: Text,
   name: Name,
@@ -20,6 +23,7 @@ pub data Instrument {
   customer: Text = "",
   is_mine: Bool = false,
   deck_id: Text? = none,
+  answer: Answer? = none,
 }
 
 // What an engineer enters about a deck.
@@ -42,6 +46,25 @@ pub fn Lander.group(self, deck_id: Str) -> Group? {
 }
 
 pub fn Group.figures(self) -> List<Figures> { @instruments.map(it => it.figures) }
+
+pub fn Group.acceptances(self) -> Int { @instruments.count(it => it.answer is some(:accepted)) }
+
+pub fn Group.is_agreed(self) -> Bool {
+  not @instruments.is_empty() and @acceptances() == @instruments.size
+}
+
+// What a customer was looking at when they answered. The round stands for the companions and all
+// their figures.
+pub data Question { instrument_id: Text, deck_id: Text, round: Int, answer: Answer? }
+
+pub fn Group.question_for(self, instrument: Instrument) -> Question {
+  Question {
+    instrument_id: instrument.id,
+    deck_id: @deck.id,
+    round: @deck.round,
+    answer: instrument.answer,
+  }
+}
 
 // A sentence for each thing that's wrong with the group.
 pub fn Group.problems(self) -> List<Text> {

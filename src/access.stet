@@ -2,25 +2,49 @@
 // test the user themselves.
 import calls
 import server/backend { Staff, User }
+import ./roles { Role }
 import ./state { Deck, Instrument, State }
 
-pub fn owns(user: User, instrument: Instrument) -> Bool { instrument.owner_id == user.id }
+fn is_staff(user: User) -> Bool { user.role >= Role.engineer.rank() }
+
+pub fn owns(user: User, saved: Instrument) -> Bool { saved.owner_id == user.id }
+
+// ## Instruments
 
 // Everyone who is signed in sees every instrument, since any of them may become a neighbor.
 pub fn instruments(db: State, _user: User) -> List<(Text, Instrument)> {
   db.instruments.all().to_list()
 }
 
+pub type Action = answer | move
+
+// The first row that matches wins.
+table refusal(action: Action, is_owner: Bool, is_engineer: Bool) -> Str? {
+  :answer | true  | _     => none
+  :answer | false | _     => "Only its own customer can answer for an instrument."
+  :move   | _     | true  => none
+  :move   | _     | false => "Only an engineer can move an instrument."
+}
+
+// Returns the instrument if `user` may do `action` to it. Otherwise the page shows why they may
+// not.
+pub fn instrument(db: State, user: User, id: Str, action: Action) -> Instrument {
+  saved = db.instruments.get(id) else fail calls.not_found("That instrument has been withdrawn.")
+  if refusal(action, owns(user, saved), is_staff(user)) is some(reason) {
+    fail calls.forbidden(reason)
+  }
+
+  saved
+}
+
+// ## Decks
+
 pub fn decks(db: State, _user: User) -> List<(Text, Deck)> { db.decks.all().to_list() }
 
-pub fn deck_to_change(db: State, _staff: Staff, id: Str) -> Deck {
+pub fn deck(db: State, _user: User, id: Str) -> Deck {
   db.decks.get(id) else fail calls.not_found("That deck has been removed.")
 }
 
-pub fn instrument_to_move(db: State, _staff: Staff, id: Str) -> Instrument {
-  find_instrument(db, id)
-}
-
-fn find_instrument(db: State, id: Str) -> Instrument {
-  db.instruments.get(id) else fail calls.not_found("That instrument has been withdrawn.")
+pub fn deck_to_change(db: State, staff: Staff, id: Str) -> Deck {
+  deck(db, User.of_staff(staff), id)
 }

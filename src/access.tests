@@ -2,8 +2,12 @@ import server/access_test { Customer }
 import server/scenarios { anonymous }
 import server/two_worlds
 import ./account { joined, signed_in }
+import ./answers { acceptance }
+import ./decks { added_deck }
+import ./instruments { entered }
 import ./main { play }
 import ./people { invited }
+import ./proposals { place }
 
 // This fails if a user can see or change what's another's, or use what's only for staff. It finds
 // each export by itself. What the app is meant to share is listed here.
@@ -45,6 +49,9 @@ fn set_up_users(name: Str) -> Customer {
   expect signed_out.post("/_calls/sign_out", "").status() == 204
   ((clerk, _), (leaver, leaver_id)) =
     (invited("clerk-{name}", :engineer), invited("left-{name}", :engineer))
+  drill = entered(user, "{name} drill")
+  place(leaver, added_deck(leaver, "{name} deck", 30), [drill])
+  user.send(acceptance(user, drill))
   Customer {
     people: [user],
     staff: [copy admin, copy clerk],  // They may see every user's data.

@@ -1,7 +1,7 @@
 // The one query behind most screens. A lander has dozens of instruments and not thousands, so the
 // page gets them all, and can answer "what if?" as someone types or drags.
 import server/backend { User }
-import ../share/lander { Deck, Instrument, Lander }
+import ../share/lander { Answer, Deck, Instrument, Lander }
 import ./access
 import ./account
 import ./state { State }
@@ -25,7 +25,12 @@ fn shown_instrument(db: State, user: User, id: Str, saved: state.Instrument) -> 
     customer: account.name_of(db, saved.owner_id),
     is_mine: access.owns(user, saved),
     deck_id: saved.deck_id,
+    answer: answer_for(db, user, id, saved),
   }
+}
+
+fn answer_for(db: State, user: User, id: Str, saved: state.Instrument) -> Answer? {
+  access.deck(db, user, try saved.deck_id).answers.get(id)
 }
 
 pub fn shown_deck(id: Str, saved: state.Deck) -> Deck {

@@ -8,8 +8,11 @@ pub fn move(edit db: State, id: Str, instrument: Instrument, to: Text?) {
   db.instruments.put(id, Instrument { ..instrument, deck_id: to })
 }
 
-// Starts a new round for a deck whose group has changed.
+// Starts a new round for a deck whose group has changed, in which everyone has to answer again.
 fn reopen(edit db: State, deck_id: Text?) {
   id = deck_id else return
-  _ = db.decks.update(id, deck => { deck.round += 1 })
+  _ = db.decks.update(id, deck => {
+    deck.round += 1
+    deck.answers.clear()
+  })
 }

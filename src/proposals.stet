@@ -17,8 +17,14 @@ export mutation propose(staff: Staff, edit db: State, seen: Seen<Lander>, moves:
     message: "These decks have changed since you looked. Check the plan, and propose it again.",
   )
 
+  spec start = db.decks
   for move in moves {
-    instrument = access.instrument_to_move(db, staff, move.instrument_id)
+    // A deck may be reopened by several moves, and its round only ever goes up.
+    invariant every id: Text {
+      if db.decks.row(id) is some(deck) { start.row(id) is some(was) and deck.round >= was.round }
+    }
+
+    instrument = access.instrument(db, user, move.instrument_id, :move)
     if move.to is some(deck_id) { _ = access.deck_to_change(db, staff, deck_id) }
     if instrument.deck_id != move.to {
       placing.move(edit db, move.instrument_id, instrument, move.to)

@@ -6,7 +6,7 @@ import server/saved_state
 import server/store
 import ../share/figures { Figures, Mass }
 import ../share/fit
-import ../share/lander { Description, Name }
+import ../share/lander { Answer, Description, Name }
 import ./roles { Role }
 
 // A form shows the message that follows each `where`.
@@ -31,7 +31,12 @@ pub InstrumentIndexes is store.Indexes<Text, Instrument> {
 }
 
 // `round` goes up whenever the group on the deck changes, even if it changes back.
-pub data Deck { name: Name, mass_limit: Mass, round: Int = 0 }
+pub data Deck {
+  name: Name,
+  mass_limit: Mass,
+  round: Int = 0,
+  answers: Map<Text, Answer> = Map(),  // by instrument id, for this round
+}
 
 pub type State {
   // By user id. Show these to others, and not email addresses.
@@ -105,6 +110,28 @@ pub State is saved_state.Stored {
     kept_placing =
       tx.keeps_rule("only an engineer can put an instrument on a deck", none_placed or is_staff)
     proved require kept_placing
+
+    only_own_answers = decks.all_changes(before.decks, (deck_id, was, now) => {
+      deck = now else return true
+      deck.answers.all((id, answer) => {
+        (was is some(old_deck) and old_deck.answers.get(id) == answer)
+          or (instruments.get(id) is some(it)
+            and it.owner_id == tx.user_id
+            and it.deck_id == deck_id)
+      })
+    })
+
+    kept_answers = tx.keeps_rule("only its customer can answer for an instrument", only_own_answers)
+    proved require kept_answers
+
+    answers_cleared = instruments.all_changes(before.instruments, (_, was, now) => {
+      (was?.figures == now?.figures and was?.deck_id == now?.deck_id)
+        or (is_reopened(before, after, was?.deck_id) and is_reopened(before, after, now?.deck_id))
+    })
+
+    kept_clearing =
+      tx.keeps_rule("new figures or companions clear a deck's answers", answers_cleared)
+    proved require kept_clearing
   }
 
   // These also hold of the rows that a new release starts with.
@@ -129,4 +156,11 @@ pub State is saved_state.Stored {
     kept_limits = checks.keeps_rule("a deck isn't weakened or removed under its load", decks_hold)
     proved require kept_limits
   }
+}
+
+// Whether this deck, if there is one, has begun a new round that nobody has answered.
+fn is_reopened(before: State, after: State, deck_id: Text?) -> Bool {
+  id = deck_id else return true
+  deck = after.decks.get(id) else return true
+  deck.answers.is_empty() and before.decks.get(id) is some(was) and deck.round > was.round
 }

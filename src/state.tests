@@ -10,13 +10,26 @@ fn on_top(owner_id: Str, name: Name, figures: Figures = sample()) -> Instrument 
   Instrument { ..owned_by(owner_id, name, figures), deck_id: "top" }
 }
 
+const camera_figures = sample(heat: 5, noise_tolerance: 5)
+
+fn answer(edit db: State, id: Str, given: Answer) {
+  _ = db.decks.update("top", deck => { deck.answers[id] = given })
+}
+
+// Saves an instrument, and reopens the top deck as a mutation would.
+fn regroup(edit db: State, id: Str, instrument: Instrument) {
+  db.instruments.put(id, instrument)
+  db.decks.put("top", Deck { name: "Top", mass_limit: 30, round: 1 })
+}
+
 // Returns the rule that stops `user_id` from making this edit, or "" if none does. Ann's drill is
 // on no deck, and Bo's camera is on the top one.
 fn broken_rule(user_id: Str, role: Role = :customer, make_edit: fn(edit State)) -> Text {
   var before = State {}
   before.instruments.insert("drill", owned_by("ann", "Drill"))
   before.decks.insert("top", Deck { name: "Top", mass_limit: 30 })
-  before.instruments.insert("camera", on_top("bo", "Camera", sample(heat: 5, noise_tolerance: 5)))
+  before.instruments.insert("camera", on_top("bo", "Camera", camera_figures))
+  answer(edit before, "camera", :accepted)
   var after = copy before, tx = saved_state.fake_tx(user_id, Moment.epoch(), role.rank())
   make_edit(edit after)
   saved_state.run_rules(before, after, edit tx)
@@ -52,8 +65,8 @@ test "only an engineer can set up a deck" {
 
 test "only an engineer can put an instrument on a deck" {
   drill = on_top("ann", "Drill")
-  expect broken_rule("eve", :engineer, db => db.instruments.put("drill", drill)) == ""
-  expect broken_rule("ann", db => db.instruments.put("drill", drill))
+  expect broken_rule("eve", :engineer, db => regroup(edit db, "drill", drill)) == ""
+  expect broken_rule("ann", db => regroup(edit db, "drill", drill))
     == "only an engineer can put an instrument on a deck"
 }
 
@@ -64,10 +77,10 @@ test "a deck's group is within every limit" {
     "Drill",
     each(sample(mass: 20.1), sample(noise: 5.1), sample(heat_tolerance: 4.9)),
   )
-  expect broken_rule("ann", :engineer, db => db.instruments.put("drill", drill)) == rule
+  expect broken_rule("ann", :engineer, db => regroup(edit db, "drill", drill)) == rule
   expect broken_rule(
     "bo",
-    db => db.instruments.put("camera", on_top("bo", "Camera", sample(mass: 31))),
+    db => regroup(edit db, "camera", on_top("bo", "Camera", sample(mass: 31))),
   ) == rule
 
   adrift = Instrument { ..owned_by("ann", "Drill"), deck_id: "nowhere" }
@@ -82,4 +95,32 @@ test "a deck isn't weakened or removed under its load" {
   })) == rule
 
   expect broken_rule("eve", :engineer, db => db.decks.remove("top")) == rule
+}
+
+test "only its customer can answer for an instrument" {
+  rule = "only its customer can answer for an instrument"
+  expect broken_rule("bo", db => answer(edit db, "camera", :concerned)) == ""
+  expect broken_rule(
+    "ann",
+    each(Role.customer, Role.admin),
+    db => answer(edit db, "camera", :concerned),
+  ) == rule
+  expect broken_rule("ann", db => answer(edit db, "drill", :accepted)) == rule
+}
+
+test "new figures or companions clear a deck's answers" {
+  rule = "new figures or companions clear a deck's answers"
+  (id, changed) = each(
+    ("camera", on_top("bo", "Camera")),
+    ("camera", owned_by("bo", "Camera", camera_figures)),
+    ("drill", on_top("ann", "Drill")),
+  )
+  expect broken_rule("bo", :engineer, db => regroup(edit db, id, changed)) == ""
+  expect broken_rule("bo", :engineer, db => db.instruments.put(id, changed)) == rule
+  expect broken_rule("bo", :engineer, db => {
+    db.instruments.put(id, changed)
+    _ = db.decks.update("top", deck => { deck.round += 1 })
+  }) == rule
+
+  expect broken_rule("bo", db => db.instruments.remove("camera")) == rule
 }

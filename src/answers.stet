@@ -1,0 +1,24 @@
+// How a customer answers for their instrument's companions.
+import calls { Seen }
+import server/backend { User }
+import ../share/lander { Answer, Question }
+import ./access
+import ./state { State }
+
+export mutation accept(user: User, edit db: State, seen: Seen<Question>) {
+  give(edit db, user, seen, :accepted)
+}
+
+fn give(edit db: State, user: User, seen: Seen<Question>, answer: Answer) {
+  id = seen.value.instrument_id
+  instrument = access.instrument(db, user, id, :answer)
+  deck_id = instrument.deck_id else fail calls.invalid("{instrument.name} is no longer on a deck.")
+  var deck = access.deck(db, user, deck_id)
+  seen.check_unchanged(
+    Question { instrument_id: id, deck_id, round: deck.round, answer: deck.answers.get(id) },
+    message: "This deck has changed since you looked. Check it, and answer again.",
+  )
+
+  deck.answers[id] = answer
+  db.decks.put(deck_id, deck)
+}
