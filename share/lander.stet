@@ -26,6 +26,10 @@ pub data Instrument {
   answer: Answer? = none,
 }
 
+pub fn Instrument.details(self) -> Details {
+  Details { name: @name, description: @description, figures: @figures }
+}
+
 // What an engineer enters about a deck.
 pub data DeckDetails { name: Name, mass_limit: Mass }
 
@@ -33,6 +37,10 @@ pub data DeckDetails { name: Name, mass_limit: Mass }
 pub data Deck { key id: Text, name: Name, mass_limit: Mass, round: Int = 0 }
 
 pub data Lander { decks: List<Deck>, instruments: List<Instrument> }
+
+pub fn Lander.instrument(self, id: Str) -> Instrument? {
+  @instruments.first_where(it => it.id == id)
+}
 
 // A deck, and the instruments on it.
 pub data Group { deck: Deck, instruments: List<Instrument> }

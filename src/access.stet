@@ -16,14 +16,23 @@ pub fn instruments(db: State, _user: User) -> List<(Text, Instrument)> {
   db.instruments.all().to_list()
 }
 
-pub type Action = answer | move
+// This keeps an engineer from accepting their own proposal.
+pub fn check_is_customer(user: User) {
+  if is_staff(user) {
+    fail calls.forbidden("Only a customer can enter an instrument.")
+  }
+}
+
+pub type Action = update | answer | move | withdraw
 
 // The first row that matches wins.
 table refusal(action: Action, is_owner: Bool, is_engineer: Bool) -> Str? {
-  :answer | true  | _     => none
-  :answer | false | _     => "Only its own customer can answer for an instrument."
-  :move   | _     | true  => none
-  :move   | _     | false => "Only an engineer can move an instrument."
+  :move     | _    | true  => none
+  :move     | _    | false => "Only an engineer can move an instrument."
+  _         | true | _     => none
+  :withdraw | _    | true  => none
+  :answer   | _    | _     => "Only its own customer can answer for an instrument."
+  _         | _    | _     => "That isn't your instrument."
 }
 
 // Returns the instrument if `user` may do `action` to it. Otherwise the page shows why they may

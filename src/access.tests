@@ -1,10 +1,11 @@
 import server/access_test { Customer }
 import server/scenarios { anonymous }
 import server/two_worlds
+import ../share/figures { sample }
 import ./account { joined, signed_in }
 import ./answers { acceptance }
 import ./decks { added_deck }
-import ./instruments { entered }
+import ./instruments { entered, new_figures, withdrawal }
 import ./main { play }
 import ./people { invited }
 import ./proposals { place }
@@ -50,6 +51,8 @@ fn set_up_users(name: Str) -> Customer {
   ((clerk, _), (leaver, leaver_id)) =
     (invited("clerk-{name}", :engineer), invited("left-{name}", :engineer))
   drill = entered(user, "{name} drill")
+  _ = user.send(new_figures(user, drill, sample(mass: 5)))
+  user.send(withdrawal(user, entered(user, "{name} spare")))
   place(leaver, added_deck(leaver, "{name} deck", 30), [drill])
   user.send(acceptance(user, drill))
   Customer {

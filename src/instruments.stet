@@ -1,16 +1,44 @@
 // What a customer does with their instruments.
-import calls
+import calls { Edit, Seen }
 import unicode
 import server/backend { Tx, User }
 import ../share/lander { Details }
+import ./access
+import ./overview
+import ./placing
 import ./state { Instrument, State }
 
 export mutation add(user: User, edit db: State, edit tx: Tx, details: Details) -> Text {
+  access.check_is_customer(user)
   Details { name, description, figures } = details
   id = tx.new_id()
   check_name_is_free(db, id, name)
   db.instruments.insert(id, Instrument { owner_id: user.id, name, description, figures })
   id
+}
+
+export mutation update(user: User, edit db: State, id: Text, change: Edit<Details>) -> Details {
+  saved = access.instrument(db, user, id, :update)
+  details = change.over(Details {
+    name: saved.name,
+    description: saved.description,
+    figures: saved.figures,
+  })
+
+  Details { name, description, figures } = details
+  check_name_is_free(db, id, name)
+  edited = Instrument { ..saved, name, description, figures }
+  db.instruments.put(id, edited)
+  if figures != saved.figures { placing.recheck(edit db, id, edited) }
+  details
+}
+
+export mutation withdraw(user: User, edit db: State, seen: Seen<lander.Instrument>) {
+  id = seen.value.id
+  saved = access.instrument(db, user, id, :withdraw)
+  seen.check_unchanged(overview.shown_instrument(db, user, id, saved))
+  placing.reopen(edit db, saved.deck_id)
+  db.instruments.remove(id)
 }
 
 fn check_name_is_free(db: State, id: Str, name: Str) {

@@ -1,15 +1,115 @@
+import calls { ExportCall }
+import tasks
 import test_tabs { BrowserTab, css }
 import server/scenarios { TestClient, anonymous, wait }
 import ../share/figures { Figures, sample }
 import ../share/lander { Name }
 import ./account { joined }
+import ./answers { Cast, acceptance, accepted, agreed, proposed }
 import ./main { play }
-import ./overview
+import ./proposals { loads }
 
 // Returns the new instrument's id.
 pub fn entered(customer: TestClient, name: Name, figures: Figures = sample()) -> Text {
   customer.send(Server.instruments.add(Details { name, description: "", figures }))
 }
+
+fn shown(person: TestClient, id: Str) -> lander.Instrument {
+  person.send(Server.overview.get()).instrument(id) else panic("it isn't listed")
+}
+
+pub fn new_figures(person: TestClient, id: Str, figures: Figures) -> ExportCall<Details> {
+  was = shown(person, id).details()
+  Server.instruments.update(id, Edit.of(was, Details { ..was, figures }))
+}
+
+pub fn withdrawal(person: TestClient, id: Str) -> ExportCall<()> {
+  Server.instruments.withdraw(Seen.of(shown(person, id)))
+}
+
+test "a change to any figure, even for the better, clears that deck's acceptances" with scenarios {
+  play(() => {
+    Cast { ann, drill, .. } = agreed()
+    figures = each(
+      sample(mass: 9),
+      sample(heat: 1),
+      sample(noise: 1),
+      sample(heat_tolerance: 101),
+      sample(noise_tolerance: 101),
+    )
+    _ = ann.send(new_figures(ann, drill, figures))
+    expect accepted(ann) == "Mirror" and loads(ann) == ["Drill Camera", "Mirror"]
+  })
+}
+
+test "a new name or description clears nothing" with scenarios {
+  play(() => {
+    Cast { ann, drill, .. } = agreed()
+    was = shown(ann, drill).details()
+    renamed = Details { ..was, name: "DRILL", description: "It digs." }
+    _ = ann.send(Server.instruments.update(drill, Edit.of(was, renamed)))
+    expect accepted(ann) == "DRILL Camera Mirror"
+  })
+}
+
+test "figures that no longer fit are saved, and take just that instrument off" with scenarios {
+  play(() => {
+    Cast { ann, drill, .. } = agreed()
+    figures = each(sample(mass: 20.1), sample(noise: 5.1), sample(heat_tolerance: 3.9))
+    _ = ann.send(new_figures(ann, drill, figures))
+    expect shown(ann, drill).figures == figures
+    expect accepted(ann) == "Mirror" and loads(ann) == ["Camera", "Mirror"]
+  })
+}
+
+test "an acceptance that races a neighbor's new figures never stands" with scenarios {
+  play(() => {
+    Cast { ann, bo, drill, camera, .. } = proposed()
+    (editing, accepting) = (new_figures(ann, drill, sample(noise: 5)), acceptance(bo, camera))
+    simulate(only: [], () => {
+      _ = tasks.map_index(2, i => if i == 0 {
+        ann.post_call(editing)
+      } else {
+        bo.post_call(accepting)
+      })
+
+      expect shown(bo, drill).figures.noise == 5 and accepted(bo) == ""
+    })
+  })
+}
+
+test "a crash can't leave new figures beside old acceptances" with scenarios {
+  play(() => {
+    Cast { ann, drill, .. } = agreed()
+    editing = new_figures(ann, drill, sample(noise: 5))
+    _ = simulate(() => ann.post_call(editing))
+    is_saved = shown(ann, drill).figures.noise == 5
+    expect accepted(ann) == if is_saved { "Mirror" } else { "Drill Camera Mirror" }
+  })
+}
+
+test "its customer or an engineer withdraws an instrument, which reopens its deck" with scenarios {
+  play(() => {
+    Cast { eve, ann, drill, .. } = agreed()
+    person = each(eve, ann)
+    person.send(withdrawal(person, drill))
+    expect accepted(ann) == "Mirror" and loads(ann) == ["Camera", "Mirror"]
+  })
+}
+
+test "figures are their customer's alone to enter and to change" with scenarios {
+  play(() => {
+    Cast { eve, bo, drill, .. } = proposed()
+    expect entered(eve, "Probe") fails e and e.message == "Only a customer can enter an instrument."
+    expect bo.send(withdrawal(bo, drill)) fails e and e.kind is :forbidden
+    for person in [eve, bo] {
+      expect person.send(new_figures(person, drill, sample(mass: 1))) fails e
+        and e.message == "That isn't your instrument."
+    }
+  })
+}
+
+// ## Through the page
 
 fn fill_in_drill(tab: BrowserTab) {
   tab.type("Name", "Drill")

@@ -16,7 +16,7 @@ pub fn lander_for(db: State, user: User) -> Lander {
   }
 }
 
-fn shown_instrument(db: State, user: User, id: Str, saved: state.Instrument) -> Instrument {
+pub fn shown_instrument(db: State, user: User, id: Str, saved: state.Instrument) -> Instrument {
   Instrument {
     id,
     name: saved.name,

@@ -8,8 +8,18 @@ pub fn move(edit db: State, id: Str, instrument: Instrument, to: Text?) {
   db.instruments.put(id, Instrument { ..instrument, deck_id: to })
 }
 
+// Follows a change to an instrument's figures. They're facts about hardware, so they're never
+// refused. If the deck no longer works, the instrument that changed is the one to leave.
+pub fn recheck(edit db: State, id: Str, instrument: Instrument) {
+  deck_id = instrument.deck_id else return
+  reopen(edit db, deck_id)
+  if not db.deck_works(deck_id) {
+    db.instruments.put(id, Instrument { ..instrument, deck_id: none })
+  }
+}
+
 // Starts a new round for a deck whose group has changed, in which everyone has to answer again.
-fn reopen(edit db: State, deck_id: Text?) {
+pub fn reopen(edit db: State, deck_id: Text?) {
   id = deck_id else return
   _ = db.decks.update(id, deck => {
     deck.round += 1

@@ -99,6 +99,13 @@ pub State is saved_state.Stored {
       tx.keeps_rule("only its customer can enter or edit an instrument", only_own_details)
     proved require kept_details
 
+    only_own_rows = instruments.all_old_rows(before.instruments, it => it.owner_id == tx.user_id)
+    kept_rows = tx.keeps_rule(
+      "a customer can't move or withdraw another's instrument",
+      only_own_rows or is_staff,
+    )
+    proved require kept_rows
+
     same_decks = decks.all_changes(before.decks, (_, was, now) => {
       was?.name == now?.name and was?.mass_limit == now?.mass_limit
     })

@@ -124,3 +124,14 @@ test "new figures or companions clear a deck's answers" {
 
   expect broken_rule("bo", db => db.instruments.remove("camera")) == rule
 }
+
+test "a customer can't move or withdraw another's instrument" {
+  rule = "a customer can't move or withdraw another's instrument"
+  expect broken_rule("ann", db => db.instruments.remove("drill")) == ""
+  expect broken_rule("eve", :engineer, db => db.instruments.remove("drill")) == ""
+  expect broken_rule("bo", db => db.instruments.remove("drill")) == rule
+  expect broken_rule(
+    "ann",
+    db => regroup(edit db, "camera", owned_by("bo", "Camera", camera_figures)),
+  ) == rule
+}
