@@ -15,6 +15,16 @@ pub data Details { name: Name, description: Description, figures: Figures }
 // What a customer has said of their instrument's companions.
 pub type Answer = accepted | concerned
 
+// Something that the history records of an instrument.
+pub type Happening =
+  | entered
+  | changed(was: Figures, now: Figures)
+  | placed
+  | taken_off
+  | stopped_fitting
+  | answered(Answer)
+  | withdrawn
+
 pub data Instrument {
   key id: Text,
   name: Name,

@@ -2,8 +2,9 @@
 // test the user themselves.
 import calls
 import server/backend { Staff, User }
+import server/store
 import ./roles { Role }
-import ./state { Deck, Instrument, State }
+import ./state { Deck, Event, Instrument, State }
 
 fn is_staff(user: User) -> Bool { user.role >= Role.engineer.rank() }
 
@@ -56,4 +57,23 @@ pub fn deck(db: State, _user: User, id: Str) -> Deck {
 
 pub fn deck_to_change(db: State, staff: Staff, id: Str) -> Deck {
   deck(db, User.of_staff(staff), id)
+}
+
+// ## History
+
+// Everyone who is signed in sees all of it, so it has nothing from the messages.
+pub fn events(
+  db: State,
+  _user: User,
+  about: Text?,
+  cursor: Str,
+  size: Size,
+) -> store.Page<(Text, Event)> {
+  match about {
+    some(subject) => db.events
+      .all_with_key(it => it.about, subject)
+      .reversed()
+      .page(cursor, size, (id, event) => (id, event))
+    none => db.events.all().reversed().page(cursor, size, (id, event) => (id, event))
+  }
 }

@@ -1,15 +1,16 @@
 // How a customer answers for their instrument's companions.
 import calls { Seen }
-import server/backend { User }
+import server/backend { Tx, User }
 import ../share/lander { Answer, Question }
 import ./access
+import ./history
 import ./state { State }
 
-export mutation accept(user: User, edit db: State, seen: Seen<Question>) {
-  give(edit db, user, seen, :accepted)
+export mutation accept(user: User, edit db: State, edit tx: Tx, seen: Seen<Question>) {
+  give(edit db, edit tx, user, seen, :accepted)
 }
 
-fn give(edit db: State, user: User, seen: Seen<Question>, answer: Answer) {
+fn give(edit db: State, edit tx: Tx, user: User, seen: Seen<Question>, answer: Answer) {
   id = seen.value.instrument_id
   instrument = access.instrument(db, user, id, :answer)
   deck_id = instrument.deck_id else fail calls.invalid("{instrument.name} is no longer on a deck.")
@@ -19,6 +20,8 @@ fn give(edit db: State, user: User, seen: Seen<Question>, answer: Answer) {
     message: "This deck has changed since you looked. Check it, and answer again.",
   )
 
+  if deck.answers.get(id) == answer { return }
+  history.record(edit db, edit tx, id, instrument, :answered(answer))
   deck.answers[id] = answer
   db.decks.put(deck_id, deck)
 }

@@ -4,6 +4,7 @@ import unicode
 import server/backend { Tx, User }
 import ../share/lander { Details }
 import ./access
+import ./history
 import ./overview
 import ./placing
 import ./state { Instrument, State }
@@ -13,11 +14,19 @@ export mutation add(user: User, edit db: State, edit tx: Tx, details: Details) -
   Details { name, description, figures } = details
   id = tx.new_id()
   check_name_is_free(db, id, name)
-  db.instruments.insert(id, Instrument { owner_id: user.id, name, description, figures })
+  instrument = Instrument { owner_id: user.id, name, description, figures }
+  history.record(edit db, edit tx, id, instrument, :entered)
+  db.instruments.insert(id, instrument)
   id
 }
 
-export mutation update(user: User, edit db: State, id: Text, change: Edit<Details>) -> Details {
+export mutation update(
+  user: User,
+  edit db: State,
+  edit tx: Tx,
+  id: Text,
+  change: Edit<Details>,
+) -> Details {
   saved = access.instrument(db, user, id, :update)
   details = change.over(Details {
     name: saved.name,
@@ -29,14 +38,19 @@ export mutation update(user: User, edit db: State, id: Text, change: Edit<Detail
   check_name_is_free(db, id, name)
   edited = Instrument { ..saved, name, description, figures }
   db.instruments.put(id, edited)
-  if figures != saved.figures { placing.recheck(edit db, id, edited) }
+  if figures != saved.figures {
+    history.record(edit db, edit tx, id, edited, :changed(saved.figures, figures))
+    placing.recheck(edit db, edit tx, id, edited)
+  }
+
   details
 }
 
-export mutation withdraw(user: User, edit db: State, seen: Seen<lander.Instrument>) {
+export mutation withdraw(user: User, edit db: State, edit tx: Tx, seen: Seen<lander.Instrument>) {
   id = seen.value.id
   saved = access.instrument(db, user, id, :withdraw)
   seen.check_unchanged(overview.shown_instrument(db, user, id, saved))
+  history.record(edit db, edit tx, id, saved, :withdrawn)
   placing.reopen(edit db, saved.deck_id)
   db.instruments.remove(id)
 }

@@ -1,6 +1,6 @@
 // How an engineer proposes deck groups.
 import calls { Seen }
-import server/backend { Staff, User }
+import server/backend { Staff, Tx, User }
 import ../share/lander { Lander }
 import ../share/plan { Move }
 import ./access
@@ -10,7 +10,13 @@ import ./state { State }
 
 // Only the groups that the moves end with have to fit, so two full decks can swap instruments. A
 // refusal undoes all the moves. `seen` is what `plan.affected` gave the engineer.
-export mutation propose(staff: Staff, edit db: State, seen: Seen<Lander>, moves: List<Move>) {
+export mutation propose(
+  staff: Staff,
+  edit db: State,
+  edit tx: Tx,
+  seen: Seen<Lander>,
+  moves: List<Move>,
+) {
   user = User.of_staff(staff)
   seen.check_unchanged(
     plan.affected(overview.lander_for(db, user), moves),
@@ -27,7 +33,7 @@ export mutation propose(staff: Staff, edit db: State, seen: Seen<Lander>, moves:
     instrument = access.instrument(db, user, move.instrument_id, :move)
     if move.to is some(deck_id) { _ = access.deck_to_change(db, staff, deck_id) }
     if instrument.deck_id != move.to {
-      placing.move(edit db, move.instrument_id, instrument, move.to)
+      placing.move(edit db, edit tx, move.instrument_id, instrument, move.to)
     }
   }
 

@@ -5,6 +5,7 @@ import ./account
 import ./account_mail
 import ./answers
 import ./decks
+import ./history
 import ./instruments
 import ./overview
 import ./people
@@ -24,6 +25,7 @@ pub fn add(edit router: backend.Router) {
   account.add_routes(edit router)
   answers.add_routes(edit router)
   decks.add_routes(edit router)
+  history.add_routes(edit router)
   instruments.add_routes(edit router)
   overview.add_routes(edit router)
   people.add_routes(edit router)

@@ -6,7 +6,7 @@ import server/saved_state
 import server/store
 import ../share/figures { Figures, Mass }
 import ../share/fit
-import ../share/lander { Answer, Description, Name }
+import ../share/lander { Answer, Description, Happening, Name }
 import ./roles { Role }
 
 // A form shows the message that follows each `where`.
@@ -38,11 +38,33 @@ pub data Deck {
   answers: Map<Text, Answer> = Map(),  // by instrument id, for this round
 }
 
+// An event keeps the names that it was about, so that it still makes sense once they've gone.
+pub data Event {
+  at: Moment,
+  actor_id: Text,
+  what: Happening,
+  instrument_id: Text,
+  instrument_name: Text,
+  deck_id: Text?,
+  deck_name: Text,
+  cleared: Int,  // how many of that deck's acceptances
+}
+
+pub data EventIndexes { about: store.Index<Text> }
+
+pub EventIndexes is store.Indexes<Text, Event> {
+  fn add_keys(edit self, _id: Text, event: Event) {
+    @about.add(event.instrument_id)
+    if event.deck_id is some(deck_id) { @about.add(deck_id) }
+  }
+}
+
 pub type State {
   // By user id. Show these to others, and not email addresses.
   pub names: store.Table<Text, UserName> = store.Table(),
   pub instruments: store.Table<Text, Instrument, store.InMemory, InstrumentIndexes> = store.Table(),
   pub decks: store.Table<Text, Deck> = store.Table(),
+  pub events: store.Table<Text, Event, store.InMemory, EventIndexes> = store.Table(),
 }
 
 pub State is store.Tables
@@ -80,7 +102,7 @@ pub State is saved_state.Stored {
   // nothing is saved. state.tests breaks each one on purpose.
   fn rules(before: State, after: State, edit tx: saved_state.Tx) {
     // A new table won't compile until it's listed here. Give it a rule, or write `name: _`.
-    State { names, instruments, decks } = after
+    State { names, instruments, decks, events } = after
     is_staff = tx.role >= Role.engineer.rank()
 
     only_own_name = names.all_changes(before.names, (member_id, _, _) => member_id == tx.user_id)
@@ -139,6 +161,12 @@ pub State is saved_state.Stored {
     kept_clearing =
       tx.keeps_rule("new figures or companions clear a deck's answers", answers_cleared)
     proved require kept_clearing
+
+    kept_history = tx.keeps_rule(
+      "the history is never rewritten",
+      events.all_old_rows(before.events, _ => false),
+    )
+    proved require kept_history
   }
 
   // These also hold of the rows that a new release starts with.

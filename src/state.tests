@@ -12,6 +12,17 @@ fn on_top(owner_id: Str, name: Name, figures: Figures = sample()) -> Instrument 
 
 const camera_figures = sample(heat: 5, noise_tolerance: 5)
 
+const entering = Event {
+  at: Moment.epoch(),
+  actor_id: "ann",
+  what: :entered,
+  instrument_id: "drill",
+  instrument_name: "Drill",
+  deck_id: none,
+  deck_name: "",
+  cleared: 0,
+}
+
 fn answer(edit db: State, id: Str, given: Answer) {
   _ = db.decks.update("top", deck => { deck.answers[id] = given })
 }
@@ -30,6 +41,7 @@ fn broken_rule(user_id: Str, role: Role = :customer, make_edit: fn(edit State)) 
   before.decks.insert("top", Deck { name: "Top", mass_limit: 30 })
   before.instruments.insert("camera", on_top("bo", "Camera", camera_figures))
   answer(edit before, "camera", :accepted)
+  before.events.insert("first", entering)
   var after = copy before, tx = saved_state.fake_tx(user_id, Moment.epoch(), role.rank())
   make_edit(edit after)
   saved_state.run_rules(before, after, edit tx)
@@ -134,4 +146,12 @@ test "a customer can't move or withdraw another's instrument" {
     "ann",
     db => regroup(edit db, "camera", owned_by("bo", "Camera", camera_figures)),
   ) == rule
+}
+
+test "the history is never rewritten" {
+  rule = "the history is never rewritten"
+  expect broken_rule("ann", db => db.events.put("second", entering)) == ""
+  expect broken_rule("ann", :admin, db => db.events.put("first", Event { ..entering, cleared: 1 }))
+    == rule
+  expect broken_rule("ann", :admin, db => db.events.remove("first")) == rule
 }

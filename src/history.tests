@@ -1,0 +1,44 @@
+import server/scenarios { TestClient }
+import ../share/figures { sample }
+import ./answers { Cast, agreed }
+import ./instruments { new_figures, withdrawal }
+import ./main { play }
+import ./proposals { place }
+
+fn entries(person: TestClient, about: Text?) -> List<(Text, Happening, Text, Int)> {
+  person.send(Server.history.recent(about, none)).entries
+    .map(it => (it.actor, it.what, it.deck, it.cleared))
+}
+
+test "an instrument's history says who did what, and how many acceptances it cleared"
+    with scenarios {
+  play(() => {
+    Cast { eve, ann, bo, side, drill, .. } = agreed()
+    place(eve, side, [drill])
+    _ = ann.send(new_figures(ann, drill, sample(mass: 25)))
+    ann.send(withdrawal(ann, drill))
+    expect entries(bo, drill) == [
+      ("ann", :withdrawn, "", 0),
+      ("ann", :stopped_fitting, "Side", 0),
+      ("ann", :changed(sample(), sample(mass: 25)), "Side", 0),
+      ("eve", :placed, "Side", 1),
+      ("eve", :taken_off, "Top", 2),
+      ("ann", :answered(:accepted), "Top", 0),
+      ("eve", :placed, "Top", 0),
+      ("ann", :entered, "", 0),
+    ]
+  })
+}
+
+test "a deck's history is only its own, and the lander's comes in pages" with scenarios {
+  play(() => {
+    Cast { bo, side, .. } = agreed()
+    expect entries(bo, side)
+      == [("bo", :answered(:accepted), "Side", 0), ("eve", :placed, "Side", 0)]
+
+    first = bo.send(Server.history.recent(none, none))
+    second = bo.send(Server.history.recent(none, first.next))
+    expect first.entries.size == 8 and second.next is none
+    expect second.entries.map(it => (it.instrument, it.what)) == [("Drill", :entered)]
+  })
+}
