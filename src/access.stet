@@ -2,9 +2,10 @@
 // test the user themselves.
 import calls
 import server/backend { Staff, User }
+import server/private_rows { Private }
 import server/store
 import ./roles { Role }
-import ./state { Deck, Event, Instrument, State }
+import ./state { Deck, Event, Instrument, Message, State }
 
 fn is_staff(user: User) -> Bool { user.role >= Role.engineer.rank() }
 
@@ -24,16 +25,16 @@ pub fn check_is_customer(user: User) {
   }
 }
 
-pub type Action = update | answer | move | withdraw
+pub type Action = update | answer | move | withdraw | discuss
 
 // The first row that matches wins.
 table refusal(action: Action, is_owner: Bool, is_engineer: Bool) -> Str? {
-  :move     | _    | true  => none
-  :move     | _    | false => "Only an engineer can move an instrument."
-  _         | true | _     => none
-  :withdraw | _    | true  => none
-  :answer   | _    | _     => "Only its own customer can answer for an instrument."
-  _         | _    | _     => "That isn't your instrument."
+  :move                 | _    | true  => none
+  :move                 | _    | false => "Only an engineer can move an instrument."
+  _                     | true | _     => none
+  :withdraw or :discuss | _    | true  => none
+  :answer               | _    | _     => "Only its own customer can answer for an instrument."
+  _                     | _    | _     => "That isn't your instrument."
 }
 
 // Returns the instrument if `user` may do `action` to it. Otherwise the page shows why they may
@@ -76,4 +77,17 @@ pub fn events(
       .page(cursor, size, (id, event) => (id, event))
     none => db.events.all().reversed().page(cursor, size, (id, event) => (id, event))
   }
+}
+
+// ## Messages
+
+// It's empty if the thread is another customer's.
+pub fn messages(db: State, user: User, instrument_id: Str) -> List<Message> {
+  db.messages.all().under(instrument_id).values().filter_map(stored => open_message(user, stored))
+}
+
+pub fn open_message(user: User, stored: Private<Message>) -> Message? {
+  claim (result is not none) == (stored.owner == user.id or user.role >= Role.engineer.rank())
+
+  stored.read(private_rows.read_as(if is_staff(user) { stored.owner } else { user.id }))
 }

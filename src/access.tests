@@ -3,12 +3,13 @@ import server/scenarios { anonymous }
 import server/two_worlds
 import ../share/figures { sample }
 import ./account { joined, signed_in }
-import ./answers { acceptance }
+import ./answers { Cast, acceptance, proposed, question }
 import ./decks { added_deck }
 import ./instruments { entered, new_figures, withdrawal }
 import ./main { play }
 import ./people { invited }
-import ./proposals { place }
+import ./proposals { moves_to, place, proposal }
+import ./messages
 
 // This fails if a user can see or change what's another's, or use what's only for staff. It finds
 // each export by itself. What the app is meant to share is listed here.
@@ -23,8 +24,7 @@ test "each route keeps users apart" with scenarios {
 }
 
 // The test above lets a `:shared` route send anything. This one plays a scene twice, changing only
-// a secret, and fails if any route then sends an outsider something different. Copy it for each
-// thing that your app hides, such as a private title or a bid.
+// a secret, and fails if any route then sends an outsider something different.
 test "only staff can tell what a member's email address is" with scenarios {
   set_time_limit(5m)
   two_worlds.run(play, worlds => {
@@ -35,6 +35,31 @@ test "only staff can tell what a member's email address is" with scenarios {
       () => admin.post_call(Server.people.invite("Ann", "ann@example.com", :customer)),
       () => admin.post_call(Server.people.invite("Ann", "amy@example.com", :customer)),
     )
+
+    expect bo.send(proposal(bo, [])) fails e and e.kind is :forbidden
+  })
+}
+
+test "a neighbor can't tell why a customer has a concern, or whether they got a reply"
+    with scenarios {
+  set_time_limit(5m)
+  two_worlds.run(play, worlds => {
+    Cast { eve, ann, bo, side, drill, camera, mirror, .. } = proposed()
+    asked = question(ann, drill)
+    _ = worlds.secretly_either(
+      owner: ann,
+      outsiders: [bo, anonymous()],
+      () => ann.post_call(Server.answers.raise_concern(asked, "Their camera rattles.")),
+      () => {
+        ann.send(Server.answers.raise_concern(asked, "We doubt their figures."))
+        eve.post_call(Server.messages.send(drill, "So do we."))
+      },
+    )
+
+    _ = bo.send(new_figures(bo, camera, sample()))
+    bo.send(Server.answers.raise_concern(question(bo, camera), "Why?"))
+    bo.send(withdrawal(bo, mirror))
+    expect bo.send(proposal(bo, moves_to(side, [drill]))) fails e and e.kind is :forbidden
   })
 }
 
@@ -55,6 +80,7 @@ fn set_up_users(name: Str) -> Customer {
   _ = user.send(new_figures(user, drill, sample(mass: 5)))
   user.send(withdrawal(user, entered(user, "{name} spare")))
   place(leaver, added_deck(leaver, "{name} deck", 30), [drill])
+  user.send(Server.answers.raise_concern(question(user, drill), "{name} is worried"))
   user.send(acceptance(user, drill))
   Customer {
     people: [user],

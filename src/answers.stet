@@ -4,10 +4,24 @@ import server/backend { Tx, User }
 import ../share/lander { Answer, Question }
 import ./access
 import ./history
+import ./messages { MessageText }
 import ./state { State }
 
 export mutation accept(user: User, edit db: State, edit tx: Tx, seen: Seen<Question>) {
   give(edit db, edit tx, user, seen, :accepted)
+}
+
+// The neighbors see that there's a concern, but only the engineers see the reason.
+export mutation raise_concern(
+  user: User,
+  edit db: State,
+  edit tx: Tx,
+  seen: Seen<Question>,
+  reason: MessageText,
+) {
+  id = seen.value.instrument_id
+  give(edit db, edit tx, user, seen, :concerned)
+  messages.append(edit db, tx, id, access.instrument(db, user, id, :discuss), reason)
 }
 
 fn give(edit db: State, edit tx: Tx, user: User, seen: Seen<Question>, answer: Answer) {

@@ -7,6 +7,7 @@ import ./answers
 import ./decks
 import ./history
 import ./instruments
+import ./messages
 import ./overview
 import ./people
 import ./proposals
@@ -27,6 +28,7 @@ pub fn add(edit router: backend.Router) {
   decks.add_routes(edit router)
   history.add_routes(edit router)
   instruments.add_routes(edit router)
+  messages.add_routes(edit router)
   overview.add_routes(edit router)
   people.add_routes(edit router)
   proposals.add_routes(edit router)

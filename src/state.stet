@@ -2,6 +2,7 @@
 // synced to a log on disk before the reply is sent.
 import unicode
 import server/members
+import server/private_rows { Private }
 import server/saved_state
 import server/store
 import ../share/figures { Figures, Mass }
@@ -59,12 +60,21 @@ pub EventIndexes is store.Indexes<Text, Event> {
   }
 }
 
+pub type MessageText = Text
+  where not it.is_blank() and it.char_count() <= 2_000, "Write a message of up to 2,000 characters."
+
+pub data Message { author_id: Text, text: MessageText, at: Moment }
+
 pub type State {
   // By user id. Show these to others, and not email addresses.
   pub names: store.Table<Text, UserName> = store.Table(),
   pub instruments: store.Table<Text, Instrument, store.InMemory, InstrumentIndexes> = store.Table(),
   pub decks: store.Table<Text, Deck> = store.Table(),
   pub events: store.Table<Text, Event, store.InMemory, EventIndexes> = store.Table(),
+
+  // By instrument id and position. A message's owner is the instrument's customer, whoever wrote
+  // it.
+  pub messages: store.Table<(Text, Int), Private<Message>> = store.Table(),
 }
 
 pub State is store.Tables
@@ -102,7 +112,7 @@ pub State is saved_state.Stored {
   // nothing is saved. state.tests breaks each one on purpose.
   fn rules(before: State, after: State, edit tx: saved_state.Tx) {
     // A new table won't compile until it's listed here. Give it a rule, or write `name: _`.
-    State { names, instruments, decks, events } = after
+    State { names, instruments, decks, events, messages } = after
     is_staff = tx.role >= Role.engineer.rank()
 
     only_own_name = names.all_changes(before.names, (member_id, _, _) => member_id == tx.user_id)
@@ -167,6 +177,10 @@ pub State is saved_state.Stored {
       events.all_old_rows(before.events, _ => false),
     )
     proved require kept_history
+
+    only_own_threads = messages.all_old_rows(before.messages, it => it.owner == tx.user_id)
+      and messages.all_new_values(before.messages, it => it.owner, owner => owner == tx.user_id)
+    tx.guard_rule("a customer can't touch another's messages", only_own_threads or is_staff)
   }
 
   // These also hold of the rows that a new release starts with.

@@ -23,6 +23,10 @@ const entering = Event {
   cleared: 0,
 }
 
+fn message_for(owner_id: Str) -> Private<Message> {
+  Private(owner_id, Message { author_id: owner_id, text: "Hello", at: Moment.epoch() })
+}
+
 fn answer(edit db: State, id: Str, given: Answer) {
   _ = db.decks.update("top", deck => { deck.answers[id] = given })
 }
@@ -42,6 +46,7 @@ fn broken_rule(user_id: Str, role: Role = :customer, make_edit: fn(edit State)) 
   before.instruments.insert("camera", on_top("bo", "Camera", camera_figures))
   answer(edit before, "camera", :accepted)
   before.events.insert("first", entering)
+  before.messages.insert(("drill", 0), message_for("ann"))
   var after = copy before, tx = saved_state.fake_tx(user_id, Moment.epoch(), role.rank())
   make_edit(edit after)
   saved_state.run_rules(before, after, edit tx)
@@ -154,4 +159,11 @@ test "the history is never rewritten" {
   expect broken_rule("ann", :admin, db => db.events.put("first", Event { ..entering, cleared: 1 }))
     == rule
   expect broken_rule("ann", :admin, db => db.events.remove("first")) == rule
+}
+
+test "a customer can't touch another's messages" {
+  rule = "a customer can't touch another's messages"
+  expect broken_rule("ann", db => db.messages.put(("drill", 1), message_for("ann"))) == ""
+  expect broken_rule("bo", db => db.messages.put(("drill", 1), message_for("ann"))) == rule
+  expect broken_rule("bo", db => db.messages.remove(("drill", 0))) == rule
 }

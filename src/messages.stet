@@ -1,0 +1,53 @@
+// What a customer and the engineers write to each other about an instrument.
+import server/backend { Tx, User }
+import server/private_rows { Private }
+import ./access
+import ./account
+import ./state { Instrument, State }
+
+pub type MessageText = state.MessageText
+
+pub data Message { author: Text, is_from_customer: Bool, text: Text, at: Moment }
+
+// Gives the oldest first.
+export query thread(user: User, db: State, id: Text) -> List<Message> {
+  instrument = access.instrument(db, user, id, :discuss)
+  access.messages(db, user, id).map(saved => shown(db, instrument, saved))
+}
+
+pub data Latest { key instrument_id: Text, instrument: Text, message: Message }
+
+// The last message of each thread that the user may read, newest first.
+export query latest(user: User, db: State) -> List<Latest> {
+  var found = List<Latest>()
+  for (id, instrument) in access.instruments(db, user) {
+    if access.messages(db, user, id).last() is some(saved) {
+      found.push(Latest {
+        instrument_id: id,
+        instrument: instrument.name,
+        message: shown(db, instrument, saved),
+      })
+    }
+  }
+
+  found.sorted_by(it => it.message.at).reversed()
+}
+
+export mutation send(user: User, edit db: State, edit tx: Tx, id: Text, text: MessageText) {
+  append(edit db, tx, id, access.instrument(db, user, id, :discuss), text)
+}
+
+// A thread numbers its own messages. With `tx.new_id`, the gaps in public ids would count them.
+pub fn append(edit db: State, tx: Tx, id: Str, instrument: Instrument, text: MessageText) {
+  message = state.Message { author_id: tx.user_id, text, at: tx.now }
+  db.messages.insert((id, db.messages.count_under(id)), Private(instrument.owner_id, message))
+}
+
+fn shown(db: State, instrument: Instrument, saved: state.Message) -> Message {
+  Message {
+    author: account.name_of(db, saved.author_id),
+    is_from_customer: saved.author_id == instrument.owner_id,
+    text: saved.text,
+    at: saved.at,
+  }
+}
