@@ -23,3 +23,11 @@ fieldset[name=code] { display: contents }
 .person { flex-wrap: nowrap }
 .with-aside { display: grid; grid-template-columns: minmax(0, 1fr); gap: 2rem; align-items: start }
 @media (min-width: 60rem) { .with-aside { grid-template-columns: minmax(0, 1fr) 21rem } }
+.named { display: grid; min-width: 0; justify-items: start }
+.named > a { font-weight: 600; color: inherit; text-decoration: none; overflow-wrap: anywhere }
+.named > a:hover { text-decoration: underline }
+
+/* Something that waits for the person who is looking at it. */
+.callout { border-color: var(--primary); background: color-mix(in oklab, var(--primary) 7%, var(--card)) }
+.answer { display: flex; flex-wrap: wrap; align-items: center; gap: 1rem }
+.answer > :first-child { flex: 1 1 20rem; display: grid; gap: .25rem }

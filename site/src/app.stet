@@ -4,6 +4,7 @@ import calls { CallError }
 import site
 import ./layout { Doorway }
 import ./account_screen
+import ./deck_screen
 import ./instrument_form
 import ./instruments_screen
 import ./people_screen

@@ -2,6 +2,7 @@
 import avatar { Avatar }
 import icons { Icon }
 import router
+import extra/data_table
 import widgets/dialog
 import widgets/toasts
 import widgets/tooltips
@@ -80,3 +81,13 @@ pub view AmountField(label: Str, unit: Str, ...input) {
     </label>
   </div>
 }
+
+pub view Missing(message: Str) {
+  <div class="empty">
+    <p>{message}</p>
+    <a href="/">"Back to the lander"</a>
+  </div>
+}
+
+// The query for a table that's short enough to need no pages.
+pub const all_rows: data_table.Query = data_table.Query { page_size: 10_000 }

@@ -1,0 +1,67 @@
+// One deck: its load, what each instrument gets from its neighbors, and who has accepted.
+import fields
+import extra/data_table { column }
+import ../../share/figures { mass_unit, plain }
+import ../../share/lander { Group, Instrument }
+import ../../src/overview
+import ./answer_card { AnswerCard }
+import ./badges { DeckBadge, InstrumentBadge, InstrumentName }
+import ./history_list { HistoryList }
+import ./layout { Missing, Shell, all_rows }
+import ./meters { ExposureMeter, MassMeter }
+
+view DeckScreen(id: Text) at "/decks/{id}" in Shell {
+  live lander = await Server.overview.get()
+
+  if @lander.group(id) is some(group) {
+    <DeckDetail group={group}/>
+  } else {
+    <Missing message="There's no such deck. It may have been removed."/>
+  }
+}
+
+view DeckDetail(group: Group) {
+  <title>{group.deck.name}</title>
+  <hgroup>
+    <div class="row"><h1>{group.deck.name}</h1><DeckBadge group={group}/></div>
+    <p>"Each instrument's tolerance is checked against all its neighbors together."</p>
+  </hgroup>
+  for instrument in group.instruments if instrument.is_mine { <AnswerCard group={group} instrument={instrument}/> }
+  <div class="card stack">
+    <h2>"Mass on the deck"</h2>
+    <MassMeter group={group}/>
+  </div>
+  <GroupTable group={group}/>
+  <section>
+    <h2>"History"</h2>
+    <HistoryList about={group.deck.id}/>
+  </section>
+}
+
+data Line { instrument: Instrument }
+
+Line is fields.Fields
+
+view GroupTable(group: Group) {
+  live columns = [
+    column("instrument.name", "Instrument", sortable: false),
+    column("instrument.figures.mass", "Mass", sortable: false),
+    column("heat", "Heat from neighbors", has_data: false),
+    column("noise", "Noise from neighbors", has_data: false),
+    column("answer", "Answer", has_data: false),
+  ]
+  live table = data_table.table(group.instruments.map(instrument => Line { instrument }), line => line.instrument.id, @columns, query: all_rows)
+
+  <data_table.Table table={@table} label="Instruments on this deck" empty="Nothing has been proposed for this deck yet.">
+    view cell(line, field) {
+      instrument = line.instrument
+      match field {
+        "instrument.name" => <InstrumentName instrument={instrument}/>
+        "heat" => <ExposureMeter group={group} id={instrument.id} kind={:heat}/>
+        "noise" => <ExposureMeter group={group} id={instrument.id} kind={:noise}/>
+        "answer" => <InstrumentBadge instrument={instrument}/>
+        else => "{plain(instrument.figures.mass)} {mass_unit}"
+      }
+    }
+  </data_table.Table>
+}

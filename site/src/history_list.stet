@@ -1,0 +1,44 @@
+// The history of an instrument, a deck or the whole lander.
+import widgets/relative_time { RelativeTime }
+import ../../src/history { Entry }
+import ./wording { differences }
+
+pub view HistoryList(about: Text?) {
+  var before: Text? = none
+  live found = Server.history.recent(about, @before)
+
+  page = @found else return
+  if page.entries.is_empty() { <p class="muted">"Nothing has happened yet."</p> }
+  <ol class="history">
+    for entry in page.entries {
+      <li>
+        <p>{sentence(entry)}</p>
+        <small class="muted">
+          <RelativeTime at={entry.at} is_past={true}/>
+          if entry.cleared > 0 {
+            " · "
+            <span class="warning">"Cleared {entry.cleared.with_noun("acceptance", "acceptances")}"</span>
+          }
+        </small>
+      </li>
+    }
+  </ol>
+  <div class="row">
+    if @before is not none { <button class="link" on.click={@before = none}>"Newest"</button> }
+    if page.next is some(next) { <button class="link" on.click={@before = next}>"Older"</button> }
+  </div>
+}
+
+fn sentence(entry: Entry) -> Text {
+  Entry { actor, instrument, deck, .. } = entry
+  match entry.what {
+    :entered => "{actor} entered {instrument}."
+    :changed(was, now) => "{actor} changed {instrument}: {differences(was, now).join(", ")}."
+    :placed => "{actor} proposed {instrument} for {deck}."
+    :taken_off => "{actor} took {instrument} off {deck}."
+    :stopped_fitting => "{instrument} came off {deck}, since its new figures don't fit there."
+    :answered(:accepted) => "{actor} accepted {deck} for {instrument}."
+    :answered(:concerned) => "{actor} raised a concern about {deck} for {instrument}."
+    :withdrawn => "{actor} withdrew {instrument}."
+  }
+}

@@ -1,0 +1,46 @@
+// A lander partway through its planning, for the tests of each screen.
+import server/scenarios { TestClient }
+import /share/figures { sample }
+import /src/account { joined }
+import /src/answers { acceptance }
+import /src/decks { added_deck, engineer }
+import /src/instruments { entered }
+import /src/overview
+import /src/proposals { place }
+
+// Imani is the engineer, and the rest are customers.
+pub data Mission { imani: TestClient, kestrel: TestClient, tycho: TestClient, andes: TestClient }
+
+// The id of the instrument or the deck that has this name.
+pub fn Mission.id(self, name: Str) -> Text {
+  lander = @imani.send(Server.overview.get())
+  lander.instruments.first_where(it => it.name == name)?.id
+    else lander.decks.first_where(it => it.name == name)?.id
+    else panic("nothing has that name")
+}
+
+// The shadow deck is agreed, only Andes has accepted the top one, and the sunward one is empty.
+pub fn planned() -> Mission {
+  imani = engineer("Imani")
+  (kestrel, tycho, andes) = (joined("Kestrel"), joined("Tycho"), joined("Andes"))
+
+  // The figures are mass, heat, heat tolerance, noise and noise tolerance.
+  drill = entered(kestrel, "Regolith drill", sample(18, 30, 60, 22, 80))
+  counter = entered(tycho, "Dust counter", sample(4.5, 3, 45, 2, 40))
+  beacon = entered(andes, "Radio beacon", sample(6, 12, 50, 16, 60))
+  magnetometer = entered(tycho, "Magnetometer", sample(3, 1, 25, 0.5, 6))
+  seismometer = entered(tycho, "Seismometer", sample(9, 4, 12, 1, 10))
+  spectrometer = entered(kestrel, "Spectrometer", sample(7.5, 6, 20, 4, 15))
+  _ = entered(andes, "Infrared camera", sample(5, 2, 8, 3, 30))
+  _ = entered(andes, "Retroreflector", sample(2, 0, 100, 0, 100))
+  _ = entered(kestrel, "Ice oven", sample(23, 42, 70, 8, 50))
+
+  place(imani, added_deck(imani, "Top deck", 40), [drill, counter, beacon])
+  _ = added_deck(imani, "Sunward deck", 30)
+  place(imani, added_deck(imani, "Shadow deck", 25), [magnetometer, seismometer, spectrometer])
+  for (customer, id) in [(andes, beacon), (tycho, magnetometer), (tycho, seismometer), (kestrel, spectrometer)] {
+    customer.send(acceptance(customer, id))
+  }
+
+  Mission { imani, kestrel, tycho, andes }
+}
