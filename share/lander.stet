@@ -1,6 +1,6 @@
 // The lander as the page is shown it. The saved types are in src/state.stet.
 import unicode
-import ./figures { Amount, Figures, Mass, mass_unit, plain }
+import ./figures { Disturbance, Figures, Mass, mass_unit, plain }
 import ./fit { Problem }
 
 pub type Name = Text
@@ -63,6 +63,8 @@ pub fn Lander.group(self, deck_id: Str) -> Group? {
   @groups().first_where(it => it.deck.id == deck_id)
 }
 
+pub fn Lander.group_of(self, instrument: Instrument) -> Group? { @group(try instrument.deck_id) }
+
 pub fn Group.figures(self) -> List<Figures> { @instruments.map(it => it.figures) }
 
 pub fn Group.acceptances(self) -> Int { @instruments.count(it => it.answer is some(:accepted)) }
@@ -84,18 +86,25 @@ pub fn Group.question_for(self, instrument: Instrument) -> Question {
   }
 }
 
-// A sentence for each thing that's wrong with the group.
-pub fn Group.problems(self) -> List<Text> {
-  fit.problems(@figures(), @deck.mass_limit).map(problem => @explain(problem))
+// A problem in words. `kind` is none if it's about mass.
+pub data Reason { kind: Disturbance?, text: Text }
+
+pub fn Group.problems(self) -> List<Reason> {
+  fit.problems(@figures(), @deck.mass_limit).map(problem => explain(problem, @instruments))
 }
 
-fn Group.explain(self, problem: Problem) -> Text {
+pub fn explain(problem: Problem, instruments: [Instrument]) -> Reason {
   match problem {
-    :too_heavy(mass, limit) =>
-      "The deck would carry {plain(mass)} {mass_unit}, and its limit is {plain(limit)}."
+    :too_heavy(mass, limit) => Reason {
+      kind: none,
+      text: "The deck would carry {plain(mass)} {mass_unit}, and its limit is {plain(limit)}.",
+    }
     :disturbed(at, kind, gets) => {
-      Instrument { name, figures: its, .. } = @instruments[at]
-      "{name} would get {plain(gets)} {kind.unit} of {kind.name}, and tolerates {plain(its.tolerance(kind))}."
+      (name, tolerance) = (instruments[at].name, instruments[at].figures.tolerance(kind))
+      Reason {
+        kind,
+        text: "{name} would get {plain(gets)} {kind.unit} of {kind.name}, and tolerates {plain(tolerance)}.",
+      }
     }
   }
 }

@@ -15,8 +15,8 @@ fieldset[name=code] { display: contents }
 .mass { --quantity: light-dark(#4f5f86, #9aa9d0) }
 .heat { --quantity: light-dark(#b45309, #f5a54a) }
 .noise { --quantity: light-dark(#0e7490, #4cc3dd) }
-.quantity { display: flex; align-items: center; gap: .4rem; font-size: 1rem }
-.quantity > svg { color: var(--quantity) }
+.quantity { display: flex; align-items: center; gap: .4rem }
+.quantity-icon { color: var(--quantity); flex: none }
 
 .account-link { color: inherit; text-decoration: none; flex-wrap: nowrap }
 .pair { display: grid; grid-template-columns: repeat(auto-fit, minmax(9rem, 1fr)); gap: 1rem }
@@ -31,3 +31,7 @@ fieldset[name=code] { display: contents }
 .callout { border-color: var(--primary); background: color-mix(in oklab, var(--primary) 7%, var(--card)) }
 .answer { display: flex; flex-wrap: wrap; align-items: center; gap: 1rem }
 .answer > :first-child { flex: 1 1 20rem; display: grid; gap: .25rem }
+
+.reasons { list-style: none; margin: 0; padding: 0; display: grid; gap: .3rem }
+.reasons > li { display: flex; gap: .45rem; margin: 0; overflow-wrap: anywhere }
+.reasons svg { margin-block-start: .15em }

@@ -55,5 +55,7 @@ fn check_every_deck(db: State, user: User) {
 
 fn misfit(planned: Lander, deck_id: Str) -> calls.CallError {
   group = planned.group(deck_id) else panic("the lander has every deck")
-  calls.invalid("That doesn't work on {group.deck.name}. {group.problems().join(" ")}")
+  calls.invalid(
+    "That doesn't work on {group.deck.name}. {group.problems().map(it => it.text).join(" ")}"
+  )
 }

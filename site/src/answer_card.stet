@@ -21,23 +21,35 @@ pub view AnswerCard(group: Group, instrument: Instrument) {
         }
       </h2>
       <p class="muted">
-        if @companions.is_empty() { "It has the deck to itself. " } else { "It shares with {in_words(@companions)}. " }
+        if @companions.is_empty() {
+          "It has the deck to itself. "
+        } else {
+          "It shares with {in_words(@companions)}. "
+        }
         "If the group or anyone's figures change, you'll be asked again."
       </p>
     </div>
     <div class="row">
       if instrument.answer is not some(:accepted) {
-        <button class="primary" aria-label="Accept for {instrument.name}" on.click={await Server.answers.accept(@decision.seen)}>
+        <button
+          class="primary"
+          aria-label="Accept for {instrument.name}"
+          on.click={await Server.answers.accept(@decision.seen)}
+        >
           <Icon name={icons.check}/>"Accept"
         </button>
       }
       if instrument.answer is some(:concerned) {
         <a class="button" href="/instruments/{instrument.id}">"See the messages"</a>
       } else {
-        <button aria-label="Raise a concern for {instrument.name}" on.click={@is_writing = true}>"Raise a concern"</button>
+        <button aria-label="Raise a concern for {instrument.name}" on.click={@is_writing = true}>
+          "Raise a concern"
+        </button>
       }
     </div>
-    if @is_writing { <ConcernDialog seen={@decision.seen} on.close={@is_writing = false}/> }
+    if @is_writing {
+      <ConcernDialog seen={@decision.seen} on.close={@is_writing = false}/>
+    }
   </div>
 }
 
@@ -50,8 +62,12 @@ view ConcernDialog(seen: Seen<Question>, on.close) {
       }
     >
       <h2>"Raise a concern"</h2>
-      <label>"What worries you?" <textarea name="reason" rows="4" required autofocus></textarea></label>
-      <p class="muted">"Only the engineers can read this. Your neighbors just see that you have a concern."</p>
+      <label>
+        "What worries you?" <textarea name="reason" rows="4" required autofocus></textarea>
+      </label>
+      <p class="muted">
+        "Only the engineers can read this. Your neighbors just see that you have a concern."
+      </p>
       <footer>
         <button class="primary">"Send to the engineers"</button>
         <button type="button" on.click={on.close()}>"Cancel"</button>

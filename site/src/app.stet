@@ -6,6 +6,7 @@ import ./layout { Doorway }
 import ./account_screen
 import ./deck_screen
 import ./instrument_form
+import ./instrument_screen
 import ./instruments_screen
 import ./people_screen
 import ./reset_screens

@@ -1,11 +1,11 @@
 // How far an instrument or a deck is from being agreed.
 import ../../share/lander { Group, Instrument }
 
-pub table Standing | label: Str | tone: Literal {
-  unplaced | "No deck yet" | ""
-  waiting | "Not answered" | "warning"
-  concerned | "Has a concern" | "danger"
-  accepted | "Accepted" | "success"
+pub table Standing | label: Str      | tone: Literal {
+  unplaced         | "No deck yet"   | ""
+  waiting          | "Not answered"  | "warning"
+  concerned        | "Has a concern" | "danger"
+  accepted         | "Accepted"      | "success"
 }
 
 pub fn standing(instrument: Instrument) -> Standing {
@@ -18,6 +18,7 @@ pub fn standing(instrument: Instrument) -> Standing {
 
 pub view InstrumentBadge(instrument: Instrument) {
   current = standing(instrument)
+
   <span class="badge {current.tone}">{current.label}</span>
 }
 
@@ -35,6 +36,8 @@ pub view DeckBadge(group: Group) {
 pub view InstrumentName(instrument: Instrument) {
   <div class="named">
     <a href="/instruments/{instrument.id}">{instrument.name}</a>
-    <small class="muted">if instrument.is_mine { "Yours" } else { "{instrument.customer}" }</small>
+    <small class="muted">
+      if instrument.is_mine { "Yours" } else { "{instrument.customer}" }
+    </small>
   </div>
 }

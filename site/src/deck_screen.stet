@@ -26,7 +26,9 @@ view DeckDetail(group: Group) {
     <div class="row"><h1>{group.deck.name}</h1><DeckBadge group={group}/></div>
     <p>"Each instrument's tolerance is checked against all its neighbors together."</p>
   </hgroup>
-  for instrument in group.instruments if instrument.is_mine { <AnswerCard group={group} instrument={instrument}/> }
+  for instrument in group.instruments if instrument.is_mine {
+    <AnswerCard group={group} instrument={instrument}/>
+  }
   <div class="card stack">
     <h2>"Mass on the deck"</h2>
     <MassMeter group={group}/>
@@ -50,9 +52,18 @@ view GroupTable(group: Group) {
     column("noise", "Noise from neighbors", has_data: false),
     column("answer", "Answer", has_data: false),
   ]
-  live table = data_table.table(group.instruments.map(instrument => Line { instrument }), line => line.instrument.id, @columns, query: all_rows)
+  live table = data_table.table(
+    group.instruments.map(instrument => Line { instrument }),
+    line => line.instrument.id,
+    @columns,
+    query: all_rows,
+  )
 
-  <data_table.Table table={@table} label="Instruments on this deck" empty="Nothing has been proposed for this deck yet.">
+  <data_table.Table
+    table={@table}
+    label="Instruments on this deck"
+    empty="Nothing has been proposed for this deck yet."
+  >
     view cell(line, field) {
       instrument = line.instrument
       match field {

@@ -8,6 +8,7 @@ pub view HistoryList(about: Text?) {
   live found = Server.history.recent(about, @before)
 
   page = @found else return
+
   if page.entries.is_empty() { <p class="muted">"Nothing has happened yet."</p> }
   <ol class="history">
     for entry in page.entries {
@@ -17,15 +18,21 @@ pub view HistoryList(about: Text?) {
           <RelativeTime at={entry.at} is_past={true}/>
           if entry.cleared > 0 {
             " · "
-            <span class="warning">"Cleared {entry.cleared.with_noun("acceptance", "acceptances")}"</span>
+            <span class="warning">
+              "Cleared {entry.cleared.with_noun("acceptance", "acceptances")}"
+            </span>
           }
         </small>
       </li>
     }
   </ol>
   <div class="row">
-    if @before is not none { <button class="link" on.click={@before = none}>"Newest"</button> }
-    if page.next is some(next) { <button class="link" on.click={@before = next}>"Older"</button> }
+    if @before is not none {
+      <button class="link" on.click={@before = none}>"Newest"</button>
+    }
+    if page.next is some(next) {
+      <button class="link" on.click={@before = next}>"Older"</button>
+    }
   </div>
 }
 

@@ -1,11 +1,11 @@
 // Entering an instrument.
 import editing { Draft }
-import icons { Icon }
 import router
 import ../../share/figures { Disturbance, mass_unit }
 import ../../share/lander { Details }
 import ../../src/instruments
 import ./layout { AmountField, Field, Shell }
+import ./reasons { QuantityIcon }
 
 view NewInstrument() at "/instruments/new" in Shell {
   var draft = Draft<Details>.blank()
@@ -20,8 +20,8 @@ view NewInstrument() at "/instruments/new" in Shell {
     edits={edit @draft}
     key="new"
     on.submit={
-      _ = await Server.instruments.add(form)
-      router.push("/")
+      id = await Server.instruments.add(form)
+      router.push("/instruments/{id}")
     }
   >
     <DetailFields details={edit @draft}/>
@@ -44,7 +44,7 @@ view DetailFields(edit details: Draft<Details>) {
       "What it does (optional)" <textarea rows="2" value={edit @details.description}></textarea>
     </label>
   </div>
-  <h2 class="quantity heat"><Icon name={icons.flame}/>"Heat"</h2>
+  <h2 class="quantity"><QuantityIcon kind={:heat}/>"Heat"</h2>
   <div class="pair">
     <AmountField label="Heat it gives off" unit={heat_unit} value={edit @details.figures.heat}/>
     <AmountField
@@ -53,7 +53,7 @@ view DetailFields(edit details: Draft<Details>) {
       value={edit @details.figures.heat_tolerance}
     />
   </div>
-  <h2 class="quantity noise"><Icon name={icons.audio_waveform}/>"Electrical noise"</h2>
+  <h2 class="quantity"><QuantityIcon kind={:noise}/>"Electrical noise"</h2>
   <div class="pair">
     <AmountField label="Noise it gives off" unit={noise_unit} value={edit @details.figures.noise}/>
     <AmountField

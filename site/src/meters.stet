@@ -1,4 +1,5 @@
-// Bars that show how close a total is to its limit, with a piece for each instrument that adds to it.
+// Bars that show how close a total is to its limit, with a piece for each instrument that adds to
+// it.
 import ../../share/figures { Amount, Disturbance, mass_unit, plain }
 import ../../share/fit
 import ../../share/lander { Group }
@@ -17,6 +18,7 @@ pub view MassMeter(group: Group) {
 pub view ExposureMeter(group: Group, id: Str, kind: Disturbance) {
   at = group.instruments.find_where(it => it.id == id) else return
   neighbors = group.instruments.filter(it => it.id != id)
+
   <Meter
     class="{kind.name}"
     pieces={neighbors.map(it => Piece { name: it.name, amount: it.figures.output(kind) })}

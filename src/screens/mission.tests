@@ -38,7 +38,12 @@ pub fn planned() -> Mission {
   place(imani, added_deck(imani, "Top deck", 40), [drill, counter, beacon])
   _ = added_deck(imani, "Sunward deck", 30)
   place(imani, added_deck(imani, "Shadow deck", 25), [magnetometer, seismometer, spectrometer])
-  for (customer, id) in [(andes, beacon), (tycho, magnetometer), (tycho, seismometer), (kestrel, spectrometer)] {
+  for (customer, id) in [
+    (andes, beacon),
+    (tycho, magnetometer),
+    (tycho, seismometer),
+    (kestrel, spectrometer),
+  ] {
     customer.send(acceptance(customer, id))
   }
 

@@ -1,0 +1,35 @@
+// Which instruments could share a deck, and which decks an instrument could join.
+import ./figures { Amount, Figures, mass_unit, plain }
+import ./fit { Problem }
+import ./lander { Deck, Group, Instrument, Reason }
+
+// Everything that keeps two instruments apart, even with the strongest deck to themselves.
+pub fn clashes(a: Figures, b: Figures, decks: [Deck]) -> List<Problem> {
+  claim result.is_empty()
+    == (a.heat <= b.heat_tolerance
+      and a.noise <= b.noise_tolerance
+      and b.heat <= a.heat_tolerance
+      and b.noise <= a.noise_tolerance
+      and (decks.is_empty() or any deck in decks { a.mass + b.mass <= deck.mass_limit }))
+
+  strongest = decks.max_by(deck => deck.mass_limit.units)
+  limit: Amount = if strongest is some(deck) { deck.mass_limit } else { a.mass + b.mass }
+  fit.problems([a, b], limit)
+}
+
+// The same in words.
+pub fn reasons_apart(a: Instrument, b: Instrument, decks: [Deck]) -> List<Reason> {
+  clashes(a.figures, b.figures, decks).map(problem => match problem {
+    :too_heavy(mass, limit) => Reason {
+      kind: none,
+      text: "Together they're {plain(mass)} {mass_unit}, and no deck takes over {plain(limit)}.",
+    }
+    else => lander.explain(problem, [a, b])
+  })
+}
+
+// The group as it would be with this instrument in it, in place of any older version.
+pub fn with_instrument(group: Group, instrument: Instrument) -> Group {
+  others = group.instruments.filter(it => it.id != instrument.id)
+  Group { deck: group.deck, instruments: [instrument] + others }
+}

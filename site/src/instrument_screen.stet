@@ -1,0 +1,82 @@
+// One instrument: its figures, its possible neighbors and its history.
+import widgets/tabs
+import ../../share/figures { Disturbance, Figures, mass_unit, plain }
+import ../../share/lander { Instrument }
+import ../../src/overview
+import ./answer_card { AnswerCard }
+import ./badges { InstrumentBadge }
+import ./history_list { HistoryList }
+import ./layout { Missing, Shell }
+import ./matches { DeckChoices, Matches }
+import ./reasons { QuantityIcon }
+
+table Tab   | label: Str {
+  neighbors | "Neighbors"
+  history   | "History"
+}
+
+view InstrumentScreen(id: Text, edit tab: Tab = :neighbors) at "/instruments/{id}" in Shell {
+  live lander = await Server.overview.get()
+
+  if @lander.instrument(id) is some(instrument) {
+    <Heading instrument={instrument}/>
+    <FigureList figures={instrument.figures}/>
+    if instrument.is_mine and @lander.group_of(instrument) is some(group) {
+      <AnswerCard group={group} instrument={instrument}/>
+    }
+    <tabs.Tabs
+      id="about"
+      aria-label="About this instrument"
+      items={Tab.all}
+      selected={@tab}
+      on.select={@tab = value}
+    >
+      view label(choice) { {choice.label} }
+    </tabs.Tabs>
+    <tabs.Panel id="about">
+      match @tab {
+        :neighbors => {
+          <div class="with-aside">
+            <Matches lander={@lander} instrument={instrument}/>
+            <DeckChoices lander={@lander} instrument={instrument}/>
+          </div>
+        }
+        :history => <div class="stack"><HistoryList about={id}/></div>
+      }
+    </tabs.Panel>
+  } else {
+    <Missing message="There's no such instrument. It may have been withdrawn."/>
+  }
+}
+
+view Heading(instrument: Instrument) {
+  <title>{instrument.name}</title>
+  <header>
+    <hgroup>
+      <div class="row"><h1>{instrument.name}</h1><InstrumentBadge instrument={instrument}/></div>
+      <p>
+        {instrument.customer}
+        if not instrument.description.is_blank() { " · {instrument.description}" }
+      </p>
+    </hgroup>
+  </header>
+}
+
+view FigureList(figures: Figures) {
+  <dl class="stats">
+    <div>
+      <dt class="quantity"><QuantityIcon kind={none}/>"Mass"</dt>
+      <dd>"{plain(figures.mass)} {mass_unit}"</dd>
+    </div>
+    for kind in Disturbance.all {
+      <div>
+        <dt class="quantity"><QuantityIcon kind={kind}/>"{kind.label} given off"</dt>
+        <dd>"{plain(figures.output(kind))} {kind.unit}"</dd>
+      </div>
+      <div>
+        <dt class="quantity"><QuantityIcon kind={kind}/>"{kind.label} tolerated"</dt>
+        <dd>"{plain(figures.tolerance(kind))} {kind.unit}"</dd>
+      </div>
+    }
+  </dl>
+}
