@@ -1,22 +1,21 @@
-// Entering an instrument.
+// Entering an instrument, and editing one.
 import editing { Draft }
 import router
 import ../../share/figures { Disturbance, mass_unit }
-import ../../share/lander { Details }
+import ../../share/lander { Details, Instrument, Lander }
 import ../../src/instruments
-import ./layout { AmountField, Field, Shell }
+import ../../src/overview
+import ./forecast { Forecast }
+import ./layout { AmountField, Field, Missing, Shell }
 import ./reasons { QuantityIcon }
 
 view NewInstrument() at "/instruments/new" in Shell {
+  live lander = await Server.overview.get()
   var draft = Draft<Details>.blank()
 
-  <title>"Add an instrument"</title>
-  <hgroup>
-    <h1>"Add an instrument"</h1>
-    <p>"Give every figure in the lander company's units, to one decimal place at most."</p>
-  </hgroup>
+  <Heading title="Add an instrument"/>
   <form
-    class="card"
+    class="with-aside"
     edits={edit @draft}
     key="new"
     on.submit={
@@ -24,12 +23,53 @@ view NewInstrument() at "/instruments/new" in Shell {
       router.push("/instruments/{id}")
     }
   >
-    <DetailFields details={edit @draft}/>
+    <div class="card stack"><DetailFields details={edit @draft}/></div>
+    <Forecast lander={@lander} saved={none} typed={@draft.figures.value()}/>
     <footer>
       <button class="primary">"Add instrument"</button>
       <button type="button" on.click={router.push("/")}>"Cancel"</button>
     </footer>
   </form>
+}
+
+view EditInstrument(id: Text) at "/instruments/{id}/edit" in Shell {
+  live lander = await Server.overview.get()
+
+  if @lander.instrument(id) is some(instrument) and instrument.is_mine {
+    <Editor lander={@lander} instrument={instrument}/>
+  } else {
+    <Missing message="That isn't one of your instruments."/>
+  }
+}
+
+view Editor(lander: Lander, instrument: Instrument) {
+  var draft = Draft.of(instrument.details())
+
+  <Heading title="Edit {instrument.name}"/>
+  <form
+    class="with-aside"
+    edits={edit @draft}
+    key={instrument.id}
+    on.submit={
+      await Server.instruments.update(instrument.id, form)
+      router.push("/instruments/{instrument.id}")
+    }
+  >
+    <div class="card stack"><DetailFields details={edit @draft}/></div>
+    <Forecast lander={lander} saved={instrument} typed={@draft.figures.value()}/>
+    <footer>
+      <button class="primary">"Save"</button>
+      <button type="button" on.click={router.push("/instruments/{instrument.id}")}>"Cancel"</button>
+    </footer>
+  </form>
+}
+
+view Heading(title: Str) {
+  <title>{title}</title>
+  <hgroup>
+    <h1>{title}</h1>
+    <p>"Give every figure in the lander company's units, to one decimal place at most."</p>
+  </hgroup>
 }
 
 view DetailFields(edit details: Draft<Details>) {

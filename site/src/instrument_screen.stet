@@ -1,7 +1,13 @@
 // One instrument: its figures, its possible neighbors and its history.
+import calls
+import icons { Icon }
+import router
+import widgets/dialog
 import widgets/tabs
 import ../../share/figures { Disturbance, Figures, mass_unit, plain }
 import ../../share/lander { Instrument }
+import ../../src/account
+import ../../src/instruments
 import ../../src/overview
 import ./answer_card { AnswerCard }
 import ./badges { InstrumentBadge }
@@ -17,9 +23,10 @@ table Tab   | label: Str {
 
 view InstrumentScreen(id: Text, edit tab: Tab = :neighbors) at "/instruments/{id}" in Shell {
   live lander = await Server.overview.get()
+  live is_staff = await Server.account.is_staff()
 
   if @lander.instrument(id) is some(instrument) {
-    <Heading instrument={instrument}/>
+    <Heading instrument={instrument} is_staff={@is_staff}/>
     <FigureList figures={instrument.figures}/>
     if instrument.is_mine and @lander.group_of(instrument) is some(group) {
       <AnswerCard group={group} instrument={instrument}/>
@@ -49,7 +56,7 @@ view InstrumentScreen(id: Text, edit tab: Tab = :neighbors) at "/instruments/{id
   }
 }
 
-view Heading(instrument: Instrument) {
+view Heading(instrument: Instrument, is_staff: Bool) {
   <title>{instrument.name}</title>
   <header>
     <hgroup>
@@ -59,7 +66,28 @@ view Heading(instrument: Instrument) {
         if not instrument.description.is_blank() { " · {instrument.description}" }
       </p>
     </hgroup>
+    if instrument.is_mine or is_staff { <WithdrawButton instrument={instrument}/> }
+    if instrument.is_mine {
+      <a class="button" href="/instruments/{instrument.id}/edit"><Icon name={icons.pencil}/>"Edit"</a>
+    }
   </header>
+}
+
+view WithdrawButton(instrument: Instrument) {
+  live decision = calls.deciding_on(instrument)
+  live detail = "Its figures and messages will be deleted." + if instrument.deck_id is none { "" } else { " Everyone on its deck will have to accept again." }
+
+  <button
+    class="ghost"
+    on.click={
+      if await dialog.confirm("Withdraw {instrument.name}?", detail: @detail, accept: "Withdraw it", is_destructive: true) {
+        await Server.instruments.withdraw(@decision.seen)
+        router.push("/")
+      }
+    }
+  >
+    "Withdraw"
+  </button>
 }
 
 view FigureList(figures: Figures) {

@@ -2,6 +2,7 @@ import test_tabs { css }
 import server/scenarios
 import /share/figures { sample }
 import /src/account { joined }
+import /src/answers { accepted }
 import /src/instruments { entered }
 import /src/main { play }
 import ./mission { planned }
@@ -59,5 +60,43 @@ test "until there's a deck, mass rules nothing out" {
     _ = entered(ann, "Crane", sample(mass: 1_000_000))
     tab.reload()
     expect tab.texts(css(".possible a")) == ["Crane"]
+  })
+}
+
+test "the form says what new figures would do, and saving them does that" {
+  play(() => {
+    crew = planned()
+    tab = crew.kestrel.open_tab("/instruments/{crew.id("Spectrometer")}")
+    tab.click("Edit")
+    expect tab.has_text(css(".forecast"), "It could share with 5 of 8.")
+    expect tab.has_text(css(".forecast"), "the acceptances on Shadow deck stand.")
+    tab.type("Noise it gives off", "5")
+    expect tab.is_visible("It still fits on Shadow deck. Saving clears every acceptance there.")
+    tab.type("Noise it gives off", "6.1")
+    expect tab.has_text(css(".forecast"), "It could share with 4 of 8.")
+    expect tab.is_visible("Saving takes it off Shadow deck, and clears every acceptance there.")
+    expect tab.is_visible("Magnetometer would get 7.1 NU of noise, and tolerates 6.")
+
+    tab.click("Save")
+    expect tab.is_visible("No deck yet") and accepted(crew.imani) == "Radio beacon"
+    tab.click("History")
+    expect tab.is_visible(
+      "Spectrometer came off Shadow deck, since its new figures don't fit there."
+    )
+    expect tab.is_visible("Cleared 3 acceptances")
+  })
+}
+
+test "its customer withdraws an instrument, and a neighbor is offered nothing" {
+  play(() => {
+    crew = planned()
+    address = "/instruments/{crew.id("Spectrometer")}"
+    (owner, neighbor) = (crew.kestrel.open_tab(address), crew.tycho.open_tab(address))
+    expect neighbor.count(css("main header :is(a, button), .answer")) == 0
+    owner.click("Withdraw")
+    owner.click("Withdraw it")
+    expect owner.address() == "/"
+    neighbor.reload()
+    expect neighbor.is_visible("There's no such instrument. It may have been withdrawn.")
   })
 }
