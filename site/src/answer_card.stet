@@ -40,7 +40,7 @@ pub view AnswerCard(group: Group, instrument: Instrument) {
         </button>
       }
       if instrument.answer is some(:concerned) {
-        <a class="button" href="/instruments/{instrument.id}">"See the messages"</a>
+        <a class="button" href="/instruments/{instrument.id}?tab=messages">"See the messages"</a>
       } else {
         <button aria-label="Raise a concern for {instrument.name}" on.click={@is_writing = true}>
           "Raise a concern"

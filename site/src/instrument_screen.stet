@@ -1,4 +1,4 @@
-// One instrument: its figures, its possible neighbors and its history.
+// One instrument: its figures, its possible neighbors, its messages and its history.
 import calls
 import icons { Icon }
 import router
@@ -15,9 +15,11 @@ import ./history_list { HistoryList }
 import ./layout { Missing, Shell }
 import ./matches { DeckChoices, Matches }
 import ./reasons { QuantityIcon }
+import ./thread { Thread }
 
 table Tab   | label: Str {
   neighbors | "Neighbors"
+  messages | "Messages"
   history   | "History"
 }
 
@@ -26,6 +28,7 @@ view InstrumentScreen(id: Text, edit tab: Tab = :neighbors) at "/instruments/{id
   live is_staff = await Server.account.is_staff()
 
   if @lander.instrument(id) is some(instrument) {
+    may_discuss = instrument.is_mine or @is_staff
     <Heading instrument={instrument} is_staff={@is_staff}/>
     <FigureList figures={instrument.figures}/>
     if instrument.is_mine and @lander.group_of(instrument) is some(group) {
@@ -34,7 +37,7 @@ view InstrumentScreen(id: Text, edit tab: Tab = :neighbors) at "/instruments/{id
     <tabs.Tabs
       id="about"
       aria-label="About this instrument"
-      items={Tab.all}
+      items={Tab.all.filter(it => may_discuss or it is not :messages)}
       selected={@tab}
       on.select={@tab = value}
     >
@@ -48,6 +51,7 @@ view InstrumentScreen(id: Text, edit tab: Tab = :neighbors) at "/instruments/{id
             <DeckChoices lander={@lander} instrument={instrument}/>
           </div>
         }
+        :messages => if may_discuss { <Thread instrument={instrument}/> }
         :history => <div class="stack"><HistoryList about={id}/></div>
       }
     </tabs.Panel>

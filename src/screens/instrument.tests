@@ -100,3 +100,22 @@ test "its customer withdraws an instrument, and a neighbor is offered nothing" {
     expect neighbor.is_visible("There's no such instrument. It may have been withdrawn.")
   })
 }
+
+test "a customer and an engineer write to each other, and a neighbor has no such tab" {
+  play(() => {
+    crew = planned()
+    address = "/instruments/{crew.id("Ice oven")}?tab=messages"
+    (owner, engineer) = (crew.kestrel.open_tab(address), crew.imani.open_tab(address))
+    for (tab, text) in [(owner, "Is there room?"), (engineer, "On the sunward deck.")] {
+      tab.type("Message", text)
+      tab.click("Send")
+    }
+
+    expect engineer.texts(css(".message b")) == ["Kestrel", "Imani"]
+    expect scenarios.becomes_true(
+      15s,
+      () => owner.texts(css(".message p")) == ["Is there room?", "On the sunward deck."],
+    )
+    expect crew.tycho.open_tab(address).texts(css("[role=tab]")) == ["Neighbors", "History"]
+  })
+}
