@@ -22,6 +22,7 @@ fieldset[name=code] { display: contents }
 .pair { display: grid; grid-template-columns: repeat(auto-fit, minmax(9rem, 1fr)); gap: 1rem }
 .person { flex-wrap: nowrap }
 .with-aside { display: grid; grid-template-columns: minmax(0, 1fr); gap: 2rem; align-items: start }
+form.with-aside { max-width: 62rem; row-gap: 1rem }
 @media (min-width: 60rem) { .with-aside { grid-template-columns: minmax(0, 1fr) 21rem } }
 .named { display: grid; min-width: 0; justify-items: start }
 .named > a { font-weight: 600; color: inherit; text-decoration: none; overflow-wrap: anywhere }
