@@ -52,6 +52,8 @@ pub fn Lander.instrument(self, id: Str) -> Instrument? {
   @instruments.first_where(it => it.id == id)
 }
 
+pub fn Lander.unplaced(self) -> List<Instrument> { @instruments.filter(it => it.deck_id is none) }
+
 // A deck, and the instruments on it.
 pub data Group { deck: Deck, instruments: List<Instrument> }
 

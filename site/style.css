@@ -21,6 +21,7 @@ fieldset[name=code] { display: contents }
 .account-link { color: inherit; text-decoration: none; flex-wrap: nowrap }
 .pair { display: grid; grid-template-columns: repeat(auto-fit, minmax(9rem, 1fr)); gap: 1rem }
 .person { flex-wrap: nowrap }
+.spread { justify-content: space-between }
 .with-aside { display: grid; grid-template-columns: minmax(0, 1fr); gap: 2rem; align-items: start }
 form.with-aside { max-width: 62rem; row-gap: 1rem }
 @media (min-width: 60rem) { .with-aside { grid-template-columns: minmax(0, 1fr) 21rem } }

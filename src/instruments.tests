@@ -126,8 +126,8 @@ test "a customer enters an instrument, and the others see its figures" with scen
     tab.click("Add an instrument")
     fill_in_drill(tab)
     tab.click("Add instrument")
-    listed = joined("bo").open_tab("/").texts(css("tbody td"))
-    expect listed == ["Drill", "ann", "12.5", "30.0", "40.0", "0.0", "60.0"]
+    listed = joined("bo").open_tab("/instruments").texts(css("tbody td"))
+    expect listed == ["Drill", "ann", "12.5", "30.0", "40.0", "0.0", "60.0", "", "No deck yet"]
     expect anonymous().send(Server.overview.get()) fails e and e.kind is :signed_out
   })
 }

@@ -5,6 +5,7 @@ import site
 import ./layout { Doorway }
 import ./account_screen
 import ./deck_screen
+import ./home_screen
 import ./instrument_form
 import ./instrument_screen
 import ./instruments_screen

@@ -1,4 +1,5 @@
 // How far an instrument or a deck is from being agreed.
+import ../../share/figures { mass_unit, plain }
 import ../../share/lander { Group, Instrument }
 
 pub table Standing | label: Str      | tone: Literal {
@@ -38,6 +39,7 @@ pub view InstrumentName(instrument: Instrument) {
     <a href="/instruments/{instrument.id}">{instrument.name}</a>
     <small class="muted">
       if instrument.is_mine { "Yours" } else { "{instrument.customer}" }
+      " · {plain(instrument.figures.mass)} {mass_unit}"
     </small>
   </div>
 }

@@ -1,14 +1,13 @@
 // One deck: its load, what each instrument gets from its neighbors, and who has accepted.
 import fields
 import extra/data_table { column }
-import ../../share/figures { mass_unit, plain }
 import ../../share/lander { Group, Instrument }
 import ../../src/overview
 import ./answer_card { AnswerCard }
 import ./badges { DeckBadge, InstrumentBadge, InstrumentName }
 import ./history_list { HistoryList }
 import ./layout { Missing, Shell, all_rows }
-import ./meters { ExposureMeter, MassMeter }
+import ./meters { ExposureMeter, MassMeter, Output }
 
 view DeckScreen(id: Text) at "/decks/{id}" in Shell {
   live lander = await Server.overview.get()
@@ -47,7 +46,7 @@ Line is fields.Fields
 view GroupTable(group: Group) {
   live columns = [
     column("instrument.name", "Instrument", sortable: false),
-    column("instrument.figures.mass", "Mass", sortable: false),
+    column("output", "Gives off", has_data: false),
     column("heat", "Heat from neighbors", has_data: false),
     column("noise", "Noise from neighbors", has_data: false),
     column("answer", "Answer", has_data: false),
@@ -71,7 +70,7 @@ view GroupTable(group: Group) {
         "heat" => <ExposureMeter group={group} id={instrument.id} kind={:heat}/>
         "noise" => <ExposureMeter group={group} id={instrument.id} kind={:noise}/>
         "answer" => <InstrumentBadge instrument={instrument}/>
-        else => "{plain(instrument.figures.mass)} {mass_unit}"
+        else => <Output figures={instrument.figures}/>
       }
     }
   </data_table.Table>

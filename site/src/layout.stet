@@ -35,7 +35,8 @@ pub view Shell(children: view()) in Layout {
     <header>
       <a class="brand" href="/"><Icon name={icons.moon_star}/>"Good Neighbors"</a>
       <nav>
-        <a href="/" aria-current={current("")}><Icon name={icons.satellite_dish}/>"Instruments"</a>
+        <a href="/" aria-current={current("")}><Icon name={icons.rocket}/>"Lander"</a>
+        <a href="/instruments" aria-current={current("instruments")}><Icon name={icons.satellite_dish}/>"Instruments"</a>
         if @is_staff {
           <a href="/people" aria-current={current("people")}><Icon name={icons.users}/>"People"</a>
         }

@@ -6,3 +6,5 @@
 .meter-track { display: flex; height: .5rem; border-radius: .25rem; overflow: hidden; background: var(--border) }
 .meter-track > span { background: var(--quantity); transition: width .2s }
 .meter-track > span + span { border-inline-start: 2px solid var(--card) }
+.output { --gap: .75rem; flex-wrap: nowrap; font-size: .85rem }
+.output > span { gap: .2rem }

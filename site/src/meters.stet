@@ -1,8 +1,18 @@
 // Bars that show how close a total is to its limit, with a piece for each instrument that adds to
 // it.
-import ../../share/figures { Amount, Disturbance, mass_unit, plain }
+import ../../share/figures { Amount, Disturbance, Figures, mass_unit, plain }
 import ../../share/fit
 import ../../share/lander { Group }
+import ./reasons { QuantityIcon }
+
+// What an instrument gives off.
+pub view Output(figures: Figures) {
+  <span class="row output">
+    for kind in Disturbance.all {
+      <span class="quantity"><QuantityIcon kind={kind}/>"{plain(figures.output(kind))} {kind.unit}"</span>
+    }
+  </span>
+}
 
 pub view MassMeter(group: Group) {
   <Meter

@@ -14,7 +14,9 @@ test "a deck shows its load, and what each instrument gets from the others" {
     tab = crew.imani.open_tab("/decks/{crew.id("Top deck")}")
     expect tab.texts(css(".mass .reading, .mass small")) == ["28.5 of 40 MU", "11.5 spare"]
     expect tab.texts(css("td .named a")) == ["Regolith drill", "Dust counter", "Radio beacon"]
-    expect tab.texts(css("td:nth-child(2)")) == ["18 MU", "4.5 MU", "6 MU"]
+    expect tab.texts(css("td .named small"))
+      == ["Kestrel · 18 MU", "Tycho · 4.5 MU", "Andes · 6 MU"]
+    expect tab.texts(css(".output > span")) == ["30 HU", "22 NU", "3 HU", "2 NU", "12 HU", "16 NU"]
     expect tab.texts(css(".heat .reading")) == ["15 of 60 HU", "42 of 45 HU", "33 of 50 HU"]
     expect tab.texts(css(".noise .reading")) == ["18 of 80 NU", "38 of 40 NU", "24 of 60 NU"]
     expect tab.texts(css("main .badge"))

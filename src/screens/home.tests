@@ -1,0 +1,57 @@
+import test_tabs { css }
+import server/scenarios
+import /src/account { joined }
+import /src/answers { question }
+import /src/main { play }
+import ./mission { planned }
+
+with scenarios, test_tabs
+
+test "a customer sees their own instruments, and is led to the one that needs an answer" {
+  play(() => {
+    tab = planned().kestrel.open_tab("/")
+    expect tab.is_visible("6 of 9 instruments placed · 1 of 2 groups agreed")
+    expect tab.texts(css(".deck-cards .spread .badge")) == ["1 of 3 accepted", "Empty", "Agreed"]
+    expect tab.texts(css("aside .named a")) == ["Regolith drill", "Spectrometer", "Ice oven"]
+    expect tab.texts(css(".callout p"))
+      == ["Regolith drill is proposed for Top deck, and needs your answer."]
+
+    tab.click("Review for Regolith drill")
+    tab.click("Accept for Regolith drill")
+    tab.click("Lander")
+    expect tab.count(css(".callout")) == 0
+  })
+}
+
+test "an engineer sees concerns first, and then the instruments with no deck" {
+  play(() => {
+    crew = planned()
+    crew.tycho.send(
+      Server.answers.raise_concern(question(crew.tycho, crew.id("Dust counter")), "Too tight.")
+    )
+    tab = crew.imani.open_tab("/")
+    expect tab.texts(css("aside .list:not(.inbox) a"))
+      == ["Dust counter", "Infrared camera", "Retroreflector", "Ice oven"]
+    expect tab.texts(css(".inbox p")) == ["Tycho: Too tight."]
+    expect tab.texts(css(".crate.concerned")) == ["Dust counter"]
+  })
+}
+
+test "the drawing is to scale" {
+  play(() => {
+    tab = planned().andes.open_tab("/")
+    expect tab.texts(css(".plate"))
+      == ["Top deck · 28.5 of 40 MU", "Sunward deck · 0 of 30 MU", "Shadow deck · 19.5 of 25 MU"]
+    expect tab.attribute(css(".shelf:nth-of-type(3)"), "style") == "width: 62.5%;"
+    expect tab.attribute("Spectrometer, 7.5 MU: Accepted", "style") == "width: 30%;"
+    expect tab.attribute("Regolith drill, 18 MU: Not answered", "style") == "width: 45%;"
+  })
+}
+
+test "a new lander says what to do" {
+  play(() => {
+    tab = joined("ann").open_tab("/")
+    expect tab.is_visible("No deck has been set up yet.")
+    expect tab.is_visible("Add one to see whom it could share a deck with.")
+  })
+}
