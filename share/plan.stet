@@ -28,3 +28,12 @@ pub fn affected(now: Lander, moves: [Move]) -> Lander {
     now.instruments.filter(it => moving.has(it) or decks.any(deck => it.deck_id == deck.id))
   Lander { decks, instruments }
 }
+
+// Leaves out the moves that other people's changes have made pointless or impossible.
+pub fn still_to_make(now: Lander, moves: [Move]) -> List<Move> {
+  moves.filter(move => {
+    now.instrument(move.instrument_id) is some(instrument)
+      and instrument.deck_id != move.to
+      and (move.to is none or now.decks.any(deck => move.to == deck.id))
+  })
+}

@@ -13,7 +13,7 @@ fieldset[name=code] { display: contents }
 
 /* Each quantity keeps its color wherever it's drawn. */
 .mass { --quantity: light-dark(#4f5f86, #9aa9d0) }
-.heat { --quantity: light-dark(#b45309, #f5a54a) }
+.heat { --quantity: light-dark(#d97706, #f5a54a) }
 .noise { --quantity: light-dark(#0e7490, #4cc3dd) }
 .quantity { display: flex; align-items: center; gap: .4rem }
 .quantity-icon { color: var(--quantity); flex: none }

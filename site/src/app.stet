@@ -10,6 +10,7 @@ import ./instrument_form
 import ./instrument_screen
 import ./instruments_screen
 import ./people_screen
+import ./planner_screen
 import ./reset_screens
 import ./sign_in { SignInForm }
 

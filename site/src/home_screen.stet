@@ -17,7 +17,9 @@ view HomeScreen() at "/" in Shell {
 
   <header>
     <hgroup><h1>"The lander"</h1><p>{summary(@lander)}</p></hgroup>
-    if not @is_staff {
+    if @is_staff {
+      <a class="button primary" href="/planner"><Icon name={icons.layers}/>"Plan the decks"</a>
+    } else {
       <a class="button" class.primary={not @lander.instruments.any(it => it.is_mine)} href="/instruments/new"><Icon name={icons.plus}/>"Add an instrument"</a>
     }
   </header>

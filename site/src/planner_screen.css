@@ -1,0 +1,1 @@
+.plan-bar { padding-block: .6rem }

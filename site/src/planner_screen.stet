@@ -1,0 +1,90 @@
+// Where an engineer tries out groups. Customers see nothing of a plan until it's proposed.
+import calls { Seen }
+import icons { Icon }
+import widgets/dialog
+import widgets/toasts
+import ../../share/lander { Lander }
+import ../../share/plan { Move }
+import ../../src/account
+import ../../src/overview
+import ../../src/proposals
+import ./deck_forms { NewDeckDialog }
+import ./layout { Missing, Shell }
+import ./planner_board { Board }
+import ./wording { in_words }
+
+// This is outside the screen, so that a plan lasts while its engineer looks at an instrument.
+var tried: List<Move> = []
+
+view PlannerScreen() at "/planner" in Shell {
+  live lander = await Server.overview.get()
+  live is_staff = await Server.account.is_staff()
+
+  <title>"Planner"</title>
+  if @is_staff { <Planner now={@lander}/> } else { <Missing message="Only engineers plan the decks."/> }
+}
+
+view Planner(now: Lander) {
+  live moves = plan.still_to_make(now, @tried)
+  var is_adding_deck = false
+
+  <header>
+    <hgroup>
+      <h1>"Planner"</h1>
+      <p>"Drag instruments between decks. Each one's bars show what it gets from its neighbors."</p>
+    </hgroup>
+    <button on.click={@is_adding_deck = true}><Icon name={icons.plus}/>"Add a deck"</button>
+  </header>
+  if now.decks.is_empty() {
+    <p class="empty">"Begin by adding the lander's decks, each with its mass limit."</p>
+  } else {
+    <PlanBar now={now} moves={@moves}/>
+    <Board
+      now={now}
+      moves={@moves}
+      on.move={@tried = plan.still_to_make(now, @moves.filter(it => it.instrument_id != value.instrument_id) + [value])}
+    />
+  }
+  if @is_adding_deck { <NewDeckDialog on.close={@is_adding_deck = false}/> }
+}
+
+view PlanBar(now: Lander, moves: List<Move>) {
+  live affected = plan.affected(now, moves)
+  live broken = plan.preview(now, moves).groups().filter(it => not it.problems().is_empty())
+
+  <div class="card row plan-bar" class.callout={not moves.is_empty()}>
+    <p role="status">
+      if moves.is_empty() {
+        "This is the current proposal. Customers see no change until you propose it."
+      } else {
+        <b>"{moves.size.with_noun("move", "moves")}. "</b>
+        if @broken.is_empty() {
+          "{consequences(@affected)}"
+        } else {
+          "Fix {in_words(@broken.map(it => Text(it.deck.name)))} before you propose this."
+        }
+      }
+    </p>
+    <div class="row end">
+      <button class="ghost" disabled={moves.is_empty()} on.click={@tried = []}>"Discard"</button>
+      <button class="primary" disabled={moves.is_empty() or not @broken.is_empty()} on.click={propose(@affected, moves)}>"Propose"</button>
+    </div>
+  </div>
+}
+
+// The server refuses if the decks are no longer as they were when the question was asked.
+action propose(affected: Lander, moves: List<Move>) {
+  skip if running
+
+  if not await dialog.confirm("Propose these groups?", detail: consequences(affected), accept: "Send to customers") { return }
+  await Server.proposals.propose(Seen.of(affected), moves)
+  @tried.retain(move => not moves.has(move))
+  toasts.show("Proposed. Each customer can now answer.", kind: :success)
+}
+
+fn consequences(affected: Lander) -> Text {
+  decks = in_words(affected.decks.map(it => Text(it.name)))
+  cleared = affected.groups().sum(it => it.acceptances())
+  acceptances: Text = if cleared == 0 { "no acceptances" } else { cleared.with_noun("acceptance", "acceptances") }
+  "This changes {decks}, and clears {acceptances}."
+}

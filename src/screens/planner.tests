@@ -1,0 +1,94 @@
+import test_tabs { BrowserTab, css }
+import server/scenarios { becomes_true, wait }
+import /src/answers { acceptance, accepted }
+import /src/decks { engineer }
+import /src/instruments { withdrawal }
+import /src/main { play }
+import /src/proposals { loads }
+import ./mission { planned }
+
+with scenarios, test_tabs
+
+fn choose(tab: BrowserTab, instrument: Str, choice: Str) {
+  tab.click("Choose a deck for {instrument}")
+  tab.click(choice)
+}
+
+test "a plan that doesn't work says why, and can't be proposed" {
+  play(() => {
+    tab = planned().imani.open_tab("/planner")
+    tab.drag(css(".pool li:last-child .output"), css(".decks .column:first-child li:first-child"))
+    expect tab.texts(css(".reasons li")) == [
+      "The deck would carry 51.5 MU, and its limit is 40.",
+      "Dust counter would get 84 HU of heat, and tolerates 45.",
+      "Radio beacon would get 75 HU of heat, and tolerates 50.",
+      "Dust counter would get 46 NU of noise, and tolerates 40.",
+    ]
+    expect tab.texts(css(".over small")) == ["11.5 over", "39 over", "6 over", "25 over"]
+    expect tab.is_disabled("Propose")
+    tab.click("Discard")
+    expect tab.count(css(".reasons li")) == 0
+  })
+}
+
+test "a plan is the engineer's own until it's proposed, and says what it will clear" {
+  play(() => {
+    crew = planned()
+    tab = crew.imani.open_tab("/planner")
+    choose(tab, "Ice oven", "Shadow deck Doesn't fit")
+    choose(tab, "Ice oven", "Sunward deck Fits")
+    choose(tab, "Dust counter", "Take it off its deck")
+    tab.click("Lander")
+    tab.click("Planner")
+    expect tab.is_visible(
+      "2 moves. This changes Top deck and Sunward deck, and clears 1 acceptance."
+    )
+    expect loads(crew.tycho)[1] == ""
+
+    tab.click("Propose")
+    tab.set_network(:lost_reply(1))
+    tab.click("Send to customers")
+    wait(45s)
+    expect loads(crew.tycho)[..2] == ["Regolith drill Radio beacon", "Ice oven"]
+    expect accepted(crew.tycho) == "Magnetometer Seismometer Spectrometer"
+    expect tab.is_disabled("Discard")
+  })
+}
+
+test "a plan follows what customers do meanwhile" {
+  play(() => {
+    crew = planned()
+    tab = crew.imani.open_tab("/planner")
+    choose(tab, "Ice oven", "Sunward deck Fits")
+    choose(tab, "Retroreflector", "Top deck Fits")
+    crew.kestrel.send(withdrawal(crew.kestrel, crew.id("Ice oven")))
+    expect becomes_true(
+      15s,
+      () => tab.is_visible("1 move. This changes Top deck, and clears 1 acceptance."),
+    )
+
+    tab.click("Propose")
+    crew.tycho.send(acceptance(crew.tycho, crew.id("Dust counter")))
+    wait(15s)
+    tab.click("Send to customers")
+    expect tab.has_text(css("body"), "These decks have changed since you looked.")
+    expect tab.is_visible("1 move. This changes Top deck, and clears 2 acceptances.")
+  })
+}
+
+test "an engineer adds a deck, changes its limit and removes it" {
+  play(() => {
+    tab = engineer().open_tab("/planner")
+    tab.click("Add a deck")
+    tab.type("Name", "Belly")
+    tab.type("Mass limit", "15")
+    tab.click("Add deck")
+    tab.click("Edit Belly")
+    tab.type("Mass limit", "17.5")
+    tab.click("Save")
+    expect tab.is_visible("0 of 17.5 MU")
+    tab.click("Edit Belly")
+    tab.click("Remove deck")
+    expect tab.is_visible("Begin by adding the lander's decks, each with its mass limit.")
+  })
+}
