@@ -6,8 +6,10 @@ pub data Move { instrument_id: Text, to: Text? }
 
 // The lander as it would be after these moves.
 pub fn preview(now: Lander, moves: [Move]) -> Lander {
+  asked_again = affected(now, moves).instruments
   var planned = copy now
   for edit instrument in planned.instruments {
+    if asked_again.has(instrument) { instrument.answer = none }
     if moves.last_where(it => it.instrument_id == instrument.id) is some(move) {
       instrument.deck_id = move.to
     }

@@ -2,9 +2,11 @@
 import calls { Seen }
 import icons { Icon }
 import widgets/dialog
+import widgets/menus { Menu, MenuItem }
 import widgets/toasts
 import ../../share/lander { Lander }
 import ../../share/plan { Move }
+import ../../share/suggest { Scope, Suggestion }
 import ../../src/account
 import ../../src/overview
 import ../../src/proposals
@@ -15,6 +17,11 @@ import ./wording { in_words }
 
 // This is outside the screen, so that a plan lasts while its engineer looks at an instrument.
 var tried: List<Move> = []
+
+fn try_moves(now: Lander, more: [Move]) {
+  kept = @tried.filter(earlier => not more.any(it => it.instrument_id == earlier.instrument_id))
+  @tried = plan.still_to_make(now, kept + more)
+}
 
 view PlannerScreen() at "/planner" in Shell {
   live lander = await Server.overview.get()
@@ -42,7 +49,7 @@ view Planner(now: Lander) {
     <Board
       now={now}
       moves={@moves}
-      on.move={@tried = plan.still_to_make(now, @moves.filter(it => it.instrument_id != value.instrument_id) + [value])}
+      on.move={try_moves(now, [value])}
     />
   }
   if @is_adding_deck { <NewDeckDialog on.close={@is_adding_deck = false}/> }
@@ -67,9 +74,40 @@ view PlanBar(now: Lander, moves: List<Move>) {
     </p>
     <div class="row end">
       <button class="ghost" disabled={moves.is_empty()} on.click={@tried = []}>"Discard"</button>
-      <button class="primary" disabled={moves.is_empty() or not @broken.is_empty()} on.click={propose(@affected, moves)}>"Propose"</button>
+      <SuggestMenu now={now} moves={moves} is_disabled={not @broken.is_empty()}/>
+      <button
+        class="primary"
+        disabled={moves.is_empty() or not @broken.is_empty()} on.click={propose(@affected, moves)}>"Propose"</button>
     </div>
   </div>
+}
+
+// A suggestion goes on from the moves so far.
+view SuggestMenu(now: Lander, moves: [Move], is_disabled: Bool) {
+  <Menu disabled={is_disabled}>
+    view label() { <Icon name={icons.sparkles}/>"Suggest" }
+    for scope in Scope.all {
+      <MenuItem
+        on.click={
+          found = suggest.suggest(plan.preview(now, moves), scope)
+          try_moves(now, found.moves)
+          toasts.show(verdict(found), duration: 8s)
+        }
+      >
+        {scope.label}
+      </MenuItem>
+    }
+  </Menu>
+}
+
+fn verdict(found: Suggestion) -> Text {
+  if found.left_out == 0 { return "Every instrument has a deck in this plan." }
+  left_out = found.left_out.with_noun("instrument", "instruments")
+  if found.is_best {
+    "The best such plan leaves {left_out} with no deck."
+  } else {
+    "This leaves {left_out} with no deck. There were too many plans to try them all."
+  }
 }
 
 // The server refuses if the decks are no longer as they were when the question was asked.

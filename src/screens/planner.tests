@@ -92,3 +92,21 @@ test "an engineer adds a deck, changes its limit and removes it" {
     expect tab.is_visible("Begin by adding the lander's decks, each with its mass limit.")
   })
 }
+
+test "a suggestion spares the agreed deck, says who is left out, and can be proposed" {
+  play(() => {
+    crew = planned()
+    tab = crew.imani.open_tab("/planner")
+    tab.click("Suggest")
+    tab.click("Fill the gaps on decks that aren't agreed")
+    expect tab.is_visible("The best such plan leaves 1 instrument with no deck.")
+    expect tab.texts(css(".pool .named a")) == ["Ice oven"]
+    tab.click("Propose")
+    tab.click("Send to customers")
+    expect loads(crew.tycho) == [
+      "Regolith drill Dust counter Radio beacon Retroreflector",
+      "Infrared camera",
+      "Magnetometer Seismometer Spectrometer",
+    ]
+  })
+}
