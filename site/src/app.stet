@@ -9,6 +9,7 @@ import ./home_screen
 import ./instrument_form
 import ./instrument_screen
 import ./instruments_screen
+import ./pairs_screen
 import ./people_screen
 import ./planner_screen
 import ./reset_screens
