@@ -37,3 +37,4 @@
 - A customer can change their answer at any time. Their neighbors see that they have a concern, but not the reason.
 - A deck is agreed when it has instruments and every one of them has accepted, even if there's only one.
 - Withdrawing an instrument deletes its messages, and keeps its history.
+- A customer is mailed when someone else's change reopens a deck that their instrument is or was on. Concerns and messages send no mail.

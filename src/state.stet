@@ -8,6 +8,7 @@ import server/store
 import ../share/figures { Figures, Mass }
 import ../share/fit
 import ../share/lander { Answer, Description, Happening, Name }
+import ./deck_mail
 import ./roles { Role }
 
 // A form shows the message that follows each `where`.
@@ -107,6 +108,10 @@ pub State is saved_state.Stored {
   keeps_members = true
   keeps_jobs = true
   staff_role = Role.engineer.rank()  // The lowest rank for an export that takes `Staff`.
+
+  fn add_to_change(before: State, edit after: State, edit tx: saved_state.Tx) {
+    deck_mail.queue(before, after, edit tx)
+  }
 
   // This runs after every change, whichever mutation, job or sign-up made it. If a rule is broken,
   // nothing is saved. state.tests breaks each one on purpose.

@@ -45,7 +45,13 @@ pub view EditDeckDialog(deck: Deck, on.close) {
       <h2>"Edit deck"</h2>
       <DeckFields details={edit @draft}/>
       <footer>
-        <button type="button" class="ghost danger" on.click={await Server.decks.remove(@decision.seen)}>"Remove deck"</button>
+        <button
+          type="button"
+          class="ghost danger"
+          on.click={await Server.decks.remove(@decision.seen)}
+        >
+          "Remove deck"
+        </button>
         <button class="primary end">"Save"</button>
         <button type="button" on.click={on.close()}>"Cancel"</button>
       </footer>

@@ -27,12 +27,19 @@ pub view Forecast(lander: Lander, saved: Instrument?, typed: Figures?) {
 
 view EffectOnDeck(group: Group, instrument: Instrument, figures: Figures) {
   reasons = matching.with_instrument(group, Instrument { ..instrument, figures }).problems()
+
   if figures == instrument.figures {
-    <p class="muted">"The figures haven't changed, so the acceptances on {group.deck.name} stand."</p>
+    <p class="muted">
+      "The figures haven't changed, so the acceptances on {group.deck.name} stand."
+    </p>
   } else if reasons.is_empty() {
-    <p class="alert warning">"It still fits on {group.deck.name}. Saving clears every acceptance there."</p>
+    <p class="alert warning">
+      "It still fits on {group.deck.name}. Saving clears every acceptance there."
+    </p>
   } else {
-    <p class="alert danger">"Saving takes it off {group.deck.name}, and clears every acceptance there."</p>
+    <p class="alert danger">
+      "Saving takes it off {group.deck.name}, and clears every acceptance there."
+    </p>
     <Reasons reasons={reasons}/>
   }
 }

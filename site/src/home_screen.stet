@@ -20,14 +20,26 @@ view HomeScreen() at "/" in Shell {
     if @is_staff {
       <a class="button primary" href="/planner"><Icon name={icons.layers}/>"Plan the decks"</a>
     } else {
-      <a class="button" class.primary={not @lander.instruments.any(it => it.is_mine)} href="/instruments/new"><Icon name={icons.plus}/>"Add an instrument"</a>
+      <a
+        class="button"
+        class.primary={not @lander.instruments.any(it => it.is_mine)}
+        href="/instruments/new"
+      >
+        <Icon name={icons.plus}/>"Add an instrument"
+      </a>
     }
   </header>
   for instrument in @lander.instruments if instrument.is_mine and instrument.answer is none {
     group = @lander.group_of(instrument) else continue
     <div class="card callout row spread">
       <p><b>{instrument.name}</b>" is proposed for {group.deck.name}, and needs your answer."</p>
-      <a class="button primary" href="/decks/{group.deck.id}" aria-label="Review for {instrument.name}">"Review"</a>
+      <a
+        class="button primary"
+        href="/decks/{group.deck.id}"
+        aria-label="Review for {instrument.name}"
+      >
+        "Review"
+      </a>
     </div>
   }
   <div class="with-aside">
@@ -38,7 +50,11 @@ view HomeScreen() at "/" in Shell {
       </div>
     </div>
     <aside class="stack">
-      if @is_staff { <NeedsAttention lander={@lander}/> } else { <YourInstruments lander={@lander}/> }
+      if @is_staff {
+        <NeedsAttention lander={@lander}/>
+      } else {
+        <YourInstruments lander={@lander}/>
+      }
       if not @threads.is_empty() { <LatestMessages threads={@threads}/> }
       <h2>"Lately"</h2>
       <HistoryList about={none}/>
@@ -67,13 +83,20 @@ view DeckCard(group: Group) {
 
 view YourInstruments(lander: Lander) {
   <h2>"Your instruments"</h2>
-  <InstrumentList instruments={lander.instruments.filter(it => it.is_mine)} empty="Add one to see whom it could share a deck with."/>
+  <InstrumentList
+    instruments={lander.instruments.filter(it => it.is_mine)}
+    empty="Add one to see whom it could share a deck with."
+  />
 }
 
 view NeedsAttention(lander: Lander) {
   concerned = lander.instruments.filter(it => standing(it) is :concerned)
+
   <h2>"Needs an engineer"</h2>
-  <InstrumentList instruments={concerned + lander.unplaced()} empty="Nobody is waiting for a deck, or has a concern."/>
+  <InstrumentList
+    instruments={concerned + lander.unplaced()}
+    empty="Nobody is waiting for a deck, or has a concern."
+  />
 }
 
 view InstrumentList(instruments: [Instrument], empty: Str) {

@@ -19,7 +19,7 @@ import ./thread { Thread }
 
 table Tab   | label: Str {
   neighbors | "Neighbors"
-  messages | "Messages"
+  messages  | "Messages"
   history   | "History"
 }
 
@@ -72,19 +72,31 @@ view Heading(instrument: Instrument, is_staff: Bool) {
     </hgroup>
     if instrument.is_mine or is_staff { <WithdrawButton instrument={instrument}/> }
     if instrument.is_mine {
-      <a class="button" href="/instruments/{instrument.id}/edit"><Icon name={icons.pencil}/>"Edit"</a>
+      <a class="button" href="/instruments/{instrument.id}/edit">
+        <Icon name={icons.pencil}/>"Edit"
+      </a>
     }
   </header>
 }
 
 view WithdrawButton(instrument: Instrument) {
   live decision = calls.deciding_on(instrument)
-  live detail = "Its figures and messages will be deleted." + if instrument.deck_id is none { "" } else { " Everyone on its deck will have to accept again." }
+  live detail = "Its figures and messages will be deleted."
+    + if instrument.deck_id is none {
+      ""
+    } else {
+      " Everyone on its deck will have to accept again."
+    }
 
   <button
     class="ghost"
     on.click={
-      if await dialog.confirm("Withdraw {instrument.name}?", detail: @detail, accept: "Withdraw it", is_destructive: true) {
+      if await dialog.confirm(
+        "Withdraw {instrument.name}?",
+        detail: @detail,
+        accept: "Withdraw it",
+        is_destructive: true,
+      ) {
         await Server.instruments.withdraw(@decision.seen)
         router.push("/")
       }

@@ -28,7 +28,18 @@ fn line_for(lander: Lander, instrument: Instrument) -> Line {
   Instrument { id, name, customer, .. } = instrument
   figures.Figures { mass, heat, heat_tolerance, noise, noise_tolerance } = instrument.figures
   deck: Text = lander.decks.first_where(it => instrument.deck_id == it.id)?.name else ""
-  Line { id, name, customer, mass, heat, heat_tolerance, noise, noise_tolerance, deck, status: standing(instrument) }
+  Line {
+    id,
+    name,
+    customer,
+    mass,
+    heat,
+    heat_tolerance,
+    noise,
+    noise_tolerance,
+    deck,
+    status: standing(instrument),
+  }
 }
 
 view InstrumentsScreen() at "/instruments" in Shell {
@@ -43,7 +54,10 @@ view InstrumentsScreen() at "/instruments" in Shell {
     column("noise", "Noise out"),
     column("noise_tolerance", "Noise limit"),
     column("deck", "Deck", filter: true),
-    column("status", "Status", options: Standing.all.map(it => data_table.FilterOption { value: it.name, label: it.label })),
+    column("status", "Status", options: Standing.all.map(it => data_table.FilterOption {
+      value: it.name,
+      label: it.label,
+    })),
   ]
   live table = data_table.table(
     @lander.instruments.map(it => line_for(@lander, it)),
@@ -61,7 +75,9 @@ view InstrumentsScreen() at "/instruments" in Shell {
       </p>
     </hgroup>
     if not @is_staff {
-      <a class="button primary" href="/instruments/new"><Icon name={icons.plus}/>"Add an instrument"</a>
+      <a class="button primary" href="/instruments/new">
+        <Icon name={icons.plus}/>"Add an instrument"
+      </a>
     }
   </header>
   <DataTable table={@table} label="Instruments" empty="No customer has entered an instrument yet.">

@@ -8,6 +8,7 @@ import ./meters { fraction }
 
 pub view LanderDrawing(groups: [Group]) {
   widest: Amount = groups.map(it => Amount(it.deck.mass_limit)).max() else 1
+
   <Moonscape>
     for group in groups key group.deck.id { <Shelf group={group} widest={widest}/> }
   </Moonscape>
@@ -23,6 +24,7 @@ pub view LanderDrawing(groups: [Group]) {
 
 view Shelf(group: Group, widest: Amount) {
   (deck, load) = (group.deck, fit.total_mass(group.figures()))
+
   <div class="shelf" style.width="{100.0 * fraction(deck.mass_limit, widest)}%">
     for instrument in group.instruments {
       current = standing(instrument)
@@ -55,7 +57,11 @@ pub view Moonscape(children: view()) {
     <div class="mast">children()</div>
     <svg class="body" viewBox="0 0 320 110" aria-hidden="true">
       <ellipse cx="160" cy="102" rx="150" ry="7" fill="#0004"/>
-      <path d="M108 14 42 98M116 50 62 72M212 14l66 84M204 50l54 22" stroke="#c9d0e3" stroke-width="4"/>
+      <path
+        d="M108 14 42 98M116 50 62 72M212 14l66 84M204 50l54 22"
+        stroke="#c9d0e3"
+        stroke-width="4"
+      />
       <path d="M26 100h32M262 100h32" stroke="#c9d0e3" stroke-width="5" stroke-linecap="round"/>
       <path d="M148 54h24l10 24h-44z" fill="#3b4260"/>
       <path d="M112 0h96l14 16-14 40h-96L98 16z" fill="#d9a63c"/>

@@ -36,10 +36,14 @@ pub view Shell(children: view()) in Layout {
       <a class="brand" href="/"><Icon name={icons.moon_star}/>"Good Neighbors"</a>
       <nav>
         <a href="/" aria-current={current("")}><Icon name={icons.rocket}/>"Lander"</a>
-        <a href="/instruments" aria-current={current("instruments")}><Icon name={icons.satellite_dish}/>"Instruments"</a>
+        <a href="/instruments" aria-current={current("instruments")}>
+          <Icon name={icons.satellite_dish}/>"Instruments"
+        </a>
         <a href="/pairs" aria-current={current("pairs")}><Icon name={icons.grid_3x3}/>"Pairs"</a>
         if @is_staff {
-          <a href="/planner" aria-current={current("planner")}><Icon name={icons.layers}/>"Planner"</a>
+          <a href="/planner" aria-current={current("planner")}>
+            <Icon name={icons.layers}/>"Planner"
+          </a>
           <a href="/people" aria-current={current("people")}><Icon name={icons.users}/>"People"</a>
         }
       </nav>

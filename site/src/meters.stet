@@ -9,7 +9,9 @@ import ./reasons { QuantityIcon }
 pub view Output(figures: Figures) {
   <span class="row output">
     for kind in Disturbance.all {
-      <span class="quantity"><QuantityIcon kind={kind}/>"{plain(figures.output(kind))} {kind.unit}"</span>
+      <span class="quantity">
+        <QuantityIcon kind={kind}/>"{plain(figures.output(kind))} {kind.unit}"
+      </span>
     }
   </span>
 }

@@ -15,7 +15,10 @@ Line is fields.Fields
 
 view PairsScreen() at "/pairs" in Shell {
   live lander = await Server.overview.get()
-  live lines = List.filled_by(@lander.instruments.size, i => Line { number: i + 1, instrument: @lander.instruments[i] })
+  live lines = List.filled_by(@lander.instruments.size, i => Line {
+    number: i + 1,
+    instrument: @lander.instruments[i],
+  })
 
   // An instrument's column is named by its id, and headed by its row's number.
   live columns = [column("instrument.name", "Instrument", sortable: false)]
@@ -25,7 +28,9 @@ view PairsScreen() at "/pairs" in Shell {
   <title>"Pairs"</title>
   <hgroup>
     <h1>"Who could share with whom"</h1>
-    <p>"Each square is one pair by itself. Point at it for the reason, or open an instrument for all of them."</p>
+    <p>
+      "Each square is one pair by itself. Point at it for the reason, or open an instrument for all of them."
+    </p>
   </hgroup>
   <div class="row legend">
     <span class="quantity"><Icon name={icons.check} class="success"/>"Could share"</span>
@@ -34,7 +39,13 @@ view PairsScreen() at "/pairs" in Shell {
     <span class="quantity"><QuantityIcon kind={none}/>"Too heavy"</span>
   </div>
   <div class="pairs">
-    <data_table.Table table={@table} label="Pairs" cards={false} class="pin-first" empty="No customer has entered an instrument yet.">
+    <data_table.Table
+      table={@table}
+      label="Pairs"
+      cards={false}
+      class="pin-first"
+      empty="No customer has entered an instrument yet."
+    >
       view cell(line, field) {
         if @lander.instrument(field) is some(other) {
           <Square instrument={line.instrument} other={other} decks={@lander.decks}/>
@@ -51,16 +62,24 @@ view PairsScreen() at "/pairs" in Shell {
 view Square(instrument: Instrument, other: Instrument, decks: [Deck]) {
   reasons = matching.reasons_apart(instrument, other, decks)
   pair = "{instrument.name} and {other.name}"
+
   if instrument.id == other.id {
     <span class="square itself"></span>
   } else if reasons.is_empty() {
-    <span class="square possible" role="img" aria-label="{pair} could share." data-tip="{pair} could share.">
+    <span
+      class="square possible"
+      role="img"
+      aria-label="{pair} could share."
+      data-tip="{pair} could share."
+    >
       <Icon name={icons.check}/>
     </span>
   } else {
     why = "{pair}: {reasons.map(it => it.text).join(" ")}"
     <span class="square" role="img" aria-label={why} data-tip="{why}">
-      for kind in Disturbance.all if reasons.any(it => it.kind == kind) { <QuantityIcon kind={kind}/> }
+      for kind in Disturbance.all if reasons.any(it => it.kind == kind) {
+        <QuantityIcon kind={kind}/>
+      }
       if reasons.any(it => it.kind is none) { <QuantityIcon kind={none}/> }
     </span>
   }

@@ -27,7 +27,9 @@ pub view Board(now: Lander, moves: [Move], on.move: Move) {
     <div class="column pool">
       <h2>"No deck"</h2>
       <sortable.Column board={@board} index={0} label="No deck">
-        view row(instrument) { <Card instrument={instrument} groups={@groups} moves={moves} on.move={on.move(value)}/> }
+        view row(instrument) {
+          <Card instrument={instrument} groups={@groups} moves={moves} on.move={on.move(value)}/>
+        }
       </sortable.Column>
     </div>
     <div class="decks">
@@ -35,7 +37,14 @@ pub view Board(now: Lander, moves: [Move], on.move: Move) {
         <div class="column" class.broken={not group.problems().is_empty()}>
           <DeckHeading group={group} is_changed={@changed_decks.has(group.deck)}/>
           <sortable.Column board={@board} index={at + 1} label={group.deck.name}>
-            view row(instrument) { <Card instrument={instrument} groups={@groups} moves={moves} on.move={on.move(value)}/> }
+            view row(instrument) {
+              <Card
+                instrument={instrument}
+                groups={@groups}
+                moves={moves}
+                on.move={on.move(value)}
+              />
+            }
           </sortable.Column>
         </div>
       }
@@ -49,7 +58,11 @@ view DeckHeading(group: Group, is_changed: Bool) {
 
   <div class="row heading">
     <h2>{group.deck.name}</h2>
-    <button class="ghost icon small end" aria-label="Edit {group.deck.name}" on.click={@is_editing = true}>
+    <button
+      class="ghost icon small end"
+      aria-label="Edit {group.deck.name}"
+      on.click={@is_editing = true}
+    >
       <Icon name={icons.pencil}/>
     </button>
   </div>
@@ -64,14 +77,20 @@ view DeckHeading(group: Group, is_changed: Bool) {
   </div>
   <MassMeter group={group}/>
   if not @reasons.is_empty() { <Reasons reasons={@reasons}/> }
-  if @is_editing { <EditDeckDialog deck={group.deck} on.close={@is_editing = false}/> }
+  if @is_editing {
+    <EditDeckDialog deck={group.deck} on.close={@is_editing = false}/>
+  }
 }
 
 view Card(instrument: Instrument, groups: [Group], moves: [Move], on.move: Move) {
   <div class="payload" class.moved={moves.any(it => it.instrument_id == instrument.id)}>
     <div class="row heading">
       <InstrumentName instrument={instrument}/>
-      <MoveMenu instrument={instrument} groups={groups} on.pick={on.move(Move { instrument_id: instrument.id, to: value })}/>
+      <MoveMenu
+        instrument={instrument}
+        groups={groups}
+        on.pick={on.move(Move { instrument_id: instrument.id, to: value })}
+      />
     </div>
     <Output figures={instrument.figures}/>
     if groups.first_where(it => instrument.deck_id == it.deck.id) is some(group) {
@@ -88,9 +107,15 @@ view MoveMenu(instrument: Instrument, groups: [Group], on.pick: Text?) {
       fits = matching.with_instrument(group, instrument).problems().is_empty()
       <MenuItem on.click={on.pick(group.deck.id)}>
         "{group.deck.name} "
-        if fits { <span class="badge success end">"Fits"</span> } else { <span class="badge end">"Doesn't fit"</span> }
+        if fits {
+          <span class="badge success end">"Fits"</span>
+        } else {
+          <span class="badge end">"Doesn't fit"</span>
+        }
       </MenuItem>
     }
-    if instrument.deck_id is not none { <MenuItem on.click={on.pick(none)}>"Take it off its deck"</MenuItem> }
+    if instrument.deck_id is not none {
+      <MenuItem on.click={on.pick(none)}>"Take it off its deck"</MenuItem>
+    }
   </Menu>
 }

@@ -28,7 +28,11 @@ view PlannerScreen() at "/planner" in Shell {
   live is_staff = await Server.account.is_staff()
 
   <title>"Planner"</title>
-  if @is_staff { <Planner now={@lander}/> } else { <Missing message="Only engineers plan the decks."/> }
+  if @is_staff {
+    <Planner now={@lander}/>
+  } else {
+    <Missing message="Only engineers plan the decks."/>
+  }
 }
 
 view Planner(now: Lander) {
@@ -46,11 +50,7 @@ view Planner(now: Lander) {
     <p class="empty">"Begin by adding the lander's decks, each with its mass limit."</p>
   } else {
     <PlanBar now={now} moves={@moves}/>
-    <Board
-      now={now}
-      moves={@moves}
-      on.move={try_moves(now, [value])}
-    />
+    <Board now={now} moves={@moves} on.move={try_moves(now, [value])}/>
   }
   if @is_adding_deck { <NewDeckDialog on.close={@is_adding_deck = false}/> }
 }
@@ -77,7 +77,11 @@ view PlanBar(now: Lander, moves: List<Move>) {
       <SuggestMenu now={now} moves={moves} is_disabled={not @broken.is_empty()}/>
       <button
         class="primary"
-        disabled={moves.is_empty() or not @broken.is_empty()} on.click={propose(@affected, moves)}>"Propose"</button>
+        disabled={moves.is_empty() or not @broken.is_empty()}
+        on.click={propose(@affected, moves)}
+      >
+        "Propose"
+      </button>
     </div>
   </div>
 }
@@ -114,7 +118,14 @@ fn verdict(found: Suggestion) -> Text {
 action propose(affected: Lander, moves: List<Move>) {
   skip if running
 
-  if not await dialog.confirm("Propose these groups?", detail: consequences(affected), accept: "Send to customers") { return }
+  if not await dialog.confirm(
+    "Propose these groups?",
+    detail: consequences(affected),
+    accept: "Send to customers",
+  ) {
+    return
+  }
+
   await Server.proposals.propose(Seen.of(affected), moves)
   @tried.retain(move => not moves.has(move))
   toasts.show("Proposed. Each customer can now answer.", kind: :success)
@@ -123,6 +134,11 @@ action propose(affected: Lander, moves: List<Move>) {
 fn consequences(affected: Lander) -> Text {
   decks = in_words(affected.decks.map(it => Text(it.name)))
   cleared = affected.groups().sum(it => it.acceptances())
-  acceptances: Text = if cleared == 0 { "no acceptances" } else { cleared.with_noun("acceptance", "acceptances") }
+  acceptances: Text = if cleared == 0 {
+    "no acceptances"
+  } else {
+    cleared.with_noun("acceptance", "acceptances")
+  }
+
   "This changes {decks}, and clears {acceptances}."
 }

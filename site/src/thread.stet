@@ -20,7 +20,13 @@ pub view Thread(instrument: Instrument) {
         form.reset()
       }
     >
-      <textarea name="text" aria-label="Message" placeholder="Write a message" rows="2" required></textarea>
+      <textarea
+        name="text"
+        aria-label="Message"
+        placeholder="Write a message"
+        rows="2"
+        required
+      ></textarea>
       <footer><button>"Send"</button></footer>
     </form>
   </div>

@@ -1,0 +1,39 @@
+import server/scenarios { Checkpoint, checkpoint, last_as_reply, wait }
+import ../share/figures { sample }
+import ./answers { Cast, agreed }
+import ./instruments { new_figures }
+import ./main { play }
+import ./proposals { moves_to, proposal }
+
+// The first lines of the one mail that this person has had.
+fn only_mail(name: Str, since: Checkpoint, lines: Size) -> Text {
+  mails = since.outgoing_calls("MAIL {name}@example.com")
+  expect mails.size == 1
+  last_as_reply(mails).body.lines()[..lines].join(" ")
+}
+
+test "new figures bring a mail to the neighbors, but not to whoever changed them" with scenarios {
+  play(() => {
+    Cast { ann, drill, .. } = agreed()
+    wait(1m)
+    since = checkpoint()
+    _ = ann.send(new_figures(ann, drill, sample(heat: 1)))
+    wait(1m)
+    expect only_mail("bo", since, 2)
+      == "Camera: the group on Top needs your answer. Mirror: you've accepted the group on Side."
+    expect since.outgoing_calls("MAIL ann@example.com").is_empty()
+  })
+}
+
+test "a proposal brings each customer one mail, even one whose instrument is taken off"
+    with scenarios {
+  play(() => {
+    Cast { eve, top, drill, mirror, .. } = agreed()
+    wait(1m)
+    since = checkpoint()
+    eve.send(proposal(eve, moves_to(none, [drill]) + moves_to(top, [mirror])))
+    wait(1m)
+    expect only_mail("ann", since, 1) == "Drill: it's on no deck."
+    expect only_mail("bo", since, 1) == "Camera: the group on Top needs your answer."
+  })
+}
