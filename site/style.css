@@ -3,7 +3,7 @@
 /* The build works out the page's colors from this one. `stet doc PAGE-PARTS.look` has the other settings, and the classes. */
 @palette { color: #4656c9; gray: cool }
 
-.sign-in { width: 100%; max-width: 24rem; margin-inline: auto }
+.sign-in { width: 100%; max-width: 26rem; margin-inline: auto }
 .signed-out { visibility: hidden }
 .sign-in-again { width: 26rem; border: 0; background: none; box-shadow: none }
 .sign-in-again[open] { display: grid; gap: 1rem }
@@ -37,3 +37,6 @@ form.with-aside { max-width: 62rem; row-gap: 1rem }
 .reasons { list-style: none; margin: 0; padding: 0; display: grid; gap: .3rem }
 .reasons > li { display: flex; gap: .45rem; margin: 0; overflow-wrap: anywhere }
 .reasons svg { margin-block-start: .15em }
+
+.welcome { width: 100%; max-width: 26rem; margin-inline: auto }
+.doorway { padding: 2.5rem 1rem }

@@ -37,7 +37,7 @@ view Shelf(group: Group, widest: Amount) {
         style.width="{100.0 * fraction(instrument.figures.mass, deck.mass_limit)}%"
       >
         // A sliver has no room for its name, which is still in its tooltip.
-        if fraction(instrument.figures.mass, widest) > 0.08 { <span>{instrument.name}</span> }
+        if fraction(instrument.figures.mass, widest) > 0.05 { <span>{instrument.name}</span> }
       </a>
     }
   </div>

@@ -22,7 +22,7 @@ view Layout(children: view()) {
 }
 
 // Goes around the screens that need no account.
-pub view Doorway(children: view()) in Layout { <main class="flow narrow">children()</main> }
+pub view Doorway(children: view()) in Layout { <main class="flow narrow doorway">children()</main> }
 
 // Goes around the screens that need one.
 pub view Shell(children: view()) in Layout {

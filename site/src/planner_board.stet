@@ -5,7 +5,7 @@ import widgets/menus { Menu, MenuItem }
 import ../../share/lander { Group, Instrument, Lander }
 import ../../share/matching
 import ../../share/plan { Move }
-import ./badges { DeckBadge, InstrumentName }
+import ./badges { DeckBadge, InstrumentBadge, InstrumentName }
 import ./deck_forms { EditDeckDialog }
 import ./meters { ExposureMeter, MassMeter, Output }
 import ./reasons { Reasons }
@@ -92,6 +92,7 @@ view Card(instrument: Instrument, groups: [Group], moves: [Move], on.move: Move)
         on.pick={on.move(Move { instrument_id: instrument.id, to: value })}
       />
     </div>
+    if instrument.answer is not none { <div><InstrumentBadge instrument={instrument}/></div> }
     <Output figures={instrument.figures}/>
     if groups.first_where(it => instrument.deck_id == it.deck.id) is some(group) {
       <ExposureMeter group={group} id={instrument.id} kind={:heat}/>

@@ -126,6 +126,7 @@ action propose(affected: Lander, moves: List<Move>) {
     return
   }
 
+  // allow(unchecked-edit): The question has just stated this value, and a refresh can't change it.
   await Server.proposals.propose(Seen.of(affected), moves)
   @tried.retain(move => not moves.has(move))
   toasts.show("Proposed. Each customer can now answer.", kind: :success)
