@@ -57,6 +57,7 @@ test "a neighbor can't tell why a customer has a concern, or whether they got a 
     )
 
     _ = bo.send(new_figures(bo, camera, sample()))
+    bo.send(acceptance(bo, camera))
     bo.send(Server.answers.raise_concern(question(bo, camera), "Why?"))
     bo.send(withdrawal(bo, mirror))
     expect bo.send(proposal(bo, moves_to(side, [drill]))) fails e and e.kind is :forbidden

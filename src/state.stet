@@ -80,7 +80,12 @@ pub type State {
 
 pub State is store.Tables
 
+// The rules and the mutations both call these, so only their own claims would notice a slip.
 pub fn State.figures_on(self, deck_id: Str) -> List<Figures> {
+  claim every id: Text {
+    if @instruments.row(id) is some(it) and it.deck_id == deck_id { result.has(it.figures) }
+  }
+
   @instruments.all_with_key(it => it.deck, deck_id).values().map(it => it.figures)
 }
 
@@ -88,6 +93,9 @@ pub fn State.is_empty_deck(self, id: Str) -> Bool { @instruments.count_by(it => 
 
 // Whether the deck exists, and its group is within its mass limit and every tolerance.
 pub fn State.deck_works(self, id: Str) -> Bool {
+  claim result
+    == (@decks.row(id) is some(it) and fit.is_within_limits(@figures_on(id), it.mass_limit))
+
   @decks.get(id) is some(deck) and fit.can_share(@figures_on(id), deck.mass_limit)
 }
 
