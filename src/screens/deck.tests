@@ -25,6 +25,8 @@ test "a deck shows its load, and what each instrument gets from the others" {
       "45"
     )
     expect tab.count(css(".heat .meter-track span")) == 6
+    from_beacon = css(`tbody tr:first-child [data-tip="Radio beacon: 12 HU"]`)
+    expect tab.attribute(from_beacon, "style") == "width: 20%;"
     expect tab.count(css(".answer")) == 0
 
     tab.visit("/decks/{crew.id("Sunward deck")}")

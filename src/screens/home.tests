@@ -33,6 +33,7 @@ test "an engineer sees concerns first, and then the instruments with no deck" {
     expect tab.texts(css("aside .list:not(.inbox) a"))
       == ["Dust counter", "Infrared camera", "Retroreflector", "Ice oven"]
     expect tab.texts(css(".inbox p")) == ["Tycho: Too tight."]
+    expect tab.has_text(css(".inbox"), "No reply yet")
     expect tab.texts(css(".crate.concerned")) == ["Dust counter"]
   })
 }
@@ -53,5 +54,19 @@ test "a new lander says what to do" {
     tab = joined("ann").open_tab("/")
     expect tab.is_visible("No deck has been set up yet.")
     expect tab.is_visible("Add one to see whom it could share a deck with.")
+  })
+}
+
+test "the history goes back a page at a time" {
+  play(() => {
+    tab = planned().andes.open_tab("/")
+    for _ in 0..2 { tab.click("Older") }
+    expect tab.texts(css(".history p")) == [
+      "Andes entered Radio beacon.",
+      "Tycho entered Dust counter.",
+      "Kestrel entered Regolith drill.",
+    ]
+    tab.click("Newest")
+    expect tab.texts(css(".history p"))[0] == "Kestrel accepted Shadow deck for Spectrometer."
   })
 }

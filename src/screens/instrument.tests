@@ -119,3 +119,14 @@ test "a customer and an engineer write to each other, and a neighbor has no such
     expect crew.tycho.open_tab(address).texts(css("[role=tab]")) == ["Neighbors", "History"]
   })
 }
+
+test "the table of instruments gives each one's deck and status" {
+  play(() => {
+    tab = planned().andes.open_tab("/instruments")
+    expect tab.texts(css("td:first-child"))[..4]
+      == ["Dust counter", "Ice oven", "Infrared camera", "Magnetometer"]
+    expect tab.texts(css("td:nth-child(8)"))[..4] == ["Top deck", "", "", "Shadow deck"]
+    expect tab.texts(css("td .badge"))[..4]
+      == ["Not answered", "No deck yet", "No deck yet", "Accepted"]
+  })
+}
