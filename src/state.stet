@@ -82,6 +82,7 @@ pub State is store.Tables
 
 // The rules and the mutations both call these, so only their own claims would notice a slip.
 pub fn State.figures_on(self, deck_id: Str) -> List<Figures> {
+  claim result.size == @instruments.rows_with(it => it.deck, deck_id).size()
   claim every id: Text {
     if @instruments.row(id) is some(it) and it.deck_id == deck_id { result.has(it.figures) }
   }
