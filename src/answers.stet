@@ -8,6 +8,9 @@ import ./messages { MessageText }
 import ./state { State }
 
 export mutation accept(user: User, edit db: State, edit tx: Tx, seen: Seen<Question>) {
+  claim succeeds == is_asked(old db, user.id, seen.value)
+  claim if succeeds { is_answered(db, seen.value, :accepted) }
+
   give(edit db, edit tx, user, seen, :accepted)
 }
 
@@ -19,6 +22,9 @@ export mutation raise_concern(
   seen: Seen<Question>,
   reason: MessageText,
 ) {
+  claim succeeds == is_asked(old db, user.id, seen.value)
+  claim if succeeds { is_answered(db, seen.value, :concerned) }
+
   id = seen.value.instrument_id
   give(edit db, edit tx, user, seen, :concerned)
   messages.append(edit db, tx, id, access.instrument(db, user, id, :discuss), reason)
@@ -38,4 +44,20 @@ fn give(edit db: State, edit tx: Tx, user: User, seen: Seen<Question>, answer: A
   history.record(edit db, edit tx, id, instrument, :answered(answer))
   deck.answers[id] = answer
   db.decks.put(deck_id, deck)
+}
+
+// Whether this is what an up-to-date screen would be asking that customer.
+spec fn is_asked(db: State, user_id: Str, question: Question) -> Bool {
+  db.instruments.row(question.instrument_id) is some(instrument)
+    and instrument.owner_id == user_id
+    and instrument.deck_id == question.deck_id
+    and db.decks.row(question.deck_id) is some(deck)
+    and deck.round == question.round
+    and deck.answers.get(question.instrument_id) == question.answer
+}
+
+spec fn is_answered(db: State, question: Question, answer: Answer) -> Bool {
+  db.decks.row(question.deck_id) is some(deck)
+    and deck.round == question.round
+    and deck.answers.get(question.instrument_id) == answer
 }

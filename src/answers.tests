@@ -83,6 +83,16 @@ test "neither a neighbor nor an engineer can accept for a customer" with scenari
   })
 }
 
+test "an acceptance leaves a neighbor's concern standing" with scenarios {
+  play(() => {
+    Cast { ann, bo, drill, camera, .. } = proposed()
+    bo.send(Server.answers.raise_concern(question(bo, camera), "Too dusty."))
+    ann.send(acceptance(ann, drill))
+    expect ann.send(Server.overview.get()).instruments.map(it => it.answer)
+      == [some(Answer.accepted), some(Answer.concerned), none]
+  })
+}
+
 test "a move clears the decks that it leaves and joins, and no others" with scenarios {
   play(() => {
     Cast { eve, top, side, drill, .. } = agreed()

@@ -2,6 +2,7 @@ import server/scenarios { TestClient }
 import ../share/figures { Mass }
 import ../share/lander { Name }
 import ./account { joined }
+import ./answers { Cast, acceptance, accepted, proposed }
 import ./instruments { entered }
 import ./main { play }
 import ./people { invited }
@@ -59,5 +60,17 @@ test "a deck can't be weakened below its load, or removed while it has one" with
     expect eve.send(Server.decks.remove(Seen.of(top))) fails e
       and e.message == "Take the instruments off this deck first."
     expect eve.send(change_limit(top, 10)).mass_limit == 10
+  })
+}
+
+test "a new limit clears no acceptance, and doesn't revive an out-of-date one" with scenarios {
+  play(() => {
+    Cast { eve, ann, bo, top, drill, camera, mirror, .. } = proposed()
+    late = acceptance(ann, drill)
+    place(eve, top, [mirror])
+    bo.send(acceptance(bo, camera))
+    _ = eve.send(change_limit(first_deck(eve), 40))
+    expect ann.send(late) fails e and e.code == "changed_elsewhere"
+    expect accepted(eve) == "Camera"
   })
 }

@@ -177,6 +177,24 @@ pub State is saved_state.Stored {
     kept_answers = tx.keeps_rule("only its customer can answer for an instrument", only_own_answers)
     proved require kept_answers
 
+    answers_stay = decks.all_changes(before.decks, (_, was, now) => {
+      (some(old_deck), some(deck)) = (was, now) else return true
+      (deck.round > old_deck.round and deck.answers.is_empty())
+        or old_deck.answers.all((id, _) => deck.answers.has(id))
+    })
+
+    kept_staying = tx.keeps_rule("an answer is only erased by a new round", answers_stay)
+    proved require kept_staying
+
+    // If a round came again, a screen from the first time could answer for the second.
+    rounds_go_up = decks.all_changes(before.decks, (_, was, now) => {
+      (some(old_deck), some(deck)) = (was, now) else return true
+      deck.round >= old_deck.round
+    })
+
+    kept_rounds = tx.keeps_rule("a deck's round never goes back", rounds_go_up)
+    proved require kept_rounds
+
     answers_cleared = instruments.all_changes(before.instruments, (_, was, now) => {
       (was?.figures == now?.figures and was?.deck_id == now?.deck_id)
         or (is_reopened(before, after, was?.deck_id) and is_reopened(before, after, now?.deck_id))

@@ -31,6 +31,12 @@ fn answer(edit db: State, id: Str, given: Answer) {
   _ = db.decks.update("top", deck => { deck.answers[id] = given })
 }
 
+// Adds the deck if there isn't one.
+fn set_limit(edit db: State, id: Str, mass_limit: Mass) {
+  deck = db.decks.get(id) else Deck { name: "New", mass_limit }
+  db.decks.put(id, Deck { ..deck, mass_limit })
+}
+
 // Saves an instrument, and reopens the top deck as a mutation would.
 fn regroup(edit db: State, id: Str, instrument: Instrument) {
   db.instruments.put(id, instrument)
@@ -74,9 +80,9 @@ test "only its customer can enter or edit an instrument" {
 
 test "only an engineer can set up a deck" {
   rule = "only an engineer can set up a deck"
-  (id, deck) = (each("top", "new"), Deck { name: "Top", mass_limit: 99 })
-  expect broken_rule("eve", :engineer, db => db.decks.put(id, deck)) == ""
-  expect broken_rule("ann", db => db.decks.put(id, deck)) == rule
+  id = each("top", "new")
+  expect broken_rule("eve", :engineer, db => set_limit(edit db, id, 99)) == ""
+  expect broken_rule("ann", db => set_limit(edit db, id, 99)) == rule
   expect broken_rule("ann", db => db.decks.remove("top")) == rule
 }
 
@@ -106,11 +112,7 @@ test "a deck's group is within every limit" {
 
 test "a deck isn't weakened or removed under its load" {
   rule = "a deck isn't weakened or removed under its load"
-  expect broken_rule("eve", :engineer, db => db.decks.put("top", Deck {
-    name: "Top",
-    mass_limit: 9.9,
-  })) == rule
-
+  expect broken_rule("eve", :engineer, db => set_limit(edit db, "top", 9.9)) == rule
   expect broken_rule("eve", :engineer, db => db.decks.remove("top")) == rule
 }
 
@@ -123,6 +125,18 @@ test "only its customer can answer for an instrument" {
     db => answer(edit db, "camera", :concerned),
   ) == rule
   expect broken_rule("ann", db => answer(edit db, "drill", :accepted)) == rule
+}
+
+test "an answer is only erased by a new round" {
+  expect broken_rule("ann", each(Role.customer, Role.admin), db => {
+    _ = db.decks.update("top", deck => deck.answers.clear())
+  }) == "an answer is only erased by a new round"
+}
+
+test "a deck's round never goes back" {
+  expect broken_rule("ann", each(Role.customer, Role.admin), db => {
+    _ = db.decks.update("top", deck => { deck.round -= 1 })
+  }) == "a deck's round never goes back"
 }
 
 test "new figures or companions clear a deck's answers" {
