@@ -17,7 +17,11 @@ spec fn tolerates_noise(group: [Figures], at: Int) -> Bool {
   group.without(at).sum(it => it.noise.units) <= group[at].noise_tolerance.units
 }
 
-pub fn total_mass(group: [Figures]) -> Amount { group.sum(it => Amount(it.mass)) }
+pub fn total_mass(group: [Figures]) -> Amount {
+  claim result.units == group.sum(it => it.mass.units)
+
+  group.sum(it => Amount(it.mass))
+}
 
 // What the instrument at `at` gets from its neighbors.
 pub fn exposure(group: [Figures], at: Size, kind: Disturbance) -> Amount {
@@ -33,9 +37,30 @@ pub type Problem =
   | too_heavy(mass: Amount, limit: Amount)
   | disturbed(at: Size, kind: Disturbance, gets: Amount)
 
+// Whether the group really has this problem, with just this instrument, kind and amount.
+pub spec fn has_problem(group: [Figures], mass_limit: Amount, problem: Problem) -> Bool {
+  match problem {
+    :too_heavy(mass, limit) =>
+      mass.units == group.sum(it => it.mass.units) and limit == mass_limit and mass > limit
+    :disturbed(at, kind, gets) => gets_too_much(group, at, kind, gets)
+  }
+}
+
+spec fn gets_too_much(group: [Figures], at: Int, kind: Disturbance, gets: Amount) -> Bool {
+  at < group.size and match kind {
+    :heat =>
+      gets.units == group.without(at).sum(it => it.heat.units) and not tolerates_heat(group, at)
+    :noise =>
+      gets.units == group.without(at).sum(it => it.noise.units) and not tolerates_noise(group, at)
+  }
+}
+
 // Everything that keeps this group off a deck with this limit.
 pub fn problems(group: [Figures], mass_limit: Amount) -> List<Problem> {
   claim result.is_empty() == is_within_limits(group, mass_limit)
+  claim every problem: Problem {
+    result.count_of(problem) == if has_problem(group, mass_limit, problem) { 1 } else { 0 }
+  }
 
   var found = List<Problem>()
   mass = total_mass(group)
@@ -48,13 +73,28 @@ fn disturbances(group: [Figures], kind: Disturbance) -> List<Problem> {
     if kind is :heat { tolerates_heat(group, at) } else { tolerates_noise(group, at) }
   }
 
+  claim lists_disturbed(result, group, kind, group.size)
+
   var found = List<Problem>()
   for at, figures in group {
+    invariant lists_disturbed(found, group, kind, at)
+
     gets = exposure(group, at, kind)
     if gets > figures.tolerance(kind) { found.push(:disturbed(at, kind, gets)) }
   }
 
   found
+}
+
+// Whether `found` has each instrument before `end` that gets too much of `kind` once, and no more.
+spec fn lists_disturbed(found: [Problem], group: [Figures], kind: Disturbance, end: Int) -> Bool {
+  every problem: Problem {
+    is_due = problem is :disturbed(at, its_kind, gets)
+      and at < end
+      and its_kind == kind
+      and gets_too_much(group, at, kind, gets)
+    found.count_of(problem) == if is_due { 1 } else { 0 }
+  }
 }
 
 pub fn can_share(group: [Figures], mass_limit: Amount) -> Bool {

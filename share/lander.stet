@@ -92,6 +92,10 @@ pub fn Group.question_for(self, instrument: Instrument) -> Question {
 pub data Reason { kind: Disturbance?, text: Text }
 
 pub fn Group.problems(self) -> List<Reason> {
+  claim result.is_empty()
+    == fit.is_within_limits(@instruments.map(it => it.figures), @deck.mass_limit)
+  claim result.size == fit.problems(@figures(), @deck.mass_limit).size
+
   fit.problems(@figures(), @deck.mass_limit).map(problem => explain(problem, @instruments))
 }
 
