@@ -121,3 +121,21 @@ pub proof fn leaving_hurts_nobody(group: [Figures], mass_limit: Amount, leaver: 
   require is_within_limits(group, mass_limit) and leaver < group.size
   claim is_within_limits(group.without(leaver), mass_limit)
 }
+
+// Nor do several that leave at once.
+pub proof fn less_hurts_nobody(part: [Figures], group: [Figures], mass_limit: Amount) {
+  require is_within_limits(group, mass_limit) and every it in part { group.has(it) }
+  require part.sum(it => it.mass.units) <= group.sum(it => it.mass.units)
+  require part.sum(it => it.heat.units) <= group.sum(it => it.heat.units)
+  require part.sum(it => it.noise.units) <= group.sum(it => it.noise.units)
+  claim is_within_limits(part, mass_limit)
+}
+
+pub proof fn order_is_ignored(a: [Figures], b: [Figures], mass_limit: Amount) {
+  require is_permutation(a, b)
+  claim is_within_limits(a, mass_limit) == is_within_limits(b, mass_limit)
+
+  permutation_has_same_items(a, b)
+  if is_within_limits(a, mass_limit) { less_hurts_nobody(b, a, mass_limit) }
+  if is_within_limits(b, mass_limit) { less_hurts_nobody(a, b, mass_limit) }
+}

@@ -37,20 +37,7 @@ export mutation propose(
     }
   }
 
-  check_every_deck(db, user)
-}
-
-fn check_every_deck(db: State, user: User) {
-  claim if succeeds {
-    every id: Text {
-      if db.instruments.row(id)?.deck_id is some(its_deck) { db.deck_works(its_deck) }
-    }
-  }
-
-  in_use = Set.of(db.instruments.all().values().filter_map(it => it.deck_id))
-  for deck_id in in_use {
-    if not db.deck_works(deck_id) { fail misfit(overview.lander_for(db, user), deck_id) }
-  }
+  if db.broken_deck() is some(deck_id) { fail misfit(overview.lander_for(db, user), deck_id) }
 }
 
 fn misfit(planned: Lander, deck_id: Str) -> calls.CallError {

@@ -11,6 +11,8 @@ import ../share/lander { Answer, Description, Happening, Name }
 import ./deck_mail
 import ./roles { Role }
 
+part proofs/state
+
 // A form shows the message that follows each `where`.
 pub type UserName = Text
   where not it.is_blank() and it.char_count() <= 100, "Enter a name of up to 100 characters."
@@ -80,24 +82,73 @@ pub type State {
 
 pub State is store.Tables
 
-// The rules and the mutations both call these, so only their own claims would notice a slip.
-pub fn State.figures_on(self, deck_id: Str) -> List<Figures> {
-  claim result.size == @instruments.rows_with(it => it.deck, deck_id).size()
-  claim every id: Text {
-    if @instruments.row(id) is some(it) and it.deck_id == deck_id { result.has(it.figures) }
+// The id and the figures of each instrument on a deck, found without the index.
+pub spec fn State.aboard(self, deck_id: Str) -> [(Text, Figures)] {
+  claim result.all_distinct(it => it.0)
+  claim every (id, figures) in result {
+    @instruments.row(id) is some(it) and it.deck_id == deck_id and it.figures == figures
   }
 
-  @instruments.all_with_key(it => it.deck, deck_id).values().map(it => it.figures)
+  claim every id: Text {
+    if @instruments.row(id) is some(it) and it.deck_id == deck_id { result.has((id, it.figures)) }
+  }
+
+  @instruments.entries()
+    .filter(((_, it)) => it.deck_id == deck_id)
+    .map(((id, it)) => (id, it.figures))
 }
 
-pub fn State.is_empty_deck(self, id: Str) -> Bool { @instruments.count_by(it => it.deck, id) == 0 }
-
 // Whether the deck exists, and its group is within its mass limit and every tolerance.
-pub fn State.deck_works(self, id: Str) -> Bool {
-  claim result
-    == (@decks.row(id) is some(it) and fit.is_within_limits(@figures_on(id), it.mass_limit))
+pub spec fn State.is_within_limits(self, deck_id: Str) -> Bool {
+  opaque
 
-  @decks.get(id) is some(deck) and fit.can_share(@figures_on(id), deck.mass_limit)
+  @decks.row(deck_id) is some(deck)
+    and fit.is_within_limits(@aboard(deck_id).map(it => it.1), deck.mass_limit)
+}
+
+pub spec fn State.is_valid(self) -> Bool {
+  every id: Text {
+    if @instruments.row(id)?.deck_id is some(deck_id) { @is_within_limits(deck_id) }
+  }
+}
+
+pub proof fn new_state_is_valid() { claim State {}.is_valid() }
+
+// The rules and the mutations both call these, so only their own claims would notice a slip.
+pub fn State.figures_on(self, deck_id: Str) -> List<Figures> {
+  claim is_permutation(result, @aboard(deck_id).map(it => it.1))
+
+  rows = @instruments.all_with_key(it => it.deck, deck_id).to_list()
+  spec found = rows.map(((id, it)) => (id, it.figures))
+  proof same_rows_reordered(found, @aboard(deck_id))
+  prove found.map(it => it.1) == rows.map(((_, it)) => it.figures)
+  rows.map(((_, it)) => it.figures)
+}
+
+pub fn State.is_empty_deck(self, id: Str) -> Bool {
+  claim result == every key: Text { @instruments.row(key)?.deck_id != id }
+
+  @instruments.count_by(it => it.deck, id) == 0
+}
+
+pub fn State.deck_works(self, id: Str) -> Bool {
+  claim result == @is_within_limits(id)
+
+  deck = @decks.get(id) else return false
+  group = @figures_on(id)
+  proof fit.order_is_ignored(group, @aboard(id).map(it => it.1), deck.mass_limit)
+  fit.can_share(group, deck.mass_limit)
+}
+
+// The id of a deck that has instruments and doesn't work, if there is one.
+pub fn State.broken_deck(self) -> Text? {
+  claim (result is none) == @is_valid()
+
+  for id in Set.of(@instruments.all().values().filter_map(it => it.deck_id)) {
+    if not @deck_works(id) { return id }
+  }
+
+  none
 }
 
 pub const database = saved_state.Database<State>.new()
@@ -219,7 +270,6 @@ pub State is saved_state.Stored {
   fn invariants(before: State, after: State, edit checks: saved_state.Checks) {
     State { instruments, decks, .. } = after
 
-    // A deck that only loses an instrument needs no test, by `fit.leaving_hurts_nobody`.
     groups_work = instruments.all_new_values(
       before.instruments,
       it => (it.deck_id, it.figures),
@@ -236,6 +286,15 @@ pub State is saved_state.Stored {
 
     kept_limits = checks.keeps_rule("a deck isn't weakened or removed under its load", decks_hold)
     proved require kept_limits
+
+    // At a start, `before` is empty. The rules above then test every row, but in a way that a proof
+    // can't follow.
+    starts_valid = before.instruments.size() > 0 or after.broken_deck() is none
+    checks.guard_rule("the saved decks are within every limit", starts_valid)
+
+    // So every deck is within its limits after every change, even one that wasn't tested.
+    proof stays_valid(before, after)
+    proved require if before.is_valid() and checks.have_passed() { after.is_valid() }
   }
 }
 

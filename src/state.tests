@@ -110,6 +110,19 @@ test "a deck's group is within every limit" {
   expect broken_rule("eve", :engineer, db => db.instruments.put("drill", adrift)) == rule
 }
 
+test "twins each count toward their deck's load, and another deck's instruments don't" {
+  var db = State {}
+  set_limit(edit db, "top", 21)
+  set_limit(edit db, "side", 10)
+  db.instruments.insert("a", on_top("ann", "A", sample(mass: 1)))
+  db.instruments.insert("b", on_top("ann", "B"))
+  db.instruments.insert("twin", on_top("ann", "Twin"))
+  db.instruments.insert("other", Instrument { ..owned_by("ann", "Other"), deck_id: "side" })
+  expect db.broken_deck() is none
+  set_limit(edit db, "top", 20.9)
+  expect db.broken_deck() == "top"
+}
+
 test "a deck isn't weakened or removed under its load" {
   rule = "a deck isn't weakened or removed under its load"
   expect broken_rule("eve", :engineer, db => set_limit(edit db, "top", 9.9)) == rule
