@@ -58,6 +58,11 @@ pub fn Lander.unplaced(self) -> List<Instrument> { @instruments.filter(it => it.
 pub data Group { deck: Deck, instruments: List<Instrument> }
 
 pub fn Lander.groups(self) -> List<Group> {
+  claim result.map(it => it.deck) == @decks
+  claim every group in result {
+    group.instruments == @instruments.filter(it => it.deck_id == group.deck.id)
+  }
+
   @decks.map(deck => Group { deck, instruments: @instruments.filter(it => it.deck_id == deck.id) })
 }
 
@@ -72,6 +77,9 @@ pub fn Group.figures(self) -> List<Figures> { @instruments.map(it => it.figures)
 pub fn Group.acceptances(self) -> Int { @instruments.count(it => it.answer is some(:accepted)) }
 
 pub fn Group.is_agreed(self) -> Bool {
+  claim result
+    == (@instruments.size > 0 and every it in @instruments { it.answer is some(:accepted) })
+
   not @instruments.is_empty() and @acceptances() == @instruments.size
 }
 

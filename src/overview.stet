@@ -6,9 +6,82 @@ import ./access
 import ./account
 import ./state { State }
 
-export query get(user: User, db: State) -> Lander { lander_for(db, user) }
+export query get(user: User, db: State) -> Lander {
+  claim if db.is_valid() { succeeds }
+  claim if succeeds { shows(result, db, user.id) }
+
+  lander_for(db, user)
+}
+
+// Whether `lander` has every saved deck and instrument once, as it's saved, and nothing else.
+pub spec fn shows(lander: Lander, db: State, user_id: Str) -> Bool {
+  lander.decks.map(it => it.id) == db.decks.entries().map(it => it.0)
+    and lander.instruments.map(it => it.id) == db.instruments.entries().map(it => it.0)
+    and (every deck in lander.decks { shows_deck(deck, db) })
+    and (every instrument in lander.instruments { shows_instrument(instrument, db, user_id) })
+}
+
+spec fn shows_deck(shown: Deck, db: State) -> Bool {
+  db.decks.row(shown.id) is some(saved)
+    and shown.name == saved.name
+    and shown.mass_limit == saved.mass_limit
+    and shown.round == saved.round
+}
+
+spec fn shows_instrument(shown: Instrument, db: State, user_id: Str) -> Bool {
+  db.instruments.row(shown.id) is some(saved)
+    and shown.name == saved.name
+    and shown.description == saved.description
+    and shown.figures == saved.figures
+    and shown.customer == (db.names.row(saved.owner_id) else "")
+    and shown.is_mine == (saved.owner_id == user_id)
+    and shown.deck_id == saved.deck_id
+    and shown.answer == db.answer_for(shown.id)
+}
+
+// A deck is shown as agreed just when it has instruments, and each has a saved acceptance.
+pub proof fn agreement_is_real(lander: Lander, db: State, user_id: Text, at: Size) {
+  require shows(lander, db, user_id) and at < lander.decks.size
+
+  spec deck_id = lander.decks[at].id
+  claim if lander.groups() returns groups {
+    groups[at].is_agreed()
+      == ((any id: Text { db.instruments.row(id)?.deck_id == deck_id }) and every id: Text {
+        if db.instruments.row(id)?.deck_id == deck_id { db.answer_for(id) is some(:accepted) }
+      })
+  }
+}
+
+// The group that's shown on a deck is the one that the server's rules test.
+pub proof fn group_is_real(lander: Lander, db: State, user_id: Text, deck_id: Text) {
+  require shows(lander, db, user_id)
+  claim lander.instruments.filter(it => it.deck_id == deck_id).map(it => it.figures)
+    == db.aboard(deck_id).map(it => it.1)
+
+  (shown, saved) = (lander.instruments, db.instruments.entries())
+  prove shown.size == saved.size
+  prove every i in 0..shown.size { shown[i].id == saved[i].0 }
+  prove every i in 0..shown.size {
+    shown[i].deck_id == saved[i].1.deck_id and shown[i].figures == saved[i].1.figures
+  }
+
+  prove every n in 0..=shown.size {
+    shown[..n].filter(it => it.deck_id == deck_id).map(it => it.figures)
+      == saved[..n].filter(((_, it)) => it.deck_id == deck_id).map(((_, it)) => it.figures)
+  }
+}
 
 pub fn lander_for(db: State, user: User) -> Lander {
+  claim if db.is_valid() { succeeds }
+  claim if succeeds { shows(result, db, user.id) }
+
+  prove if db.is_valid() {
+    every (id, saved) in db.instruments.entries() {
+      db.instruments.row(id) == saved
+        and if saved.deck_id is some(deck_id) { db.decks.row(deck_id) is not none }
+    }
+  }
+
   Lander {
     decks: access.decks(db, user).map(((id, saved)) => shown_deck(id, saved)),
     instruments: access.instruments(db, user)

@@ -82,6 +82,12 @@ pub type State {
 
 pub State is store.Tables
 
+pub spec fn State.answer_for(self, id: Str) -> Answer? {
+  deck_id = try @instruments.row(id)?.deck_id
+  deck = try @decks.row(deck_id)
+  deck.answers.get(id)
+}
+
 // The id and the figures of each instrument on a deck, found without the index.
 pub spec fn State.aboard(self, deck_id: Str) -> [(Text, Figures)] {
   claim result.all_distinct(it => it.0)
@@ -101,6 +107,8 @@ pub spec fn State.aboard(self, deck_id: Str) -> [(Text, Figures)] {
 // Whether the deck exists, and its group is within its mass limit and every tolerance.
 pub spec fn State.is_within_limits(self, deck_id: Str) -> Bool {
   opaque
+
+  claim if result { @decks.row(deck_id) is not none }
 
   @decks.row(deck_id) is some(deck)
     and fit.is_within_limits(@aboard(deck_id).map(it => it.1), deck.mass_limit)
