@@ -33,7 +33,7 @@
 - Changing a name, a description or a deck's limit clears no acceptance. Nor does saving the same figures again.
 - Whatever clears a deck's acceptances clears its concerns too.
 - A deck's limit can't be set below what it carries, and only an empty deck can be removed.
-- A proposal is saved whole or not at all. Decks that it doesn't touch keep their acceptances.
+- A proposal is saved whole or not at all. Decks whose groups it doesn't change keep their acceptances. It's refused if it names an instrument twice.
 - A customer can change their answer at any time. Their neighbors see that they have a concern, but not the reason.
 - A deck is agreed when it has instruments and every one of them has accepted, even if there's only one.
 - Withdrawing an instrument deletes its messages, and keeps its history.

@@ -54,6 +54,8 @@ pub fn Lander.instrument(self, id: Str) -> Instrument? {
 
 pub fn Lander.unplaced(self) -> List<Instrument> { @instruments.filter(it => it.deck_id is none) }
 
+pub fn Lander.acceptances(self) -> Int { @instruments.count(it => it.answer is some(:accepted)) }
+
 // A deck, and the instruments on it.
 pub data Group { deck: Deck, instruments: List<Instrument> }
 

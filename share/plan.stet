@@ -1,8 +1,13 @@
 // A plan is a list of moves that an engineer is trying out, or proposing.
-import ./lander { Lander }
+import ./lander { Instrument, Lander }
 
 // `to` is a deck's id, or none to take the instrument off its deck.
 pub data Move { instrument_id: Text, to: Text? }
+
+fn destination(instrument: Instrument, moves: [Move]) -> Text? {
+  move = moves.last_where(it => it.instrument_id == instrument.id) else return instrument.deck_id
+  move.to
+}
 
 // The lander as it would be after these moves.
 pub fn preview(now: Lander, moves: [Move]) -> Lander {
@@ -10,9 +15,7 @@ pub fn preview(now: Lander, moves: [Move]) -> Lander {
   var planned = copy now
   for edit instrument in planned.instruments {
     if asked_again.has(instrument) { instrument.answer = none }
-    if moves.last_where(it => it.instrument_id == instrument.id) is some(move) {
-      instrument.deck_id = move.to
-    }
+    instrument.deck_id = destination(instrument, moves)
   }
 
   planned
@@ -21,11 +24,9 @@ pub fn preview(now: Lander, moves: [Move]) -> Lander {
 // The part of the lander that a plan depends on: the instruments that move, the decks that they
 // leave or join, and everything else on those decks.
 pub fn affected(now: Lander, moves: [Move]) -> Lander {
-  moving = now.instruments.filter(it => moves.any(move => move.instrument_id == it.id))
-  decks = now.decks.filter(deck => {
-    moves.any(move => move.to == deck.id) or moving.any(it => it.deck_id == deck.id)
-  })
-
+  moving = now.instruments.filter(it => destination(it, moves) != it.deck_id)
+  ends = moving.map(it => it.deck_id) + moving.map(it => destination(it, moves))
+  decks = now.decks.filter(deck => ends.has(deck.id))
   instruments =
     now.instruments.filter(it => moving.has(it) or decks.any(deck => it.deck_id == deck.id))
   Lander { decks, instruments }

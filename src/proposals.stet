@@ -23,6 +23,10 @@ export mutation propose(
     message: "These decks have changed since you looked. Check the plan, and propose it again.",
   )
 
+  if Set.of(moves.map(it => it.instrument_id)).size < moves.size {
+    fail calls.invalid("A proposal can only move an instrument once.")
+  }
+
   spec start = db.decks
   for move in moves {
     // A deck may be reopened by several moves, and its round only ever goes up.

@@ -3,6 +3,7 @@ import tasks
 import server/scenarios { TestClient }
 import ../share/figures { sample }
 import ./account { joined }
+import ./answers { Cast, accepted, agreed }
 import ./decks { added_deck, engineer }
 import ./instruments { entered }
 import ./main { play }
@@ -52,6 +53,28 @@ test "two full decks can swap their instruments" with scenarios {
     eve.send(proposal(eve, moves_to(top, [radio]) + moves_to(side, [drill])))
     eve.send(proposal(eve, moves_to(top, [drill]) + moves_to(side, [radio])))
     expect loads(ann) == ["Drill", "Radio"]
+  })
+}
+
+test "a proposal does what its preview showed, even if a move goes nowhere" with scenarios {
+  play(() => {
+    Cast { eve, top, side, drill, mirror, .. } = agreed()
+    moves = moves_to(each(some(top), some(side), none), [drill])
+      + moves_to(each(some(top), some(side), none), [mirror])
+    was = eve.send(Server.overview.get())
+    eve.send(proposal(eve, moves))
+    now = eve.send(Server.overview.get())
+    expect plan.affected(was, moves).acceptances() == now.instruments.count(it => it.answer is none)
+    expect now.instruments == plan.preview(was, moves).instruments
+  })
+}
+
+test "a proposal can't clear a deck by moving an instrument away and back" with scenarios {
+  play(() => {
+    Cast { eve, top, side, drill, .. } = agreed()
+    expect eve.send(proposal(eve, moves_to(side, [drill]) + moves_to(top, [drill]))) fails e
+      and e.message == "A proposal can only move an instrument once."
+    expect accepted(eve) == "Drill Camera Mirror"
   })
 }
 

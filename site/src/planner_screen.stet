@@ -134,7 +134,7 @@ action propose(affected: Lander, moves: List<Move>) {
 
 fn consequences(affected: Lander) -> Text {
   decks = in_words(affected.decks.map(it => Text(it.name)))
-  cleared = affected.groups().sum(it => it.acceptances())
+  cleared = affected.acceptances()
   acceptances: Text = if cleared == 0 {
     "no acceptances"
   } else {
