@@ -4,26 +4,64 @@ import ./lander { Instrument, Lander }
 // `to` is a deck's id, or none to take the instrument off its deck.
 pub data Move { instrument_id: Text, to: Text? }
 
-fn destination(instrument: Instrument, moves: [Move]) -> Text? {
+pub fn destination(instrument: Instrument, moves: [Move]) -> Text? {
+  claim if any move in moves { move.instrument_id == instrument.id } {
+    any move in moves { move.instrument_id == instrument.id and move.to == result }
+  } else {
+    result == instrument.deck_id
+  }
+
   move = moves.last_where(it => it.instrument_id == instrument.id) else return instrument.deck_id
   move.to
 }
 
+// Whether an instrument leaves this deck or joins it.
+pub spec fn regroups(now: Lander, moves: [Move], deck_id: Text) -> Bool {
+  any it in now.instruments {
+    (it.deck_id == deck_id) != (destination(it, moves) == deck_id)
+  }
+}
+
+pub spec fn is_asked_again(instrument: Instrument, now: Lander, moves: [Move]) -> Bool {
+  destination(instrument, moves) != instrument.deck_id or any deck in now.decks {
+    instrument.deck_id == deck.id and regroups(now, moves, deck.id)
+  }
+}
+
+pub spec fn outcome(now: Lander, moves: [Move]) -> [Instrument] {
+  now.instruments.map(it => Instrument {
+    ..it,
+    deck_id: destination(it, moves),
+    answer: if is_asked_again(it, now, moves) { none } else { it.answer },
+  })
+}
+
 // The lander as it would be after these moves.
 pub fn preview(now: Lander, moves: [Move]) -> Lander {
-  asked_again = affected(now, moves).instruments
-  var planned = copy now
-  for edit instrument in planned.instruments {
-    if asked_again.has(instrument) { instrument.answer = none }
-    instrument.deck_id = destination(instrument, moves)
-  }
+  claim result.decks == now.decks
+  claim result.instruments == outcome(now, moves)
 
-  planned
+  asked_again = affected(now, moves).instruments
+  instruments = now.instruments.map(it => Instrument {
+    ..it,
+    deck_id: destination(it, moves),
+    answer: if asked_again.has(it) { none } else { it.answer },
+  })
+
+  Lander { decks: now.decks, instruments }
 }
 
 // The part of the lander that a plan depends on: the instruments that move, the decks that they
 // leave or join, and everything else on those decks.
 pub fn affected(now: Lander, moves: [Move]) -> Lander {
+  claim result.decks == now.decks.filter(it => regroups(now, moves, it.id))
+  claim result.instruments == now.instruments.filter(it => is_asked_again(it, now, moves))
+
+  // So its acceptances are those that the plan clears.
+  claim result.acceptances()
+    == now.instruments.count(it => it.answer is some(:accepted))
+      - outcome(now, moves).count(it => it.answer is some(:accepted))
+
   moving = now.instruments.filter(it => destination(it, moves) != it.deck_id)
   ends = moving.map(it => it.deck_id) + moving.map(it => destination(it, moves))
   decks = now.decks.filter(deck => ends.has(deck.id))

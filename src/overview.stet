@@ -16,9 +16,13 @@ export query get(user: User, db: State) -> Lander {
 // Whether `lander` has every saved deck and instrument once, as it's saved, and nothing else.
 pub spec fn shows(lander: Lander, db: State, user_id: Str) -> Bool {
   lander.decks.map(it => it.id) == db.decks.entries().map(it => it.0)
-    and lander.instruments.map(it => it.id) == db.instruments.entries().map(it => it.0)
     and (every deck in lander.decks { shows_deck(deck, db) })
-    and (every instrument in lander.instruments { shows_instrument(instrument, db, user_id) })
+    and shows_instruments(lander.instruments, db, user_id)
+}
+
+pub spec fn shows_instruments(shown: [Instrument], db: State, user_id: Str) -> Bool {
+  shown.map(it => it.id) == db.instruments.entries().map(it => it.0)
+    and every instrument in shown { shows_instrument(instrument, db, user_id) }
 }
 
 spec fn shows_deck(shown: Deck, db: State) -> Bool {
@@ -28,7 +32,7 @@ spec fn shows_deck(shown: Deck, db: State) -> Bool {
     and shown.round == saved.round
 }
 
-spec fn shows_instrument(shown: Instrument, db: State, user_id: Str) -> Bool {
+pub spec fn shows_instrument(shown: Instrument, db: State, user_id: Str) -> Bool {
   db.instruments.row(shown.id) is some(saved)
     and shown.name == saved.name
     and shown.description == saved.description
@@ -36,6 +40,7 @@ spec fn shows_instrument(shown: Instrument, db: State, user_id: Str) -> Bool {
     and shown.customer == (db.names.row(saved.owner_id) else "")
     and shown.is_mine == (saved.owner_id == user_id)
     and shown.deck_id == saved.deck_id
+    and (if shown.deck_id is some(deck_id) { db.decks.row(deck_id) is not none })
     and shown.answer == db.answer_for(shown.id)
 }
 
@@ -53,12 +58,12 @@ pub proof fn agreement_is_real(lander: Lander, db: State, user_id: Text, at: Siz
 }
 
 // The group that's shown on a deck is the one that the server's rules test.
-pub proof fn group_is_real(lander: Lander, db: State, user_id: Text, deck_id: Text) {
-  require shows(lander, db, user_id)
-  claim lander.instruments.filter(it => it.deck_id == deck_id).map(it => it.figures)
+pub proof fn group_is_real(shown: [Instrument], db: State, user_id: Text, deck_id: Text) {
+  require shows_instruments(shown, db, user_id)
+  claim shown.filter(it => it.deck_id == deck_id).map(it => it.figures)
     == db.aboard(deck_id).map(it => it.1)
 
-  (shown, saved) = (lander.instruments, db.instruments.entries())
+  saved = db.instruments.entries()
   prove shown.size == saved.size
   prove every i in 0..shown.size { shown[i].id == saved[i].0 }
   prove every i in 0..shown.size {

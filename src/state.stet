@@ -122,6 +122,15 @@ pub spec fn State.is_valid(self) -> Bool {
 
 pub proof fn new_state_is_valid() { claim State {}.is_valid() }
 
+pub proof fn every_deck_is_within_limits(db: State, deck_id: Text) {
+  require db.is_valid() and db.decks.row(deck_id) is not none
+  claim db.is_within_limits(deck_id)
+
+  if db.aboard(deck_id).size > 0 {
+    prove db.instruments.row(db.aboard(deck_id)[0].0)?.deck_id == deck_id
+  }
+}
+
 // The rules and the mutations both call these, so only their own claims would notice a slip.
 pub fn State.figures_on(self, deck_id: Str) -> List<Figures> {
   claim is_permutation(result, @aboard(deck_id).map(it => it.1))
