@@ -254,6 +254,14 @@ pub State is saved_state.Stored {
     kept_staying = tx.keeps_rule("an answer is only erased by a new round", answers_stay)
     proved require kept_staying
 
+    rounds_have_cause = decks.all_changes(before.decks, (id, was, now) => {
+      (some(old_deck), some(deck)) = (was, now) else return true
+      deck.round <= old_deck.round or has_gained(before, after, id) or has_gained(after, before, id)
+    })
+
+    kept_cause = tx.keeps_rule("only a changed group starts a new round", rounds_have_cause)
+    proved require kept_cause
+
     // If a round came again, a screen from the first time could answer for the second.
     rounds_go_up = decks.all_changes(before.decks, (_, was, now) => {
       (some(old_deck), some(deck)) = (was, now) else return true
@@ -320,4 +328,14 @@ fn is_reopened(before: State, after: State, deck_id: Text?) -> Bool {
   id = deck_id else return true
   deck = after.decks.get(id) else return true
   deck.answers.is_empty() and before.decks.get(id) is some(was) and deck.round > was.round
+}
+
+// Whether the deck has an instrument in `now` that it didn't have in `was`, with those figures.
+fn has_gained(was: State, now: State, deck_id: Str) -> Bool {
+  claim result != gains_nothing(was, now, deck_id)
+
+  now.instruments.all_with_key(it => it.deck, deck_id).to_list().any(((id, it)) => {
+    earlier = was.instruments.get(id)
+    earlier?.deck_id != deck_id or earlier?.figures != it.figures
+  })
 }

@@ -146,6 +146,15 @@ test "an answer is only erased by a new round" {
   }) == "an answer is only erased by a new round"
 }
 
+test "only a changed group starts a new round" {
+  (id, changed) = each(
+    ("camera", on_top("bo", "Renamed", camera_figures)),
+    ("elsewhere", owned_by("bo", "Mirror")),
+  )
+  expect broken_rule("bo", each(Role.customer, Role.admin), db => regroup(edit db, id, changed))
+    == "only a changed group starts a new round"
+}
+
 test "a deck's round never goes back" {
   expect broken_rule("ann", each(Role.customer, Role.admin), db => {
     _ = db.decks.update("top", deck => { deck.round -= 1 })

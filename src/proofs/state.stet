@@ -66,7 +66,7 @@ proof fn stays_within_limits(before: State, after: State, deck_id: Text) {
   }
 }
 
-spec fn gains_nothing(before: State, after: State, deck_id: Text) -> Bool {
+spec fn gains_nothing(before: State, after: State, deck_id: Str) -> Bool {
   every id: Text {
     if after.instruments.row(id) is some(now) and now.deck_id == deck_id {
       was_there(before, id, now)
