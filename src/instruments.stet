@@ -53,7 +53,7 @@ export mutation withdraw(user: User, edit db: State, edit tx: Tx, seen: Seen<lan
   history.record(edit db, edit tx, id, saved, :withdrawn)
   placing.reopen(edit db, saved.deck_id)
   db.instruments.remove(id)
-  for key in db.messages.all().under(id).keys() { db.messages.remove(key) }
+  _ = db.messages.remove_range(:under(id))
 }
 
 fn check_name_is_free(db: State, id: Str, name: Str) {

@@ -1,5 +1,6 @@
 import server/scenarios { TestClient, wait }
 import ./answers { Cast, acceptance, accepted, agreed, proposed, question }
+import ./instruments { withdrawal }
 import ./main { play }
 
 fn inbox(person: TestClient) -> List<Text> {
@@ -42,5 +43,14 @@ test "a late acceptance doesn't undo a newer concern" with scenarios {
     late = acceptance(ann, drill)
     ann.send(Server.answers.raise_concern(question(ann, drill), "Too tight."))
     expect ann.send(late) fails e and e.code == "changed_elsewhere"
+  })
+}
+
+test "withdrawing an instrument leaves its customer's other threads" with scenarios {
+  play(() => {
+    Cast { eve, bo, camera, mirror, .. } = proposed()
+    for id in [camera, mirror, camera] { bo.send(Server.messages.send(id, "Hello")) }
+    bo.send(withdrawal(bo, camera))
+    expect inbox(eve) == ["Mirror: Hello"]
   })
 }

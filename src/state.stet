@@ -120,7 +120,14 @@ pub spec fn State.is_valid(self) -> Bool {
   }
 }
 
-pub proof fn new_state_is_valid() { claim State {}.is_valid() }
+// Whether each message is about an instrument that's still there, and belongs to its customer.
+pub spec fn State.are_messages_filed(self) -> Bool {
+  every key: (Text, Int) {
+    if @messages.row(key) is some(it) { @instruments.row(key.0)?.owner_id == it.owner }
+  }
+}
+
+pub proof fn new_state_is_valid() { claim State {}.is_valid() and State {}.are_messages_filed() }
 
 pub proof fn every_deck_is_within_limits(db: State, deck_id: Text) {
   require db.is_valid() and db.decks.row(deck_id) is not none
@@ -289,11 +296,14 @@ pub State is saved_state.Stored {
     only_own_threads = messages.all_old_rows(before.messages, it => it.owner == tx.user_id)
       and messages.all_new_values(before.messages, it => it.owner, owner => owner == tx.user_id)
     tx.guard_rule("a customer can't touch another's messages", only_own_threads or is_staff)
+    if not tx.skips_proof {
+      proved require if before.are_messages_filed() { only_own_threads or is_staff }
+    }
   }
 
   // These also hold of the rows that a new release starts with.
   fn invariants(before: State, after: State, edit checks: saved_state.Checks) {
-    State { instruments, decks, .. } = after
+    State { instruments, decks, messages, .. } = after
 
     groups_work = instruments.all_new_values(
       before.instruments,
@@ -320,6 +330,23 @@ pub State is saved_state.Stored {
     // So every deck is within its limits after every change, even one that wasn't tested.
     proof stays_valid(before, after)
     proved require if before.is_valid() and checks.have_passed() { after.is_valid() }
+
+    are_filed = messages.all_changes(before.messages, ((id, _), _, now) => {
+      now is none or now?.owner == instruments.get(id)?.owner_id
+    })
+
+    kept_filing = checks.keeps_rule("a message belongs to its instrument's customer", are_filed)
+    proved require kept_filing
+
+    none_left = instruments.all_changes(before.instruments, (id, was, now) => {
+      was is none or was?.owner_id == now?.owner_id or messages.count_under(id) == 0
+    })
+
+    kept_deleting = checks.keeps_rule("an instrument's messages go with it", none_left)
+    proved require kept_deleting
+    proved require if before.are_messages_filed() and checks.have_passed() {
+      after.are_messages_filed()
+    }
   }
 }
 

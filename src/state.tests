@@ -43,6 +43,11 @@ fn regroup(edit db: State, id: Str, instrument: Instrument) {
   db.decks.put("top", Deck { name: "Top", mass_limit: 30, round: 1 })
 }
 
+fn withdraw_drill(edit db: State) {
+  db.instruments.remove("drill")
+  db.messages.remove(("drill", 0))
+}
+
 // Returns the rule that stops `user_id` from making this edit, or "" if none does. Ann's drill is
 // on no deck, and Bo's camera is on the top one.
 fn broken_rule(user_id: Str, role: Role = :customer, make_edit: fn(edit State)) -> Text {
@@ -180,8 +185,8 @@ test "new figures or companions clear a deck's answers" {
 
 test "a customer can't move or withdraw another's instrument" {
   rule = "a customer can't move or withdraw another's instrument"
-  expect broken_rule("ann", db => db.instruments.remove("drill")) == ""
-  expect broken_rule("eve", :engineer, db => db.instruments.remove("drill")) == ""
+  expect broken_rule("ann", db => withdraw_drill(edit db)) == ""
+  expect broken_rule("eve", :engineer, db => withdraw_drill(edit db)) == ""
   expect broken_rule("bo", db => db.instruments.remove("drill")) == rule
   expect broken_rule(
     "ann",
@@ -202,4 +207,17 @@ test "a customer can't touch another's messages" {
   expect broken_rule("ann", db => db.messages.put(("drill", 1), message_for("ann"))) == ""
   expect broken_rule("bo", db => db.messages.put(("drill", 1), message_for("ann"))) == rule
   expect broken_rule("bo", db => db.messages.remove(("drill", 0))) == rule
+}
+
+test "a message belongs to its instrument's customer" {
+  expect broken_rule("eve", :engineer, db => db.messages.put(("camera", 0), message_for("bo")))
+    == ""
+  id = each("drill", "gone")
+  expect broken_rule("eve", :engineer, db => db.messages.put((id, 1), message_for("bo")))
+    == "a message belongs to its instrument's customer"
+}
+
+test "an instrument's messages go with it" {
+  expect broken_rule("ann", db => db.instruments.remove("drill"))
+    == "an instrument's messages go with it"
 }
