@@ -81,8 +81,14 @@ pub fn events(
 
 // ## Messages
 
-// It's empty if the thread is another customer's.
+pub spec fn may_discuss(db: State, user: User, id: Str) -> Bool {
+  db.instruments.row(id) is some(it)
+    and (it.owner_id == user.id or user.role >= Role.engineer.rank())
+}
+
 pub fn messages(db: State, user: User, instrument_id: Str) -> List<Message> {
+  claim if db.are_messages_filed() { result.is_empty() or may_discuss(db, user, instrument_id) }
+
   db.messages.all().under(instrument_id).values().filter_map(stored => open_message(user, stored))
 }
 

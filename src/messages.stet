@@ -11,6 +11,8 @@ pub data Message { author: Text, is_from_customer: Bool, text: Text, at: Moment 
 
 // Gives the oldest first.
 export query thread(user: User, db: State, id: Text) -> List<Message> {
+  claim succeeds == access.may_discuss(db, user, id)
+
   instrument = access.instrument(db, user, id, :discuss)
   access.messages(db, user, id).map(saved => shown(db, instrument, saved))
 }
@@ -19,8 +21,16 @@ pub data Latest { key instrument_id: Text, instrument: Text, message: Message }
 
 // The last message of each thread that the user may read, newest first.
 export query latest(user: User, db: State) -> List<Latest> {
+  claim if succeeds and db.are_messages_filed() {
+    every it in result { access.may_discuss(db, user, it.instrument_id) }
+  }
+
   var found = List<Latest>()
   for (id, instrument) in access.instruments(db, user) {
+    invariant if db.are_messages_filed() {
+      every it in found { access.may_discuss(db, user, it.instrument_id) }
+    }
+
     if access.messages(db, user, id).last() is some(saved) {
       found.push(Latest {
         instrument_id: id,
@@ -34,6 +44,8 @@ export query latest(user: User, db: State) -> List<Latest> {
 }
 
 export mutation send(user: User, edit db: State, edit tx: Tx, id: Text, text: MessageText) {
+  claim succeeds == access.may_discuss(old db, user, id)
+
   append(edit db, tx, id, access.instrument(db, user, id, :discuss), text)
 }
 
