@@ -1,5 +1,5 @@
 import ./figures { Amount, sample }
-import ./lander { Deck, Instrument }
+import ./lander { Answer, Deck, Instrument }
 
 fn instrument(id: Str, figures: Figures, deck_id: Text? = none) -> Instrument {
   Instrument { id, name: "Instrument", figures, deck_id }
@@ -49,11 +49,13 @@ data Drawn {
   noise: Small,
   noise_tolerance: Small,
   place: Place,
+  answer: Answer?,
 }
 
 const places: List<Text?> = [none, "big", "small"]
 
-fn drawn_lander(drawn: [Drawn]) -> Lander {
+// Everyone on the deck `agreed` has accepted, since drawn answers would seldom all do so.
+fn drawn_lander(drawn: [Drawn], agreed: Place) -> Lander {
   var lander = with_two_decks([])
   for i, it in drawn {
     figures = sample(
@@ -65,20 +67,45 @@ fn drawn_lander(drawn: [Drawn]) -> Lander {
     )
     lander.instruments.push(instrument("{i}", figures, places[it.place]))
     if not works(lander) { lander.instruments[i].deck_id = none }
+    if lander.instruments[i].deck_id is not none {
+      lander.instruments[i].answer = if it.place == agreed { :accepted } else { it.answer }
+    }
   }
 
   lander
 }
 
-// How many instruments have no deck, and how many were uprooted. It's none if a deck doesn't work,
-// or if someone has lost their place.
-fn score(was: Lander, now: Lander) -> (Int, Int)? {
-  uprooted = was.instruments.filter(it => it.deck_id is not none and not now.instruments.has(it))
-  if not works(now) or uprooted.any(it => now.instrument(it.id)?.deck_id is none) { return none }
-  (now.unplaced().size, uprooted.size)
+fn may_uproot(lander: Lander, placed: Instrument, scope: Scope) -> Bool {
+  match scope {
+    :gaps => false
+    :open_decks => not is_settled(lander, placed.deck_id)
+    :all_decks => true
+  }
 }
 
-fn best_score(lander: Lander) -> (Int, Int)? {
+fn is_settled(lander: Lander, deck_id: Text?) -> Bool {
+  aboard = lander.instruments.filter(it => it.deck_id == deck_id)
+  not aboard.is_empty() and aboard.all(it => it.answer is some(:accepted))
+}
+
+// How many instruments have no deck, and how many were uprooted. It's none if a deck doesn't work,
+// if someone has lost their place, or if the scope doesn't allow one of the moves.
+fn score(was: Lander, now: Lander, scope: Scope) -> (Int, Int)? {
+  if not works(now) { return none }
+  var uprooted = 0
+  for i, it in was.instruments {
+    to = now.instruments[i].deck_id
+    if to == it.deck_id { continue }
+    if to is none or (scope is not :all_decks and is_settled(was, to)) { return none }
+    if it.deck_id is none { continue }
+    if not may_uproot(was, it, scope) { return none }
+    uprooted += 1
+  }
+
+  (now.unplaced().size, uprooted)
+}
+
+fn best_score(lander: Lander, scope: Scope) -> (Int, Int)? {
   var scores = List<(Int, Int)>()
   for number in 0..Int(3).pow(lander.instruments.size) {
     var layout = copy lander
@@ -86,16 +113,37 @@ fn best_score(lander: Lander) -> (Int, Int)? {
       layout.instruments[i].deck_id = places[number / Int(3).pow(i) % 3]
     }
 
-    if score(lander, layout) is some(found) { scores.push(found) }
+    if score(lander, layout, scope) is some(found) { scores.push(found) }
   }
 
   scores.min()
 }
 
-test "a suggestion is as good as the best of every possible layout" (drawn: [Drawn; 5]) {
-  lander = drawn_lander(drawn)
-  found = suggest(lander, :all_decks)
-  planned = plan.preview(lander, found.moves)
-  expect found.is_best and found.left_out == planned.unplaced().size
-  expect score(lander, planned) == best_score(lander)
+test "a suggestion is as good as the best of every possible layout" (
+  drawn: [Drawn; 5],
+  agreed: Place,
+) {
+  lander = drawn_lander(drawn, agreed)
+  for scope in Scope.all {
+    found = suggest(lander, scope)
+    planned = plan.preview(lander, found.moves)
+    expect found.is_best and found.left_out == planned.unplaced().size
+    expect score(lander, planned, scope) == best_score(lander, scope)
+    expect plan.still_to_make(lander, found.moves) == found.moves
+  }
+}
+
+test "wherever a search is cut short, its plan is allowed, and isn't wrongly called the best" (
+  drawn: [Drawn; 5],
+  agreed: Place,
+  scope: Scope,
+) {
+  lander = drawn_lander(drawn, agreed)
+  best = best_score(lander, scope)
+  for max_tries in 0..30 {
+    found = suggest(lander, scope, max_tries)
+    planned = plan.preview(lander, found.moves)
+    expect score(lander, planned, scope) is some((left_out, _)) and left_out == found.left_out
+    expect not found.is_best or score(lander, planned, scope) == best
+  }
 }
