@@ -56,7 +56,7 @@ fn company(lander: Lander, instrument: Instrument) -> List<(Text, Figures)> {
   lander.instruments.filter(it => it.deck_id == instrument.deck_id).map(it => (it.id, it.figures))
 }
 
-fn is_safe(lander: Lander) -> Bool {
+pub fn is_safe(lander: Lander) -> Bool {
   lander.decks.all(deck => {
     aboard = lander.instruments.filter(it => it.deck_id == deck.id)
     aboard.sum(it => it.figures.mass.units) <= deck.mass_limit.units and aboard.all(mine => {

@@ -15,7 +15,7 @@ pub fn added_deck(staff: TestClient, name: Name, mass_limit: Mass) -> Text {
   staff.send(Server.decks.add(DeckDetails { name, mass_limit }))
 }
 
-fn change_limit(deck: Deck, mass_limit: Mass) -> calls.ExportCall<DeckDetails> {
+pub fn change_limit(deck: Deck, mass_limit: Mass) -> calls.ExportCall<DeckDetails> {
   was = DeckDetails { name: deck.name, mass_limit: deck.mass_limit }
   Server.decks.update(deck.id, Edit.of(was, DeckDetails { ..was, mass_limit }))
 }

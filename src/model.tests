@@ -1,0 +1,130 @@
+// Plays any run of changes on the real server and on a plain model of NOTES.md, and compares what
+// each accepts and what it then holds. The model shares no code with the server.
+import server/scenarios { TestClient, kill, start }
+import ../share/figures { Amount, Figures, sample }
+import ../share/lander { Answer, Lander }
+import ../share/matching
+import ./answers { Cast, agreed, question }
+import ./any_order { is_safe }
+import ./decks { change_limit }
+import ./instruments { new_figures, withdrawal }
+import ./main { play }
+import ./overview
+import ./proposals { moves_to, proposal }
+
+type Choice = Int where 0 <= it <= 2
+type Small = Int where 1 <= it <= 16
+
+type Step =
+  | answer(Choice, Answer)
+  | propose([Choice; 3])
+  | change(Choice, [Small; 5])
+  | save_again(Choice)
+  | set_limit(Choice, Small)
+  | withdraw(Choice)
+  | crash
+
+test "the server agrees with a plain model of the rules" (steps: [Step; 16]) with scenarios {
+  set_time_limit(5m)
+  play(() => {
+    cast = agreed()
+    var model = Model { cast, lander: cast.eve.send(Server.overview.get()) }
+    for step in steps {
+      model.play_step(step)
+      real = cast.eve.send(Server.overview.get())
+      expect real.instruments == model.lander.instruments
+      expect real.decks.map(it => it.mass_limit) == model.lander.decks.map(it => it.mass_limit)
+    }
+  })
+}
+
+// Each method sends its call to the server, and changes `lander` as the rules say.
+type Model { cast: Cast, lander: Lander }
+
+fn Model.play_step(edit self, step: Step) {
+  count = @lander.instruments.size
+  match step {
+    :answer(which, answer) => @answer(which % count, answer)
+    :propose(choices) => @propose(choices[..count])
+    :change(which, numbers) => {
+      n = numbers.map(number => Amount.units(10 * number))
+      @change(which % count, sample(n[0], n[1], n[2] * 2, n[3], n[4] * 2))
+    }
+    :save_again(which) => @change(which % count, @lander.instruments[which % count].figures)
+    :set_limit(which, number) => @set_limit(which % 2, Amount.units(25 * number))
+    :withdraw(which) => if count > 2 { @withdraw(which) }  // Two stay, to be neighbors.
+    :crash => {
+      kill()
+      start([])
+    }
+  }
+}
+
+fn Model.owner(self, id: Str) -> TestClient {
+  if id == @cast.drill { @cast.ann } else { @cast.bo }
+}
+
+fn Model.clear(edit self, deck_id: Text?) {
+  for edit it in @lander.instruments {
+    if it.deck_id == deck_id { it.answer = none }
+  }
+}
+
+fn Model.answer(edit self, at: Size, answer: Answer) {
+  if @lander.instruments[at].deck_id is none { return }
+  id = copy @lander.instruments[at].id
+  asked = question(@owner(id), id)
+  @owner(id).send(match answer {
+    :accepted => Server.answers.accept(asked)
+    :concerned => Server.answers.raise_concern(asked, "Why?")
+  })
+
+  @lander.instruments[at].answer = answer
+}
+
+fn Model.propose(edit self, choices: [Choice]) {
+  places: List<Text?> = [@cast.top, @cast.side, none]
+  was = copy @lander
+  for at, choice in choices {
+    (from, to) = (was.instruments[at].deck_id, places[choice])
+    if from == to { continue }
+    @clear(from)
+    @clear(to)
+    @lander.instruments[at].deck_id = to
+  }
+
+  moves = @lander.instruments.flat_map(it => moves_to(it.deck_id, [it.id]))
+  reply = @cast.eve.post_call(proposal(@cast.eve, moves))
+  expect reply.status() == if is_safe(@lander) { 200 } else { 400 }
+  if not is_safe(@lander) { @lander = was }
+}
+
+fn Model.change(edit self, at: Size, figures: Figures) {
+  was = copy @lander.instruments[at]
+  _ = @owner(was.id).send(new_figures(@owner(was.id), was.id, figures))
+  if figures == was.figures { return }
+
+  // This is how the form works out its warning.
+  is_warned = @lander.group_of(was) is some(group)
+    and not matching.with_instrument(group, lander.Instrument { ..was, figures })
+      .problems()
+      .is_empty()
+  @lander.instruments[at].figures = figures
+  @clear(was.deck_id)
+  expect is_warned != is_safe(@lander)
+  if not is_safe(@lander) { @lander.instruments[at].deck_id = none }
+}
+
+fn Model.set_limit(edit self, at: Size, mass_limit: Amount) {
+  deck = copy @lander.decks[at]
+  reply = @cast.eve.post_call(change_limit(deck, mass_limit))
+  @lander.decks[at].mass_limit = mass_limit
+  expect reply.status() == if is_safe(@lander) { 200 } else { 400 }
+  if not is_safe(@lander) { @lander.decks[at] = deck }
+}
+
+fn Model.withdraw(edit self, at: Size) {
+  gone = @lander.instruments.remove(at)
+  @owner(gone.id).send(withdrawal(@owner(gone.id), gone.id))
+  @clear(gone.deck_id)
+}
