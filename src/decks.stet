@@ -10,6 +10,10 @@ import ./overview
 import ./state { State }
 
 export mutation add(_: Staff, edit db: State, edit tx: Tx, details: DeckDetails) -> Text {
+  claim if succeeds {
+    db.decks.row(result) is some(saved) and details_of(saved) == details
+  }
+
   id = tx.new_id()
   check_name_is_free(db, id, details.name)
   db.decks.insert(id, state.Deck { name: details.name, mass_limit: details.mass_limit })
@@ -22,6 +26,12 @@ export mutation update(
   id: Text,
   change: Edit<DeckDetails>,
 ) -> DeckDetails {
+  claim if succeeds {
+    (old db).decks.row(id) is some(was)
+      and db.decks.row(id) is some(now)
+      and change.over(details_of(was)) == details_of(now)
+  }
+
   var deck = access.deck_to_change(db, staff, id)
   details = change.over(DeckDetails { name: deck.name, mass_limit: deck.mass_limit })
   check_name_is_free(db, id, details.name)
@@ -55,4 +65,8 @@ fn check_name_is_free(db: State, id: Str, name: Str) {
       fail calls.invalid("Another deck has that name.", field: "name")
     }
   }
+}
+
+spec fn details_of(saved: state.Deck) -> DeckDetails {
+  DeckDetails { name: saved.name, mass_limit: saved.mass_limit }
 }

@@ -10,6 +10,10 @@ import ./placing
 import ./state { Instrument, State }
 
 export mutation add(user: User, edit db: State, edit tx: Tx, details: Details) -> Text {
+  claim if succeeds {
+    db.instruments.row(result) is some(saved) and details_of(saved) == details
+  }
+
   access.check_is_customer(user)
   Details { name, description, figures } = details
   id = tx.new_id()
@@ -27,6 +31,16 @@ export mutation update(
   id: Text,
   change: Edit<Details>,
 ) -> Details {
+  // What was typed is saved, even if it no longer fits, and no neighbor pays for that with their
+  // place.
+  claim if succeeds {
+    (old db).instruments.row(id) is some(was)
+      and db.instruments.row(id) is some(now)
+      and change.over(details_of(was)) == details_of(now)
+  }
+
+  claim db.instruments.differs_only_at((old db).instruments, id)
+
   saved = access.instrument(db, user, id, :update)
   details = change.over(Details {
     name: saved.name,
@@ -61,4 +75,8 @@ fn check_name_is_free(db: State, id: Str, name: Str) {
       and other != id {
     fail calls.invalid("Another instrument has that name.", field: "name")
   }
+}
+
+spec fn details_of(saved: Instrument) -> Details {
+  Details { name: saved.name, description: saved.description, figures: saved.figures }
 }
