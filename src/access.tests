@@ -80,9 +80,16 @@ fn set_up_users(name: Str) -> Customer {
   drill = entered(user, "{name} drill")
   _ = user.send(new_figures(user, drill, sample(mass: 5)))
   user.send(withdrawal(user, entered(user, "{name} spare")))
-  place(leaver, added_deck(leaver, "{name} deck", 30), [drill])
-  user.send(Server.answers.raise_concern(question(user, drill), "{name} is worried"))
-  user.send(acceptance(user, drill))
+  (camera, deck) = (entered(user, "{name} camera"), added_deck(leaver, "{name} deck", 30))
+  user.send(Server.messages.send(drill, "{name} has a question"))
+
+  // The first of each of these puts itself out of date, but the second can be sent again.
+  for _ in 0..2 {
+    place(leaver, deck, [drill, camera])
+    user.send(Server.answers.raise_concern(question(user, camera), "{name} is worried"))
+    user.send(acceptance(user, drill))
+  }
+
   Customer {
     people: [user],
     staff: [copy admin, copy clerk],  // They may see every user's data.
