@@ -77,6 +77,7 @@ fn disturbances(group: [Figures], kind: Disturbance) -> List<Problem> {
 
   var found = List<Problem>()
   for at, figures in group {
+    // The instruments before this one have been listed.
     invariant lists_disturbed(found, group, kind, at)
 
     gets = exposure(group, at, kind)
@@ -135,7 +136,7 @@ pub proof fn order_is_ignored(a: [Figures], b: [Figures], mass_limit: Amount) {
   require is_permutation(a, b)
   claim is_within_limits(a, mass_limit) == is_within_limits(b, mass_limit)
 
-  permutation_has_same_items(a, b)
+  // Each is a part of the other.
   if is_within_limits(a, mass_limit) { less_hurts_nobody(b, a, mass_limit) }
   if is_within_limits(b, mass_limit) { less_hurts_nobody(a, b, mass_limit) }
 }

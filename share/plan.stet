@@ -28,6 +28,8 @@ pub spec fn is_asked_again(instrument: Instrument, now: Lander, moves: [Move]) -
   }
 }
 
+// What a plan does to the instruments. Both `preview` and the server's `propose` claim to give
+// this.
 pub spec fn outcome(now: Lander, moves: [Move]) -> [Instrument] {
   now.instruments.map(it => Instrument {
     ..it,

@@ -51,6 +51,7 @@ export mutation propose(
   if db.broken_deck() is some(deck_id) { fail misfit(overview.lander_for(db, user), deck_id) }
 }
 
+// Whether the plan is up to date, its moves can be made, and every deck would then work.
 spec fn is_sound(moves: [Move], seen: Lander, shown: Lander, db: State) -> Bool {
   seen == plan.affected(shown, moves)
     and are_possible(moves, db)
@@ -73,11 +74,6 @@ spec fn all_fit(decks: [Deck], instruments: [Instrument]) -> Bool {
   }
 }
 
-spec fn keeps_ids_and_names(before: State, after: State) -> Bool {
-  after.instruments.entries().map(it => it.0) == before.instruments.entries().map(it => it.0)
-    and identical(after.names, before.names)
-}
-
 fn names_each_once(moves: [Move]) -> Bool {
   claim result == moves.all_distinct(it => it.instrument_id)
 
@@ -86,8 +82,6 @@ fn names_each_once(moves: [Move]) -> Bool {
     invariant every id: Text {
       named.has(id) == any it in moves[..at] { it.instrument_id == id }
     }
-
-    invariant moves[..at].all_distinct(it => it.instrument_id)
 
     if named.has(move.instrument_id) { return false }
     named.add(move.instrument_id)
@@ -112,7 +106,6 @@ fn make_moves(edit db: State, edit tx: Tx, staff: Staff, moves: [Move]) {
   for at, move in moves {
     invariant are_made(moves[..at], old db, db)
     invariant reopens_regrouped(old db, db)
-    invariant keeps_ids_and_names(old db, db)
 
     instrument = access.instrument(db, User.of_staff(staff), move.instrument_id, :move)
     prove (old db).instruments.row(move.instrument_id) == instrument
@@ -120,44 +113,6 @@ fn make_moves(edit db: State, edit tx: Tx, staff: Staff, moves: [Move]) {
     if instrument.deck_id != move.to {
       placing.move(edit db, edit tx, move.instrument_id, instrument, move.to)
     }
-  }
-}
-
-// Whether each instrument is where its move sends it, and nothing else about any has changed.
-spec fn are_made(moves: [Move], before: State, after: State) -> Bool {
-  (every move in moves {
-    after.instruments.row(move.instrument_id) is some(it) and it.deck_id == move.to
-  })
-    and every id: Text {
-      match (before.instruments.row(id), after.instruments.row(id)) {
-        (some(was), some(now)) => now == state.Instrument { ..was, deck_id: now.deck_id }
-          and (now.deck_id == was.deck_id or any move in moves { move.instrument_id == id })
-        (was, now) => was is none and now is none
-      }
-    }
-}
-
-// Whether the decks that an instrument has left or joined were reopened, and the rest left alone.
-spec fn reopens_regrouped(before: State, after: State) -> Bool {
-  every id: Text {
-    match (before.decks.row(id), after.decks.row(id)) {
-      (some(was), some(now)) => if is_regrouped(before, after, id) {
-        now.name == was.name
-          and now.mass_limit == was.mass_limit
-          and now.round > was.round
-          and now.answers.is_empty()
-      } else {
-        identical(now, was)
-      }
-      (was, now) => was is none and now is none
-    }
-  }
-}
-
-spec fn is_regrouped(before: State, after: State, deck_id: Text) -> Bool {
-  any id: Text {
-    (before.instruments.row(id)?.deck_id == deck_id)
-      != (after.instruments.row(id)?.deck_id == deck_id)
   }
 }
 

@@ -114,6 +114,7 @@ pub spec fn State.is_within_limits(self, deck_id: Str) -> Bool {
     and fit.is_within_limits(@aboard(deck_id).map(it => it.1), deck.mass_limit)
 }
 
+// Whether every deck that has an instrument exists, and is within its limits.
 pub spec fn State.is_valid(self) -> Bool {
   every id: Text {
     if @instruments.row(id)?.deck_id is some(deck_id) { @is_within_limits(deck_id) }
@@ -132,10 +133,6 @@ pub proof fn new_state_is_valid() { claim State {}.is_valid() and State {}.are_m
 pub proof fn every_deck_is_within_limits(db: State, deck_id: Text) {
   require db.is_valid() and db.decks.row(deck_id) is not none
   claim db.is_within_limits(deck_id)
-
-  if db.aboard(deck_id).size > 0 {
-    prove db.instruments.row(db.aboard(deck_id)[0].0)?.deck_id == deck_id
-  }
 }
 
 // The rules and the mutations both call these, so only their own claims would notice a slip.

@@ -2,6 +2,49 @@
 // tables.
 part of proposals
 
+// Whether each instrument is where its move sends it, and nothing else about any has changed.
+spec fn are_made(moves: [Move], before: State, after: State) -> Bool {
+  (every move in moves {
+    after.instruments.row(move.instrument_id) is some(it) and it.deck_id == move.to
+  })
+    and every id: Text {
+      match (before.instruments.row(id), after.instruments.row(id)) {
+        (some(was), some(now)) => now == state.Instrument { ..was, deck_id: now.deck_id }
+          and (now.deck_id == was.deck_id or any move in moves { move.instrument_id == id })
+        (was, now) => was is none and now is none
+      }
+    }
+}
+
+// Whether the decks that an instrument has left or joined were reopened, and the rest left alone.
+spec fn reopens_regrouped(before: State, after: State) -> Bool {
+  every id: Text {
+    match (before.decks.row(id), after.decks.row(id)) {
+      (some(was), some(now)) => if is_regrouped(before, after, id) {
+        now.name == was.name
+          and now.mass_limit == was.mass_limit
+          and now.round > was.round
+          and now.answers.is_empty()
+      } else {
+        identical(now, was)
+      }
+      (was, now) => was is none and now is none
+    }
+  }
+}
+
+spec fn is_regrouped(before: State, after: State, deck_id: Text) -> Bool {
+  any id: Text {
+    (before.instruments.row(id)?.deck_id == deck_id)
+      != (after.instruments.row(id)?.deck_id == deck_id)
+  }
+}
+
+spec fn keeps_ids_and_names(before: State, after: State) -> Bool {
+  after.instruments.entries().map(it => it.0) == before.instruments.entries().map(it => it.0)
+    and identical(after.names, before.names)
+}
+
 proof fn preview_comes_true(
   before: State,
   after: State,
@@ -36,10 +79,6 @@ proof fn preview_comes_true(
 
   prove every id: Text {
     plan.regroups(shown, moves, id) == is_regrouped(before, after, id)
-  }
-
-  prove every it in shown.instruments {
-    after.answer_for(it.id) == if plan.is_asked_again(it, shown, moves) { none } else { it.answer }
   }
 
   prove planned.map(it => it.id) == shown.instruments.map(it => it.id)

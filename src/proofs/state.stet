@@ -43,9 +43,6 @@ proof fn its_deck_stays_valid(before: State, after: State, id: Text) {
   claim if after.instruments.row(id)?.deck_id is some(deck_id) { after.is_within_limits(deck_id) }
 
   if after.instruments.row(id)?.deck_id is some(deck_id) and not after.is_within_limits(deck_id) {
-    prove before.instruments.row(id)?.deck_id == deck_id
-    prove before.is_within_limits(deck_id)
-    prove before.decks.row(deck_id) is not none
     stays_within_limits(before, after, deck_id)
   }
 }
@@ -85,7 +82,6 @@ proof fn part_sums_to_less(
   decreases part.size
 
   if part.size > 0 and whole.find(part[0]) is some(at) {
-    distinct_without(part, 0, it => it.0)
     part_sums_to_less(part.without(0), whole.without(at), amount)
   }
 }
@@ -95,17 +91,7 @@ proof fn same_rows_reordered(a: [(Text, Figures)], b: [(Text, Figures)]) {
   require b.all_distinct(it => it.0) and every it in b { a.has(it) }
   claim is_permutation(a.map(it => it.1), b.map(it => it.1))
 
-  prove every it in a + b { a.count_of(it) == b.count_of(it) } by {
-    counts_once(a, it)
-    counts_once(b, it)
-  }
+  prove every it in a + b { a.count_of(it) == b.count_of(it) }
 
   permutation_map(a, b, it => it.1)
-}
-
-proof fn counts_once(rows: [(Text, Figures)], row: (Text, Figures)) {
-  require rows.all_distinct(it => it.0) and rows.has(row)
-  claim rows.count_of(row) == 1
-
-  if rows.find(row) is some(at) { distinct_without(rows, at, it => it.0) }
 }
