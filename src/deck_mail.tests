@@ -1,9 +1,11 @@
 import server/scenarios { Checkpoint, checkpoint, last_as_reply, wait }
 import ../share/figures { sample }
-import ./answers { Cast, agreed }
-import ./instruments { new_figures }
+import ./answers { Cast, acceptance, agreed, question }
+import ./instruments { new_figures, withdrawal }
 import ./main { play }
 import ./proposals { moves_to, proposal }
+import ./messages
+import ./people
 
 // The first lines of the one mail that this person has had.
 fn only_mail(name: Str, since: Checkpoint, lines: Size) -> Text {
@@ -35,5 +37,38 @@ test "a proposal brings each customer one mail, even one whose instrument is tak
     wait(1m)
     expect only_mail("ann", since, 1) == "Drill: it's on no deck."
     expect only_mail("bo", since, 1) == "Camera: the group on Top needs your answer."
+  })
+}
+
+test "answers and messages bring no mail, but a neighbor's withdrawal does" with scenarios {
+  play(() => {
+    Cast { eve, ann, bo, drill, mirror, .. } = agreed()
+    wait(1m)
+    since = checkpoint()
+    bo.send(Server.answers.raise_concern(question(bo, mirror), "Too dark."))
+    ann.send(Server.answers.raise_concern(question(ann, drill), "Too tight."))
+    eve.send(Server.messages.send(drill, "It fits."))
+    ann.send(acceptance(ann, drill))
+    wait(1m)
+    ann.send(withdrawal(ann, drill))
+    wait(1m)
+    expect only_mail("bo", since, 2)
+      == "Camera: the group on Top needs your answer. Mirror: you've raised a concern about Side."
+    expect since.outgoing_calls("MAIL ann@example.com").is_empty()
+  })
+}
+
+test "a disabled customer is no longer mailed" with scenarios {
+  play(() => {
+    Cast { eve, drill, .. } = agreed()
+    bo = eve.send(Server.people.list()).first_where(it => it.name == "bo")
+      else panic("Bo has joined")
+    eve.send(Server.people.set_disabled(bo.id, true))
+    wait(1m)
+    since = checkpoint()
+    eve.send(proposal(eve, moves_to(none, [drill])))
+    wait(1m)
+    expect only_mail("ann", since, 1) == "Drill: it's on no deck."
+    expect since.outgoing_calls("MAIL bo@example.com").is_empty()
   })
 }
