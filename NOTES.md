@@ -11,7 +11,7 @@
 2. No instrument on a deck gets more heat, or more noise, than it tolerates. What it gets is the sum from all its neighbors, leaving out its own output.
 3. Changing an instrument's figures clears every acceptance on its deck.
 4. Nobody is held to companions that they didn't accept: an instrument's joining or leaving clears every acceptance too, and an answer from an out-of-date screen is refused.
-5. Only an instrument's customer can change its details or answer for it.
+5. Only an instrument's customer can change its details or answer for it. Their answer stands until they change it, or the deck's group or figures change.
 6. Only an engineer can set up a deck or put an instrument on one.
 7. An instrument is on one deck at most, and that deck exists.
 8. What a customer and the engineers write to each other is hidden from every other customer.

@@ -13,30 +13,46 @@ Open http://127.0.0.1:8080 and sign in as that admin. Add the decks under Planne
 To work on it, use `stet run --watch`, `stet test --scripts` and `stet prove`. The tests need Node 22.15 or later, Chromium and Python 3.
 
 ## What's proved
-Of the arithmetic, in share/fit.stet and share/matching.stet:
+**Of the arithmetic,** in share/fit.stet and share/matching.stet:
 - A group passes exactly when its mass is within the deck's limit, and each instrument tolerates the summed heat and noise of the others.
-- In such a group no single neighbor is too much for another, and the group still passes if one leaves.
+- In such a group no single neighbor is too much for another, and the group still passes if some leave.
 - Two instruments have no clash exactly when each tolerates the other and some deck, if there are any, could carry both.
+- Everything that rules out a group or a pair is listed once, with the right instrument, kind and amount, and nothing else is. Putting that into words is only tested.
 
-Of every mutation, by the rules in src/state.stet, which are also checked on each change:
-- A deck's group passes whenever an instrument joins it, figures on it change, or its limit changes. That's because each such mutation tests the group, and then refuses or takes the changed instrument off.
-- New figures, an arrival or a departure clear all of that deck's acceptances.
+**Of every change that's saved,** by the rules in src/state.stet, which are also checked at run time:
+- Every deck is within its mass limit and every tolerance, and every instrument's deck exists. That's because a mutation that could spoil a deck tests it, and then refuses or takes the changed instrument off.
+- New figures, an arrival or a departure clear all of that deck's answers, and start a new round. Nothing else erases an answer from a deck, and a round never goes back.
 - Only its customer enters, edits or answers for an instrument, and no other customer moves or withdraws it.
 - Only staff set up decks or put instruments on them, and a loaded deck isn't removed.
+- A message is filed under its instrument's customer, and none outlasts its instrument. A customer can't add to or delete another's messages.
 - No entry in the history is edited or removed.
 
-A saved message can be opened by just one function, which does so only for its customer and for staff. The proofs trust Stet's store and its sign-in.
+**Of single calls,** by the claims on each in src/:
+- An answer is saved exactly when it's from the instrument's customer, and its deck, its round and their last answer are still as they saw them.
+- When an instrument or a deck is added or edited, what was sent is what's saved. Editing an instrument moves no other.
+- The lander that people are sent has each saved deck and instrument once, with its saved figures, place and answer. A deck counts as agreed exactly when it has instruments, and each has a saved acceptance.
+- An engineer's proposal is accepted exactly when it's up to date, names only instruments and decks that exist, names no instrument twice, and would leave every deck working. The places and answers that are then saved are those of the planner's preview, and it clears as many acceptances as the planner counted.
+
+**Of private messages,** in src/messages.stet, src/access.stet and src/secrecy.stet:
+- A saved message can be opened by just one function, which does so only for its customer and for staff. Just those people can fetch its thread, write in it, or find it among their latest messages.
+- Another customer's messages make no difference to the lander, the history, or the refusal of that thread.
+
+The proofs trust Stet's store and its sign-in, and say nothing of a call that panics. They end at what the server replies and what share/ works out, so they don't cover what the page does with that.
+
+## What's checked at run time
+- That names are unique, and that a customer can't rename another person.
+- That the decks and messages which an older release saved obey the rules above. If they don't, the server doesn't start.
 
 ## What's only tested
-- That allowed changes go through, that other decks keep their acceptances, and that the history says what happened.
-- That answers and proposals from an out-of-date screen are refused, and what happens in a race, after a lost reply and after a crash.
-- That a message is filed under the right customer, and that no reply gives away another customer's messages or email address. That a customer can't add to or delete another's messages is checked on every change.
-- Suggestions, against every layout of five instruments on two decks. On a large lander the search stops early, and says so.
+- That allowed changes other than answers, proposals and messages go through, and that an instrument with new figures keeps its place if it still fits. src/model.tests compares the server, and the form's warning, with a plain model.
+- That the history says what happened, and what happens in a race, after a lost reply and after a crash.
+- That no other reply gives away anything of another customer's messages, and that none gives away their email address.
+- Suggestions in each scope, with and without agreed decks, against every layout of five instruments on two decks. On a large lander the search stops early, and says so.
 - The mail, and everything on the page: its figures, lists, wording and drawing.
 
 ## Finding your way
 - share/ is what both sides use: the figures, the fit of a group, plans and suggestions.
-- src/ is the server. Start at state.stet for the data and its rules, and access.stet for who may do what. src/screens/ has most of the page's tests.
+- src/ is the server. Start at state.stet for the data and its rules, and access.stet for who may do what. src/proofs/ has the longer proofs, and src/screens/ has most of the page's tests.
 - site/src/ is the page, which starts in app.stet.
 
 The page uses Stet's look, data table, sortable board, dialogs, menus, tabs, toasts and tooltips. It leaves out the combobox, since a lander has few enough decks for a menu, and shortcuts, since there are no frequent commands and the board has keys of its own.
