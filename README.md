@@ -40,12 +40,12 @@ To work on it, use `stet run --watch`, `stet test --scripts` and `stet prove`. T
 The proofs trust Stet's store and its sign-in, and say nothing of a call that panics. They end at what the server replies and what share/ works out, so they don't cover what the page does with that.
 
 ## What's checked at run time
-- That names are unique, and that a customer can't rename another person.
+- That no two instruments have the same name, and that a customer can't rename another person.
 - That the decks and messages which an older release saved obey the rules above. If they don't, the server doesn't start.
 
 ## What's only tested
 - That allowed changes other than answers, proposals and messages go through, and that an instrument with new figures keeps its place if it still fits. src/model.tests compares the server, and the form's warning, with a plain model.
-- That the history says what happened, and what happens in a race, after a lost reply and after a crash.
+- That decks' names differ, that the history says what happened, and what happens in a race, after a lost reply and after a crash.
 - That no other reply gives away anything of another customer's messages, and that none gives away their email address.
 - Suggestions in each scope, with and without agreed decks, against every layout of five instruments on two decks. On a large lander the search stops early, and says so.
 - The mail, and everything on the page: its figures, lists, wording and drawing.
