@@ -72,3 +72,19 @@ test "a disabled customer is no longer mailed" with scenarios {
     expect since.outgoing_calls("MAIL bo@example.com").is_empty()
   })
 }
+
+test "a neighbor who keeps changing their figures can't flood a customer with mail" with scenarios {
+  play(() => {
+    Cast { ann, drill, .. } = agreed()
+    wait(1m)
+    since = checkpoint()
+    for _ in 0..10 {
+      for figures in [sample(heat: 1), sample()] {
+        _ = ann.send(new_figures(ann, drill, figures))
+        wait(1m)
+      }
+    }
+
+    expect only_mail("bo", since, 1) == "Camera: the group on Top needs your answer."
+  })
+}
