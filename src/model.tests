@@ -1,6 +1,6 @@
 // Plays any run of changes on the real server and on a plain model of NOTES.md, and compares what
 // each accepts and what it then holds. The model shares no code with the server.
-import server/scenarios { TestClient, kill, start }
+import server/scenarios { Checkpoint, TestClient, checkpoint, kill, start, wait }
 import ../share/figures { Amount, Figures, sample }
 import ../share/lander { Answer, Lander }
 import ../share/matching
@@ -29,13 +29,30 @@ test "the server agrees with a plain model of the rules" (steps: [Step; 16]) wit
   play(() => {
     cast = agreed()
     var model = Model { cast, lander: cast.eve.send(Server.overview.get()) }
+    wait(1m)
     for step in steps {
+      (was, actor, since) = (copy model.lander, model.actor(step), checkpoint())
       model.play_step(step)
       real = cast.eve.send(Server.overview.get())
       expect real.instruments == model.lander.instruments
       expect real.decks.map(it => it.mass_limit) == model.lander.decks.map(it => it.mass_limit)
+      wait(1m)
+      for customer in ["ann", "bo"] { check_mail(customer, actor, was, model.lander, since) }
     }
   })
+}
+
+// A customer gets one mail if someone else has changed the place or the answer of an instrument of
+// theirs, and otherwise none.
+fn check_mail(customer: Str, actor: Str, was: Lander, now: Lander, since: Checkpoint) {
+  news = was.instruments.filter(it => {
+    later = now.instrument(it.id)
+    it.customer == customer
+      and actor != customer
+      and (later?.deck_id != it.deck_id or later?.answer != it.answer)
+  })
+
+  expect since.outgoing_calls("MAIL {customer}@example.com").size == min(news.size, 1)
 }
 
 // Each method sends its call to the server, and changes `lander` as the rules say.
@@ -57,6 +74,14 @@ fn Model.play_step(edit self, step: Step) {
       kill()
       start([])
     }
+  }
+}
+
+fn Model.actor(self, step: Step) -> Text {
+  match step {
+    :answer(which, _) | :change(which, _) | :save_again(which) | :withdraw(which) =>
+      @lander.instruments[which % @lander.instruments.size].customer
+    :propose(_) | :set_limit(_, _) | :crash => "eve"
   }
 }
 
