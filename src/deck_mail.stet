@@ -5,6 +5,7 @@ import smtp
 import server/backend { Tx }
 import server/jobs
 import server/mail
+import ../share/lander { Answer }
 import ./mail_settings
 import ./state { database, Instrument, State }
 
@@ -13,20 +14,31 @@ data DeckMails {}
 
 DeckMails is jobs.Queue { name = "deck-mails" }
 
-// Queues one mail for each customer whose instrument is, or was, on a deck that this change has
-// reopened. Whoever made the change gets none.
+// Queues one mail for each customer whose instrument this change has moved, or whose answer it has
+// cleared. Whoever made the change gets none. Nor does someone who still owes an answer on the same
+// deck, or a neighbor could have them mailed without end.
 pub fn queue(before: State, after: State, edit tx: Tx) {
   var customers = Set<Text>()
-  for (id, deck) in after.decks.all().to_list() {
-    if before.decks.get(id)?.round == deck.round { continue }
-    for instrument in before.instruments.all().values() + after.instruments.all().values() {
-      if instrument.deck_id == id and instrument.owner_id != tx.user_id {
+  for (deck_id, deck) in after.decks.all().to_list() {
+    if before.decks.get(deck_id)?.round == deck.round { continue }
+    for (id, instrument) in on_deck(before, deck_id) + on_deck(after, deck_id) {
+      if instrument.owner_id != tx.user_id and place_of(before, id) != place_of(after, id) {
         customers.add(instrument.owner_id)
       }
     }
   }
 
   for customer in customers { DeckMails {}.add(edit tx, customer, customer) }
+}
+
+fn on_deck(db: State, deck_id: Str) -> List<(Text, Instrument)> {
+  db.instruments.all_with_key(it => it.deck, deck_id).to_list()
+}
+
+// An instrument's deck, if it has one, and its answer there.
+fn place_of(db: State, id: Str) -> (Text, Answer?)? {
+  deck_id = try db.instruments.get(id)?.deck_id
+  (deck_id, db.decks.get(deck_id)?.answers.get(id))
 }
 
 // Sends until the server stops. `account_mail.send_links` logs what's wrong with the settings.
