@@ -88,3 +88,16 @@ test "a neighbor who keeps changing their figures can't flood a customer with ma
     expect only_mail("bo", since, 1) == "Camera: the group on Top needs your answer."
   })
 }
+
+test "a customer is told that an engineer has withdrawn their instrument, even from no deck"
+    with scenarios {
+  play(() => {
+    Cast { eve, drill, .. } = agreed()
+    if each(false, true) { eve.send(proposal(eve, moves_to(none, [drill]))) }
+    wait(1m)
+    since = checkpoint()
+    eve.send(withdrawal(eve, drill))
+    wait(1m)
+    expect only_mail("ann", since, 1) == "Drill: an engineer has withdrawn it from the lander."
+  })
+}
