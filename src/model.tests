@@ -1,6 +1,6 @@
 // Plays any run of changes on the real server and on a plain model of NOTES.md, and compares what
 // each accepts and what it then holds. The model shares no code with the server.
-import server/scenarios { Checkpoint, TestClient, checkpoint, kill, start, wait }
+import server/scenarios { Checkpoint, TestClient, checkpoint, kill, last_as_reply, start, wait }
 import ../share/figures { Amount, Figures, sample }
 import ../share/lander { Answer, Lander }
 import ../share/matching
@@ -21,7 +21,7 @@ type Step =
   | change(Choice, [Small; 5])
   | save_again(Choice)
   | set_limit(Choice, Small)
-  | withdraw(Choice)
+  | withdraw(Choice, by_engineer: Bool)
   | crash
 
 test "the server agrees with a plain model of the rules" (steps: [Step; 16]) with scenarios {
@@ -42,17 +42,22 @@ test "the server agrees with a plain model of the rules" (steps: [Step; 16]) wit
   })
 }
 
-// A customer gets one mail if someone else has changed the place or the answer of an instrument of
-// theirs, and otherwise none.
+// A customer gets one mail if someone else has withdrawn an instrument of theirs, and one if
+// they've changed the place or the answer of any that's left. Those name each such instrument, and
+// no other mail comes.
 fn check_mail(customer: Str, actor: Str, was: Lander, now: Lander, since: Checkpoint) {
-  news = was.instruments.filter(it => {
-    later = now.instrument(it.id)
-    it.customer == customer
-      and actor != customer
-      and (later?.deck_id != it.deck_id or later?.answer != it.answer)
+  theirs = was.instruments.filter(it => it.customer == customer and actor != customer)
+  gone = theirs.filter(it => now.instrument(it.id) is none)
+  changed = theirs.filter(it => {
+    now.instrument(it.id) is some(later)
+      and (later.deck_id != it.deck_id or later.answer != it.answer)
   })
 
-  expect since.outgoing_calls("MAIL {customer}@example.com").size == min(news.size, 1)
+  mails = since.outgoing_calls("MAIL {customer}@example.com")
+  expect mails.size == gone.size + min(changed.size, 1)
+  for it in gone + changed {
+    expect mails.any(mail => last_as_reply([mail]).body.contains("{it.name}: "))
+  }
 }
 
 // Each method sends its call to the server, and changes `lander` as the rules say.
@@ -69,7 +74,8 @@ fn Model.play_step(edit self, step: Step) {
     }
     :save_again(which) => @change(which % count, @lander.instruments[which % count].figures)
     :set_limit(which, number) => @set_limit(which % 2, Amount.units(25 * number))
-    :withdraw(which) => if count > 2 { @withdraw(which) }  // Two stay, to be neighbors.
+    // Two stay, to be neighbors.
+    :withdraw(which, by_engineer) => if count > 2 { @withdraw(which, by_engineer) }
     :crash => {
       kill()
       start([])
@@ -79,9 +85,9 @@ fn Model.play_step(edit self, step: Step) {
 
 fn Model.actor(self, step: Step) -> Text {
   match step {
-    :answer(which, _) | :change(which, _) | :save_again(which) | :withdraw(which) =>
+    :answer(which, _) | :change(which, _) | :save_again(which) | :withdraw(which, false) =>
       @lander.instruments[which % @lander.instruments.size].customer
-    :propose(_) | :set_limit(_, _) | :crash => "eve"
+    :propose(_) | :set_limit(_, _) | :withdraw(_, true) | :crash => "eve"
   }
 }
 
@@ -148,8 +154,9 @@ fn Model.set_limit(edit self, at: Size, mass_limit: Amount) {
   if not is_safe(@lander) { @lander.decks[at] = deck }
 }
 
-fn Model.withdraw(edit self, at: Size) {
+fn Model.withdraw(edit self, at: Size, by_engineer: Bool) {
   gone = @lander.instruments.remove(at)
-  @owner(gone.id).send(withdrawal(@owner(gone.id), gone.id))
+  person = if by_engineer { copy @cast.eve } else { @owner(gone.id) }
+  person.send(withdrawal(person, gone.id))
   @clear(gone.deck_id)
 }
