@@ -1,6 +1,7 @@
-// Tells a customer by mail when someone else has changed one of their decks, since they may not
-// open the app for weeks.
+// Tells a customer by mail when someone else has changed one of their decks, or withdrawn one of
+// their instruments, since they may not open the app for weeks.
 import error
+import json { Json }
 import smtp
 import server/backend { Tx }
 import server/jobs
@@ -14,6 +15,24 @@ data DeckMails {}
 
 DeckMails is jobs.Queue { name = "deck-mails" }
 
+// The instrument has gone by the time that this is sent, so the job holds its name.
+data Withdrawal { customer_id: Text, instrument_name: Text }
+
+Withdrawal is Json { is_saved = true }
+
+data WithdrawalMails {}
+
+WithdrawalMails is jobs.Queue {
+  name = "withdrawal-mails"
+  Value = Withdrawal
+}
+
+pub fn queue_withdrawal(edit tx: Tx, instrument: Instrument) {
+  if instrument.owner_id == tx.user_id { return }
+  job = Withdrawal { customer_id: instrument.owner_id, instrument_name: instrument.name }
+  WithdrawalMails {}.add(edit tx, instrument.owner_id, job)
+}
+
 // Queues one mail for each customer whose instrument this change has moved, or whose answer it has
 // cleared. Whoever made the change gets none. Nor does someone who still owes an answer on the same
 // deck, or a neighbor could have them mailed without end.
@@ -22,9 +41,8 @@ pub fn queue(before: State, after: State, edit tx: Tx) {
   for (deck_id, deck) in after.decks.all().to_list() {
     if before.decks.get(deck_id)?.round == deck.round { continue }
     for (id, instrument) in on_deck(before, deck_id) + on_deck(after, deck_id) {
-      if instrument.owner_id != tx.user_id and place_of(before, id) != place_of(after, id) {
-        customers.add(instrument.owner_id)
-      }
+      if instrument.owner_id == tx.user_id or not after.instruments.has(id) { continue }
+      if place_of(before, id) != place_of(after, id) { customers.add(instrument.owner_id) }
     }
   }
 
@@ -41,13 +59,25 @@ fn place_of(db: State, id: Str) -> (Text, Answer?)? {
   (deck_id, db.decks.get(deck_id)?.answers.get(id))
 }
 
-// Sends until the server stops. `account_mail.send_links` logs what's wrong with the settings.
-pub fn send_queued() {
+// These send until the server stops. `account_mail.send_links` logs what's wrong with the settings.
+pub fn send_deck_mails() {
   (mailer, site_url) = (mail_settings.mailer(), mail_settings.site_url()) catch _ { return }
-  DeckMails {}.run_calls(database, :one_peer, job => send(mailer, site_url, job.value))
+  DeckMails {}.run_calls(database, :one_peer, job => {
+    news = standings(database.state(), job.value)
+    if news.is_empty() { return }  // Their instruments have all been withdrawn since.
+    send(mailer, site_url, job.value, "Your deck on the lander has changed", news)
+  })
 }
 
-fn send(mailer: mail_settings.Mailer, site_url: Href, customer_id: Str) {
+pub fn send_withdrawal_mails() {
+  (mailer, site_url) = (mail_settings.mailer(), mail_settings.site_url()) catch _ { return }
+  WithdrawalMails {}.run_calls(database, :one_peer, job => {
+    news = "{job.value.instrument_name}: an engineer has withdrawn it from the lander."
+    send(mailer, site_url, job.value.customer_id, "Your instrument has been withdrawn", news)
+  })
+}
+
+fn send(mailer: mail_settings.Mailer, site_url: Href, customer_id: Str, subject: Str, news: Str) {
   customer = database.members().get(customer_id) else return
   if customer.disabled { return }
   address = smtp.Address.parse_international(customer.name)
@@ -55,8 +85,8 @@ fn send(mailer: mail_settings.Mailer, site_url: Href, customer_id: Str) {
   message = smtp.Mail {
     sender: smtp.Mailbox { name: "", address: mailer.sender },
     to: [smtp.Mailbox { name: "", address }],
-    subject: "Your deck on the lander has changed",
-    text: "{standings(database.state(), customer_id)}\n\nSee what changed at {site_url}\n",
+    subject,
+    text: "{news}\n\nSee what changed at {site_url}\n",
   }
 
   with mail.Transport = mailer.relay { jobs.require_sent(mail.try_send("", message)) }

@@ -1,4 +1,4 @@
-import server/scenarios { Checkpoint, checkpoint, last_as_reply, wait }
+import server/scenarios { Checkpoint, checkpoint, last_as_reply, set_peer, wait }
 import ../share/figures { sample }
 import ./answers { Cast, acceptance, agreed, question }
 import ./instruments { new_figures, withdrawal }
@@ -98,6 +98,21 @@ test "a customer is told that an engineer has withdrawn their instrument, even f
     since = checkpoint()
     eve.send(withdrawal(eve, drill))
     wait(1m)
+    expect only_mail("ann", since, 1) == "Drill: an engineer has withdrawn it from the lander."
+  })
+}
+
+test "a mail that's delayed until its instrument has gone isn't sent blank" with scenarios {
+  play(() => {
+    Cast { eve, drill, .. } = agreed()
+    wait(1m)
+    set_peer("smtp", :down)
+    eve.send(proposal(eve, moves_to(none, [drill])))
+    eve.send(withdrawal(eve, drill))
+    wait(1m)
+    since = checkpoint()
+    set_peer("smtp", :ok)
+    wait(30m)
     expect only_mail("ann", since, 1) == "Drill: an engineer has withdrawn it from the lander."
   })
 }

@@ -4,6 +4,7 @@ import unicode
 import server/backend { Tx, User }
 import ../share/lander { Details }
 import ./access
+import ./deck_mail
 import ./history
 import ./overview
 import ./placing
@@ -68,6 +69,7 @@ export mutation withdraw(user: User, edit db: State, edit tx: Tx, seen: Seen<lan
   placing.reopen(edit db, saved.deck_id)
   db.instruments.remove(id)
   _ = db.messages.remove_range(:under(id))
+  deck_mail.queue_withdrawal(edit tx, saved)
 }
 
 fn check_name_is_free(db: State, id: Str, name: Str) {

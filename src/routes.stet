@@ -37,7 +37,8 @@ pub fn add(edit router: backend.Router) {
   backend.add_sign_out(edit router, database)
   router.background(() => account_mail.send_codes(database))
   router.background(() => account_mail.send_links(database))
-  router.background(() => deck_mail.send_queued())
+  router.background(() => deck_mail.send_deck_mails())
+  router.background(() => deck_mail.send_withdrawal_mails())
 }
 
 // Says who sent each request.
