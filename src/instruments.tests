@@ -109,6 +109,16 @@ test "figures are their customer's alone to enter and to change" with scenarios 
   })
 }
 
+test "a name can't pass for another's, show as nothing, or reverse the words after it"
+    with scenarios {
+  play(() => {
+    (ann, bo) = (joined("ann"), joined("bo"))
+    _ = entered(ann, "Dust counter")
+    name: Name = each("Dust  counter", "Dust counter\u{200b}", "\u{200b}", "\u{202e}Drill")
+    expect entered(bo, name) fails e and e.field == "name"
+  })
+}
+
 // ## Through the page
 
 fn fill_in_drill(tab: BrowserTab) {
