@@ -29,7 +29,7 @@
 - A figure has at most one decimal place, and is at most 1,000,000. A mass is above zero, and the others may be zero.
 - Being exactly at a limit or a tolerance is allowed.
 - Two instruments "could share" if each tolerates the other and the strongest deck could carry both. While there are no decks, mass rules nothing out.
-- No two instruments have the same name, and no two decks, whatever the capitals.
+- No two instruments have the same name, and no two decks, whatever the capitals, the spacing or any invisible characters. A name has to show something, and can't hold a control character or a mark that reverses text. Letters that merely look alike, such as O and 0, count as different.
 - Changing a name, a description or a deck's limit clears no acceptance. Nor does saving the same figures again.
 - Whatever clears a deck's acceptances clears its concerns too.
 - A deck's limit can't be set below what it carries, and only an empty deck can be removed.

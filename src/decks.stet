@@ -1,11 +1,11 @@
 // How engineers set up the lander's decks.
 import calls { Edit, Seen }
-import unicode
 import server/backend { Staff, Tx }
 import ../share/figures { mass_unit, plain }
 import ../share/fit
 import ../share/lander { Deck, DeckDetails }
 import ./access
+import ./names
 import ./overview
 import ./state { State }
 
@@ -15,7 +15,7 @@ export mutation add(_: Staff, edit db: State, edit tx: Tx, details: DeckDetails)
   }
 
   id = tx.new_id()
-  check_name_is_free(db, id, details.name)
+  check_name(db, id, details.name)
   db.decks.insert(id, state.Deck { name: details.name, mass_limit: details.mass_limit })
   id
 }
@@ -34,7 +34,7 @@ export mutation update(
 
   var deck = access.deck_to_change(db, staff, id)
   details = change.over(DeckDetails { name: deck.name, mass_limit: deck.mass_limit })
-  check_name_is_free(db, id, details.name)
+  if details.name != deck.name { check_name(db, id, details.name) }
   deck.name = details.name
   deck.mass_limit = details.mass_limit
   db.decks.put(id, deck)
@@ -59,12 +59,9 @@ export mutation remove(staff: Staff, edit db: State, seen: Seen<Deck>) {
   db.decks.remove(id)
 }
 
-fn check_name_is_free(db: State, id: Str, name: Str) {
-  for row in db.decks.all() {
-    if row.key() != id and unicode.name_key(row.value().name) == unicode.name_key(name) {
-      fail calls.invalid("Another deck has that name.", field: "name")
-    }
-  }
+fn check_name(db: State, id: Str, name: Str) {
+  others = db.decks.all().to_list().filter(((other, _)) => other != id)
+  names.check(name, "deck", others.map(((_, it)) => it.name))
 }
 
 spec fn details_of(saved: state.Deck) -> DeckDetails {

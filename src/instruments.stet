@@ -1,11 +1,11 @@
 // What a customer does with their instruments.
 import calls { Edit, Seen }
-import unicode
 import server/backend { Tx, User }
 import ../share/lander { Details }
 import ./access
 import ./deck_mail
 import ./history
+import ./names
 import ./overview
 import ./placing
 import ./state { Instrument, State }
@@ -18,7 +18,7 @@ export mutation add(user: User, edit db: State, edit tx: Tx, details: Details) -
   access.check_is_customer(user)
   Details { name, description, figures } = details
   id = tx.new_id()
-  check_name_is_free(db, id, name)
+  check_name(db, id, name)
   instrument = Instrument { owner_id: user.id, name, description, figures }
   history.record(edit db, edit tx, id, instrument, :entered)
   db.instruments.insert(id, instrument)
@@ -50,7 +50,7 @@ export mutation update(
   })
 
   Details { name, description, figures } = details
-  check_name_is_free(db, id, name)
+  if name != saved.name { check_name(db, id, name) }
   edited = Instrument { ..saved, name, description, figures }
   db.instruments.put(id, edited)
   if figures != saved.figures {
@@ -72,11 +72,9 @@ export mutation withdraw(user: User, edit db: State, edit tx: Tx, seen: Seen<lan
   deck_mail.queue_withdrawal(edit tx, saved)
 }
 
-fn check_name_is_free(db: State, id: Str, name: Str) {
-  if db.instruments.find(it => it.name, unicode.name_key(name)) is some((other, _))
-      and other != id {
-    fail calls.invalid("Another instrument has that name.", field: "name")
-  }
+fn check_name(db: State, id: Str, name: Str) {
+  others = db.instruments.all().to_list().filter(((other, _)) => other != id)
+  names.check(name, "instrument", others.map(((_, it)) => it.name))
 }
 
 spec fn details_of(saved: Instrument) -> Details {

@@ -67,3 +67,8 @@ test "a name is accepted just if it shows something, and reads unlike the others
     }
   })
 }
+
+test "names in other scripts are accepted, with their joiners, and a control character isn't" {
+  check(each("ダスト計", "مته\u{200c}ی ماه", "👩\u{200d}🚀"), "instrument", ["Drill"])
+  expect check("Dr\u{0}ill", "instrument", []) fails _
+}
