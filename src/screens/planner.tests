@@ -4,7 +4,7 @@ import /src/answers { acceptance, accepted }
 import /src/decks { engineer }
 import /src/instruments { withdrawal }
 import /src/main { play }
-import /src/proposals { loads }
+import /src/proposals { loads, place }
 import ./mission { planned }
 
 with scenarios, test_tabs
@@ -108,5 +108,18 @@ test "a suggestion spares the agreed deck, says who is left out, and can be prop
       "Infrared camera",
       "Magnetometer Seismometer Spectrometer",
     ]
+  })
+}
+
+test "a move that another engineer has made doesn't come back when they undo it" {
+  play(() => {
+    (crew, flo) = (planned(), engineer("flo"))
+    tab = crew.imani.open_tab("/planner")
+    choose(tab, "Ice oven", "Sunward deck Fits")
+    for to in [some(crew.id("Sunward deck")), none] {
+      place(flo, to, [crew.id("Ice oven")])
+      wait(15s)
+      expect tab.is_disabled("Discard")
+    }
   })
 }
