@@ -1,0 +1,50 @@
+// Plays any run of planning, and of other people's moves, and compares the planner with a model.
+import test_tabs { css }
+import server/scenarios { wait }
+import /src/answers { Cast, proposed }
+import /src/decks { engineer }
+import /src/main { play }
+import /src/proposals { place }
+
+type Choice = Int where 0 <= it <= 2
+
+// Each has an instrument, and then a place.
+type Step = plan(Choice, Choice) | colleague_moves(Choice, Choice)
+
+const names: List<Text> = ["Drill", "Camera", "Mirror"]
+const choices: List<Text> = ["Top Fits", "Side Fits", "Take it off its deck"]
+
+test "a plan has just the moves that its engineer has chosen, and nobody has made since" (
+  steps: [Step; 12],
+) with scenarios, test_tabs {
+  set_time_limit(5m)
+  play(() => {
+    Cast { eve, top, side, drill, camera, mirror, .. } = proposed()
+    (flo, tab) = (engineer("flo"), eve.open_tab("/planner"))
+    ids: List<Text> = [drill, camera, mirror]
+    places: List<Text?> = [top, side, none]
+    var saved: List<Int> = [0, 0, 1], planned: List<Int> = [0, 0, 1]
+    for step in steps {
+      match step {
+        :plan(which, to) => if planned[which] != to {
+          tab.click("Choose a deck for {names[which]}")
+          tab.click(choices[to])
+          planned[which] = to
+        }
+        :colleague_moves(which, to) => {
+          place(flo, places[to], [ids[which]])
+          if planned[which] == saved[which] { planned[which] = to }
+          saved[which] = to
+          wait(15s)
+        }
+      }
+
+      var moving = List<Text>()
+      for i, name in names {
+        if planned[i] != saved[i] { moving.push(name) }
+      }
+
+      expect tab.texts(css(".moved .named a")).sorted() == moving.sorted()
+    }
+  })
+}
