@@ -39,6 +39,13 @@ view Planner(now: Lander) {
   live moves = plan.still_to_make(now, @tried)
   var is_adding_deck = false
 
+  // A move that's been made is over, and mustn't come back if that instrument moves again.
+  task forget_finished_moves {
+    restart on @moves
+
+    @tried = @moves
+  }
+
   <header>
     <hgroup>
       <h1>"Planner"</h1>

@@ -2,7 +2,7 @@ import test_tabs { BrowserTab, css }
 import server/scenarios { becomes_true, wait }
 import /src/answers { acceptance, accepted }
 import /src/decks { engineer }
-import /src/instruments { withdrawal }
+import /src/instruments { entered, withdrawal }
 import /src/main { play }
 import /src/proposals { loads, place }
 import ./mission { planned }
@@ -121,5 +121,19 @@ test "a move that another engineer has made doesn't come back when they undo it"
       wait(15s)
       expect tab.is_disabled("Discard")
     }
+  })
+}
+
+test "going back to the planner as it was before an instrument came keeps that one's move" {
+  play(() => {
+    crew = planned()
+    tab = crew.imani.open_tab("/planner")
+    tab.click("Lander")
+    _ = entered(crew.andes, "Mast")
+    tab.click("Planner")
+    choose(tab, "Mast", "Sunward deck Fits")
+    for _ in 0..2 { tab.back() }
+    wait(15s)
+    expect tab.texts(css(".moved .named a")) == ["Mast"]
   })
 }
