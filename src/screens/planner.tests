@@ -137,3 +137,12 @@ test "going back to the planner as it was before an instrument came keeps that o
     expect tab.texts(css(".moved .named a")) == ["Mast"]
   })
 }
+
+test "a plan outlasts a reload" {
+  play(() => {
+    tab = planned().imani.open_tab("/planner")
+    choose(tab, "Ice oven", "Sunward deck Fits")
+    tab.reload()
+    expect tab.texts(css(".moved .named a")) == ["Ice oven"]
+  })
+}
