@@ -1,5 +1,5 @@
 // Plays any run of planning, and of other people's moves, and compares the planner with a model.
-import test_tabs { css }
+import test_tabs { BrowserTab, css }
 import server/scenarios { wait }
 import /src/answers { Cast, proposed }
 import /src/decks { engineer }
@@ -8,11 +8,25 @@ import /src/proposals { place }
 
 type Choice = Int where 0 <= it <= 2
 
-// Each has an instrument, and then a place.
-type Step = plan(Choice, Choice) | colleague_moves(Choice, Choice)
+type Route = reload | link | back | address
+
+type Step =
+  | plan(instrument: Choice, place: Choice)
+  | colleague_moves(instrument: Choice, place: Choice)
+  | return_by(Route)
 
 const names: List<Text> = ["Drill", "Camera", "Mirror"]
 const choices: List<Text> = ["Top Fits", "Side Fits", "Take it off its deck"]
+
+fn leave_and_return(tab: BrowserTab, route: Route) {
+  if route is not :reload { tab.click("Lander") }
+  match route {
+    :reload => tab.reload()
+    :link => tab.click("Planner")
+    :back => tab.back()
+    :address => tab.visit("/planner")
+  }
+}
 
 test "a plan has just the moves that its engineer has chosen, and nobody has made since" (
   steps: [Step; 12],
@@ -37,6 +51,7 @@ test "a plan has just the moves that its engineer has chosen, and nobody has mad
           saved[which] = to
           wait(15s)
         }
+        :return_by(route) => leave_and_return(tab, route)
       }
 
       var moving = List<Text>()
