@@ -38,6 +38,6 @@
 - A deck is agreed when it has instruments and every one of them has accepted, even if there's only one.
 - Withdrawing an instrument deletes its messages, and keeps its history.
 - A customer is mailed when someone else's change moves or withdraws their instrument, or clears their answer. While they still owe an answer, more changes to that deck send nothing. Concerns and messages send no mail.
-- A plan that hasn't been proposed is kept only in its engineer's tab, until that's reloaded.
+- A plan that hasn't been proposed is kept only in its engineer's tab, until that's closed or they sign out. A move leaves the plan once the planner shows that someone has made it.
 - A suggestion places as many instruments as it can, and then moves as few as it can. It never leaves a placed instrument with no deck, and changes an agreed deck only if it's asked to regroup every deck.
 - Staff can't enter an instrument, but a customer who is made an engineer keeps those that they had.

@@ -1,8 +1,11 @@
 // A plan is a list of moves that an engineer is trying out, or proposing.
+import json { Json }
 import ./lander { Instrument, Lander }
 
 // `to` is a deck's id, or none to take the instrument off its deck.
 pub data Move { instrument_id: Text, to: Text? }
+
+pub Move is Json
 
 pub fn destination(instrument: Instrument, moves: [Move]) -> Text? {
   claim if any move in moves { move.instrument_id == instrument.id } {

@@ -1,6 +1,8 @@
 // Where an engineer tries out groups. Customers see nothing of a plan until it's proposed.
 import calls { Seen }
 import icons { Icon }
+import json { Json }
+import storage
 import widgets/dialog
 import widgets/menus { Menu, MenuItem }
 import widgets/toasts
@@ -15,12 +17,18 @@ import ./layout { Missing, Shell }
 import ./planner_board { Board }
 import ./wording { in_words }
 
-// This is outside the screen, so that a plan lasts while its engineer looks at an instrument.
-var tried: List<Move> = []
+data Tried { moves: List<Move> = [] }
+
+Tried is Json
+
+// A plan lasts as long as its tab, while its engineer looks at an instrument or reloads.
+live tried = storage.slot("plan", Tried {}, area: :session)
 
 fn try_moves(now: Lander, more: [Move]) {
-  kept = @tried.filter(earlier => not more.any(it => it.instrument_id == earlier.instrument_id))
-  @tried = plan.still_to_make(now, kept + more)
+  @tried.change(it => {
+    kept = it.moves.filter(earlier => not more.any(move => move.instrument_id == earlier.instrument_id))
+    it.moves = plan.still_to_make(now, kept + more)
+  })
 }
 
 view PlannerScreen() at "/planner" in Shell {
@@ -36,14 +44,14 @@ view PlannerScreen() at "/planner" in Shell {
 }
 
 view Planner(now: Lander) {
-  live moves = plan.still_to_make(now, @tried)
+  live moves = plan.still_to_make(now, @tried.value.moves)
   var is_adding_deck = false
 
   // A move that's been made is over, and mustn't come back if that instrument moves again.
   task forget_finished_moves {
     restart on @moves
 
-    @tried = @moves
+    if @moves != @tried.value.moves { try_moves(now, []) }
   }
 
   <header>
@@ -80,7 +88,7 @@ view PlanBar(now: Lander, moves: List<Move>) {
       }
     </p>
     <div class="row end">
-      <button class="ghost" disabled={moves.is_empty()} on.click={@tried = []}>"Discard"</button>
+      <button class="ghost" disabled={moves.is_empty()} on.click={@tried.set(Tried {})}>"Discard"</button>
       <SuggestMenu now={now} moves={moves} is_disabled={not @broken.is_empty()}/>
       <button
         class="primary"
@@ -135,7 +143,7 @@ action propose(affected: Lander, moves: List<Move>) {
 
   // allow(unchecked-edit): The question has just stated this value, and a refresh can't change it.
   await Server.proposals.propose(Seen.of(affected), moves)
-  @tried.retain(move => not moves.has(move))
+  @tried.change(it => it.moves.retain(move => not moves.has(move)))
   toasts.show("Proposed. Each customer can now answer.", kind: :success)
 }
 
