@@ -1,7 +1,9 @@
 import test_tabs { BrowserTab, css }
 import server/scenarios { becomes_true, wait }
+import /share/figures { sample }
+import /src/account { joined }
 import /src/answers { acceptance, accepted }
-import /src/decks { engineer }
+import /src/decks { added_deck, engineer }
 import /src/instruments { entered, withdrawal }
 import /src/main { play }
 import /src/proposals { loads, place }
@@ -144,5 +146,26 @@ test "a plan outlasts a reload" {
     choose(tab, "Ice oven", "Sunward deck Fits")
     tab.reload()
     expect tab.texts(css(".moved .named a")) == ["Ice oven"]
+  })
+}
+
+// Moving one crate would make room for the rover, but the search runs out before it gets to them.
+test "a suggestion that may move more than it has to says so, though it places everything" {
+  play(() => {
+    (eve, ann) = (engineer(), joined("ann"))
+    crates = ["A", "B"].map(name => entered(ann, "Crate {name}", sample(mass: 6)))
+    place(eve, added_deck(eve, "Top", 18), crates)
+    for deck in ["Side", "Belly"] {
+      probes = List.filled_by(12, i => entered(ann, "{deck} probe {i}", sample(mass: 1)))
+      place(eve, added_deck(eve, deck, 18), probes)
+    }
+
+    _ = entered(ann, "Rover", sample(mass: 12))
+    tab = eve.open_tab("/planner")
+    tab.click("Suggest")
+    tab.click("Regroup every deck")
+    expect tab.is_visible(
+      "Every instrument has a deck in this plan. There were too many plans to try them all, so one with fewer moves may exist."
+    )
   })
 }
