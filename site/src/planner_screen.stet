@@ -26,7 +26,8 @@ live tried = storage.slot("plan", Tried {}, area: :session)
 
 fn try_moves(now: Lander, more: [Move]) {
   @tried.change(it => {
-    kept = it.moves.filter(earlier => not more.any(move => move.instrument_id == earlier.instrument_id))
+    kept =
+      it.moves.filter(earlier => not more.any(move => move.instrument_id == earlier.instrument_id))
     it.moves = plan.still_to_make(now, kept + more)
   })
 }
@@ -88,7 +89,9 @@ view PlanBar(now: Lander, moves: List<Move>) {
       }
     </p>
     <div class="row end">
-      <button class="ghost" disabled={moves.is_empty()} on.click={@tried.set(Tried {})}>"Discard"</button>
+      <button class="ghost" disabled={moves.is_empty()} on.click={@tried.set(Tried {})}>
+        "Discard"
+      </button>
       <SuggestMenu now={now} moves={moves} is_disabled={not @broken.is_empty()}/>
       <button
         class="primary"
@@ -120,12 +123,14 @@ view SuggestMenu(now: Lander, moves: [Move], is_disabled: Bool) {
 }
 
 fn verdict(found: Suggestion) -> Text {
-  if found.left_out == 0 { return "Every instrument has a deck in this plan." }
   left_out = found.left_out.with_noun("instrument", "instruments")
-  if found.is_best {
-    "The best such plan leaves {left_out} with no deck."
-  } else {
-    "This leaves {left_out} with no deck. There were too many plans to try them all."
+  all_placed = "Every instrument has a deck in this plan."
+  cut_short = "There were too many plans to try them all"
+  match (found.left_out, found.is_best) {
+    (0, true) => all_placed
+    (0, false) => "{all_placed} {cut_short}, so one with fewer moves may exist."
+    (_, true) => "The best such plan leaves {left_out} with no deck."
+    (_, false) => "This leaves {left_out} with no deck. {cut_short}."
   }
 }
 
