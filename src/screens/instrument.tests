@@ -130,3 +130,11 @@ test "the table of instruments gives each one's deck and status" {
       == ["Not answered", "No deck yet", "No deck yet", "Accepted"]
   })
 }
+
+test "an instrument that no deck can carry isn't told that it needs one to itself" {
+  play(() => {
+    crew = planned()
+    tab = crew.kestrel.open_tab("/instruments/{entered(crew.kestrel, "Crane", sample(mass: 40.1))}")
+    expect tab.texts(css(".empty")) == ["It's too heavy for every deck, even by itself."]
+  })
+}
