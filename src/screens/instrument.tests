@@ -3,8 +3,10 @@ import server/scenarios
 import /share/figures { sample }
 import /src/account { joined }
 import /src/answers { accepted }
+import /src/decks { added_deck, engineer }
 import /src/instruments { entered }
 import /src/main { play }
+import /src/proposals { moves_to, proposal }
 import ./mission { planned }
 
 with scenarios, test_tabs
@@ -136,5 +138,21 @@ test "an instrument that no deck can carry isn't told that it needs one to itsel
     crew = planned()
     tab = crew.kestrel.open_tab("/instruments/{entered(crew.kestrel, "Crane", sample(mass: 40.1))}")
     expect tab.texts(css(".empty")) == ["It's too heavy for every deck, even by itself."]
+  })
+}
+
+test "the advice to an instrument with no companion is what the server would make of it" {
+  play(() => {
+    (eve, ann) = (engineer(), joined("ann"))
+    decks = [added_deck(eve, "Top", 10), added_deck(eve, "Side", 20), added_deck(eve, "Belly", 5)]
+    has_others = each(false, true)
+    if has_others { _ = entered(ann, "Oven", sample(heat: 101)) }
+    crane = entered(ann, "Crane", sample(mass: each(5, 10.1, 20, 20.1)))
+    said = ann.open_tab("/instruments/{crane}").texts(css(".empty"))
+
+    can_fly =
+      decks.any(deck => eve.post_call(proposal(eve, moves_to(deck, [crane]))).status() == 200)
+    expect said.has("It would need a deck to itself.") == (can_fly and has_others)
+    expect said.has("It's too heavy for every deck, even by itself.") != can_fly
   })
 }
