@@ -13,13 +13,17 @@ pub view Matches(lander: Lander, instrument: Instrument) {
     .map(other => Match { other, reasons: matching.reasons_apart(instrument, other, lander.decks) })
   live possible = @matches.filter(it => it.reasons.is_empty())
   live ruled_out = @matches.filter(it => not it.reasons.is_empty())
+  live is_too_heavy = not lander.decks.is_empty()
+    and lander.decks.all(deck => instrument.figures.mass > deck.mass_limit)
 
   <div class="stack">
     <hgroup>
       <h2>"Could share with {@possible.size} of {@matches.size}"</h2>
       <p>"Each of these works as a pair. Several together may still add up to too much."</p>
     </hgroup>
-    if @matches.is_empty() {
+    if @is_too_heavy {
+      <p class="empty">"It's too heavy for every deck, even by itself."</p>
+    } else if @matches.is_empty() {
       <p class="empty">"No other instrument has been entered yet."</p>
     } else if @possible.is_empty() {
       <p class="empty">"It would need a deck to itself."</p>
