@@ -156,3 +156,14 @@ test "the advice to an instrument with no companion is what the server would mak
     expect said.has("It's too heavy for every deck, even by itself.") != can_fly
   })
 }
+
+test "withdrawing doesn't promise to delete figures that the history keeps" {
+  play(() => {
+    crew = planned()
+    tab = crew.kestrel.open_tab("/instruments/{crew.id("Ice oven")}")
+    tab.click("Withdraw")
+    expect tab.is_visible(
+      "Its messages will be deleted. Its history stays, with any figures that were changed."
+    )
+  })
+}
