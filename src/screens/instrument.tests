@@ -4,8 +4,11 @@ import /share/figures { sample }
 import /src/account { joined }
 import /src/answers { accepted }
 import /src/decks { added_deck, engineer }
-import /src/instruments { entered }
+import /src/history
+import /src/instruments { entered, new_figures }
 import /src/main { play }
+import /src/messages
+import /src/overview
 import /src/proposals { moves_to, proposal }
 import ./mission { planned }
 
@@ -165,5 +168,28 @@ test "withdrawing doesn't promise to delete figures that the history keeps" {
     expect tab.is_visible(
       "Its messages will be deleted. Its history stays, with any figures that were changed."
     )
+  })
+}
+
+test "a withdrawal deletes just what its question says that it will" {
+  play(() => {
+    (eve, ann) = (engineer(), joined("ann"))
+    drill = entered(ann, "Drill")
+    _ = ann.send(new_figures(ann, drill, sample(heat: 7654.3)))
+    ann.send(Server.messages.send(drill, "It rattles."))
+    tab = ann.open_tab("/instruments/{drill}")
+    tab.click("Withdraw")
+    promise = tab.texts(css("dialog p")).join(" ").cut_text("will be deleted").0
+    tab.click("Withdraw it")
+
+    replies = [
+      eve.post_call(Server.overview.get()),
+      eve.post_call(Server.history.recent(none, none)),
+      eve.post_call(Server.messages.latest()),
+      eve.post_call(Server.messages.thread(drill)),
+    ]
+    for (thing, sign) in [("figures", "7654.3"), ("messages", "rattles"), ("history", "entered")] {
+      expect promise.contains(thing) != replies.any(reply => reply.contains(sign))
+    }
   })
 }
