@@ -81,7 +81,7 @@ view Heading(instrument: Instrument, is_staff: Bool) {
 
 view WithdrawButton(instrument: Instrument) {
   live decision = calls.deciding_on(instrument)
-  live detail = "Its figures and messages will be deleted."
+  live detail = "Its messages will be deleted. Its history stays, with any figures that were changed."
     + if instrument.deck_id is none {
       ""
     } else {
