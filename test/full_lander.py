@@ -1,7 +1,7 @@
 #!/usr/bin/env python3
 # Loads the built server with far more than a lander carries: 200 instruments with the longest
-# texts, proposed for one deck in one call.
-import json, os, re, subprocess, time, urllib.error, urllib.request
+# texts, proposed for one deck in one call, and a thread of 2,000 of the longest messages.
+import json, os, re, subprocess, time, timeit, urllib.error, urllib.request
 
 COUNT = 200
 
@@ -37,13 +37,31 @@ def wait_for_log(pattern):
     raise SystemExit(f"the log never had {pattern}:\n{open('server.log').read()}")
 
 
-def fill_one_deck():
-    wait_for_log("listening")
-    admin = signed_in("admin")
-    admin.call("people/invite", name="Ann", email="ann@example.com", role="customer")
-    Client().call("reset/set_password", code=wait_for_log(r"/reset#([\w.-]+)")[1], password="a-long-password")
-    ann = signed_in("ann")
+def invited(admin, name):
+    admin.call("people/invite", name=name, email=f"{name}@example.com", role="customer")
+    code = wait_for_log(rf'(?s)to "{name}@example.com".*?/reset#([\w.-]+)')[1]
+    Client().call("reset/set_password", code=code, password="a-long-password")
+    return signed_in(name)
 
+
+# The best of many tries, so that a busy machine makes little difference.
+def seconds_for(client, path):
+    return min(timeit.repeat(lambda: client.call(path), number=1, repeat=50))
+
+
+def write_long_thread(admin, ann):
+    figures = {"mass": 1, "heat": 0, "heat_tolerance": 0, "noise": 0, "noise_tolerance": 0}
+    drill = ann.call("instruments/add", details={"name": "Drill", "description": "", "figures": figures})
+    ann.call("messages/send", id=drill, text="🌒" * 2000)
+    before = seconds_for(admin, "messages/latest")
+    for _ in range(1999):
+        ann.call("messages/send", id=drill, text="🌒" * 2000)
+    after = seconds_for(admin, "messages/latest")
+    assert after < 4 * before, f"messages/latest went from {before:.4f} s to {after:.4f} s"
+    ann.call("instruments/withdraw", seen=ann.call("overview/get")["instruments"][0])
+
+
+def fill_one_deck(admin, ann):
     # Each instrument ends up exactly at its heat tolerance, and the deck at its limit.
     deck = admin.call("decks/add", details={"name": "Top", "mass_limit": 1_000_000})
     for number in range(COUNT):
@@ -60,7 +78,11 @@ settings = {"ADMIN_EMAIL": "admin@example.com", "ADMIN_PASSWORD": "a-long-passwo
 with open("server.log", "w") as log:
     server = subprocess.Popen([os.environ["PROGRAM"]], env=os.environ | settings, stdout=log, stderr=log)
     try:
-        fill_one_deck()
+        wait_for_log("listening")
+        admin = signed_in("admin")
+        ann = invited(admin, "ann")
+        write_long_thread(admin, ann)
+        fill_one_deck(admin, ann)
     finally:
         server.terminate()
         server.wait()
