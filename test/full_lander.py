@@ -49,15 +49,19 @@ def seconds_for(client, path):
     return min(timeit.repeat(lambda: client.call(path), number=1, repeat=50))
 
 
-def write_long_thread(admin, ann):
+# A long thread slows no query that doesn't show it, whoever asks.
+def write_long_thread(admin, ann, bo):
     figures = {"mass": 1, "heat": 0, "heat_tolerance": 0, "noise": 0, "noise_tolerance": 0}
     drill = ann.call("instruments/add", details={"name": "Drill", "description": "", "figures": figures})
     ann.call("messages/send", id=drill, text="🌒" * 2000)
-    before = seconds_for(admin, "messages/latest")
+    people = {"admin": admin, "ann": ann, "bo": bo}
+    queries = [(name, path) for name in people for path in ["overview/get", "history/recent", "messages/latest"]]
+    before = {(name, path): seconds_for(people[name], path) for name, path in queries}
     for _ in range(1999):
         ann.call("messages/send", id=drill, text="🌒" * 2000)
-    after = seconds_for(admin, "messages/latest")
-    assert after < 4 * before, f"messages/latest went from {before:.4f} s to {after:.4f} s"
+    for name, path in queries:
+        was, now = before[name, path], seconds_for(people[name], path)
+        assert now < 4 * was, f"{name}'s {path} went from {was:.4f} s to {now:.4f} s"
     ann.call("instruments/withdraw", seen=ann.call("overview/get")["instruments"][0])
 
 
@@ -81,7 +85,7 @@ with open("server.log", "w") as log:
         wait_for_log("listening")
         admin = signed_in("admin")
         ann = invited(admin, "ann")
-        write_long_thread(admin, ann)
+        write_long_thread(admin, ann, invited(admin, "bo"))
         fill_one_deck(admin, ann)
     finally:
         server.terminate()
