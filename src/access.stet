@@ -92,6 +92,13 @@ pub fn messages(db: State, user: User, instrument_id: Str) -> List<Message> {
   db.messages.all().under(instrument_id).values().filter_map(stored => open_message(user, stored))
 }
 
+pub fn last_message(db: State, user: User, instrument_id: Str) -> Message? {
+  claim if db.are_messages_filed() { result is none or may_discuss(db, user, instrument_id) }
+
+  last = db.messages.count_under(instrument_id) - 1
+  open_message(user, try db.messages.get((instrument_id, last)))
+}
+
 pub fn open_message(user: User, stored: Private<Message>) -> Message? {
   claim (result is not none) == (stored.owner == user.id or user.role >= Role.engineer.rank())
 

@@ -31,7 +31,7 @@ export query latest(user: User, db: State) -> List<Latest> {
       every it in found { access.may_discuss(db, user, it.instrument_id) }
     }
 
-    if access.messages(db, user, id).last() is some(saved) {
+    if access.last_message(db, user, id) is some(saved) {
       found.push(Latest {
         instrument_id: id,
         instrument: instrument.name,
