@@ -88,8 +88,16 @@ pub spec fn may_discuss(db: State, user: User, id: Str) -> Bool {
 
 pub fn messages(db: State, user: User, instrument_id: Str) -> List<Message> {
   claim if db.are_messages_filed() { result.is_empty() or may_discuss(db, user, instrument_id) }
+  claim if db.are_messages_filed() and may_discuss(db, user, instrument_id) {
+    result.size == db.messages.count_under(instrument_id)
+  }
 
-  db.messages.all().under(instrument_id).values().filter_map(stored => open_message(user, stored))
+  thread = db.messages.all().under(instrument_id).values()
+  prove if db.are_messages_filed() {
+    every stored in thread { db.instruments.row(instrument_id)?.owner_id == stored.owner }
+  }
+
+  thread.filter_map(stored => open_message(user, stored))
 }
 
 pub fn last_message(db: State, user: User, instrument_id: Str) -> Message? {

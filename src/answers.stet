@@ -10,6 +10,7 @@ import ./state { State }
 export mutation accept(user: User, edit db: State, edit tx: Tx, seen: Seen<Question>) {
   claim succeeds == is_asked(old db, user.id, seen.value)
   claim if succeeds { is_answered(db, seen.value, :accepted) }
+  claim keeps_other_answers(old db, db, seen.value.instrument_id)
 
   give(edit db, edit tx, user, seen, :accepted)
 }
@@ -24,6 +25,10 @@ export mutation raise_concern(
 ) {
   claim succeeds == is_asked(old db, user.id, seen.value)
   claim if succeeds { is_answered(db, seen.value, :concerned) }
+  claim keeps_other_answers(old db, db, seen.value.instrument_id)
+  claim if succeeds {
+    messages.is_appended(old db, db, tx, seen.value.instrument_id, reason)
+  }
 
   id = seen.value.instrument_id
   give(edit db, edit tx, user, seen, :concerned)
@@ -60,4 +65,11 @@ spec fn is_answered(db: State, question: Question, answer: Answer) -> Bool {
   db.decks.row(question.deck_id) is some(deck)
     and deck.round == question.round
     and deck.answers.get(question.instrument_id) == answer
+}
+
+// The rules in state.stet would let a customer's answer count for their other instruments too.
+spec fn keeps_other_answers(before: State, after: State, id: Str) -> Bool {
+  every other: Text {
+    other == id or after.answer_for(other) == before.answer_for(other)
+  }
 }

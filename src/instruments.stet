@@ -42,6 +42,11 @@ export mutation update(
 
   claim db.instruments.differs_only_at((old db).instruments, id)
 
+  // It only leaves its deck if its figures have changed, and never joins another.
+  claim if (old db).instruments.row(id) is some(was) and db.instruments.row(id) is some(now) {
+    now.deck_id == was.deck_id or (now.deck_id is none and now.figures != was.figures)
+  }
+
   saved = access.instrument(db, user, id, :update)
   details = change.over(Details {
     name: saved.name,
@@ -62,6 +67,9 @@ export mutation update(
 }
 
 export mutation withdraw(user: User, edit db: State, edit tx: Tx, seen: Seen<lander.Instrument>) {
+  claim if succeeds { db.instruments.row(seen.value.id) is none }
+  claim db.instruments.differs_only_at((old db).instruments, seen.value.id)
+
   id = seen.value.id
   saved = access.instrument(db, user, id, :withdraw)
   seen.check_unchanged(overview.shown_instrument(db, user, id, saved))

@@ -45,6 +45,7 @@ export query latest(user: User, db: State) -> List<Latest> {
 
 export mutation send(user: User, edit db: State, edit tx: Tx, id: Text, text: MessageText) {
   claim succeeds == access.may_discuss(old db, user, id)
+  claim if succeeds { is_appended(old db, db, tx, id, text) }
 
   append(edit db, tx, id, access.instrument(db, user, id, :discuss), text)
 }
@@ -53,6 +54,15 @@ export mutation send(user: User, edit db: State, edit tx: Tx, id: Text, text: Me
 pub fn append(edit db: State, tx: Tx, id: Str, instrument: Instrument, text: MessageText) {
   message = state.Message { author_id: tx.user_id, text, at: tx.now }
   db.messages.insert((id, db.messages.count_under(id)), Private(instrument.owner_id, message))
+}
+
+// Whether just this message has been added, at the end of the instrument's thread.
+pub spec fn is_appended(before: State, after: State, tx: Tx, id: Text, text: MessageText) -> Bool {
+  key = (id, before.messages.count_under(id))
+  message = state.Message { author_id: tx.user_id, text, at: tx.now }
+  before.instruments.row(id) is some(instrument)
+    and after.messages.row(key) == Private(instrument.owner_id, message)
+    and after.messages.differs_only_at(before.messages, key)
 }
 
 fn shown(db: State, instrument: Instrument, saved: state.Message) -> Message {
