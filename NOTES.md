@@ -5,6 +5,11 @@
 - **What if new figures no longer fit the instrument's deck?** Refusing them would leave figures on record that are known to be wrong. So they're saved, and that instrument comes off the deck. The form warns of this first.
 - **May customers see each other's figures?** We say yes, since "what rules out the rest" gives them away in any case. That's why nobody can join without an invitation.
 - **May an engineer waive a tolerance?** We say no. A tolerance is as hard a limit as mass is, and only its customer can raise it.
+- **May one person both propose a group and accept it?** Today a customer who is made an engineer can, for the instruments that they had, and they can read every competitor's messages. The alternative is to refuse that role to anyone who has an instrument.
+- **What becomes of a disabled customer's instruments?** Today they stay, and so do their acceptances. Once their deck changes, nobody can answer for them, so it can't be agreed until an engineer moves or withdraws them. The alternative is to hand them to another account.
+- **Should a concern outlast a change to its deck?** Today it doesn't, so a neighbor can clear one by changing a figure and changing it back. The deck is still not agreed, and the reason stays in the messages, but it leaves the engineers' list of concerns. The alternative is to keep it until its customer answers again.
+- **Should there be a limit on what one customer can save?** Today there's none, since everyone is invited. A script can add about 5 MB of messages a second, until the server's memory is nearly full and it refuses everyone's additions. Withdrawing an instrument frees its messages, but nothing frees the history.
+- **Should a withdrawn instrument's figures be erased?** Today the history keeps any that were edited, and every customer can still read them. Erasing them would be an exception to rule 9.
 
 ## Rules that always hold
 1. A deck never carries more than its mass limit.
@@ -29,7 +34,7 @@
 - A figure has at most one decimal place, and is at most 1,000,000. A mass is above zero, and the others may be zero.
 - Being exactly at a limit or a tolerance is allowed.
 - Two instruments "could share" if each tolerates the other and the strongest deck could carry both. While there are no decks, mass rules nothing out.
-- No two instruments have the same name, and no two decks, whatever the capitals, the spacing or any invisible characters. A name has to show something, and can't hold a control character or a mark that reverses text. Letters that merely look alike, such as O and 0, count as different.
+- No two instruments have the same name, and no two decks, whatever the capitals, the spacing or any invisible characters. A name has to show something, and can't hold a control character or a mark that reverses text. Characters that merely look alike, such as O and 0 or a space and a blank Braille cell, count as different.
 - Changing a name, a description or a deck's limit clears no acceptance. Nor does saving the same figures again.
 - Whatever clears a deck's acceptances clears its concerns too.
 - A deck's limit can't be set below what it carries, and only an empty deck can be removed.
@@ -39,5 +44,5 @@
 - Withdrawing an instrument deletes its messages, and keeps its history.
 - A customer is mailed when someone else's change moves or withdraws their instrument, or clears their answer. While they still owe an answer, more changes to that deck send nothing. Concerns and messages send no mail.
 - A plan that hasn't been proposed is kept only in its engineer's tab, until that's closed or they sign out. A move leaves the plan once the planner shows that someone has made it.
-- A suggestion places as many instruments as it can, and then moves as few as it can. It never leaves a placed instrument with no deck, and changes an agreed deck only if it's asked to regroup every deck.
+- A suggestion places as many instruments as it can, and then moves as few as it can. It never leaves a placed instrument with no deck, and changes an agreed deck only if it's asked to regroup every deck. It then treats that deck like any other.
 - Staff can't enter an instrument, but a customer who is made an engineer keeps those that they had.

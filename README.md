@@ -28,27 +28,30 @@ To work on it, use `stet run --watch`, `stet test --scripts` and `stet prove`. T
 - No entry in the history is edited or removed.
 
 **Of single calls,** by the claims on each in src/:
-- An answer is saved exactly when it's from the instrument's customer, and its deck, its round and their last answer are still as they saw them.
-- When an instrument or a deck is added or edited, what was sent is what's saved. Editing an instrument moves no other.
+- An answer is saved exactly when it's from the instrument's customer, and its deck, its round and their last answer are still as they saw them. It changes no other instrument's answer.
+- When an instrument or a deck is added or edited, what was sent is what's saved. Editing an instrument moves no other, and only new figures can take it off its deck. Withdrawing one removes it, and changes no other's details or place.
 - The lander that people are sent has each saved deck and instrument once, with its saved figures, place and answer. A deck counts as agreed exactly when it has instruments, and each has a saved acceptance.
 - An engineer's proposal is accepted exactly when it's up to date, names only instruments and decks that exist, names no instrument twice, and would leave every deck working. The places and answers that are then saved are those of the planner's preview, and it clears as many acceptances as the planner counted.
 
 **Of private messages,** in src/messages.stet, src/access.stet and src/secrecy.stet:
-- A saved message can be opened by just one function, which does so only for its customer and for staff. Just those people can fetch its thread, write in it, or find it among their latest messages.
+- A saved message can be opened by just one function, which does so only for its customer and for staff. Just those people can fetch its thread or write in it, and nobody else finds it among their latest messages.
+- A message, or the reason for a concern, is saved as it was sent, with its author and time, and no other is changed.
 - Another customer's messages make no difference to the lander, the history, or the refusal of that thread.
 
 The proofs trust Stet's store and its sign-in, and say nothing of a call that panics. They end at what the server replies and what share/ works out, so they don't cover what the page does with that.
 
 ## What's checked at run time
-- That no two instruments have the same name, and that a customer can't rename another person.
+- That no two instruments have the same name, capitals aside, and that a customer can't rename another person.
 - That the decks and messages which an older release saved obey the rules above. If they don't, the server doesn't start.
 
 ## What's only tested
 - That allowed changes other than answers, proposals and messages go through, and that an instrument with new figures keeps its place if it still fits. src/model.tests compares the server, and the form's warning, with a plain model.
-- That decks' names differ, that the history says what happened, and what happens in a race, after a lost reply and after a crash.
+- That a thread and the latest messages show what was saved, in order, and that a long thread doesn't slow the home screen.
+- That decks' names differ, that no name passes for another by its spacing or invisible characters, that the history says what happened, and what happens in a race, after a lost reply and after a crash.
 - That no other reply gives away anything of another customer's messages, and that none gives away their email address.
 - Suggestions in each scope, with and without agreed decks, against every layout of five instruments on two decks. On a large lander the search stops early, and says so.
-- The mail, and everything on the page: its figures, lists, wording and drawing.
+- Who is mailed, and about which instruments, against the same model.
+- Everything on the page: its figures, lists, wording and drawing. src/screens/plan.tests compares the planner's unsent plan with a model.
 
 ## Finding your way
 - share/ is what both sides use: the figures, the fit of a group, plans and suggestions.

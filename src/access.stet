@@ -18,7 +18,8 @@ pub fn instruments(db: State, _user: User) -> List<(Text, Instrument)> {
   db.instruments.all().to_list()
 }
 
-// This keeps an engineer from accepting their own proposal.
+// So that an engineer has nothing of their own to accept. A customer who is made an engineer still
+// does, which is an open question in NOTES.md.
 pub fn check_is_customer(user: User) {
   if is_staff(user) {
     fail calls.forbidden("Only a customer can enter an instrument.")
