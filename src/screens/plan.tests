@@ -1,4 +1,5 @@
-// Plays any run of planning, and of other people's moves, and compares the planner with a model.
+// Plays drawn runs of planning, and of other people's moves, and compares the planner with a model.
+import random
 import test_tabs { BrowserTab, css }
 import server/scenarios { wait }
 import /src/answers { Cast, proposed }
@@ -28,9 +29,18 @@ fn leave_and_return(tab: BrowserTab, route: Route) {
   }
 }
 
-test "a plan has just the moves that its engineer has chosen, and nobody has made since" (
-  steps: [Step; 12],
-) with scenarios, test_tabs {
+// The menus need Chromium, which is too slow for the 200 runs that a test's parameters would get.
+fn drawn_steps(seed: u64) -> List<Step> {
+  var rng = random.new(seed)
+  List.filled_by(40, _ => match rng.below(5) {
+    0 | 1 => :plan(rng.below(3), rng.below(3))
+    2 | 3 => :colleague_moves(rng.below(3), rng.below(3))
+    else => :return_by(Route.all[rng.below(Route.all.size)])
+  })
+}
+
+test "a plan has just the moves that its engineer has chosen, and nobody has made since"
+    with scenarios, test_tabs {
   set_time_limit(5m)
   play(() => {
     Cast { eve, top, side, drill, camera, mirror, .. } = proposed()
@@ -38,7 +48,7 @@ test "a plan has just the moves that its engineer has chosen, and nobody has mad
     ids: List<Text> = [drill, camera, mirror]
     places: List<Text?> = [top, side, none]
     var saved: List<Int> = [0, 0, 1], planned: List<Int> = [0, 0, 1]
-    for step in steps {
+    for step in drawn_steps(each(1, 2, 3, 4, 5, 6)) {
       match step {
         :plan(which, to) => if planned[which] != to {
           tab.click("Choose a deck for {names[which]}")
