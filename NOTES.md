@@ -1,19 +1,13 @@
 # Notes
 
 ## Open questions
-- **Whose units are "the company's own"?** We take them to be the lander company's, the same for every customer, so nothing is converted. They're shown as MU (mass), HU (heat) and NU (noise). Noise is added up, so its unit has to be a linear one, and not decibels.
-- **What if new figures no longer fit the instrument's deck?** Refusing them would leave figures on record that are known to be wrong. So they're saved, and that instrument comes off the deck. The form warns of this first.
-- **May customers see each other's figures?** We say yes, since "what rules out the rest" gives them away in any case. That's why nobody can join without an invitation.
-- **May an engineer waive a tolerance?** We say no. A tolerance is as hard a limit as mass is, and only its customer can raise it.
 - **May one person both propose a group and accept it?** Today a customer who is made an engineer can, for the instruments that they had, and they can read every competitor's messages. The alternative is to refuse that role to anyone who has an instrument.
 - **What becomes of a disabled customer's instruments?** Today they stay, and so do their acceptances. Once their deck changes, nobody can answer for them, so it can't be agreed until an engineer moves or withdraws them. The alternative is to hand them to another account.
 - **Should a concern outlast a change to its deck?** Today it doesn't, so a neighbor can clear one by changing a figure and changing it back. The deck is still not agreed, and the reason stays in the messages, but it leaves the engineers' list of concerns. The alternative is to keep it until its customer answers again.
-- **Should there be a limit on what one customer can save?** Today there's none, since everyone is invited. A script can add about 5 MB of messages a second, until the server's memory is nearly full and it refuses everyone's additions. Withdrawing an instrument frees its messages, but nothing frees the history.
-- **Should a withdrawn instrument's figures be erased?** Today the history keeps any that were edited, and every customer can still read them. Erasing them would be an exception to rule 9.
 
 ## Rules that always hold
 1. A deck never carries more than its mass limit.
-2. No instrument on a deck gets more heat, or more noise, than it tolerates. What it gets is the sum from all its neighbors, leaving out its own output.
+2. No instrument on a deck gets more heat, or more noise, than it tolerates. What it gets is the sum from all its neighbors, leaving out its own output. Nobody may waive a tolerance.
 3. Changing an instrument's figures clears every acceptance on its deck.
 4. Nobody is held to companions that they didn't accept: an instrument's joining or leaving clears every acceptance too, and an answer from an out-of-date screen is refused.
 5. Only an instrument's customer can change its details or answer for it. Their answer stands until they change it, or the deck's group or figures change.
@@ -31,8 +25,12 @@
 
 ## Other rules
 - There's one lander, and a customer is one account.
+- The units are the lander company's, the same for every customer, so nothing is converted. They're shown as MU (mass), HU (heat) and NU (noise). Noise is added up, so its unit has to be a linear one, and not decibels.
+- Customers see each other's figures, which is why nobody can join without an invitation.
+- There's no limit on what an invited customer saves.
 - A figure has at most one decimal place, and is at most 1,000,000. A mass is above zero, and the others may be zero.
 - Being exactly at a limit or a tolerance is allowed.
+- Figures that no longer fit are saved, and that instrument comes off its deck. The form warns of this first, but it happens even if a neighbor changed a moment before.
 - Two instruments "could share" if each tolerates the other and the strongest deck could carry both. While there are no decks, mass rules nothing out.
 - No two instruments have the same name, and no two decks, whatever the capitals, the spacing or any invisible characters. A name has to show something, and can't hold a control character or a mark that reverses text. Characters that merely look alike, such as O and 0 or a space and a blank Braille cell, count as different.
 - Changing a name, a description or a deck's limit clears no acceptance. Nor does saving the same figures again.
@@ -41,7 +39,7 @@
 - A proposal is saved whole or not at all. Decks whose groups it doesn't change keep their acceptances. It's refused if it names an instrument twice.
 - A customer can change their answer at any time. Their neighbors see that they have a concern, but not the reason.
 - A deck is agreed when it has instruments and every one of them has accepted, even if there's only one.
-- Withdrawing an instrument deletes its messages, and keeps its history.
+- Withdrawing an instrument deletes its messages, and keeps its history. Any figures that were edited stay there, and every customer can still read them.
 - A customer is mailed when someone else's change moves or withdraws their instrument, or clears their answer. While they still owe an answer, more changes to that deck send nothing. Concerns and messages send no mail.
 - A plan that hasn't been proposed is kept only in its engineer's tab, until that's closed or they sign out. A move leaves the plan once the planner shows that someone has made it.
 - A suggestion places as many instruments as it can, and then moves as few as it can. It never leaves a placed instrument with no deck, and changes an agreed deck only if it's asked to regroup every deck. It then treats that deck like any other.

@@ -10,6 +10,8 @@ SPEC.md is the brief, and NOTES.md has the rules and the open questions.
 
 Open http://127.0.0.1:8080 and sign in as that admin. Add the decks under Planner, and invite customers and engineers under People. `SMTP=log` prints each invitation's link in place of mailing it. Nobody can join uninvited, and any admin can demote or disable another.
 
+There's no limit on what an invited customer saves, so invite only people whom you trust. A script can add about 5 MB of messages a second, until the server's memory is nearly full and it refuses everyone's additions. Withdrawing an instrument frees its messages, but nothing frees the history.
+
 To work on it, use `stet run --watch`, `stet test --scripts` and `stet prove`. The tests need Node 22.15 or later, Chromium and Python 3.
 
 ## What's proved
