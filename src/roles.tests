@@ -1,0 +1,67 @@
+// Staff are kept apart from customers.
+import tasks
+import test_tabs { css }
+import server/scenarios { TestClient, wait }
+import ../share/lander { Details }
+import ./instruments { entered, withdrawal }
+import ./main { play }
+import ./messages
+import ./overview
+import ./people
+import ./small_lander { SmallLander, modest, small_lander }
+
+fn role_of(admin: TestClient, id: Str) -> Role? {
+  admin.send(Server.people.list()).first_where(it => it.id == id)?.role
+}
+
+test "nobody who has an instrument is made staff, whether it's on a deck or not" with scenarios {
+  play(() => {
+    SmallLander { admin, ann, cy, ann_id, cy_id, mirror, .. } = small_lander()
+    for (person, id) in [(ann, ann_id), (cy, cy_id)] {
+      for role in [Role.engineer, Role.admin] {
+        expect admin.send(Server.people.set_role(id, role)) fails e and e.kind is :invalid
+      }
+
+      expect role_of(admin, id) == Role.customer
+      expect person.send(Server.messages.thread(mirror)) fails e and e.kind is :forbidden
+    }
+  })
+}
+
+test "the admin is told why, and can give the role once the instrument is withdrawn"
+    with scenarios, test_tabs {
+  play(() => {
+    SmallLander { admin, cy, cy_id, probe, .. } = small_lander()
+    office = admin.open_tab("/people")
+    office.click("Change cy@example.com")
+    office.click("Make engineer")
+    expect office.has_text(
+      css("body"),
+      "Cy has an instrument, so can't be made an engineer or an admin until it's withdrawn.",
+    )
+
+    cy.send(withdrawal(cy, probe))
+    office.click("Change cy@example.com")
+    office.click("Make engineer")
+    expect role_of(admin, cy_id) == Role.engineer
+    expect entered(cy, "Lamp") fails e and e.message == "Only a customer can enter an instrument."
+  })
+}
+
+test "an instrument that's on its way when its customer is made an engineer is refused"
+    with scenarios {
+  play(() => {
+    SmallLander { admin, cy, cy_id, probe, .. } = small_lander()
+    cy.send(withdrawal(cy, probe))
+    adding = Server.instruments.add(Details { name: "Lamp", description: "", figures: modest() })
+    replies = tasks.map_index(2, i => if i == 0 {
+      cy.with_slow_body(2s).post_call(adding)
+    } else {
+      wait(1s)
+      admin.post_call(Server.people.set_role(cy_id, :engineer))
+    })
+
+    expect replies.map(it => it.status()) == [403, 200]
+    expect not cy.send(Server.overview.get()).instruments.any(it => it.is_mine)
+  })
+}

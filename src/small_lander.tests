@@ -1,0 +1,39 @@
+// A lander with room for everything, for the tests of roles, concerns and suggestions.
+import server/scenarios { TestClient }
+import ../share/figures { Figures, Mass, sample }
+import ./account { signed_in }
+import ./decks { added_deck, engineer }
+import ./instruments { entered }
+import ./people { invited }
+import ./proposals { place }
+
+// Eve is the engineer, and Ann, Bo and Cy are customers.
+pub data SmallLander {
+  admin: TestClient,
+  eve: TestClient,
+  ann: TestClient,
+  bo: TestClient,
+  cy: TestClient,
+  ann_id: Text,
+  bo_id: Text,
+  cy_id: Text,
+  top: Text,
+  side: Text,
+  camera: Text,
+  mirror: Text,
+  probe: Text,
+}
+
+pub fn modest(mass: Mass = 5) -> Figures { sample(mass, 1, 10, 1, 10) }
+
+// Ann's camera and Bo's mirror are on the top deck, unanswered. Cy's probe has no deck.
+pub fn small_lander() -> SmallLander {
+  (admin, eve) = (signed_in("admin"), engineer())
+  ((ann, ann_id), (bo, bo_id), (cy, cy_id)) = (invited("Ann"), invited("Bo"), invited("Cy"))
+  (top, side) = (added_deck(eve, "Top", 40), added_deck(eve, "Side", 40))
+  camera = entered(ann, "Camera", modest())
+  mirror = entered(bo, "Mirror", modest())
+  probe = entered(cy, "Probe", modest())
+  place(eve, top, [camera, mirror])
+  SmallLander { admin, eve, ann, bo, cy, ann_id, bo_id, cy_id, top, side, camera, mirror, probe }
+}
