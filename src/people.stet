@@ -75,6 +75,8 @@ export mutation withdraw(staff: Staff, edit db: State, edit tx: Tx, id: Text) {
 }
 
 export mutation set_role(staff: Staff, edit _db: State, edit tx: Tx, id: Text, role: Role) {
+  claim if succeeds { role is :customer or not _db.has_instruments(id) }
+
   roles.check_at_least(staff.role, :admin)
   members.set_role(edit tx, id, role.rank(), members.as_staff(staff), database)
 }

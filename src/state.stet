@@ -152,6 +152,12 @@ pub fn State.is_empty_deck(self, id: Str) -> Bool {
   @instruments.count_by(it => it.deck, id) == 0
 }
 
+pub fn State.has_instruments(self, user_id: Str) -> Bool {
+  claim result == any id: Text { @instruments.row(id)?.owner_id == user_id }
+
+  @instruments.all().values().any(it => it.owner_id == user_id)
+}
+
 pub fn State.deck_works(self, id: Str) -> Bool {
   claim result == @is_within_limits(id)
 
@@ -284,6 +290,26 @@ pub State is saved_state.Stored {
       tx.keeps_rule("new figures or companions clear a deck's answers", answers_cleared)
     proved require kept_clearing
 
+    // These three aren't invariants, since an earlier release let staff have instruments.
+    staff_have_none = tx.members.new_roles()
+      .all(it => it.role < Role.engineer.rank() or not after.has_instruments(it.id))
+    tx.guard_rule("nobody who has an instrument is made staff", staff_have_none)
+
+    none_entered = instruments.all_changes(before.instruments, (_, was, _) => was is not none)
+    kept_entering = tx.keeps_rule(
+      "staff can't enter an instrument",
+      none_entered or not (is_staff or is_staff_by_now(tx)),
+    )
+    proved require kept_entering
+
+    none_answered = decks.all_changes(before.decks, (_, was, now) => {
+      deck = now else return true
+      deck.answers.all((id, answer) => was is some(old_deck) and old_deck.answers.get(id) == answer)
+    })
+
+    kept_answering = tx.keeps_rule("staff can't answer", none_answered or not is_staff)
+    proved require kept_answering
+
     kept_history = tx.keeps_rule(
       "the history is never rewritten",
       events.all_old_rows(before.events, _ => false),
@@ -345,6 +371,11 @@ pub State is saved_state.Stored {
       after.are_messages_filed()
     }
   }
+}
+
+// `tx.role` is from when the request began, so it misses a promotion that has been saved since.
+pub fn is_staff_by_now(tx: saved_state.Tx) -> Bool {
+  tx.members.get(tx.user_id) is some(member) and member.role >= Role.engineer.rank()
 }
 
 // Whether this deck, if there is one, has begun a new round that nobody has answered.

@@ -145,6 +145,21 @@ test "only its customer can answer for an instrument" {
   expect broken_rule("ann", db => answer(edit db, "drill", :accepted)) == rule
 }
 
+test "staff can't enter an instrument" {
+  expect broken_rule(
+    "eve",
+    each(Role.engineer, Role.admin),
+    db => db.instruments.put("new", owned_by("eve", "Auger")),
+  ) == "staff can't enter an instrument"
+}
+
+test "staff can't answer" {
+  role = each(Role.engineer, Role.admin)
+  expect broken_rule("bo", role, db => answer(edit db, "camera", :concerned))
+    == "staff can't answer"
+  expect broken_rule("bo", role, db => set_limit(edit db, "top", 99)) == ""
+}
+
 test "an answer is only erased by a new round" {
   expect broken_rule("ann", each(Role.customer, Role.admin), db => {
     _ = db.decks.update("top", deck => deck.answers.clear())
