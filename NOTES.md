@@ -1,7 +1,6 @@
 # Notes
 
 ## Open questions
-- **May one person both propose a group and accept it?** Today a customer who is made an engineer can, for the instruments that they had, and they can read every competitor's messages. The alternative is to refuse that role to anyone who has an instrument.
 - **What becomes of a disabled customer's instruments?** Today they stay, and so do their acceptances. Once their deck changes, nobody can answer for them, so it can't be agreed until an engineer moves or withdraws them. The alternative is to hand them to another account.
 - **Should a concern outlast a change to its deck?** Today it doesn't, so a neighbor can clear one by changing a figure and changing it back. The deck is still not agreed, and the reason stays in the messages, but it leaves the engineers' list of concerns. The alternative is to keep it until its customer answers again.
 
@@ -15,6 +14,7 @@
 7. An instrument is on one deck at most, and that deck exists.
 8. What a customer and the engineers write to each other is hidden from every other customer.
 9. The history is never rewritten.
+10. Nobody who has an instrument is made an engineer or an admin, and nobody enters an instrument or answers for one while they're either.
 
 | Who | Sees | Does |
 |-|-|-|
@@ -43,4 +43,5 @@
 - A customer is mailed when someone else's change moves or withdraws their instrument, or clears their answer. While they still owe an answer, more changes to that deck send nothing. Concerns and messages send no mail.
 - A plan that hasn't been proposed is kept only in its engineer's tab, until that's closed or they sign out. A move leaves the plan once the planner shows that someone has made it.
 - A suggestion places as many instruments as it can, and then moves as few as it can. It never leaves a placed instrument with no deck, and changes an agreed deck only if it's asked to regroup every deck. It then treats that deck like any other.
-- Staff can't enter an instrument, but a customer who is made an engineer keeps those that they had.
+- An admin who tries to give a staff role to someone with an instrument, on a deck or not, is told why, and nothing changes.
+- Someone who is already staff and has instruments keeps them and their saved answers, and can still edit or withdraw them. They can't answer until they're a customer, which is the only role that they can be given.

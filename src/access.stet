@@ -1,9 +1,10 @@
 // Who may see and do what. Queries and mutations get their rows from these functions, and don't
 // test the user themselves.
 import calls
-import server/backend { Staff, User }
+import server/backend { Staff, Tx, User }
 import server/private_rows { Private }
 import server/store
+import ./account
 import ./roles { Role }
 import ./state { Deck, Event, Instrument, Message, State }
 
@@ -18,11 +19,20 @@ pub fn instruments(db: State, _user: User) -> List<(Text, Instrument)> {
   db.instruments.all().to_list()
 }
 
-// So that an engineer has nothing of their own to accept. A customer who is made an engineer still
-// does, which is an open question in NOTES.md.
-pub fn check_is_customer(user: User) {
-  if is_staff(user) {
+// These two see to it that staff have nothing of their own to accept.
+pub fn check_is_customer(user: User, tx: Tx) {
+  if is_staff(user) or state.is_staff_by_now(tx) {
     fail calls.forbidden("Only a customer can enter an instrument.")
+  }
+}
+
+pub fn check_may_have_role(db: State, id: Str, role: Role) {
+  claim succeeds == (role is :customer or not db.has_instruments(id))
+
+  if role is not :customer and db.has_instruments(id) {
+    fail calls.invalid(
+      "{account.name_of(db, id)} has an instrument, so can't be made an engineer or an admin until it's withdrawn."
+    )
   }
 }
 
@@ -32,6 +42,7 @@ pub type Action = update | answer | move | withdraw | discuss
 table refusal(action: Action, is_owner: Bool, is_engineer: Bool) -> Str? {
   :move                 | _    | true  => none
   :move                 | _    | false => "Only an engineer can move an instrument."
+  :answer               | true | true  => "You can't answer while you're an engineer or an admin."
   _                     | true | _     => none
   :withdraw or :discuss | _    | true  => none
   :answer               | _    | _     => "Only its own customer can answer for an instrument."

@@ -5,10 +5,11 @@ import ../share/lander { Answer, Question }
 import ./access
 import ./history
 import ./messages { MessageText }
+import ./roles { Role }
 import ./state { State }
 
 export mutation accept(user: User, edit db: State, edit tx: Tx, seen: Seen<Question>) {
-  claim succeeds == is_asked(old db, user.id, seen.value)
+  claim succeeds == is_asked(old db, user, seen.value)
   claim if succeeds { is_answered(db, seen.value, :accepted) }
   claim keeps_other_answers(old db, db, seen.value.instrument_id)
 
@@ -23,7 +24,7 @@ export mutation raise_concern(
   seen: Seen<Question>,
   reason: MessageText,
 ) {
-  claim succeeds == is_asked(old db, user.id, seen.value)
+  claim succeeds == is_asked(old db, user, seen.value)
   claim if succeeds { is_answered(db, seen.value, :concerned) }
   claim keeps_other_answers(old db, db, seen.value.instrument_id)
   claim if succeeds {
@@ -51,10 +52,11 @@ fn give(edit db: State, edit tx: Tx, user: User, seen: Seen<Question>, answer: A
   db.decks.put(deck_id, deck)
 }
 
-// Whether this is what an up-to-date screen would be asking that customer.
-spec fn is_asked(db: State, user_id: Str, question: Question) -> Bool {
-  db.instruments.row(question.instrument_id) is some(instrument)
-    and instrument.owner_id == user_id
+// Whether this is what an up-to-date screen would be asking them. It asks staff nothing.
+spec fn is_asked(db: State, user: User, question: Question) -> Bool {
+  user.role < Role.engineer.rank()
+    and db.instruments.row(question.instrument_id) is some(instrument)
+    and instrument.owner_id == user.id
     and instrument.deck_id == question.deck_id
     and db.decks.row(question.deck_id) is some(deck)
     and deck.round == question.round

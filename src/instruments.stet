@@ -15,7 +15,7 @@ export mutation add(user: User, edit db: State, edit tx: Tx, details: Details) -
     db.instruments.row(result) is some(saved) and details_of(saved) == details
   }
 
-  access.check_is_customer(user)
+  access.check_is_customer(user, tx)
   Details { name, description, figures } = details
   id = tx.new_id()
   check_name(db, id, name)

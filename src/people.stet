@@ -7,6 +7,7 @@
 import server/backend { After, Staff, Tx }
 import server/members
 import server/password_reset
+import ./access
 import ./account
 import ./account { UserName }
 import ./account_mail
@@ -74,10 +75,11 @@ export mutation withdraw(staff: Staff, edit db: State, edit tx: Tx, id: Text) {
   db.names.remove(id)
 }
 
-export mutation set_role(staff: Staff, edit _db: State, edit tx: Tx, id: Text, role: Role) {
-  claim if succeeds { role is :customer or not _db.has_instruments(id) }
+export mutation set_role(staff: Staff, edit db: State, edit tx: Tx, id: Text, role: Role) {
+  claim if succeeds { role is :customer or not db.has_instruments(id) }
 
   roles.check_at_least(staff.role, :admin)
+  access.check_may_have_role(db, id, role)
   members.set_role(edit tx, id, role.rank(), members.as_staff(staff), database)
 }
 

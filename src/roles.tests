@@ -3,6 +3,7 @@ import tasks
 import test_tabs { css }
 import server/scenarios { TestClient, wait }
 import ../share/lander { Details }
+import ./account { signed_in }
 import ./instruments { entered, withdrawal }
 import ./main { play }
 import ./messages
@@ -63,5 +64,22 @@ test "an instrument that's on its way when its customer is made an engineer is r
 
     expect replies.map(it => it.status()) == [403, 200]
     expect not cy.send(Server.overview.get()).instruments.any(it => it.is_mine)
+  })
+}
+
+test "if a promotion races a first instrument, just one of them is saved" with scenarios {
+  play(() => {
+    (admin, (cy, cy_id)) = (signed_in("admin"), people.invited("Cy"))
+    adding = Server.instruments.add(Details { name: "Lamp", description: "", figures: modest() })
+    simulate(only: [], () => {
+      _ = tasks.map_index(2, i => if i == 0 {
+        cy.post_call(adding)
+      } else {
+        admin.post_call(Server.people.set_role(cy_id, :engineer))
+      })
+
+      has_instrument = not cy.send(Server.overview.get()).instruments.is_empty()
+      expect role_of(admin, cy_id) == if has_instrument { Role.customer } else { Role.engineer }
+    })
   })
 }

@@ -6,7 +6,18 @@ import ../../share/lander { Group, Instrument, Question }
 import ../../src/answers
 import ./wording { in_words }
 
-pub view AnswerCard(group: Group, instrument: Instrument) {
+// Staff only have instruments if an earlier release promoted them.
+pub view AnswerCard(group: Group, instrument: Instrument, is_staff: Bool) {
+  if is_staff {
+    <p class="card answer">
+      "You can't answer for {instrument.name} while you're an engineer or an admin."
+    </p>
+  } else {
+    <AnswerChoice group={group} instrument={instrument}/>
+  }
+}
+
+view AnswerChoice(group: Group, instrument: Instrument) {
   live decision = calls.deciding_on(group.question_for(instrument))
   live companions = group.instruments.filter(it => it.id != instrument.id).map(it => Text(it.name))
   var is_writing = false

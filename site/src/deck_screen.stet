@@ -2,6 +2,7 @@
 import fields
 import extra/data_table { column }
 import ../../share/lander { Group, Instrument }
+import ../../src/account
 import ../../src/overview
 import ./answer_card { AnswerCard }
 import ./badges { DeckBadge, InstrumentBadge, InstrumentName }
@@ -11,22 +12,23 @@ import ./meters { ExposureMeter, MassMeter, Output }
 
 view DeckScreen(id: Text) at "/decks/{id}" in Shell {
   live lander = await Server.overview.get()
+  live is_staff = await Server.account.is_staff()
 
   if @lander.group(id) is some(group) {
-    <DeckDetail group={group}/>
+    <DeckDetail group={group} is_staff={@is_staff}/>
   } else {
     <Missing message="There's no such deck. It may have been removed."/>
   }
 }
 
-view DeckDetail(group: Group) {
+view DeckDetail(group: Group, is_staff: Bool) {
   <title>{group.deck.name}</title>
   <hgroup>
     <div class="row"><h1>{group.deck.name}</h1><DeckBadge group={group}/></div>
     <p>"Each instrument's tolerance is checked against all its neighbors together."</p>
   </hgroup>
   for instrument in group.instruments if instrument.is_mine {
-    <AnswerCard group={group} instrument={instrument}/>
+    <AnswerCard group={group} instrument={instrument} is_staff={is_staff}/>
   }
   <div class="card stack">
     <h2>"Mass on the deck"</h2>

@@ -29,7 +29,7 @@ view HomeScreen() at "/" in Shell {
       </a>
     }
   </header>
-  for instrument in @lander.instruments if instrument.is_mine and instrument.answer is none {
+  for instrument in @lander.instruments if instrument.is_mine and instrument.answer is none and not @is_staff {
     group = @lander.group_of(instrument) else continue
     <div class="card callout row spread">
       <p><b>{instrument.name}</b>" is proposed for {group.deck.name}, and needs your answer."</p>

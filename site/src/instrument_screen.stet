@@ -32,7 +32,7 @@ view InstrumentScreen(id: Text, edit tab: Tab = :neighbors) at "/instruments/{id
     <Heading instrument={instrument} is_staff={@is_staff}/>
     <FigureList figures={instrument.figures}/>
     if instrument.is_mine and @lander.group_of(instrument) is some(group) {
-      <AnswerCard group={group} instrument={instrument}/>
+      <AnswerCard group={group} instrument={instrument} is_staff={@is_staff}/>
     }
     <tabs.Tabs
       id="about"
