@@ -66,3 +66,11 @@ test "staff aren't asked for an answer that they can't give" {
     }
   })
 }
+
+test "a concern that an earlier release saved outlasts a change to its deck" {
+  play_on_earlier_data(() => {
+    ann = returned("ann")
+    _ = ann.send(new_figures(ann, camera_of(ann), modest(6)))
+    expect ann.open_tab("/").texts(css("aside .list .badge")) == ["Earlier concern"]
+  })
+}

@@ -1,0 +1,90 @@
+// What stays before the engineers.
+import test_tabs { css }
+import server/scenarios { TestClient, checkpoint, kill, start, wait }
+import /src/answers { acceptance, question }
+import /src/instruments { new_figures }
+import /src/main { play }
+import /src/messages
+import /src/proposals { place }
+import /src/small_lander { SmallLander, modest, small_lander }
+
+with scenarios, test_tabs
+
+fn raise_concern(customer: TestClient, id: Str) {
+  customer.send(Server.answers.raise_concern(question(customer, id), "Too dusty."))
+}
+
+// Each instrument under "Needs an engineer", with its badges.
+fn needs(engineer: TestClient) -> List<Text> { listed(engineer, "aside .list:not(.inbox)") }
+
+fn on_decks(person: TestClient) -> List<Text> { listed(person, ".deck-cards .list") }
+
+fn listed(person: TestClient, list: Str) -> List<Text> {
+  tab = person.open_tab("/")
+  found = tab.texts(css("{list} :is(a, .badge)"))
+  tab.close()
+  found
+}
+
+test "a concern outlasts a neighbor's changes and a restart, until its customer answers again" {
+  play(() => {
+    SmallLander { eve, ann, bo, camera, mirror, .. } = small_lander()
+    ann.send(acceptance(ann, camera))
+    raise_concern(bo, mirror)
+    wait(1m)
+    since = checkpoint()
+    for figures in [modest(5.1), modest(5)] { _ = ann.send(new_figures(ann, camera, figures)) }
+    wait(1m)
+    expect since.outgoing_calls("MAIL bo@example.com").size == 1
+    expect on_decks(ann) == ["Camera", "Not answered", "Mirror", "Earlier concern"]
+    expect needs(eve) == ["Mirror", "Earlier concern", "Probe", "No deck yet"]
+    kill()
+    start([])
+    expect needs(eve) == ["Mirror", "Earlier concern", "Probe", "No deck yet"]
+
+    tab = bo.open_tab("/")
+    expect tab.texts(css(".deck-cards .spread .badge")) == ["0 of 2 accepted", "Empty"]
+    tab.click("Review for Mirror")
+    tab.click("Accept for Mirror")
+    expect on_decks(ann) == ["Camera", "Not answered", "Mirror", "Accepted"]
+    expect needs(eve) == ["Probe", "No deck yet"]
+
+    _ = ann.send(new_figures(ann, camera, modest(6)))
+    expect on_decks(ann) == ["Camera", "Not answered", "Mirror", "Not answered"]
+  })
+}
+
+test "a concern outlasts a neighbor's move, but not its own instrument's" {
+  play(() => {
+    SmallLander { eve, bo, top, side, camera, mirror, .. } = small_lander()
+    raise_concern(bo, mirror)
+    place(eve, side, [camera])
+    expect on_decks(eve) == ["Mirror", "Earlier concern", "Camera", "Not answered"]
+
+    place(eve, side, [mirror])
+    expect on_decks(eve) == ["Camera", "Not answered", "Mirror", "Not answered"]
+    expect needs(eve) == ["Probe", "No deck yet"]
+    place(eve, top, [mirror])
+    expect on_decks(eve) == ["Mirror", "Not answered", "Camera", "Not answered"]
+    expect needs(eve) == ["Probe", "No deck yet"]
+  })
+}
+
+test "every screen shows an earlier concern, and a neighbor still can't read its reason" {
+  play(() => {
+    SmallLander { eve, ann, bo, top, camera, mirror, .. } = small_lander()
+    raise_concern(bo, mirror)
+    _ = ann.send(new_figures(ann, camera, modest(6)))
+    tab = ann.open_tab("/")
+    expect tab.is_visible("Mirror, 5 MU: Earlier concern")
+    expect tab.has_text(css(".legend"), "Earlier concern")
+    tab.visit("/decks/{top}")
+    expect tab.texts(css("td .badge")) == ["Not answered", "Earlier concern"]
+    tab.visit("/instruments")
+    expect tab.texts(css("td .badge")) == ["Not answered", "Earlier concern", "No deck yet"]
+    tab.visit("/instruments/{mirror}")
+    expect tab.texts(css("hgroup .badge")) == ["Earlier concern"]
+    expect ann.send(Server.messages.thread(mirror)) fails e and e.kind is :forbidden
+    expect eve.open_tab("/planner").texts(css(".payload .badge")) == ["Earlier concern"]
+  })
+}
