@@ -34,6 +34,7 @@ pub data Instrument {
   is_mine: Bool = false,
   deck_id: Text? = none,
   answer: Answer? = none,
+  has_earlier_concern: Bool = false,  // A change to its deck has cleared that, and it's unanswered.
 }
 
 pub fn Instrument.details(self) -> Details {

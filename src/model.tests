@@ -97,8 +97,15 @@ fn Model.owner(self, id: Str) -> TestClient {
 
 fn Model.clear(edit self, deck_id: Text?) {
   for edit it in @lander.instruments {
-    if it.deck_id == deck_id { it.answer = none }
+    if it.deck_id != deck_id { continue }
+    if it.answer is some(:concerned) { it.has_earlier_concern = true }
+    it.answer = none
   }
+}
+
+fn Model.move(edit self, at: Size, to: Text?) {
+  @lander.instruments[at].deck_id = to
+  @lander.instruments[at].has_earlier_concern = false
 }
 
 fn Model.answer(edit self, at: Size, answer: Answer) {
@@ -111,6 +118,7 @@ fn Model.answer(edit self, at: Size, answer: Answer) {
   })
 
   @lander.instruments[at].answer = answer
+  @lander.instruments[at].has_earlier_concern = false
 }
 
 fn Model.propose(edit self, choices: [Choice]) {
@@ -121,7 +129,7 @@ fn Model.propose(edit self, choices: [Choice]) {
     if from == to { continue }
     @clear(from)
     @clear(to)
-    @lander.instruments[at].deck_id = to
+    @move(at, to)
   }
 
   moves = @lander.instruments.flat_map(it => moves_to(it.deck_id, [it.id]))
@@ -143,7 +151,7 @@ fn Model.change(edit self, at: Size, figures: Figures) {
   @lander.instruments[at].figures = figures
   @clear(was.deck_id)
   expect is_warned != is_safe(@lander)
-  if not is_safe(@lander) { @lander.instruments[at].deck_id = none }
+  if not is_safe(@lander) { @move(at, none) }
 }
 
 fn Model.set_limit(edit self, at: Size, mass_limit: Amount) {

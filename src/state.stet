@@ -40,6 +40,14 @@ pub data Deck {
   mass_limit: Mass,
   round: Int = 0,
   answers: Map<Text, Answer> = Map(),  // by instrument id, for this round
+
+  // The instruments whose concern a new round has cleared, and that haven't answered or left since.
+  earlier_concerns: Set<Text> = Set(),
+}
+
+// Whether this instrument has a concern here, from this round or an earlier one.
+pub fn Deck.has_concern(self, id: Str) -> Bool {
+  @answers.get(id) is some(:concerned) or @earlier_concerns.has(id)
 }
 
 // An event keeps the names that it was about, so that it still makes sense once they've gone.
@@ -290,6 +298,34 @@ pub State is saved_state.Stored {
       tx.keeps_rule("new figures or companions clear a deck's answers", answers_cleared)
     proved require kept_clearing
 
+    concerns_stay = decks.all_changes(before.decks, (deck_id, was, now) => {
+      (some(old_deck), some(deck)) = (was, now) else return true
+      old_deck.answers.all((id, answer) => {
+        answer is :accepted or keeps_concern(after, deck_id, deck, id, tx.user_id)
+      })
+        and old_deck.earlier_concerns.all(id => keeps_concern(after, deck_id, deck, id, tx.user_id))
+    })
+
+    kept_concerns =
+      tx.keeps_rule("a concern stays until its customer answers again, or it leaves", concerns_stay)
+    proved require kept_concerns
+
+    none_made_up = decks.all_changes(before.decks, (_, was, now) => {
+      deck = now else return true
+      deck.earlier_concerns.all(id => was is some(old_deck) and old_deck.has_concern(id))
+    })
+
+    kept_raising = tx.keeps_rule("an earlier concern is one that was raised there", none_made_up)
+    proved require kept_raising
+
+    none_follow = instruments.all_changes(before.instruments, (id, was, now) => {
+      was?.deck_id == now?.deck_id
+        or not (has_concern_on(after, was?.deck_id, id) or has_concern_on(after, now?.deck_id, id))
+    })
+
+    kept_leaving = tx.keeps_rule("a concern ends when its instrument leaves the deck", none_follow)
+    proved require kept_leaving
+
     // These three aren't invariants, since an earlier release let staff have instruments.
     staff_have_none = tx.members.new_roles()
       .all(it => it.role < Role.engineer.rank() or not after.has_instruments(it.id))
@@ -376,6 +412,19 @@ pub State is saved_state.Stored {
 // `tx.role` is from when the request began, so it misses a promotion that has been saved since.
 pub fn is_staff_by_now(tx: saved_state.Tx) -> Bool {
   tx.members.get(tx.user_id) is some(member) and member.role >= Role.engineer.rank()
+}
+
+// Whether a concern is still on `deck`, unless its instrument has left or its customer has
+// answered.
+fn keeps_concern(after: State, deck_id: Str, deck: Deck, id: Str, user_id: Str) -> Bool {
+  instrument = after.instruments.get(id) else return true
+  deck.has_concern(id)
+    or instrument.deck_id != deck_id
+    or (deck.answers.has(id) and instrument.owner_id == user_id)
+}
+
+fn has_concern_on(db: State, deck_id: Text?, id: Str) -> Bool {
+  deck_id is some(key) and db.decks.get(key) is some(deck) and deck.has_concern(id)
 }
 
 // Whether this deck, if there is one, has begun a new round that nobody has answered.

@@ -51,6 +51,10 @@ fn withdraw_drill(edit db: State) {
 // Returns the rule that stops `user_id` from making this edit, or "" if none does. Ann's drill is
 // on no deck, and Bo's camera is on the top one.
 fn broken_rule(user_id: Str, role: Role = :customer, make_edit: fn(edit State)) -> Text {
+  broken_rule_from(usual_state(), user_id, role, make_edit)
+}
+
+fn usual_state() -> State {
   var before = State {}
   before.instruments.insert("drill", owned_by("ann", "Drill"))
   before.decks.insert("top", Deck { name: "Top", mass_limit: 30 })
@@ -58,6 +62,10 @@ fn broken_rule(user_id: Str, role: Role = :customer, make_edit: fn(edit State)) 
   answer(edit before, "camera", :accepted)
   before.events.insert("first", entering)
   before.messages.insert(("drill", 0), message_for("ann"))
+  before
+}
+
+fn broken_rule_from(before: State, user_id: Str, role: Role, make_edit: fn(edit State)) -> Text {
   var after = copy before, tx = saved_state.fake_tx(user_id, Moment.epoch(), role.rank())
   make_edit(edit after)
   saved_state.run_rules(before, after, edit tx)
@@ -196,6 +204,58 @@ test "new figures or companions clear a deck's answers" {
   }) == rule
 
   expect broken_rule("bo", db => db.instruments.remove("camera")) == rule
+}
+
+fn keep_concern(edit db: State, id: Str) {
+  _ = db.decks.update("top", deck => { deck.earlier_concerns.add(id) })
+}
+
+// Bo has a concern about the top deck, from this round or an earlier one.
+fn with_concern(is_earlier: Bool) -> State {
+  var db = usual_state()
+  answer(edit db, "camera", :concerned)
+  if is_earlier {
+    db.decks.put("top", Deck { name: "Top", mass_limit: 30 })
+    keep_concern(edit db, "camera")
+  }
+
+  db
+}
+
+test "a concern stays until its customer answers again, or it leaves" {
+  rule = "a concern stays until its customer answers again, or it leaves"
+  before = with_concern(each(false, true))
+  expect broken_rule_from(before, "eve", :admin, db => {
+    regroup(edit db, "drill", on_top("ann", "Drill"))
+    keep_concern(edit db, "camera")
+  }) == ""
+
+  expect broken_rule_from(
+    before,
+    "eve",
+    :admin,
+    db => regroup(edit db, "drill", on_top("ann", "Drill")),
+  ) == rule
+  expect broken_rule_from(
+    before,
+    "bo",
+    :customer,
+    db => regroup(edit db, "camera", on_top("bo", "Camera")),
+  ) == rule
+}
+
+test "an earlier concern is one that was raised there" {
+  expect broken_rule("ann", db => keep_concern(edit db, each("camera", "drill")))
+    == "an earlier concern is one that was raised there"
+}
+
+test "a concern ends when its instrument leaves the deck" {
+  (before, camera) = (with_concern(each(false, true)), owned_by("bo", "Camera", camera_figures))
+  expect broken_rule_from(before, "eve", :engineer, db => regroup(edit db, "camera", camera)) == ""
+  expect broken_rule_from(before, "eve", :engineer, db => {
+    regroup(edit db, "camera", camera)
+    keep_concern(edit db, "camera")
+  }) == "a concern ends when its instrument leaves the deck"
 }
 
 test "a customer can't move or withdraw another's instrument" {
