@@ -2,7 +2,6 @@
 
 ## Open questions
 - **What becomes of a disabled customer's instruments?** Today they stay, and so do their acceptances. Once their deck changes, nobody can answer for them, so it can't be agreed until an engineer moves or withdraws them. The alternative is to hand them to another account.
-- **Should a concern outlast a change to its deck?** Today it doesn't, so a neighbor can clear one by changing a figure and changing it back. The deck is still not agreed, and the reason stays in the messages, but it leaves the engineers' list of concerns. The alternative is to keep it until its customer answers again.
 
 ## Rules that always hold
 1. A deck never carries more than its mass limit.
@@ -15,6 +14,7 @@
 8. What a customer and the engineers write to each other is hidden from every other customer.
 9. The history is never rewritten.
 10. Nobody who has an instrument is made an engineer or an admin, and nobody enters an instrument or answers for one while they're either.
+11. A concern stays before the engineers until its own customer answers again, or the instrument leaves that deck.
 
 | Who | Sees | Does |
 |-|-|-|
@@ -34,7 +34,7 @@
 - Two instruments "could share" if each tolerates the other and the strongest deck could carry both. While there are no decks, mass rules nothing out.
 - No two instruments have the same name, and no two decks, whatever the capitals, the spacing or any invisible characters. A name has to show something, and can't hold a control character or a mark that reverses text. Characters that merely look alike, such as O and 0 or a space and a blank Braille cell, count as different.
 - Changing a name, a description or a deck's limit clears no acceptance. Nor does saving the same figures again.
-- Whatever clears a deck's acceptances clears its concerns too.
+- Whatever clears a deck's acceptances clears its other answers too, and each customer is asked again. An instrument that had a concern then shows "Earlier concern" to everyone, in place of "Not answered" and on its card in the planner. That's so even if its own customer made the change.
 - A deck's limit can't be set below what it carries, and only an empty deck can be removed.
 - A proposal is saved whole or not at all. Decks whose groups it doesn't change keep their acceptances. It's refused if it names an instrument twice.
 - A customer can change their answer at any time. Their neighbors see that they have a concern, but not the reason.

@@ -34,8 +34,10 @@ pub data Instrument {
   is_mine: Bool = false,
   deck_id: Text? = none,
   answer: Answer? = none,
-  has_earlier_concern: Bool = false,  // A change to its deck has cleared that, and it's unanswered.
+  has_earlier_concern: Bool = false,  // from before its deck last changed, with no answer since
 }
+
+pub fn Instrument.has_concern(self) -> Bool { @answer is some(:concerned) or @has_earlier_concern }
 
 pub fn Instrument.details(self) -> Details {
   Details { name: @name, description: @description, figures: @figures }

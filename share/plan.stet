@@ -38,6 +38,9 @@ pub spec fn outcome(now: Lander, moves: [Move]) -> [Instrument] {
     ..it,
     deck_id: destination(it, moves),
     answer: if is_asked_again(it, now, moves) { none } else { it.answer },
+    has_earlier_concern: destination(it, moves) == it.deck_id
+      and (it.has_earlier_concern
+        or (it.answer is some(:concerned) and is_asked_again(it, now, moves))),
   })
 }
 
@@ -47,10 +50,11 @@ pub fn preview(now: Lander, moves: [Move]) -> Lander {
   claim result.instruments == outcome(now, moves)
 
   asked_again = affected(now, moves).instruments
-  instruments = now.instruments.map(it => Instrument {
-    ..it,
-    deck_id: destination(it, moves),
-    answer: if asked_again.has(it) { none } else { it.answer },
+  instruments = now.instruments.map(it => {
+    if not asked_again.has(it) { return copy it }
+    deck_id = destination(it, moves)
+    has_earlier_concern = it.has_concern() and deck_id == it.deck_id
+    Instrument { ..it, deck_id, answer: none, has_earlier_concern }
   })
 
   Lander { decks: now.decks, instruments }

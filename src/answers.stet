@@ -49,6 +49,7 @@ fn give(edit db: State, edit tx: Tx, user: User, seen: Seen<Question>, answer: A
   if deck.answers.get(id) == answer { return }
   history.record(edit db, edit tx, id, instrument, :answered(answer))
   deck.answers[id] = answer
+  _ = deck.earlier_concerns.swap_remove(id)
   db.decks.put(deck_id, deck)
 }
 
@@ -63,15 +64,19 @@ spec fn is_asked(db: State, user: User, question: Question) -> Bool {
     and deck.answers.get(question.instrument_id) == question.answer
 }
 
+// A new answer takes the place of any earlier concern.
 spec fn is_answered(db: State, question: Question, answer: Answer) -> Bool {
   db.decks.row(question.deck_id) is some(deck)
     and deck.round == question.round
     and deck.answers.get(question.instrument_id) == answer
+    and (question.answer == answer or not deck.earlier_concerns.has(question.instrument_id))
 }
 
 // The rules in state.stet would let a customer's answer count for their other instruments too.
 spec fn keeps_other_answers(before: State, after: State, id: Str) -> Bool {
   every other: Text {
-    other == id or after.answer_for(other) == before.answer_for(other)
+    other == id
+      or (after.answer_for(other) == before.answer_for(other)
+        and after.has_earlier_concern(other) == before.has_earlier_concern(other))
   }
 }

@@ -74,7 +74,7 @@ export mutation withdraw(user: User, edit db: State, edit tx: Tx, seen: Seen<lan
   saved = access.instrument(db, user, id, :withdraw)
   seen.check_unchanged(overview.shown_instrument(db, user, id, saved))
   history.record(edit db, edit tx, id, saved, :withdrawn)
-  placing.reopen(edit db, saved.deck_id)
+  placing.regroup(edit db, saved.deck_id, id)
   db.instruments.remove(id)
   _ = db.messages.remove_range(:under(id))
   deck_mail.queue_withdrawal(edit tx, saved)

@@ -1,7 +1,7 @@
 // The one query behind most screens. A lander has dozens of instruments and not thousands, so the
 // page gets them all, and can answer "what if?" as someone types or drags.
 import server/backend { User }
-import ../share/lander { Answer, Deck, Instrument, Lander }
+import ../share/lander { Deck, Instrument, Lander }
 import ./access
 import ./account
 import ./state { State }
@@ -42,6 +42,7 @@ pub spec fn shows_instrument(shown: Instrument, db: State, user_id: Str) -> Bool
     and shown.deck_id == saved.deck_id
     and (if shown.deck_id is some(deck_id) { db.decks.row(deck_id) is not none })
     and shown.answer == db.answer_for(shown.id)
+    and shown.has_earlier_concern == db.has_earlier_concern(shown.id)
 }
 
 // A deck is shown as agreed just when it has instruments, and each has a saved acceptance.
@@ -95,6 +96,7 @@ pub fn lander_for(db: State, user: User) -> Lander {
 }
 
 pub fn shown_instrument(db: State, user: User, id: Str, saved: state.Instrument) -> Instrument {
+  deck = deck_of(db, user, saved)
   Instrument {
     id,
     name: saved.name,
@@ -103,12 +105,13 @@ pub fn shown_instrument(db: State, user: User, id: Str, saved: state.Instrument)
     customer: account.name_of(db, saved.owner_id),
     is_mine: access.owns(user, saved),
     deck_id: saved.deck_id,
-    answer: answer_for(db, user, id, saved),
+    answer: deck?.answers.get(id),
+    has_earlier_concern: deck is some(it) and it.earlier_concerns.has(id),
   }
 }
 
-fn answer_for(db: State, user: User, id: Str, saved: state.Instrument) -> Answer? {
-  access.deck(db, user, try saved.deck_id).answers.get(id)
+fn deck_of(db: State, user: User, saved: state.Instrument) -> state.Deck? {
+  access.deck(db, user, try saved.deck_id)
 }
 
 pub fn shown_deck(id: Str, saved: state.Deck) -> Deck {

@@ -1,15 +1,15 @@
 // The changes to a deck's group that several mutations share.
 import server/backend { Tx }
 import ./history
-import ./state { Instrument, State }
+import ./state { Deck, Instrument, State }
 
 // The caller has to see to it that the deck that it joins still works.
 pub fn move(edit db: State, edit tx: Tx, id: Str, instrument: Instrument, to: Text?) {
   moved = Instrument { ..instrument, deck_id: to }
   if instrument.deck_id is not none { history.record(edit db, edit tx, id, instrument, :taken_off) }
   if to is not none { history.record(edit db, edit tx, id, moved, :placed) }
-  reopen(edit db, instrument.deck_id)
-  reopen(edit db, to)
+  regroup(edit db, instrument.deck_id, id)
+  regroup(edit db, to, id)
   db.instruments.put(id, moved)
 }
 
@@ -17,18 +17,41 @@ pub fn move(edit db: State, edit tx: Tx, id: Str, instrument: Instrument, to: Te
 // refused. If the deck no longer works, the instrument that changed is the one to leave.
 pub fn recheck(edit db: State, edit tx: Tx, id: Str, instrument: Instrument) {
   deck_id = instrument.deck_id else return
-  reopen(edit db, deck_id)
+  _ = db.decks.update(deck_id, deck => reopen(edit deck))
   if not db.deck_works(deck_id) {
     history.record(edit db, edit tx, id, instrument, :stopped_fitting)
+    _ = db.decks.update(deck_id, deck => { _ = deck.earlier_concerns.swap_remove(id) })
     db.instruments.put(id, Instrument { ..instrument, deck_id: none })
   }
 }
 
-// Starts a new round for a deck whose group has changed, in which everyone has to answer again.
-pub fn reopen(edit db: State, deck_id: Text?) {
+// Follows an instrument's joining or leaving this deck, if there is one. Its own concern ends
+// there.
+pub fn regroup(edit db: State, deck_id: Text?, instrument_id: Str) {
   id = deck_id else return
   _ = db.decks.update(id, deck => {
-    deck.round += 1
-    deck.answers.clear()
+    reopen(edit deck)
+    _ = deck.earlier_concerns.swap_remove(instrument_id)
   })
+}
+
+// Starts a new round for a deck whose group has changed, in which everyone has to answer again.
+fn reopen(edit deck: Deck) {
+  claim deck.round > old deck.round and deck.answers.is_empty()
+  claim deck.name == old deck.name and deck.mass_limit == old deck.mass_limit
+  claim every id: Text { deck.earlier_concerns.has(id) == (old deck).has_concern(id) }
+
+  var concerns = copy deck.earlier_concerns
+  for id, answer in deck.answers {
+    invariant every key: Text {
+      concerns.has(key)
+        == (deck.earlier_concerns.has(key) or (deck.has_concern(key) and not _rest.has(key)))
+    }
+
+    if answer is :concerned { concerns.add(id) }
+  }
+
+  deck.earlier_concerns = concerns
+  deck.round += 1
+  deck.answers.clear()
 }

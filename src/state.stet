@@ -96,6 +96,12 @@ pub spec fn State.answer_for(self, id: Str) -> Answer? {
   deck.answers.get(id)
 }
 
+pub spec fn State.has_earlier_concern(self, id: Str) -> Bool {
+  @instruments.row(id)?.deck_id is some(deck_id)
+    and @decks.row(deck_id) is some(deck)
+    and deck.earlier_concerns.has(id)
+}
+
 // The id and the figures of each instrument on a deck, found without the index.
 pub spec fn State.aboard(self, deck_id: Str) -> [(Text, Figures)] {
   claim result.all_distinct(it => it.0)
@@ -300,10 +306,12 @@ pub State is saved_state.Stored {
 
     concerns_stay = decks.all_changes(before.decks, (deck_id, was, now) => {
       (some(old_deck), some(deck)) = (was, now) else return true
-      old_deck.answers.all((id, answer) => {
-        answer is :accepted or keeps_concern(after, deck_id, deck, id, tx.user_id)
+      before.instruments.all_with_key(it => it.deck, deck_id).to_list().all(((id, it)) => {
+        not old_deck.has_concern(id)
+          or deck.has_concern(id)
+          or (deck.answers.has(id) and it.owner_id == tx.user_id)
+          or instruments.get(id)?.deck_id != deck_id
       })
-        and old_deck.earlier_concerns.all(id => keeps_concern(after, deck_id, deck, id, tx.user_id))
     })
 
     kept_concerns =
@@ -412,15 +420,6 @@ pub State is saved_state.Stored {
 // `tx.role` is from when the request began, so it misses a promotion that has been saved since.
 pub fn is_staff_by_now(tx: saved_state.Tx) -> Bool {
   tx.members.get(tx.user_id) is some(member) and member.role >= Role.engineer.rank()
-}
-
-// Whether a concern is still on `deck`, unless its instrument has left or its customer has
-// answered.
-fn keeps_concern(after: State, deck_id: Str, deck: Deck, id: Str, user_id: Str) -> Bool {
-  instrument = after.instruments.get(id) else return true
-  deck.has_concern(id)
-    or instrument.deck_id != deck_id
-    or (deck.answers.has(id) and instrument.owner_id == user_id)
 }
 
 fn has_concern_on(db: State, deck_id: Text?, id: Str) -> Bool {

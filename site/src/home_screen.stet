@@ -5,7 +5,7 @@ import ../../share/lander { Group, Instrument, Lander }
 import ../../src/account
 import ../../src/messages { Latest }
 import ../../src/overview
-import ./badges { DeckBadge, InstrumentBadge, InstrumentName, standing }
+import ./badges { DeckBadge, InstrumentBadge, InstrumentName }
 import ./history_list { HistoryList }
 import ./lander_drawing { LanderDrawing }
 import ./layout { Shell }
@@ -29,7 +29,8 @@ view HomeScreen() at "/" in Shell {
       </a>
     }
   </header>
-  for instrument in @lander.instruments if instrument.is_mine and instrument.answer is none and not @is_staff {
+  for instrument in @lander.instruments
+      if instrument.is_mine and instrument.answer is none and not @is_staff {
     group = @lander.group_of(instrument) else continue
     <div class="card callout row spread">
       <p><b>{instrument.name}</b>" is proposed for {group.deck.name}, and needs your answer."</p>
@@ -90,7 +91,7 @@ view YourInstruments(lander: Lander) {
 }
 
 view NeedsAttention(lander: Lander) {
-  concerned = lander.instruments.filter(it => standing(it) is :concerned)
+  concerned = lander.instruments.filter(it => it.has_concern())
 
   <h2>"Needs an engineer"</h2>
   <InstrumentList

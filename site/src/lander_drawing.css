@@ -27,5 +27,6 @@
 .accepted { background: #7fdcab }
 .waiting { background: #f6d582 }
 .concerned { background: #ff9f98 }
+.earlier_concern { background: repeating-linear-gradient(135deg, #ff9f98 0 .25rem, #f6d582 0 .5rem) }
 .legend { --gap: .25rem 1rem; color: var(--muted-foreground); font-size: .8rem }
 .legend i { display: inline-block; width: .7rem; height: .7rem; margin-inline-end: .35rem; border-radius: .2rem }

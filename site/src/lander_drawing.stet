@@ -14,7 +14,12 @@ pub view LanderDrawing(groups: [Group]) {
   </Moonscape>
   if not groups.is_empty() {
     <div class="row legend">
-      for shown in [Standing.accepted, Standing.waiting, Standing.concerned] {
+      for shown in [
+        Standing.accepted,
+        Standing.waiting,
+        Standing.concerned,
+        Standing.earlier_concern,
+      ] {
         <span><i class="{shown.name}"></i>{shown.label}</span>
       }
       <span class="end">"Width shows mass"</span>

@@ -92,7 +92,9 @@ view Card(instrument: Instrument, groups: [Group], moves: [Move], on.move: Move)
         on.pick={on.move(Move { instrument_id: instrument.id, to: value })}
       />
     </div>
-    if instrument.answer is not none { <div><InstrumentBadge instrument={instrument}/></div> }
+    if instrument.answer is not none or instrument.has_earlier_concern {
+      <div><InstrumentBadge instrument={instrument}/></div>
+    }
     <Output figures={instrument.figures}/>
     if groups.first_where(it => instrument.deck_id == it.deck.id) is some(group) {
       <ExposureMeter group={group} id={instrument.id} kind={:heat}/>

@@ -33,6 +33,19 @@ spec fn reopens_regrouped(before: State, after: State) -> Bool {
   }
 }
 
+// Whether each deck has just the concerns that it had, apart from those of instruments that moved.
+spec fn carries_concerns(before: State, after: State) -> Bool {
+  every deck_id: Text {
+    every id: Text {
+      if before.decks.row(deck_id) is some(was) and after.decks.row(deck_id) is some(now) {
+        stayed = (before.instruments.row(id)?.deck_id == deck_id)
+          == (after.instruments.row(id)?.deck_id == deck_id)
+        now.has_concern(id) == (was.has_concern(id) and stayed)
+      }
+    }
+  }
+}
+
 spec fn is_regrouped(before: State, after: State, deck_id: Text) -> Bool {
   any id: Text {
     (before.instruments.row(id)?.deck_id == deck_id)
@@ -55,6 +68,7 @@ proof fn preview_comes_true(
   require overview.shows(shown, before, user_id) and are_possible(moves, before)
   require are_made(moves, before, after)
     and reopens_regrouped(before, after)
+    and carries_concerns(before, after)
     and keeps_ids_and_names(before, after)
 
   spec planned = plan.outcome(shown, moves)
