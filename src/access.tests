@@ -9,6 +9,7 @@ import ./instruments { entered, new_figures, withdrawal }
 import ./main { play }
 import ./people { invited }
 import ./proposals { moves_to, place, proposal }
+import ./roles { Role }
 import ./messages
 
 // This fails if a user can see or change what's another's, or use what's only for staff. It finds
@@ -77,6 +78,8 @@ fn set_up_users(name: Str) -> Customer {
   expect signed_out.post("/_calls/sign_out", "").status() == 204
   ((clerk, _), (leaver, leaver_id)) =
     (invited("clerk-{name}", :engineer), invited("left-{name}", :engineer))
+  (_, hired_id) = invited("hired-{name}")
+  for role in [Role.admin, Role.engineer] { admin.send(Server.people.set_role(hired_id, role)) }
   drill = entered(user, "{name} drill")
   _ = user.send(new_figures(user, drill, sample(mass: 5)))
   user.send(withdrawal(user, entered(user, "{name} spare")))
