@@ -36,6 +36,47 @@ test "a search that's cut short says so, and still gives its best plan" {
   expect not found.is_best and found.left_out == 21 and works(plan.preview(lander, found.moves))
 }
 
+// The camera has accepted the top deck, which it shares with the mirror. The probe has no deck.
+fn with_probe(mirror_answer: Answer?, side_limit: Mass = 40) -> Lander {
+  figures = sample(5, 1, 10, 1, 10)
+  Lander {
+    decks: [
+      Deck { id: "top", name: "Top", mass_limit: 40 },
+      Deck { id: "side", name: "Side", mass_limit: side_limit },
+    ],
+    instruments: [
+      Instrument { ..instrument("camera", figures, "top"), answer: :accepted },
+      Instrument { ..instrument("mirror", figures, "top"), answer: mirror_answer },
+      instrument("probe", figures),
+    ],
+  }
+}
+
+// Each suggested move, and how many acceptances they clear.
+fn suggested(lander: Lander, scope: Scope) -> (Text, Int) {
+  moves = suggest(lander, scope).moves
+  said = moves.map(it => "{it.instrument_id} to {it.to else "none"}").join(", ")
+  (said, plan.affected(lander, moves).acceptances())
+}
+
+test "an empty deck is used before one that's agreed, or partly accepted" {
+  lander = with_probe(each(some(Answer.accepted), none))
+  for scope in Scope.all { expect suggested(lander, scope) == ("probe to side", 0) }
+}
+
+test "an agreed deck is reopened if that places one more, but only when regrouping every deck" {
+  lander = with_probe(:accepted, side_limit: 4)
+  expect suggested(lander, :all_decks) == ("probe to top", 2)
+  expect suggested(lander, each(Scope.gaps, Scope.open_decks)) == ("", 0)
+}
+
+test "of two agreed decks, the one with fewer acceptances is reopened" {
+  var lander = with_probe(:accepted)
+  lamp = instrument("lamp", sample(5, 1, 10, 1, 10), "side")
+  lander.instruments.push(Instrument { ..lamp, answer: :accepted })
+  expect suggested(lander, :all_decks) == ("probe to side", 1)
+}
+
 fn works(lander: Lander) -> Bool { lander.groups().all(it => it.problems().is_empty()) }
 
 // These are small enough that every limit is often met.
