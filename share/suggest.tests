@@ -129,9 +129,10 @@ fn is_settled(lander: Lander, deck_id: Text?) -> Bool {
   not aboard.is_empty() and aboard.all(it => it.answer is some(:accepted))
 }
 
-// How many instruments have no deck, and how many were uprooted. It's none if a deck doesn't work,
-// if someone has lost their place, or if the scope doesn't allow one of the moves.
-fn score(was: Lander, now: Lander, scope: Scope) -> (Int, Int)? {
+// How many instruments have no deck, how many were uprooted, and how many acceptances were cleared.
+// It's none if a deck doesn't work, if someone has lost their place, or if the scope doesn't allow
+// one of the moves.
+fn score(was: Lander, now: Lander, scope: Scope) -> (Int, Int, Int)? {
   if not works(now) { return none }
   var uprooted = 0
   for i, it in was.instruments {
@@ -143,15 +144,25 @@ fn score(was: Lander, now: Lander, scope: Scope) -> (Int, Int)? {
     uprooted += 1
   }
 
-  (now.unplaced().size, uprooted)
+  cleared = was.instruments.count(it => {
+    it.answer is some(:accepted) and ids_on(was, it.deck_id) != ids_on(now, it.deck_id)
+  })
+
+  (now.unplaced().size, uprooted, cleared)
 }
 
-fn best_score(lander: Lander, scope: Scope) -> (Int, Int)? {
-  var scores = List<(Int, Int)>()
-  for number in 0..Int(3).pow(lander.instruments.size) {
+fn ids_on(lander: Lander, deck_id: Text?) -> List<Text> {
+  lander.instruments.filter(it => it.deck_id == deck_id).map(it => it.id)
+}
+
+fn best_score(lander: Lander, scope: Scope) -> (Int, Int, Int)? {
+  var scores = List<(Int, Int, Int)>()
+  choices: List<Text?> = [none] + lander.decks.map(it => some(it.id))
+  count = Int(choices.size)
+  for number in 0..count.pow(lander.instruments.size) {
     var layout = copy lander
     for i in 0..layout.instruments.size {
-      layout.instruments[i].deck_id = places[number / Int(3).pow(i) % 3]
+      layout.instruments[i].deck_id = choices[number / count.pow(i) % count]
     }
 
     if score(lander, layout, scope) is some(found) { scores.push(found) }
@@ -184,7 +195,36 @@ test "wherever a search is cut short, its plan is allowed, and isn't wrongly cal
   for max_tries in 0..30 {
     found = suggest(lander, scope, max_tries)
     planned = plan.preview(lander, found.moves)
-    expect score(lander, planned, scope) is some((left_out, _)) and left_out == found.left_out
+    expect score(lander, planned, scope) is some((left_out, _, _)) and left_out == found.left_out
     expect not found.is_best or score(lander, planned, scope) == best
+  }
+}
+
+type Light = Int where 1 <= it <= 6
+
+// With just two decks, whatever moves changes both, so which to reopen is seldom a choice.
+test "on three decks too, no other layout is better" (
+  drawn: [(Light, Bool); 6],
+  limits: [Light; 3],
+) {
+  var lander = Lander { decks: [], instruments: [] }
+  for at, limit in limits {
+    lander.decks.push(Deck { id: "{at}", name: "Deck", mass_limit: Amount.units(10 * limit + 30) })
+  }
+
+  for i, (mass, has_accepted) in drawn {
+    lander.instruments.push(instrument("{i}", sample(Amount.units(10 * mass))))
+    if i >= 4 { continue }
+    lander.instruments[i].deck_id = "{i % 3}"
+    if not works(lander) {
+      lander.instruments[i].deck_id = none
+    } else if has_accepted {
+      lander.instruments[i].answer = :accepted
+    }
+  }
+
+  for scope in Scope.all {
+    planned = plan.preview(lander, suggest(lander, scope).moves)
+    expect score(lander, planned, scope) == best_score(lander, scope)
   }
 }
