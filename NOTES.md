@@ -42,6 +42,6 @@
 - Withdrawing an instrument deletes its messages, and keeps its history. Any figures that were edited stay there, and every customer can still read them.
 - A customer is mailed when someone else's change moves or withdraws their instrument, or clears their answer. While they still owe an answer, more changes to that deck send nothing. Concerns and messages send no mail.
 - A plan that hasn't been proposed is kept only in its engineer's tab, until that's closed or they sign out. A move leaves the plan once the planner shows that someone has made it.
-- A suggestion places as many instruments as it can, and then moves as few as it can. It never leaves a placed instrument with no deck, and changes an agreed deck only if it's asked to regroup every deck. It then treats that deck like any other.
+- In every scope, a suggestion places as many instruments as it can, then moves as few placed ones as it can, and then clears as few acceptances as it can. Any remaining tie may go either way, and a search that's cut short says so. It never leaves a placed instrument with no deck, and changes an agreed deck only if it's asked to regroup every deck.
 - An admin who tries to give a staff role to someone with an instrument, on a deck or not, is told why, and nothing changes.
 - Someone who is already staff and has instruments keeps them and their saved answers, and can still edit or withdraw them. They can't answer until they're a customer, which is the only role that they can be given.

@@ -12,6 +12,8 @@ Open http://127.0.0.1:8080 and sign in as that admin. Add the decks under Planne
 
 There's no limit on what an invited customer saves, so invite only people whom you trust. A script can add about 5 MB of messages a second, until the server's memory is nearly full and it refuses everyone's additions. Withdrawing an instrument frees its messages, but nothing frees the history.
 
+Suggest searches in the engineer's tab, and starts to keep the page waiting at about 60 instruments, where a hard search took 0.2 to 0.4 s in Chromium. Crowded decks are the slowest: 200 instruments took about 1 s on four decks, 2 s on two, and 10 s on one. From about 15 instruments it may stop before it has tried every plan, and then says so.
+
 To work on it, use `stet run --watch`, `stet test --scripts` and `stet prove`. The tests need Node 22.15 or later, Chromium and Python 3.
 
 ## What's proved
@@ -51,7 +53,7 @@ The proofs trust Stet's store and its sign-in, and say nothing of a call that pa
 - That a thread and the latest messages show what was saved, in order, and that a long thread doesn't slow the home screen.
 - That decks' names differ, that no name passes for another by its spacing or invisible characters, that the history says what happened, and what happens in a race, after a lost reply and after a crash.
 - That no other reply gives away anything of another customer's messages, and that none gives away their email address.
-- Suggestions in each scope, with and without agreed decks, against every layout of five instruments on two decks. On a large lander the search stops early, and says so.
+- Suggestions in each scope, with and without agreed decks, against every layout of five instruments on two decks, and of six on three. On a large lander the search stops early, and says so.
 - Who is mailed, and about which instruments, against the same model.
 - Everything on the page: its figures, lists, wording and drawing. src/screens/plan.tests compares the planner's unsent plan with a model.
 

@@ -1,5 +1,6 @@
-// Searches for a plan that gives as many instruments as possible a deck, with the fewest moves. It
-// only suggests: the server checks whatever is proposed.
+// Searches for a plan that gives as many instruments as possible a deck, then moves the fewest
+// placed ones, and then clears the fewest acceptances. It only suggests: the server checks whatever
+// is proposed.
 import ./figures { Figures, Mass }
 import ./fit
 import ./lander { Lander }
@@ -15,7 +16,7 @@ pub table Scope | label: Str {
 // `is_best` is false if the search was cut short, so that a better plan may exist.
 pub data Suggestion { moves: List<Move>, left_out: Int, is_best: Bool }
 
-// `max_tries` bounds how many groups are tested, since the page waits for the answer.
+// `max_tries` bounds how many groups a search tests, since the page waits for the answer.
 pub fn suggest(lander: Lander, scope: Scope, max_tries: Int = 50_000) -> Suggestion {
   groups = lander.groups().filter(it => scope is :all_decks or not it.is_agreed())
   var bays = List<Bay>(), items = List<Item>()
@@ -23,6 +24,7 @@ pub fn suggest(lander: Lander, scope: Scope, max_tries: Int = 50_000) -> Suggest
     bays.push(Bay {
       limit: group.deck.mass_limit,
       load: if scope is :gaps { group.figures() } else { [] },
+      acceptances: group.acceptances(),
     })
 
     if scope is :gaps { continue }
@@ -39,6 +41,15 @@ pub fn suggest(lander: Lander, scope: Scope, max_tries: Int = 50_000) -> Suggest
   var search = Search(bays, items, max_tries)
   search.place_rest(items, Cost {})
 
+  // Acceptances get a second search, so that they can't use up the tries that would place more.
+  // It's a short one if the first was cut short.
+  if search.best_cost.cleared > 0 {
+    search.spares_acceptances = true
+    search.order.sort_by(at => bays[at].acceptances)
+    search.tries_left = if search.tries_left > 0 { max_tries } else { max_tries / 10 }
+    search.place_rest(items, Cost {})
+  }
+
   var moves = List<Move>()
   for i, item in items {
     if search.best[i] is some(at) and item.home != at {
@@ -49,20 +60,22 @@ pub fn suggest(lander: Lander, scope: Scope, max_tries: Int = 50_000) -> Suggest
   Suggestion { moves, left_out: search.best_cost.left_out, is_best: search.tries_left > 0 }
 }
 
-// A deck that the search may add to.
-data Bay { limit: Mass, load: List<Figures> }
+// A deck that the search may add to. `acceptances` are those that the plan hasn't cleared so far.
+data Bay { limit: Mass, load: List<Figures>, acceptances: Int }
 
 // An instrument that the search may move. `home` is the bay that it's in now.
 data Item { id: Text, figures: Figures, home: Size? }
 
-// Costs are compared by `left_out` first.
-data Cost { left_out: Int = 0, uprooted: Int = 0 }
+// Costs are compared by their fields, in this order.
+data Cost { left_out: Int = 0, uprooted: Int = 0, cleared: Int = 0 }
 
 Cost is Ordered
 
 // `chosen` has a bay for each item so far, and `best` has one for every item.
 type Search {
   bays: List<Bay>,
+  order: List<Size>,  // in which the bays are tried
+  spares_acceptances: Bool = false,
   chosen: List<Size?> = [],
   best: List<Size?>,
   best_cost: Cost,
@@ -73,15 +86,21 @@ type Search {
 fn Search.new(bays: [Bay], items: [Item], tries_left: Int) -> Search {
   Search {
     bays,
+    order: List.filled_by(bays.size, at => Size(at)),
     best: items.map(it => it.home),
     best_cost: Cost { left_out: items.count(it => it.home is none) },
     tries_left,
   }
 }
 
+fn Search.beats_best(self, cost: Cost) -> Bool {
+  if @spares_acceptances { return cost < @best_cost }
+  (cost.left_out, cost.uprooted) < (@best_cost.left_out, @best_cost.uprooted)
+}
+
 // A cost only grows as items are placed, so a branch ends as soon as it can't beat the best.
 fn Search.place_rest(edit self, items: [Item], cost: Cost) {
-  if cost >= @best_cost { return }
+  if not @beats_best(cost) { return }
   item = items.get(@chosen.size) else {
     @best = @chosen
     @best_cost = cost
@@ -89,20 +108,38 @@ fn Search.place_rest(edit self, items: [Item], cost: Cost) {
   }
 
   if @tries_left <= 0 { return }
-  if item.home is some(home) {
-    @try_bay(items, home, cost)
-    for at in 0..@bays.size {
-      if at != home {
-        @try_bay(items, at, Cost { ..cost, uprooted: cost.uprooted + 1 })
-      }
-    }
-  } else {
-    for at in 0..@bays.size { @try_bay(items, at, cost) }
+  if item.home is some(home) { @try_bay(items, home, cost) }
+  for i in 0..@bays.size {
+    at = @order[i]
+    if item.home != at { @try_move(items, item.home, at, cost) }
+  }
+
+  if item.home is none {
     @choose(items, none, Cost { ..cost, left_out: cost.left_out + 1 })
   }
 }
 
+// A move clears the acceptances of the bay that it leaves, and of the one that it joins.
+fn Search.try_move(edit self, items: [Item], from: Size?, to: Size, cost: Cost) {
+  joined = replace(edit @bays[to].acceptances, 0)
+  if from is some(home) {
+    left = replace(edit @bays[home].acceptances, 0)
+    @try_bay(items, to, Cost {
+      ..cost,
+      uprooted: cost.uprooted + 1,
+      cleared: cost.cleared + joined + left,
+    })
+
+    @bays[home].acceptances = left
+  } else {
+    @try_bay(items, to, Cost { ..cost, cleared: cost.cleared + joined })
+  }
+
+  @bays[to].acceptances = joined
+}
+
 fn Search.try_bay(edit self, items: [Item], at: Size, cost: Cost) {
+  if not @beats_best(cost) { return }
   @tries_left -= 1
   @bays[at].load.push(items[@chosen.size].figures)
   if fit.can_share(@bays[at].load, @bays[at].limit) { @choose(items, at, cost) }

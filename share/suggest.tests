@@ -228,3 +228,20 @@ test "on three decks too, no other layout is better" (
     expect score(lander, planned, scope) == best_score(lander, scope)
   }
 }
+
+test "even in a search that's cut short, sparing acceptances costs no place and adds no move" (
+  drawn: [Drawn; 5],
+  agreed: Place,
+) {
+  lander = drawn_lander(drawn, agreed)
+  var unanswered = copy lander
+  for edit it in unanswered.instruments { it.answer = none }
+  for max_tries in 0..30 {
+    scores = [lander, unanswered].map(it => {
+      score(lander, plan.preview(lander, suggest(it, :all_decks, max_tries).moves), :all_decks)
+        else panic("that plan isn't allowed")
+    })
+
+    expect scores[0] <= scores[1]
+  }
+}

@@ -107,8 +107,8 @@ test "a suggestion spares the agreed deck, says who is left out, and can be prop
     tab.click("Propose")
     tab.click("Send to customers")
     expect loads(crew.tycho) == [
-      "Regolith drill Dust counter Radio beacon Retroreflector",
-      "Infrared camera",
+      "Regolith drill Dust counter Radio beacon",
+      "Infrared camera Retroreflector",
       "Magnetometer Seismometer Spectrometer",
     ]
   })
@@ -177,7 +177,7 @@ test "a suggestion that may move more than it has to says so, though it places e
     tab.click("Suggest")
     tab.click("Regroup every deck")
     expect tab.is_visible(
-      "Every instrument has a deck in this plan. There were too many plans to try them all, so one with fewer moves may exist."
+      "Every instrument has a deck in this plan. There were too many plans to try them all, so one may exist that moves fewer, or clears fewer acceptances."
     )
   })
 }
