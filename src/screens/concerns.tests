@@ -1,10 +1,11 @@
 // What stays before the engineers.
 import test_tabs { css }
-import server/scenarios { TestClient, checkpoint, kill, start, wait }
+import server/scenarios { TestClient, becomes_true, checkpoint, kill, start, wait }
 import /src/answers { acceptance, question }
 import /src/instruments { new_figures }
 import /src/main { play }
 import /src/messages
+import /src/people
 import /src/proposals { place }
 import /src/small_lander { SmallLander, modest, small_lander }
 
@@ -86,5 +87,26 @@ test "every screen shows an earlier concern, and a neighbor still can't read its
     expect tab.texts(css("hgroup .badge")) == ["Earlier concern"]
     expect ann.send(Server.messages.thread(mirror)) fails e and e.kind is :forbidden
     expect eve.open_tab("/planner").texts(css(".payload .badge")) == ["Earlier concern"]
+  })
+}
+
+test "a deck that waits on a disabled customer needs an engineer, and only staff are told why" {
+  play(() => {
+    SmallLander { eve, ann, bo, bo_id, camera, mirror, .. } = small_lander()
+    for (customer, id) in [(ann, camera), (bo, mirror)] { customer.send(acceptance(customer, id)) }
+    eve.send(Server.people.set_disabled(bo_id, true))
+    office = eve.open_tab("/")
+    expect office.texts(css(".deck-cards .spread .badge")) == ["Agreed", "Empty"]
+    expect needs(eve) == ["Probe", "No deck yet"]
+
+    _ = ann.send(new_figures(ann, camera, modest(6)))
+    expect needs(eve) == ["Mirror", "Not answered", "Customer disabled", "Probe", "No deck yet"]
+    expect on_decks(ann) == ["Camera", "Not answered", "Mirror", "Not answered"]
+    expect not ann.open_tab("/").screen().contains("disabled")
+    expect becomes_true(15s, () => office.is_visible("Customer disabled"))
+
+    eve.send(Server.people.set_disabled(bo_id, false))
+    expect needs(eve) == ["Probe", "No deck yet"]
+    expect becomes_true(15s, () => not office.is_visible("Customer disabled"))
   })
 }
