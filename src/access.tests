@@ -65,6 +65,20 @@ test "a neighbor can't tell why a customer has a concern, or whether they got a 
   })
 }
 
+// Signing in does tell someone who has that customer's password.
+test "a neighbor can't tell that a customer is disabled" with scenarios {
+  set_time_limit(5m)
+  two_worlds.run(play, except: ["POST /_calls/account/sign_in"], worlds => {
+    Cast { eve, bo, .. } = proposed()
+    ann_id = people.id_of(eve, "ann")
+    _ = worlds.secretly(
+      owner: eve,
+      outsiders: [bo, anonymous()],
+      () => eve.post_call(Server.people.set_disabled(ann_id, true)),
+    )
+  })
+}
+
 // List what a lower role may use after `except`, so that a route that's added later is refused too.
 const only_for_admins = """
   /_calls/people/* except /_calls/people/list /_calls/people/invite /_calls/people/withdraw

@@ -110,3 +110,34 @@ test "a deck that waits on a disabled customer needs an engineer, and only staff
     expect becomes_true(15s, () => not office.is_visible("Customer disabled"))
   })
 }
+
+// `is_stuck` says whether an instrument needs an engineer even if its customer can sign in.
+table Situation     | badge: Str        | is_stuck: Bool | holds_up_deck: Bool {
+  unplaced          | "No deck yet"     | true           | false
+  unanswered        | "Not answered"    | false          | true
+  accepted          | "Accepted"        | false          | false
+  concerned         | "Has a concern"   | true           | true
+  concerned_earlier | "Earlier concern" | true           | true
+}
+
+test "an instrument is listed once if only an engineer can move things on, and otherwise isn't" {
+  play(() => {
+    SmallLander { eve, ann, bo, bo_id, camera, mirror, .. } = small_lander()
+    (situation, is_disabled) = (each(Situation.all), each(false, true))
+    match situation {
+      :unplaced => place(eve, none, [mirror])
+      :unanswered => {}
+      :accepted => bo.send(acceptance(bo, mirror))
+      :concerned | :concerned_earlier => raise_concern(bo, mirror)
+    }
+
+    if situation is :concerned_earlier { _ = ann.send(new_figures(ann, camera, modest(6))) }
+    if is_disabled { eve.send(Server.people.set_disabled(bo_id, true)) }
+
+    is_marked = is_disabled and situation.holds_up_deck
+    var row = List<Text>()
+    if situation.is_stuck or is_marked { row = ["Mirror", situation.badge] }
+    if is_marked { row.push("Customer disabled") }
+    expect needs(eve) == row + ["Probe", "No deck yet"]
+  })
+}
