@@ -1,7 +1,7 @@
 # Notes
 
 ## Open questions
-- **What becomes of a disabled customer's instruments?** Today they stay, and so do their acceptances. Once their deck changes, nobody can answer for them, so it can't be agreed until an engineer moves or withdraws them. The alternative is to hand them to another account.
+None.
 
 ## Rules that always hold
 1. A deck never carries more than its mass limit.
@@ -20,7 +20,7 @@
 |-|-|-|
 | A visitor | Nothing | Signs in, or resets their password |
 | A customer | Every instrument, deck and answer, the history, and the messages about their own instruments | Enters, edits and withdraws their own instruments. Accepts their companions, or raises a concern |
-| An integration engineer | All that, everyone's messages, and everyone's email address | Sets up decks, proposes groups, replies to messages, withdraws any instrument, and invites or disables customers |
+| An integration engineer | All that, everyone's messages, everyone's email address, and who is disabled | Sets up decks, proposes groups, replies to messages, withdraws any instrument, and invites or disables customers |
 | An admin | The same as an engineer | The same as an engineer, and gives out roles |
 
 ## Other rules
@@ -39,6 +39,8 @@
 - A proposal is saved whole or not at all. Decks whose groups it doesn't change keep their acceptances. It's refused if it names an instrument twice.
 - A customer can change their answer at any time. Their neighbors see that they have a concern, but not the reason.
 - A deck is agreed when it has instruments and every one of them has accepted, even if there's only one.
+- A disabled customer's instruments and answers stay, and aren't handed to anyone. While one is on a deck and isn't accepted, it's in "Needs an engineer", marked "Customer disabled". Only staff see that mark.
+- "Needs an engineer" has the concerns first, then the other instruments with that mark, and then those with no deck. No instrument is listed twice.
 - Withdrawing an instrument deletes its messages, and keeps its history. Any figures that were edited stay there, and every customer can still read them.
 - A customer is mailed when someone else's change moves or withdraws their instrument, or clears their answer. While they still owe an answer, more changes to that deck send nothing. Concerns and messages send no mail.
 - A plan that hasn't been proposed is kept only in its engineer's tab, until that's closed or they sign out. A move leaves the plan once the planner shows that someone has made it.

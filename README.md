@@ -2,7 +2,7 @@
 
 A web app that groups lunar payloads on shared mounting decks. Customers enter each instrument's mass, the heat and electrical noise that it gives off, and how much it tolerates. The app shows whom it could share with, and what rules out the rest. An integration engineer tries groups on a planning board, or has them suggested, and proposes them. Each customer then accepts their companions, or raises a concern in private.
 
-SPEC.md is the brief, and NOTES.md has the rules and the open questions.
+SPEC.md is the brief, and NOTES.md has the rules.
 
 ## Starting it
     stet build

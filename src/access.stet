@@ -2,6 +2,7 @@
 // test the user themselves.
 import calls
 import server/backend { Staff, Tx, User }
+import server/members { Members }
 import server/private_rows { Private }
 import server/store
 import ./account
@@ -17,6 +18,16 @@ pub fn owns(user: User, saved: Instrument) -> Bool { saved.owner_id == user.id }
 // Everyone who is signed in sees every instrument, since any of them may become a neighbor.
 pub fn instruments(db: State, _user: User) -> List<(Text, Instrument)> {
   db.instruments.all().to_list()
+}
+
+// The ids of the instruments whose customers are disabled. Only staff are told.
+pub fn of_disabled_customers(db: State, accounts: Members, user: User) -> List<Text> {
+  claim result.is_empty() or user.role >= Role.engineer.rank()
+
+  if not is_staff(user) { return [] }
+  instruments(db, user)
+    .filter(((_, it)) => accounts.get(it.owner_id) is some(member) and member.disabled)
+    .map(it => it.0)
 }
 
 // These two see to it that staff have nothing of their own to accept.

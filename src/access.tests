@@ -1,3 +1,4 @@
+import calls { Seen }
 import server/access_test { Customer }
 import server/scenarios { anonymous }
 import server/two_worlds
@@ -11,6 +12,7 @@ import ./people { invited }
 import ./proposals { moves_to, place, proposal }
 import ./roles { Role }
 import ./messages
+import ./overview
 
 // This fails if a user can see or change what's another's, or use what's only for staff. It finds
 // each export by itself. What the app is meant to share is listed here.
@@ -20,6 +22,7 @@ test "each route keeps users apart" with scenarios {
     :shared("/_calls/account/join"),
     :shared("/_calls/reset/*"),
     :shared("/_calls/overview/get"),
+    :shared("/_calls/overview/of_disabled_customers"),  // It's empty for them, as tested below.
     :shared("/_calls/history/recent"),
   ])
 }
@@ -76,6 +79,9 @@ test "a neighbor can't tell that a customer is disabled" with scenarios {
       outsiders: [bo, anonymous()],
       () => eve.post_call(Server.people.set_disabled(ann_id, true)),
     )
+
+    top = Seen.of(bo.send(Server.overview.get()).decks[0])
+    expect bo.send(Server.decks.remove(top)) fails e and e.kind is :forbidden
   })
 }
 

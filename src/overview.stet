@@ -1,16 +1,21 @@
-// The one query behind most screens. A lander has dozens of instruments and not thousands, so the
+// The query behind most screens. A lander has dozens of instruments and not thousands, so the
 // page gets them all, and can answer "what if?" as someone types or drags.
 import server/backend { User }
 import ../share/lander { Deck, Instrument, Lander }
 import ./access
 import ./account
-import ./state { State }
+import ./state { database, State }
 
 export query get(user: User, db: State) -> Lander {
   claim if db.is_valid() { succeeds }
   claim if succeeds { shows(result, db, user.id) }
 
   lander_for(db, user)
+}
+
+// This is apart from `get`, since a query that takes `db` can't read the accounts.
+export query of_disabled_customers(user: User) -> List<Text> {
+  access.of_disabled_customers(database.state(), database.members(), user)
 }
 
 // Whether `lander` has every saved deck and instrument once, as it's saved, and nothing else.

@@ -4,6 +4,7 @@
 import json, os, re, subprocess, time, timeit, urllib.error, urllib.request
 
 COUNT = 200
+HOME_QUERIES = ["overview/get", "overview/of_disabled_customers", "history/recent", "messages/latest"]
 
 
 class Client:
@@ -55,7 +56,7 @@ def write_long_thread(admin, ann, bo):
     drill = ann.call("instruments/add", details={"name": "Drill", "description": "", "figures": figures})
     ann.call("messages/send", id=drill, text="🌒" * 2000)
     people = {"admin": admin, "ann": ann, "bo": bo}
-    queries = [(name, path) for name in people for path in ["overview/get", "history/recent", "messages/latest"]]
+    queries = [(name, path) for name in people for path in HOME_QUERIES]
     before = {(name, path): seconds_for(people[name], path) for name, path in queries}
     for _ in range(1999):
         ann.call("messages/send", id=drill, text="🌒" * 2000)

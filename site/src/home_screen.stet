@@ -14,6 +14,7 @@ view HomeScreen() at "/" in Shell {
   live lander = await Server.overview.get()
   live is_staff = await Server.account.is_staff()
   live threads = await Server.messages.latest()
+  live of_disabled = await Server.overview.of_disabled_customers()
 
   <header>
     <hgroup><h1>"The lander"</h1><p>{summary(@lander)}</p></hgroup>
@@ -52,7 +53,7 @@ view HomeScreen() at "/" in Shell {
     </div>
     <aside class="stack">
       if @is_staff {
-        <NeedsAttention lander={@lander}/>
+        <NeedsAttention lander={@lander} of_disabled={@of_disabled}/>
       } else {
         <YourInstruments lander={@lander}/>
       }
@@ -90,23 +91,32 @@ view YourInstruments(lander: Lander) {
   />
 }
 
-view NeedsAttention(lander: Lander) {
+// `of_disabled` has the ids of the instruments whose customers are disabled.
+view NeedsAttention(lander: Lander, of_disabled: [Text]) {
   concerned = lander.instruments.filter(it => it.has_concern())
+  stranded = lander.instruments.filter(it => {
+    of_disabled.has(it.id) and it.deck_id is not none and it.answer is not some(:accepted)
+  })
 
   <h2>"Needs an engineer"</h2>
   <InstrumentList
-    instruments={concerned + lander.unplaced()}
+    instruments={concerned + stranded.filter(it => not it.has_concern()) + lander.unplaced()}
+    stranded={stranded}
     empty="Nobody is waiting for a deck, or has a concern."
   />
 }
 
-view InstrumentList(instruments: [Instrument], empty: Str) {
+view InstrumentList(instruments: [Instrument], stranded: [Instrument] = [], empty: Str) {
   if instruments.is_empty() {
     <p class="muted">{empty}</p>
   } else {
     <ul class="list">
       for instrument in instruments {
-        <li><InstrumentName instrument={instrument}/><InstrumentBadge instrument={instrument}/></li>
+        <li>
+          <InstrumentName instrument={instrument}/>
+          <InstrumentBadge instrument={instrument}/>
+          if stranded.has(instrument) { <span class="badge danger">"Customer disabled"</span> }
+        </li>
       }
     </ul>
   }
