@@ -10,6 +10,7 @@ import /src/main { play }
 import /src/messages
 import /src/overview
 import /src/proposals { moves_to, proposal }
+import /src/small_lander { SmallLander, small_lander }
 import ./mission { planned }
 
 with scenarios, test_tabs
@@ -122,6 +123,17 @@ test "a customer and an engineer write to each other, and a neighbor has no such
       () => owner.texts(css(".message p")) == ["Is there room?", "On the sunward deck."],
     )
     expect crew.tycho.open_tab(address).texts(css("[role=tab]")) == ["Neighbors", "History"]
+  })
+}
+
+test "a neighbor who follows a link to the messages is shown the Neighbors tab" {
+  play(() => {
+    SmallLander { ann, bo, mirror, .. } = small_lander()
+    bo.send(Server.messages.send(mirror, "It rattles."))
+    tab = ann.open_tab("/instruments/{mirror}?tab=messages")
+    expect tab.texts(css("[role=tab][aria-selected=true]")) == ["Neighbors"]
+    expect tab.texts(css("[role=tabpanel] .possible a")) == ["Camera", "Probe"]
+    expect not tab.screen().contains("rattles")
   })
 }
 
