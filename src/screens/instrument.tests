@@ -137,6 +137,21 @@ test "a neighbor who follows a link to the messages is shown the Neighbors tab" 
   })
 }
 
+test "whoever opens whichever tab's address, one tab is chosen and its panel has something in it" {
+  play(() => {
+    SmallLander { eve, ann, bo, mirror, .. } = small_lander()
+    for (person, may_discuss) in [(eve, true), (bo, true), (ann, false)] {
+      for asked in ["Neighbors", "Messages", "History"] {
+        tab = person.open_tab("/instruments/{mirror}?tab={asked.lower_ascii()}")
+        chosen = if may_discuss or asked != "Messages" { asked } else { "Neighbors" }
+        expect tab.texts(css("[role=tab][aria-selected=true]")) == [chosen]
+        expect not tab.texts(css("[role=tabpanel]"))[0].is_blank()
+        tab.close()
+      }
+    }
+  })
+}
+
 test "the table of instruments gives each one's deck and status" {
   play(() => {
     tab = planned().andes.open_tab("/instruments")
