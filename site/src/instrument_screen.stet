@@ -28,7 +28,8 @@ view InstrumentScreen(id: Text, edit tab: Tab = :neighbors) at "/instruments/{id
   live is_staff = await Server.account.is_staff()
 
   if @lander.instrument(id) is some(instrument) {
-    may_discuss = instrument.is_mine or @is_staff
+    offered = Tab.all.filter(it => instrument.is_mine or @is_staff or it is not :messages)
+    chosen = if offered.has(@tab) { @tab } else { Tab.neighbors }
     <Heading instrument={instrument} is_staff={@is_staff}/>
     <FigureList figures={instrument.figures}/>
     if instrument.is_mine and @lander.group_of(instrument) is some(group) {
@@ -37,21 +38,21 @@ view InstrumentScreen(id: Text, edit tab: Tab = :neighbors) at "/instruments/{id
     <tabs.Tabs
       id="about"
       aria-label="About this instrument"
-      items={Tab.all.filter(it => may_discuss or it is not :messages)}
-      selected={@tab}
+      items={offered}
+      selected={chosen}
       on.select={@tab = value}
     >
       view label(choice) { {choice.label} }
     </tabs.Tabs>
     <tabs.Panel id="about">
-      match @tab {
+      match chosen {
         :neighbors => {
           <div class="with-aside">
             <Matches lander={@lander} instrument={instrument}/>
             <DeckChoices lander={@lander} instrument={instrument}/>
           </div>
         }
-        :messages => if may_discuss { <Thread instrument={instrument}/> }
+        :messages => <Thread instrument={instrument}/>
         :history => <div class="stack"><HistoryList about={id}/></div>
       }
     </tabs.Panel>
