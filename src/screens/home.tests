@@ -70,3 +70,13 @@ test "the history goes back a page at a time" {
     expect tab.texts(css(".history p"))[0] == "Kestrel accepted Shadow deck for Spectrometer."
   })
 }
+
+test "the keyboard stays within the history after Older and Newest" {
+  play(() => {
+    tab = planned().andes.open_tab("/")
+    for button in ["Older", "Older", "Newest"] {
+      tab.press_in(button, "enter")
+      expect tab.count(css(":has(> .history):focus-within")) == 1
+    }
+  })
+}
