@@ -39,6 +39,7 @@ None.
 - A proposal is saved whole or not at all. Decks whose groups it doesn't change keep their acceptances. It's refused if it names an instrument twice.
 - A customer can change their answer at any time. Their neighbors see that they have a concern, but not the reason.
 - A neighbor who follows a link to an instrument's messages is shown its Neighbors tab.
+- After Older or Newest, the keyboard's focus stays within the history. After an answer, it stays on that answer's card.
 - A deck is agreed when it has instruments and every one of them has accepted, even if there's only one.
 - A disabled customer's instruments and answers stay, and aren't handed to anyone. While one is on a deck and isn't accepted, it's in "Needs an engineer", marked "Customer disabled". Only staff see that mark.
 - "Needs an engineer" has the concerns first, then the other instruments with that mark, and then those with no deck. No instrument is listed twice.

@@ -22,7 +22,8 @@ view AnswerChoice(group: Group, instrument: Instrument) {
   live companions = group.instruments.filter(it => it.id != instrument.id).map(it => Text(it.name))
   var is_writing = false
 
-  <div class="card answer" class.callout={instrument.answer is none}>
+  // This takes the focus when the button that had it goes.
+  <div class="card answer" class.callout={instrument.answer is none} tabindex="-1">
     <div>
       <h2>
         match instrument.answer {

@@ -1,4 +1,5 @@
 // The history of an instrument, a deck or the whole lander.
+import calls
 import widgets/relative_time { RelativeTime }
 import ../../src/history { Entry }
 import ./wording { differences }
@@ -6,33 +7,37 @@ import ./wording { differences }
 pub view HistoryList(about: Text?) {
   var before: Text? = none
   live found = Server.history.recent(about, @before)
+  live shown = calls.keep_previous(@found)  // so that Older stays while the next page comes
 
-  page = @found else return
+  page = @shown.value else return
 
-  if page.entries.is_empty() { <p class="muted">"Nothing has happened yet."</p> }
-  <ol class="history">
-    for entry in page.entries {
-      <li>
-        <p>{sentence(entry)}</p>
-        <small class="muted">
-          <RelativeTime at={entry.at} is_past={true}/>
-          if entry.cleared > 0 {
-            " · "
-            <span class="warning">
-              "Cleared {entry.cleared.with_noun("acceptance", "acceptances")}"
-            </span>
-          }
-        </small>
-      </li>
-    }
-  </ol>
-  <div class="row">
-    if @before is not none {
-      <button class="link" on.click={@before = none}>"Newest"</button>
-    }
-    if page.next is some(next) {
-      <button class="link" on.click={@before = next}>"Older"</button>
-    }
+  // This takes the focus when the button that had it goes.
+  <div class="stack" role="group" aria-label="History" tabindex="-1">
+    if page.entries.is_empty() { <p class="muted">"Nothing has happened yet."</p> }
+    <ol class="history">
+      for entry in page.entries {
+        <li>
+          <p>{sentence(entry)}</p>
+          <small class="muted">
+            <RelativeTime at={entry.at} is_past={true}/>
+            if entry.cleared > 0 {
+              " · "
+              <span class="warning">
+                "Cleared {entry.cleared.with_noun("acceptance", "acceptances")}"
+              </span>
+            }
+          </small>
+        </li>
+      }
+    </ol>
+    <div class="row">
+      if @before is not none {
+        <button class="link" on.click={@before = none}>"Newest"</button>
+      }
+      if page.next is some(next) {
+        <button class="link" on.click={@before = next}>"Older"</button>
+      }
+    </div>
   </div>
 }
 

@@ -53,7 +53,7 @@ view InstrumentScreen(id: Text, edit tab: Tab = :neighbors) at "/instruments/{id
           </div>
         }
         :messages => <Thread instrument={instrument}/>
-        :history => <div class="stack"><HistoryList about={id}/></div>
+        :history => <HistoryList about={id}/>
       }
     </tabs.Panel>
   } else {

@@ -17,8 +17,9 @@ test "on every screen that has a history, the focus stays in it from any page to
     }
 
     tab = ann.open_tab(each("/", "/decks/{top}", "/instruments/{camera}?tab=history"))
-    tab.set_network(each(:ok, :late_request(2s)))
+    is_slow = each(false, true)
     for button in ["Older", "Newest", "Older", "Older", "Newest"] {
+      if is_slow { tab.set_network(:late_reply(2s), only: "history/recent") }
       tab.press_in(button, "enter")
       expect has_focus(tab, ":has(> .history)")
       wait(5s)

@@ -78,5 +78,8 @@ test "the keyboard stays within the history after Older and Newest" {
       tab.press_in(button, "enter")
       expect tab.count(css(":has(> .history):focus-within")) == 1
     }
+
+    tab.press_in("Older", "enter")
+    expect tab.is_focused("Older")
   })
 }
