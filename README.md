@@ -26,16 +26,20 @@ To work on it, use `stet run --watch`, `stet test --scripts` and `stet prove`. T
 **Of every change that's saved,** by the rules in src/state.stet, which are also checked at run time:
 - Every deck is within its mass limit and every tolerance, and every instrument's deck exists. That's because a mutation that could spoil a deck tests it, and then refuses or takes the changed instrument off.
 - New figures, an arrival or a departure clear all of that deck's answers, and start a new round. Nothing else erases an answer from a deck, and a round never goes back.
+- A concern stays on its deck until its own customer answers again or its instrument leaves. It ends when the instrument leaves, and an earlier concern is always one that was raised on that deck.
 - Only its customer enters, edits or answers for an instrument, and no other customer moves or withdraws it.
+- Staff never answer, and never enter an instrument, even if they were promoted while it was on its way.
 - Only staff set up decks or put instruments on them, and a loaded deck isn't removed.
 - A message is filed under its instrument's customer, and none outlasts its instrument. A customer can't add to or delete another's messages.
 - No entry in the history is edited or removed.
 
 **Of single calls,** by the claims on each in src/:
-- An answer is saved exactly when it's from the instrument's customer, and its deck, its round and their last answer are still as they saw them. It changes no other instrument's answer.
+- An answer is saved exactly when it's from the instrument's customer, who isn't staff, and its deck, its round and their last answer are still as they saw them. It changes no other instrument's answer or earlier concern.
+- Changing someone's role never makes staff of them if they have an instrument.
 - When an instrument or a deck is added or edited, what was sent is what's saved. Editing an instrument moves no other, and only new figures can take it off its deck. Withdrawing one removes it, and changes no other's details or place.
-- The lander that people are sent has each saved deck and instrument once, with its saved figures, place and answer. A deck counts as agreed exactly when it has instruments, and each has a saved acceptance.
-- An engineer's proposal is accepted exactly when it's up to date, names only instruments and decks that exist, names no instrument twice, and would leave every deck working. The places and answers that are then saved are those of the planner's preview, and it clears as many acceptances as the planner counted.
+- The lander that people are sent has each saved deck and instrument once, with its saved figures, place, answer and earlier concern. A deck counts as agreed exactly when it has instruments, and each has a saved acceptance.
+- An engineer's proposal is accepted exactly when it's up to date, names only instruments and decks that exist, names no instrument twice, and would leave every deck working. The places, answers and earlier concerns that are then saved are those of the planner's preview, and it clears as many acceptances as the planner counted.
+- The list of disabled customers' instruments is empty for anyone but staff.
 
 **Of private messages,** in src/messages.stet, src/access.stet and src/secrecy.stet:
 - A saved message can be opened by just one function, which does so only for its customer and for staff. Just those people can fetch its thread or write in it, and nobody else finds it among their latest messages.
@@ -46,16 +50,19 @@ The proofs trust Stet's store and its sign-in, and say nothing of a call that pa
 
 ## What's checked at run time
 - That no two instruments have the same name, capitals aside, and that a customer can't rename another person.
+- That no change at all, including an invitation, gives a staff role to someone who has an instrument.
 - That the decks and messages which an older release saved obey the rules above. If they don't, the server doesn't start.
 
 ## What's only tested
 - That allowed changes other than answers, proposals and messages go through, and that an instrument with new figures keeps its place if it still fits. src/model.tests compares the server, and the form's warning, with a plain model.
 - That a thread and the latest messages show what was saved, in order, and that a long thread doesn't slow the home screen.
 - That decks' names differ, that no name passes for another by its spacing or invisible characters, that the history says what happened, and what happens in a race, after a lost reply and after a crash.
-- That no other reply gives away anything of another customer's messages, and that none gives away their email address.
+- That no other reply gives away anything of another customer's messages, and that none gives away their email address, or that they're disabled.
 - Suggestions in each scope, with and without agreed decks, against every layout of five instruments on two decks, and of six on three. On a large lander the search stops early, and says so.
+- What's listed under "Needs an engineer", and finding the instruments whose customers are disabled.
+- That an earlier release's data still works, with its concerns and any staff who have instruments. src/earlier_data.tests starts on a store that one saved.
 - Who is mailed, and about which instruments, against the same model.
-- Everything on the page: its figures, lists, wording and drawing. src/screens/plan.tests compares the planner's unsent plan with a model.
+- Everything on the page: its figures, lists, wording, drawing and focus. src/screens/plan.tests compares the planner's unsent plan with a model.
 
 ## Finding your way
 - share/ is what both sides use: the figures, the fit of a group, plans and suggestions.
