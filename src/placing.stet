@@ -41,17 +41,10 @@ fn reopen(edit deck: Deck) {
   claim deck.name == old deck.name and deck.mass_limit == old deck.mass_limit
   claim every id: Text { deck.earlier_concerns.has(id) == (old deck).has_concern(id) }
 
-  var concerns = copy deck.earlier_concerns
   for id, answer in deck.answers {
-    invariant every key: Text {
-      concerns.has(key)
-        == (deck.earlier_concerns.has(key) or (deck.has_concern(key) and not _rest.has(key)))
-    }
-
-    if answer is :concerned { concerns.add(id) }
+    if answer is :concerned { deck.earlier_concerns.add(id) }
   }
 
-  deck.earlier_concerns = concerns
   deck.round += 1
   deck.answers.clear()
 }

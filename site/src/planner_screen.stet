@@ -128,7 +128,8 @@ fn verdict(found: Suggestion) -> Text {
   cut_short = "There were too many plans to try them all"
   match (found.left_out, found.is_best) {
     (0, true) => all_placed
-    (0, false) => "{all_placed} {cut_short}, so one may exist that moves fewer, or clears fewer acceptances."
+    (0, false) =>
+      "{all_placed} {cut_short}, so one may exist that moves fewer, or clears fewer acceptances."
     (_, true) => "The best such plan leaves {left_out} with no deck."
     (_, false) => "This leaves {left_out} with no deck. {cut_short}."
   }
