@@ -8,18 +8,20 @@ None.
 2. No instrument on a deck gets more heat, or more noise, than it tolerates. What it gets is the sum from all its neighbors, leaving out its own output. Nobody may waive a tolerance.
 3. Changing an instrument's figures clears every acceptance on its deck.
 4. Nobody is held to companions that they didn't accept: an instrument's joining or leaving clears every acceptance too, and an answer from an out-of-date screen is refused.
-5. Only an instrument's customer can change its details or answer for it. Their answer stands until they change it, or the deck's group or figures change.
-6. Only an engineer can set up a deck or put an instrument on one.
+5. Only an instrument's customer can change its details, which include its needs and its list, or answer for it. Their answer stands until they change it, or the deck's group or figures change.
+6. Only an engineer can set up a deck, which includes its features, or put an instrument on one.
 7. An instrument is on one deck at most, and that deck exists.
 8. What a customer and the engineers write to each other is hidden from every other customer.
 9. The history is never rewritten.
 10. Nobody who has an instrument is made an engineer or an admin, and nobody enters an instrument or answers for one while they're either.
 11. A concern stays before the engineers until its own customer answers again, or the instrument leaves that deck.
+12. No instrument is on a deck that doesn't suit it, or on the same deck as one that it lists.
+13. Editing an instrument never moves another.
 
 | Who | Sees | Does |
 |-|-|-|
 | A visitor | Nothing | Signs in, or resets their password |
-| A customer | Every instrument, deck and answer, the history, and the messages about their own instruments | Enters, edits and withdraws their own instruments. Accepts their companions, or raises a concern |
+| A customer | Every instrument, deck and answer, with all features, needs and lists, the history, and the messages about their own instruments | Enters, edits and withdraws their own instruments. Accepts their companions, or raises a concern |
 | An integration engineer | All that, everyone's messages, everyone's email address, and who is disabled | Sets up decks, proposes groups, replies to messages, withdraws any instrument, and invites or disables customers |
 | An admin | The same as an engineer | The same as an engineer, and gives out roles |
 
@@ -30,22 +32,28 @@ None.
 - There's no limit on what an invited customer saves.
 - A figure has at most one decimal place, and is at most 1,000,000. A mass is above zero, and the others may be zero.
 - Being exactly at a limit or a tolerance is allowed.
-- Figures that no longer fit are saved, and that instrument comes off its deck. The form warns of this first, but it happens even if a neighbor changed a moment before.
-- Two instruments "could share" if each tolerates the other and the strongest deck could carry both. While there are no decks, mass rules nothing out.
+- The features are Sky view, Earth view, Ground access and Shade. A deck suits an instrument if it has all that the instrument needs.
+- An instrument's list ("Keep apart from") names any others that it mustn't share a deck with, and never itself. One side's word is enough, and only that side can lift it. It survives renaming.
+- Withdrawing an instrument drops it from every list. A form that still names it is saved without it, and isn't held up as out of date.
+- New figures, needs and lists are always saved. If the instrument can no longer stay, it comes off its deck. The form warns of this first, but it happens even if a neighbor changed a moment before.
+- Two instruments "could share" if each tolerates the other, neither lists the other, and some one deck suits both and could carry both. If no deck suits both, mass isn't mentioned. While there are no decks, neither mass nor needs rule anything out.
 - No two instruments have the same name, and no two decks, whatever the capitals, the spacing or any invisible characters. A name has to show something, and can't hold a control character or a mark that reverses text. Characters that merely look alike, such as O and 0 or a space and a blank Braille cell, count as different.
-- Changing a name, a description or a deck's limit clears no acceptance. Nor does saving the same figures again.
+- Changing a name, a description, or a deck's limit or features clears no acceptance. Nor does saving the same figures again, or new needs or a new list with which the instrument can stay.
 - Whatever clears a deck's acceptances clears its other answers too, and each customer is asked again. An instrument that had a concern then shows "Earlier concern" to everyone, in place of "Not answered" and on its card in the planner. That's so even if its own customer made the change.
-- A deck's limit can't be set below what it carries, and only an empty deck can be removed.
+- A deck's limit can't be set below what it carries, a feature can't be taken away while an instrument there needs it, and only an empty deck can be removed.
 - A proposal is saved whole or not at all. Decks whose groups it doesn't change keep their acceptances. It's refused if it names an instrument twice.
 - A customer can change their answer at any time. Their neighbors see that they have a concern, but not the reason.
 - A neighbor who follows a link to an instrument's messages is shown its Neighbors tab.
 - After Older or Newest, the keyboard's focus stays within the history. After an answer, it stays on that answer's card.
 - A deck is agreed when it has instruments and every one of them has accepted, even if there's only one.
 - A disabled customer's instruments and answers stay, and aren't handed to anyone. While one is on a deck and isn't accepted, it's in "Needs an engineer", marked "Customer disabled". Only staff see that mark.
-- "Needs an engineer" has the concerns first, then the other instruments with that mark, and then those with no deck. No instrument is listed twice.
-- Withdrawing an instrument deletes its messages, and keeps its history. Any figures that were edited stay there, and every customer can still read them.
+- "Needs an engineer" has the concerns first, then the other instruments with that mark, and then those with no deck. No instrument is listed twice. One is marked "No deck suits it" if there are decks and none has all that it needs, whatever its mass.
+- The history records each edit to features, needs and lists, with the names as they were then. What a deck or an instrument starts with isn't an edit, and a withdrawal is one entry, however many lists it leaves.
+- Withdrawing an instrument deletes its messages, and keeps its history. Any figures, needs or lists that were edited stay there, and every customer can still read them.
 - A customer is mailed when someone else's change moves or withdraws their instrument, or clears their answer. While they still owe an answer, more changes to that deck send nothing. Concerns and messages send no mail.
 - A plan that hasn't been proposed is kept only in its engineer's tab, until that's closed or they sign out. A move leaves the plan once the planner shows that someone has made it.
 - In every scope, a suggestion places as many instruments as it can, then moves as few placed ones as it can, and then clears as few acceptances as it can. Any remaining tie may go either way, and a search that's cut short says so. It never leaves a placed instrument with no deck, and changes an agreed deck only if it's asked to regroup every deck.
+- A suggestion obeys needs and lists. Even one that's cut short tries to save a scarce deck for the instruments that need it, unless that would place fewer.
+- In the drawing, a name that wouldn't fit on its instrument is on a flag above it.
 - An admin who tries to give a staff role to someone with an instrument, on a deck or not, is told why, and nothing changes.
 - Someone who is already staff and has instruments keeps them and their saved answers, and can still edit or withdraw them. They can't answer until they're a customer, which is the only role that they can be given.
