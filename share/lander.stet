@@ -1,5 +1,6 @@
 // The lander as the page is shown it. The saved types are in src/state.stet.
 import unicode
+import ./features { Features }
 import ./figures { Disturbance, Figures, Mass, mass_unit, plain }
 import ./fit { Problem }
 
@@ -15,7 +16,7 @@ pub data Details { name: Name, description: Description, figures: Figures }
 // What a customer has said of their instrument's companions.
 pub type Answer = accepted | concerned
 
-// Something that the history records of an instrument.
+// Something that the history records of an instrument, or of a deck.
 pub type Happening =
   | entered
   | changed(was: Figures, now: Figures)
@@ -24,6 +25,7 @@ pub type Happening =
   | stopped_fitting
   | answered(Answer)
   | withdrawn
+  | features_changed(was: Features, now: Features)
 
 pub data Instrument {
   key id: Text,
@@ -44,10 +46,14 @@ pub fn Instrument.details(self) -> Details {
 }
 
 // What an engineer enters about a deck.
-pub data DeckDetails { name: Name, mass_limit: Mass }
+pub data DeckDetails { name: Name, mass_limit: Mass, features: Features = Features {} }
 
 // `round` goes up whenever the group on the deck changes.
-pub data Deck { key id: Text, name: Name, mass_limit: Mass, round: Int = 0 }
+pub data Deck { key id: Text, name: Name, mass_limit: Mass, features: Features = Features {}, round: Int = 0 }
+
+pub fn Deck.details(self) -> DeckDetails {
+  DeckDetails { name: @name, mass_limit: @mass_limit, features: @features }
+}
 
 pub data Lander { decks: List<Deck>, instruments: List<Instrument> }
 

@@ -15,6 +15,7 @@ fieldset[name=code] { display: contents }
 .mass { --quantity: light-dark(#4f5f86, #9aa9d0) }
 .heat { --quantity: light-dark(#d97706, #f5a54a) }
 .noise { --quantity: light-dark(#0e7490, #4cc3dd) }
+.needs { --quantity: light-dark(#7c3aed, #b79cf7) }
 .quantity { display: flex; align-items: center; gap: .4rem }
 .quantity-icon { color: var(--quantity); flex: none }
 

@@ -5,6 +5,7 @@ import ../share/figures { mass_unit, plain }
 import ../share/fit
 import ../share/lander { Deck, DeckDetails }
 import ./access
+import ./history
 import ./names
 import ./overview
 import ./state { State }
@@ -14,15 +15,17 @@ export mutation add(_: Staff, edit db: State, edit tx: Tx, details: DeckDetails)
     db.decks.row(result) is some(saved) and details_of(saved) == details
   }
 
+  DeckDetails { name, mass_limit, features } = details
   id = tx.new_id()
-  check_name(db, id, details.name)
-  db.decks.insert(id, state.Deck { name: details.name, mass_limit: details.mass_limit })
+  check_name(db, id, name)
+  db.decks.insert(id, state.Deck { name, mass_limit, features })
   id
 }
 
 export mutation update(
   staff: Staff,
   edit db: State,
+  edit tx: Tx,
   id: Text,
   change: Edit<DeckDetails>,
 ) -> DeckDetails {
@@ -32,18 +35,21 @@ export mutation update(
       and change.over(details_of(was)) == details_of(now)
   }
 
-  var deck = access.deck_to_change(db, staff, id)
-  details = change.over(DeckDetails { name: deck.name, mass_limit: deck.mass_limit })
-  if details.name != deck.name { check_name(db, id, details.name) }
-  deck.name = details.name
-  deck.mass_limit = details.mass_limit
-  db.decks.put(id, deck)
+  saved = access.deck_to_change(db, staff, id)
+  details = change.over(overview.shown_deck(id, saved).details())
+  DeckDetails { name, mass_limit, features } = details
+  if name != saved.name { check_name(db, id, name) }
+  db.decks.put(id, state.Deck { ..saved, name, mass_limit, features })
   if not db.deck_works(id) {
     load = plain(fit.total_mass(db.figures_on(id)))
     fail calls.invalid(
       "This deck already carries {load} {mass_unit}. Take something off first.",
       field: "mass_limit",
     )
+  }
+
+  if features != saved.features {
+    history.record_of_deck(edit db, edit tx, id, name, :features_changed(saved.features, features))
   }
 
   details
@@ -65,5 +71,5 @@ fn check_name(db: State, id: Str, name: Str) {
 }
 
 spec fn details_of(saved: state.Deck) -> DeckDetails {
-  DeckDetails { name: saved.name, mass_limit: saved.mass_limit }
+  DeckDetails { name: saved.name, mass_limit: saved.mass_limit, features: saved.features }
 }

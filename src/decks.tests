@@ -1,4 +1,5 @@
 import server/scenarios { TestClient }
+import ../share/features { Features }
 import ../share/figures { Mass }
 import ../share/lander { Name }
 import ./account { joined }
@@ -11,13 +12,28 @@ import ./proposals { place }
 pub fn engineer(name: Str = "eve") -> TestClient { invited(name, :engineer).0 }
 
 // Returns the new deck's id.
-pub fn added_deck(staff: TestClient, name: Name, mass_limit: Mass) -> Text {
-  staff.send(Server.decks.add(DeckDetails { name, mass_limit }))
+pub fn added_deck(
+  staff: TestClient,
+  name: Name,
+  mass_limit: Mass,
+  features: Features = Features {},
+) -> Text {
+  staff.send(Server.decks.add(DeckDetails { name, mass_limit, features }))
 }
 
 pub fn change_limit(deck: Deck, mass_limit: Mass) -> calls.ExportCall<DeckDetails> {
-  was = DeckDetails { name: deck.name, mass_limit: deck.mass_limit }
+  was = deck.details()
   Server.decks.update(deck.id, Edit.of(was, DeckDetails { ..was, mass_limit }))
+}
+
+pub fn change_features(
+  person: TestClient,
+  id: Str,
+  features: Features,
+) -> calls.ExportCall<DeckDetails> {
+  group = person.send(Server.overview.get()).group(id) else panic("it isn't listed")
+  was = group.deck.details()
+  Server.decks.update(id, Edit.of(was, DeckDetails { ..was, features }))
 }
 
 fn first_deck(person: TestClient) -> Deck { copy person.send(Server.overview.get()).decks[0] }
@@ -46,6 +62,7 @@ test "a customer sees the decks, but can't change them" with scenarios {
     top = first_deck(ann)
     expect added_deck(ann, "Mine", 99) fails e and e.kind is :forbidden
     expect ann.send(change_limit(top, 99)) fails e and e.kind is :forbidden
+    expect ann.send(change_features(ann, top.id, features.sky)) fails e and e.kind is :forbidden
     expect ann.send(Server.decks.remove(Seen.of(top))) fails e and e.kind is :forbidden
   })
 }

@@ -21,6 +21,19 @@ pub fn record(edit db: State, edit tx: Tx, id: Str, instrument: Instrument, what
   })
 }
 
+pub fn record_of_deck(edit db: State, edit tx: Tx, id: Str, name: Str, what: Happening) {
+  db.events.insert(tx.new_id(), Event {
+    at: tx.now,
+    actor_id: tx.user_id,
+    what,
+    instrument_id: none,
+    instrument_name: "",
+    deck_id: id,
+    deck_name: name,
+    cleared: 0,
+  })
+}
+
 pub data Entry {
   key id: Text,
   at: Moment,

@@ -34,6 +34,7 @@ spec fn shows_deck(shown: Deck, db: State) -> Bool {
   db.decks.row(shown.id) is some(saved)
     and shown.name == saved.name
     and shown.mass_limit == saved.mass_limit
+    and shown.features == saved.features
     and shown.round == saved.round
 }
 
@@ -120,5 +121,5 @@ fn deck_of(db: State, user: User, saved: state.Instrument) -> state.Deck? {
 }
 
 pub fn shown_deck(id: Str, saved: state.Deck) -> Deck {
-  Deck { id, name: saved.name, mass_limit: saved.mass_limit, round: saved.round }
+  Deck { id, name: saved.name, mass_limit: saved.mass_limit, features: saved.features, round: saved.round }
 }

@@ -39,6 +39,7 @@ pub fn regroup(edit db: State, deck_id: Text?, instrument_id: Str) {
 fn reopen(edit deck: Deck) {
   claim deck.round > old deck.round and deck.answers.is_empty()
   claim deck.name == old deck.name and deck.mass_limit == old deck.mass_limit
+  claim deck.features == old deck.features
   claim every id: Text { deck.earlier_concerns.has(id) == (old deck).has_concern(id) }
 
   for id, answer in deck.answers {

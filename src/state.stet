@@ -5,6 +5,7 @@ import server/members
 import server/private_rows { Private }
 import server/saved_state
 import server/store
+import ../share/features { Features }
 import ../share/figures { Figures, Mass }
 import ../share/fit
 import ../share/lander { Answer, Description, Happening, Name }
@@ -43,6 +44,7 @@ pub data Deck {
 
   // The instruments whose concern a new round has cleared, and that haven't answered or left since.
   earlier_concerns: Set<Text> = Set(),
+  features: Features = Features {},
 }
 
 // Whether this instrument has a concern here, from this round or an earlier one.
@@ -55,7 +57,7 @@ pub data Event {
   at: Moment,
   actor_id: Text,
   what: Happening,
-  instrument_id: Text,
+  instrument_id: Text?,  // none if it's just about a deck
   instrument_name: Text,
   deck_id: Text?,
   deck_name: Text,
@@ -66,7 +68,7 @@ pub data EventIndexes { about: store.Index<Text> }
 
 pub EventIndexes is store.Indexes<Text, Event> {
   fn add_keys(edit self, _id: Text, event: Event) {
-    @about.add(event.instrument_id)
+    if event.instrument_id is some(instrument_id) { @about.add(instrument_id) }
     if event.deck_id is some(deck_id) { @about.add(deck_id) }
   }
 }
@@ -245,7 +247,9 @@ pub State is saved_state.Stored {
     proved require kept_rows
 
     same_decks = decks.all_changes(before.decks, (_, was, now) => {
-      was?.name == now?.name and was?.mass_limit == now?.mass_limit
+      was?.name == now?.name
+        and was?.mass_limit == now?.mass_limit
+        and was?.features == now?.features
     })
 
     kept_decks = tx.keeps_rule("only an engineer can set up a deck", same_decks or is_staff)

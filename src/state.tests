@@ -37,6 +37,10 @@ fn set_limit(edit db: State, id: Str, mass_limit: Mass) {
   db.decks.put(id, Deck { ..deck, mass_limit })
 }
 
+fn set_features(edit db: State, has: Features) {
+  _ = db.decks.update("top", deck => { deck.features = has })
+}
+
 // Saves an instrument, and reopens the top deck as a mutation would.
 fn regroup(edit db: State, id: Str, instrument: Instrument) {
   db.instruments.put(id, instrument)
@@ -97,6 +101,8 @@ test "only an engineer can set up a deck" {
   expect broken_rule("eve", :engineer, db => set_limit(edit db, id, 99)) == ""
   expect broken_rule("ann", db => set_limit(edit db, id, 99)) == rule
   expect broken_rule("ann", db => db.decks.remove("top")) == rule
+  expect broken_rule("eve", :engineer, db => set_features(edit db, features.sky)) == ""
+  expect broken_rule("ann", db => set_features(edit db, features.sky)) == rule
 }
 
 test "only an engineer can put an instrument on a deck" {

@@ -6,6 +6,7 @@ import ../../share/figures { mass_unit }
 import ../../share/lander { Deck, DeckDetails }
 import ../../src/decks
 import ./layout { AmountField, Field }
+import ./terms { FeatureBoxes }
 
 pub view NewDeckDialog(on.close) {
   var draft = Draft<DeckDetails>.blank()
@@ -30,7 +31,7 @@ pub view NewDeckDialog(on.close) {
 }
 
 pub view EditDeckDialog(deck: Deck, on.close) {
-  var draft = Draft.of(DeckDetails { name: deck.name, mass_limit: deck.mass_limit })
+  var draft = Draft.of(deck.details())
   live decision = calls.deciding_on(deck)
 
   <dialog.Dialog aria-label="Edit deck" on.close={on.close()}>
@@ -64,4 +65,5 @@ view DeckFields(edit details: Draft<DeckDetails>) {
     <Field label="Name" value={edit @details.name} required autocomplete="off"/>
     <AmountField label="Mass limit" unit={mass_unit} value={edit @details.mass_limit}/>
   </div>
+  <FeatureBoxes legend="Features" features={edit @details.features}/>
 }

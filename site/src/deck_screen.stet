@@ -9,6 +9,7 @@ import ./badges { DeckBadge, InstrumentBadge, InstrumentName }
 import ./history_list { HistoryList }
 import ./layout { Missing, Shell, all_rows }
 import ./meters { ExposureMeter, MassMeter, Output }
+import ./terms { DeckFeatures }
 
 view DeckScreen(id: Text) at "/decks/{id}" in Shell {
   live lander = await Server.overview.get()
@@ -27,6 +28,7 @@ view DeckDetail(group: Group, is_staff: Bool) {
     <div class="row"><h1>{group.deck.name}</h1><DeckBadge group={group}/></div>
     <p>"Each instrument's tolerance is checked against all its neighbors together."</p>
   </hgroup>
+  <DeckFeatures features={group.deck.features}/>
   for instrument in group.instruments if instrument.is_mine {
     <AnswerCard group={group} instrument={instrument} is_staff={is_staff}/>
   }

@@ -2,7 +2,7 @@
 import calls
 import widgets/relative_time { RelativeTime }
 import ../../src/history { Entry }
-import ./wording { differences }
+import ./wording { differences, feature_differences }
 
 pub view HistoryList(about: Text?) {
   var before: Text? = none
@@ -52,5 +52,6 @@ fn sentence(entry: Entry) -> Text {
     :answered(:accepted) => "{actor} accepted {deck} for {instrument}."
     :answered(:concerned) => "{actor} raised a concern about {deck} for {instrument}."
     :withdrawn => "{actor} withdrew {instrument}."
+    :features_changed(was, now) => "{actor} changed the features of {deck}: {feature_differences(was, now)}."
   }
 }

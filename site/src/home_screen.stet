@@ -9,6 +9,7 @@ import ./badges { DeckBadge, InstrumentBadge, InstrumentName }
 import ./history_list { HistoryList }
 import ./lander_drawing { LanderDrawing }
 import ./layout { Shell }
+import ./terms { DeckFeatures }
 
 view HomeScreen() at "/" in Shell {
   live lander = await Server.overview.get()
@@ -79,6 +80,7 @@ view DeckCard(group: Group) {
       <h2><a href="/decks/{group.deck.id}">{group.deck.name}</a></h2>
       <DeckBadge group={group}/>
     </div>
+    <DeckFeatures features={group.deck.features}/>
     <InstrumentList instruments={group.instruments} empty="Nothing has been proposed yet."/>
   </div>
 }

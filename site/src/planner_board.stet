@@ -9,6 +9,7 @@ import ./badges { DeckBadge, InstrumentBadge, InstrumentName }
 import ./deck_forms { EditDeckDialog }
 import ./meters { ExposureMeter, MassMeter, Output }
 import ./reasons { Reasons }
+import ./terms { DeckFeatures }
 
 // `now` is the lander as it's saved, and the board shows it as it would be after `moves`.
 pub view Board(now: Lander, moves: [Move], on.move: Move) {
@@ -75,6 +76,7 @@ view DeckHeading(group: Group, is_changed: Bool) {
       <DeckBadge group={group}/>
     }
   </div>
+  <DeckFeatures features={group.deck.features}/>
   <MassMeter group={group}/>
   if not @reasons.is_empty() { <Reasons reasons={@reasons}/> }
   if @is_editing {

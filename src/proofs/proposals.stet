@@ -23,6 +23,7 @@ spec fn reopens_regrouped(before: State, after: State) -> Bool {
       (some(was), some(now)) => if is_regrouped(before, after, id) {
         now.name == was.name
           and now.mass_limit == was.mass_limit
+          and now.features == was.features
           and now.round > was.round
           and now.answers.is_empty()
       } else {

@@ -1,0 +1,46 @@
+import test_tabs { css }
+import server/scenarios
+import /share/features { views }
+import /src/account { joined }
+import /src/answers { Cast, accepted, agreed }
+import /src/decks { change_features, engineer }
+import /src/main { play }
+
+with scenarios, test_tabs
+
+test "an engineer ticks a deck's features, and everyone sees them" {
+  play(() => {
+    tab = engineer().open_tab("/planner")
+    tab.click("Add a deck")
+    tab.type("Name", "Belly")
+    tab.type("Mass limit", "20")
+    for box in ["Shade", "Ground access"] { tab.click(box) }
+    tab.click("Add deck")
+    expect tab.texts(css(".column .features")) == ["Has Ground access and Shade"]
+    tab.click("Edit Belly")
+    for box in ["Shade", "Sky view", "Earth view"] { tab.click(box) }
+    tab.click("Save")
+
+    customer = joined("ann").open_tab("/")
+    has = "Has Sky view, Earth view and Ground access"
+    expect customer.texts(css(".deck-cards .features")) == [has]
+    customer.click(css(".deck-cards h2 a"))
+    expect customer.texts(css(".features")) == [has]
+    expect customer.texts(css(".history p"))
+      == ["eve changed the features of Belly: added Sky view and Earth view; removed Shade."]
+  })
+}
+
+test "new features clear nothing, and saving them again adds nothing to the history" {
+  play(() => {
+    Cast { eve, ann, top, .. } = agreed()
+    for _ in 0..2 { _ = eve.send(change_features(eve, top, views)) }
+    expect accepted(ann) == "Drill Camera Mirror"
+    tab = ann.open_tab("/")
+    expect tab.texts(css(".history p"))[..2] == [
+      "eve changed the features of Top: added Sky view and Earth view.",
+      "bo accepted Side for Mirror.",
+    ]
+    expect tab.count(css(".history .warning")) == 0
+  })
+}
