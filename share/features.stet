@@ -24,8 +24,24 @@ pub fn Features.has(self, feature: Feature) -> Bool {
   }
 }
 
+// The rule, written out. It shares no helper with the code below.
+pub spec fn suits(has: Features, needs: Features) -> Bool {
+  (if needs.sky_view { has.sky_view })
+    and (if needs.earth_view { has.earth_view })
+    and (if needs.ground_access { has.ground_access })
+    and (if needs.shade { has.shade })
+}
+
+pub fn Features.cover(self, needs: Features) -> Bool {
+  claim result == suits(self, needs)
+
+  Feature.all.all(it => @has(it) or not needs.has(it))
+}
+
 // Those of these that `other` doesn't have.
 pub fn Features.missing_from(self, other: Features) -> List<Feature> {
+  claim result.is_empty() == suits(other, self)
+
   Feature.all.filter(it => @has(it) and not other.has(it))
 }
 

@@ -1,7 +1,7 @@
 // The lander as the page is shown it. The saved types are in src/state.stet.
 import unicode
 import ./features { Features }
-import ./figures { Disturbance, Figures, Mass, mass_unit, plain }
+import ./figures { Figures, Mass, mass_unit, plain }
 import ./fit { Problem }
 
 pub type Name = Text
@@ -11,7 +11,12 @@ pub type Name = Text
 pub type Description = Text where it.char_count() <= 300, "Keep this to 300 characters."
 
 // What a customer enters about an instrument.
-pub data Details { name: Name, description: Description, figures: Figures }
+pub data Details {
+  name: Name,
+  description: Description,
+  figures: Figures,
+  needs: Features = Features {},
+}
 
 // What a customer has said of their instrument's companions.
 pub type Answer = accepted | concerned
@@ -26,12 +31,15 @@ pub type Happening =
   | answered(Answer)
   | withdrawn
   | features_changed(was: Features, now: Features)
+  | needs_changed(was: Features, now: Features)
+  | ruled_out  // of its deck, by its own new terms
 
 pub data Instrument {
   key id: Text,
   name: Name,
   description: Description = "",
   figures: Figures,
+  needs: Features = Features {},
   customer: Text = "",
   is_mine: Bool = false,
   deck_id: Text? = none,
@@ -42,14 +50,20 @@ pub data Instrument {
 pub fn Instrument.has_concern(self) -> Bool { @answer is some(:concerned) or @has_earlier_concern }
 
 pub fn Instrument.details(self) -> Details {
-  Details { name: @name, description: @description, figures: @figures }
+  Details { name: @name, description: @description, figures: @figures, needs: @needs }
 }
 
 // What an engineer enters about a deck.
 pub data DeckDetails { name: Name, mass_limit: Mass, features: Features = Features {} }
 
 // `round` goes up whenever the group on the deck changes.
-pub data Deck { key id: Text, name: Name, mass_limit: Mass, features: Features = Features {}, round: Int = 0 }
+pub data Deck {
+  key id: Text,
+  name: Name,
+  mass_limit: Mass,
+  features: Features = Features {},
+  round: Int = 0,
+}
 
 pub fn Deck.details(self) -> DeckDetails {
   DeckDetails { name: @name, mass_limit: @mass_limit, features: @features }
@@ -107,27 +121,43 @@ pub fn Group.question_for(self, instrument: Instrument) -> Question {
   }
 }
 
-// A problem in words. `kind` is none if it's about mass.
-pub data Reason { kind: Disturbance?, text: Text }
+pub type Cause = heat | noise | mass | needs
+
+// A problem in words.
+pub data Reason { kind: Cause, text: Text }
+
+// An instrument's terms are what it asks beyond its figures: that its deck has all that it needs.
+pub spec fn meets_terms(deck: Deck, aboard: [Instrument]) -> Bool {
+  every it in aboard { features.suits(deck.features, it.needs) }
+}
 
 pub fn Group.problems(self) -> List<Reason> {
   claim result.is_empty()
-    == fit.is_within_limits(@instruments.map(it => it.figures), @deck.mass_limit)
-  claim result.size == fit.problems(@figures(), @deck.mass_limit).size
+    == (fit.is_within_limits(@instruments.map(it => it.figures), @deck.mass_limit)
+      and meets_terms(@deck, @instruments))
+  claim result.size == fit.problems(@figures(), @deck.mass_limit).size + @unmet_needs().size
 
   fit.problems(@figures(), @deck.mass_limit).map(problem => explain(problem, @instruments))
+    + @unmet_needs()
+}
+
+fn Group.unmet_needs(self) -> List<Reason> {
+  @instruments.flat_map(it => it.needs.missing_from(@deck.features).map(feature => Reason {
+    kind: :needs,
+    text: "{it.name} needs {feature.label}, which this deck lacks.",
+  }))
 }
 
 pub fn explain(problem: Problem, instruments: [Instrument]) -> Reason {
   match problem {
     :too_heavy(mass, limit) => Reason {
-      kind: none,
+      kind: :mass,
       text: "The deck would carry {plain(mass)} {mass_unit}, and its limit is {plain(limit)}.",
     }
     :disturbed(at, kind, gets) => {
       (name, tolerance) = (instruments[at].name, instruments[at].figures.tolerance(kind))
       Reason {
-        kind,
+        kind: if kind is :heat { :heat } else { :noise },
         text: "{name} would get {plain(gets)} {kind.unit} of {kind.name}, and tolerates {plain(tolerance)}.",
       }
     }

@@ -41,7 +41,7 @@ pub fn reasons_apart(a: Instrument, b: Instrument, decks: [Deck]) -> List<Reason
 
   clashes(a.figures, b.figures, decks).map(problem => match problem {
     :too_heavy(mass, limit) => Reason {
-      kind: none,
+      kind: :mass,
       text: "Together they're {plain(mass)} {mass_unit}, and no deck takes over {plain(limit)}.",
     }
     else => lander.explain(problem, [a, b])

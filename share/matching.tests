@@ -11,7 +11,7 @@ const oven = instrument("Oven", sample(10.5, 13, 3, 14, 4))
 
 test "each reason names who is hurt, by what and by how much" {
   expect reasons_apart(drill, oven, [deck(15), deck(30), deck(25)]) == [
-    Reason { kind: none, text: "Together they're 30.5 MU, and no deck takes over 30." },
+    Reason { kind: :mass, text: "Together they're 30.5 MU, and no deck takes over 30." },
     Reason { kind: :heat, text: "Drill would get 13 HU of heat, and tolerates 1." },
     Reason { kind: :heat, text: "Oven would get 11 HU of heat, and tolerates 3." },
     Reason { kind: :noise, text: "Drill would get 14 NU of noise, and tolerates 2." },

@@ -1,6 +1,7 @@
 // How engineers set up the lander's decks.
 import calls { Edit, Seen }
 import server/backend { Staff, Tx }
+import ../share/features { Features }
 import ../share/figures { mass_unit, plain }
 import ../share/fit
 import ../share/lander { Deck, DeckDetails }
@@ -49,6 +50,7 @@ export mutation update(
   }
 
   if features != saved.features {
+    if not db.deck_meets_terms(id) { fail still_needed(db, id, features) }
     history.record_of_deck(edit db, edit tx, id, name, :features_changed(saved.features, features))
   }
 
@@ -63,6 +65,15 @@ export mutation remove(staff: Staff, edit db: State, seen: Seen<Deck>) {
   }
 
   db.decks.remove(id)
+}
+
+fn still_needed(db: State, id: Str, kept: Features) -> calls.CallError {
+  reasons = db.instruments.all_with_key(it => it.deck, id).values().flat_map(it => {
+    it.needs.missing_from(kept)
+      .map(feature => "{it.name} is on this deck, and needs {feature.label}.")
+  })
+
+  calls.invalid(reasons.join(" "), field: "features")
 }
 
 fn check_name(db: State, id: Str, name: Str) {

@@ -16,10 +16,10 @@ export mutation add(user: User, edit db: State, edit tx: Tx, details: Details) -
   }
 
   access.check_is_customer(user, tx)
-  Details { name, description, figures } = details
+  Details { name, description, figures, needs } = details
   id = tx.new_id()
   check_name(db, id, name)
-  instrument = Instrument { owner_id: user.id, name, description, figures }
+  instrument = Instrument { owner_id: user.id, name, description, figures, needs }
   history.record(edit db, edit tx, id, instrument, :entered)
   db.instruments.insert(id, instrument)
   id
@@ -42,9 +42,10 @@ export mutation update(
 
   claim db.instruments.differs_only_at((old db).instruments, id)
 
-  // It only leaves its deck if its figures have changed, and never joins another.
+  // It only leaves its deck if its figures or its terms have changed, and never joins another.
   claim if (old db).instruments.row(id) is some(was) and db.instruments.row(id) is some(now) {
-    now.deck_id == was.deck_id or (now.deck_id is none and now.figures != was.figures)
+    now.deck_id == was.deck_id
+      or (now.deck_id is none and (now.figures != was.figures or now.needs != was.needs))
   }
 
   saved = access.instrument(db, user, id, :update)
@@ -52,17 +53,22 @@ export mutation update(
     name: saved.name,
     description: saved.description,
     figures: saved.figures,
+    needs: saved.needs,
   })
 
-  Details { name, description, figures } = details
+  Details { name, description, figures, needs } = details
   if name != saved.name { check_name(db, id, name) }
-  edited = Instrument { ..saved, name, description, figures }
+  edited = Instrument { ..saved, name, description, figures, needs }
   db.instruments.put(id, edited)
   if figures != saved.figures {
     history.record(edit db, edit tx, id, edited, :changed(saved.figures, figures))
-    placing.recheck(edit db, edit tx, id, edited)
   }
 
+  if needs != saved.needs {
+    history.record(edit db, edit tx, id, edited, :needs_changed(saved.needs, needs))
+  }
+
+  placing.recheck(edit db, edit tx, id, saved, edited)
   details
 }
 
@@ -86,5 +92,10 @@ fn check_name(db: State, id: Str, name: Str) {
 }
 
 spec fn details_of(saved: Instrument) -> Details {
-  Details { name: saved.name, description: saved.description, figures: saved.figures }
+  Details {
+    name: saved.name,
+    description: saved.description,
+    figures: saved.figures,
+    needs: saved.needs,
+  }
 }

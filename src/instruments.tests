@@ -2,6 +2,7 @@ import calls { ExportCall }
 import tasks
 import test_tabs { BrowserTab, css }
 import server/scenarios { TestClient, anonymous, wait }
+import ../share/features { Features }
 import ../share/figures { Figures, sample }
 import ../share/lander { Name }
 import ./account { joined }
@@ -10,17 +11,27 @@ import ./main { play }
 import ./proposals { loads }
 
 // Returns the new instrument's id.
-pub fn entered(customer: TestClient, name: Name, figures: Figures = sample()) -> Text {
-  customer.send(Server.instruments.add(Details { name, description: "", figures }))
+pub fn entered(
+  customer: TestClient,
+  name: Name,
+  figures: Figures = sample(),
+  needs: Features = Features {},
+) -> Text {
+  customer.send(Server.instruments.add(Details { name, description: "", figures, needs }))
 }
 
-fn shown(person: TestClient, id: Str) -> lander.Instrument {
+pub fn shown(person: TestClient, id: Str) -> lander.Instrument {
   person.send(Server.overview.get()).instrument(id) else panic("it isn't listed")
 }
 
 pub fn new_figures(person: TestClient, id: Str, figures: Figures) -> ExportCall<Details> {
   was = shown(person, id).details()
   Server.instruments.update(id, Edit.of(was, Details { ..was, figures }))
+}
+
+pub fn new_needs(person: TestClient, id: Str, needs: Features) -> ExportCall<Details> {
+  was = shown(person, id).details()
+  Server.instruments.update(id, Edit.of(was, Details { ..was, needs }))
 }
 
 pub fn withdrawal(person: TestClient, id: Str) -> ExportCall<()> {

@@ -43,6 +43,7 @@ pub spec fn shows_instrument(shown: Instrument, db: State, user_id: Str) -> Bool
     and shown.name == saved.name
     and shown.description == saved.description
     and shown.figures == saved.figures
+    and shown.needs == saved.needs
     and shown.customer == (db.names.row(saved.owner_id) else "")
     and shown.is_mine == (saved.owner_id == user_id)
     and shown.deck_id == saved.deck_id
@@ -108,6 +109,7 @@ pub fn shown_instrument(db: State, user: User, id: Str, saved: state.Instrument)
     name: saved.name,
     description: saved.description,
     figures: saved.figures,
+    needs: saved.needs,
     customer: account.name_of(db, saved.owner_id),
     is_mine: access.owns(user, saved),
     deck_id: saved.deck_id,
@@ -121,5 +123,11 @@ fn deck_of(db: State, user: User, saved: state.Instrument) -> state.Deck? {
 }
 
 pub fn shown_deck(id: Str, saved: state.Deck) -> Deck {
-  Deck { id, name: saved.name, mass_limit: saved.mass_limit, features: saved.features, round: saved.round }
+  Deck {
+    id,
+    name: saved.name,
+    mass_limit: saved.mass_limit,
+    features: saved.features,
+    round: saved.round,
+  }
 }

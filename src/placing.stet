@@ -1,5 +1,6 @@
 // The changes to a deck's group that several mutations share.
 import server/backend { Tx }
+import ../share/lander { Happening }
 import ./history
 import ./state { Deck, Instrument, State }
 
@@ -13,16 +14,24 @@ pub fn move(edit db: State, edit tx: Tx, id: Str, instrument: Instrument, to: Te
   db.instruments.put(id, moved)
 }
 
-// Follows a change to an instrument's figures. They're facts about hardware, so they're never
-// refused. If the deck no longer works, the instrument that changed is the one to leave.
-pub fn recheck(edit db: State, edit tx: Tx, id: Str, instrument: Instrument) {
-  deck_id = instrument.deck_id else return
-  _ = db.decks.update(deck_id, deck => reopen(edit deck))
-  if not db.deck_works(deck_id) {
-    history.record(edit db, edit tx, id, instrument, :stopped_fitting)
-    _ = db.decks.update(deck_id, deck => { _ = deck.earlier_concerns.swap_remove(id) })
-    db.instruments.put(id, Instrument { ..instrument, deck_id: none })
+// Follows an edit. Figures and terms are facts about hardware, so they're never refused. If the
+// deck no longer works, the instrument that changed is the one to leave.
+pub fn recheck(edit db: State, edit tx: Tx, id: Str, was: Instrument, now: Instrument) {
+  deck_id = now.deck_id else return
+  if now.figures != was.figures {
+    _ = db.decks.update(deck_id, deck => reopen(edit deck))
+    if not db.deck_works(deck_id) { return take_off(edit db, edit tx, id, now, :stopped_fitting) }
   }
+
+  if now.needs != was.needs and not db.deck_meets_terms(deck_id) {
+    take_off(edit db, edit tx, id, now, :ruled_out)
+  }
+}
+
+fn take_off(edit db: State, edit tx: Tx, id: Str, instrument: Instrument, why: Happening) {
+  history.record(edit db, edit tx, id, instrument, why)
+  regroup(edit db, instrument.deck_id, id)
+  db.instruments.put(id, Instrument { ..instrument, deck_id: none })
 }
 
 // Follows an instrument's joining or leaving this deck, if there is one. Its own concern ends

@@ -56,6 +56,7 @@ spec fn is_sound(moves: [Move], seen: Lander, shown: Lander, db: State) -> Bool 
   seen == plan.affected(shown, moves)
     and are_possible(moves, db)
     and all_fit(shown.decks, plan.outcome(shown, moves))
+    and all_meet_terms(shown.decks, plan.outcome(shown, moves))
 }
 
 spec fn are_possible(moves: [Move], db: State) -> Bool {
@@ -71,6 +72,12 @@ spec fn all_fit(decks: [Deck], instruments: [Instrument]) -> Bool {
       instruments.filter(it => it.deck_id == deck.id).map(it => it.figures),
       deck.mass_limit,
     )
+  }
+}
+
+spec fn all_meet_terms(decks: [Deck], instruments: [Instrument]) -> Bool {
+  every deck in decks {
+    lander.meets_terms(deck, instruments.filter(it => it.deck_id == deck.id))
   }
 }
 

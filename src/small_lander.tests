@@ -1,7 +1,9 @@
-// A lander with room for everything, for the tests of roles, concerns and suggestions.
+// Landers with room for everything, for the tests of roles, concerns, terms and suggestions.
 import server/scenarios { TestClient }
+import ../share/features { ground, ground_and_shade, views }
 import ../share/figures { Figures, Mass, sample }
 import ./account { signed_in }
+import ./answers { acceptance }
 import ./decks { added_deck, engineer }
 import ./instruments { entered }
 import ./people { invited }
@@ -36,4 +38,29 @@ pub fn small_lander() -> SmallLander {
   probe = entered(cy, "Probe", modest())
   place(eve, top, [camera, mirror])
   SmallLander { admin, eve, ann, bo, cy, ann_id, bo_id, cy_id, top, side, camera, mirror, probe }
+}
+
+pub data FeaturedLander {
+  eve: TestClient,
+  ann: TestClient,
+  bo: TestClient,
+  cy: TestClient,
+  top: Text,
+  belly: Text,
+  camera: Text,
+  mirror: Text,
+  drill: Text,
+}
+
+// Ann's camera and Bo's mirror have accepted the top deck. Cy's drill has no deck, and needs the
+// ground, which only the belly has.
+pub fn featured_lander() -> FeaturedLander {
+  (eve, ann, bo, cy) = (engineer(), invited("Ann").0, invited("Bo").0, invited("Cy").0)
+  (top, belly) = (added_deck(eve, "Top", 40, views), added_deck(eve, "Belly", 20, ground_and_shade))
+  camera = entered(ann, "Camera", modest())
+  mirror = entered(bo, "Mirror", modest())
+  drill = entered(cy, "Drill", modest(), ground)
+  place(eve, top, [camera, mirror])
+  for (customer, id) in [(ann, camera), (bo, mirror)] { customer.send(acceptance(customer, id)) }
+  FeaturedLander { eve, ann, bo, cy, top, belly, camera, mirror, drill }
 }

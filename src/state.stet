@@ -24,6 +24,7 @@ pub data Instrument {
   description: Description,
   figures: Figures,
   deck_id: Text? = none,
+  needs: Features = Features {},
 }
 
 pub data InstrumentIndexes { name: store.Index<Text>, deck: store.Index<Text> }
@@ -144,7 +145,20 @@ pub spec fn State.are_messages_filed(self) -> Bool {
   }
 }
 
-pub proof fn new_state_is_valid() { claim State {}.is_valid() and State {}.are_messages_filed() }
+// Whether this instrument, if it's on a deck, is on one that suits it.
+pub spec fn State.has_its_terms(self, id: Str) -> Bool {
+  if @instruments.row(id) is some(it) and it.deck_id is some(deck_id) {
+    @decks.row(deck_id) is some(deck) and features.suits(deck.features, it.needs)
+  }
+}
+
+pub spec fn State.are_terms_met(self) -> Bool {
+  every id: Text { @has_its_terms(id) }
+}
+
+pub proof fn new_state_is_valid() {
+  claim State {}.is_valid() and State {}.are_terms_met() and State {}.are_messages_filed()
+}
 
 pub proof fn every_deck_is_within_limits(db: State, deck_id: Text) {
   require db.is_valid() and db.decks.row(deck_id) is not none
@@ -183,12 +197,22 @@ pub fn State.deck_works(self, id: Str) -> Bool {
   fit.can_share(group, deck.mass_limit)
 }
 
+pub fn State.deck_meets_terms(self, deck_id: Str) -> Bool {
+  claim result == every id: Text {
+    if @instruments.row(id)?.deck_id == deck_id { @has_its_terms(id) }
+  }
+
+  deck = @decks.get(deck_id)
+  aboard = @instruments.all_with_key(it => it.deck, deck_id).to_list()
+  aboard.all(((_, it)) => deck is some(found) and found.features.cover(it.needs))
+}
+
 // The id of a deck that has instruments and doesn't work, if there is one.
 pub fn State.broken_deck(self) -> Text? {
-  claim (result is none) == @is_valid()
+  claim (result is none) == (@is_valid() and @are_terms_met())
 
   for id in Set.of(@instruments.all().values().filter_map(it => it.deck_id)) {
-    if not @deck_works(id) { return id }
+    if not (@deck_works(id) and @deck_meets_terms(id)) { return id }
   }
 
   none
@@ -228,8 +252,8 @@ pub State is saved_state.Stored {
 
     only_own_details = instruments.all_new_values(
       before.instruments,
-      it => (it.owner_id, it.name, it.description, it.figures),
-      ((owner_id, _, _, _)) => owner_id == tx.user_id,
+      it => (it.owner_id, it.name, it.description, it.figures, it.needs),
+      ((owner_id, _, _, _, _)) => owner_id == tx.user_id,
     )
       and instruments.all_changes(before.instruments, (_, was, now) => {
         was is none or now is none or was?.owner_id == now?.owner_id
@@ -393,6 +417,23 @@ pub State is saved_state.Stored {
     kept_limits = checks.keeps_rule("a deck isn't weakened or removed under its load", decks_hold)
     proved require kept_limits
 
+    terms_met = instruments.all_changes(before.instruments, (_, was, now) => {
+      it = now else return true
+      deck_id = it.deck_id else return true
+      (was is some(earlier) and asks_nothing_new(earlier, it)) or after.deck_meets_terms(deck_id)
+    })
+
+    kept_terms = checks.keeps_rule("a deck's group has its terms met", terms_met)
+    proved require kept_terms
+
+    features_stay = decks.all_changes(before.decks, (id, was, now) => {
+      was is none or was?.features == now?.features or after.deck_meets_terms(id)
+    })
+
+    kept_features =
+      checks.keeps_rule("a deck keeps the features that are needed there", features_stay)
+    proved require kept_features
+
     // At a start, `before` is empty. The rules above then test every row, but in a way that a proof
     // can't follow.
     starts_valid = before.instruments.size() > 0 or after.broken_deck() is none
@@ -401,6 +442,7 @@ pub State is saved_state.Stored {
     // So every deck is within its limits after every change, even one that wasn't tested.
     proof stays_valid(before, after)
     proved require if before.is_valid() and checks.have_passed() { after.is_valid() }
+    proved require if before.are_terms_met() and checks.have_passed() { after.are_terms_met() }
 
     are_filed = messages.all_changes(before.messages, ((id, _), _, now) => {
       now is none or now?.owner == instruments.get(id)?.owner_id
@@ -424,6 +466,10 @@ pub State is saved_state.Stored {
 // `tx.role` is from when the request began, so it misses a promotion that has been saved since.
 pub fn is_staff_by_now(tx: saved_state.Tx) -> Bool {
   tx.members.get(tx.user_id) is some(member) and member.role >= Role.engineer.rank()
+}
+
+fn asks_nothing_new(was: Instrument, now: Instrument) -> Bool {
+  now.deck_id == was.deck_id and now.needs == was.needs
 }
 
 fn has_concern_on(db: State, deck_id: Text?, id: Str) -> Bool {

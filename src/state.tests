@@ -129,6 +129,31 @@ test "a deck's group is within every limit" {
   expect broken_rule("eve", :engineer, db => db.instruments.put("drill", adrift)) == rule
 }
 
+test "only its customer can change an instrument's needs" {
+  needy = Instrument { ..owned_by("ann", "Drill"), needs: features.sky }
+  expect broken_rule("ann", db => db.instruments.put("drill", needy)) == ""
+  expect broken_rule(
+    "bo",
+    each(Role.customer, Role.admin),
+    db => db.instruments.put("drill", needy),
+  ) == "only its customer can enter or edit an instrument"
+}
+
+test "no instrument is on a deck that doesn't suit it" {
+  rule = "a deck's group has its terms met"
+  camera = Instrument { ..on_top("bo", "Camera", camera_figures), needs: features.sky }
+  drill = Instrument { ..on_top("ann", "Drill"), needs: features.ground }
+  expect broken_rule("bo", db => db.instruments.put("camera", camera)) == rule
+  expect broken_rule("ann", :engineer, db => regroup(edit db, "drill", drill)) == rule
+
+  var before = usual_state()
+  set_features(edit before, features.views)
+  before.instruments.put("camera", camera)
+  expect broken_rule_from(before, "eve", :engineer, db => set_features(edit db, features.sky)) == ""
+  expect broken_rule_from(before, "eve", :engineer, db => set_features(edit db, features.ground))
+    == "a deck keeps the features that are needed there"
+}
+
 test "twins each count toward their deck's load, and another deck's instruments don't" {
   var db = State {}
   set_limit(edit db, "top", 21)

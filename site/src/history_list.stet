@@ -52,6 +52,10 @@ fn sentence(entry: Entry) -> Text {
     :answered(:accepted) => "{actor} accepted {deck} for {instrument}."
     :answered(:concerned) => "{actor} raised a concern about {deck} for {instrument}."
     :withdrawn => "{actor} withdrew {instrument}."
-    :features_changed(was, now) => "{actor} changed the features of {deck}: {feature_differences(was, now)}."
+    :needs_changed(was, now) =>
+      "{actor} changed what {instrument} needs: {feature_differences(was, now)}."
+    :ruled_out => "{instrument} came off {deck}, since what it now asks for can't be met there."
+    :features_changed(was, now) =>
+      "{actor} changed the features of {deck}: {feature_differences(was, now)}."
   }
 }

@@ -8,6 +8,7 @@ import ../../src/overview
 import ./forecast { Forecast }
 import ./layout { AmountField, Field, Missing, Shell }
 import ./reasons { QuantityIcon }
+import ./terms { FeatureBoxes }
 
 view NewInstrument() at "/instruments/new" in Shell {
   live lander = await Server.overview.get()
@@ -24,7 +25,7 @@ view NewInstrument() at "/instruments/new" in Shell {
     }
   >
     <div class="card stack"><DetailFields details={edit @draft}/></div>
-    <Forecast lander={@lander} saved={none} typed={@draft.figures.value()}/>
+    <Forecast lander={@lander} saved={none} typed={as_typed(@draft, none)}/>
     <footer>
       <button class="primary">"Add instrument"</button>
       <button type="button" on.click={router.push("/")}>"Cancel"</button>
@@ -56,12 +57,20 @@ view Editor(lander: Lander, instrument: Instrument) {
     }
   >
     <div class="card stack"><DetailFields details={edit @draft}/></div>
-    <Forecast lander={lander} saved={instrument} typed={@draft.figures.value()}/>
+    <Forecast lander={lander} saved={instrument} typed={as_typed(@draft, instrument)}/>
     <footer>
       <button class="primary">"Save"</button>
       <button type="button" on.click={router.push("/instruments/{instrument.id}")}>"Cancel"</button>
     </footer>
   </form>
+}
+
+// The instrument as it would be saved, apart from its name and description, which may be
+// unfinished.
+fn as_typed(draft: Draft<Details>, saved: Instrument?) -> Instrument? {
+  (figures, needs) = (try draft.figures.value(), try draft.needs.value())
+  was = saved else Instrument { id: "", name: "New", figures }
+  Instrument { ..was, figures, needs }
 }
 
 view Heading(title: Str) {
@@ -105,4 +114,5 @@ view DetailFields(edit details: Draft<Details>) {
   <p class="muted">
     "A tolerance is the most that it can take from all its neighbors together. Its own output doesn't count."
   </p>
+  <FeatureBoxes legend="What it needs of a deck" features={edit @details.needs}/>
 }

@@ -2,12 +2,11 @@
 import fields
 import icons { Icon }
 import extra/data_table { column }
-import ../../share/figures { Disturbance }
-import ../../share/lander { Deck, Instrument }
+import ../../share/lander { Cause, Deck, Instrument }
 import ../../share/matching
 import ../../src/overview
 import ./layout { Shell }
-import ./reasons { QuantityIcon }
+import ./reasons { CauseIcon, QuantityIcon }
 
 data Line { number: Int, instrument: Instrument }
 
@@ -77,10 +76,7 @@ view Square(instrument: Instrument, other: Instrument, decks: [Deck]) {
   } else {
     why = "{pair}: {reasons.map(it => it.text).join(" ")}"
     <span class="square" role="img" aria-label={why} data-tip="{why}">
-      for kind in Disturbance.all if reasons.any(it => it.kind == kind) {
-        <QuantityIcon kind={kind}/>
-      }
-      if reasons.any(it => it.kind is none) { <QuantityIcon kind={none}/> }
+      for cause in Cause.all if reasons.any(it => it.kind == cause) { <CauseIcon cause={cause}/> }
     </span>
   }
 }

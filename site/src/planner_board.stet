@@ -9,7 +9,7 @@ import ./badges { DeckBadge, InstrumentBadge, InstrumentName }
 import ./deck_forms { EditDeckDialog }
 import ./meters { ExposureMeter, MassMeter, Output }
 import ./reasons { Reasons }
-import ./terms { DeckFeatures }
+import ./terms { DeckFeatures, Terms }
 
 // `now` is the lander as it's saved, and the board shows it as it would be after `moves`.
 pub view Board(now: Lander, moves: [Move], on.move: Move) {
@@ -97,6 +97,7 @@ view Card(instrument: Instrument, groups: [Group], moves: [Move], on.move: Move)
     if instrument.answer is not none or instrument.has_earlier_concern {
       <div><InstrumentBadge instrument={instrument}/></div>
     }
+    <Terms instrument={instrument}/>
     <Output figures={instrument.figures}/>
     if groups.first_where(it => instrument.deck_id == it.deck.id) is some(group) {
       <ExposureMeter group={group} id={instrument.id} kind={:heat}/>

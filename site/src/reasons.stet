@@ -1,14 +1,23 @@
 // What rules out a neighbor or a deck.
 import icons { Icon }
 import ../../share/figures { Disturbance }
-import ../../share/lander { Reason }
+import ../../share/lander { Cause, Reason }
 
 pub view Reasons(reasons: [Reason]) {
   <ul class="reasons">
     for i, reason in reasons key i {
-      <li><QuantityIcon kind={reason.kind}/><span>{reason.text}</span></li>
+      <li><CauseIcon cause={reason.kind}/><span>{reason.text}</span></li>
     }
   </ul>
+}
+
+pub view CauseIcon(cause: Cause) {
+  match cause {
+    :mass => <QuantityIcon kind={none}/>
+    :heat => <QuantityIcon kind={:heat}/>
+    :noise => <QuantityIcon kind={:noise}/>
+    :needs => <Icon name={icons.telescope} class="quantity-icon needs"/>
+  }
 }
 
 // `kind` is none for mass.

@@ -75,6 +75,7 @@ proof fn preview_comes_true(
   spec planned = plan.outcome(shown, moves)
   claim overview.shows_instruments(planned, after, user_id)
   claim after.is_valid() == all_fit(shown.decks, planned)
+  claim after.are_terms_met() == all_meet_terms(shown.decks, planned)
 
   prove every it in shown.instruments {
     after.instruments.row(it.id)?.deck_id == plan.destination(it, moves)

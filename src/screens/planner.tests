@@ -12,7 +12,7 @@ import ./mission { planned }
 
 with scenarios, test_tabs
 
-fn choose(tab: BrowserTab, instrument: Str, choice: Str) {
+pub fn choose(tab: BrowserTab, instrument: Str, choice: Str) {
   tab.click("Choose a deck for {instrument}")
   tab.click(choice)
 }
