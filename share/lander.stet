@@ -16,6 +16,7 @@ pub data Details {
   description: Description,
   figures: Figures,
   needs: Features = Features {},
+  apart_from: List<Text> = [],  // the ids of the instruments that it mustn't share a deck with
 }
 
 // What a customer has said of their instrument's companions.
@@ -32,7 +33,8 @@ pub type Happening =
   | withdrawn
   | features_changed(was: Features, now: Features)
   | needs_changed(was: Features, now: Features)
-  | ruled_out  // of its deck, by its own new terms
+  | list_changed(added: List<Text>, removed: List<Text>)  // by name
+  | ruled_out                                             // of its deck, by its own new terms
 
 pub data Instrument {
   key id: Text,
@@ -40,6 +42,7 @@ pub data Instrument {
   description: Description = "",
   figures: Figures,
   needs: Features = Features {},
+  apart_from: List<Text> = [],
   customer: Text = "",
   is_mine: Bool = false,
   deck_id: Text? = none,
@@ -50,7 +53,13 @@ pub data Instrument {
 pub fn Instrument.has_concern(self) -> Bool { @answer is some(:concerned) or @has_earlier_concern }
 
 pub fn Instrument.details(self) -> Details {
-  Details { name: @name, description: @description, figures: @figures, needs: @needs }
+  Details {
+    name: @name,
+    description: @description,
+    figures: @figures,
+    needs: @needs,
+    apart_from: @apart_from,
+  }
 }
 
 // What an engineer enters about a deck.
@@ -73,6 +82,11 @@ pub data Lander { decks: List<Deck>, instruments: List<Instrument> }
 
 pub fn Lander.instrument(self, id: Str) -> Instrument? {
   @instruments.first_where(it => it.id == id)
+}
+
+// Those of these that haven't been withdrawn.
+pub fn Lander.with_ids(self, ids: [Text]) -> List<Instrument> {
+  @instruments.filter(it => ids.has(it.id))
 }
 
 pub fn Lander.unplaced(self) -> List<Instrument> { @instruments.filter(it => it.deck_id is none) }
@@ -121,24 +135,32 @@ pub fn Group.question_for(self, instrument: Instrument) -> Question {
   }
 }
 
-pub type Cause = heat | noise | mass | needs
+pub type Cause = heat | noise | mass | needs | listed
 
 // A problem in words.
 pub data Reason { kind: Cause, text: Text }
 
-// An instrument's terms are what it asks beyond its figures: that its deck has all that it needs.
+// An instrument's terms are what it asks beyond its figures: that its deck has all that it needs,
+// and nothing that it lists.
 pub spec fn meets_terms(deck: Deck, aboard: [Instrument]) -> Bool {
-  every it in aboard { features.suits(deck.features, it.needs) }
+  every it in aboard {
+    features.suits(deck.features, it.needs)
+      and every other in aboard { not it.apart_from.has(other.id) }
+  }
 }
 
 pub fn Group.problems(self) -> List<Reason> {
   claim result.is_empty()
     == (fit.is_within_limits(@instruments.map(it => it.figures), @deck.mass_limit)
       and meets_terms(@deck, @instruments))
-  claim result.size == fit.problems(@figures(), @deck.mass_limit).size + @unmet_needs().size
+  claim result.size
+    == fit.problems(@figures(), @deck.mass_limit).size
+      + @unmet_needs().size
+      + kept_apart(@instruments).size
 
   fit.problems(@figures(), @deck.mass_limit).map(problem => explain(problem, @instruments))
     + @unmet_needs()
+    + kept_apart(@instruments)
 }
 
 fn Group.unmet_needs(self) -> List<Reason> {
@@ -146,6 +168,20 @@ fn Group.unmet_needs(self) -> List<Reason> {
     kind: :needs,
     text: "{it.name} needs {feature.label}, which this deck lacks.",
   }))
+}
+
+// A reason for each of these instruments that another of them lists.
+pub fn kept_apart(instruments: [Instrument]) -> List<Reason> {
+  claim result.is_empty() == every it in instruments {
+    every other in instruments { not it.apart_from.has(other.id) }
+  }
+
+  instruments.flat_map(it => {
+    instruments.filter(other => it.apart_from.has(other.id)).map(other => Reason {
+      kind: :listed,
+      text: "{it.name} must be kept apart from {other.name}.",
+    })
+  })
 }
 
 pub fn explain(problem: Problem, instruments: [Instrument]) -> Reason {

@@ -39,12 +39,13 @@ spec fn is_clash(a: Figures, b: Figures, decks: [Deck], problem: Problem) -> Boo
 pub fn reasons_apart(a: Instrument, b: Instrument, decks: [Deck]) -> List<Reason> {
   claim result.size == clashes(a.figures, b.figures, decks).size
 
+  pair = [a, b]
   clashes(a.figures, b.figures, decks).map(problem => match problem {
     :too_heavy(mass, limit) => Reason {
       kind: :mass,
       text: "Together they're {plain(mass)} {mass_unit}, and no deck takes over {plain(limit)}.",
     }
-    else => lander.explain(problem, [a, b])
+    else => lander.explain(problem, pair)
   })
 }
 

@@ -16,6 +16,7 @@ fieldset[name=code] { display: contents }
 .heat { --quantity: light-dark(#d97706, #f5a54a) }
 .noise { --quantity: light-dark(#0e7490, #4cc3dd) }
 .needs { --quantity: light-dark(#7c3aed, #b79cf7) }
+.listed { --quantity: light-dark(#be185d, #f58ab8) }
 .quantity { display: flex; align-items: center; gap: .4rem }
 .quantity-icon { color: var(--quantity); flex: none }
 

@@ -2,10 +2,11 @@ import calls { Seen }
 import server/access_test { Customer }
 import server/scenarios { anonymous }
 import server/two_worlds
+import ../share/features { ground_and_shade, views }
 import ../share/figures { sample }
 import ./account { joined, signed_in }
 import ./answers { Cast, acceptance, proposed, question }
-import ./decks { added_deck }
+import ./decks { added_deck, change_features }
 import ./instruments { entered, new_figures, withdrawal }
 import ./main { play }
 import ./people { invited }
@@ -104,6 +105,7 @@ fn set_up_users(name: Str) -> Customer {
   _ = user.send(new_figures(user, drill, sample(mass: 5)))
   user.send(withdrawal(user, entered(user, "{name} spare")))
   (camera, deck) = (entered(user, "{name} camera"), added_deck(leaver, "{name} deck", 30))
+  for has in [views, ground_and_shade] { _ = leaver.send(change_features(leaver, deck, has)) }
   user.send(Server.messages.send(drill, "{name} has a question"))
 
   // The first of each of these puts itself out of date, but the second can be sent again.

@@ -17,7 +17,11 @@ pub fn record(edit db: State, edit tx: Tx, id: Str, instrument: Instrument, what
     instrument_name: instrument.name,
     deck_id: instrument.deck_id,
     deck_name: deck?.name else "",
-    cleared: if what is :answered(_) | :needs_changed(_, _) { 0 } else { acceptances },
+    cleared: if what is :answered(_) | :needs_changed(_, _) | :list_changed(_, _) {
+      0
+    } else {
+      acceptances
+    },
   })
 }
 

@@ -12,14 +12,14 @@ import ./state { Instrument, State }
 
 export mutation add(user: User, edit db: State, edit tx: Tx, details: Details) -> Text {
   claim if succeeds {
-    db.instruments.row(result) is some(saved) and details_of(saved) == details
+    db.instruments.row(result) is some(saved) and is_saved_as_sent(saved, details, old db)
   }
 
   access.check_is_customer(user, tx)
-  Details { name, description, figures, needs } = details
+  Details { name, description, figures, needs, apart_from } = without_withdrawn(db, details)
   id = tx.new_id()
   check_name(db, id, name)
-  instrument = Instrument { owner_id: user.id, name, description, figures, needs }
+  instrument = Instrument { owner_id: user.id, name, description, figures, needs, apart_from }
   history.record(edit db, edit tx, id, instrument, :entered)
   db.instruments.insert(id, instrument)
   id
@@ -37,7 +37,8 @@ export mutation update(
   claim if succeeds {
     (old db).instruments.row(id) is some(was)
       and db.instruments.row(id) is some(now)
-      and change.over(details_of(was)) == details_of(now)
+      and is_saved_as_sent(was, change.stand_in().was, old db)
+      and is_saved_as_sent(now, change.stand_in().now, old db)
   }
 
   claim db.instruments.differs_only_at((old db).instruments, id)
@@ -45,36 +46,60 @@ export mutation update(
   // It only leaves its deck if its figures or its terms have changed, and never joins another.
   claim if (old db).instruments.row(id) is some(was) and db.instruments.row(id) is some(now) {
     now.deck_id == was.deck_id
-      or (now.deck_id is none and (now.figures != was.figures or now.needs != was.needs))
+      or (now.deck_id is none
+        and (now.figures != was.figures
+          or now.needs != was.needs
+          or now.apart_from != was.apart_from))
   }
 
   saved = access.instrument(db, user, id, :update)
-  details = change.over(Details {
+
+  // A withdrawal may have shortened its list since the form was opened, which isn't a conflict.
+  sent = change.stand_in()
+  details = Edit.of(without_withdrawn(db, sent.was), without_withdrawn(db, sent.now)).over(Details {
     name: saved.name,
     description: saved.description,
     figures: saved.figures,
     needs: saved.needs,
+    apart_from: saved.apart_from,
   })
 
-  Details { name, description, figures, needs } = details
+  Details { name, description, figures, needs, apart_from } = details
   if name != saved.name { check_name(db, id, name) }
-  edited = Instrument { ..saved, name, description, figures, needs }
+  if apart_from.has(id) {
+    fail calls.invalid("An instrument can't be kept apart from itself.", field: "apart_from")
+  }
+
+  edited = Instrument { ..saved, name, description, figures, needs, apart_from }
   db.instruments.put(id, edited)
-  if figures != saved.figures {
-    history.record(edit db, edit tx, id, edited, :changed(saved.figures, figures))
-  }
-
-  if needs != saved.needs {
-    history.record(edit db, edit tx, id, edited, :needs_changed(saved.needs, needs))
-  }
-
+  record_edits(edit db, edit tx, id, saved, edited)
   placing.recheck(edit db, edit tx, id, saved, edited)
   details
 }
 
+fn record_edits(edit db: State, edit tx: Tx, id: Str, was: Instrument, now: Instrument) {
+  if now.figures != was.figures {
+    history.record(edit db, edit tx, id, now, :changed(was.figures, now.figures))
+  }
+
+  if now.needs != was.needs {
+    history.record(edit db, edit tx, id, now, :needs_changed(was.needs, now.needs))
+  }
+
+  if now.apart_from != was.apart_from {
+    added = names_of(db, now.apart_from.filter(it => not was.apart_from.has(it)))
+    removed = names_of(db, was.apart_from.filter(it => not now.apart_from.has(it)))
+    history.record(edit db, edit tx, id, now, :list_changed(added, removed))
+  }
+}
+
+fn names_of(db: State, ids: [Text]) -> List<Text> {
+  ids.map(id => Text(db.instruments.get(id)?.name else panic("a listed instrument exists")))
+}
+
 export mutation withdraw(user: User, edit db: State, edit tx: Tx, seen: Seen<lander.Instrument>) {
   claim if succeeds { db.instruments.row(seen.value.id) is none }
-  claim db.instruments.differs_only_at((old db).instruments, seen.value.id)
+  claim if succeeds { only_unlists(old db, db, seen.value.id) }
 
   id = seen.value.id
   saved = access.instrument(db, user, id, :withdraw)
@@ -82,6 +107,10 @@ export mutation withdraw(user: User, edit db: State, edit tx: Tx, seen: Seen<lan
   history.record(edit db, edit tx, id, saved, :withdrawn)
   placing.regroup(edit db, saved.deck_id, id)
   db.instruments.remove(id)
+  for lister in db.listers_of(id) {
+    _ = db.instruments.update(lister, it => it.apart_from.retain(other => other != id))
+  }
+
   _ = db.messages.remove_range(:under(id))
   deck_mail.queue_withdrawal(edit tx, saved)
 }
@@ -91,11 +120,32 @@ fn check_name(db: State, id: Str, name: Str) {
   names.check(name, "instrument", others.map(((_, it)) => it.name))
 }
 
-spec fn details_of(saved: Instrument) -> Details {
-  Details {
-    name: saved.name,
-    description: saved.description,
-    figures: saved.figures,
-    needs: saved.needs,
+// This also puts the list in order, and drops any repeats.
+fn without_withdrawn(db: State, details: Details) -> Details {
+  listed = Set.of(details.apart_from)
+  Details { ..details, apart_from: db.instruments.all().keys().filter(id => listed.has(id)) }
+}
+
+// The list keeps just the instruments that `db` has.
+spec fn is_saved_as_sent(saved: Instrument, sent: Details, db: State) -> Bool {
+  saved.name == sent.name
+    and saved.description == sent.description
+    and saved.figures == sent.figures
+    and saved.needs == sent.needs
+    and every id: Text {
+      saved.apart_from.has(id) == (sent.apart_from.has(id) and db.instruments.row(id) is not none)
+    }
+}
+
+// Whether every other instrument is as it was, but for having this one dropped from its list.
+spec fn only_unlists(before: State, after: State, gone: Text) -> Bool {
+  every id: Text {
+    id == gone or match (before.instruments.row(id), after.instruments.row(id)) {
+      (some(was), some(now)) => now == Instrument { ..was, apart_from: now.apart_from }
+        and every other: Text {
+          now.apart_from.has(other) == (was.apart_from.has(other) and other != gone)
+        }
+      (was, now) => was is none and now is none
+    }
   }
 }

@@ -8,7 +8,7 @@ import ../share/lander { Name }
 import ./account { joined }
 import ./answers { Cast, acceptance, accepted, agreed, proposed }
 import ./main { play }
-import ./proposals { loads }
+import ./proposals { loads, moves_to, proposal }
 
 // Returns the new instrument's id.
 pub fn entered(
@@ -32,6 +32,11 @@ pub fn new_figures(person: TestClient, id: Str, figures: Figures) -> ExportCall<
 pub fn new_needs(person: TestClient, id: Str, needs: Features) -> ExportCall<Details> {
   was = shown(person, id).details()
   Server.instruments.update(id, Edit.of(was, Details { ..was, needs }))
+}
+
+pub fn new_list(person: TestClient, id: Str, apart_from: List<Text>) -> ExportCall<Details> {
+  was = shown(person, id).details()
+  Server.instruments.update(id, Edit.of(was, Details { ..was, apart_from }))
 }
 
 pub fn withdrawal(person: TestClient, id: Str) -> ExportCall<()> {
@@ -130,9 +135,48 @@ test "a name can't pass for another's, show as nothing, or reverse the words aft
   })
 }
 
+test "a list is saved without repeats, and can't name its own instrument" with scenarios {
+  play(() => {
+    Cast { ann, drill, camera, mirror, .. } = proposed()
+    saved = ann.send(new_list(ann, drill, [mirror, "gone", camera, mirror]))
+    expect saved.apart_from == [camera, mirror]
+    expect ann.send(new_list(ann, drill, [mirror, drill])) fails e
+      and e.message == "An instrument can't be kept apart from itself."
+  })
+}
+
+test "a form that's out of date can't undo a newer list" with scenarios {
+  play(() => {
+    Cast { ann, drill, mirror, .. } = proposed()
+    late = new_figures(ann, drill, sample(mass: 1))
+    _ = ann.send(new_list(ann, drill, [mirror]))
+    expect ann.send(late) fails e and e.code == "changed_elsewhere"
+  })
+}
+
+test "a list that races a proposal or a withdrawal is saved, and obeyed" with scenarios {
+  play(() => {
+    Cast { eve, ann, bo, top, drill, mirror, .. } = proposed()
+    listing = new_list(ann, drill, [mirror])
+    (rival, call) =
+      each((eve, proposal(eve, moves_to(top, [mirror]))), (bo, withdrawal(bo, mirror)))
+    simulate(only: [], () => {
+      replies =
+        tasks.map_index(2, i => if i == 0 { ann.post_call(listing) } else { rival.post_call(call) })
+
+      expect replies[0].status() == 200
+      match ann.send(Server.overview.get()).instrument(mirror) {
+        some(it) => expect shown(ann, drill).apart_from == [mirror]
+          and shown(ann, drill).deck_id != it.deck_id
+        none => expect shown(ann, drill).apart_from.is_empty()
+      }
+    })
+  })
+}
+
 // ## Through the page
 
-fn fill_in_drill(tab: BrowserTab) {
+pub fn fill_in_drill(tab: BrowserTab) {
   tab.type("Name", "Drill")
   tab.type("Mass", "12.5")
   tab.type("Heat it gives off", "30")

@@ -44,6 +44,7 @@ pub spec fn shows_instrument(shown: Instrument, db: State, user_id: Str) -> Bool
     and shown.description == saved.description
     and shown.figures == saved.figures
     and shown.needs == saved.needs
+    and shown.apart_from == saved.apart_from
     and shown.customer == (db.names.row(saved.owner_id) else "")
     and shown.is_mine == (saved.owner_id == user_id)
     and shown.deck_id == saved.deck_id
@@ -110,6 +111,7 @@ pub fn shown_instrument(db: State, user: User, id: Str, saved: state.Instrument)
     description: saved.description,
     figures: saved.figures,
     needs: saved.needs,
+    apart_from: saved.apart_from,
     customer: account.name_of(db, saved.owner_id),
     is_mine: access.owns(user, saved),
     deck_id: saved.deck_id,

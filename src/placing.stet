@@ -23,7 +23,8 @@ pub fn recheck(edit db: State, edit tx: Tx, id: Str, was: Instrument, now: Instr
     if not db.deck_works(deck_id) { return take_off(edit db, edit tx, id, now, :stopped_fitting) }
   }
 
-  if now.needs != was.needs and not db.deck_meets_terms(deck_id) {
+  has_new_terms = now.needs != was.needs or now.apart_from != was.apart_from
+  if has_new_terms and not db.deck_meets_terms(deck_id) {
     take_off(edit db, edit tx, id, now, :ruled_out)
   }
 }

@@ -25,6 +25,7 @@ pub data Instrument {
   figures: Figures,
   deck_id: Text? = none,
   needs: Features = Features {},
+  apart_from: List<Text> = [],  // by id, in the order that they were entered
 }
 
 pub data InstrumentIndexes { name: store.Index<Text>, deck: store.Index<Text> }
@@ -145,10 +146,12 @@ pub spec fn State.are_messages_filed(self) -> Bool {
   }
 }
 
-// Whether this instrument, if it's on a deck, is on one that suits it.
+// Whether this instrument, if it's on a deck, is on one that suits it, with none that it lists.
 pub spec fn State.has_its_terms(self, id: Str) -> Bool {
   if @instruments.row(id) is some(it) and it.deck_id is some(deck_id) {
-    @decks.row(deck_id) is some(deck) and features.suits(deck.features, it.needs)
+    @decks.row(deck_id) is some(deck)
+      and features.suits(deck.features, it.needs)
+      and every other in it.apart_from { @instruments.row(other)?.deck_id != deck_id }
   }
 }
 
@@ -188,6 +191,14 @@ pub fn State.has_instruments(self, user_id: Str) -> Bool {
   @instruments.all().values().any(it => it.owner_id == user_id)
 }
 
+pub fn State.listers_of(self, id: Str) -> List<Text> {
+  claim every key: Text {
+    result.has(key) == (@instruments.row(key) is some(it) and it.apart_from.has(id))
+  }
+
+  @instruments.all().to_list().filter(((_, it)) => it.apart_from.has(id)).map(it => it.0)
+}
+
 pub fn State.deck_works(self, id: Str) -> Bool {
   claim result == @is_within_limits(id)
 
@@ -204,7 +215,12 @@ pub fn State.deck_meets_terms(self, deck_id: Str) -> Bool {
 
   deck = @decks.get(deck_id)
   aboard = @instruments.all_with_key(it => it.deck, deck_id).to_list()
-  aboard.all(((_, it)) => deck is some(found) and found.features.cover(it.needs))
+  ids = Set.of(aboard.map(it => it.0))
+  aboard.all(((_, it)) => {
+    deck is some(found)
+      and found.features.cover(it.needs)
+      and not it.apart_from.any(other => ids.has(other))
+  })
 }
 
 // The id of a deck that has instruments and doesn't work, if there is one.
@@ -263,7 +279,22 @@ pub State is saved_state.Stored {
       tx.keeps_rule("only its customer can enter or edit an instrument", only_own_details)
     proved require kept_details
 
-    only_own_rows = instruments.all_old_rows(before.instruments, it => it.owner_id == tx.user_id)
+    only_own_lists = instruments.all_changes(before.instruments, (_, was, now) => {
+      (some(earlier), some(it)) = (was, now) else return true
+      it.owner_id == tx.user_id
+        or it.apart_from == earlier.apart_from
+        or (it.apart_from.all(id => earlier.apart_from.has(id))
+          and earlier.apart_from.all(id => it.apart_from.has(id) or not instruments.has(id)))
+    })
+
+    kept_lists = tx.keeps_rule("only its customer or a withdrawal changes a list", only_own_lists)
+    proved require kept_lists
+
+    only_own_rows = instruments.all_changes(before.instruments, (_, was, now) => {
+      earlier = was else return true
+      earlier.owner_id == tx.user_id or (now is some(it) and it.deck_id == earlier.deck_id)
+    })
+
     kept_rows = tx.keeps_rule(
       "a customer can't move or withdraw another's instrument",
       only_own_rows or is_staff,
@@ -434,6 +465,13 @@ pub State is saved_state.Stored {
       checks.keeps_rule("a deck keeps the features that are needed there", features_stay)
     proved require kept_features
 
+    lists_are_real = instruments.all_changes(before.instruments, (id, _, now) => match now {
+      some(it) => it.apart_from.all(other => other != id and instruments.has(other))
+      none => after.listers_of(id).is_empty()
+    })
+
+    checks.guard_rule("a list names just other instruments that are still there", lists_are_real)
+
     // At a start, `before` is empty. The rules above then test every row, but in a way that a proof
     // can't follow.
     starts_valid = before.instruments.size() > 0 or after.broken_deck() is none
@@ -469,7 +507,9 @@ pub fn is_staff_by_now(tx: saved_state.Tx) -> Bool {
 }
 
 fn asks_nothing_new(was: Instrument, now: Instrument) -> Bool {
-  now.deck_id == was.deck_id and now.needs == was.needs
+  now.deck_id == was.deck_id
+    and now.needs == was.needs
+    and (now.apart_from == was.apart_from or now.apart_from.all(id => was.apart_from.has(id)))
 }
 
 fn has_concern_on(db: State, deck_id: Text?, id: Str) -> Bool {

@@ -154,6 +154,47 @@ test "no instrument is on a deck that doesn't suit it" {
     == "a deck keeps the features that are needed there"
 }
 
+fn set_list(edit db: State, id: Str, listed: List<Text>) {
+  _ = db.instruments.update(id, it => { it.apart_from = listed })
+}
+
+// Bo's camera lists Ann's drill.
+fn with_list() -> State {
+  var db = usual_state()
+  set_list(edit db, "camera", ["drill"])
+  db
+}
+
+test "only its customer or a withdrawal changes a list" {
+  rule = "only its customer or a withdrawal changes a list"
+  role = each(Role.customer, Role.admin)
+  expect broken_rule("bo", db => set_list(edit db, "camera", ["drill"])) == ""
+  expect broken_rule("ann", role, db => set_list(edit db, "camera", ["drill"])) == rule
+  expect broken_rule_from(with_list(), "ann", role, db => set_list(edit db, "camera", [])) == rule
+  expect broken_rule_from(with_list(), "ann", role, db => {
+    withdraw_drill(edit db)
+    set_list(edit db, "camera", [])
+  }) == ""
+}
+
+test "a list names just other instruments that are still there" {
+  rule = "a list names just other instruments that are still there"
+  expect broken_rule("ann", db => set_list(edit db, "drill", [each("drill", "gone")])) == rule
+  expect broken_rule_from(with_list(), "ann", :customer, db => withdraw_drill(edit db)) == rule
+}
+
+test "no instrument shares a deck with one that it lists, whichever came first" {
+  rule = "a deck's group has its terms met"
+  drill = on_top("ann", "Drill")
+  expect broken_rule_from(with_list(), "eve", :engineer, db => regroup(edit db, "drill", drill))
+    == rule
+
+  var together = usual_state()
+  together.instruments.put("drill", drill)
+  expect broken_rule_from(together, "bo", :customer, db => set_list(edit db, "camera", ["drill"]))
+    == rule
+}
+
 test "twins each count toward their deck's load, and another deck's instruments don't" {
   var db = State {}
   set_limit(edit db, "top", 21)

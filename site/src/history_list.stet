@@ -2,7 +2,7 @@
 import calls
 import widgets/relative_time { RelativeTime }
 import ../../src/history { Entry }
-import ./wording { differences, feature_differences }
+import ./wording { added_and_removed, differences, feature_differences }
 
 pub view HistoryList(about: Text?) {
   var before: Text? = none
@@ -54,6 +54,8 @@ fn sentence(entry: Entry) -> Text {
     :withdrawn => "{actor} withdrew {instrument}."
     :needs_changed(was, now) =>
       "{actor} changed what {instrument} needs: {feature_differences(was, now)}."
+    :list_changed(added, removed) =>
+      "{actor} changed what {instrument} is kept apart from: {added_and_removed(added, removed)}."
     :ruled_out => "{instrument} came off {deck}, since what it now asks for can't be met there."
     :features_changed(was, now) =>
       "{actor} changed the features of {deck}: {feature_differences(was, now)}."

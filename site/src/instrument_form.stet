@@ -8,7 +8,7 @@ import ../../src/overview
 import ./forecast { Forecast }
 import ./layout { AmountField, Field, Missing, Shell }
 import ./reasons { QuantityIcon }
-import ./terms { FeatureBoxes }
+import ./terms { FeatureBoxes, ListField }
 
 view NewInstrument() at "/instruments/new" in Shell {
   live lander = await Server.overview.get()
@@ -24,7 +24,7 @@ view NewInstrument() at "/instruments/new" in Shell {
       router.push("/instruments/{id}")
     }
   >
-    <div class="card stack"><DetailFields details={edit @draft}/></div>
+    <div class="card stack"><DetailFields details={edit @draft} others={@lander.instruments}/></div>
     <Forecast lander={@lander} saved={none} typed={as_typed(@draft, none)}/>
     <footer>
       <button class="primary">"Add instrument"</button>
@@ -37,14 +37,20 @@ view EditInstrument(id: Text) at "/instruments/{id}/edit" in Shell {
   live lander = await Server.overview.get()
 
   if @lander.instrument(id) is some(instrument) and instrument.is_mine {
-    <Editor lander={@lander} instrument={instrument}/>
+    <Editor key={instrument.id} lander={@lander} instrument={instrument}/>
   } else {
     <Missing message="That isn't one of your instruments."/>
   }
 }
 
 view Editor(lander: Lander, instrument: Instrument) {
-  var draft = Draft.of(instrument.details())
+  // The form would stop to point out any change to the saved list, so it isn't told of withdrawals.
+  var first_list = instrument.apart_from
+  live is_same_list = lander.with_ids(@first_list).map(it => it.id) == instrument.apart_from
+  var draft = Draft.of(Details {
+    ..instrument.details(),
+    apart_from: if @is_same_list { @first_list } else { instrument.apart_from },
+  })
 
   <Heading title="Edit {instrument.name}"/>
   <form
@@ -56,7 +62,12 @@ view Editor(lander: Lander, instrument: Instrument) {
       router.push("/instruments/{instrument.id}")
     }
   >
-    <div class="card stack"><DetailFields details={edit @draft}/></div>
+    <div class="card stack">
+      <DetailFields
+        details={edit @draft}
+        others={lander.instruments.filter(it => it.id != instrument.id)}
+      />
+    </div>
     <Forecast lander={lander} saved={instrument} typed={as_typed(@draft, instrument)}/>
     <footer>
       <button class="primary">"Save"</button>
@@ -70,7 +81,7 @@ view Editor(lander: Lander, instrument: Instrument) {
 fn as_typed(draft: Draft<Details>, saved: Instrument?) -> Instrument? {
   (figures, needs) = (try draft.figures.value(), try draft.needs.value())
   was = saved else Instrument { id: "", name: "New", figures }
-  Instrument { ..was, figures, needs }
+  Instrument { ..was, figures, needs, apart_from: try draft.apart_from.value() }
 }
 
 view Heading(title: Str) {
@@ -81,7 +92,7 @@ view Heading(title: Str) {
   </hgroup>
 }
 
-view DetailFields(edit details: Draft<Details>) {
+view DetailFields(edit details: Draft<Details>, others: [Instrument]) {
   (heat_unit, noise_unit) = (Disturbance.heat.unit, Disturbance.noise.unit)
 
   <div class="pair">
@@ -115,4 +126,5 @@ view DetailFields(edit details: Draft<Details>) {
     "A tolerance is the most that it can take from all its neighbors together. Its own output doesn't count."
   </p>
   <FeatureBoxes legend="What it needs of a deck" features={edit @details.needs}/>
+  <ListField others={others} ids={edit @details.apart_from}/>
 }

@@ -33,7 +33,7 @@ view InstrumentScreen(id: Text, edit tab: Tab = :neighbors) at "/instruments/{id
     chosen = if offered.has(@tab) { @tab } else { Tab.neighbors }
     <Heading instrument={instrument} is_staff={@is_staff}/>
     <FigureList figures={instrument.figures}/>
-    <Terms instrument={instrument}/>
+    <Terms lander={@lander} instrument={instrument}/>
     if instrument.is_mine and @lander.group_of(instrument) is some(group) {
       <AnswerCard group={group} instrument={instrument} is_staff={@is_staff}/>
     }

@@ -29,7 +29,13 @@ pub view Board(now: Lander, moves: [Move], on.move: Move) {
       <h2>"No deck"</h2>
       <sortable.Column board={@board} index={0} label="No deck">
         view row(instrument) {
-          <Card instrument={instrument} groups={@groups} moves={moves} on.move={on.move(value)}/>
+          <Card
+            instrument={instrument}
+            planned={@planned}
+            groups={@groups}
+            moves={moves}
+            on.move={on.move(value)}
+          />
         }
       </sortable.Column>
     </div>
@@ -41,6 +47,7 @@ pub view Board(now: Lander, moves: [Move], on.move: Move) {
             view row(instrument) {
               <Card
                 instrument={instrument}
+                planned={@planned}
                 groups={@groups}
                 moves={moves}
                 on.move={on.move(value)}
@@ -84,7 +91,7 @@ view DeckHeading(group: Group, is_changed: Bool) {
   }
 }
 
-view Card(instrument: Instrument, groups: [Group], moves: [Move], on.move: Move) {
+view Card(instrument: Instrument, planned: Lander, groups: [Group], moves: [Move], on.move: Move) {
   <div class="payload" class.moved={moves.any(it => it.instrument_id == instrument.id)}>
     <div class="row heading">
       <InstrumentName instrument={instrument}/>
@@ -97,7 +104,7 @@ view Card(instrument: Instrument, groups: [Group], moves: [Move], on.move: Move)
     if instrument.answer is not none or instrument.has_earlier_concern {
       <div><InstrumentBadge instrument={instrument}/></div>
     }
-    <Terms instrument={instrument}/>
+    <Terms lander={planned} instrument={instrument}/>
     <Output figures={instrument.figures}/>
     if groups.first_where(it => instrument.deck_id == it.deck.id) is some(group) {
       <ExposureMeter group={group} id={instrument.id} kind={:heat}/>

@@ -17,6 +17,7 @@ pub view CauseIcon(cause: Cause) {
     :heat => <QuantityIcon kind={:heat}/>
     :noise => <QuantityIcon kind={:noise}/>
     :needs => <Icon name={icons.telescope} class="quantity-icon needs"/>
+    :listed => <Icon name={icons.ban} class="quantity-icon listed"/>
   }
 }
 
