@@ -154,13 +154,11 @@ pub fn Group.problems(self) -> List<Reason> {
     == (fit.is_within_limits(@instruments.map(it => it.figures), @deck.mass_limit)
       and meets_terms(@deck, @instruments))
   claim result.size
-    == fit.problems(@figures(), @deck.mass_limit).size
-      + @unmet_needs().size
-      + kept_apart(@instruments).size
+    == fit.problems(@figures(), @deck.mass_limit).size + @unmet_needs().size + @unmet_lists().size
 
   fit.problems(@figures(), @deck.mass_limit).map(problem => explain(problem, @instruments))
     + @unmet_needs()
-    + kept_apart(@instruments)
+    + @unmet_lists()
 }
 
 fn Group.unmet_needs(self) -> List<Reason> {
@@ -170,18 +168,21 @@ fn Group.unmet_needs(self) -> List<Reason> {
   }))
 }
 
-// A reason for each of these instruments that another of them lists.
-pub fn kept_apart(instruments: [Instrument]) -> List<Reason> {
-  claim result.is_empty() == every it in instruments {
-    every other in instruments { not it.apart_from.has(other.id) }
+// There's a reason for each side that asked.
+fn Group.unmet_lists(self) -> List<Reason> {
+  claim result.is_empty() == every it in @instruments {
+    every other in @instruments { not it.apart_from.has(other.id) }
   }
 
-  instruments.flat_map(it => {
-    instruments.filter(other => it.apart_from.has(other.id)).map(other => Reason {
-      kind: :listed,
-      text: "{it.name} must be kept apart from {other.name}.",
-    })
+  @instruments.flat_map(it => {
+    @instruments
+      .filter(other => it.apart_from.has(other.id))
+      .map(other => explain_listing(it, other))
   })
+}
+
+pub fn explain_listing(lister: Instrument, listed: Instrument) -> Reason {
+  Reason { kind: :listed, text: "{lister.name} must be kept apart from {listed.name}." }
 }
 
 pub fn explain(problem: Problem, instruments: [Instrument]) -> Reason {

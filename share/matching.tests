@@ -1,3 +1,4 @@
+import ./features { ground, ground_and_shade, sky, views }
 import ./figures { Mass, sample }
 import ./lander { Name }
 
@@ -28,4 +29,47 @@ test "an instrument with new figures isn't its own neighbor" {
   lighter = instrument("Drill", sample())
   group = Group { deck: deck(30), instruments: [oven, drill] }
   expect with_instrument(group, lighter).instruments == [lighter, oven]
+}
+
+const featured: List<Deck> = [
+  Deck { ..deck(40), features: views },
+  Deck { ..deck(20), features: ground_and_shade },
+]
+
+const camera = Instrument { ..instrument("Camera", sample(5)), needs: sky }
+const mirror = instrument("Mirror", sample(5))
+
+fn digger(mass: Mass) -> Instrument {
+  Instrument { ..instrument("Drill", sample(mass)), needs: ground }
+}
+
+fn said(a: Instrument, b: Instrument, decks: [Deck]) -> List<Text> {
+  reasons_apart(a, b, decks).map(it => it.text)
+}
+
+test "if no deck suits both, nothing is said of mass" {
+  expect said(camera, digger(each(5, 36)), featured) == ["No deck has all that they need."]
+}
+
+test "mass is judged by the strongest deck that suits both" {
+  expect said(mirror, digger(each(5, 15)), featured).is_empty()
+  expect said(mirror, digger(15.1), featured)
+    == ["Together they're 20.1 MU, and no deck that suits both takes over 20."]
+}
+
+test "with no decks, needs rule nothing out, but either one's list does" {
+  expect said(camera, digger(36), []).is_empty() and not is_suited_by_none(camera, [])
+  wary = Instrument { ..camera, apart_from: ["Drill"] }
+  expect said(wary, digger(36), []) == ["Camera must be kept apart from Drill."]
+  expect said(digger(36), wary, []) == ["Camera must be kept apart from Drill."]
+}
+
+test "one kind of reason doesn't hide another" {
+  hot = Instrument { ..digger(5), figures: sample(heat: 101), apart_from: ["Camera"] }
+  expect said(Instrument { ..camera, apart_from: ["Drill"] }, hot, featured) == [
+    "Camera would get 101 HU of heat, and tolerates 100.",
+    "No deck has all that they need.",
+    "Camera must be kept apart from Drill.",
+    "Drill must be kept apart from Camera.",
+  ]
 }

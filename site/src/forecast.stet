@@ -5,13 +5,12 @@ import ./reasons { Reasons }
 import ./wording { in_words }
 
 // `saved` is none for a new instrument, and `typed` is none until all five figures are valid.
-pub view Forecast(lander: Lander, saved: Instrument?, typed: Instrument?) {
+pub view Forecast(lander: Lander, saved: read Instrument?, typed: Instrument?) {
   <aside class="stack forecast" aria-live="polite">
     <h2>"With these figures"</h2>
     if typed is some(edited) {
       others = lander.instruments.filter(it => saved?.id != it.id)
-      possible =
-        others.filter(it => matching.clashes(edited.figures, it.figures, lander.decks).is_empty())
+      possible = others.filter(it => matching.reasons_apart(edited, it, lander.decks).is_empty())
       <p>
         <b>"It could share with {possible.size} of {others.size}. "</b>
         if not possible.is_empty() { "{in_words(possible.map(it => Text(it.name)))}." }

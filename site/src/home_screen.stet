@@ -2,6 +2,7 @@
 import icons { Icon }
 import widgets/relative_time { RelativeTime }
 import ../../share/lander { Group, Instrument, Lander }
+import ../../share/matching
 import ../../src/account
 import ../../src/messages { Latest }
 import ../../src/overview
@@ -104,11 +105,17 @@ view NeedsAttention(lander: Lander, of_disabled: [Text]) {
   <InstrumentList
     instruments={concerned + stranded.filter(it => not it.has_concern()) + lander.unplaced()}
     stranded={stranded}
+    unsuited={lander.unplaced().filter(it => matching.is_suited_by_none(it, lander.decks))}
     empty="Nobody is waiting for a deck, or has a concern."
   />
 }
 
-view InstrumentList(instruments: [Instrument], stranded: [Instrument] = [], empty: Str) {
+view InstrumentList(
+  instruments: [Instrument],
+  stranded: [Instrument] = [],
+  unsuited: [Instrument] = [],
+  empty: Str,
+) {
   if instruments.is_empty() {
     <p class="muted">{empty}</p>
   } else {
@@ -118,6 +125,7 @@ view InstrumentList(instruments: [Instrument], stranded: [Instrument] = [], empt
           <InstrumentName instrument={instrument}/>
           <InstrumentBadge instrument={instrument}/>
           if stranded.has(instrument) { <span class="badge danger">"Customer disabled"</span> }
+          if unsuited.has(instrument) { <span class="badge danger">"No deck suits it"</span> }
         </li>
       }
     </ul>

@@ -78,7 +78,7 @@ view Editor(lander: Lander, instrument: Instrument) {
 
 // The instrument as it would be saved, apart from its name and description, which may be
 // unfinished.
-fn as_typed(draft: Draft<Details>, saved: Instrument?) -> Instrument? {
+fn as_typed(draft: Draft<Details>, saved: read Instrument?) -> Instrument? {
   (figures, needs) = (try draft.figures.value(), try draft.needs.value())
   was = saved else Instrument { id: "", name: "New", figures }
   Instrument { ..was, figures, needs, apart_from: try draft.apart_from.value() }

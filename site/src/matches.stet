@@ -1,5 +1,5 @@
 // Whom an instrument could share with, where it could go, and what rules out the rest.
-import ../../share/lander { Group, Instrument, Lander, Reason }
+import ../../share/lander { Deck, Group, Instrument, Lander, Reason }
 import ../../share/matching
 import ./badges { InstrumentName }
 import ./meters { ExposureMeter }
@@ -13,16 +13,19 @@ pub view Matches(lander: Lander, instrument: Instrument) {
     .map(other => Match { other, reasons: matching.reasons_apart(instrument, other, lander.decks) })
   live possible = @matches.filter(it => it.reasons.is_empty())
   live ruled_out = @matches.filter(it => not it.reasons.is_empty())
-  live is_too_heavy = not lander.decks.is_empty()
-    and lander.decks.all(deck => instrument.figures.mass > deck.mass_limit)
+  live suiting = matching.decks_that_suit(instrument, lander.decks)
 
   <div class="stack">
     <hgroup>
       <h2>"Could share with {@possible.size} of {@matches.size}"</h2>
       <p>"Each of these works as a pair. Several together may still add up to too much."</p>
     </hgroup>
-    if @is_too_heavy {
+    if matching.is_suited_by_none(instrument, lander.decks) {
+      <p class="empty">"No deck has all that it needs."</p>
+    } else if is_too_heavy(instrument, lander.decks) {
       <p class="empty">"It's too heavy for every deck, even by itself."</p>
+    } else if is_too_heavy(instrument, @suiting) {
+      <p class="empty">"It's too heavy for every deck that suits it, even by itself."</p>
     } else if @matches.is_empty() {
       <p class="empty">"No other instrument has been entered yet."</p>
     } else if @possible.is_empty() {
@@ -42,6 +45,10 @@ pub view Matches(lander: Lander, instrument: Instrument) {
       </ul>
     }
   </div>
+}
+
+fn is_too_heavy(instrument: Instrument, decks: [Deck]) -> Bool {
+  not decks.is_empty() and decks.all(deck => instrument.figures.mass > deck.mass_limit)
 }
 
 pub view DeckChoices(lander: Lander, instrument: Instrument) {

@@ -36,6 +36,8 @@ view PairsScreen() at "/pairs" in Shell {
     <span class="quantity"><QuantityIcon kind={:heat}/>"Too hot"</span>
     <span class="quantity"><QuantityIcon kind={:noise}/>"Too noisy"</span>
     <span class="quantity"><QuantityIcon kind={none}/>"Too heavy"</span>
+    <span class="quantity"><CauseIcon cause={:needs}/>"No deck suits both"</span>
+    <span class="quantity"><CauseIcon cause={:listed}/>"Kept apart"</span>
   </div>
   <div class="pairs">
     <data_table.Table

@@ -16,7 +16,7 @@ fn raise_concern(customer: TestClient, id: Str) {
 }
 
 // Each instrument under "Needs an engineer", with its badges.
-fn needs(engineer: TestClient) -> List<Text> { listed(engineer, "aside .list:not(.inbox)") }
+pub fn needs(engineer: TestClient) -> List<Text> { listed(engineer, "aside .list:not(.inbox)") }
 
 fn on_decks(person: TestClient) -> List<Text> { listed(person, ".deck-cards .list") }
 

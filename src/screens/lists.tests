@@ -131,7 +131,9 @@ test "a new instrument can have needs, and list its customer's own" {
     fill_in_drill(tab)
     tab.type("Name", "Scoop")
     tab.click("Shade")
+    tab.type("Heat it gives off", "1")
     for name in ["Drill", "Camera"] { add_to_list(tab, name) }
+    expect tab.has_text(css(".forecast"), "It could share with 1 of 3. Mirror.")
     tab.click("Add instrument")
     expect tab.texts(css(".term")) == ["Needs Shade", "Keep apart from Camera and Drill"]
   })

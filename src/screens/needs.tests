@@ -1,12 +1,14 @@
 import test_tabs { css }
 import server/scenarios { checkpoint, wait }
 import /share/features { Features, ground_and_shade, sky, views }
+import /src/account { joined }
 import /src/answers { accepted }
-import /src/decks { change_features }
-import /src/instruments { new_needs, shown }
+import /src/decks { change_features, engineer }
+import /src/instruments { entered, new_figures, new_list, new_needs, shown }
 import /src/main { play }
-import /src/proposals { loads, place }
-import /src/small_lander { FeaturedLander, featured_lander }
+import /src/proposals { loads, moves_to, place, proposal }
+import /src/small_lander { FeaturedLander, featured_lander, modest }
+import ./concerns { needs }
 import ./planner { choose }
 
 with scenarios, test_tabs
@@ -80,5 +82,61 @@ test "needs are their customer's alone to change" {
     for person in [eve, cy] {
       expect person.send(new_needs(person, camera, views)) fails e and e.kind is :forbidden
     }
+  })
+}
+
+test "an instrument that no deck suits is marked, until an engineer gives one what it needs" {
+  play(() => {
+    FeaturedLander { eve, cy, belly, drill, .. } = featured_lander()
+    expect needs(eve) == ["Drill", "No deck yet"]
+    late = proposal(eve, moves_to(belly, [drill]))
+    _ = cy.send(new_needs(cy, drill, Features { sky_view: true, ground_access: true }))
+    expect eve.send(late) fails e and e.code == "changed_elsewhere"
+    expect place(eve, belly, [drill]) fails e and e.message.contains("Drill needs Sky view")
+    expect needs(eve) == ["Drill", "No deck yet", "No deck suits it"]
+    expect cy.open_tab("/instruments/{drill}").texts(css(".empty"))
+      == ["No deck has all that it needs."]
+
+    _ = eve.send(change_features(eve, belly, Features { ..ground_and_shade, sky_view: true }))
+    expect needs(eve) == ["Drill", "No deck yet"]
+    place(eve, belly, [drill])
+    expect loads(eve) == ["Camera Mirror", "Drill"]
+  })
+}
+
+test "while there are no decks, no instrument is marked" {
+  play(() => {
+    _ = entered(joined("ann"), "Camera", needs: sky)
+    expect needs(engineer()) == ["Camera", "No deck yet"]
+  })
+}
+
+test "an instrument that only an unsuitable deck could carry isn't told that it needs one to itself" {
+  play(() => {
+    FeaturedLander { cy, drill, .. } = featured_lander()
+    _ = cy.send(new_figures(cy, drill, modest(20.1)))
+    expect cy.open_tab("/instruments/{drill}").texts(css(".empty"))
+      == ["It's too heavy for every deck that suits it, even by itself."]
+  })
+}
+
+test "the Neighbors tab, Pairs and the forecast all follow needs and lists" {
+  play(() => {
+    FeaturedLander { ann, bo, camera, mirror, drill, .. } = featured_lander()
+    tab = ann.open_tab("/instruments/{camera}/edit")
+    expect tab.has_text(css(".forecast"), "It could share with 2 of 2.")
+    tab.click("Sky view")
+    expect tab.has_text(css(".forecast"), "It could share with 1 of 2. Mirror.")
+    tab.click("Save")
+    expect tab.texts(css(".ruled-out .reasons li")) == ["No deck has all that they need."]
+
+    _ = bo.send(new_list(bo, mirror, [drill]))
+    tab.click("Pairs")
+    expect tab.name_of(css("tbody tr:nth-child(1) .square:has(.needs)"))
+      == "Camera and Drill: No deck has all that they need."
+    expect tab.name_of(css("tbody tr:nth-child(3) .square:has(.listed)"))
+      == "Drill and Mirror: Mirror must be kept apart from Drill."
+    expect ["possible", "needs", "listed", "mass"].map(mark => tab.count(css("tbody .{mark}")))
+      == [2, 2, 2, 0]
   })
 }
