@@ -3,7 +3,7 @@
 // is proposed.
 import ./figures { Figures, Mass }
 import ./fit
-import ./lander { Lander }
+import ./lander { Group, Instrument, Lander }
 import ./plan { Move }
 
 // How much a suggestion may disturb. None of these takes an instrument's place away altogether.
@@ -19,24 +19,19 @@ pub data Suggestion { moves: List<Move>, left_out: Int, is_best: Bool }
 // `max_tries` bounds how many groups a search tests, since the page waits for the answer.
 pub fn suggest(lander: Lander, scope: Scope, max_tries: Int = 50_000) -> Suggestion {
   groups = lander.groups().filter(it => scope is :all_decks or not it.is_agreed())
-  var bays = List<Bay>(), items = List<Item>()
-  for at, group in groups {
-    bays.push(Bay {
-      limit: group.deck.mass_limit,
-      load: if scope is :gaps { group.figures() } else { [] },
-      acceptances: group.acceptances(),
-    })
+  bays = groups.map(group => Bay {
+    limit: group.deck.mass_limit,
+    load: if scope is :gaps { group.figures() } else { [] },
+    acceptances: group.acceptances(),
+  })
 
-    if scope is :gaps { continue }
-    for it in group.instruments {
-      items.push(Item { id: it.id, figures: it.figures, home: at })
-    }
-  }
-
-  // The lightest come first, so that even a search that's cut short places many.
-  for it in lander.unplaced().sorted_by(it => it.figures.mass) {
-    items.push(Item { id: it.id, figures: it.figures, home: none })
-  }
+  // Those with the fewest decks to choose from come first, and then the lightest, so that even a
+  // search that's cut short places many. One that has no choice at all isn't searched for.
+  unplaced = lander.unplaced().map(it => (groups.count(group => may_join(it, group, scope)), it))
+  waiting =
+    unplaced.filter(it => it.0 > 0).sorted_by(it => (it.0, it.1.figures.mass)).map(it => it.1)
+  placed: List<Instrument> = if scope is :gaps { [] } else { groups.flat_map(it => it.instruments) }
+  items = items_for(placed + waiting, groups, scope)
 
   var search = Search(bays, items, max_tries)
   search.place_rest(items, Cost {})
@@ -57,14 +52,42 @@ pub fn suggest(lander: Lander, scope: Scope, max_tries: Int = 50_000) -> Suggest
     }
   }
 
-  Suggestion { moves, left_out: search.best_cost.left_out, is_best: search.tries_left > 0 }
+  left_out = search.best_cost.left_out + unplaced.size - waiting.size
+  Suggestion { moves, left_out, is_best: search.tries_left > 0 }
+}
+
+// Whether terms allow this, whatever else the search moves.
+fn may_join(instrument: Instrument, group: Group, scope: Scope) -> Bool {
+  group.deck.features.cover(instrument.needs)
+    and not (scope is :gaps and group.instruments.any(it => are_rivals(instrument, it)))
+}
+
+fn are_rivals(a: Instrument, b: Instrument) -> Bool {
+  a.apart_from.has(b.id) or b.apart_from.has(a.id)
+}
+
+fn items_for(instruments: [Instrument], groups: [Group], scope: Scope) -> List<Item> {
+  positions = List.filled_by(instruments.size, i => Size(i))
+  instruments.map(it => Item {
+    id: it.id,
+    figures: it.figures,
+    home: groups.find_where(group => it.deck_id == group.deck.id),
+    may_join: groups.map(group => may_join(it, group, scope)),
+    rivals: positions.filter(i => are_rivals(it, instruments[i])),
+  })
 }
 
 // A deck that the search may add to. `acceptances` are those that the plan hasn't cleared so far.
 data Bay { limit: Mass, load: List<Figures>, acceptances: Int }
 
-// An instrument that the search may move. `home` is the bay that it's in now.
-data Item { id: Text, figures: Figures, home: Size? }
+// An instrument that the search may move.
+data Item {
+  id: Text,
+  figures: Figures,
+  home: Size?,           // the bay that it's in now
+  may_join: List<Bool>,  // by bay
+  rivals: List<Size>,    // the items that it lists, or that list it
+}
 
 // Costs are compared by their fields, in this order.
 data Cost { left_out: Int = 0, uprooted: Int = 0, cleared: Int = 0 }
@@ -139,9 +162,11 @@ fn Search.try_move(edit self, items: [Item], from: Size?, to: Size, cost: Cost) 
 }
 
 fn Search.try_bay(edit self, items: [Item], at: Size, cost: Cost) {
-  if not @beats_best(cost) { return }
+  item = items[@chosen.size]
+  if not @beats_best(cost) or not item.may_join[at] { return }
   @tries_left -= 1
-  @bays[at].load.push(items[@chosen.size].figures)
+  if item.rivals.any(i => i < @chosen.size and @chosen[i] == at) { return }
+  @bays[at].load.push(item.figures)
   if fit.can_share(@bays[at].load, @bays[at].limit) { @choose(items, at, cost) }
   _ = @bays[at].load.pop()
 }

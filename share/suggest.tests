@@ -1,5 +1,6 @@
+import ./features { Features, ground, ground_and_shade, sky, views }
 import ./figures { Amount, sample }
-import ./lander { Answer, Deck, Instrument }
+import ./lander { Answer, Deck }
 
 fn instrument(id: Str, figures: Figures, deck_id: Text? = none) -> Instrument {
   Instrument { id, name: "Instrument", figures, deck_id }
@@ -55,7 +56,7 @@ fn with_probe(mirror_answer: Answer?, side_limit: Mass = 40) -> Lander {
 // Each suggested move, and how many acceptances they clear.
 fn suggested(lander: Lander, scope: Scope) -> (Text, Int) {
   moves = suggest(lander, scope).moves
-  said = moves.map(it => "{it.instrument_id} to {it.to else "none"}").join(", ")
+  said = moves.map(it => "{it.instrument_id} to {it.to else "none"}").sorted().join(", ")
   (said, plan.affected(lander, moves).acceptances())
 }
 
@@ -243,5 +244,130 @@ test "even in a search that's cut short, sparing acceptances costs no place and 
     })
 
     expect scores[0] <= scores[1]
+  }
+}
+
+// ## Needs and lists
+
+fn modest(
+  id: Str,
+  mass: Mass = 5,
+  deck_id: Text? = none,
+  needs: Features = Features {},
+) -> Instrument {
+  answer: Answer? = if deck_id is none { none } else { :accepted }
+  Instrument { ..instrument(id, sample(mass, 1, 10, 1, 10), deck_id), needs, answer }
+}
+
+// The camera and the mirror have accepted the top deck. The drill needs what only the belly has.
+fn with_drill() -> Lander {
+  Lander {
+    decks: [
+      Deck { id: "top", name: "Top", mass_limit: 40, features: views },
+      Deck { id: "belly", name: "Belly", mass_limit: 20, features: ground_and_shade },
+    ],
+    instruments: [
+      modest("camera", 5, "top"),
+      modest("mirror", 5, "top"),
+      modest("drill", needs: ground),
+    ],
+  }
+}
+
+test "an instrument goes to the deck that suits it, and is left out if none does" {
+  var lander = with_drill()
+  for scope in Scope.all { expect suggested(lander, scope) == ("drill to belly", 0) }
+  lander.instruments[2].needs.sky_view = true
+  for scope in Scope.all {
+    expect suggest(lander, scope) == Suggestion { moves: [], left_out: 1, is_best: true }
+  }
+}
+
+test "an instrument isn't put back beside one that it lists" {
+  var lander = with_drill()
+  lander.instruments[0] = Instrument { ..modest("camera"), apart_from: ["mirror"] }
+  lander.instruments[1].answer = none
+  for scope in Scope.all {
+    expect suggested(lander, scope) == ("camera to belly, drill to belly", 0)
+  }
+}
+
+test "regrouping every deck makes room where it's needed, and moves whoever lists the newcomer" {
+  var lander = with_drill()
+  lander.instruments.push(modest("lamp", 16, "belly"))
+  expect suggested(lander, :all_decks) == ("drill to belly, lamp to top", 3)
+  expect suggested(lander, each(Scope.gaps, Scope.open_decks)) == ("", 0)
+  lander.instruments[0].apart_from = ["lamp"]
+  expect suggested(lander, :all_decks) == ("camera to belly, drill to belly, lamp to top", 3)
+}
+
+// Five decks with room for four each, of which just one has the ground.
+fn with_scarce_deck(scarce: Int) -> Lander {
+  decks = List.filled_by(5, at => Deck {
+    id: "{at}",
+    name: "Deck",
+    mass_limit: 40,
+    features: Features { ground_access: at == scarce },
+  })
+
+  Lander { decks, instruments: [] }
+}
+
+fn several(
+  count: Size,
+  name: Str,
+  mass: Mass = 10,
+  needs: Features = Features {},
+) -> List<Instrument> {
+  List.filled_by(count, i => modest("{name} {i}", mass, none, needs))
+}
+
+test "a scarce deck is saved for those that need it, wherever they come in the order" {
+  var lander = with_scarce_deck(each(0..5))
+  (drills, others) = (several(4, "drill", needs: ground), several(16, "probe"))
+  lander.instruments = if each(true, false) { drills + others } else { others + drills }
+  for scope in Scope.all {
+    expect score(lander, plan.preview(lander, suggest(lander, scope).moves), scope)
+      == some((0, 0, 0))
+  }
+}
+
+type Need = Int where 0 <= it <= 4
+type Listed = Int where 0 <= it <= 9
+
+// `listed` is past the last instrument about half the time.
+data DrawnTerms { need: Need, listed: Listed }
+
+fn with_terms(drawn: [Drawn], terms: [DrawnTerms], agreed: Place) -> Lander {
+  needs = [Features {}, Features {}, sky, ground, Features { shade: true }]
+  var lander = drawn_lander(drawn, agreed)
+  lander.decks[0].features = Features { sky_view: true, shade: true }
+  lander.decks[1].features = ground_and_shade
+  for i, it in terms {
+    lander.instruments[i].needs = needs[it.need]
+    if it.listed != i { lander.instruments[i].apart_from = ["{it.listed}"] }
+    if not works(lander) {
+      lander.instruments[i].deck_id = none
+      lander.instruments[i].answer = none
+    }
+  }
+
+  lander
+}
+
+test "with needs and lists too, a suggestion is the best there is, or is allowed and says it was cut short" (
+  drawn: [Drawn; 5],
+  terms: [DrawnTerms; 5],
+  agreed: Place,
+) {
+  lander = with_terms(drawn, terms, agreed)
+  for scope in Scope.all {
+    best = best_score(lander, scope)
+    for max_tries in [0, 3, 10, 30, 50_000] {
+      found = suggest(lander, scope, max_tries)
+      scored = score(lander, plan.preview(lander, found.moves), scope)
+      expect scored is some((left_out, _, _)) and left_out == found.left_out
+      expect if found.is_best { scored == best } else { max_tries < 50_000 }
+    }
   }
 }

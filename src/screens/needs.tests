@@ -104,6 +104,18 @@ test "an instrument that no deck suits is marked, until an engineer gives one wh
   })
 }
 
+test "Suggest sends an instrument to the deck that suits it" {
+  play(() => {
+    FeaturedLander { eve, .. } = featured_lander()
+    tab = eve.open_tab("/planner")
+    for button in ["Suggest", "Regroup every deck", "Propose", "Send to customers"] {
+      tab.click(button)
+    }
+
+    expect loads(eve) == ["Camera Mirror", "Drill"] and accepted(eve) == "Camera Mirror"
+  })
+}
+
 test "while there are no decks, no instrument is marked" {
   play(() => {
     _ = entered(joined("ann"), "Camera", needs: sky)
