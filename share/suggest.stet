@@ -4,6 +4,7 @@
 import ./figures { Figures, Mass }
 import ./fit
 import ./lander { Group, Instrument, Lander }
+import ./packing
 import ./plan { Move }
 
 // How much a suggestion may disturb. None of these takes an instrument's place away altogether.
@@ -34,7 +35,7 @@ pub fn suggest(lander: Lander, scope: Scope, max_tries: Int = 50_000) -> Suggest
   items = items_for(placed + waiting, groups, scope)
 
   var search = Search(bays, items, max_tries)
-  search.place_rest(items, Cost {})
+  search.run(items)
 
   // Acceptances get a second search, so that they can't use up the tries that would place more.
   // It's a short one if the first was cut short.
@@ -42,7 +43,7 @@ pub fn suggest(lander: Lander, scope: Scope, max_tries: Int = 50_000) -> Suggest
     search.spares_acceptances = true
     search.order.sort_by(at => bays[at].acceptances)
     search.tries_left = if search.tries_left > 0 { max_tries } else { max_tries / 10 }
-    search.place_rest(items, Cost {})
+    search.run(items)
   }
 
   var moves = List<Move>()
@@ -78,10 +79,10 @@ fn items_for(instruments: [Instrument], groups: [Group], scope: Scope) -> List<I
 }
 
 // A deck that the search may add to. `acceptances` are those that the plan hasn't cleared so far.
-data Bay { limit: Mass, load: List<Figures>, acceptances: Int }
+pub data Bay { limit: Mass, load: List<Figures>, acceptances: Int }
 
 // An instrument that the search may move.
-data Item {
+pub data Item {
   id: Text,
   figures: Figures,
   home: Size?,           // the bay that it's in now
@@ -119,6 +120,45 @@ fn Search.new(bays: [Bay], items: [Item], tries_left: Int) -> Search {
 fn Search.beats_best(self, cost: Cost) -> Bool {
   if @spares_acceptances { return cost < @best_cost }
   (cost.left_out, cost.uprooted) < (@best_cost.left_out, @best_cost.uprooted)
+}
+
+fn Search.run(edit self, items: [Item]) {
+  if items.any(it => it.may_join.has(false) or not it.rivals.is_empty()) { @pack(items) }
+  @place_rest(items, Cost {})
+}
+
+// Starting with those that are hardest to place saves scarce decks for them. But on a crowded
+// lander it may place more to start with the lightest, so both are tried.
+fn Search.pack(edit self, items: [Item]) {
+  waiting = List.filled_by(items.size, i => Size(i)).filter(i => items[i].home is none)
+  hardest_first = waiting.sorted_by(i => (items[i].may_join.count(it => it), -items[i].rivals.size))
+  for arrivals in [hardest_first, waiting.sorted_by(i => items[i].figures.mass)] {
+    layout = packing.pack(@bays, items, arrivals, @order, @tries_left / 5)
+    cost = cost_of(layout, @bays, items)
+    if @beats_best(cost) {
+      @best = layout
+      @best_cost = cost
+    }
+  }
+}
+
+fn cost_of(layout: [Size?], bays: [Bay], items: [Item]) -> Cost {
+  var cost = Cost {}, changed = Set<Size>()
+  for i, item in items {
+    to = layout[i] else {
+      cost.left_out += 1
+      continue
+    }
+
+    if item.home == to { continue }
+    changed.add(to)
+    if item.home is some(home) {
+      changed.add(home)
+      cost.uprooted += 1
+    }
+  }
+
+  Cost { ..cost, cleared: changed.keys().sum(at => bays[at].acceptances) }
 }
 
 // A cost only grows as items are placed, so a branch ends as soon as it can't beat the best.

@@ -1,3 +1,4 @@
+import random
 import ./features { Features, ground, ground_and_shade, sky, views }
 import ./figures { Amount, sample }
 import ./lander { Answer, Deck }
@@ -326,10 +327,66 @@ test "a scarce deck is saved for those that need it, wherever they come in the o
   var lander = with_scarce_deck(each(0..5))
   (drills, others) = (several(4, "drill", needs: ground), several(16, "probe"))
   lander.instruments = if each(true, false) { drills + others } else { others + drills }
-  for scope in Scope.all {
-    expect score(lander, plan.preview(lander, suggest(lander, scope).moves), scope)
-      == some((0, 0, 0))
+  for scope in Scope.all { expect outcome(lander, scope) == some((0, 0, 0)) }
+}
+
+fn outcome(lander: Lander, scope: Scope) -> (Int, Int, Int)? {
+  score(lander, plan.preview(lander, suggest(lander, scope).moves), scope)
+}
+
+test "a scarce deck that others have filled is freed, with no more moves than that takes" {
+  scarce = each(0..5)
+  var lander = with_scarce_deck(scarce)
+  lander.instruments = several(16, "probe") + several(4, "drill", needs: ground)
+  for i in 0..16 { lander.instruments[i].deck_id = "{(scarce + i / 4) % 5}" }
+  expect outcome(lander, :gaps) == some((4, 0, 0))
+  for scope in [Scope.open_decks, Scope.all_decks] {
+    expect outcome(lander, scope) == some((0, 4, 0))
   }
+}
+
+test "those that are moved off a scarce deck go where they clear no acceptances" {
+  var lander = with_scarce_deck(0)
+  lander.instruments =
+    several(8, "probe") + several(18, "chip", mass: 1) + several(4, "drill", needs: ground)
+  for i in 0..26 {
+    lander.instruments[i].deck_id = "{if i < 8 { i / 4 * 4 } else { 1 + i % 2 }}"
+    if i >= 8 { lander.instruments[i].answer = :accepted }
+  }
+
+  expect outcome(lander, :all_decks) == some((0, 4, 0))
+}
+
+test "a scarce deck isn't saved for one instrument at the cost of several" {
+  var lander = with_scarce_deck(each(0..5))
+  lander.instruments = several(1, "crane", 40, ground) + several(20, "probe")
+  for scope in Scope.all { expect outcome(lander, scope) == some((1, 0, 0)) }
+}
+
+// There's a layout with every deck just full, since each instrument's terms are made from that.
+test "a large lander with overlapping needs is filled, wherever its instruments start" (seed: u64) {
+  var rng = random.new(seed), lander = with_scarce_deck(0)
+  drawn_features = List.filled_by(25, _ => Features {
+    sky_view: rng.below(2) == 0,
+    earth_view: rng.below(2) == 0,
+    ground_access: rng.below(2) == 0,
+  })
+
+  for at in 0..5 { lander.decks[at].features = drawn_features[20 + at] }
+  for i in 0..20 {
+    (has, wanted) = (copy lander.decks[i % 5].features, drawn_features[i])
+    lander.instruments.push(modest("{i}", 10, none, Features {
+      sky_view: has.sky_view and wanted.sky_view,
+      earth_view: has.earth_view and wanted.earth_view,
+      ground_access: has.ground_access and wanted.ground_access,
+    }))
+
+    if rng.below(2) == 0 { lander.instruments[i].deck_id = "{rng.below(5)}" }
+    if not works(lander) { lander.instruments[i].deck_id = none }
+  }
+
+  found = suggest(lander, :all_decks, max_tries: 2_000)
+  expect score(lander, plan.preview(lander, found.moves), :all_decks) is some((0, _, _))
 }
 
 type Need = Int where 0 <= it <= 4
