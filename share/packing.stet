@@ -1,5 +1,5 @@
-// Makes a good layout quickly, for the search in suggest.stet to beat. On a large lander that search
-// never gets back to its first choices, so it can't free a scarce deck that they've filled.
+// Makes a good layout quickly, for the search in suggest.stet to beat. On a large lander that
+// search never gets back to its first choices, so it can't free a scarce deck that they've filled.
 import ./fit
 import ./suggest { Bay, Item }
 
@@ -12,7 +12,14 @@ pub fn pack(
   order: [Size],
   max_tries: Int,
 ) -> List<Size?> {
-  var packer = Packer { bays, items, order, layout: items.map(it => it.home), tries_left: max_tries }
+  var packer = Packer {
+    bays,
+    items,
+    order,
+    layout: items.map(it => it.home),
+    tries_left: max_tries,
+  }
+
   for i in arrivals {
     packer.opened.clear()
     _ = packer.insert(i)
@@ -64,20 +71,18 @@ fn Packer.put(edit self, i: Size, at: Size) -> Bool {
 // Puts an item in a bay, and moves others on until that works. Its rivals have to go. After them
 // come those that have no place there to lose, and the heaviest.
 fn Packer.push_into(edit self, i: Size, at: Size) -> Bool {
-  others = @items_in(at).sorted_by(other => (
-    not @items[i].rivals.has(other),
-    @items[other].home == at,
-    -@items[other].figures.mass.units,
-  ))
+  others = @items_in(at).sorted_by(
+    other => (
+      not @items[i].rivals.has(other),
+      @items[other].home == at,
+      -@items[other].figures.mass.units,
+    )
+  )
   @layout[i] = at
   for other in others {
     if @tries_left <= 0 { break }
     @layout[other] = none
-    if not @insert(other) {
-      @layout[other] = at
-    } else if @works(at) {
-      return true
-    }
+    if not @insert(other) { @layout[other] = at } else if @works(at) { return true }
   }
 
   false

@@ -1,6 +1,6 @@
 // Scenes run the real main on a simulated network, disk and clock.
 import server/scenarios
-import ./screens/mission { planned }  // so that stet eval has it
+import ./screens/mission { crowded, planned }  // so that stet eval has them
 
 // Starts the server and runs a scene.
 pub fn play(scene: fn()) { play_with_files([], scene) }

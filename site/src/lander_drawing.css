@@ -15,12 +15,22 @@
 .earth { position: absolute; inset: 1rem 1.5rem auto auto; width: 2rem; height: 2rem; border-radius: 50%; background: radial-gradient(circle at 25% 30%, #d6ecff, #4b90e2 40%, #0d1430 75%) }
 .dish { width: 3.75rem }
 .body { width: min(20rem, 75%) }
-.mast { display: flex; flex-direction: column; align-items: center; width: 100%; min-height: 1.5rem; background: linear-gradient(#566086 0 0) center / .5rem 100% no-repeat }
+.mast { container-type: inline-size; display: flex; flex-direction: column; align-items: center; width: 100%; min-height: 1.5rem; background: linear-gradient(#566086 0 0) center / .5rem 100% no-repeat }
 
-.shelf { display: flex; height: 3rem; margin-block-start: .6rem; border-block-end: .35rem solid #c9d0e3 }
+/* Each pole is longer than it needs to be, and is cut off at the top of the crates. */
+.flags { display: grid; gap: 2px; width: 100%; margin: 0; padding: 0; padding-block-end: .6rem; list-style: none; overflow: hidden }
+.flags li { position: relative; display: flex; margin: 0; margin-inline: var(--inset) 0 }
+.flags li::before { content: ""; position: absolute; inset-block-start: 0; inset-inline-start: 0; width: 1px; height: 1000rem; background: #c9d0e3 }
+.flags .turned { justify-content: end; margin-inline: 0 var(--inset) }
+.flags .turned::before { inset-inline: auto 0 }
+.flag { z-index: 1; padding: .1rem .35rem; color: #10152e; font-size: .75rem; font-weight: 600; line-height: 1.15; text-decoration: none; overflow-wrap: anywhere }
+
+.shelf { display: flex; min-height: 3rem; border-block-end: .35rem solid #c9d0e3 }
 .crate { display: grid; grid-template-columns: minmax(0, 1fr); align-items: center; min-width: 2px; border-radius: .35rem .35rem 0 0; box-shadow: inset 0 0 0 1px #121838; color: #10152e; font-size: .75rem; font-weight: 600; line-height: 1.15; text-align: center; text-decoration: none }
-.crate:hover { filter: brightness(1.1) }
-.crate span { max-height: 2.3em; padding-inline: .25rem; overflow: hidden; text-overflow: ellipsis; overflow-wrap: normal }
+.crate:hover, .flag:hover { filter: brightness(1.1) }
+.crate span { padding-inline: .25rem; overflow-wrap: anywhere }
+@container (width < 36rem) { .crate .if-wide { display: none } }
+@container (width >= 36rem) { .flags .if-narrow { display: none } }
 .plate { margin-block: .25rem .5rem; padding: .1rem .6rem; border-radius: 1rem; background: #121838; color: #c9d0e3; font-size: .8rem; text-decoration: none }
 .plate:hover { color: white }
 

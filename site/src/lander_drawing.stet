@@ -2,7 +2,7 @@
 // limit, and an instrument as wide as its mass.
 import ../../share/figures { Amount, mass_unit, plain }
 import ../../share/fit
-import ../../share/lander { Group }
+import ../../share/lander { Group, Instrument }
 import ./badges { Standing, standing }
 import ./meters { fraction }
 
@@ -30,6 +30,23 @@ pub view LanderDrawing(groups: [Group]) {
 view Shelf(group: Group, widest: Amount) {
   (deck, load) = (group.deck, fit.total_mass(group.figures()))
 
+  <ul class="flags" aria-hidden="true">
+    for flag in flags(group, widest) key flag.instrument.id {
+      <li
+        class.if-narrow={holds_name(flag.instrument, widest, wide)}
+        class.turned={flag.is_turned}
+        style.--inset="{100.0 * flag.inset}%"
+      >
+        <a
+          class="flag {standing(flag.instrument).name}"
+          href="/instruments/{flag.instrument.id}"
+          tabindex="-1"
+        >
+          {flag.instrument.name}
+        </a>
+      </li>
+    }
+  </ul>
   <div class="shelf" style.width="{100.0 * fraction(deck.mass_limit, widest)}%">
     for instrument in group.instruments {
       current = standing(instrument)
@@ -41,14 +58,47 @@ view Shelf(group: Group, widest: Amount) {
         data-tip="{label}"
         style.width="{100.0 * fraction(instrument.figures.mass, deck.mass_limit)}%"
       >
-        // A sliver has no room for its name, which is still in its tooltip.
-        if fraction(instrument.figures.mass, widest) > 0.05 { <span>{instrument.name}</span> }
+        if holds_name(instrument, widest, wide) {
+          <span class.if-wide={not holds_name(instrument, widest, narrow)}>{instrument.name}</span>
+        }
       </a>
     }
   </div>
   <a class="plate" href="/decks/{deck.id}">
     <b>{deck.name}</b>" · {plain(load)} of {plain(deck.mass_limit)} {mass_unit}"
   </a>
+}
+
+// About how many letters fit across the drawing on a phone, and where the style sheet calls it
+// wide.
+const narrow = 36.0
+const wide = 72.0
+
+// A crate has two lines, and shouldn't break a word. One letter's room goes on padding.
+fn holds_name(instrument: Instrument, widest: Amount, letters_across: F64) -> Bool {
+  room = letters_across * fraction(instrument.figures.mass, widest) - 1.0
+  F64(instrument.name.char_count()) <= 2.0 * room
+    and instrument.name.words().all(word => F64(word.char_count()) <= room)
+}
+
+// A name on a pole that stands on its crate. `inset` is the pole's distance from the nearer side,
+// as a fraction of the drawing. The name points away from that side, so it has at least half the
+// width.
+data Flag { instrument: Instrument, inset: F64, is_turned: Bool }
+
+// Gives the highest first. Those are the outermost, so that poles seldom pass behind names.
+fn flags(group: Group, widest: Amount) -> List<Flag> {
+  var found = List<Flag>(), edge = (1.0 - fraction(group.deck.mass_limit, widest)) / 2.0
+  for instrument in group.instruments {
+    width = fraction(instrument.figures.mass, widest)
+    middle = edge + width / 2.0
+    edge += width
+    if holds_name(instrument, widest, narrow) { continue }
+    found.push(Flag { instrument, inset: min(middle, 1.0 - middle), is_turned: middle > 0.5 })
+  }
+
+  found.sort_with((a, b) => a.inset < b.inset)
+  found
 }
 
 // The sky, the ground and the lander's body. The children are stacked on its mast.

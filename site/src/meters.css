@@ -7,4 +7,5 @@
 .meter-track > span { background: var(--quantity); transition: width .2s }
 .meter-track > span + span { border-inline-start: 2px solid var(--card) }
 .output { --gap: .75rem; flex-wrap: nowrap; font-size: .85rem }
-.output > span { gap: .2rem }
+.tolerances { color: var(--muted-foreground); font-size: .85rem }
+.output > span, .tolerances > span { gap: .2rem }

@@ -16,6 +16,17 @@ pub view Output(figures: Figures) {
   </span>
 }
 
+// What an instrument tolerates, for when it has no neighbors to measure that against.
+pub view Tolerances(figures: Figures) {
+  <div class="tolerances">
+    for kind in Disturbance.all {
+      <span class="quantity">
+        <QuantityIcon kind={kind}/>"Tolerates {plain(figures.tolerance(kind))} {kind.unit}"
+      </span>
+    }
+  </div>
+}
+
 pub view MassMeter(group: Group) {
   <Meter
     class="mass"

@@ -19,9 +19,10 @@ view PairsScreen() at "/pairs" in Shell {
     instrument: @lander.instruments[i],
   })
 
-  // An instrument's column is named by its id, and headed by its row's number.
-  live columns = [column("instrument.name", "Instrument", sortable: false)]
-    + @lines.map(line => column(line.instrument.id, "{line.number}", has_data: false))
+  // An instrument's column is named by its id, and headed by its row's number and name.
+  live columns = [column("instrument.name", "Instrument", sortable: false)] + @lines.map(
+    line => column(line.instrument.id, "{line.number} {line.instrument.name}", has_data: false)
+  )
   live table = data_table.table(@lines, line => line.instrument.id, @columns)
 
   <title>"Pairs"</title>
@@ -47,6 +48,13 @@ view PairsScreen() at "/pairs" in Shell {
       class="pin-first"
       empty="No customer has entered an instrument yet."
     >
+      view header(index, heading) {
+        if index == 0 {
+          <data_table.Header table={@table} index={index} column={heading}/>
+        } else {
+          <th scope="col"><span class="column-name">{heading.label}</span></th>
+        }
+      }
       view cell(line, field) {
         if @lander.instrument(field) is some(other) {
           <Square instrument={line.instrument} other={other} decks={@lander.decks}/>

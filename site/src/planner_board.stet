@@ -7,7 +7,7 @@ import ../../share/matching
 import ../../share/plan { Move }
 import ./badges { DeckBadge, InstrumentBadge, InstrumentName }
 import ./deck_forms { EditDeckDialog }
-import ./meters { ExposureMeter, MassMeter, Output }
+import ./meters { ExposureMeter, MassMeter, Output, Tolerances }
 import ./reasons { Reasons }
 import ./terms { DeckFeatures, Terms }
 
@@ -109,6 +109,8 @@ view Card(instrument: Instrument, planned: Lander, groups: [Group], moves: [Move
     if groups.first_where(it => instrument.deck_id == it.deck.id) is some(group) {
       <ExposureMeter group={group} id={instrument.id} kind={:heat}/>
       <ExposureMeter group={group} id={instrument.id} kind={:noise}/>
+    } else {
+      <Tolerances figures={instrument.figures}/>
     }
   </div>
 }

@@ -53,13 +53,18 @@ pub view DeckFeatures(features: Features) {
 
 pub view Terms(lander: Lander, instrument: Instrument) {
   listed = lander.with_ids(instrument.apart_from).map(it => Text(it.name))
+  needs = instrument.needs.labels()
 
-  <Term cause={:needs} lead="Needs" names={instrument.needs.labels()}/>
-  <Term cause={:listed} lead="Keep apart from" names={listed}/>
+  if needs.is_empty() and listed.is_empty() { return }
+
+  <div class="terms">
+    <Term cause={:needs} lead="Needs" names={needs}/>
+    <Term cause={:listed} lead="Keep apart from" names={listed}/>
+  </div>
 }
 
-view Term(cause: Cause, lead: Str, names: [Text], ...p) {
+view Term(cause: Cause, lead: Str, names: [Text], ...div) {
   if names.is_empty() { return }
 
-  <p class="term" ...><CauseIcon cause={cause}/><span>"{lead} {in_words(names)}"</span></p>
+  <div class="term" ...><CauseIcon cause={cause}/><span>"{lead} {in_words(names)}"</span></div>
 }

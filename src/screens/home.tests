@@ -3,7 +3,8 @@ import server/scenarios
 import /src/account { joined }
 import /src/answers { question }
 import /src/main { play }
-import ./mission { planned }
+import /src/overview
+import ./mission { crowded, planned }
 
 with scenarios, test_tabs
 
@@ -46,6 +47,23 @@ test "the drawing is to scale" {
     expect tab.attribute(css(".shelf:nth-of-type(3)"), "style") == "width: 62.5%;"
     expect tab.attribute("Spectrometer, 7.5 MU: Accepted", "style") == "width: 30%;"
     expect tab.attribute("Regolith drill, 18 MU: Not answered", "style") == "width: 45%;"
+  })
+}
+
+test "the drawing has each placed instrument's whole name once, on its crate or on a flag above it" {
+  play(() => {
+    crew = crowded()
+    tab = crew.andes.open_tab("/")
+    placed = crew.andes.send(Server.overview.get()).instruments.filter(it => it.deck_id is not none)
+    names = placed.map(it => Text(it.name)).sorted()
+    for (width, on_crates) in [(1280, 6), (390, 1)] {
+      tab.resize(width, 900)
+      expect tab.texts(css(".crate span, .flag")).sorted() == names
+      expect tab.texts(css(".crate span")).size == on_crates
+    }
+
+    // The magnetometer is the first 3 MU of a deck that starts 7.5 MU in, on a scale of 40.
+    expect tab.attribute(css(".flags li", text: "Magnetometer"), "style") == "--inset: 22.5%;"
   })
 }
 

@@ -1,10 +1,11 @@
 // A lander partway through its planning, for the tests of each screen.
 import server/scenarios { TestClient }
+import /share/features { Features, ground, ground_and_shade, sky, views }
 import /share/figures { sample }
 import /src/account { joined }
 import /src/answers { acceptance }
-import /src/decks { added_deck, engineer }
-import /src/instruments { entered }
+import /src/decks { added_deck, change_features, engineer }
+import /src/instruments { entered, new_list, new_needs }
 import /src/overview
 import /src/proposals { place }
 
@@ -48,4 +49,25 @@ pub fn planned() -> Mission {
   }
 
   Mission { imani, kestrel, tycho, andes }
+}
+
+// The same with a dozen instruments, most of them light, and some with needs and lists.
+pub fn crowded() -> Mission {
+  crew = planned()
+  Mission { imani, kestrel, tycho, andes } = crew
+  _ = imani.send(change_features(imani, crew.id("Top deck"), views))
+  _ = imani.send(change_features(imani, crew.id("Shadow deck"), ground_and_shade))
+  _ = tycho.send(new_needs(tycho, crew.id("Seismometer"), ground))
+  _ = kestrel.send(new_needs(kestrel, crew.id("Ice oven"), Features { ..sky, shade: true }))
+  camera = crew.id("Infrared camera")
+  _ = andes.send(new_needs(andes, camera, sky))
+  _ = andes.send(new_list(andes, camera, [crew.id("Regolith drill"), crew.id("Dust counter")]))
+  place(imani, crew.id("Top deck"), [
+    crew.id("Retroreflector"),
+    entered(tycho, "Linear energy transfer spectrometer no 2", sample(0.1)),
+    entered(tycho, "Plaque", sample(0.1)),
+    entered(andes, "Star tracker", sample(8), sky),
+  ])
+
+  crew
 }

@@ -10,6 +10,9 @@ test "the grid marks each pair, from either side, with what keeps it apart"
     possible = List.filled_by(9, row => tab.count(css("tbody tr:nth-child({row + 1}) .possible")))
     expect possible == [3, 8, 4, 5, 5, 5, 5, 8, 3]
 
+    expect tab.texts(css("thead th"))[..3] == ["Instrument", "1 Regolith drill", "2 Dust counter"]
+    expect tab.texts(css("thead th:last-child")) == ["9 Ice oven"]
+
     drill_and_oven = "tbody tr:first-child td:last-child"
     expect tab.name_of(css("{drill_and_oven} .square"))
       == "Regolith drill and Ice oven: Together they're 41 MU, and no deck takes over 40."

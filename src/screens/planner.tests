@@ -181,3 +181,11 @@ test "a suggestion that may move more than it has to says so, though it places e
     )
   })
 }
+
+test "a card with no deck shows what its instrument tolerates" {
+  play(() => {
+    tab = planned().imani.open_tab("/planner")
+    expect tab.texts(css(".tolerances .quantity"))
+      == ["8 HU", "30 NU", "100 HU", "100 NU", "70 HU", "50 NU"].map(it => "Tolerates {it}")
+  })
+}
