@@ -61,7 +61,9 @@ pub fn is_safe(lander: Lander) -> Bool {
     aboard = lander.instruments.filter(it => it.deck_id == deck.id)
     aboard.sum(it => it.figures.mass.units) <= deck.mass_limit.units and aboard.all(mine => {
       others = aboard.filter(it => it.id != mine.id)
-      others.sum(it => it.figures.heat.units) <= mine.figures.heat_tolerance.units
+      mine.needs.labels().all(need => deck.features.labels().has(need))
+        and not others.any(it => mine.apart_from.has(it.id))
+        and others.sum(it => it.figures.heat.units) <= mine.figures.heat_tolerance.units
         and others.sum(it => it.figures.noise.units) <= mine.figures.noise_tolerance.units
     })
   })

@@ -26,7 +26,7 @@ fn play_on_earlier_data(scene: fn()) {
 }
 
 // A scene can't check a real password hash, so they choose a new password.
-fn returned(name: Str) -> TestClient {
+pub fn returned(name: Str) -> TestClient {
   since = checkpoint()
   anonymous().send(Server.reset.send_link("{name}@example.com"))
   anonymous().send(Server.reset.set_password(mailed_code(name, since), "a-password"))

@@ -1,13 +1,15 @@
 // Plays any run of changes on the real server and on a plain model of NOTES.md, and compares what
 // each accepts and what it then holds. The model shares no code with the server.
+import calls { Edit }
 import server/scenarios { Checkpoint, TestClient, checkpoint, kill, last_as_reply, start, wait }
-import ../share/figures { Amount, Figures, sample }
-import ../share/lander { Answer, Lander }
+import ../share/features { Features, ground, sky, views }
+import ../share/figures { Amount, sample }
+import ../share/lander { Answer, Instrument, Lander }
 import ../share/matching
 import ./answers { Cast, agreed, question }
 import ./any_order { is_safe }
-import ./decks { change_limit }
-import ./instruments { new_figures, withdrawal }
+import ./decks { change_features, change_limit }
+import ./instruments { withdrawal }
 import ./main { play }
 import ./overview
 import ./proposals { moves_to, proposal }
@@ -21,10 +23,15 @@ type Step =
   | change(Choice, [Small; 5])
   | save_again(Choice)
   | set_limit(Choice, Small)
+  | set_features(Choice, Choice)
+  | ask(Choice, needs: Choice, lists: [Bool; 3], mass: Small?)
   | withdraw(Choice, by_engineer: Bool)
   | crash
 
-test "the server agrees with a plain model of the rules" (steps: [Step; 16]) with scenarios {
+const needs: List<Features> = [Features {}, sky, ground]
+const offers: List<Features> = [Features {}, views, Features { ..views, ground_access: true }]
+
+test "the server agrees with a plain model of the rules" (steps: [Step; 20]) with scenarios {
   set_time_limit(5m)
   play(() => {
     cast = agreed()
@@ -35,7 +42,7 @@ test "the server agrees with a plain model of the rules" (steps: [Step; 16]) wit
       model.play_step(step)
       real = cast.eve.send(Server.overview.get())
       expect real.instruments == model.lander.instruments
-      expect real.decks.map(it => it.mass_limit) == model.lander.decks.map(it => it.mass_limit)
+      expect real.decks.map(it => it.details()) == model.lander.decks.map(it => it.details())
       wait(1m)
       for customer in ["ann", "bo"] { check_mail(customer, actor, was, model.lander, since) }
     }
@@ -70,10 +77,26 @@ fn Model.play_step(edit self, step: Step) {
     :propose(choices) => @propose(choices[..count])
     :change(which, numbers) => {
       n = numbers.map(number => Amount.units(10 * number))
-      @change(which % count, sample(n[0], n[1], n[2] * 2, n[3], n[4] * 2))
+      figures = sample(n[0], n[1], n[2] * 2, n[3], n[4] * 2)
+      @change(which % count, Instrument { ..@lander.instruments[which % count], figures })
     }
-    :save_again(which) => @change(which % count, @lander.instruments[which % count].figures)
+    :save_again(which) => @change(which % count, copy @lander.instruments[which % count])
     :set_limit(which, number) => @set_limit(which % 2, Amount.units(25 * number))
+    :set_features(which, offer) => @set_features(which % 2, offers[offer])
+    :ask(which, need, lists, mass) => {
+      var edited = Instrument {
+        ..@lander.instruments[which % count],
+        needs: needs[need],
+        apart_from: [],
+      }
+
+      for i, other in @lander.instruments {
+        if lists[i] and other.id != edited.id { edited.apart_from.push(other.id) }
+      }
+
+      if mass is some(number) { edited.figures.mass = Amount.units(20 * number) }
+      @change(which % count, edited)
+    }
     // Two stay, to be neighbors.
     :withdraw(which, by_engineer) => if count > 2 { @withdraw(which, by_engineer) }
     :crash => {
@@ -85,9 +108,12 @@ fn Model.play_step(edit self, step: Step) {
 
 fn Model.actor(self, step: Step) -> Text {
   match step {
-    :answer(which, _) | :change(which, _) | :save_again(which) | :withdraw(which, false) =>
-      @lander.instruments[which % @lander.instruments.size].customer
-    :propose(_) | :set_limit(_, _) | :withdraw(_, true) | :crash => "eve"
+    :answer(which, _)
+      | :change(which, _)
+      | :save_again(which)
+      | :ask(which, _, _, _)
+      | :withdraw(which, false) => @lander.instruments[which % @lander.instruments.size].customer
+    :propose(_) | :set_limit(_, _) | :set_features(_, _) | :withdraw(_, true) | :crash => "eve"
   }
 }
 
@@ -138,19 +164,17 @@ fn Model.propose(edit self, choices: [Choice]) {
   if not is_safe(@lander) { @lander = was }
 }
 
-fn Model.change(edit self, at: Size, figures: Figures) {
+fn Model.change(edit self, at: Size, edited: Instrument) {
   was = copy @lander.instruments[at]
-  _ = @owner(was.id).send(new_figures(@owner(was.id), was.id, figures))
-  if figures == was.figures { return }
+  _ = @owner(was.id)
+    .send(Server.instruments.update(was.id, Edit.of(was.details(), edited.details())))
 
   // This is how the form works out its warning.
   is_warned = @lander.group_of(was) is some(group)
-    and not matching.with_instrument(group, lander.Instrument { ..was, figures })
-      .problems()
-      .is_empty()
-  @lander.instruments[at].figures = figures
-  @clear(was.deck_id)
+    and not matching.with_instrument(group, edited).problems().is_empty()
+  @lander.instruments[at] = edited
   expect is_warned != is_safe(@lander)
+  if edited.figures != was.figures or not is_safe(@lander) { @clear(was.deck_id) }
   if not is_safe(@lander) { @move(at, none) }
 }
 
@@ -162,9 +186,18 @@ fn Model.set_limit(edit self, at: Size, mass_limit: Amount) {
   if not is_safe(@lander) { @lander.decks[at] = deck }
 }
 
+fn Model.set_features(edit self, at: Size, has: Features) {
+  deck = copy @lander.decks[at]
+  reply = @cast.eve.post_call(change_features(@cast.eve, deck.id, has))
+  @lander.decks[at].features = has
+  expect reply.status() == if is_safe(@lander) { 200 } else { 400 }
+  if not is_safe(@lander) { @lander.decks[at] = deck }
+}
+
 fn Model.withdraw(edit self, at: Size, by_engineer: Bool) {
   gone = @lander.instruments.remove(at)
   person = if by_engineer { copy @cast.eve } else { @owner(gone.id) }
   person.send(withdrawal(person, gone.id))
   @clear(gone.deck_id)
+  for edit it in @lander.instruments { it.apart_from.retain(id => id != gone.id) }
 }

@@ -1,6 +1,7 @@
 #!/usr/bin/env python3
 # Loads the built server with far more than a lander carries: 200 instruments with the longest
-# texts, proposed for one deck in one call, and a thread of 2,000 of the longest messages.
+# texts, proposed for one deck in one call, and a thread of 2,000 of the longest messages. Then
+# they're split between two decks, each listing all those on the other.
 import json, os, re, subprocess, time, timeit, urllib.error, urllib.request
 
 COUNT = 200
@@ -79,6 +80,34 @@ def fill_one_deck(admin, ann):
     assert [it.get("deck_id") for it in ann.call("overview/get")["instruments"]] == [deck] * COUNT
 
 
+def edit(customer, instrument, **changes):
+    was = {key: instrument[key] for key in ["name", "description", "figures", "needs", "apart_from"]}
+    customer.call("instruments/update", id=instrument["id"], change={"was": was, "now": was | changes})
+
+
+def split_by_lists(admin, ann):
+    every_feature = dict.fromkeys(["sky_view", "earth_view", "ground_access", "shade"], True)
+    top = admin.call("overview/get")["decks"][0]
+    was = {key: top[key] for key in ["name", "mass_limit", "features"]}
+    admin.call("decks/update", id=top["id"], change={"was": was, "now": was | {"features": every_feature}})
+    side = admin.call("decks/add", details={"name": "Side", "mass_limit": 1_000_000, "features": every_feature})
+
+    # The first half list their neighbors, and so come off. The rest can then stay.
+    instruments = ann.call("overview/get")["instruments"]
+    first, rest = instruments[: COUNT // 2], instruments[COUNT // 2 :]
+    for half, others in [(first, rest), (rest, first)]:
+        for it in half:
+            edit(ann, it, needs=every_feature, apart_from=[other["id"] for other in others])
+    lander = admin.call("overview/get")
+    assert [it.get("deck_id") for it in lander["instruments"]] == [None] * len(first) + [top["id"]] * len(rest)
+
+    moves = [{"instrument_id": it["id"], "to": to} for half, to in [(first, top["id"]), (rest, side)] for it in half]
+    admin.call("proposals/propose", seen=lander, moves=moves)
+    ann.call("instruments/withdraw", seen=ann.call("overview/get")["instruments"][0])
+    lengths = [len(it["apart_from"]) for it in ann.call("overview/get")["instruments"]]
+    assert lengths == [len(rest)] * (len(first) - 1) + [len(first) - 1] * len(rest)
+
+
 settings = {"ADMIN_EMAIL": "admin@example.com", "ADMIN_PASSWORD": "a-long-password", "SMTP": "log"}
 with open("server.log", "w") as log:
     server = subprocess.Popen([os.environ["PROGRAM"]], env=os.environ | settings, stdout=log, stderr=log)
@@ -88,6 +117,7 @@ with open("server.log", "w") as log:
         ann = invited(admin, "ann")
         write_long_thread(admin, ann, invited(admin, "bo"))
         fill_one_deck(admin, ann)
+        split_by_lists(admin, ann)
     finally:
         server.terminate()
         server.wait()

@@ -1,0 +1,2 @@
+
+3145628159 15020 30 2 5051
