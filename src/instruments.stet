@@ -52,6 +52,18 @@ export mutation update(
           or now.apart_from != was.apart_from))
   }
 
+  // With the same figures, it stays just if its new terms are met there, and then nothing is
+  // cleared.
+  claim if succeeds
+      and (old db).instruments.row(id) is some(was)
+      and db.instruments.row(id) is some(now)
+      and now.figures == was.figures {
+    (if now.deck_id == was.deck_id { identical(db.decks, (old db).decks) })
+      and if (old db).are_terms_met() and was.deck_id is some(deck_id) {
+        (now.deck_id == deck_id) == (old db).meets_terms_on(deck_id, now)
+      }
+  }
+
   saved = access.instrument(db, user, id, :update)
 
   // A withdrawal may have shortened its list since the form was opened, which isn't a conflict.
@@ -107,12 +119,30 @@ export mutation withdraw(user: User, edit db: State, edit tx: Tx, seen: Seen<lan
   history.record(edit db, edit tx, id, saved, :withdrawn)
   placing.regroup(edit db, saved.deck_id, id)
   db.instruments.remove(id)
-  for lister in db.listers_of(id) {
-    _ = db.instruments.update(lister, it => it.apart_from.retain(other => other != id))
-  }
-
+  unlist(edit db, id)
   _ = db.messages.remove_range(:under(id))
   deck_mail.queue_withdrawal(edit tx, saved)
+}
+
+fn unlist(edit db: State, gone: Text) {
+  claim only_unlists(old db, db, gone)
+  claim if (old db).instruments.row(gone) is none { db.instruments.row(gone) is none }
+
+  listers = db.listers_of(gone)
+  for at, lister in listers {
+    invariant every id: Text {
+      match ((old db).instruments.row(id), db.instruments.row(id)) {
+        (some(was), some(now)) => if listers[..at].has(id) {
+          is_unlisted(was, now, gone)
+        } else {
+          now == was
+        }
+        (was, now) => was is none and now is none
+      }
+    }
+
+    _ = db.instruments.update(lister, it => it.apart_from.retain(other => other != gone))
+  }
 }
 
 fn check_name(db: State, id: Str, name: Str) {
@@ -141,11 +171,14 @@ spec fn is_saved_as_sent(saved: Instrument, sent: Details, db: State) -> Bool {
 spec fn only_unlists(before: State, after: State, gone: Text) -> Bool {
   every id: Text {
     id == gone or match (before.instruments.row(id), after.instruments.row(id)) {
-      (some(was), some(now)) => now == Instrument { ..was, apart_from: now.apart_from }
-        and every other: Text {
-          now.apart_from.has(other) == (was.apart_from.has(other) and other != gone)
-        }
+      (some(was), some(now)) => is_unlisted(was, now, gone)
       (was, now) => was is none and now is none
     }
+  }
+}
+
+spec fn is_unlisted(was: Instrument, now: Instrument, gone: Text) -> Bool {
+  now == Instrument { ..was, apart_from: now.apart_from } and every id: Text {
+    now.apart_from.has(id) == (was.apart_from.has(id) and id != gone)
   }
 }

@@ -51,6 +51,7 @@ fn reopen(edit deck: Deck) {
   claim deck.name == old deck.name and deck.mass_limit == old deck.mass_limit
   claim deck.features == old deck.features
   claim every id: Text { deck.earlier_concerns.has(id) == (old deck).has_concern(id) }
+  claim every id: Text { deck.has_concern(id) == (old deck).has_concern(id) }
 
   for id, answer in deck.answers {
     if answer is :concerned { deck.earlier_concerns.add(id) }

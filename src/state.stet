@@ -146,12 +146,16 @@ pub spec fn State.are_messages_filed(self) -> Bool {
   }
 }
 
-// Whether this instrument, if it's on a deck, is on one that suits it, with none that it lists.
+// Whether the deck suits this instrument, and has none that it lists.
+pub spec fn State.meets_terms_on(self, deck_id: Text, instrument: Instrument) -> Bool {
+  @decks.row(deck_id) is some(deck)
+    and features.suits(deck.features, instrument.needs)
+    and every other in instrument.apart_from { @instruments.row(other)?.deck_id != deck_id }
+}
+
 pub spec fn State.has_its_terms(self, id: Str) -> Bool {
   if @instruments.row(id) is some(it) and it.deck_id is some(deck_id) {
-    @decks.row(deck_id) is some(deck)
-      and features.suits(deck.features, it.needs)
-      and every other in it.apart_from { @instruments.row(other)?.deck_id != deck_id }
+    @meets_terms_on(deck_id, it)
   }
 }
 
@@ -216,6 +220,8 @@ pub fn State.deck_meets_terms(self, deck_id: Str) -> Bool {
   deck = @decks.get(deck_id)
   aboard = @instruments.all_with_key(it => it.deck, deck_id).to_list()
   ids = Set.of(aboard.map(it => it.0))
+  prove every id: Text { ids.has(id) == (@instruments.row(id)?.deck_id == deck_id) }
+  prove every (id, it) in aboard { @instruments.row(id) == it and it.deck_id == deck_id }
   aboard.all(((_, it)) => {
     deck is some(found)
       and found.features.cover(it.needs)

@@ -99,6 +99,8 @@ proof fn preview_comes_true(
 
   prove planned.map(it => it.id) == shown.instruments.map(it => it.id)
   prove every it in planned { overview.shows_instrument(it, after, user_id) }
+  prove every deck in shown.decks { after.decks.row(deck.id)?.features == deck.features }
+  terms_are_real(after, shown.decks, planned, user_id)
   prove every deck in shown.decks {
     after.is_within_limits(deck.id) == fit.is_within_limits(
       planned.filter(it => it.deck_id == deck.id).map(it => it.figures),
@@ -112,5 +114,30 @@ proof fn preview_comes_true(
     if after.is_valid() { after.is_within_limits(deck.id) }
   } by {
     state.every_deck_is_within_limits(after, deck.id)
+  }
+}
+
+// The terms that the planner tests on its lists are those that the server tests on its tables.
+proof fn terms_are_real(db: State, decks: [Deck], shown: [Instrument], user_id: Text) {
+  require overview.shows_instruments(shown, db, user_id)
+  require every deck in decks { db.decks.row(deck.id)?.features == deck.features }
+  require every id: Text {
+    if db.decks.row(id) is not none {
+      any deck in decks { deck.id == id }
+    }
+  }
+
+  claim db.are_terms_met() == all_meet_terms(decks, shown)
+
+  prove every id: Text {
+    if db.instruments.row(id) is not none {
+      any it in shown { it.id == id }
+    }
+  }
+
+  prove every deck in decks {
+    lander.meets_terms(deck, shown.filter(it => it.deck_id == deck.id)) == every it in shown {
+      if it.deck_id == deck.id { db.has_its_terms(it.id) }
+    }
   }
 }
