@@ -33,7 +33,7 @@ None.
 - A figure has at most one decimal place, and is at most 1,000,000. A mass is above zero, and the others may be zero.
 - Being exactly at a limit or a tolerance is allowed.
 - The features are Sky view, Earth view, Ground access and Shade. A deck suits an instrument if it has all that the instrument needs.
-- An instrument's list ("Keep apart from") names any others that it mustn't share a deck with, and never itself. One side's word is enough, and only that side can lift it. It survives renaming.
+- An instrument's list ("Keep apart from") names any others that it mustn't share a deck with, and never itself. One side's word is enough, and only that side can lift it. It survives renaming, and is shown in the order that its instruments were entered.
 - Withdrawing an instrument drops it from every list. A form that still names it is saved without it, and isn't held up as out of date.
 - New figures, needs and lists are always saved. If the instrument can no longer stay, it comes off its deck. The form warns of this first, but it happens even if a neighbor changed a moment before.
 - Two instruments "could share" if each tolerates the other, neither lists the other, and some one deck suits both and could carry both. If no deck suits both, mass isn't mentioned. While there are no decks, neither mass nor needs rule anything out.

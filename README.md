@@ -1,6 +1,6 @@
 # Good Neighbors on the Lander
 
-A web app that groups lunar payloads on shared mounting decks. Customers enter each instrument's mass, the heat and electrical noise that it gives off, and how much it tolerates. The app shows whom it could share with, and what rules out the rest. An integration engineer tries groups on a planning board, or has them suggested, and proposes them. Each customer then accepts their companions, or raises a concern in private.
+A web app that groups lunar payloads on shared mounting decks. Customers enter each instrument's mass, the heat and electrical noise that it gives off, and how much it tolerates. They can also say which features it needs of a deck, and list instruments that it must be kept apart from. The app shows whom it could share with, and what rules out the rest. An integration engineer tries groups on a planning board, or has them suggested, and proposes them. Each customer then accepts their companions, or raises a concern in private.
 
 SPEC.md is the brief, and NOTES.md has the rules.
 
@@ -12,32 +12,35 @@ Open http://127.0.0.1:8080 and sign in as that admin. Add the decks under Planne
 
 There's no limit on what an invited customer saves, so invite only people whom you trust. A script can add about 5 MB of messages a second, until the server's memory is nearly full and it refuses everyone's additions. Withdrawing an instrument frees its messages, but nothing frees the history.
 
-Suggest searches in the engineer's tab, and starts to keep the page waiting at about 60 instruments, where a hard search took 0.2 to 0.4 s in Chromium. Crowded decks are the slowest: 200 instruments took about 1 s on four decks, 2 s on two, and 10 s on one. From about 15 instruments it may stop before it has tried every plan, and then says so.
+Suggest searches in the engineer's tab, and starts to keep the page waiting at about 60 instruments, where a hard search took 0.2 to 0.4 s in Chromium. Crowded decks are the slowest: 200 instruments took about 1 s on four decks, 2 s on two, and 10 s on one. Needs and lists can add about half as much again. From about 15 instruments it may stop before it has tried every plan, and then says so.
 
 To work on it, use `stet run --watch`, `stet test --scripts` and `stet prove`. The tests need Node 22.15 or later, Chromium and Python 3.
 
 ## What's proved
-**Of the arithmetic,** in share/fit.stet and share/matching.stet:
-- A group passes exactly when its mass is within the deck's limit, and each instrument tolerates the summed heat and noise of the others.
-- In such a group no single neighbor is too much for another, and the group still passes if some leave.
-- Two instruments have no clash exactly when each tolerates the other and some deck, if there are any, could carry both.
-- Everything that rules out a group or a pair is listed once, with the right instrument, kind and amount, and nothing else is. Putting that into words is only tested.
+**Of the arithmetic,** in share/fit.stet, share/lander.stet and share/matching.stet:
+- A group passes exactly when its mass is within the deck's limit, each instrument tolerates the summed heat and noise of the others, the deck has all that each needs, and none lists another of them.
+- In such a group no single neighbor is too much for another, and its figures still pass if some leave.
+- Two instruments could share exactly when each tolerates the other, neither lists the other, and some one deck, if there are any, suits both and could carry both. If there are decks and none suits both, that's given as a reason, and mass isn't.
+- Every figure that rules out a group or a pair is listed once, with the right instrument, kind and amount, and no other is. Putting that into words is only tested, and so is having one reason for each missing feature and each side that asked.
 
 **Of every change that's saved,** by the rules in src/state.stet, which are also checked at run time:
 - Every deck is within its mass limit and every tolerance, and every instrument's deck exists. That's because a mutation that could spoil a deck tests it, and then refuses or takes the changed instrument off.
+- In the same way, no instrument is on a deck that doesn't suit it, or on the same deck as one that it lists.
 - New figures, an arrival or a departure clear all of that deck's answers, and start a new round. Nothing else erases an answer from a deck, and a round never goes back.
 - A concern stays on its deck until its own customer answers again or its instrument leaves. It ends when the instrument leaves, and an earlier concern is always one that was raised on that deck.
-- Only its customer enters, edits or answers for an instrument, and no other customer moves or withdraws it.
+- Only its customer enters, edits or answers for an instrument, and no other customer moves or withdraws it. That includes its needs and its list, from which anyone else's change can only drop an instrument that has been withdrawn.
 - Staff never answer, and never enter an instrument, even if they were promoted while it was on its way.
-- Only staff set up decks or put instruments on them, and a loaded deck isn't removed.
+- Only staff set up decks, change their features or put instruments on them, and a loaded deck isn't removed.
 - A message is filed under its instrument's customer, and none outlasts its instrument. A customer can't add to or delete another's messages.
 - No entry in the history is edited or removed.
 
 **Of single calls,** by the claims on each in src/:
 - An answer is saved exactly when it's from the instrument's customer, who isn't staff, and its deck, its round and their last answer are still as they saw them. It changes no other instrument's answer or earlier concern.
 - Changing someone's role never makes staff of them if they have an instrument.
-- When an instrument or a deck is added or edited, what was sent is what's saved. Editing an instrument moves no other, and only new figures can take it off its deck. Withdrawing one removes it, and changes no other's details or place.
-- The lander that people are sent has each saved deck and instrument once, with its saved figures, place, answer and earlier concern. A deck counts as agreed exactly when it has instruments, and each has a saved acceptance.
+- When an instrument or a deck is added or edited, what was sent is what's saved, less any withdrawn instruments in its list.
+- Editing an instrument moves no other, and only new figures, needs or a new list can take it off its deck. With the same figures, it stays exactly when its deck suits it and has none that it lists, and then no answer is cleared.
+- Withdrawing an instrument removes it, drops it from every list, and changes nothing else in any other's details or place.
+- The lander that people are sent has each saved deck and instrument once, with its saved figures, features, needs, list, place, answer and earlier concern. A deck counts as agreed exactly when it has instruments, and each has a saved acceptance.
 - An engineer's proposal is accepted exactly when it's up to date, names only instruments and decks that exist, names no instrument twice, and would leave every deck working. The places, answers and earlier concerns that are then saved are those of the planner's preview, and it clears as many acceptances as the planner counted.
 - The list of disabled customers' instruments is empty for anyone but staff.
 
@@ -50,26 +53,28 @@ The proofs trust Stet's store and its sign-in, and say nothing of a call that pa
 
 ## What's checked at run time
 - That no two instruments have the same name, capitals aside, and that a customer can't rename another person.
+- That a list names only other instruments, and only those that are still there.
 - That no change at all, including an invitation, gives a staff role to someone who has an instrument.
 - That the decks and messages which an older release saved obey the rules above. If they don't, the server doesn't start.
 
 ## What's only tested
 - That allowed changes other than answers, proposals and messages go through, and that an instrument with new figures keeps its place if it still fits. src/model.tests compares the server, and the form's warning, with a plain model.
+- That a form which names a withdrawn instrument is saved at the first press, and that taking away a needed feature names the instrument.
 - That a thread and the latest messages show what was saved, in order, and that a long thread doesn't slow the home screen.
 - That decks' names differ, that no name passes for another by its spacing or invisible characters, that the history says what happened, and what happens in a race, after a lost reply and after a crash.
 - That no other reply gives away anything of another customer's messages, and that none gives away their email address, or that they're disabled.
-- Suggestions in each scope, with and without agreed decks, against every layout of five instruments on two decks, and of six on three. On a large lander the search stops early, and says so.
+- Suggestions in each scope, with and without agreed decks, against every layout of five instruments on two decks, with and without needs and lists, and of six on three. On a large lander the search stops early, and says so. That it still saves a scarce deck is tested on landers of 20 to 30 instruments, and isn't certain on every one.
 - What's listed under "Needs an engineer", and finding the instruments whose customers are disabled.
-- That an earlier release's data still works, with its concerns and any staff who have instruments. src/earlier_data.tests starts on a store that one saved.
+- That an earlier release's data still works, with its concerns and any staff who have instruments. src/earlier_data.tests and src/data_before_terms.tests each start on a store that one saved.
 - Who is mailed, and about which instruments, against the same model.
 - Everything on the page: its figures, lists, wording, drawing and focus. src/screens/plan.tests compares the planner's unsent plan with a model.
 
 ## Finding your way
-- share/ is what both sides use: the figures, the fit of a group, plans and suggestions.
+- share/ is what both sides use: the figures, the features, the fit of a group, plans and suggestions. The code calls an instrument's needs and list its *terms*.
 - src/ is the server. Start at state.stet for the data and its rules, and access.stet for who may do what. src/proofs/ has the longer proofs, and src/screens/ has most of the page's tests.
 - site/src/ is the page, which starts in app.stet.
 
-The page uses Stet's look, data table, sortable board, dialogs, menus, tabs, toasts and tooltips. It leaves out the combobox, since a lander has few enough decks for a menu, and shortcuts, since there are no frequent commands and the board has keys of its own.
+The page uses Stet's look, data table, sortable board, dialogs, menus, tabs, toasts and tooltips, and the combobox's MultiSelect for "Keep apart from". A deck is chosen from a menu, since a lander has few. It leaves out shortcuts, since there are no frequent commands and the board has keys of its own.
 
 ## Putting it online
 For a hosting service, run `stet release --verify --target x86_64-linux-gnu` and then `stet deploy docker`, which adds a Dockerfile and out/backup. Ship everything in out/, and give it these settings. `stet doc DEPLOY BACKUPS` has the rest.
