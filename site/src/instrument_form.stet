@@ -44,13 +44,9 @@ view EditInstrument(id: Text) at "/instruments/{id}/edit" in Shell {
 }
 
 view Editor(lander: Lander, instrument: Instrument) {
-  // The form would stop to point out any change to the saved list, so it isn't told of withdrawals.
   var first_list = instrument.apart_from
-  live is_same_list = lander.with_ids(@first_list).map(it => it.id) == instrument.apart_from
-  var draft = Draft.of(Details {
-    ..instrument.details(),
-    apart_from: if @is_same_list { @first_list } else { instrument.apart_from },
-  })
+  live saved = ignoring_withdrawals(lander, instrument.details(), @first_list)
+  var draft = Draft.of(@saved)
 
   <Heading title="Edit {instrument.name}"/>
   <form
@@ -74,6 +70,12 @@ view Editor(lander: Lander, instrument: Instrument) {
       <button type="button" on.click={router.push("/instruments/{instrument.id}")}>"Cancel"</button>
     </footer>
   </form>
+}
+
+// The form would stop to point out any change to the saved list, so it isn't told of withdrawals.
+fn ignoring_withdrawals(lander: Lander, take details: Details, first_list: [Text]) -> Details {
+  if lander.with_ids(first_list).map(it => it.id) != details.apart_from { return details }
+  Details { ..details, apart_from: first_list }
 }
 
 // The instrument as it would be saved, apart from its name and description, which may be

@@ -124,6 +124,19 @@ test "a form that names a withdrawn instrument is saved without it, at the first
   })
 }
 
+test "an open form takes in a list that its customer has changed in another tab" {
+  play(() => {
+    FeaturedLander { ann, camera, drill, .. } = featured_lander()
+    tab = ann.open_tab("/instruments/{camera}/edit")
+    _ = ann.send(new_list(ann, camera, [drill]))
+    wait(15s)
+    expect tab.count(css(".chip")) == 1
+    tab.type("What it does (optional)", "It looks up.")
+    tab.click("Save")
+    expect tab.texts(css(".term")) == ["Keep apart from Drill"]
+  })
+}
+
 test "a new instrument can have needs, and list its customer's own" {
   play(() => {
     FeaturedLander { cy, .. } = featured_lander()
