@@ -73,6 +73,7 @@ pub fn affected(now: Lander, moves: [Move]) -> Lander {
 
   moving = now.instruments.filter(it => destination(it, moves) != it.deck_id)
   ends = moving.map(it => it.deck_id) + moving.map(it => destination(it, moves))
+  prove every deck in now.decks { ends.has(deck.id) == regroups(now, moves, deck.id) }
   decks = now.decks.filter(deck => ends.has(deck.id))
   instruments =
     now.instruments.filter(it => moving.has(it) or decks.any(deck => it.deck_id == deck.id))

@@ -152,6 +152,11 @@ fn check_name(db: State, id: Str, name: Str) {
 
 // This also puts the list in order, and drops any repeats.
 fn without_withdrawn(db: State, details: Details) -> Details {
+  claim result == Details { ..details, apart_from: result.apart_from }
+  claim every id: Text {
+    result.apart_from.has(id) == (details.apart_from.has(id) and db.instruments.row(id) is not none)
+  }
+
   listed = Set.of(details.apart_from)
   Details { ..details, apart_from: db.instruments.all().keys().filter(id => listed.has(id)) }
 }
