@@ -1,7 +1,7 @@
 # Notes
 
 ## Open questions
-None.
+- Should a customer's sheet have their neighbors' reasons? The ticket gives a sheet to everyone who's signed in, and doesn't say whose Reason cells are filled. Rule 8 hides those words, and the concern's form promises that "Only the engineers can read this". So a neighbor's sheet has the answer and an empty Reason. Showing more would mean changing both first.
 
 ## Rules that always hold
 1. A deck never carries more than its mass limit.
@@ -11,18 +11,20 @@ None.
 5. Only an instrument's customer can change its details, which include its needs and its list, or answer for it. Their answer stands until they change it, or the deck's group or figures change.
 6. Only an engineer can set up a deck, which includes its features, or put an instrument on one.
 7. An instrument is on one deck at most, and that deck exists.
-8. What a customer and the engineers write to each other is hidden from every other customer.
+8. What a customer and the engineers write to each other is hidden from every other customer. That includes a concern's reason in a sheet.
 9. The history is never rewritten.
 10. Nobody who has an instrument is made an engineer or an admin, and nobody enters an instrument or answers for one while they're either.
 11. A concern stays before the engineers until its own customer answers again, or the instrument leaves that deck.
 12. No instrument is on a deck that doesn't suit it, or on the same deck as one that it lists.
 13. Editing an instrument never moves another.
+14. Every figure and answer in a deck's sheet is what its page would show at that moment.
+15. Downloading a sheet changes nothing, adds nothing to the history, and mails nobody. Nobody who isn't signed in gets one.
 
 | Who | Sees | Does |
 |-|-|-|
 | A visitor | Nothing | Signs in, or resets their password |
-| A customer | Every instrument, deck and answer, with all features, needs and lists, the history, and the messages about their own instruments | Enters, edits and withdraws their own instruments. Accepts their companions, or raises a concern |
-| An integration engineer | All that, everyone's messages, everyone's email address, and who is disabled | Sets up decks, proposes groups, replies to messages, withdraws any instrument, and invites or disables customers |
+| A customer | Every instrument, deck and answer, with all features, needs and lists, the history, and the messages about their own instruments | Enters, edits and withdraws their own instruments. Accepts their companions, or raises a concern. Downloads any deck's sheet |
+| An integration engineer | All that, everyone's messages, everyone's email address, and who is disabled | Sets up decks, proposes groups, replies to messages, withdraws any instrument, downloads any deck's sheet, and invites or disables customers |
 | An admin | The same as an engineer | The same as an engineer, and gives out roles |
 
 ## Other rules
@@ -57,3 +59,7 @@ None.
 - In the drawing, a name that wouldn't fit on its instrument is on a flag above it.
 - An admin who tries to give a staff role to someone with an instrument, on a deck or not, is told why, and nothing changes.
 - Someone who is already staff and has instruments keeps them and their saved answers, and can still edit or withdraw them. They can't answer until they're a customer, which is the only role that they can be given.
+- "Download sheet" saves a CSV file of the deck as it's saved, named after the deck and the server's day in UTC. The browser replaces any character that a file's name can't have. A removed deck gives no file, and the person is told that there's no such deck.
+- A sheet has a heading, and then thirteen cells for each instrument, in the page's order. Figures are plain numbers, and Customer is never "Yours".
+- A sheet's Reason is what the customer wrote on raising the concern that the row shows, current or earlier. No later message replaces it, even one that's sent from a form for raising a concern while the row still says "Has a concern". Raising one after accepting, or after "Earlier concern", does.
+- In a sheet, text that would run as a formula gets an apostrophe in front. So does a part of a cell that would if the spreadsheet split cells by another separator, such as a line that starts with "- ". Nothing else is marked, so a spreadsheet may show the name 007 as 7.
