@@ -1,23 +1,7 @@
 // How far an instrument or a deck is from being agreed.
 import ../../share/figures { mass_unit, plain }
 import ../../share/lander { Group, Instrument }
-
-pub table Standing | label: Str        | tone: Literal {
-  unplaced         | "No deck yet"     | ""
-  waiting          | "Not answered"    | "warning"
-  concerned        | "Has a concern"   | "danger"
-  earlier_concern  | "Earlier concern" | "danger"
-  accepted         | "Accepted"        | "success"
-}
-
-pub fn standing(instrument: Instrument) -> Standing {
-  match instrument.answer {
-    some(:accepted) => :accepted
-    some(:concerned) => :concerned
-    none if instrument.has_earlier_concern => :earlier_concern
-    none => if instrument.deck_id is none { :unplaced } else { :waiting }
-  }
-}
+import ../../share/standings { standing }
 
 pub view InstrumentBadge(instrument: Instrument) {
   current = standing(instrument)

@@ -4,9 +4,9 @@ import icons { Icon }
 import extra/data_table { DataTable, column }
 import ../../share/figures { Amount }
 import ../../share/lander { Instrument, Lander }
+import ../../share/standings { Standing, standing }
 import ../../src/account
 import ../../src/overview
-import ./badges { Standing, standing }
 import ./layout { Shell }
 
 data Line {

@@ -3,7 +3,7 @@
 import ../../share/figures { Amount, mass_unit, plain }
 import ../../share/fit
 import ../../share/lander { Group, Instrument }
-import ./badges { Standing, standing }
+import ../../share/standings { Standing, standing }
 import ./meters { fraction }
 
 pub view LanderDrawing(groups: [Group]) {
