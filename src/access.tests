@@ -6,7 +6,7 @@ import ../share/features { ground_and_shade, views }
 import ../share/figures { sample }
 import ./account { joined, signed_in }
 import ./answers { Cast, acceptance, proposed, question }
-import ./decks { added_deck, change_features }
+import ./decks { added_deck, change_features, removal }
 import ./instruments { entered, new_figures, withdrawal }
 import ./main { play }
 import ./people { invited }
@@ -25,6 +25,7 @@ test "each route keeps users apart" with scenarios {
     :shared("/_calls/overview/get"),
     :shared("/_calls/overview/of_disabled_customers"),  // It's empty for them, as tested below.
     :shared("/_calls/history/recent"),
+    :shared("/_calls/sheets/of_deck"),
   ])
 }
 
@@ -106,6 +107,8 @@ fn set_up_users(name: Str) -> Customer {
   user.send(withdrawal(user, entered(user, "{name} spare")))
   (camera, deck) = (entered(user, "{name} camera"), added_deck(leaver, "{name} deck", 30))
   for has in [views, ground_and_shade] { _ = leaver.send(change_features(leaver, deck, has)) }
+  spare = added_deck(leaver, "{name} spare deck", 30)
+  leaver.send(removal(leaver, spare))
   user.send(Server.messages.send(drill, "{name} has a question"))
 
   // The first of each of these puts itself out of date, but the second can be sent again.

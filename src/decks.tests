@@ -26,6 +26,11 @@ pub fn change_limit(deck: Deck, mass_limit: Mass) -> calls.ExportCall<DeckDetail
   Server.decks.update(deck.id, Edit.of(was, DeckDetails { ..was, mass_limit }))
 }
 
+pub fn removal(person: TestClient, id: Str) -> calls.ExportCall<()> {
+  group = person.send(Server.overview.get()).group(id) else panic("it isn't listed")
+  Server.decks.remove(Seen.of(group.deck))
+}
+
 pub fn change_features(
   person: TestClient,
   id: Str,

@@ -1,9 +1,12 @@
 // One deck: its load, what each instrument gets from its neighbors, and who has accepted.
+import browser
 import fields
+import icons { Icon }
 import extra/data_table { column }
 import ../../share/lander { Group, Instrument }
 import ../../src/account
 import ../../src/overview
+import ../../src/sheets
 import ./answer_card { AnswerCard }
 import ./badges { DeckBadge, InstrumentBadge, InstrumentName }
 import ./history_list { HistoryList }
@@ -24,10 +27,20 @@ view DeckScreen(id: Text) at "/decks/{id}" in Shell {
 
 view DeckDetail(group: Group, is_staff: Bool) {
   <title>{group.deck.name}</title>
-  <hgroup>
-    <div class="row"><h1>{group.deck.name}</h1><DeckBadge group={group}/></div>
-    <p>"Each instrument's tolerance is checked against all its neighbors together."</p>
-  </hgroup>
+  <header>
+    <hgroup>
+      <div class="row"><h1>{group.deck.name}</h1><DeckBadge group={group}/></div>
+      <p>"Each instrument's tolerance is checked against all its neighbors together."</p>
+    </hgroup>
+    <button
+      on.click={
+        sheet = await Server.sheets.of_deck(group.deck.id)
+        Files.download(File([sheet.text], sheet.file_name, type: "text/csv"))
+      }
+    >
+      <Icon name={icons.download}/>"Download sheet"
+    </button>
+  </header>
   <DeckFeatures features={group.deck.features}/>
   for instrument in group.instruments if instrument.is_mine {
     <AnswerCard group={group} instrument={instrument} is_staff={is_staff}/>

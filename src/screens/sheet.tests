@@ -1,0 +1,75 @@
+// "Download sheet", on a deck's page.
+import test_tabs { BrowserTab }
+import server/scenarios { checkpoint, move_clock, wait }
+import /src/decks { removal }
+import /src/history
+import /src/main { play }
+import /src/overview
+import /src/proposals { place }
+import /src/sheets { Review, before_review, file_with }
+import ./planner { choose }
+
+with scenarios, test_tabs
+
+// The name and the text of each file that the tab has saved.
+fn files(tab: BrowserTab) -> List<(Text, Text)> {
+  tab.downloads().map(it => (it.name, it.body.utf8() else panic("it isn't UTF-8")))
+}
+
+test "a customer and an engineer with an unsent plan get the deck as it's saved, and nothing changes" {
+  play(() => {
+    move_clock(-1248h)  // from 1 March to 8 January
+    Review { eve, ann, top, .. } = before_review()
+    wait(1m)
+    (lander, events) =
+      (eve.send(Server.overview.get()), eve.send(Server.history.recent(none, none)))
+    since = checkpoint()
+    office = eve.open_tab("/planner")
+    choose(office, "Mirror", "Belly Fits")
+    office.visit("/decks/{top}")
+    expected = file_with([
+      "Top,40,Camera,Ann,5,1.5,4,10,2,6.5,8,Accepted,",
+      "Top,40,Mirror,Bo,12.5,0,5.5,6,0.5,8,20,Accepted,",
+      "Top,40,Drill,Cy,18,4,1.5,1200,6,2.5,30,Accepted,",
+    ])
+    for tab in [ann.open_tab("/decks/{top}"), office] {
+      tab.click("Download sheet")
+      expect files(tab) == [("Top 2027-01-08.csv", expected)]
+      expect tab.is_visible("Agreed")
+    }
+
+    wait(1m)
+    expect eve.send(Server.overview.get()) == lander
+    expect eve.send(Server.history.recent(none, none)) == events
+    for name in ["ann", "bo", "cy", "eve", "admin"] {
+      expect since.outgoing_calls("MAIL {name}@example.com").is_empty()
+    }
+  })
+}
+
+test "a second download has the day and the deck as they are by then" {
+  play(() => {
+    Review { eve, cy, belly, mirror, .. } = before_review()
+    tab = cy.open_tab("/decks/{belly}")
+    tab.click("Download sheet")
+    move_clock(15h)  // to just after midnight in UTC
+    place(eve, belly, [mirror])
+    tab.click("Download sheet")
+    expect files(tab) == [
+      ("Belly 2027-03-01.csv", file_with([])),
+      ("Belly 2027-03-02.csv", file_with(["Belly,20,Mirror,Bo,12.5,0,0,6,0.5,0,20,Not answered,"])),
+    ]
+  })
+}
+
+test "a deck that's removed just as its sheet is asked for gives no file, and the page says why" {
+  play(() => {
+    Review { eve, cy, belly, .. } = before_review()
+    tab = cy.open_tab("/decks/{belly}")
+    tab.set_network(:late_request(5s), only: "sheets/of_deck")
+    tab.click("Download sheet")
+    eve.send(removal(eve, belly))
+    wait(6s)
+    expect files(tab).is_empty() and tab.screen().contains("There's no such deck.")
+  })
+}

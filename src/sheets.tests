@@ -1,0 +1,129 @@
+import calls { Edit }
+import server/scenarios { TestClient, anonymous, checkpoint }
+import ../share/figures { sample }
+import ../share/lander { DeckDetails, Details, Name }
+import ./account { mailed_code, signed_in }
+import ./answers { acceptance, question }
+import ./decks { added_deck, engineer, removal }
+import ./instruments { entered, shown }
+import ./main { play }
+import ./people { invited }
+import ./proposals { place }
+import ./reset
+
+with scenarios
+
+pub data Review {
+  eve: TestClient,
+  ann: TestClient,
+  bo: TestClient,
+  cy: TestClient,
+  top: Text,
+  belly: Text,
+  camera: Text,
+  mirror: Text,
+  drill: Text,
+}
+
+// Ann's camera, Bo's mirror and Cy's drill have all accepted the top deck. Eve is the engineer.
+pub fn before_review() -> Review {
+  (eve, ann, bo, cy) = (engineer(), invited("Ann").0, invited("Bo").0, invited("Cy").0)
+  (top, belly) = (added_deck(eve, "Top", 40), added_deck(eve, "Belly", 20))
+  camera = entered(ann, "Camera", sample(5, 1.5, 10, 2, 8))
+  mirror = entered(bo, "Mirror", sample(12.5, 0, 6, 0.5, 20))
+  drill = entered(cy, "Drill", sample(18, 4, 1200, 6, 30))
+  place(eve, top, [drill, camera, mirror])
+  for (customer, id) in [(ann, camera), (bo, mirror), (cy, drill)] {
+    customer.send(acceptance(customer, id))
+  }
+
+  Review { eve, ann, bo, cy, top, belly, camera, mirror, drill }
+}
+
+// The whole of a file that has these rows.
+pub fn file_with(rows: [Str]) -> Text {
+  "\u{feff}Deck,Deck limit (MU),Instrument,Customer,Mass (MU),Heat given off (HU),Heat from neighbors (HU),Heat tolerated (HU),Noise given off (NU),Noise from neighbors (NU),Noise tolerated (NU),Answer,Reason\r\n"
+    + rows.map(it => "{it}\r\n").join("")
+}
+
+fn sheet(person: TestClient, deck_id: Str) -> Text {
+  person.send(Server.sheets.of_deck(deck_id)).text
+}
+
+// The cells of each row under the heading.
+pub fn cells(person: TestClient, deck_id: Str) -> List<List<Text>> {
+  csv.rows(sheet(person, deck_id), ',')[1..]
+}
+
+fn raise_concern(customer: TestClient, id: Str, reason: Str) {
+  customer.send(Server.answers.raise_concern(question(customer, id), reason))
+}
+
+fn rename(customer: TestClient, id: Str, name: Name) {
+  was = shown(customer, id).details()
+  _ = customer.send(Server.instruments.update(id, Edit.of(was, Details { ..was, name })))
+}
+
+test "a move changes both decks' sheets, and leaves a concern behind" {
+  play(() => {
+    Review { eve, bo, top, belly, mirror, .. } = before_review()
+    raise_concern(bo, mirror, "Too dusty.")
+    place(eve, belly, [mirror])
+    expect sheet(eve, top) == file_with([
+      "Top,40,Camera,Ann,5,1.5,4,10,2,6,8,Not answered,",
+      "Top,40,Drill,Cy,18,4,1.5,1200,6,2,30,Not answered,",
+    ])
+    expect sheet(eve, belly) == file_with(["Belly,20,Mirror,Bo,12.5,0,0,6,0.5,0,20,Not answered,"])
+  })
+}
+
+test "commas, quotation marks and accents come through, and a formula doesn't run" {
+  play(() => {
+    Review { eve, ann, cy, top, camera, drill, .. } = before_review()
+    rename(ann, camera, `Caméra "B", wide`)
+    rename(cy, drill, "=1+1")
+    was = DeckDetails { name: "Top", mass_limit: 40 }
+    _ = eve.send(Server.decks.update(top, Edit.of(was, DeckDetails { ..was, name: "Fore/aft" })))
+
+    rows = cells(eve, top)
+    expect rows.map(it => it.size) == [13, 13, 13] and rows.all(it => it[0] == "Fore/aft")
+    expect rows.map(it => it[2]) == [`Caméra "B", wide`, "Mirror", "'=1+1"]
+  })
+}
+
+test "nor does a formula in the name of a deck or a customer" {
+  play(() => {
+    name = each("=A1", "+A1", "-A1", "@A1")
+    (eve, ann) = (engineer(), invited_as(name))
+    deck = added_deck(eve, name, 1_000_000)
+    place(eve, deck, [entered(ann, "007", sample(1_000_000, 0.1, 0, 0, 999_999.9))])
+    expect cells(eve, deck).map(it => it.join("|"))
+      == ["'{name}|1000000|007|'{name}|1000000|0.1|0|0|0|0|999999.9|Not answered|"]
+  })
+}
+
+fn invited_as(name: Str) -> TestClient {
+  since = checkpoint()
+  signed_in("admin").send(Server.people.invite(name, "ann@example.com", :customer))
+  anonymous().send(Server.reset.set_password(mailed_code("ann", since), "a-password"))
+  signed_in("ann")
+}
+
+test "an empty deck gives just the heading, and a removed one gives no file" {
+  play(() => {
+    Review { eve, cy, belly, .. } = before_review()
+    expect sheet(cy, belly) == file_with([])
+    eve.send(removal(eve, belly))
+    expect sheet(cy, belly) fails e and e.message.starts_with("There's no such deck.")
+  })
+}
+
+test "neither a visitor nor a disabled customer gets a sheet" {
+  play(() => {
+    Review { eve, ann, top, .. } = before_review()
+    eve.send(Server.people.set_disabled(people.id_of(eve, "Ann"), true))
+    for person in [anonymous(), ann] {
+      expect person.send(Server.sheets.of_deck(top)) fails e and e.kind is :signed_out
+    }
+  })
+}
