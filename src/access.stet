@@ -109,6 +109,10 @@ pub spec fn may_discuss(db: State, user: User, id: Str) -> Bool {
     and (it.owner_id == user.id or user.role >= Role.engineer.rank())
 }
 
+pub fn can_discuss(db: State, user: User, id: Str) -> Bool {
+  db.instruments.get(id) is some(it) and refusal(:discuss, owns(user, it), is_staff(user)) is none
+}
+
 pub fn messages(db: State, user: User, instrument_id: Str) -> List<Message> {
   claim if db.are_messages_filed() { result.is_empty() or may_discuss(db, user, instrument_id) }
   claim if db.are_messages_filed() and may_discuss(db, user, instrument_id) {

@@ -25,7 +25,7 @@ test "each route keeps users apart" with scenarios {
     :shared("/_calls/overview/get"),
     :shared("/_calls/overview/of_disabled_customers"),  // It's empty for them, as tested below.
     :shared("/_calls/history/recent"),
-    :shared("/_calls/sheets/of_deck"),
+    :shared("/_calls/sheets/of_deck"),  // It has no neighbor's reason, as tested below.
   ])
 }
 

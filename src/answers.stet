@@ -28,12 +28,16 @@ export mutation raise_concern(
   claim if succeeds { is_answered(db, seen.value, :concerned) }
   claim keeps_other_answers(old db, db, seen.value.instrument_id)
   claim if succeeds {
-    messages.is_appended(old db, db, tx, seen.value.instrument_id, reason)
+    is_new = (old db).answer_for(seen.value.instrument_id) is not some(:concerned)
+    messages.is_appended(old db, db, tx, seen.value.instrument_id, reason, is_new)
   }
 
   id = seen.value.instrument_id
   give(edit db, edit tx, user, seen, :concerned)
-  messages.append(edit db, tx, id, access.instrument(db, user, id, :discuss), reason)
+
+  // If the concern already stands, this is just one more message about it.
+  is_reason = seen.value.answer is not some(:concerned)
+  messages.append(edit db, tx, id, access.instrument(db, user, id, :discuss), reason, is_reason: is_reason)
 }
 
 fn give(edit db: State, edit tx: Tx, user: User, seen: Seen<Question>, answer: Answer) {

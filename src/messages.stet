@@ -43,23 +43,43 @@ export query latest(user: User, db: State) -> List<Latest> {
   found.sorted_by(it => it.message.at).reversed()
 }
 
+// What the customer wrote on raising this instrument's latest concern, if the user may read it.
+pub fn reason(db: State, user: User, id: Str) -> Text? {
+  if not access.can_discuss(db, user, id) { return none }
+  access.messages(db, user, id).last_where(it => it.is_reason)?.text
+}
+
 export mutation send(user: User, edit db: State, edit tx: Tx, id: Text, text: MessageText) {
   claim succeeds == access.may_discuss(old db, user, id)
-  claim if succeeds { is_appended(old db, db, tx, id, text) }
+  claim if succeeds { is_appended(old db, db, tx, id, text, false) }
 
   append(edit db, tx, id, access.instrument(db, user, id, :discuss), text)
 }
 
 // A thread numbers its own messages. With `tx.new_id`, the gaps in public ids would count them.
-pub fn append(edit db: State, tx: Tx, id: Str, instrument: Instrument, text: MessageText) {
-  message = state.Message { author_id: tx.user_id, text, at: tx.now }
+pub fn append(
+  edit db: State,
+  tx: Tx,
+  id: Str,
+  instrument: Instrument,
+  text: MessageText,
+  is_reason: Bool = false,
+) {
+  message = state.Message { author_id: tx.user_id, text, at: tx.now, is_reason }
   db.messages.insert((id, db.messages.count_under(id)), Private(instrument.owner_id, message))
 }
 
 // Whether just this message has been added, at the end of the instrument's thread.
-pub spec fn is_appended(before: State, after: State, tx: Tx, id: Text, text: MessageText) -> Bool {
+pub spec fn is_appended(
+  before: State,
+  after: State,
+  tx: Tx,
+  id: Text,
+  text: MessageText,
+  is_reason: Bool,
+) -> Bool {
   key = (id, before.messages.count_under(id))
-  message = state.Message { author_id: tx.user_id, text, at: tx.now }
+  message = state.Message { author_id: tx.user_id, text, at: tx.now, is_reason }
   before.instruments.row(id) is some(instrument)
     and after.messages.row(key) == Private(instrument.owner_id, message)
     and after.messages.differs_only_at(before.messages, key)

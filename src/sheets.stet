@@ -8,6 +8,7 @@ import ../share/figures { plain }
 import ../share/fit
 import ../share/lander { Group }
 import ../share/standings { standing }
+import ./messages
 import ./overview
 import ./state { State }
 
@@ -39,15 +40,16 @@ export query of_deck(user: User, db: State, now: Now, id: Text) -> Sheet {
 
   var writer = csv.Writer.for_people(',')
   writer.write_row(heading)
-  for at in 0..group.instruments.size { writer.write_row(row(group, at)) }
+  for at in 0..group.instruments.size { writer.write_row(row(db, user, group, at)) }
   Sheet {
     file_name: "{group.deck.name} {time.date(now)}.csv",
     text: byte_order_mark + writer.take_text(),
   }
 }
 
-fn row(group: Group, at: Size) -> List<Text> {
+fn row(db: State, user: User, group: Group, at: Size) -> List<Text> {
   (instrument, aboard) = (group.instruments[at], group.figures())
+  reason = if instrument.has_concern() { messages.reason(db, user, instrument.id) } else { none }
   [
     group.deck.name,
     plain(group.deck.mass_limit),
@@ -61,6 +63,6 @@ fn row(group: Group, at: Size) -> List<Text> {
     plain(fit.exposure(aboard, at, :noise)),
     plain(instrument.figures.noise_tolerance),
     standing(instrument).label,
-    "",
+    reason else "",
   ]
 }

@@ -1,11 +1,11 @@
 import calls { Edit }
-import server/scenarios { TestClient, anonymous, checkpoint }
+import server/scenarios { TestClient, anonymous, checkpoint, kill, start }
 import ../share/figures { sample }
 import ../share/lander { DeckDetails, Details, Name }
 import ./account { mailed_code, signed_in }
 import ./answers { acceptance, question }
 import ./decks { added_deck, engineer, removal }
-import ./instruments { entered, shown }
+import ./instruments { entered, new_figures, shown }
 import ./main { play }
 import ./people { invited }
 import ./proposals { place }
@@ -64,6 +64,66 @@ fn rename(customer: TestClient, id: Str, name: Name) {
   _ = customer.send(Server.instruments.update(id, Edit.of(was, Details { ..was, name })))
 }
 
+test "a reason isn't mixed up with the messages around it, and a neighbor doesn't get it" {
+  play(() => {
+    Review { eve, ann, bo, top, mirror, .. } = before_review()
+    bo.send(Server.messages.send(mirror, "When is the review?"))
+    raise_concern(bo, mirror, "Too dusty, we think.")
+    eve.send(Server.messages.send(mirror, "We will look."))
+    bo.send(Server.messages.send(mirror, "Any news?"))
+    if each(false, true) {
+      kill()
+      start([])
+    }
+
+    for person in [eve, bo] {
+      expect sheet(person, top).lines()[2]
+        == `Top,40,Mirror,Bo,12.5,0,5.5,6,0.5,8,20,Has a concern,"Too dusty, we think."`
+    }
+
+    expect sheet(ann, top).lines()[2] == "Top,40,Mirror,Bo,12.5,0,5.5,6,0.5,8,20,Has a concern,"
+  })
+}
+
+test "an earlier concern keeps its reason, until its customer answers again" {
+  play(() => {
+    Review { eve, ann, bo, cy, top, mirror, drill, .. } = before_review()
+    raise_concern(bo, mirror, "Too dusty.")
+    _ = cy.send(new_figures(cy, drill, sample(18, 3, 1200, 6, 30)))
+    expect sheet(eve, top) == file_with([
+      "Top,40,Camera,Ann,5,1.5,3,10,2,6.5,8,Not answered,",
+      "Top,40,Mirror,Bo,12.5,0,4.5,6,0.5,8,20,Earlier concern,Too dusty.",
+      "Top,40,Drill,Cy,18,3,1.5,1200,6,2.5,30,Not answered,",
+    ])
+    expect sheet(ann, top).lines()[2].ends_with(",Earlier concern,")
+
+    if each(false, true) {
+      bo.send(acceptance(bo, mirror))
+      expect sheet(eve, top).lines()[2].ends_with(",Accepted,")
+    }
+
+    raise_concern(bo, mirror, "Still dusty.")
+    expect sheet(eve, top).lines()[2].ends_with(",Has a concern,Still dusty.")
+  })
+}
+
+test "raising a concern that already stands doesn't replace its reason" {
+  play(() => {
+    Review { eve, bo, top, mirror, .. } = before_review()
+    for reason in ["Too dusty.", "Did you get that?"] { raise_concern(bo, mirror, reason) }
+    expect cells(eve, top)[1][12] == "Too dusty."
+  })
+}
+
+test "a reason doesn't run as a formula, even if the spreadsheet splits it at a line break" {
+  play(() => {
+    Review { eve, ann, bo, top, camera, mirror, .. } = before_review()
+    raise_concern(ann, camera, "=1+1")
+    raise_concern(bo, mirror, "Two things:\n- dust")
+    expect cells(eve, top).map(it => it[12]) == ["'=1+1", "Two things:\n'- dust", ""]
+  })
+}
+
 test "a move changes both decks' sheets, and leaves a concern behind" {
   play(() => {
     Review { eve, bo, top, belly, mirror, .. } = before_review()
@@ -77,17 +137,19 @@ test "a move changes both decks' sheets, and leaves a concern behind" {
   })
 }
 
-test "commas, quotation marks and accents come through, and a formula doesn't run" {
+test "commas, quotation marks, accents and line breaks come through, and a formula doesn't run" {
   play(() => {
-    Review { eve, ann, cy, top, camera, drill, .. } = before_review()
+    Review { eve, ann, bo, cy, top, camera, mirror, drill, .. } = before_review()
     rename(ann, camera, `Caméra "B", wide`)
     rename(cy, drill, "=1+1")
     was = DeckDetails { name: "Top", mass_limit: 40 }
     _ = eve.send(Server.decks.update(top, Edit.of(was, DeckDetails { ..was, name: "Fore/aft" })))
+    raise_concern(bo, mirror, "Too dusty.\nToo loud.")
 
     rows = cells(eve, top)
     expect rows.map(it => it.size) == [13, 13, 13] and rows.all(it => it[0] == "Fore/aft")
     expect rows.map(it => it[2]) == [`Caméra "B", wide`, "Mirror", "'=1+1"]
+    expect rows.map(it => it[12]) == ["", "Too dusty.\nToo loud.", ""]
   })
 }
 

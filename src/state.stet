@@ -78,7 +78,12 @@ pub EventIndexes is store.Indexes<Text, Event> {
 pub type MessageText = Text
   where not it.is_blank() and it.char_count() <= 2_000, "Write a message of up to 2,000 characters."
 
-pub data Message { author_id: Text, text: MessageText, at: Moment }
+pub data Message {
+  author_id: Text,
+  text: MessageText,
+  at: Moment,
+  is_reason: Bool = false,  // whether it was written on raising a concern
+}
 
 pub type State {
   // By user id. Show these to others, and not email addresses.
