@@ -102,6 +102,11 @@ pub fn events(
   }
 }
 
+pub fn last_concern_raised(db: State, _user: User, instrument_id: Str) -> Event? {
+  about = db.events.all_with_key(it => it.about, instrument_id).values()
+  about.last_where(it => it.what is :answered(:concerned))
+}
+
 // ## Messages
 
 pub spec fn may_discuss(db: State, user: User, id: Str) -> Bool {

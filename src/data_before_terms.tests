@@ -4,6 +4,7 @@ import test_tabs { css }
 import server/scenarios
 import ../share/features { Features, sky }
 import ../share/lander { Answer }
+import ./answers { question }
 import ./decks { change_features }
 import ./earlier_data { returned }
 import ./instruments { new_list, new_needs }
@@ -11,6 +12,7 @@ import ./main { play_with_files }
 import ./messages
 import ./overview
 import ./proposals { loads }
+import ./sheets { cells }
 
 const state_0: [u8] = embed "../test/data_before_terms/state.0"
 const state_1: [u8] = embed "../test/data_before_terms/state.1"
@@ -59,5 +61,20 @@ test "a lander that was saved with no terms opens as it was, and can be given so
     _ = ann.send(new_needs(ann, camera.id, sky))
     _ = ann.send(new_list(ann, camera.id, [mirror.id]))
     expect loads(admin) == ["Mirror", ""]
+  })
+}
+
+test "a sheet has the reason for a concern that was saved before reasons were marked"
+    with scenarios {
+  play_on_saved_data(() => {
+    (admin, ann, bo) = (returned("admin"), returned("ann"), returned("bo"))
+    saved = admin.send(Server.overview.get())
+    (top, mirror) = (saved.decks[0].id, saved.instruments[1].id)
+    bo.send(Server.messages.send(mirror, "Any news?"))
+    expect [admin, bo, ann].map(person => cells(person, top)[1][11..].join(": "))
+      == ["Earlier concern: Too dusty.", "Earlier concern: Too dusty.", "Earlier concern: "]
+
+    bo.send(Server.answers.raise_concern(question(bo, mirror), "Still dusty."))
+    expect cells(admin, top)[1][11..].join(": ") == "Has a concern: Still dusty."
   })
 }

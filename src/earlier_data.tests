@@ -10,6 +10,7 @@ import ./main { play_with_files }
 import ./overview
 import ./people
 import ./reset
+import ./sheets { cells }
 import ./small_lander { modest }
 
 with scenarios, test_tabs
@@ -72,5 +73,13 @@ test "a concern that an earlier release saved outlasts a change to its deck" {
     ann = returned("ann")
     _ = ann.send(new_figures(ann, camera_of(ann), modest(6)))
     expect ann.open_tab("/").texts(css("aside .list .badge")) == ["Earlier concern"]
+  })
+}
+
+test "a sheet has the reason for that concern" {
+  play_on_earlier_data(() => {
+    admin = returned("admin")
+    rows = cells(admin, admin.send(Server.overview.get()).decks[0].id)
+    expect rows.map(it => it[11..].join(": ")) == ["Accepted: ", "Has a concern: Too dusty."]
   })
 }

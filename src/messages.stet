@@ -3,7 +3,7 @@ import server/backend { Tx, User }
 import server/private_rows { Private }
 import ./access
 import ./account
-import ./state { Instrument, State }
+import ./state { Event, Instrument, State }
 
 pub type MessageText = state.MessageText
 
@@ -46,7 +46,17 @@ export query latest(user: User, db: State) -> List<Latest> {
 // What the customer wrote on raising this instrument's latest concern, if the user may read it.
 pub fn reason(db: State, user: User, id: Str) -> Text? {
   if not access.can_discuss(db, user, id) { return none }
-  access.messages(db, user, id).last_where(it => it.is_reason)?.text
+  saved = access.messages(db, user, id)
+  if saved.last_where(it => it.is_reason) is some(marked) { return marked.text }
+  unmarked_reason(saved, try access.last_concern_raised(db, user, id))
+}
+
+// Earlier releases marked no message, but gave a reason the same author and time as its entry in
+// the history. If a second message has those too, there's no telling which it was.
+fn unmarked_reason(saved: [state.Message], raised: Event) -> Text? {
+  [only] =
+    saved.filter(it => it.author_id == raised.actor_id and it.at == raised.at) else return none
+  only.text
 }
 
 export mutation send(user: User, edit db: State, edit tx: Tx, id: Text, text: MessageText) {

@@ -1,4 +1,6 @@
 import server/scenarios { TestClient, wait }
+import ../share/figures { sample }
+import ../share/lander { Happening }
 import ./answers { Cast, acceptance, accepted, agreed, proposed, question }
 import ./instruments { withdrawal }
 import ./main { play }
@@ -53,4 +55,55 @@ test "withdrawing an instrument leaves its customer's other threads" with scenar
     bo.send(withdrawal(bo, camera))
     expect inbox(eve) == ["Mirror: Hello"]
   })
+}
+
+// Bo's mirror, as an earlier release would have saved it. The numbers are milliseconds.
+fn unmarked(happenings: [(Int, Happening)], written: [(Int, Str, Str)]) -> State {
+  var db = State {}
+  db.instruments.insert("mirror", Instrument {
+    owner_id: "bo",
+    name: "Mirror",
+    description: "",
+    figures: sample(),
+  })
+
+  for i, (ms, what) in happenings {
+    db.events.insert("{i}", Event {
+      at: Moment.epoch() + Duration.from_ms(ms),
+      actor_id: "bo",
+      what,
+      instrument_id: "mirror",
+      instrument_name: "Mirror",
+      deck_id: "top",
+      deck_name: "Top",
+      cleared: 0,
+    })
+  }
+
+  for i, (ms, author_id, text) in written {
+    message = state.Message { author_id, text, at: Moment.epoch() + Duration.from_ms(ms) }
+    db.messages.insert(("mirror", i), Private("bo", message))
+  }
+
+  db
+}
+
+test "an unmarked reason is what its customer wrote just as the latest concern was raised" {
+  db = unmarked(
+    [
+      (1, :answered(:concerned)), (2, :answered(:accepted)), (5, :answered(:concerned)),
+      (6, :changed(sample(), sample(9))),
+    ],
+    [
+      (1, "bo", "Too dusty."), (4, "bo", "When?"), (5, "eve", "Soon."), (5, "bo", "Still dusty."),
+      (6, "bo", "Any news?"),
+    ],
+  )
+  expect reason(db, backend.fake_user("bo"), "mirror") == "Still dusty."
+  expect reason(db, backend.fake_user("ann"), "mirror") is none
+}
+
+test "an unmarked reason isn't guessed, if two messages could be it" {
+  db = unmarked([(5, :answered(:concerned))], [(5, "bo", "Too dusty."), (5, "bo", "Any news?")])
+  expect reason(db, backend.fake_user("bo"), "mirror") is none
 }

@@ -82,7 +82,9 @@ pub data Message {
   author_id: Text,
   text: MessageText,
   at: Moment,
-  is_reason: Bool = false,  // whether it was written on raising a concern
+
+  // Whether it was written on raising a concern. Earlier releases left this false.
+  is_reason: Bool = false,
 }
 
 pub type State {
