@@ -4,21 +4,24 @@ import calls { Edit }
 import server/scenarios { Checkpoint, TestClient, checkpoint, kill, last_as_reply, start, wait }
 import ../share/features { Features, ground, sky, views }
 import ../share/figures { Amount, sample }
-import ../share/lander { Answer, Instrument, Lander }
+import ../share/lander { Answer, Deck, Instrument, Lander }
 import ../share/matching
 import ./answers { Cast, agreed, question }
 import ./any_order { is_safe }
 import ./decks { change_features, change_limit }
 import ./instruments { withdrawal }
 import ./main { play }
+import ./messages
 import ./overview
 import ./proposals { moves_to, proposal }
+import ./sheets { cells }
 
 type Choice = Int where 0 <= it <= 2
 type Small = Int where 1 <= it <= 16
 
 type Step =
   | answer(Choice, Answer)
+  | write(Choice)
   | propose([Choice; 3])
   | change(Choice, [Small; 5])
   | save_again(Choice)
@@ -43,6 +46,12 @@ test "the server agrees with a plain model of the rules" (steps: [Step; 20]) wit
       real = cast.eve.send(Server.overview.get())
       expect real.instruments == model.lander.instruments
       expect real.decks.map(it => it.details()) == model.lander.decks.map(it => it.details())
+      for deck in model.lander.decks {
+        for (name, person) in [("eve", cast.eve), ("ann", cast.ann)] {
+          expect cells(person, deck.id) == model.sheet(deck, name)
+        }
+      }
+
       wait(1m)
       for customer in ["ann", "bo"] { check_mail(customer, actor, was, model.lander, since) }
     }
@@ -68,12 +77,56 @@ fn check_mail(customer: Str, actor: Str, was: Lander, now: Lander, since: Checkp
 }
 
 // Each method sends its call to the server, and changes `lander` as the rules say.
-type Model { cast: Cast, lander: Lander }
+type Model {
+  cast: Cast,
+  lander: Lander,
+  reasons: Map<Text, Text> = Map(),  // for each instrument's latest concern
+  concerns_sent: Int = 0,
+}
+
+// The rows that `reader` should get.
+fn Model.sheet(self, deck: Deck, reader: Str) -> List<List<Text>> {
+  aboard = @lander.instruments.filter(it => it.deck_id == deck.id)
+  aboard.map(it => {
+    (own, others) = (it.figures, aboard.filter(other => other.id != it.id))
+    answer = match (it.answer, it.has_earlier_concern) {
+      (some(:accepted), _) => "Accepted"
+      (some(:concerned), _) => "Has a concern"
+      (none, true) => "Earlier concern"
+      (none, false) => "Not answered"
+    }
+
+    has_reason = answer.ends_with("concern") and (reader == "eve" or reader == it.customer)
+    [
+      deck.name,
+      written(deck.mass_limit.units),
+      it.name,
+      it.customer,
+      written(own.mass.units),
+      written(own.heat.units),
+      written(others.sum(other => other.figures.heat.units)),
+      written(own.heat_tolerance.units),
+      written(own.noise.units),
+      written(others.sum(other => other.figures.noise.units)),
+      written(own.noise_tolerance.units),
+      answer,
+      if has_reason { @reasons.get(it.id) else panic("it was raised") } else { "" },
+    ]
+  })
+}
+
+fn written(tenths: Int) -> Text {
+  if tenths % 10 == 0 { "{tenths / 10}" } else { "{tenths / 10}.{tenths % 10}" }
+}
 
 fn Model.play_step(edit self, step: Step) {
   count = @lander.instruments.size
   match step {
     :answer(which, answer) => @answer(which % count, answer)
+    :write(which) => {
+      id = @lander.instruments[which % count].id
+      @owner(id).send(Server.messages.send(id, "Any news?"))
+    }
     :propose(choices) => @propose(choices[..count])
     :change(which, numbers) => {
       n = numbers.map(number => Amount.units(10 * number))
@@ -109,6 +162,7 @@ fn Model.play_step(edit self, step: Step) {
 fn Model.actor(self, step: Step) -> Text {
   match step {
     :answer(which, _)
+      | :write(which)
       | :change(which, _)
       | :save_again(which)
       | :ask(which, _, _, _)
@@ -138,10 +192,16 @@ fn Model.answer(edit self, at: Size, answer: Answer) {
   if @lander.instruments[at].deck_id is none { return }
   id = copy @lander.instruments[at].id
   asked = question(@owner(id), id)
+  reason = "Worry {@concerns_sent}"
   @owner(id).send(match answer {
     :accepted => Server.answers.accept(asked)
-    :concerned => Server.answers.raise_concern(asked, "Why?")
+    :concerned => Server.answers.raise_concern(asked, reason)
   })
+
+  if answer is :concerned {
+    @concerns_sent += 1
+    if @lander.instruments[at].answer is not some(:concerned) { @reasons[id] = reason }
+  }
 
   @lander.instruments[at].answer = answer
   @lander.instruments[at].has_earlier_concern = false

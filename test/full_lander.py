@@ -1,8 +1,9 @@
 #!/usr/bin/env python3
 # Loads the built server with far more than a lander carries: 200 instruments with the longest
 # texts, proposed for one deck in one call, and a thread of 2,000 of the longest messages. Then
-# they're split between two decks, each listing all those on the other.
-import json, os, re, subprocess, time, timeit, urllib.error, urllib.request
+# they're split between two decks, each listing all those on the other. On the way, the deck's sheet
+# is downloaded, with the longest reason in every row.
+import csv, io, json, os, re, subprocess, time, timeit, urllib.error, urllib.request
 
 COUNT = 200
 HOME_QUERIES = ["overview/get", "overview/of_disabled_customers", "history/recent", "messages/latest"]
@@ -80,6 +81,26 @@ def fill_one_deck(admin, ann):
     assert [it.get("deck_id") for it in ann.call("overview/get")["instruments"]] == [deck] * COUNT
 
 
+def sheet_rows(client, deck):
+    text = client.call("sheets/of_deck", id=deck["id"])["text"]
+    return list(csv.reader(io.StringIO(text, newline="")))[1:]
+
+
+def download_full_sheet(admin, ann, bo):
+    lander = ann.call("overview/get")
+    deck, reason = lander["decks"][0], '🌒", \né' * 333 + "!!"
+    for it in lander["instruments"]:
+        seen = {"instrument_id": it["id"], "deck_id": deck["id"], "round": deck["round"]}
+        ann.call("answers/raise_concern", seen=seen, reason=reason)
+    noise = sum(range(COUNT))
+    for client, shown in [(admin, reason), (ann, reason), (bo, "")]:
+        expected = [
+            ["Top", 1_000_000, f"{n:040}", "ann", 5000, 1, COUNT - 1, COUNT - 1, n, noise - n, 1_000_000, "Has a concern", shown]
+            for n in range(COUNT)
+        ]
+        assert sheet_rows(client, deck) == [[str(cell) for cell in row] for row in expected]
+
+
 def edit(customer, instrument, **changes):
     was = {key: instrument[key] for key in ["name", "description", "figures", "needs", "apart_from"]}
     customer.call("instruments/update", id=instrument["id"], change={"was": was, "now": was | changes})
@@ -114,9 +135,10 @@ with open("server.log", "w") as log:
     try:
         wait_for_log("listening")
         admin = signed_in("admin")
-        ann = invited(admin, "ann")
-        write_long_thread(admin, ann, invited(admin, "bo"))
+        ann, bo = invited(admin, "ann"), invited(admin, "bo")
+        write_long_thread(admin, ann, bo)
         fill_one_deck(admin, ann)
+        download_full_sheet(admin, ann, bo)
         split_by_lists(admin, ann)
     finally:
         server.terminate()

@@ -1,5 +1,6 @@
 // "Download sheet", on a deck's page.
-import test_tabs { BrowserTab }
+import csv
+import test_tabs { BrowserTab, css }
 import server/scenarios { checkpoint, move_clock, wait }
 import /src/decks { removal }
 import /src/history
@@ -7,6 +8,7 @@ import /src/main { play }
 import /src/overview
 import /src/proposals { place }
 import /src/sheets { Review, before_review, file_with }
+import ./mission { planned }
 import ./planner { choose }
 
 with scenarios, test_tabs
@@ -43,6 +45,24 @@ test "a customer and an engineer with an unsent plan get the deck as it's saved,
     expect eve.send(Server.history.recent(none, none)) == events
     for name in ["ann", "bo", "cy", "eve", "admin"] {
       expect since.outgoing_calls("MAIL {name}@example.com").is_empty()
+    }
+  })
+}
+
+test "each deck's sheet reads as its page does" {
+  play(() => {
+    crew = planned()
+    for i, deck in crew.imani.send(Server.overview.get()).decks {
+      tab = crew.imani.open_tab("/decks/{deck.id}")
+      tab.click("Download sheet")
+      rows = csv.rows(files(tab)[i].1, ',')[1..]
+      expect rows.all(it => tab.has_text(css(".mass .reading"), " of {it[1]} MU"))
+      expect tab.texts(css("td .named a")) == rows.map(it => it[2])
+      expect tab.texts(css("td .named small")) == rows.map(it => "{it[3]} · {it[4]} MU")
+      expect tab.texts(css(".output > span")) == rows.flat_map(it => ["{it[5]} HU", "{it[8]} NU"])
+      expect tab.texts(css(".heat .reading")) == rows.map(it => "{it[6]} of {it[7]} HU")
+      expect tab.texts(css(".noise .reading")) == rows.map(it => "{it[9]} of {it[10]} NU")
+      expect tab.texts(css("td .badge")) == rows.map(it => it[11])
     }
   })
 }
