@@ -2,7 +2,7 @@
 import csv
 import test_tabs { BrowserTab, css }
 import server/scenarios { checkpoint, move_clock, wait }
-import /src/decks { removal }
+import /src/decks { added_deck, engineer, removal }
 import /src/history
 import /src/main { play }
 import /src/overview
@@ -79,6 +79,17 @@ test "a second download has the day and the deck as they are by then" {
       ("Belly 2027-03-01.csv", file_with([])),
       ("Belly 2027-03-02.csv", file_with(["Belly,20,Mirror,Bo,12.5,0,0,6,0.5,0,20,Not answered,"])),
     ]
+  })
+}
+
+test "a deck whose name has a slash and an accent can be downloaded" {
+  play(() => {
+    eve = engineer()
+    tab = eve.open_tab("/decks/{added_deck(eve, "Fore/aft é", 40)}")
+    tab.click("Download sheet")
+
+    // A real browser goes on to replace the slash.
+    expect files(tab) == [("Fore/aft é 2027-03-01.csv", file_with([]))]
   })
 }
 
