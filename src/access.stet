@@ -115,6 +115,8 @@ pub spec fn may_discuss(db: State, user: User, id: Str) -> Bool {
 }
 
 pub fn can_discuss(db: State, user: User, id: Str) -> Bool {
+  claim result == may_discuss(db, user, id)
+
   db.instruments.get(id) is some(it) and refusal(:discuss, owns(user, it), is_staff(user)) is none
 }
 

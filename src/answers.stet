@@ -37,7 +37,14 @@ export mutation raise_concern(
 
   // If the concern already stands, this is just one more message about it.
   is_reason = seen.value.answer is not some(:concerned)
-  messages.append(edit db, tx, id, access.instrument(db, user, id, :discuss), reason, is_reason: is_reason)
+  messages.append(
+    edit db,
+    tx,
+    id,
+    access.instrument(db, user, id, :discuss),
+    reason,
+    is_reason: is_reason,
+  )
 }
 
 fn give(edit db: State, edit tx: Tx, user: User, seen: Seen<Question>, answer: Answer) {

@@ -45,6 +45,8 @@ export query latest(user: User, db: State) -> List<Latest> {
 
 // What the customer wrote on raising this instrument's latest concern, if the user may read it.
 pub fn reason(db: State, user: User, id: Str) -> Text? {
+  claim result is none or access.may_discuss(db, user, id)
+
   if not access.can_discuss(db, user, id) { return none }
   saved = access.messages(db, user, id)
   if saved.last_where(it => it.is_reason) is some(marked) { return marked.text }

@@ -8,6 +8,7 @@ import ../share/figures { plain }
 import ../share/fit
 import ../share/lander { Group }
 import ../share/standings { standing }
+import ./access
 import ./messages
 import ./overview
 import ./state { State }
@@ -35,6 +36,8 @@ const heading: List<Text> = [
 const byte_order_mark = "\u{feff}"
 
 export query of_deck(user: User, db: State, now: Now, id: Text) -> Sheet {
+  claim if db.is_valid() { succeeds == (db.decks.row(id) is not none) }
+
   group = overview.lander_for(db, user).group(id)
     else fail calls.not_found("There's no such deck. It may have been removed.")
 
@@ -48,8 +51,22 @@ export query of_deck(user: User, db: State, now: Now, id: Text) -> Sheet {
 }
 
 fn row(db: State, user: User, group: Group, at: Size) -> List<Text> {
+  require at < group.instruments.size
+  claim result.size == 13
+
+  // Only a row that shows a concern has a reason, and only for someone who may read its thread.
+  claim result[12] == ""
+    or (result[11] is "Has a concern" | "Earlier concern"
+      and access.may_discuss(db, user, group.instruments[at].id))
+
   (instrument, aboard) = (group.instruments[at], group.figures())
-  reason = if instrument.has_concern() { messages.reason(db, user, instrument.id) } else { none }
+  answer = standing(instrument)
+  reason = if answer is :concerned | :earlier_concern {
+    messages.reason(db, user, instrument.id)
+  } else {
+    none
+  }
+
   [
     group.deck.name,
     plain(group.deck.mass_limit),
@@ -62,7 +79,7 @@ fn row(db: State, user: User, group: Group, at: Size) -> List<Text> {
     plain(instrument.figures.noise),
     plain(fit.exposure(aboard, at, :noise)),
     plain(instrument.figures.noise_tolerance),
-    standing(instrument).label,
+    answer.label,
     reason else "",
   ]
 }
