@@ -1,6 +1,6 @@
 # Good Neighbors on the Lander
 
-A web app that groups lunar payloads on shared mounting decks. Customers enter each instrument's mass, the heat and electrical noise that it gives off, and how much it tolerates. They can also say which features it needs of a deck, and list instruments that it must be kept apart from. The app shows whom it could share with, and what rules out the rest. An integration engineer tries groups on a planning board, or has them suggested, and proposes them. Each customer then accepts their companions, or raises a concern in private.
+A web app that groups lunar payloads on shared mounting decks. Customers enter each instrument's mass, the heat and electrical noise that it gives off, and how much it tolerates. They can also say which features it needs of a deck, and list instruments that it must be kept apart from. The app shows whom it could share with, and what rules out the rest. An integration engineer tries groups on a planning board, or has them suggested, and proposes them. Each customer then accepts their companions, or raises a concern in private. Anyone who is signed in can download a deck as a spreadsheet from its page.
 
 SPEC.md is the brief, and NOTES.md has the rules.
 
@@ -13,6 +13,8 @@ Open http://127.0.0.1:8080 and sign in as that admin. Add the decks under Planne
 There's no limit on what an invited customer saves, so invite only people whom you trust. A script can add about 5 MB of messages a second, until the server's memory is nearly full and it refuses everyone's additions. Withdrawing an instrument frees its messages, but nothing frees the history.
 
 Suggest searches in the engineer's tab, and starts to keep the page waiting at about 60 instruments, where a hard search took 0.2 to 0.4 s in Chromium. Crowded decks are the slowest: 200 instruments took about 1 s on four decks, 2 s on two, and 10 s on one. Needs and lists can add about half as much again. From about 15 instruments it may stop before it has tried every plan, and then says so.
+
+A deck's sheet has a concern's reason only for that customer and for staff, so an engineer's copy shouldn't be passed on to customers. For a concern that was saved before there were sheets, the reason is the message that its customer wrote in the same millisecond as the history says it was raised. If that isn't exactly one message, Reason is left empty, and the thread still has it.
 
 To work on it, use `stet run --watch`, `stet test --scripts` and `stet prove`. The tests need Node 22.15 or later, Chromium and Python 3.
 
@@ -43,10 +45,11 @@ To work on it, use `stet run --watch`, `stet test --scripts` and `stet prove`. T
 - The lander that people are sent has each saved deck and instrument once, with its saved figures, features, needs, list, place, answer and earlier concern. A deck counts as agreed exactly when it has instruments, and each has a saved acceptance.
 - An engineer's proposal is accepted exactly when it's up to date, names only instruments and decks that exist, names no instrument twice, and would leave every deck working. The places, answers and earlier concerns that are then saved are those of the planner's preview, and it clears as many acceptances as the planner counted.
 - The list of disabled customers' instruments is empty for anyone but staff.
+- Someone who is signed in gets a deck's sheet exactly when that deck exists. Each instrument's row is made with thirteen cells, and its Reason is empty unless it shows a concern and they're that instrument's customer or staff. What's in the cells, and writing them as CSV, are only tested.
 
 **Of private messages,** in src/messages.stet, src/access.stet and src/secrecy.stet:
 - A saved message can be opened by just one function, which does so only for its customer and for staff. Just those people can fetch its thread or write in it, and nobody else finds it among their latest messages.
-- A message, or the reason for a concern, is saved as it was sent, with its author and time, and no other is changed.
+- A message, or the reason for a concern, is saved as it was sent, with its author and time, and no other is changed. It's marked as a reason exactly when it raises a concern that isn't already the instrument's answer.
 - Another customer's messages make no difference to the lander, the history, or the refusal of that thread.
 
 The proofs trust Stet's store and its sign-in, and say nothing of a call that panics. They end at what the server replies and what share/ works out, so they don't cover what the page does with that.
@@ -66,11 +69,12 @@ The proofs trust Stet's store and its sign-in, and say nothing of a call that pa
 - Suggestions in each scope, with and without agreed decks, against every layout of five instruments on two decks, with and without needs and lists, and of six on three. On a large lander the search stops early, and says so. That it still saves a scarce deck is tested on landers of 20 to 30 instruments, and isn't certain on every one.
 - What's listed under "Needs an engineer", and finding the instruments whose customers are disabled.
 - That an earlier release's data still works, with its concerns and any staff who have instruments. src/earlier_data.tests and src/data_before_terms.tests each start on a store that one saved.
+- That a sheet has the page's figures and answers and the right reason, against the model and against the page, and for concerns that earlier releases saved. The same goes for its name, its quoting, its apostrophes, that downloading changes nothing and mails nobody, and that a visitor or a disabled person gets none. The tests read it back with CSV readers, and not with a spreadsheet.
 - Who is mailed, and about which instruments, against the same model.
 - Everything on the page: its figures, lists, wording, drawing and focus. src/screens/plan.tests compares the planner's unsent plan with a model.
 
 ## Finding your way
-- share/ is what both sides use: the figures, the features, the fit of a group, plans and suggestions. The code calls an instrument's needs and list its *terms*.
+- share/ is what both sides use: the figures, the features, the fit of a group, the words for an answer, plans and suggestions. The code calls an instrument's needs and list its *terms*.
 - src/ is the server. Start at state.stet for the data and its rules, and access.stet for who may do what. src/proofs/ has the longer proofs, and src/screens/ has most of the page's tests.
 - site/src/ is the page, which starts in app.stet.
 
