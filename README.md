@@ -20,39 +20,39 @@ To work on it, use `stet run --watch`, `stet test --scripts` and `stet prove`. T
 
 ## What's proved
 **Of the arithmetic,** in share/fit.stet, share/lander.stet and share/matching.stet:
-- A group passes exactly when its mass is within the deck's limit, each instrument tolerates the summed heat and noise of the others, the deck has all that each needs, and none lists another of them.
-- In such a group no single neighbor is too much for another, and its figures still pass if some leave.
-- Two instruments could share exactly when each tolerates the other, neither lists the other, and some one deck, if there are any, suits both and could carry both. If there are decks and none suits both, that's given as a reason, and mass isn't.
+- A group may share a deck exactly when its mass is within the deck's limit, each instrument tolerates the summed heat and noise of the others, the deck has all that each needs, and none lists another of them.
+- In such a group no single neighbor is too much for another, and the rest stay within every limit if some leave.
+- Two instruments could share exactly when each tolerates the other, neither lists the other, and one deck has all that both need and could carry both. If no deck has all that they need, that's given as a reason, and mass isn't. While there are no decks, only tolerances and lists count.
 - Every figure that rules out a group or a pair is listed once, with the right instrument, kind and amount, and no other is. Putting that into words is only tested, and so is having one reason for each missing feature and each side that asked.
 
 **Of every change that's saved,** by the rules in src/state.stet, which are also checked at run time:
-- Every deck is within its mass limit and every tolerance, and every instrument's deck exists. That's because a mutation that could spoil a deck tests it, and then refuses or takes the changed instrument off.
-- In the same way, no instrument is on a deck that doesn't suit it, or on the same deck as one that it lists.
-- New figures, an arrival or a departure clear all of that deck's answers, and start a new round. Nothing else erases an answer from a deck, and a round never goes back.
-- A concern stays on its deck until its own customer answers again or its instrument leaves. It ends when the instrument leaves, and an earlier concern is always one that was raised on that deck.
-- Only its customer enters, edits or answers for an instrument, and no other customer moves or withdraws it. That includes its needs and its list, from which anyone else's change can only drop an instrument that has been withdrawn.
-- Staff never answer, and never enter an instrument, even if they were promoted while it was on its way.
+- Every deck is within its mass limit and every tolerance, and every instrument's deck exists. That's because a change that could spoil a deck tests it, and then is refused or takes the changed instrument off.
+- In the same way, no instrument is on a deck that lacks something it needs, or on the same deck as one that it lists.
+- New figures, an arrival or a departure clear all of that deck's answers, and start a new *round* of answering. Nothing else erases an answer from a deck, and a round that has ended never comes back.
+- A concern stays on its deck until its own customer answers again or its instrument leaves. It doesn't follow the instrument to another deck, and an "Earlier concern" is always one that was raised on that deck.
+- Only its customer enters, edits or answers for an instrument, and no other customer moves or withdraws it. Its needs and its list are that customer's too, except that a withdrawn instrument drops off the list.
+- Staff, who are the engineers and admins, never answer and never enter an instrument. That goes by their role when the request began. Refusing an instrument from someone who was promoted while it was on its way is only tested.
 - Only staff set up decks, change their features or put instruments on them, and a loaded deck isn't removed.
 - A message is filed under its instrument's customer, and none outlasts its instrument. A customer can't add to or delete another's messages.
 - No entry in the history is edited or removed.
 
 **Of single calls,** by the claims on each in src/:
-- An answer is saved exactly when it's from the instrument's customer, who isn't staff, and its deck, its round and their last answer are still as they saw them. It changes no other instrument's answer or earlier concern.
+- An answer is saved exactly when it's from the instrument's customer, who isn't staff, and neither the deck's group nor their own answer has changed since they looked. It changes no other instrument's answer or earlier concern.
 - Changing someone's role never makes staff of them if they have an instrument.
 - When an instrument or a deck is added or edited, what was sent is what's saved, less any withdrawn instruments in its list.
 - Editing an instrument moves no other, and only new figures, needs or a new list can take it off its deck. With the same figures, it stays exactly when its deck suits it and has none that it lists, and then no answer is cleared.
 - Withdrawing an instrument removes it, drops it from every list, and changes nothing else in any other's details or place.
 - The lander that people are sent has each saved deck and instrument once, with its saved figures, features, needs, list, place, answer and earlier concern. A deck counts as agreed exactly when it has instruments, and each has a saved acceptance.
 - An engineer's proposal is accepted exactly when it's up to date, names only instruments and decks that exist, names no instrument twice, and would leave every deck working. The places, answers and earlier concerns that are then saved are those of the planner's preview, and it clears as many acceptances as the planner counted.
-- The list of disabled customers' instruments is empty for anyone but staff.
-- Someone who is signed in gets a deck's sheet exactly when that deck exists. Each instrument's row is made with thirteen cells, and its Reason is empty unless it shows a concern and they're that instrument's customer or staff. What's in the cells, and writing them as CSV, are only tested.
+- The list of disabled customers' instruments that's made for anyone but staff is empty. That they're sent just that list is only tested.
+- Someone who is signed in gets a deck's sheet exactly when that deck exists. A row that's made for them has thirteen cells, and has a Reason only if it shows a concern and they're that instrument's customer or staff. What's in the cells, and that the file has just one such row for each instrument, are only tested.
 
 **Of private messages,** in src/messages.stet, src/access.stet and src/secrecy.stet:
 - A saved message can be opened by just one function, which does so only for its customer and for staff. Just those people can fetch its thread or write in it, and nobody else finds it among their latest messages.
-- A message, or the reason for a concern, is saved as it was sent, with its author and time, and no other is changed. It's marked as a reason exactly when it raises a concern that isn't already the instrument's answer.
-- Another customer's messages make no difference to the lander, the history, or the refusal of that thread.
+- Sending a message, or the reason for a concern, saves it as it was sent, with its author and time, and changes no other message. It counts as a concern's reason exactly when it raises one that didn't already stand.
+- What a customer gets on asking for the lander, the history or a neighbor's thread doesn't depend on that neighbor's saved messages. That writing a message leaves no trace of it elsewhere, as in the history, is only tested.
 
-The proofs trust Stet's store and its sign-in, and say nothing of a call that panics. They end at what the server replies and what share/ works out, so they don't cover what the page does with that.
+The proofs trust Stet's store and its sign-in, and don't cover what the page shows. They say nothing of a call that panics or runs out of memory. For example, a thread of about 140 MB is too large to open, and while its instrument has a concern, neither staff nor its customer can download that deck's sheet.
 
 ## What's checked at run time
 - That no two instruments have the same name, capitals aside, and that a customer can't rename another person.
