@@ -1,8 +1,5 @@
 # Notes
 
-## Open questions
-- Should a customer's sheet have their neighbors' reasons? The ticket gives a sheet to everyone who's signed in, and doesn't say whose Reason cells are filled. Rule 8 hides those words, and the concern's form promises that "Only the engineers can read this". So a neighbor's sheet has the answer and an empty Reason. Showing more would mean changing both first.
-
 ## Rules that always hold
 1. A deck never carries more than its mass limit.
 2. No instrument on a deck gets more heat, or more noise, than it tolerates. What it gets is the sum from all its neighbors, leaving out its own output. Nobody may waive a tolerance.
