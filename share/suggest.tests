@@ -428,3 +428,43 @@ test "with needs and lists too, a suggestion is the best there is, or is allowed
     }
   }
 }
+
+// ## Strong decks
+
+// Only the top deck can carry the rover.
+fn with_rover(probes: [Instrument]) -> Lander {
+  weak = ["fore", "aft", "belly"].map(id => Deck { id, name: "Weak", mass_limit: 40 })
+  Lander {
+    decks: [Deck { id: "top", name: "Top", mass_limit: 100 }] + weak,
+    instruments: [instrument("rover", sample(95))] + probes,
+  }
+}
+
+fn light_probes(count: Size, mass: Mass, deck_id: Text? = none) -> List<Instrument> {
+  List.filled_by(count, i => instrument("probe {i}", sample(mass), deck_id))
+}
+
+test "the one strong deck is saved for the rover" {
+  lander = with_rover(each(light_probes(8, 10), light_probes(24, 5)))
+  for scope in Scope.all {
+    expect outcome(lander, scope) == some((0, 0, 0))
+    expect suggest(lander, scope).is_best
+  }
+}
+
+test "it isn't saved for the rover if the probes have nowhere else to go" {
+  var lander = with_rover(light_probes(8, 10))
+  lander.decks.truncate(1)
+  for scope in Scope.all {
+    planned = plan.preview(lander, suggest(lander, scope).moves)
+    expect ids_on(planned, none) == ["rover"]
+  }
+}
+
+test "probes that were proposed for it make way for the rover, but only in a regrouping" {
+  lander = with_rover(light_probes(8, 10, "top"))
+  expect suggest(lander, :gaps).moves.is_empty()
+  for scope in [Scope.open_decks, Scope.all_decks] {
+    expect outcome(lander, scope) == some((0, 8, 0))
+  }
+}

@@ -1,11 +1,13 @@
 import test_tabs { BrowserTab, css }
 import server/scenarios { becomes_true, wait }
 import /share/figures { sample }
+import /share/suggest { Scope }
 import /src/account { joined }
 import /src/answers { acceptance, accepted }
 import /src/decks { added_deck, engineer }
 import /src/instruments { entered, withdrawal }
 import /src/main { play }
+import /src/overview
 import /src/proposals { loads, place }
 import /src/small_lander { SmallLander, small_lander }
 import ./mission { planned }
@@ -188,4 +190,25 @@ test "a card with no deck shows what its instrument tolerates" {
     expect tab.texts(css(".tolerances .quantity"))
       == ["8 HU", "30 NU", "100 HU", "100 NU", "70 HU", "50 NU"].map(it => "Tolerates {it}")
   })
+}
+
+test "a rover gets the only deck that can carry it, and eight probes get the others" {
+  play(() => {
+    (eve, ann) = (engineer(), joined("ann"))
+    _ = added_deck(eve, "Top", 100)
+    for name in ["Fore", "Aft", "Belly"] { _ = added_deck(eve, name, 40) }
+    _ = entered(ann, "Rover", sample(mass: 95))
+    for i in 0..8 { _ = entered(ann, "Probe {i}", sample(mass: 10)) }
+    tab = eve.open_tab("/planner")
+    ask_for(tab, each(Scope.all))
+    expect tab.is_visible("Every instrument has a deck in this plan.")
+    tab.click("Propose")
+    tab.click("Send to customers")
+    expect loads(eve)[0] == "Rover" and eve.send(Server.overview.get()).unplaced().is_empty()
+  })
+}
+
+fn ask_for(tab: BrowserTab, scope: Scope) {
+  tab.click("Suggest")
+  tab.click(scope.label)
 }
