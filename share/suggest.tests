@@ -468,3 +468,44 @@ test "probes that were proposed for it make way for the rover, but only in a reg
     expect outcome(lander, scope) == some((0, 8, 0))
   }
 }
+
+// There's a place for everything: each heavy instrument has a deck that's made for it, and the weak
+// decks have room for all the light ones. Some of those may start on any deck.
+fn with_strong_decks(seed: u64, start_placed: Bool) -> Lander {
+  var rng = random.new(seed), lander = Lander { decks: [], instruments: [] }
+  for at in 0..1 + rng.below(3) {
+    mass = Amount.units(510 + rng.below(440))
+    mass_limit = mass + Amount.units(rng.below(50))
+    lander.decks.push(Deck { id: "strong {at}", name: "Strong", mass_limit })
+    lander.instruments.push(instrument("heavy {at}", sample(mass)))
+  }
+
+  for at in 0..2 + rng.below(3) {
+    room = 2 + rng.below(4)
+    lander.decks.push(Deck { id: "weak {at}", name: "Weak", mass_limit: Amount.units(100 * room) })
+    for i in 0..room {
+      lander.instruments.push(
+        instrument("light {at} {i}", sample(Amount.units(50 + rng.below(51))))
+      )
+    }
+  }
+
+  rng.shuffle(edit lander.decks)
+  rng.shuffle(edit lander.instruments)
+  for i in 0..lander.instruments.size {
+    if not start_placed or lander.instruments[i].figures.mass > 10 or rng.below(2) == 0 { continue }
+    lander.instruments[i].deck_id = lander.decks[rng.below(lander.decks.size)].id
+    if not works(lander) { lander.instruments[i].deck_id = none }
+  }
+
+  lander
+}
+
+test "on a lander that is too large to search, strong decks still go to what needs them" (
+  seed: u64,
+  scope: Scope,
+) {
+  lander = with_strong_decks(seed, scope is not :gaps)
+  found = suggest(lander, scope, max_tries: 2_000)
+  expect score(lander, plan.preview(lander, found.moves), scope) is some((0, _, _))
+}
