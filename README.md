@@ -12,7 +12,9 @@ Open http://127.0.0.1:8080 and sign in as that admin. Add the decks under Planne
 
 There's no limit on what an invited customer saves, so invite only people whom you trust. A script can add about 5 MB of messages a second, until the server's memory is nearly full and it refuses everyone's additions. Withdrawing an instrument frees its messages, but nothing frees the history.
 
-Suggest searches in the engineer's tab, and starts to keep the page waiting at about 60 instruments, where a hard search took 0.2 to 0.4 s in Chromium. Crowded decks are the slowest: 200 instruments took about 1 s on four decks, 2 s on two, and 10 s on one. Needs and lists can add about half as much again. From about 15 instruments it may stop before it has tried every plan, and then says so.
+Suggest searches in the engineer's tab, and starts to keep the page waiting at about 60 instruments, where a hard search took 0.2 to 0.4 s in Chromium. Crowded decks are the slowest: 200 instruments took about 1 s on four decks, 2 s on two, and 10 s on one. Needs and lists can add about half as much again.
+
+It always finds the best plan for up to 9 instruments on two decks, 7 on three or 6 on four. In general, that's while (decks + 1) to the power of the instruments is at most 50,000. With more, it may stop before it has tried every plan, and then says so. It still tries to save a strong deck, or one with a scarce feature, for what needs it, but that isn't certain on every lander.
 
 A deck's sheet has a concern's reason only for that customer and for staff, so an engineer's copy shouldn't be passed on to customers. For a concern that was saved before there were sheets, the reason is the message that its customer wrote in the same millisecond as the history says it was raised. If that isn't exactly one message, Reason is left empty, and the thread still has it.
 
@@ -66,7 +68,7 @@ The proofs trust Stet's store and its sign-in, and don't cover what the page sho
 - That a thread and the latest messages show what was saved, in order, and that a long thread doesn't slow the home screen.
 - That decks' names differ, that no name passes for another by its spacing or invisible characters, that the history says what happened, and what happens in a race, after a lost reply and after a crash.
 - That no other reply gives away anything of another customer's messages, and that none gives away their email address, or that they're disabled.
-- Suggestions in each scope, with and without agreed decks, against every layout of five instruments on two decks, with and without needs and lists, and of six on three. On a large lander the search stops early, and says so. That it still saves a scarce deck is tested on landers of 20 to 30 instruments, and isn't certain on every one.
+- Suggestions in each scope, with and without agreed decks, against every layout of five instruments on two decks, with and without needs and lists, and of six on three. On a large lander the search stops early, and says so. That it still saves a scarce or a strong deck is tested on landers of up to 30 instruments.
 - What's listed under "Needs an engineer", and finding the instruments whose customers are disabled.
 - That an earlier release's data still works, with its concerns and any staff who have instruments. src/earlier_data.tests and src/data_before_terms.tests each start on a store that one saved.
 - That a sheet has the page's figures and answers and the right reason, against the model and against the page, and for concerns that earlier releases saved. The same goes for its name, its quoting, its apostrophes, that downloading changes nothing and mails nobody, and that a visitor or a disabled person gets none. The tests read it back with CSV readers, and not with a spreadsheet.

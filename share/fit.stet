@@ -101,7 +101,8 @@ spec fn lists_disturbed(found: [Problem], group: [Figures], kind: Disturbance, e
 pub fn can_share(group: [Figures], mass_limit: Amount) -> Bool {
   claim result == is_within_limits(group, mass_limit)
 
-  problems(group, mass_limit).is_empty()
+  // A search calls this often, and mass is much the quickest to test.
+  total_mass(group) <= mass_limit and problems(group, mass_limit).is_empty()
 }
 
 // Nobody is ever put beside an instrument that would be too much for them by itself.

@@ -1,5 +1,5 @@
 // Makes a good layout quickly, for the search in suggest.stet to beat. On a large lander that
-// search never gets back to its first choices, so it can't free a scarce deck that they've filled.
+// search never gets back to its first choices, so it can't free a scarce or a strong deck that they've filled.
 import ./fit
 import ./suggest { Bay, Item }
 
@@ -44,7 +44,7 @@ type Packer {
 
 // If this returns false, the layout is as it was.
 fn Packer.insert(edit self, i: Size) -> Bool {
-  choices = @order.filter(at => @items[i].may_join[at])
+  choices = @order.filter(at => @items[i].may_join[at] and @items[i].figures.mass <= @bays[at].room())
   for at in choices {
     if @put(i, at) { return true }
   }

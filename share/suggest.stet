@@ -1,7 +1,7 @@
 // Searches for a plan that gives as many instruments as possible a deck, then moves the fewest
 // placed ones, and then clears the fewest acceptances. It only suggests: the server checks whatever
 // is proposed.
-import ./figures { Figures, Mass }
+import ./figures { Amount, Figures, Mass }
 import ./fit
 import ./lander { Group, Instrument, Lander }
 import ./packing
@@ -81,6 +81,8 @@ fn items_for(instruments: [Instrument], groups: [Group], scope: Scope) -> List<I
 // A deck that the search may add to. `acceptances` are those that the plan hasn't cleared so far.
 pub data Bay { limit: Mass, load: List<Figures>, acceptances: Int }
 
+pub fn Bay.room(self) -> Amount { @limit - fit.total_mass(@load) }
+
 // An instrument that the search may move.
 pub data Item {
   id: Text,
@@ -123,16 +125,21 @@ fn Search.beats_best(self, cost: Cost) -> Bool {
 }
 
 fn Search.run(edit self, items: [Item]) {
-  if items.any(it => it.may_join.has(false) or not it.rivals.is_empty()) { @pack(items) }
+  has_terms = items.any(it => it.may_join.has(false) or not it.rivals.is_empty())
+  rooms = @bays.map(it => it.room())
+  if has_terms or rooms.min() != rooms.max() { @pack(items) }
   @place_rest(items, Cost {})
 }
 
-// Starting with those that are hardest to place saves scarce decks for them. But on a crowded
-// lander it may place more to start with the lightest, so both are tried.
+// Starting with those that are hardest to place saves scarce decks for them, and starting with the
+// heaviest saves strong ones. But on a crowded lander it may place more to start with the lightest,
+// so all three are tried.
 fn Search.pack(edit self, items: [Item]) {
   waiting = List.filled_by(items.size, i => Size(i)).filter(i => items[i].home is none)
   hardest_first = waiting.sorted_by(i => (items[i].may_join.count(it => it), -items[i].rivals.size))
-  for arrivals in [hardest_first, waiting.sorted_by(i => items[i].figures.mass)] {
+  lightest_first = waiting.sorted_by(i => items[i].figures.mass)
+  heaviest_first = waiting.sorted_by(i => -items[i].figures.mass.units)
+  for arrivals in Set.of([hardest_first, lightest_first, heaviest_first]) {
     layout = packing.pack(@bays, items, arrivals, @order, @tries_left / 5)
     cost = cost_of(layout, @bays, items)
     if @beats_best(cost) {

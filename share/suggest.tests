@@ -509,3 +509,20 @@ test "on a lander that is too large to search, strong decks still go to what nee
   found = suggest(lander, scope, max_tries: 2_000)
   expect score(lander, plan.preview(lander, found.moves), scope) is some((0, _, _))
 }
+
+// Each crate fits on any deck by itself, but only the top one can take two.
+test "a strong deck is also saved for several that need it between them" {
+  crates = List.filled_by(4, i => instrument("crate {i}", sample(35)))
+  var lander = with_rover([])
+  lander.instruments = light_probes(14, 5) + crates
+  for scope in Scope.all { expect outcome(lander, scope) == some((0, 0, 0)) }
+}
+
+// These are the sizes in README.md. The last instrument fits nowhere, so no plan ends the search.
+test "a small lander's search is never cut short" {
+  (decks, count) = each((2, 9), (3, 7), (4, 6))
+  var lander = with_rover(light_probes(count - 1, 1))
+  lander.decks.truncate(decks)
+  lander.instruments[0].figures.mass = 101
+  for scope in Scope.all { expect suggest(lander, scope).is_best }
+}
