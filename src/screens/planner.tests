@@ -1,6 +1,7 @@
 import test_tabs { BrowserTab, css }
-import server/scenarios { becomes_true, wait }
+import server/scenarios { TestClient, becomes_true, wait }
 import /share/figures { sample }
+import /share/lander { Name }
 import /share/suggest { Scope }
 import /src/account { joined }
 import /src/answers { acceptance, accepted }
@@ -211,4 +212,55 @@ test "a rover gets the only deck that can carry it, and eight probes get the oth
 fn ask_for(tab: BrowserTab, scope: Scope) {
   tab.click("Suggest")
   tab.click(scope.label)
+}
+
+// The camera and the mirror have a deck each. The lens and the prism can't stand their heat, or the
+// drill's.
+fn with_optics(optics: [Name]) -> (TestClient, Text, Text) {
+  (eve, ann) = (engineer(), joined("ann"))
+  (top, belly) = (added_deck(eve, "Top", 20), added_deck(eve, "Belly", 20))
+  place(eve, top, [entered(ann, "Camera", sample(10, 10, 50))])
+  place(eve, belly, [entered(ann, "Mirror", sample(10, 10, 50))])
+  drill = entered(ann, "Drill", sample(5, 10, 50))
+  for name in optics { _ = entered(ann, name, sample(8, 0, 5)) }
+  (eve, top, drill)
+}
+
+test "a regrouping takes back a deck that was only planned, if that places more" {
+  play(() => {
+    eve = with_optics(["Lens", "Prism"]).0
+    tab = eve.open_tab("/planner")
+    ask_for(tab, :gaps)
+    expect tab.texts(css(".pool .named a")) == ["Lens", "Prism"]
+    ask_for(tab, each(Scope.open_decks, Scope.all_decks))
+    expect tab.is_visible("The best such plan leaves 1 instrument with no deck.")
+    if each(false, true) { tab.reload() }
+    expect tab.texts(css(".pool .named a")) == ["Drill"]
+    expect tab.is_visible("3 moves. This changes Top and Belly, and clears no acceptances.")
+    tab.click("Propose")
+    tab.click("Send to customers")
+    expect loads(eve).sorted() == ["Camera Mirror", "Lens Prism"]
+  })
+}
+
+test "it doesn't take back a deck that has been proposed" {
+  play(() => {
+    (eve, top, drill) = with_optics(["Lens", "Prism"])
+    place(eve, top, [drill])
+    tab = eve.open_tab("/planner")
+    ask_for(tab, :all_decks)
+    expect tab.is_visible("The best such plan leaves 2 instruments with no deck.")
+    expect tab.is_disabled("Discard")
+  })
+}
+
+test "nor one that was only planned, if that would place no more" {
+  play(() => {
+    tab = with_optics(["Lens"]).0.open_tab("/planner")
+    choose(tab, "Drill", "Belly Fits")
+    ask_for(tab, each(Scope.all))
+    expect tab.is_visible("The best such plan leaves 1 instrument with no deck.")
+    expect tab.is_visible("1 move. This changes Belly, and clears no acceptances.")
+    expect tab.texts(css(".moved .named a")) == ["Drill"]
+  })
 }
