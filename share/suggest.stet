@@ -17,8 +17,10 @@ pub table Scope | label: Str {
 // `is_best` is false if the search was cut short, so that a better plan may exist.
 pub data Suggestion { moves: List<Move>, left_out: Int, is_best: Bool }
 
-// `max_tries` bounds how many groups a search tests, since the page waits for the answer.
-pub fn suggest(lander: Lander, scope: Scope, max_tries: Int = 50_000) -> Suggestion {
+// Gives the moves to make after those in `unsent`. `max_tries` bounds how many groups a search
+// tests, since the page waits for the answer.
+pub fn suggest(saved: Lander, unsent: [Move], scope: Scope, max_tries: Int = 50_000) -> Suggestion {
+  lander = plan.preview(saved, unsent)
   groups = lander.groups().filter(it => scope is :all_decks or not it.is_agreed())
   bays = groups.map(group => Bay {
     limit: group.deck.mass_limit,

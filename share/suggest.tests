@@ -24,17 +24,17 @@ test "each scope disturbs no more than it says" {
     Move { instrument_id: "camera", to: "small" },
     Move { instrument_id: "drill", to: "big" },
   ]
-  expect suggest(lander, :gaps) == Suggestion { moves: [], left_out: 1, is_best: true }
-  expect suggest(lander, :open_decks).moves == swap
+  expect suggest(lander, [], :gaps) == Suggestion { moves: [], left_out: 1, is_best: true }
+  expect suggest(lander, [], :open_decks).moves == swap
 
   lander.instruments[0].answer = :accepted
-  expect suggest(lander, :open_decks).moves.is_empty()
-  expect suggest(lander, :all_decks).moves == swap
+  expect suggest(lander, [], :open_decks).moves.is_empty()
+  expect suggest(lander, [], :all_decks).moves == swap
 }
 
 test "a search that's cut short says so, and still gives its best plan" {
   lander = with_two_decks(List.filled_by(30, i => instrument("{i}", sample(mass: 3))))
-  found = suggest(lander, :gaps, max_tries: 200)
+  found = suggest(lander, [], :gaps, max_tries: 200)
   expect not found.is_best and found.left_out == 21 and works(plan.preview(lander, found.moves))
 }
 
@@ -56,7 +56,7 @@ fn with_probe(mirror_answer: Answer?, side_limit: Mass = 40) -> Lander {
 
 // Each suggested move, and how many acceptances they clear.
 fn suggested(lander: Lander, scope: Scope) -> (Text, Int) {
-  moves = suggest(lander, scope).moves
+  moves = suggest(lander, [], scope).moves
   said = moves.map(it => "{it.instrument_id} to {it.to else "none"}").sorted().join(", ")
   (said, plan.affected(lander, moves).acceptances())
 }
@@ -157,20 +157,21 @@ fn ids_on(lander: Lander, deck_id: Text?) -> List<Text> {
   lander.instruments.filter(it => it.deck_id == deck_id).map(it => it.id)
 }
 
-fn best_score(lander: Lander, scope: Scope) -> (Int, Int, Int)? {
-  var scores = List<(Int, Int, Int)>()
+fn every_layout(lander: Lander) -> List<Lander> {
   choices: List<Text?> = [none] + lander.decks.map(it => some(it.id))
   count = Int(choices.size)
-  for number in 0..count.pow(lander.instruments.size) {
+  List.filled_by(count.pow(lander.instruments.size), number => {
     var layout = copy lander
     for i in 0..layout.instruments.size {
       layout.instruments[i].deck_id = choices[number / count.pow(i) % count]
     }
 
-    if score(lander, layout, scope) is some(found) { scores.push(found) }
-  }
+    layout
+  })
+}
 
-  scores.min()
+fn best_score(lander: Lander, scope: Scope) -> (Int, Int, Int)? {
+  every_layout(lander).filter_map(layout => score(lander, layout, scope)).min()
 }
 
 test "a suggestion is as good as the best of every possible layout" (
@@ -179,7 +180,7 @@ test "a suggestion is as good as the best of every possible layout" (
 ) {
   lander = drawn_lander(drawn, agreed)
   for scope in Scope.all {
-    found = suggest(lander, scope)
+    found = suggest(lander, [], scope)
     planned = plan.preview(lander, found.moves)
     expect found.is_best and found.left_out == planned.unplaced().size
     expect score(lander, planned, scope) == best_score(lander, scope)
@@ -195,7 +196,7 @@ test "wherever a search is cut short, its plan is allowed, and isn't wrongly cal
   lander = drawn_lander(drawn, agreed)
   best = best_score(lander, scope)
   for max_tries in 0..30 {
-    found = suggest(lander, scope, max_tries)
+    found = suggest(lander, [], scope, max_tries)
     planned = plan.preview(lander, found.moves)
     expect score(lander, planned, scope) is some((left_out, _, _)) and left_out == found.left_out
     expect not found.is_best or score(lander, planned, scope) == best
@@ -226,7 +227,7 @@ test "on three decks too, no other layout is better" (
   }
 
   for scope in Scope.all {
-    planned = plan.preview(lander, suggest(lander, scope).moves)
+    planned = plan.preview(lander, suggest(lander, [], scope).moves)
     expect score(lander, planned, scope) == best_score(lander, scope)
   }
 }
@@ -240,7 +241,7 @@ test "even in a search that's cut short, sparing acceptances costs no place and 
   for edit it in unanswered.instruments { it.answer = none }
   for max_tries in 0..30 {
     scores = [lander, unanswered].map(it => {
-      score(lander, plan.preview(lander, suggest(it, :all_decks, max_tries).moves), :all_decks)
+      score(lander, plan.preview(lander, suggest(it, [], :all_decks, max_tries).moves), :all_decks)
         else panic("that plan isn't allowed")
     })
 
@@ -280,7 +281,7 @@ test "an instrument goes to the deck that suits it, and is left out if none does
   for scope in Scope.all { expect suggested(lander, scope) == ("drill to belly", 0) }
   lander.instruments[2].needs.sky_view = true
   for scope in Scope.all {
-    expect suggest(lander, scope) == Suggestion { moves: [], left_out: 1, is_best: true }
+    expect suggest(lander, [], scope) == Suggestion { moves: [], left_out: 1, is_best: true }
   }
 }
 
@@ -331,7 +332,7 @@ test "a scarce deck is saved for those that need it, wherever they come in the o
 }
 
 fn outcome(lander: Lander, scope: Scope) -> (Int, Int, Int)? {
-  score(lander, plan.preview(lander, suggest(lander, scope).moves), scope)
+  score(lander, plan.preview(lander, suggest(lander, [], scope).moves), scope)
 }
 
 test "a scarce deck that others have filled is freed, with no more moves than that takes" {
@@ -385,7 +386,7 @@ test "a large lander with overlapping needs is filled, wherever its instruments 
     if not works(lander) { lander.instruments[i].deck_id = none }
   }
 
-  found = suggest(lander, :all_decks, max_tries: 2_000)
+  found = suggest(lander, [], :all_decks, max_tries: 2_000)
   expect score(lander, plan.preview(lander, found.moves), :all_decks) is some((0, _, _))
 }
 
@@ -421,7 +422,7 @@ test "with needs and lists too, a suggestion is the best there is, or is allowed
   for scope in Scope.all {
     best = best_score(lander, scope)
     for max_tries in [0, 3, 10, 30, 50_000] {
-      found = suggest(lander, scope, max_tries)
+      found = suggest(lander, [], scope, max_tries)
       scored = score(lander, plan.preview(lander, found.moves), scope)
       expect scored is some((left_out, _, _)) and left_out == found.left_out
       expect if found.is_best { scored == best } else { max_tries < 50_000 }
@@ -448,7 +449,7 @@ test "the one strong deck is saved for the rover" {
   lander = with_rover(each(light_probes(8, 10), light_probes(24, 5)))
   for scope in Scope.all {
     expect outcome(lander, scope) == some((0, 0, 0))
-    expect suggest(lander, scope).is_best
+    expect suggest(lander, [], scope).is_best
   }
 }
 
@@ -456,14 +457,14 @@ test "it isn't saved for the rover if the probes have nowhere else to go" {
   var lander = with_rover(light_probes(8, 10))
   lander.decks.truncate(1)
   for scope in Scope.all {
-    planned = plan.preview(lander, suggest(lander, scope).moves)
+    planned = plan.preview(lander, suggest(lander, [], scope).moves)
     expect ids_on(planned, none) == ["rover"]
   }
 }
 
 test "probes that were proposed for it make way for the rover, but only in a regrouping" {
   lander = with_rover(light_probes(8, 10, "top"))
-  expect suggest(lander, :gaps).moves.is_empty()
+  expect suggest(lander, [], :gaps).moves.is_empty()
   for scope in [Scope.open_decks, Scope.all_decks] {
     expect outcome(lander, scope) == some((0, 8, 0))
   }
@@ -506,7 +507,7 @@ test "on a lander that is too large to search, strong decks still go to what nee
   scope: Scope,
 ) {
   lander = with_strong_decks(seed, scope is not :gaps)
-  found = suggest(lander, scope, max_tries: 2_000)
+  found = suggest(lander, [], scope, max_tries: 2_000)
   expect score(lander, plan.preview(lander, found.moves), scope) is some((0, _, _))
 }
 
@@ -524,5 +525,75 @@ test "a small lander's search is never cut short" {
   var lander = with_rover(light_probes(count - 1, 1))
   lander.decks.truncate(decks)
   lander.instruments[0].figures.mass = 101
-  for scope in Scope.all { expect suggest(lander, scope).is_best }
+  for scope in Scope.all { expect suggest(lander, [], scope).is_best }
+}
+
+// ## Going on from an unsent plan
+
+// As `score`, from the plan, but with a second number: how many have lost a deck that they had only
+// there. It's none if any other has lost its deck, or if filling the gaps has cost any its deck.
+fn score_from_plan(
+  saved: Lander,
+  planned: Lander,
+  now: Lander,
+  scope: Scope,
+) -> (Int, Int, Int, Int)? {
+  var rest = copy planned, lost = 0
+  for i, it in planned.instruments {
+    if it.deck_id is none or now.instruments[i].deck_id is not none { continue }
+    if scope is :gaps or saved.instruments[i].deck_id is not none { return none }
+    rest.instruments[i].deck_id = none
+    lost += 1
+  }
+
+  (left_out, uprooted, cleared) = try score(rest, now, scope)
+  (left_out, lost, uprooted, cleared)
+}
+
+// Each instrument in turn goes to its place, if the plan still works then.
+fn drawn_plan(saved: Lander, wanted: [Place?]) -> List<Move> {
+  var moves = List<Move>()
+  for i, it in wanted {
+    place = it else continue
+    moves.push(Move { instrument_id: "{i}", to: places[place] })
+    if not works(plan.preview(saved, moves)) { _ = moves.pop() }
+  }
+
+  plan.still_to_make(saved, moves)
+}
+
+test "from any unsent plan, a suggestion is the best there is, or is allowed and says it was cut short" (
+  seed: u64,
+) {
+  var rng = random.new(seed)
+  for _ in 0..5 {
+    drawn = List.filled_by(5, _ => Drawn {
+      mass: rng.below(13),
+      heat: rng.below(13),
+      heat_tolerance: rng.below(13),
+      noise: 0,
+      noise_tolerance: 0,
+      place: rng.below(2) * rng.below(3),
+      answer: none,
+    })
+
+    terms = List.filled_by(5 * rng.below(2), _ => DrawnTerms {
+      need: rng.below(5),
+      listed: rng.below(10),
+    })
+
+    saved = with_terms(drawn, terms, rng.below(3))
+    unsent = drawn_plan(saved, List.filled_by(5, _ => Place.of(rng.below(4))))
+    planned = plan.preview(saved, unsent)
+    for scope in Scope.all {
+      best =
+        every_layout(planned).filter_map(it => score_from_plan(saved, planned, it, scope)).min()
+      for max_tries in [0, 3, 10, 30, 50_000] {
+        found = suggest(saved, unsent, scope, max_tries)
+        scored = score_from_plan(saved, planned, plan.preview(planned, found.moves), scope)
+        expect scored is some((left_out, _, _, _)) and left_out == found.left_out
+        expect if found.is_best { scored == best } else { max_tries < 50_000 }
+      }
+    }
+  }
 }

@@ -111,7 +111,7 @@ view SuggestMenu(now: Lander, moves: [Move], is_disabled: Bool) {
     for scope in Scope.all {
       <MenuItem
         on.click={
-          found = suggest.suggest(plan.preview(now, moves), scope)
+          found = suggest.suggest(now, moves, scope)
           try_moves(now, found.moves)
           toasts.show(verdict(found), duration: 8s)
         }
