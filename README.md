@@ -68,7 +68,7 @@ The proofs trust Stet's store and its sign-in, and don't cover what the page sho
 - That a thread and the latest messages show what was saved, in order, and that a long thread doesn't slow the home screen.
 - That decks' names differ, that no name passes for another by its spacing or invisible characters, that the history says what happened, and what happens in a race, after a lost reply and after a crash.
 - That no other reply gives away anything of another customer's messages, and that none gives away their email address, or that they're disabled.
-- Suggestions in each scope, with and without agreed decks, against every layout of five instruments on two decks, with and without needs and lists, and of six on three. On a large lander the search stops early, and says so. That it still saves a scarce or a strong deck is tested on landers of up to 30 instruments.
+- Suggestions in each scope, with and without agreed decks, against every layout of five instruments on two decks, with and without needs, lists and an unsent plan, and of six on three. On a large lander the search stops early, and says so. That it still saves a scarce or a strong deck is tested on landers of up to 30 instruments.
 - What's listed under "Needs an engineer", and finding the instruments whose customers are disabled.
 - That an earlier release's data still works, with its concerns and any staff who have instruments. src/earlier_data.tests and src/data_before_terms.tests each start on a store that one saved.
 - That a sheet has the page's figures and answers and the right reason, against the model and against the page, and for concerns that earlier releases saved. The same goes for its name, its quoting, its apostrophes, that downloading changes nothing and mails nobody, and that a visitor or a disabled person gets none. The tests read it back with CSV readers, and not with a spreadsheet.

@@ -1,10 +1,12 @@
 // Makes a good layout quickly, for the search in suggest.stet to beat. On a large lander that
-// search never gets back to its first choices, so it can't free a scarce or a strong deck that they've filled.
+// search never gets back to its first choices, so it can't free a scarce or a strong deck that
+// they've filled.
 import ./fit
 import ./suggest { Bay, Item }
 
-// Adds the `arrivals` in turn, and moves other items on where that makes room. Gives each item's
-// bay. `order` is that in which the bays are tried, and after `max_tries` no more room is made.
+// Adds the `arrivals` in turn, as if they had no homes, and moves other items on where that makes
+// room. Gives each item's bay. `order` is that in which the bays are tried, and after `max_tries`
+// no more room is made.
 pub fn pack(
   bays: [Bay],
   items: [Item],
@@ -20,6 +22,7 @@ pub fn pack(
     tries_left: max_tries,
   }
 
+  for i in arrivals { packer.layout[i] = none }
   for i in arrivals {
     packer.opened.clear()
     _ = packer.insert(i)
@@ -44,7 +47,8 @@ type Packer {
 
 // If this returns false, the layout is as it was.
 fn Packer.insert(edit self, i: Size) -> Bool {
-  choices = @order.filter(at => @items[i].may_join[at] and @items[i].figures.mass <= @bays[at].room())
+  choices =
+    @order.filter(at => @items[i].may_join[at] and @items[i].figures.mass <= @bays[at].room())
   for at in choices {
     if @put(i, at) { return true }
   }

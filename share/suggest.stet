@@ -1,13 +1,13 @@
-// Searches for a plan that gives as many instruments as possible a deck, then moves the fewest
-// placed ones, and then clears the fewest acceptances. It only suggests: the server checks whatever
-// is proposed.
+// Searches for a plan that gives as many instruments as possible a deck, then takes back the fewest
+// decks that were only planned, then moves the fewest placed instruments, and then clears the
+// fewest acceptances. It only suggests: the server checks whatever is proposed.
 import ./figures { Amount, Figures, Mass }
 import ./fit
 import ./lander { Group, Instrument, Lander }
 import ./packing
 import ./plan { Move }
 
-// How much a suggestion may disturb. None of these takes an instrument's place away altogether.
+// How much a suggestion may disturb. None of these leaves a proposed instrument with no deck.
 pub table Scope | label: Str {
   gaps          | "Fill the gaps on decks that aren't agreed"
   open_decks    | "Regroup the decks that aren't agreed"
@@ -34,13 +34,20 @@ pub fn suggest(saved: Lander, unsent: [Move], scope: Scope, max_tries: Int = 50_
   waiting =
     unplaced.filter(it => it.0 > 0).sorted_by(it => (it.0, it.1.figures.mass)).map(it => it.1)
   placed: List<Instrument> = if scope is :gaps { [] } else { groups.flat_map(it => it.instruments) }
-  items = items_for(placed + waiting, groups, scope)
+  items = items_for(placed + waiting, saved, groups, scope)
 
   var search = Search(bays, items, max_tries)
   search.run(items)
 
-  // Acceptances get a second search, so that they can't use up the tries that would place more.
-  // It's a short one if the first was cut short.
+  // Dropping gets a search of its own, so that it has to beat a plan that keeps every deck given.
+  if search.best_cost.left_out > 0 and items.any(it => it.home is not none and not it.is_proposed) {
+    search.drops = true
+    search.tries_left = max_tries
+    search.run(items)
+  }
+
+  // So do acceptances, so that they can't use up the tries that would place more. It's a short one
+  // if the last was cut short.
   if search.best_cost.cleared > 0 {
     search.spares_acceptances = true
     search.order.sort_by(at => bays[at].acceptances)
@@ -50,9 +57,8 @@ pub fn suggest(saved: Lander, unsent: [Move], scope: Scope, max_tries: Int = 50_
 
   var moves = List<Move>()
   for i, item in items {
-    if search.best[i] is some(at) and item.home != at {
-      moves.push(Move { instrument_id: item.id, to: groups[at].deck.id })
-    }
+    if search.best[i] == item.home { continue }
+    moves.push(Move { instrument_id: item.id, to: search.best[i].map(at => groups[at].deck.id) })
   }
 
   left_out = search.best_cost.left_out + unplaced.size - waiting.size
@@ -69,12 +75,18 @@ fn are_rivals(a: Instrument, b: Instrument) -> Bool {
   a.apart_from.has(b.id) or b.apart_from.has(a.id)
 }
 
-fn items_for(instruments: [Instrument], groups: [Group], scope: Scope) -> List<Item> {
+fn items_for(
+  instruments: [Instrument],
+  saved: Lander,
+  groups: [Group],
+  scope: Scope,
+) -> List<Item> {
   positions = List.filled_by(instruments.size, i => Size(i))
   instruments.map(it => Item {
     id: it.id,
     figures: it.figures,
     home: groups.find_where(group => it.deck_id == group.deck.id),
+    is_proposed: saved.instrument(it.id)?.deck_id is not none,
     may_join: groups.map(group => may_join(it, group, scope)),
     rivals: positions.filter(i => are_rivals(it, instruments[i])),
   })
@@ -89,20 +101,30 @@ pub fn Bay.room(self) -> Amount { @limit - fit.total_mass(@load) }
 pub data Item {
   id: Text,
   figures: Figures,
-  home: Size?,           // the bay that it's in now
+  home: Size?,           // the bay that it's in, after the unsent moves
+  is_proposed: Bool,     // whether it has a deck before them
   may_join: List<Bool>,  // by bay
   rivals: List<Size>,    // the items that it lists, or that list it
 }
 
-// Costs are compared by their fields, in this order.
-data Cost { left_out: Int = 0, uprooted: Int = 0, cleared: Int = 0 }
+// Costs are compared by their fields, in this order. `dropped` are those left out that had a home.
+data Cost { left_out: Int = 0, dropped: Int = 0, uprooted: Int = 0, cleared: Int = 0 }
 
 Cost is Ordered
+
+fn Cost.leaving_out(self, item: Item) -> Cost {
+  Cost {
+    ..self,
+    left_out: @left_out + 1,
+    dropped: @dropped + if item.home is none { 0 } else { 1 },
+  }
+}
 
 // `chosen` has a bay for each item so far, and `best` has one for every item.
 type Search {
   bays: List<Bay>,
-  order: List<Size>,  // in which the bays are tried
+  order: List<Size>,    // in which the bays are tried
+  drops: Bool = false,  // whether an item that isn't proposed may lose its home
   spares_acceptances: Bool = false,
   chosen: List<Size?> = [],
   best: List<Size?>,
@@ -123,13 +145,17 @@ fn Search.new(bays: [Bay], items: [Item], tries_left: Int) -> Search {
 
 fn Search.beats_best(self, cost: Cost) -> Bool {
   if @spares_acceptances { return cost < @best_cost }
-  (cost.left_out, cost.uprooted) < (@best_cost.left_out, @best_cost.uprooted)
+  Cost { ..cost, cleared: 0 } < Cost { ..@best_cost, cleared: 0 }
+}
+
+fn Search.may_leave_out(self, item: Item) -> Bool {
+  item.home is none or (@drops and not item.is_proposed)
 }
 
 fn Search.run(edit self, items: [Item]) {
   has_terms = items.any(it => it.may_join.has(false) or not it.rivals.is_empty())
   rooms = @bays.map(it => it.room())
-  if has_terms or rooms.min() != rooms.max() { @pack(items) }
+  if has_terms or rooms.min() != rooms.max() or @drops { @pack(items) }
   @place_rest(items, Cost {})
 }
 
@@ -137,7 +163,7 @@ fn Search.run(edit self, items: [Item]) {
 // heaviest saves strong ones. But on a crowded lander it may place more to start with the lightest,
 // so all three are tried.
 fn Search.pack(edit self, items: [Item]) {
-  waiting = List.filled_by(items.size, i => Size(i)).filter(i => items[i].home is none)
+  waiting = List.filled_by(items.size, i => Size(i)).filter(i => @may_leave_out(items[i]))
   hardest_first = waiting.sorted_by(i => (items[i].may_join.count(it => it), -items[i].rivals.size))
   lightest_first = waiting.sorted_by(i => items[i].figures.mass)
   heaviest_first = waiting.sorted_by(i => -items[i].figures.mass.units)
@@ -155,7 +181,7 @@ fn cost_of(layout: [Size?], bays: [Bay], items: [Item]) -> Cost {
   var cost = Cost {}, changed = Set<Size>()
   for i, item in items {
     to = layout[i] else {
-      cost.left_out += 1
+      cost = cost.leaving_out(item)
       continue
     }
 
@@ -186,9 +212,7 @@ fn Search.place_rest(edit self, items: [Item], cost: Cost) {
     if item.home != at { @try_move(items, item.home, at, cost) }
   }
 
-  if item.home is none {
-    @choose(items, none, Cost { ..cost, left_out: cost.left_out + 1 })
-  }
+  if @may_leave_out(item) { @choose(items, none, cost.leaving_out(item)) }
 }
 
 // A move clears the acceptances of the bay that it leaves, and of the one that it joins.

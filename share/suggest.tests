@@ -597,3 +597,15 @@ test "from any unsent plan, a suggestion is the best there is, or is allowed and
     }
   }
 }
+
+// The crates were planned first, and each takes the room of four probes.
+test "on a large lander too, planned decks are taken back just if that places more" {
+  var lander = with_scarce_deck(0)
+  (probes, dropped) = each((3, 1), (1, 0), (20, 5))
+  lander.instruments = several(5, "crate", 40) + several(probes, "probe")
+  unsent = List.filled_by(5, i => Move { instrument_id: "crate {i}", to: "{i}" })
+  expect suggest(lander, unsent, :gaps).moves.is_empty()
+  planned = plan.preview(lander, unsent)
+  now = plan.preview(planned, suggest(lander, unsent, :all_decks).moves)
+  expect score_from_plan(lander, planned, now, :all_decks) == some((max(dropped, 1), dropped, 0, 0))
+}
