@@ -14,6 +14,14 @@ pub fn invited(name: Str, role: Role = :customer) -> (TestClient, Text) {
   (signed_in(name), id_of(admin, name))
 }
 
+// A customer whose name can't be the start of an email address.
+pub fn invited_as(name: Str, login: Str) -> TestClient {
+  since = checkpoint()
+  signed_in("admin").send(Server.people.invite(name, "{login}@example.com", :customer))
+  anonymous().send(Server.reset.set_password(mailed_code(login, since), "a-password"))
+  signed_in(login)
+}
+
 pub fn id_of(staff: TestClient, name: Str) -> Text {
   everyone = staff.send(Server.people.list())
   copy (everyone.first_where(it => it.email == "{name.lower_ascii()}@example.com")

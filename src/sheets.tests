@@ -1,15 +1,13 @@
 import calls { Edit }
-import server/scenarios { TestClient, anonymous, checkpoint, kill, start }
+import server/scenarios { TestClient, anonymous, kill, start }
 import ../share/figures { sample }
 import ../share/lander { DeckDetails, Details, Name }
-import ./account { mailed_code, signed_in }
 import ./answers { acceptance, question }
 import ./decks { added_deck, engineer, removal }
 import ./instruments { entered, new_figures, shown }
 import ./main { play }
-import ./people { invited }
+import ./people { invited, invited_as }
 import ./proposals { place }
-import ./reset
 
 with scenarios
 
@@ -156,19 +154,12 @@ test "commas, quotation marks, accents and line breaks come through, and a formu
 test "nor does a formula in the name of a deck or a customer" {
   play(() => {
     name = each("=A1", "+A1", "-A1", "@A1")
-    (eve, ann) = (engineer(), invited_as(name))
+    (eve, ann) = (engineer(), invited_as(name, "ann"))
     deck = added_deck(eve, name, 1_000_000)
     place(eve, deck, [entered(ann, "007", sample(1_000_000, 0.1, 0, 0, 999_999.9))])
     expect cells(eve, deck).map(it => it.join("|"))
       == ["'{name}|1000000|007|'{name}|1000000|0.1|0|0|0|0|999999.9|Not answered|"]
   })
-}
-
-fn invited_as(name: Str) -> TestClient {
-  since = checkpoint()
-  signed_in("admin").send(Server.people.invite(name, "ann@example.com", :customer))
-  anonymous().send(Server.reset.set_password(mailed_code("ann", since), "a-password"))
-  signed_in("ann")
 }
 
 test "an empty deck gives just the heading, and a removed one gives no file" {
