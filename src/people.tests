@@ -14,10 +14,10 @@ pub fn invited(name: Str, role: Role = :customer) -> (TestClient, Text) {
   (signed_in(name), id_of(admin, name))
 }
 
-// A customer whose name can't be the start of an email address.
-pub fn invited_as(name: Str, login: Str) -> TestClient {
+// Someone whose name can't be the start of an email address.
+pub fn invited_as(name: Str, login: Str, role: Role = :customer) -> TestClient {
   since = checkpoint()
-  signed_in("admin").send(Server.people.invite(name, "{login}@example.com", :customer))
+  signed_in("admin").send(Server.people.invite(name, "{login}@example.com", role))
   anonymous().send(Server.reset.set_password(mailed_code(login, since), "a-password"))
   signed_in(login)
 }
