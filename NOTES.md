@@ -54,6 +54,7 @@
 - In every scope, a suggestion places as many instruments as it can, then moves as few placed ones as it can, and then clears as few acceptances as it can. Any remaining tie may go either way, and a search that's cut short says so. It never moves a proposed instrument to no deck, and changes an agreed deck only if it's asked to regroup every deck.
 - A suggestion goes on from the unsent plan, so a deck that the plan changes doesn't count as agreed. "Fill the gaps" keeps all of that plan. In both Regroup scopes, an instrument that has a deck only there may lose it, but only if that places more instruments. As few lose theirs as can, even if that takes more moves.
 - A suggestion obeys needs and lists. Even one that's cut short tries to save a deck with a scarce feature, or a strong deck, for the instruments that need it, unless that would place fewer.
+- Any name, description or message wraps within its card or column, hides no figure or answer, and never makes the page scroll sideways. A wide table scrolls within itself. Only your own name in the top bar, the home screen's latest messages and the row names in Pairs are cut short.
 - In the drawing, a name that wouldn't fit on its instrument is on a flag above it.
 - An admin who tries to give a staff role to someone with an instrument, on a deck or not, is told why, and nothing changes.
 - Someone who is already staff and has instruments keeps them and their saved answers, and can still edit or withdraw them. They can't answer until they're a customer, which is the only role that they can be given.

@@ -73,7 +73,7 @@ The proofs trust Stet's store and its sign-in, and don't cover what the page sho
 - That an earlier release's data still works, with its concerns and any staff who have instruments. src/earlier_data.tests and src/data_before_terms.tests each start on a store that one saved.
 - That a sheet has the page's figures and answers and the right reason, against the model and against the page, and for concerns that earlier releases saved. The same goes for its name, its quoting, its apostrophes, that downloading changes nothing and mails nobody, and that a visitor or a disabled person gets none. The tests read it back with CSV readers, and not with a spreadsheet.
 - Who is mailed, and about which instruments, against the same model.
-- Everything on the page: its figures, lists, wording, drawing and focus. src/screens/plan.tests compares the planner's unsent plan with a model.
+- Everything on the page: its figures, lists, wording, drawing and focus. src/screens/plan.tests compares the planner's unsent plan with a model, and src/screens/long_text.tests measures each screen with the longest texts, in Chromium at 1,280 and 390 pixels.
 
 ## Finding your way
 - share/ is what both sides use: the figures, the features, the fit of a group, the words for an answer, plans and suggestions. The code calls an instrument's needs and list its *terms*.

@@ -46,14 +46,14 @@ view InstrumentsScreen() at "/instruments" in Shell {
   live lander = await Server.overview.get()
   live is_staff = await Server.account.is_staff()
   live columns = [
-    column("name", "Instrument"),
-    column("customer", "Customer", filter: true),
+    column("name", "Instrument", cell_class: "name-cell"),
+    column("customer", "Customer", filter: true, cell_class: "name-cell"),
     column("mass", "Mass"),
     column("heat", "Heat out"),
     column("heat_tolerance", "Heat limit"),
     column("noise", "Noise out"),
     column("noise_tolerance", "Noise limit"),
-    column("deck", "Deck", filter: true),
+    column("deck", "Deck", filter: true, cell_class: "name-cell"),
     column("status", "Status", options: Standing.all.map(it => data_table.FilterOption {
       value: it.name,
       label: it.label,

@@ -23,12 +23,12 @@
 .flags li::before { content: ""; position: absolute; inset-block-start: 0; inset-inline-start: 0; width: 1px; height: 1000rem; background: #c9d0e3 }
 .flags .turned { justify-content: end; margin-inline: 0 var(--inset) }
 .flags .turned::before { inset-inline: auto 0 }
-.flag { z-index: 1; padding: .1rem .35rem; color: #10152e; font-size: .75rem; font-weight: 600; line-height: 1.15; text-decoration: none; overflow-wrap: anywhere }
+.flag { z-index: 1; padding: .1rem .35rem; color: #10152e; font-size: .75rem; font-weight: 600; line-height: 1.15; text-decoration: none }
 
 .shelf { display: flex; min-height: 3rem; border-block-end: .35rem solid #c9d0e3 }
 .crate { display: grid; grid-template-columns: minmax(0, 1fr); align-items: center; min-width: 2px; border-radius: .35rem .35rem 0 0; box-shadow: inset 0 0 0 1px #121838; color: #10152e; font-size: .75rem; font-weight: 600; line-height: 1.15; text-align: center; text-decoration: none }
 .crate:hover, .flag:hover { filter: brightness(1.1) }
-.crate span { padding-inline: .25rem; overflow-wrap: anywhere }
+.crate span { padding-inline: .25rem }
 @container (width < 36rem) { .crate .if-wide { display: none } }
 @container (width >= 36rem) { .flags .if-narrow { display: none } }
 .plate { margin-block: .25rem .5rem; padding: .1rem .6rem; border-radius: 1rem; background: #121838; color: #c9d0e3; font-size: .8rem; text-decoration: none }

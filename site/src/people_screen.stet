@@ -18,7 +18,7 @@ view PeopleScreen() at "/people" in Shell {
   live everyone = await Server.people.list()
   live is_admin = await Server.account.is_admin()
   live columns = [
-    column("person.name", "Name"),
+    column("person.name", "Name", cell_class: "name-cell"),
     column("person.email", "Email"),
     column("person.role", "Role"),
     data_table.actions_column("Change"),

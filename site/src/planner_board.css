@@ -5,7 +5,7 @@
 .pool { border: 1px dashed var(--input); background: none }
 .broken { border-color: var(--destructive); background: color-mix(in oklab, var(--destructive) 6%, var(--background)) }
 .heading { flex-wrap: nowrap; align-items: start }
-h2 { margin: 0; overflow-wrap: anywhere }
+h2 { margin: 0 }
 
 /* A list fills its column, so that a card can be dropped anywhere in it. */
 .column > :global(ul:last-child) { flex: 1; min-height: 4rem; align-content: start }
