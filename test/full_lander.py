@@ -3,48 +3,11 @@
 # texts, proposed for one deck in one call, and a thread of 2,000 of the longest messages. Then
 # they're split between two decks, each listing all those on the other. On the way, the deck's sheet
 # is downloaded, with the longest reason in every row.
-import csv, io, json, os, re, subprocess, time, timeit, urllib.error, urllib.request
+import timeit
+from served import invited, running_server, sheet_rows, signed_in
 
 COUNT = 200
 HOME_QUERIES = ["overview/get", "overview/of_disabled_customers", "history/recent", "messages/latest"]
-
-
-class Client:
-    def __init__(self):
-        self.cookie = ""
-
-    def call(self, path, **arguments):
-        body = json.dumps(arguments).encode()
-        headers = {"content-type": "application/json", "origin": os.environ["URL"], "cookie": self.cookie}
-        request = urllib.request.Request(f"{os.environ['URL']}/_calls/{path}", body, headers)
-        try:
-            reply = urllib.request.urlopen(request, timeout=30)
-        except urllib.error.HTTPError as refusal:
-            raise SystemExit(f"{path}: {refusal.code} {refusal.read(500)}")
-        if cookies := reply.headers.get_all("set-cookie"):
-            self.cookie = "; ".join(cookie.split(";")[0] for cookie in cookies)
-        return json.loads(reply.read() or "null")
-
-
-def signed_in(name):
-    client = Client()
-    client.call("account/sign_in", email=f"{name}@example.com", password="a-long-password")
-    return client
-
-
-def wait_for_log(pattern):
-    for _ in range(300):
-        if found := re.search(pattern, open("server.log").read()):
-            return found
-        time.sleep(0.1)
-    raise SystemExit(f"the log never had {pattern}:\n{open('server.log').read()}")
-
-
-def invited(admin, name):
-    admin.call("people/invite", name=name, email=f"{name}@example.com", role="customer")
-    code = wait_for_log(rf'(?s)to "{name}@example.com".*?/reset#([\w.-]+)')[1]
-    Client().call("reset/set_password", code=code, password="a-long-password")
-    return signed_in(name)
 
 
 # The best of many tries, so that a busy machine makes little difference.
@@ -79,11 +42,6 @@ def fill_one_deck(admin, ann):
     moves = [{"instrument_id": it["id"], "to": deck} for it in lander["instruments"]]
     admin.call("proposals/propose", seen=lander, moves=moves)
     assert [it.get("deck_id") for it in ann.call("overview/get")["instruments"]] == [deck] * COUNT
-
-
-def sheet_rows(client, deck):
-    text = client.call("sheets/of_deck", id=deck["id"])["text"]
-    return list(csv.reader(io.StringIO(text, newline="")))[1:]
 
 
 def download_full_sheet(admin, ann, bo):
@@ -129,17 +87,10 @@ def split_by_lists(admin, ann):
     assert lengths == [len(rest)] * (len(first) - 1) + [len(first) - 1] * len(rest)
 
 
-settings = {"ADMIN_EMAIL": "admin@example.com", "ADMIN_PASSWORD": "a-long-password", "SMTP": "log"}
-with open("server.log", "w") as log:
-    server = subprocess.Popen([os.environ["PROGRAM"]], env=os.environ | settings, stdout=log, stderr=log)
-    try:
-        wait_for_log("listening")
-        admin = signed_in("admin")
-        ann, bo = invited(admin, "ann"), invited(admin, "bo")
-        write_long_thread(admin, ann, bo)
-        fill_one_deck(admin, ann)
-        download_full_sheet(admin, ann, bo)
-        split_by_lists(admin, ann)
-    finally:
-        server.terminate()
-        server.wait()
+with running_server():
+    admin = signed_in("admin")
+    ann, bo = invited(admin, "ann"), invited(admin, "bo")
+    write_long_thread(admin, ann, bo)
+    fill_one_deck(admin, ann)
+    download_full_sheet(admin, ann, bo)
+    split_by_lists(admin, ann)

@@ -1,0 +1,49 @@
+#!/usr/bin/env python3
+# A thread that's too large to open stops nobody from downloading a sheet with its reason.
+from concurrent.futures import ThreadPoolExecutor
+from served import invited, running_server, sheet_rows, signed_in
+
+
+def flood(customer, instrument_id):
+    with ThreadPoolExecutor(4) as pool:
+        list(pool.map(lambda _: customer.call("messages/send", id=instrument_id, text="🌒" * 2000), range(18_000)))
+
+
+def question(customer, instrument_id):
+    lander = customer.call("overview/get")
+    deck, (it,) = lander["decks"][0], [it for it in lander["instruments"] if it["id"] == instrument_id]
+    return {"instrument_id": instrument_id, "deck_id": deck["id"], "round": deck["round"], "answer": it.get("answer")}
+
+
+# The Answer and Reason in each row of the first deck's sheet.
+def endings(client):
+    return [",".join(row[11:]) for row in sheet_rows(client, client.call("overview/get")["decks"][0])]
+
+
+def expect_reason(reason):
+    for name, shown in [("admin", reason), ("bo", reason), ("ann", "")]:
+        assert endings(signed_in(name)) == ["Not answered,", f"Has a concern,{shown}", "Not answered,"], name
+
+
+with running_server():
+    admin = signed_in("admin")
+    top = admin.call("decks/add", details={"name": "Top", "mass_limit": 40})
+    figures = {"mass": 5, "heat": 0, "heat_tolerance": 0, "noise": 0, "noise_tolerance": 0}
+    camera, mirror, drill = [
+        invited(admin, customer).call("instruments/add", details={"name": name, "description": "", "figures": figures})
+        for customer, name in [("ann", "Camera"), ("bo", "Mirror"), ("cy", "Drill")]
+    ]
+    moves = [{"instrument_id": it, "to": top} for it in [camera, mirror, drill]]
+    admin.call("proposals/propose", seen=admin.call("overview/get"), moves=moves)
+    bo = signed_in("bo")
+    bo.call("answers/raise_concern", seen=question(bo, mirror), reason="Too dusty.")
+    flood(bo, mirror)
+    expect_reason("Too dusty.")
+
+with running_server():
+    expect_reason("Too dusty.")
+    bo.call("answers/accept", seen=question(bo, mirror))
+    bo.call("answers/raise_concern", seen=question(bo, mirror), reason="Still dusty.")
+    expect_reason("Still dusty.")
+    bo.call("instruments/withdraw", seen=bo.call("overview/get")["instruments"][1])
+    assert endings(admin) == ["Not answered,"] * 2
