@@ -13,6 +13,7 @@ import server/http
 import server/private_rows
 import server/saved_state
 import ./access
+import ./messages
 import ./people
 import ./routes
 import ./secrecy  // so that its claims are proved
@@ -20,6 +21,9 @@ import ./state { database }
 
 // Only access.open_message can look inside a saved message.
 claim never uses private_rows.read_as except [access.open_message]
+
+// A thread can be too large for a request's memory, so only opening it reads it whole.
+claim never uses access.messages except [messages.thread]
 
 fn main() {
   system.private_file_modes()  // so that this machine's other users can't read what it saves
