@@ -16,6 +16,7 @@
 13. Editing an instrument never moves another.
 14. Every figure and answer in a deck's sheet is what its page would show at that moment.
 15. Downloading a sheet changes nothing, adds nothing to the history, and mails nobody. Nobody who isn't signed in gets one.
+16. No thread's length stops anyone from downloading a sheet.
 
 | Who | Sees | Does |
 |-|-|-|

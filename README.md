@@ -50,11 +50,11 @@ To work on it, use `stet run --watch`, `stet test --scripts` and `stet prove`. T
 - Someone who is signed in gets a deck's sheet exactly when that deck exists. A row that's made for them has thirteen cells, and has a Reason only if it shows a concern and they're that instrument's customer or staff. What's in the cells, and that the file has just one such row for each instrument, are only tested.
 
 **Of private messages,** in src/messages.stet, src/access.stet and src/secrecy.stet:
-- A saved message can be opened by just one function, which does so only for its customer and for staff. Just those people can fetch its thread or write in it, and nobody else finds it among their latest messages.
+- A saved message can be opened by just one function, which does so only for its customer and for staff. The store's indexes also read it, to file it by its author, its time and whether it's a reason. Just those people can fetch its thread or write in it, and nobody else finds it among their latest messages.
 - Sending a message, or the reason for a concern, saves it as it was sent, with its author and time, and changes no other message. It counts as a concern's reason exactly when it raises one that didn't already stand.
 - What a customer gets on asking for the lander, the history or a neighbor's thread doesn't depend on that neighbor's saved messages. That writing a message leaves no trace of it elsewhere, as in the history, is only tested.
 
-The proofs trust Stet's store and its sign-in, and don't cover what the page shows. They say nothing of a call that panics or runs out of memory. For example, a thread of about 140 MB is too large to open, and while its instrument has a concern, neither staff nor its customer can download that deck's sheet.
+The proofs trust Stet's store and its sign-in, and don't cover what the page shows. They say nothing of a call that panics or runs out of memory. For example, a thread of about 140 MB is too large to open.
 
 ## What's checked at run time
 - That no two instruments have the same name, capitals aside, and that a customer can't rename another person.
@@ -65,7 +65,7 @@ The proofs trust Stet's store and its sign-in, and don't cover what the page sho
 ## What's only tested
 - That allowed changes other than answers, proposals and messages go through, and that an instrument with new figures keeps its place if it still fits. src/model.tests compares the server, and the form's warning, with a plain model.
 - That a form which names a withdrawn instrument is saved at the first press, and that taking away a needed feature names the instrument.
-- That a thread and the latest messages show what was saved, in order, and that a long thread doesn't slow the home screen.
+- That a thread and the latest messages show what was saved, in order, and that a long thread doesn't slow the home screen. Nor does one slow or stop a sheet, which test/long_thread.py tries with 18,000 of the longest messages.
 - That decks' names differ, that no name passes for another by its spacing or invisible characters, that the history says what happened, and what happens in a race, after a lost reply and after a crash.
 - That no other reply gives away anything of another customer's messages, and that none gives away their email address, or that they're disabled.
 - Suggestions in each scope, with and without agreed decks, against every layout of five instruments on two decks, with and without needs, lists and an unsent plan, and of six on three. On a large lander the search stops early, and says so. That it still saves a scarce or a strong deck is tested on landers of up to 30 instruments.

@@ -103,8 +103,7 @@ pub fn events(
 }
 
 pub fn last_concern_raised(db: State, _user: User, instrument_id: Str) -> Event? {
-  about = db.events.all_with_key(it => it.about, instrument_id).values()
-  about.last_where(it => it.what is :answered(:concerned))
+  db.events.all_with_key(it => it.concern, instrument_id).reversed().limit(1).values().first()
 }
 
 // ## Messages
@@ -139,6 +138,18 @@ pub fn last_message(db: State, user: User, instrument_id: Str) -> Message? {
 
   last = db.messages.count_under(instrument_id) - 1
   open_message(user, try db.messages.get((instrument_id, last)))
+}
+
+pub fn last_reason(db: State, user: User, instrument_id: Str) -> Message? {
+  last = db.messages.all_with_key(it => it.reason, instrument_id).reversed().limit(1).values()
+  open_message(user, try last.first())
+}
+
+// The message with this event's author and time, if its thread has exactly one.
+pub fn only_message_with(db: State, user: User, event: Event) -> Message? {
+  key = (try event.instrument_id, event.actor_id, event.at)
+  [only] = db.messages.all_with_key(it => it.written, key).limit(2).values() else return none
+  open_message(user, only)
 }
 
 pub fn open_message(user: User, stored: Private<Message>) -> Message? {

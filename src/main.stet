@@ -19,8 +19,9 @@ import ./routes
 import ./secrecy  // so that its claims are proved
 import ./state { database }
 
-// Only access.open_message can look inside a saved message.
+// Only access.open_message can look inside a saved message, apart from the table's own indexes.
 claim never uses private_rows.read_as except [access.open_message]
+claim never uses private_rows.Private.read_for_index except [state.MessageIndexes.add_keys]
 
 // A thread can be too large for a request's memory, so only opening it reads it whole.
 claim never uses access.messages except [messages.thread]

@@ -3,7 +3,7 @@ import server/backend { Tx, User }
 import server/private_rows { Private }
 import ./access
 import ./account
-import ./state { Event, Instrument, State }
+import ./state { Instrument, State }
 
 pub type MessageText = state.MessageText
 
@@ -48,17 +48,11 @@ pub fn reason(db: State, user: User, id: Str) -> Text? {
   claim result is none or access.may_discuss(db, user, id)
 
   if not access.can_discuss(db, user, id) { return none }
-  saved = access.messages(db, user, id)
-  if saved.last_where(it => it.is_reason) is some(marked) { return marked.text }
-  unmarked_reason(saved, try access.last_concern_raised(db, user, id))
-}
+  if access.last_reason(db, user, id) is some(marked) { return marked.text }
 
-// Earlier releases marked no message, but gave a reason the same author and time as its entry in
-// the history. If a second message has those too, there's no telling which it was.
-fn unmarked_reason(saved: [state.Message], raised: Event) -> Text? {
-  [only] =
-    saved.filter(it => it.author_id == raised.actor_id and it.at == raised.at) else return none
-  only.text
+  // Earlier releases marked no message, but gave a reason the same author and time as its entry in
+  // the history. If a second message has those too, there's no telling which it was.
+  access.only_message_with(db, user, try access.last_concern_raised(db, user, id))?.text
 }
 
 export mutation send(user: User, edit db: State, edit tx: Tx, id: Text, text: MessageText) {

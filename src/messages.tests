@@ -4,6 +4,7 @@ import ../share/lander { Happening }
 import ./answers { Cast, acceptance, accepted, agreed, proposed, question }
 import ./instruments { withdrawal }
 import ./main { play }
+import ./state { Event }
 
 fn inbox(person: TestClient) -> List<Text> {
   person.send(Server.messages.latest()).map(it => "{it.instrument}: {it.message.text}")

@@ -66,11 +66,16 @@ pub data Event {
   cleared: Int,  // how many of that deck's acceptances
 }
 
-pub data EventIndexes { about: store.Index<Text> }
+// `concern` has the concerns that were raised, by instrument id.
+pub data EventIndexes { about: store.Index<Text>, concern: store.Index<Text> }
 
 pub EventIndexes is store.Indexes<Text, Event> {
   fn add_keys(edit self, _id: Text, event: Event) {
-    if event.instrument_id is some(instrument_id) { @about.add(instrument_id) }
+    if event.instrument_id is some(instrument_id) {
+      @about.add(instrument_id)
+      if event.what is :answered(:concerned) { @concern.add(instrument_id) }
+    }
+
     if event.deck_id is some(deck_id) { @about.add(deck_id) }
   }
 }
@@ -87,6 +92,18 @@ pub data Message {
   is_reason: Bool = false,
 }
 
+// These find a concern's reason without reading its thread. `reason` is by instrument id, and
+// `written` is by that, the author and the time. An index isn't private, so neither has any text.
+pub data MessageIndexes { reason: store.Index<Text>, written: store.Index<(Text, Text, Moment)> }
+
+pub MessageIndexes is store.Indexes<(Text, Int), Private<Message>> {
+  fn add_keys(edit self, key: (Text, Int), stored: Private<Message>) {
+    Message { author_id, at, is_reason, .. } = stored.read_for_index(@written)
+    @written.add((key.0, author_id, at))
+    if is_reason { @reason.add(key.0) }
+  }
+}
+
 pub type State {
   // By user id. Show these to others, and not email addresses.
   pub names: store.Table<Text, UserName> = store.Table(),
@@ -96,7 +113,8 @@ pub type State {
 
   // By instrument id and position. A message's owner is the instrument's customer, whoever wrote
   // it.
-  pub messages: store.Table<(Text, Int), Private<Message>> = store.Table(),
+  pub messages: store.Table<(Text, Int), Private<Message>, store.InMemory, MessageIndexes> =
+    store.Table(),
 }
 
 pub State is store.Tables
