@@ -1,12 +1,14 @@
 // Names are built from words that a reader can tell apart, and written in ways that they can't.
 import calls { Edit }
-import server/scenarios { TestClient }
+import test_tabs
+import server/scenarios { Reply, TestClient }
 import ../share/figures { sample }
 import ../share/lander { DeckDetails, Details, Name }
 import ./account { joined }
 import ./decks { added_deck, engineer }
 import ./instruments { entered }
 import ./main { play }
+import ./overview
 
 type Choice = Int where 0 <= it <= 3
 
@@ -31,11 +33,11 @@ fn Written.name(self) -> Name {
 
 type Way = enter | rename_instrument | add_deck | rename_deck
 
-// Gives the name to one more instrument or deck, and returns the server's status.
-fn claim_name(ann: TestClient, eve: TestClient, way: Way, spare: Name, name: Name) -> Int {
+// Gives the name to one more instrument or deck.
+fn claim_name(ann: TestClient, eve: TestClient, way: Way, spare: Name, name: Name) -> Reply {
   instrument = Details { name: spare, description: "", figures: sample() }
   deck = DeckDetails { name: spare, mass_limit: 10 }
-  reply = match way {
+  match way {
     :enter => ann.post_call(Server.instruments.add(Details { ..instrument, name }))
     :rename_instrument => ann.post_call(
       Server.instruments.update(
@@ -48,8 +50,6 @@ fn claim_name(ann: TestClient, eve: TestClient, way: Way, spare: Name, name: Nam
       Server.decks.update(added_deck(eve, spare, 10), Edit.of(deck, DeckDetails { ..deck, name }))
     )
   }
-
-  reply.status()
 }
 
 test "a name is accepted just if it shows something, and reads unlike the others of its kind" (
@@ -62,7 +62,7 @@ test "a name is accepted just if it shows something, and reads unlike the others
     for i, (way, written) in tries {
       is_deck = way is :add_deck | :rename_deck
       is_new = written.reading != 0 and taken.add((is_deck, written.reading))
-      status = claim_name(ann, eve, way, "Spare {i}", written.name())
+      status = claim_name(ann, eve, way, "Spare {i}", written.name()).status()
       expect status == if is_new { 200 } else { 400 }
     }
   })
@@ -71,4 +71,46 @@ test "a name is accepted just if it shows something, and reads unlike the others
 test "names in other scripts are accepted, with their joiners, and a control character isn't" {
   check(each("ダスト計", "مته\u{200c}ی ماه", "👩\u{200d}🚀"), "instrument", ["Drill"])
   expect check("Dr\u{0}ill", "instrument", []) fails _
+}
+
+const refusal = "Enter a name with no hidden characters."
+
+test "a name with a tab or a line break, or a blank Braille cell, is refused and changes nothing"
+    with scenarios {
+  play(() => {
+    (ann, eve, way) = (joined("ann"), engineer(), each(Way.all))
+    refused: List<Name> = [
+      "Camera\t5",
+      "A\nB",
+      "A\u{b}B",
+      "A\rB",
+      "A\u{85}B",
+      "A\u{2028}B",
+      "A\u{2029}B",
+      "\u{2800}",
+    ]
+    for i, name in refused {
+      reply = claim_name(ann, eve, way, "Spare {i}", name)
+      expect reply.status() == 400 and reply.contains(refusal)
+    }
+
+    lander = ann.send(Server.overview.get())
+    names = lander.instruments.map(it => it.name) + lander.decks.map(it => it.name)
+    expect names.all(it => it.starts_with("Spare "))
+    accepted: List<Name> = ["Camera 5", "ダスト計", "👩\u{200d}🚀"]
+    for i, name in accepted {
+      expect claim_name(ann, eve, way, "Extra {i}", name).status() == 200
+    }
+  })
+}
+
+test "the form says why a pasted tab or a blank name is refused" with scenarios, test_tabs {
+  play(() => {
+    ann = joined("ann")
+    tab = ann.open_tab("/instruments/{entered(ann, "Camera")}/edit")
+    tab.type("Name", "")
+    tab.paste("Name", each("Camera\t5", "\u{2800}", "  ", "\t", "\u{a0}"))
+    tab.click("Save")
+    expect tab.is_visible(refusal)
+  })
 }
