@@ -12,23 +12,38 @@ import ./overview
 
 type Choice = Int where 0 <= it <= 3
 
-const gaps: List<Text> = [" ", "  ", "\u{a0}", "\t\u{200b} "]
+const gaps: List<Text> = [" ", "  ", "\u{a0}", "\u{2003}\u{200b} "]
 const invisibles: List<Text> = ["", "\u{200b}", "\u{ad}", "\u{3164}"]
 
 // Each of these is one reading, in two spellings.
 const readings: List<(Text, Text)> = [
-  ("", ""),
+  ("", "\u{2800} \u{2800}"),
   ("Café probe", "CAFE\u{301} PROBE"),
   ("Caféprobe", "caféprobe"),
   ("Cafe probe", "cafe Probe"),
 ]
 
-data Written { reading: Choice, is_respelled: Bool, gap: Choice, invisible: Choice }
+type Control = Int where 0 <= it <= 66
+
+// Unicode's 65 control characters, and its separators of lines and of paragraphs.
+fn control(n: Control) -> Char {
+  Char.of(if n < 32 { n } else if n < 65 { 0x7f + n - 32 } else { 0x2028 + n - 65 })
+    else panic("it's a character")
+}
+
+data Written {
+  reading: Choice,
+  is_respelled: Bool,
+  gap: Choice,
+  invisible: Choice,
+  ending: Control?,
+}
 
 fn Written.name(self) -> Name {
   spelling = if @is_respelled { readings[@reading].1 } else { readings[@reading].0 }
   hidden = spelling.replace(" ", gaps[@gap]).replace("o", "o{invisibles[@invisible]}")
-  Name.of("\u{2060}{hidden}") else panic("it's short enough")
+  ending: Text = if @ending is some(n) { "{control(n)}" } else { "" }
+  Name.of("\u{2060}{hidden}{ending}") else panic("it's short enough")
 }
 
 type Way = enter | rename_instrument | add_deck | rename_deck
@@ -52,7 +67,7 @@ fn claim_name(ann: TestClient, eve: TestClient, way: Way, spare: Name, name: Nam
   }
 }
 
-test "a name is accepted just if it shows something, and reads unlike the others of its kind" (
+test "a name is accepted just if it shows something, has no control character, and reads unlike the others of its kind" (
   tries: [(Way, Written); 12],
 ) with scenarios {
   set_time_limit(5m)
@@ -61,7 +76,8 @@ test "a name is accepted just if it shows something, and reads unlike the others
     var taken = Set<(Bool, Int)>()
     for i, (way, written) in tries {
       is_deck = way is :add_deck | :rename_deck
-      is_new = written.reading != 0 and taken.add((is_deck, written.reading))
+      is_new =
+        written.reading != 0 and written.ending is none and taken.add((is_deck, written.reading))
       status = claim_name(ann, eve, way, "Spare {i}", written.name()).status()
       expect status == if is_new { 200 } else { 400 }
     }
@@ -113,4 +129,23 @@ test "the form says why a pasted tab or a blank name is refused" with scenarios,
     tab.click("Save")
     expect tab.is_visible(refusal)
   })
+}
+
+test "of all the characters, just the controls, separators and direction marks spoil a name" {
+  spoilers = List.filled_by(67, n => control(n))
+    + "\u{202a}\u{202b}\u{202c}\u{202d}\u{202e}\u{2066}\u{2067}\u{2068}\u{2069}".chars.list()
+  for code in 0..=0xffff {
+    c = Char.of(code) else continue
+    if spoilers.has(c) {
+      for name in ["{c}AB", "A{c}B", "AB{c}"] {
+        expect check(name, "deck", []) fails e and e.message == refusal
+      }
+    } else {
+      expect check("A{c}B", "deck", []) succeeds
+    }
+  }
+}
+
+test "a blank Braille cell may be part of a name, where it isn't a space" {
+  expect check("A\u{2800}B", "deck", ["A B", "AB"]) succeeds
 }
