@@ -37,7 +37,8 @@
 - Withdrawing an instrument drops it from every list. A form that still names it is saved without it, and isn't held up as out of date.
 - New figures, needs and lists are always saved. If the instrument can no longer stay, it comes off its deck. The form warns of this first, but it happens even if a neighbor changed a moment before.
 - Two instruments "could share" if each tolerates the other, neither lists the other, and some one deck suits both and could carry both. If no deck suits both, mass isn't mentioned. While there are no decks, neither mass nor needs rule anything out.
-- No two instruments have the same name, and no two decks, whatever the capitals, the spacing or any invisible characters. A name has to show something, and can't hold a control character or a mark that reverses text. Characters that merely look alike, such as O and 0 or a space and a blank Braille cell, count as different.
+- No two instruments have the same name, and no two decks, whatever the capitals, the spacing or any invisible characters. Characters that merely look alike, such as O and 0 or a space and a blank Braille cell, count as different.
+- A new name for an instrument or a deck can't hold a control character, such as a tab or a line feed, or U+2028, U+2029 or a mark that reverses text. Nor can it be just blanks, and a blank Braille cell (U+2800) counts as one. The person is told "Enter a name with no hidden characters." A name that's already saved stays, and holds up no other edit.
 - Changing a name, a description, or a deck's limit or features clears no acceptance. Nor does saving the same figures again, or new needs or a new list with which the instrument can stay.
 - Whatever clears a deck's acceptances clears its other answers too, and each customer is asked again. An instrument that had a concern then shows "Earlier concern" to everyone, in place of "Not answered" and on its card in the planner. That's so even if its own customer made the change.
 - A deck's limit can't be set below what it carries, a feature can't be taken away while an instrument there needs it, and only an empty deck can be removed.

@@ -18,6 +18,8 @@ It always finds the best plan for up to 9 instruments on two decks, 7 on three o
 
 A deck's sheet has a concern's reason only for that customer and for staff, so an engineer's copy shouldn't be passed on to customers. For a concern that was saved before there were sheets, the reason is the message that its customer wrote in the same millisecond as the history says it was raised. If that isn't exactly one message, Reason is left empty, and the thread still has it.
 
+An instrument's or a deck's name has to show something besides spaces, the characters that Unicode calls ignorable, and the blank Braille cell. Other characters may look blank in some font, and aren't refused.
+
 To work on it, use `stet run --watch`, `stet test --scripts` and `stet prove`. The tests need Node 22.15 or later, Chromium and Python 3.
 
 ## What's proved
@@ -66,11 +68,11 @@ The proofs trust Stet's store and its sign-in, and don't cover what the page sho
 - That allowed changes other than answers, proposals and messages go through, and that an instrument with new figures keeps its place if it still fits. src/model.tests compares the server, and the form's warning, with a plain model.
 - That a form which names a withdrawn instrument is saved at the first press, and that taking away a needed feature names the instrument.
 - That a thread and the latest messages show what was saved, in order, and that a long thread doesn't slow the home screen. Nor does one slow or stop a sheet, which test/long_thread.py tries with 18,000 of the longest messages.
-- That decks' names differ, that no name passes for another by its spacing or invisible characters, that the history says what happened, and what happens in a race, after a lost reply and after a crash.
+- That decks' names differ, that no name passes for another by its spacing or invisible characters, that a new name isn't blank and has no control character, that the history says what happened, and what happens in a race, after a lost reply and after a crash.
 - That no other reply gives away anything of another customer's messages, and that none gives away their email address, or that they're disabled.
 - Suggestions in each scope, with and without agreed decks, against every layout of five instruments on two decks, with and without needs, lists and an unsent plan, and of six on three. On a large lander the search stops early, and says so. That it still saves a scarce or a strong deck is tested on landers of up to 30 instruments.
 - What's listed under "Needs an engineer", and finding the instruments whose customers are disabled.
-- That an earlier release's data still works, with its concerns and any staff who have instruments. src/earlier_data.tests and src/data_before_terms.tests each start on a store that one saved.
+- That an earlier release's data still works, with its concerns, any staff who have instruments, and any names that would now be refused. src/earlier_data.tests, src/data_before_terms.tests and src/data_with_hidden_names.tests each start on a store that one saved.
 - That a sheet has the page's figures and answers and the right reason, against the model and against the page, and for concerns that earlier releases saved. The same goes for its name, its quoting, its apostrophes, that downloading changes nothing and mails nobody, and that a visitor or a disabled person gets none. The tests read it back with CSV readers, and not with a spreadsheet.
 - Who is mailed, and about which instruments, against the same model.
 - Everything on the page: its figures, lists, wording, drawing and focus. src/screens/plan.tests compares the planner's unsent plan with a model, and src/screens/long_text.tests measures each screen with the longest texts, in Chromium at 1,280 and 390 pixels.

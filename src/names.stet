@@ -4,10 +4,13 @@ import calls
 import unicode
 import ../share/lander { Name }
 
+const blank_braille_cell: Char = '\u{2800}'
+
 // `others` are the names of the other things of this kind.
 pub fn check(name: Str, kind: Str, others: [Name]) {
   wanted = reading(name)
-  if wanted.is_empty() or name.chars.any(c => garbles_text(c)) {
+  if wanted.chars.all(c => c == ' ' or c == blank_braille_cell)
+      or name.chars.any(c => garbles_text(c)) {
     fail calls.invalid("Enter a name with no hidden characters.", field: "name")
   }
 
@@ -26,8 +29,9 @@ fn reading(name: Str) -> Text {
   unicode.name_key(unicode.words(shown).join(" "))
 }
 
-// The ranges are the marks that set the direction of whatever follows them.
+// The first two end a line and a paragraph. The ranges are the marks that set the direction of
+// whatever follows them.
 fn garbles_text(c: Char) -> Bool {
-  c is '\u{202a}'..='\u{202e}' | '\u{2066}'..='\u{2069}'
-    or (unicode.category(c) is :control and not c.is_space())
+  c is '\u{2028}' | '\u{2029}' | '\u{202a}'..='\u{202e}' | '\u{2066}'..='\u{2069}'
+    or unicode.category(c) is :control
 }
