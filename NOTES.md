@@ -17,6 +17,8 @@
 14. Every figure and answer in a deck's sheet is what its page would show at that moment.
 15. Downloading a sheet changes nothing, adds nothing to the history, and mails nobody. Nobody who isn't signed in gets one.
 16. No thread's length stops anyone from downloading a sheet.
+17. Suggest may move a proposed instrument, but never to no deck, and calls a plan the best only if none in its scope places more.
+18. Everything that an earlier release saved still loads, and can still be edited.
 
 | Who | Sees | Does |
 |-|-|-|
@@ -53,7 +55,7 @@
 - Withdrawing an instrument deletes its messages, and keeps its history. Any figures, needs or lists that were edited stay there, and every customer can still read them.
 - A customer is mailed when someone else's change moves or withdraws their instrument, or clears their answer. While they still owe an answer, more changes to that deck send nothing. Concerns and messages send no mail.
 - A plan that hasn't been proposed is kept only in its engineer's tab, until that's closed or they sign out. A move leaves the plan once the planner shows that someone has made it.
-- In every scope, a suggestion places as many instruments as it can, then moves as few placed ones as it can, and then clears as few acceptances as it can. Any remaining tie may go either way, and a search that's cut short says so. It never moves a proposed instrument to no deck, and changes an agreed deck only if it's asked to regroup every deck.
+- In every scope, a suggestion places as many instruments as it can, then moves as few placed ones as it can, and then clears as few acceptances as it can. Any remaining tie may go either way, and a search that's cut short says so. It changes an agreed deck only if it's asked to regroup every deck.
 - A suggestion goes on from the unsent plan, so a deck that the plan changes doesn't count as agreed. "Fill the gaps" keeps all of that plan. In both Regroup scopes, an instrument that has a deck only there may lose it, but only if that places more instruments. As few lose theirs as can, even if that takes more moves.
 - A suggestion obeys needs and lists. Even one that's cut short tries to save a deck with a scarce feature, or a strong deck, for the instruments that need it, unless that would place fewer.
 - Any name, description or message wraps within its card or column, hides no figure or answer, and never makes the page scroll sideways. A wide table scrolls within itself. Only your own name in the top bar, the home screen's latest messages and the row names in Pairs are cut short.

@@ -12,7 +12,7 @@ Open http://127.0.0.1:8080 and sign in as that admin. Add the decks under Planne
 
 There's no limit on what an invited customer saves, so invite only people whom you trust. A script can add about 5 MB of messages a second, until the server's memory is nearly full and it refuses everyone's additions. Withdrawing an instrument frees its messages, but nothing frees the history.
 
-Suggest searches in the engineer's tab, and starts to keep the page waiting at about 60 instruments, where a hard search took 0.2 to 0.4 s in Chromium. Crowded decks are the slowest: 200 instruments took about 1 s on four decks, 2 s on two, and 10 s on one. Needs and lists can add about half as much again.
+Suggest searches in the engineer's tab, and starts to keep the page waiting at about 60 instruments, where a hard search took 0.2 to 0.4 s in Chromium. Crowded decks are the slowest: 200 instruments took about 1 s on four decks, 2 s on two, and 10 s on one. Needs, lists or decks that differ in strength can add about half as much again. Regrouping on top of an unsent plan can take twice as long.
 
 It always finds the best plan for up to 9 instruments on two decks, 7 on three or 6 on four. In general, that's while (decks + 1) to the power of the instruments is at most 50,000. With more, it may stop before it has tried every plan, and then says so. It still tries to save a strong deck, or one with a scarce feature, for what needs it, but that isn't certain on every lander.
 
@@ -52,7 +52,7 @@ To work on it, use `stet run --watch`, `stet test --scripts` and `stet prove`. T
 - Someone who is signed in gets a deck's sheet exactly when that deck exists. A row that's made for them has thirteen cells, and has a Reason only if it shows a concern and they're that instrument's customer or staff. What's in the cells, and that the file has just one such row for each instrument, are only tested.
 
 **Of private messages,** in src/messages.stet, src/access.stet and src/secrecy.stet:
-- A saved message can be opened by just one function, which does so only for its customer and for staff. The store's indexes also read it, to file it by its author, its time and whether it's a reason. Just those people can fetch its thread or write in it, and nobody else finds it among their latest messages.
+- A saved message can be opened by just one function, which does so only for its customer and for staff. Just those people can fetch its thread or write in it, and nobody else finds it among their latest messages. The store's indexes also read each message, to file it by its author, its time and whether it's a reason.
 - Sending a message, or the reason for a concern, saves it as it was sent, with its author and time, and changes no other message. It counts as a concern's reason exactly when it raises one that didn't already stand.
 - What a customer gets on asking for the lander, the history or a neighbor's thread doesn't depend on that neighbor's saved messages. That writing a message leaves no trace of it elsewhere, as in the history, is only tested.
 

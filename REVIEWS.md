@@ -1,5 +1,7 @@
 # Reviews
 
+The five bugs below have since been fixed, and the owner has chosen to leave the six other things as they are.
+
 ## 8 January 2027, second review, at 0ff2fb8
 Three small bugs: two in Suggest, and one in the home screen's layout. None loses data, leaks anything or breaks a deck's limits. The code is the same as for the first review, below, so its two bugs are still open.
 
