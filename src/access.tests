@@ -4,12 +4,12 @@ import server/scenarios { anonymous }
 import server/two_worlds
 import ../share/features { ground_and_shade, views }
 import ../share/figures { sample }
-import ./account { joined, signed_in }
+import ./account { signed_in }
 import ./answers { Cast, acceptance, proposed, question }
 import ./decks { added_deck, change_features, removal }
 import ./instruments { entered, new_figures, withdrawal }
 import ./main { play }
-import ./people { invited }
+import ./people { engineer, id_of, invited }
 import ./proposals { moves_to, place, proposal }
 import ./roles { Role }
 import ./messages
@@ -34,7 +34,7 @@ test "each route keeps users apart" with scenarios {
 test "only staff can tell what a member's email address is" with scenarios {
   set_time_limit(5m)
   two_worlds.run(play, worlds => {
-    (admin, (bo, _)) = (signed_in("admin"), invited("bo"))
+    (admin, bo) = (signed_in("admin"), invited("bo"))
     _ = worlds.secretly_either(
       owner: admin,
       outsiders: [bo, anonymous()],
@@ -75,7 +75,7 @@ test "a neighbor can't tell that a customer is disabled" with scenarios {
   set_time_limit(5m)
   two_worlds.run(play, except: ["POST /_calls/account/sign_in"], worlds => {
     Cast { eve, bo, .. } = proposed()
-    ann_id = people.id_of(eve, "ann")
+    ann_id = id_of("ann")
     _ = worlds.secretly(
       owner: eve,
       outsiders: [bo, anonymous()],
@@ -96,11 +96,11 @@ const only_for_admins = """
 // This is called for each of two users, on one server. If the test can't make an export work, it
 // prints a line to add here, and a release waits for that.
 fn set_up_users(name: Str) -> Customer {
-  (user, signed_out, admin) = (joined(name), joined("old-{name}"), signed_in("admin"))
+  (user, signed_out, admin) = (invited(name), invited("old-{name}"), signed_in("admin"))
   expect signed_out.post("/_calls/sign_out", "").status() == 204
-  ((clerk, _), (leaver, leaver_id)) =
-    (invited("clerk-{name}", :engineer), invited("left-{name}", :engineer))
-  (_, hired_id) = invited("hired-{name}")
+  (clerk, leaver) = (engineer("clerk-{name}"), engineer("left-{name}"))
+  _ = invited("hired-{name}")
+  (leaver_id, hired_id) = (id_of("left-{name}"), id_of("hired-{name}"))
   for role in [Role.admin, Role.engineer] { admin.send(Server.people.set_role(hired_id, role)) }
   drill = entered(user, "{name} drill")
   _ = user.send(new_figures(user, drill, sample(mass: 5)))

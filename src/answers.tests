@@ -1,10 +1,10 @@
 import calls { ExportCall }
 import server/scenarios { TestClient, kill, start }
 import ../share/figures { sample }
-import ./account { joined }
-import ./decks { added_deck, engineer }
+import ./decks { added_deck }
 import ./instruments { entered }
 import ./main { play }
+import ./people { engineer, invited }
 import ./proposals { moves_to, place, proposal }
 import ./overview
 
@@ -43,7 +43,7 @@ pub data Cast {
 // Ann's drill shares the top deck with Bo's camera, and Bo's mirror has the side deck to itself.
 // Eve is the engineer.
 pub fn proposed() -> Cast {
-  (eve, ann, bo) = (engineer(), joined("ann"), joined("bo"))
+  (eve, ann, bo) = (engineer(), invited("ann"), invited("bo"))
   (top, side) = (added_deck(eve, "Top", 30), added_deck(eve, "Side", 30))
   drill = entered(ann, "Drill")
   (camera, mirror) =

@@ -5,7 +5,7 @@ import ./instruments { new_figures, withdrawal }
 import ./main { play }
 import ./proposals { moves_to, proposal }
 import ./messages
-import ./people
+import ./people { id_of }
 
 // The first lines of the one mail that this person has had.
 fn only_mail(name: Str, since: Checkpoint, lines: Size) -> Text {
@@ -61,9 +61,7 @@ test "answers and messages bring no mail, but a neighbor's withdrawal does" with
 test "a disabled customer is no longer mailed" with scenarios {
   play(() => {
     Cast { eve, drill, .. } = agreed()
-    bo = eve.send(Server.people.list()).first_where(it => it.name == "bo")
-      else panic("Bo has joined")
-    eve.send(Server.people.set_disabled(bo.id, true))
+    eve.send(Server.people.set_disabled(id_of("Bo"), true))
     wait(1m)
     since = checkpoint()
     eve.send(proposal(eve, moves_to(none, [drill])))

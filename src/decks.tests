@@ -2,14 +2,11 @@ import server/scenarios { TestClient }
 import ../share/features { Features }
 import ../share/figures { Mass }
 import ../share/lander { Name }
-import ./account { joined }
 import ./answers { Cast, acceptance, accepted, proposed }
 import ./instruments { entered }
 import ./main { play }
-import ./people { invited }
+import ./people { engineer, invited }
 import ./proposals { place }
-
-pub fn engineer(name: Str = "eve") -> TestClient { invited(name, :engineer).0 }
 
 // Returns the new deck's id.
 pub fn added_deck(
@@ -63,7 +60,7 @@ test "an engineer adds, changes and removes a deck" with scenarios {
 
 test "a customer sees the decks, but can't change them" with scenarios {
   play(() => {
-    (ann, _) = (joined("ann"), added_deck(engineer(), "Top", 30))
+    (ann, _) = (invited("ann"), added_deck(engineer(), "Top", 30))
     top = first_deck(ann)
     expect added_deck(ann, "Mine", 99) fails e and e.kind is :forbidden
     expect ann.send(change_limit(top, 99)) fails e and e.kind is :forbidden
@@ -75,7 +72,7 @@ test "a customer sees the decks, but can't change them" with scenarios {
 test "a deck can't be weakened below its load, or removed while it has one" with scenarios {
   play(() => {
     eve = engineer()
-    place(eve, added_deck(eve, "Top", 30), [entered(joined("ann"), "Drill")])
+    place(eve, added_deck(eve, "Top", 30), [entered(invited("ann"), "Drill")])
     top = first_deck(eve)
     expect eve.send(change_limit(top, 9.9)) fails e
       and e.message == "This deck already carries 10 MU. Take something off first."

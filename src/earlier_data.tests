@@ -8,7 +8,7 @@ import ./answers { acceptance, accepted, question }
 import ./instruments { new_figures }
 import ./main { play_with_files }
 import ./overview
-import ./people
+import ./people { id_of }
 import ./reset
 import ./sheets { cells }
 import ./small_lander { modest }
@@ -39,7 +39,7 @@ fn camera_of(ann: TestClient) -> Text { copy ann.send(Server.overview.get()).ins
 test "staff keep their instruments and answers, but can't answer until they're a customer" {
   play_on_earlier_data(() => {
     (admin, ann) = (returned("admin"), returned("ann"))
-    (camera, ann_id) = (camera_of(ann), people.id_of(admin, "ann"))
+    (camera, ann_id) = (camera_of(ann), id_of("ann"))
     expect ann.send(Server.answers.raise_concern(question(ann, camera), "Why?")) fails e
       and e.kind is :forbidden
     expect accepted(ann) == "Camera"

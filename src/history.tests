@@ -21,10 +21,10 @@ test "an instrument's history says who did what, and how many acceptances it cle
       ("ann", :withdrawn, "", 0),
       ("ann", :stopped_fitting, "Side", 0),
       ("ann", :changed(sample(), sample(mass: 25)), "Side", 0),
-      ("eve", :placed, "Side", 1),
-      ("eve", :taken_off, "Top", 2),
+      ("Eve", :placed, "Side", 1),
+      ("Eve", :taken_off, "Top", 2),
       ("ann", :answered(:accepted), "Top", 0),
-      ("eve", :placed, "Top", 0),
+      ("Eve", :placed, "Top", 0),
       ("ann", :entered, "", 0),
     ]
   })
@@ -34,7 +34,7 @@ test "a deck's history is only its own, and the lander's comes in pages" with sc
   play(() => {
     Cast { bo, side, .. } = agreed()
     expect entries(bo, side)
-      == [("bo", :answered(:accepted), "Side", 0), ("eve", :placed, "Side", 0)]
+      == [("bo", :answered(:accepted), "Side", 0), ("Eve", :placed, "Side", 0)]
 
     first = bo.send(Server.history.recent(none, none))
     second = bo.send(Server.history.recent(none, first.next))

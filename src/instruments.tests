@@ -5,9 +5,9 @@ import server/scenarios { TestClient, anonymous, wait }
 import ../share/features { Features }
 import ../share/figures { Figures, sample }
 import ../share/lander { Name }
-import ./account { joined }
 import ./answers { Cast, acceptance, accepted, agreed, proposed }
 import ./main { play }
+import ./people { invited }
 import ./proposals { loads, moves_to, proposal }
 
 // Returns the new instrument's id.
@@ -128,7 +128,7 @@ test "figures are their customer's alone to enter and to change" with scenarios 
 test "a name can't pass for another's, show as nothing, or reverse the words after it"
     with scenarios {
   play(() => {
-    (ann, bo) = (joined("ann"), joined("bo"))
+    (ann, bo) = (invited("ann"), invited("bo"))
     _ = entered(ann, "Dust counter")
     name: Name = each("Dust  counter", "Dust counter\u{200b}", "\u{200b}", "\u{202e}Drill")
     expect entered(bo, name) fails e and e.field == "name"
@@ -187,11 +187,11 @@ pub fn fill_in_drill(tab: BrowserTab) {
 
 test "a customer enters an instrument, and the others see its figures" with scenarios, test_tabs {
   play(() => {
-    tab = joined("ann").open_tab("/")
+    tab = invited("ann").open_tab("/")
     tab.click("Add an instrument")
     fill_in_drill(tab)
     tab.click("Add instrument")
-    listed = joined("bo").open_tab("/instruments").texts(css("tbody td"))
+    listed = invited("bo").open_tab("/instruments").texts(css("tbody td"))
     expect listed == ["Drill", "ann", "12.5", "30.0", "40.0", "0.0", "60.0", "", "No deck yet"]
     expect anonymous().send(Server.overview.get()) fails e and e.kind is :signed_out
   })
@@ -199,7 +199,7 @@ test "a customer enters an instrument, and the others see its figures" with scen
 
 test "a mistake in the form is explained, and nothing is saved" with scenarios, test_tabs {
   play(() => {
-    ann = joined("ann")
+    ann = invited("ann")
     _ = entered(ann, "Camera")
     tab = ann.open_tab("/instruments/new")
     for (field, typed, message) in [
@@ -224,7 +224,7 @@ test "a mistake in the form is explained, and nothing is saved" with scenarios, 
 
 test "an instrument is entered once, whatever the network does" with scenarios, test_tabs {
   play(() => {
-    ann = joined("ann")
+    ann = invited("ann")
     tab = ann.open_tab("/instruments/new")
     fill_in_drill(tab)
     tab.set_network(each(:lost_request(1), :lost_reply(1), :repeat(5s)))

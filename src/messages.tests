@@ -19,7 +19,7 @@ test "a thread is between its customer and the engineers" with scenarios {
     eve.send(Server.messages.send(drill, "Yes."))
 
     read = ann.send(Server.messages.thread(drill)).map(it => (it.author, it.is_from_customer))
-    expect read == [("ann", true), ("eve", false)]
+    expect read == [("ann", true), ("Eve", false)]
     expect inbox(eve) == ["Drill: Yes.", "Camera: When is the review?"]
     expect inbox(ann) == ["Drill: Yes."]
     expect bo.send(Server.messages.thread(drill)) fails e and e.kind is :forbidden

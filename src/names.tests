@@ -4,11 +4,11 @@ import test_tabs
 import server/scenarios { Reply, TestClient }
 import ../share/figures { sample }
 import ../share/lander { DeckDetails, Details, Name }
-import ./account { joined }
-import ./decks { added_deck, engineer }
+import ./decks { added_deck }
 import ./instruments { entered }
 import ./main { play }
 import ./overview
+import ./people { engineer, invited }
 
 type Choice = Int where 0 <= it <= 3
 
@@ -72,7 +72,7 @@ test "a name is accepted just if it shows something, has no control character, a
 ) with scenarios {
   set_time_limit(5m)
   play(() => {
-    (ann, eve) = (joined("ann"), engineer())
+    (ann, eve) = (invited("ann"), engineer())
     var taken = Set<(Bool, Int)>()
     for i, (way, written) in tries {
       is_deck = way is :add_deck | :rename_deck
@@ -94,7 +94,7 @@ const refusal = "Enter a name with no hidden characters."
 test "a name with a tab or a line break, or a blank Braille cell, is refused and changes nothing"
     with scenarios {
   play(() => {
-    (ann, eve, way) = (joined("ann"), engineer(), each(Way.all))
+    (ann, eve, way) = (invited("ann"), engineer(), each(Way.all))
     refused: List<Name> = [
       "Camera\t5",
       "A\nB",
@@ -122,7 +122,7 @@ test "a name with a tab or a line break, or a blank Braille cell, is refused and
 
 test "the form says why a pasted tab or a blank name is refused" with scenarios, test_tabs {
   play(() => {
-    ann = joined("ann")
+    ann = invited("ann")
     tab = ann.open_tab("/instruments/{entered(ann, "Camera")}/edit")
     tab.type("Name", "")
     tab.paste("Name", each("Camera\t5", "\u{2800}", "  ", "\t", "\u{a0}"))

@@ -6,24 +6,19 @@ import ./people
 import ./reset
 import ./roles { Role }
 
-// Returns someone whom the admin has invited, and their account's id.
-pub fn invited(name: Str, role: Role = :customer) -> (TestClient, Text) {
-  (admin, since) = (signed_in("admin"), checkpoint())
-  admin.send(Server.people.invite(name, "{name.lower_ascii()}@example.com", role))
-  anonymous().send(Server.reset.set_password(mailed_code(name, since), "a-password"))
-  (signed_in(name), id_of(admin, name))
+// Returns someone whom the admin has invited, signed in. Their address is made from their name, or
+// from `login` if the name can't be the start of one.
+pub fn invited(name: Str, role: Role = :customer, login: Str? = none) -> TestClient {
+  (mailbox, since) = ((login else name).lower_ascii(), checkpoint())
+  signed_in("admin").send(Server.people.invite(name, "{mailbox}@example.com", role))
+  anonymous().send(Server.reset.set_password(mailed_code(mailbox, since), "a-password"))
+  signed_in(mailbox)
 }
 
-// Someone whose name can't be the start of an email address.
-pub fn invited_as(name: Str, login: Str, role: Role = :customer) -> TestClient {
-  since = checkpoint()
-  signed_in("admin").send(Server.people.invite(name, "{login}@example.com", role))
-  anonymous().send(Server.reset.set_password(mailed_code(login, since), "a-password"))
-  signed_in(login)
-}
+pub fn engineer(name: Str = "Eve") -> TestClient { invited(name, :engineer) }
 
-pub fn id_of(staff: TestClient, name: Str) -> Text {
-  everyone = staff.send(Server.people.list())
+pub fn id_of(name: Str) -> Text {
+  everyone = signed_in("admin").send(Server.people.list())
   copy (everyone.first_where(it => it.email == "{name.lower_ascii()}@example.com")
     else panic("not listed")).id
 }
@@ -51,7 +46,7 @@ test "an admin invites an engineer, demotes them, and disables them" with scenar
 
 test "staff can't give a role, or change their equals or an admin" with scenarios {
   play(() => {
-    ((ann, _), _) = (invited("ann", :engineer), invited("bo", :engineer))
+    (ann, _) = (invited("ann", :engineer), invited("bo", :engineer))
     inviting = Server.people.invite("cy", "cy@example.com", :engineer)
     expect ann.send(inviting) fails e and e.kind is :forbidden
     for person in ann.send(Server.people.list()) {
@@ -62,8 +57,9 @@ test "staff can't give a role, or change their equals or an admin" with scenario
 
 test "an admin can disable another, even the first, but not themselves" with scenarios {
   play(() => {
-    ((ann, ann_id), first) = (invited("ann", :admin), signed_in("admin"))
-    ann.send(Server.people.set_disabled(id_of(ann, "admin"), true))
+    (ann, first) = (invited("ann", :admin), signed_in("admin"))
+    (ann_id, first_id) = (id_of("ann"), id_of("admin"))
+    ann.send(Server.people.set_disabled(first_id, true))
     expect first.send(Server.people.list()) fails e and e.kind is :signed_out
     expect ann.send(Server.people.set_disabled(ann_id, true)) fails e and e.kind is :forbidden
   })

@@ -2,11 +2,11 @@ import calls { ExportCall }
 import tasks
 import server/scenarios { TestClient }
 import ../share/figures { sample }
-import ./account { joined }
 import ./answers { Cast, accepted, agreed }
-import ./decks { added_deck, engineer }
+import ./decks { added_deck }
 import ./instruments { entered }
 import ./main { play }
+import ./people { engineer, invited }
 
 // The call that the planner would send, from the lander as it is now.
 pub fn proposal(staff: TestClient, moves: [Move]) -> ExportCall<()> {
@@ -30,7 +30,7 @@ pub fn loads(person: TestClient) -> List<Text> {
 
 test "a group is refused, with its reasons, if its neighbors add up to too much" with scenarios {
   play(() => {
-    (eve, ann) = (engineer(), joined("ann"))
+    (eve, ann) = (engineer(), invited("ann"))
     (top, side) = (added_deck(eve, "Top", 29), added_deck(eve, "Side", 29))
     camera = entered(ann, "Camera", sample(noise: 50, noise_tolerance: 10))
     (radio, drill) =
@@ -47,7 +47,7 @@ test "a group is refused, with its reasons, if its neighbors add up to too much"
 
 test "two full decks can swap their instruments" with scenarios {
   play(() => {
-    (eve, ann) = (engineer(), joined("ann"))
+    (eve, ann) = (engineer(), invited("ann"))
     (top, side) = (added_deck(eve, "Top", 10), added_deck(eve, "Side", 10))
     (radio, drill) = (entered(ann, "Radio"), entered(ann, "Drill"))
     eve.send(proposal(eve, moves_to(top, [radio]) + moves_to(side, [drill])))
@@ -80,7 +80,7 @@ test "a proposal can't clear a deck by moving an instrument away and back" with 
 
 test "a proposal needs an engineer, and a deck and an instrument that exist" with scenarios {
   play(() => {
-    (eve, ann) = (engineer(), joined("ann"))
+    (eve, ann) = (engineer(), invited("ann"))
     (top, drill) = (added_deck(eve, "Top", 30), entered(ann, "Drill"))
     expect place(ann, top, [drill]) fails e and e.kind is :forbidden
     expect place(eve, "gone", [drill]) fails e and e.message == "That deck has been removed."
@@ -91,7 +91,7 @@ test "a proposal needs an engineer, and a deck and an instrument that exist" wit
 test "of two engineers who fill a deck at once, one is refused, and another deck isn't held up"
     with scenarios {
   play(() => {
-    (eve, flo, ann) = (engineer(), engineer("flo"), joined("ann"))
+    (eve, flo, ann) = (engineer(), engineer("flo"), invited("ann"))
     (top, side) = (added_deck(eve, "Top", 15), added_deck(eve, "Side", 15))
     sent = [
       (eve, proposal(eve, moves_to(top, [entered(ann, "Drill")]))),

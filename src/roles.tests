@@ -8,7 +8,7 @@ import ./instruments { entered, withdrawal }
 import ./main { play }
 import ./messages
 import ./overview
-import ./people
+import ./people { id_of, invited }
 import ./small_lander { SmallLander, modest, small_lander }
 
 fn role_of(admin: TestClient, id: Str) -> Role? {
@@ -17,8 +17,8 @@ fn role_of(admin: TestClient, id: Str) -> Role? {
 
 test "nobody who has an instrument is made staff, whether it's on a deck or not" with scenarios {
   play(() => {
-    SmallLander { admin, ann, cy, ann_id, cy_id, mirror, .. } = small_lander()
-    for (person, id) in [(ann, ann_id), (cy, cy_id)] {
+    SmallLander { admin, ann, cy, mirror, .. } = small_lander()
+    for (person, id) in [(ann, id_of("Ann")), (cy, id_of("Cy"))] {
       for role in [Role.engineer, Role.admin] {
         expect admin.send(Server.people.set_role(id, role)) fails e and e.kind is :invalid
       }
@@ -32,7 +32,8 @@ test "nobody who has an instrument is made staff, whether it's on a deck or not"
 test "the admin is told why, and can give the role once the instrument is withdrawn"
     with scenarios, test_tabs {
   play(() => {
-    SmallLander { admin, cy, cy_id, probe, .. } = small_lander()
+    SmallLander { admin, cy, probe, .. } = small_lander()
+    cy_id = id_of("Cy")
     office = admin.open_tab("/people")
     office.click("Change cy@example.com")
     office.click("Make engineer")
@@ -52,7 +53,8 @@ test "the admin is told why, and can give the role once the instrument is withdr
 test "an instrument that's on its way when its customer is made an engineer is refused"
     with scenarios {
   play(() => {
-    SmallLander { admin, cy, cy_id, probe, .. } = small_lander()
+    SmallLander { admin, cy, probe, .. } = small_lander()
+    cy_id = id_of("Cy")
     cy.send(withdrawal(cy, probe))
     adding = Server.instruments.add(Details { name: "Lamp", description: "", figures: modest() })
     replies = tasks.map_index(2, i => if i == 0 {
@@ -69,7 +71,8 @@ test "an instrument that's on its way when its customer is made an engineer is r
 
 test "if a promotion races a first instrument, just one of them is saved" with scenarios {
   play(() => {
-    (admin, (cy, cy_id)) = (signed_in("admin"), people.invited("Cy"))
+    (admin, cy) = (signed_in("admin"), invited("Cy"))
+    cy_id = id_of("Cy")
     adding = Server.instruments.add(Details { name: "Lamp", description: "", figures: modest() })
     simulate(only: [], () => {
       _ = tasks.map_index(2, i => if i == 0 {

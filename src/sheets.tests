@@ -3,10 +3,10 @@ import server/scenarios { TestClient, anonymous, kill, start }
 import ../share/figures { sample }
 import ../share/lander { DeckDetails, Details, Name }
 import ./answers { acceptance, question }
-import ./decks { added_deck, engineer, removal }
+import ./decks { added_deck, removal }
 import ./instruments { entered, new_figures, shown }
 import ./main { play }
-import ./people { invited, invited_as }
+import ./people { engineer, id_of, invited }
 import ./proposals { place }
 
 with scenarios
@@ -25,7 +25,7 @@ pub data Review {
 
 // Ann's camera, Bo's mirror and Cy's drill have all accepted the top deck. Eve is the engineer.
 pub fn before_review() -> Review {
-  (eve, ann, bo, cy) = (engineer(), invited("Ann").0, invited("Bo").0, invited("Cy").0)
+  (eve, ann, bo, cy) = (engineer(), invited("Ann"), invited("Bo"), invited("Cy"))
   (top, belly) = (added_deck(eve, "Top", 40), added_deck(eve, "Belly", 20))
   camera = entered(ann, "Camera", sample(5, 1.5, 10, 2, 8))
   mirror = entered(bo, "Mirror", sample(12.5, 0, 6, 0.5, 20))
@@ -154,7 +154,7 @@ test "commas, quotation marks, accents and line breaks come through, and a formu
 test "nor does a formula in the name of a deck or a customer" {
   play(() => {
     name = each("=A1", "+A1", "-A1", "@A1")
-    (eve, ann) = (engineer(), invited_as(name, "ann"))
+    (eve, ann) = (engineer(), invited(name, login: "ann"))
     deck = added_deck(eve, name, 1_000_000)
     place(eve, deck, [entered(ann, "007", sample(1_000_000, 0.1, 0, 0, 999_999.9))])
     expect cells(eve, deck).map(it => it.join("|"))
@@ -174,7 +174,7 @@ test "an empty deck gives just the heading, and a removed one gives no file" {
 test "neither a visitor nor a disabled customer gets a sheet" {
   play(() => {
     Review { eve, ann, top, .. } = before_review()
-    eve.send(Server.people.set_disabled(people.id_of(eve, "Ann"), true))
+    eve.send(Server.people.set_disabled(id_of("Ann"), true))
     for person in [anonymous(), ann] {
       expect person.send(Server.sheets.of_deck(top)) fails e and e.kind is :signed_out
     }

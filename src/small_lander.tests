@@ -4,9 +4,9 @@ import ../share/features { ground, ground_and_shade, views }
 import ../share/figures { Figures, Mass, sample }
 import ./account { signed_in }
 import ./answers { acceptance }
-import ./decks { added_deck, engineer }
+import ./decks { added_deck }
 import ./instruments { entered }
-import ./people { invited }
+import ./people { engineer, invited }
 import ./proposals { place }
 
 // Eve is the engineer, and Ann, Bo and Cy are customers.
@@ -16,9 +16,6 @@ pub data SmallLander {
   ann: TestClient,
   bo: TestClient,
   cy: TestClient,
-  ann_id: Text,
-  bo_id: Text,
-  cy_id: Text,
   top: Text,
   side: Text,
   camera: Text,
@@ -31,13 +28,13 @@ pub fn modest(mass: Mass = 5) -> Figures { sample(mass, 1, 10, 1, 10) }
 // Ann's camera and Bo's mirror are on the top deck, unanswered. Cy's probe has no deck.
 pub fn small_lander() -> SmallLander {
   (admin, eve) = (signed_in("admin"), engineer())
-  ((ann, ann_id), (bo, bo_id), (cy, cy_id)) = (invited("Ann"), invited("Bo"), invited("Cy"))
+  (ann, bo, cy) = (invited("Ann"), invited("Bo"), invited("Cy"))
   (top, side) = (added_deck(eve, "Top", 40), added_deck(eve, "Side", 40))
   camera = entered(ann, "Camera", modest())
   mirror = entered(bo, "Mirror", modest())
   probe = entered(cy, "Probe", modest())
   place(eve, top, [camera, mirror])
-  SmallLander { admin, eve, ann, bo, cy, ann_id, bo_id, cy_id, top, side, camera, mirror, probe }
+  SmallLander { admin, eve, ann, bo, cy, top, side, camera, mirror, probe }
 }
 
 pub data FeaturedLander {
@@ -55,7 +52,7 @@ pub data FeaturedLander {
 // Ann's camera and Bo's mirror have accepted the top deck. Cy's drill has no deck, and needs the
 // ground, which only the belly has.
 pub fn featured_lander() -> FeaturedLander {
-  (eve, ann, bo, cy) = (engineer(), invited("Ann").0, invited("Bo").0, invited("Cy").0)
+  (eve, ann, bo, cy) = (engineer(), invited("Ann"), invited("Bo"), invited("Cy"))
   (top, belly) = (added_deck(eve, "Top", 40, views), added_deck(eve, "Belly", 20, ground_and_shade))
   camera = entered(ann, "Camera", modest())
   mirror = entered(bo, "Mirror", modest())

@@ -5,7 +5,7 @@ import /src/answers { acceptance, question }
 import /src/instruments { new_figures }
 import /src/main { play }
 import /src/messages
-import /src/people
+import /src/people { id_of }
 import /src/proposals { place }
 import /src/small_lander { SmallLander, modest, small_lander }
 
@@ -92,9 +92,9 @@ test "every screen shows an earlier concern, and a neighbor still can't read its
 
 test "a deck that waits on a disabled customer needs an engineer, and only staff are told why" {
   play(() => {
-    SmallLander { eve, ann, bo, bo_id, camera, mirror, .. } = small_lander()
+    SmallLander { eve, ann, bo, camera, mirror, .. } = small_lander()
     for (customer, id) in [(ann, camera), (bo, mirror)] { customer.send(acceptance(customer, id)) }
-    eve.send(Server.people.set_disabled(bo_id, true))
+    eve.send(Server.people.set_disabled(id_of("Bo"), true))
     office = eve.open_tab("/")
     expect office.texts(css(".deck-cards .spread .badge")) == ["Agreed", "Empty"]
     expect needs(eve) == ["Probe", "No deck yet"]
@@ -105,7 +105,7 @@ test "a deck that waits on a disabled customer needs an engineer, and only staff
     expect not ann.open_tab("/").screen().contains("disabled")
     expect becomes_true(15s, () => office.is_visible("Customer disabled"))
 
-    eve.send(Server.people.set_disabled(bo_id, false))
+    eve.send(Server.people.set_disabled(id_of("Bo"), false))
     expect needs(eve) == ["Probe", "No deck yet"]
     expect becomes_true(15s, () => not office.is_visible("Customer disabled"))
   })
@@ -122,7 +122,7 @@ table Situation     | badge: Str        | is_stuck: Bool | holds_up_deck: Bool {
 
 test "an instrument is listed once if only an engineer can move things on, and otherwise isn't" {
   play(() => {
-    SmallLander { eve, ann, bo, bo_id, camera, mirror, .. } = small_lander()
+    SmallLander { eve, ann, bo, camera, mirror, .. } = small_lander()
     (situation, is_disabled) = (each(Situation.all), each(false, true))
     match situation {
       :unplaced => place(eve, none, [mirror])
@@ -132,7 +132,7 @@ test "an instrument is listed once if only an engineer can move things on, and o
     }
 
     if situation is :concerned_earlier { _ = ann.send(new_figures(ann, camera, modest(6))) }
-    if is_disabled { eve.send(Server.people.set_disabled(bo_id, true)) }
+    if is_disabled { eve.send(Server.people.set_disabled(id_of("Bo"), true)) }
 
     is_marked = is_disabled and situation.holds_up_deck
     var row = List<Text>()

@@ -1,10 +1,10 @@
 import test_tabs { css }
 import server/scenarios
 import /share/features { views }
-import /src/account { joined }
 import /src/answers { Cast, accepted, agreed }
-import /src/decks { change_features, engineer }
+import /src/decks { change_features }
 import /src/main { play }
+import /src/people { engineer, invited }
 
 with scenarios, test_tabs
 
@@ -21,13 +21,13 @@ test "an engineer ticks a deck's features, and everyone sees them" {
     for box in ["Shade", "Sky view", "Earth view"] { tab.click(box) }
     tab.click("Save")
 
-    customer = joined("ann").open_tab("/")
+    customer = invited("ann").open_tab("/")
     has = "Has Sky view, Earth view and Ground access"
     expect customer.texts(css(".deck-cards .features")) == [has]
     customer.click(css(".deck-cards h2 a"))
     expect customer.texts(css(".features")) == [has]
     expect customer.texts(css(".history p"))
-      == ["eve changed the features of Belly: added Sky view and Earth view; removed Shade."]
+      == ["Eve changed the features of Belly: added Sky view and Earth view; removed Shade."]
   })
 }
 
@@ -38,7 +38,7 @@ test "new features clear nothing, and saving them again adds nothing to the hist
     expect accepted(ann) == "Drill Camera Mirror"
     tab = ann.open_tab("/")
     expect tab.texts(css(".history p"))[..2] == [
-      "eve changed the features of Top: added Sky view and Earth view.",
+      "Eve changed the features of Top: added Sky view and Earth view.",
       "bo accepted Side for Mirror.",
     ]
     expect tab.count(css(".history .warning")) == 0

@@ -1,9 +1,9 @@
 import test_tabs { css }
 import server/scenarios
-import /src/account { joined }
 import /src/answers { question }
 import /src/main { play }
 import /src/overview
+import /src/people { invited }
 import ./mission { crowded, planned }
 
 with scenarios, test_tabs
@@ -69,7 +69,7 @@ test "the drawing has each placed instrument's whole name once, on its crate or 
 
 test "a new lander says what to do" {
   play(() => {
-    tab = joined("ann").open_tab("/")
+    tab = invited("ann").open_tab("/")
     expect tab.is_visible("No deck has been set up yet.")
     expect tab.is_visible("Add one to see whom it could share a deck with.")
   })

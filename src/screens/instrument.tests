@@ -1,14 +1,14 @@
 import test_tabs { css }
 import server/scenarios
 import /share/figures { sample }
-import /src/account { joined }
 import /src/answers { accepted }
-import /src/decks { added_deck, engineer }
+import /src/decks { added_deck }
 import /src/history
 import /src/instruments { entered, new_figures }
 import /src/main { play }
 import /src/messages
 import /src/overview
+import /src/people { engineer, invited }
 import /src/proposals { moves_to, proposal }
 import /src/small_lander { SmallLander, small_lander }
 import ./mission { planned }
@@ -60,7 +60,7 @@ test "its own deck comes first, and it isn't counted there twice" {
 
 test "until there's a deck, mass rules nothing out" {
   play(() => {
-    ann = joined("ann")
+    ann = invited("ann")
     tab = ann.open_tab("/instruments/{entered(ann, "Drill", sample(mass: 1_000_000))}")
     expect tab.is_visible("No other instrument has been entered yet.")
     _ = entered(ann, "Crane", sample(mass: 1_000_000))
@@ -173,7 +173,7 @@ test "an instrument that no deck can carry isn't told that it needs one to itsel
 
 test "the advice to an instrument with no companion is what the server would make of it" {
   play(() => {
-    (eve, ann) = (engineer(), joined("ann"))
+    (eve, ann) = (engineer(), invited("ann"))
     decks = [added_deck(eve, "Top", 10), added_deck(eve, "Side", 20), added_deck(eve, "Belly", 5)]
     has_others = each(false, true)
     if has_others { _ = entered(ann, "Oven", sample(heat: 101)) }
@@ -200,7 +200,7 @@ test "withdrawing doesn't promise to delete figures that the history keeps" {
 
 test "a withdrawal deletes just what its question says that it will" {
   play(() => {
-    (eve, ann) = (engineer(), joined("ann"))
+    (eve, ann) = (engineer(), invited("ann"))
     drill = entered(ann, "Drill")
     _ = ann.send(new_figures(ann, drill, sample(heat: 7654.3)))
     ann.send(Server.messages.send(drill, "It rattles."))

@@ -3,13 +3,12 @@ import test_tabs { BoundingBox, BrowserTab, css, role }
 import server/scenarios { TestClient, wait }
 import /share/figures { sample }
 import /share/lander { Details, Name }
-import /src/account { joined }
 import /src/answers { question }
-import /src/decks { added_deck, engineer }
+import /src/decks { added_deck }
 import /src/instruments { entered, new_list }
 import /src/messages
 import /src/main { play }
-import /src/people { invited_as }
+import /src/people { engineer, invited }
 import /src/proposals { place }
 
 with scenarios, test_tabs
@@ -34,7 +33,7 @@ test "a team's name and its instrument's mass can be read whole in their deck's 
     top = added_deck(eve, "Top", 40)
     _ = added_deck(eve, "Belly", 40)
     for i, team in teams {
-      place(eve, top, [entered(invited_as(team, "team{i}"), "Camera {i}", sample(5))])
+      place(eve, top, [entered(invited(team, login: "team{i}"), "Camera {i}", sample(5))])
     }
 
     tab = eve.open_tab("/")
@@ -51,7 +50,7 @@ test "a team's name and its instrument's mass can be read whole in their deck's 
 
 test "a description with a long link doesn't widen its page" {
   play(() => {
-    ann = joined("ann")
+    ann = invited("ann")
     details = Details { name: "Camera", description: "See {link}", figures: sample() }
     tab = ann.open_tab("/instruments/{ann.send(Server.instruments.add(details))}")
     tab.resize(390, 900)
@@ -68,8 +67,8 @@ fn longest(first: Str, size: Size = 40) -> Text { first + "W".repeat(size - 1) }
 
 // Ann's C and Bo's M share the deck T. D and W have no deck, and each has a list.
 fn with_longest_texts() -> Crew {
-  eve = invited_as(longest("E", 100), "eve", :engineer)
-  (ann, bo) = (invited_as(longest("W", 100), "ann"), invited_as(longest("B", 100), "bo"))
+  eve = invited(longest("E", 100), :engineer, login: "eve")
+  (ann, bo) = (invited(longest("W", 100), login: "ann"), invited(longest("B", 100), login: "bo"))
   deck = added_deck(eve, longest("T"), 40)
   _ = added_deck(eve, longest("W"), 20)
   details = Details { name: longest("C"), description: link, figures: sample(5) }

@@ -2,11 +2,11 @@
 import server/scenarios { TestClient }
 import /share/features { Features, ground, ground_and_shade, sky, views }
 import /share/figures { sample }
-import /src/account { joined }
 import /src/answers { acceptance }
-import /src/decks { added_deck, change_features, engineer }
+import /src/decks { added_deck, change_features }
 import /src/instruments { entered, new_list, new_needs }
 import /src/overview
+import /src/people { engineer, invited }
 import /src/proposals { place }
 
 // Imani is the engineer, and the rest are customers.
@@ -23,7 +23,7 @@ pub fn Mission.id(self, name: Str) -> Text {
 // The shadow deck is agreed, only Andes has accepted the top one, and the sunward one is empty.
 pub fn planned() -> Mission {
   imani = engineer("Imani")
-  (kestrel, tycho, andes) = (joined("Kestrel"), joined("Tycho"), joined("Andes"))
+  (kestrel, tycho, andes) = (invited("Kestrel"), invited("Tycho"), invited("Andes"))
 
   // The figures are mass, heat, heat tolerance, noise and noise tolerance.
   drill = entered(kestrel, "Regolith drill", sample(18, 30, 60, 22, 80))

@@ -1,11 +1,11 @@
 import test_tabs { css }
 import server/scenarios { checkpoint, wait }
 import /share/features { Features, ground_and_shade, sky, views }
-import /src/account { joined }
 import /src/answers { accepted }
-import /src/decks { change_features, engineer }
+import /src/decks { change_features }
 import /src/instruments { entered, new_figures, new_list, new_needs, shown }
 import /src/main { play }
+import /src/people { engineer, invited }
 import /src/proposals { loads, moves_to, place, proposal }
 import /src/small_lander { FeaturedLander, featured_lander, modest }
 import ./concerns { needs }
@@ -118,7 +118,7 @@ test "Suggest sends an instrument to the deck that suits it" {
 
 test "while there are no decks, no instrument is marked" {
   play(() => {
-    _ = entered(joined("ann"), "Camera", needs: sky)
+    _ = entered(invited("ann"), "Camera", needs: sky)
     expect needs(engineer()) == ["Camera", "No deck yet"]
   })
 }

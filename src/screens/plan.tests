@@ -3,8 +3,8 @@ import random
 import test_tabs { BrowserTab, css }
 import server/scenarios { wait }
 import /src/answers { Cast, proposed }
-import /src/decks { engineer }
 import /src/main { play }
+import /src/people { engineer }
 import /src/proposals { place }
 
 type Choice = Int where 0 <= it <= 2

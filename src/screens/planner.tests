@@ -3,12 +3,12 @@ import server/scenarios { TestClient, becomes_true, wait }
 import /share/figures { sample }
 import /share/lander { Name }
 import /share/suggest { Scope }
-import /src/account { joined }
 import /src/answers { acceptance, accepted }
-import /src/decks { added_deck, engineer }
+import /src/decks { added_deck }
 import /src/instruments { entered, withdrawal }
 import /src/main { play }
 import /src/overview
+import /src/people { engineer, invited }
 import /src/proposals { loads, place }
 import /src/small_lander { SmallLander, small_lander }
 import ./mission { planned }
@@ -167,7 +167,7 @@ test "a plan outlasts a reload" {
 // Moving one crate would make room for the rover, but the search runs out before it gets to them.
 test "a suggestion that may move more than it has to says so, though it places everything" {
   play(() => {
-    (eve, ann) = (engineer(), joined("ann"))
+    (eve, ann) = (engineer(), invited("ann"))
     crates = ["A", "B"].map(name => entered(ann, "Crate {name}", sample(mass: 6)))
     place(eve, added_deck(eve, "Top", 18), crates)
     for deck in ["Side", "Belly"] {
@@ -195,7 +195,7 @@ test "a card with no deck shows what its instrument tolerates" {
 
 test "a rover gets the only deck that can carry it, and eight probes get the others" {
   play(() => {
-    (eve, ann) = (engineer(), joined("ann"))
+    (eve, ann) = (engineer(), invited("ann"))
     _ = added_deck(eve, "Top", 100)
     for name in ["Fore", "Aft", "Belly"] { _ = added_deck(eve, name, 40) }
     _ = entered(ann, "Rover", sample(mass: 95))
@@ -217,7 +217,7 @@ fn ask_for(tab: BrowserTab, scope: Scope) {
 // The camera and the mirror have a deck each. The lens and the prism can't stand their heat, or the
 // drill's.
 fn with_optics(optics: [Name]) -> (TestClient, Text, Text) {
-  (eve, ann) = (engineer(), joined("ann"))
+  (eve, ann) = (engineer(), invited("ann"))
   (top, belly) = (added_deck(eve, "Top", 20), added_deck(eve, "Belly", 20))
   place(eve, top, [entered(ann, "Camera", sample(10, 10, 50))])
   place(eve, belly, [entered(ann, "Mirror", sample(10, 10, 50))])

@@ -2,10 +2,11 @@
 import csv
 import test_tabs { BrowserTab, css }
 import server/scenarios { checkpoint, move_clock, wait }
-import /src/decks { added_deck, engineer, removal }
+import /src/decks { added_deck, removal }
 import /src/history
 import /src/main { play }
 import /src/overview
+import /src/people { engineer }
 import /src/proposals { place }
 import /src/sheets { Review, before_review, file_with }
 import ./mission { planned }
