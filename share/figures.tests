@@ -8,3 +8,6 @@ pub fn sample(
 ) -> Figures {
   Figures { mass, heat, heat_tolerance, noise, noise_tolerance }
 }
+
+// Up to eleven of these tolerate each other.
+pub fn modest(mass: Mass = 5) -> Figures { sample(mass, 1, 10, 1, 10) }

@@ -5,7 +5,8 @@ import server/two_worlds
 import ../share/features { ground_and_shade, views }
 import ../share/figures { sample }
 import ./account { signed_in }
-import ./answers { Cast, acceptance, proposed, question }
+import ./answers { acceptance, question }
+import ./cast { Cast, both_proposed }
 import ./decks { added_deck, change_features, removal }
 import ./instruments { entered, new_figures, withdrawal }
 import ./main { play }
@@ -50,23 +51,23 @@ test "a neighbor can't tell why a customer has a concern, or whether they got a 
     with scenarios {
   set_time_limit(5m)
   two_worlds.run(play, worlds => {
-    Cast { eve, ann, bo, side, drill, camera, mirror, .. } = proposed()
-    asked = question(ann, drill)
+    Cast { eve, ann, bo, side, camera, mirror, drill, .. } = both_proposed()
+    asked = question(ann, camera)
     _ = worlds.secretly_either(
       owner: ann,
       outsiders: [bo, anonymous()],
-      () => ann.post_call(Server.answers.raise_concern(asked, "Their camera rattles.")),
+      () => ann.post_call(Server.answers.raise_concern(asked, "Their mirror rattles.")),
       () => {
         ann.send(Server.answers.raise_concern(asked, "We doubt their figures."))
-        eve.post_call(Server.messages.send(drill, "So do we."))
+        eve.post_call(Server.messages.send(camera, "So do we."))
       },
     )
 
-    _ = bo.send(new_figures(bo, camera, sample()))
-    bo.send(acceptance(bo, camera))
-    bo.send(Server.answers.raise_concern(question(bo, camera), "Why?"))
-    bo.send(withdrawal(bo, mirror))
-    expect bo.send(proposal(bo, moves_to(side, [drill]))) fails e and e.kind is :forbidden
+    _ = bo.send(new_figures(bo, mirror, sample()))
+    bo.send(acceptance(bo, mirror))
+    bo.send(Server.answers.raise_concern(question(bo, mirror), "Why?"))
+    bo.send(withdrawal(bo, drill))
+    expect bo.send(proposal(bo, moves_to(side, [camera]))) fails e and e.kind is :forbidden
   })
 }
 
@@ -74,7 +75,7 @@ test "a neighbor can't tell why a customer has a concern, or whether they got a 
 test "a neighbor can't tell that a customer is disabled" with scenarios {
   set_time_limit(5m)
   two_worlds.run(play, except: ["POST /_calls/account/sign_in"], worlds => {
-    Cast { eve, bo, .. } = proposed()
+    Cast { eve, bo, .. } = both_proposed()
     ann_id = id_of("ann")
     _ = worlds.secretly(
       owner: eve,

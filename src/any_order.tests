@@ -3,7 +3,8 @@
 import server/scenarios { TestClient }
 import ../share/figures { Amount, Figures, sample }
 import ../share/lander { Instrument, Lander }
-import ./answers { Cast, acceptance, proposed }
+import ./answers { acceptance }
+import ./cast { Cast, both_proposed }
 import ./instruments { new_figures }
 import ./main { play }
 import ./overview
@@ -18,8 +19,8 @@ test "every deck stays within its limits, and an acceptance is of the group as i
 ) with scenarios {
   set_time_limit(5m)
   play(() => {
-    Cast { eve, ann, bo, top, side, drill, camera, mirror } = proposed()
-    owned: List<(TestClient, Text)> = [(ann, drill), (bo, camera), (bo, mirror)]
+    Cast { eve, ann, bo, top, side, camera, mirror, drill, .. } = both_proposed()
+    owned: List<(TestClient, Text)> = [(ann, camera), (bo, mirror), (bo, drill)]
     places: List<Text?> = [top, side, none]
     var when_accepted = Map<Text, List<(Text, Figures)>>(), now = eve.send(Server.overview.get())
     for step in steps {

@@ -2,7 +2,8 @@ import server/scenarios { TestClient }
 import ../share/features { Features }
 import ../share/figures { Mass }
 import ../share/lander { Name }
-import ./answers { Cast, acceptance, accepted, proposed }
+import ./answers { acceptance, accepted }
+import ./cast { Cast, both_proposed }
 import ./instruments { entered }
 import ./main { play }
 import ./people { engineer, invited }
@@ -84,12 +85,12 @@ test "a deck can't be weakened below its load, or removed while it has one" with
 
 test "a new limit clears no acceptance, and doesn't revive an out-of-date one" with scenarios {
   play(() => {
-    Cast { eve, ann, bo, top, drill, camera, mirror, .. } = proposed()
-    late = acceptance(ann, drill)
-    place(eve, top, [mirror])
-    bo.send(acceptance(bo, camera))
+    Cast { eve, ann, bo, top, camera, mirror, drill, .. } = both_proposed()
+    late = acceptance(ann, camera)
+    place(eve, top, [drill])
+    bo.send(acceptance(bo, mirror))
     _ = eve.send(change_limit(first_deck(eve), 40))
     expect ann.send(late) fails e and e.code == "changed_elsewhere"
-    expect accepted(eve) == "Camera"
+    expect accepted(eve) == "Mirror"
   })
 }

@@ -3,6 +3,7 @@
 // which no later build allows.
 import test_tabs { css }
 import server/scenarios { TestClient, anonymous, checkpoint }
+import ../share/figures { modest }
 import ./account { mailed_code, signed_in }
 import ./answers { acceptance, accepted, question }
 import ./instruments { new_figures }
@@ -11,7 +12,6 @@ import ./overview
 import ./people { id_of }
 import ./reset
 import ./sheets { cells }
-import ./small_lander { modest }
 
 with scenarios, test_tabs
 

@@ -5,7 +5,8 @@ import server/scenarios { TestClient, anonymous, wait }
 import ../share/features { Features }
 import ../share/figures { Figures, sample }
 import ../share/lander { Name }
-import ./answers { Cast, acceptance, accepted, agreed, proposed }
+import ./answers { acceptance, accepted }
+import ./cast { Cast, both_agreed, both_proposed }
 import ./main { play }
 import ./people { invited }
 import ./proposals { loads, moves_to, proposal }
@@ -45,7 +46,7 @@ pub fn withdrawal(person: TestClient, id: Str) -> ExportCall<()> {
 
 test "a change to any figure, even for the better, clears that deck's acceptances" with scenarios {
   play(() => {
-    Cast { ann, drill, .. } = agreed()
+    Cast { ann, camera, .. } = both_agreed()
     figures = each(
       sample(mass: 9),
       sample(heat: 1),
@@ -53,35 +54,35 @@ test "a change to any figure, even for the better, clears that deck's acceptance
       sample(heat_tolerance: 101),
       sample(noise_tolerance: 101),
     )
-    _ = ann.send(new_figures(ann, drill, figures))
-    expect accepted(ann) == "Mirror" and loads(ann) == ["Drill Camera", "Mirror"]
+    _ = ann.send(new_figures(ann, camera, figures))
+    expect accepted(ann) == "Drill" and loads(ann) == ["Camera Mirror", "Drill"]
   })
 }
 
 test "a new name or description clears nothing" with scenarios {
   play(() => {
-    Cast { ann, drill, .. } = agreed()
-    was = shown(ann, drill).details()
-    renamed = Details { ..was, name: "DRILL", description: "It digs." }
-    _ = ann.send(Server.instruments.update(drill, Edit.of(was, renamed)))
-    expect accepted(ann) == "DRILL Camera Mirror"
+    Cast { ann, camera, .. } = both_agreed()
+    was = shown(ann, camera).details()
+    renamed = Details { ..was, name: "CAMERA", description: "It looks up." }
+    _ = ann.send(Server.instruments.update(camera, Edit.of(was, renamed)))
+    expect accepted(ann) == "CAMERA Mirror Drill"
   })
 }
 
 test "figures that no longer fit are saved, and take just that instrument off" with scenarios {
   play(() => {
-    Cast { ann, drill, .. } = agreed()
+    Cast { ann, camera, .. } = both_agreed()
     figures = each(sample(mass: 20.1), sample(noise: 5.1), sample(heat_tolerance: 3.9))
-    _ = ann.send(new_figures(ann, drill, figures))
-    expect shown(ann, drill).figures == figures
-    expect accepted(ann) == "Mirror" and loads(ann) == ["Camera", "Mirror"]
+    _ = ann.send(new_figures(ann, camera, figures))
+    expect shown(ann, camera).figures == figures
+    expect accepted(ann) == "Drill" and loads(ann) == ["Mirror", "Drill"]
   })
 }
 
 test "an acceptance that races a neighbor's new figures never stands" with scenarios {
   play(() => {
-    Cast { ann, bo, drill, camera, .. } = proposed()
-    (editing, accepting) = (new_figures(ann, drill, sample(noise: 5)), acceptance(bo, camera))
+    Cast { ann, bo, camera, mirror, .. } = both_proposed()
+    (editing, accepting) = (new_figures(ann, camera, sample(noise: 5)), acceptance(bo, mirror))
     simulate(only: [], () => {
       _ = tasks.map_index(2, i => if i == 0 {
         ann.post_call(editing)
@@ -89,37 +90,37 @@ test "an acceptance that races a neighbor's new figures never stands" with scena
         bo.post_call(accepting)
       })
 
-      expect shown(bo, drill).figures.noise == 5 and accepted(bo) == ""
+      expect shown(bo, camera).figures.noise == 5 and accepted(bo) == ""
     })
   })
 }
 
 test "a crash can't leave new figures beside old acceptances" with scenarios {
   play(() => {
-    Cast { ann, drill, .. } = agreed()
-    editing = new_figures(ann, drill, sample(noise: 5))
+    Cast { ann, camera, .. } = both_agreed()
+    editing = new_figures(ann, camera, sample(noise: 5))
     _ = simulate(() => ann.post_call(editing))
-    is_saved = shown(ann, drill).figures.noise == 5
-    expect accepted(ann) == if is_saved { "Mirror" } else { "Drill Camera Mirror" }
+    is_saved = shown(ann, camera).figures.noise == 5
+    expect accepted(ann) == if is_saved { "Drill" } else { "Camera Mirror Drill" }
   })
 }
 
 test "its customer or an engineer withdraws an instrument, which reopens its deck" with scenarios {
   play(() => {
-    Cast { eve, ann, drill, .. } = agreed()
+    Cast { eve, ann, camera, .. } = both_agreed()
     person = each(eve, ann)
-    person.send(withdrawal(person, drill))
-    expect accepted(ann) == "Mirror" and loads(ann) == ["Camera", "Mirror"]
+    person.send(withdrawal(person, camera))
+    expect accepted(ann) == "Drill" and loads(ann) == ["Mirror", "Drill"]
   })
 }
 
 test "figures are their customer's alone to enter and to change" with scenarios {
   play(() => {
-    Cast { eve, bo, drill, .. } = proposed()
+    Cast { eve, bo, camera, .. } = both_proposed()
     expect entered(eve, "Probe") fails e and e.message == "Only a customer can enter an instrument."
-    expect bo.send(withdrawal(bo, drill)) fails e and e.kind is :forbidden
+    expect bo.send(withdrawal(bo, camera)) fails e and e.kind is :forbidden
     for person in [eve, bo] {
-      expect person.send(new_figures(person, drill, sample(mass: 1))) fails e
+      expect person.send(new_figures(person, camera, sample(mass: 1))) fails e
         and e.message == "That isn't your instrument."
     }
   })
@@ -137,38 +138,37 @@ test "a name can't pass for another's, show as nothing, or reverse the words aft
 
 test "a list is saved without repeats, and can't name its own instrument" with scenarios {
   play(() => {
-    Cast { ann, drill, camera, mirror, .. } = proposed()
-    saved = ann.send(new_list(ann, drill, [mirror, "gone", camera, mirror]))
-    expect saved.apart_from == [camera, mirror]
-    expect ann.send(new_list(ann, drill, [mirror, drill])) fails e
+    Cast { ann, camera, mirror, drill, .. } = both_proposed()
+    saved = ann.send(new_list(ann, camera, [drill, "gone", mirror, drill]))
+    expect saved.apart_from == [mirror, drill]
+    expect ann.send(new_list(ann, camera, [drill, camera])) fails e
       and e.message == "An instrument can't be kept apart from itself."
   })
 }
 
 test "a form that's out of date can't undo a newer list" with scenarios {
   play(() => {
-    Cast { ann, drill, mirror, .. } = proposed()
-    late = new_figures(ann, drill, sample(mass: 1))
-    _ = ann.send(new_list(ann, drill, [mirror]))
+    Cast { ann, camera, drill, .. } = both_proposed()
+    late = new_figures(ann, camera, sample(mass: 1))
+    _ = ann.send(new_list(ann, camera, [drill]))
     expect ann.send(late) fails e and e.code == "changed_elsewhere"
   })
 }
 
 test "a list that races a proposal or a withdrawal is saved, and obeyed" with scenarios {
   play(() => {
-    Cast { eve, ann, bo, top, drill, mirror, .. } = proposed()
-    listing = new_list(ann, drill, [mirror])
-    (rival, call) =
-      each((eve, proposal(eve, moves_to(top, [mirror]))), (bo, withdrawal(bo, mirror)))
+    Cast { eve, ann, bo, top, camera, drill, .. } = both_proposed()
+    listing = new_list(ann, camera, [drill])
+    (rival, call) = each((eve, proposal(eve, moves_to(top, [drill]))), (bo, withdrawal(bo, drill)))
     simulate(only: [], () => {
       replies =
         tasks.map_index(2, i => if i == 0 { ann.post_call(listing) } else { rival.post_call(call) })
 
       expect replies[0].status() == 200
-      match ann.send(Server.overview.get()).instrument(mirror) {
-        some(it) => expect shown(ann, drill).apart_from == [mirror]
-          and shown(ann, drill).deck_id != it.deck_id
-        none => expect shown(ann, drill).apart_from.is_empty()
+      match ann.send(Server.overview.get()).instrument(drill) {
+        some(it) => expect shown(ann, camera).apart_from == [drill]
+          and shown(ann, camera).deck_id != it.deck_id
+        none => expect shown(ann, camera).apart_from.is_empty()
       }
     })
   })

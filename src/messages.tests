@@ -1,7 +1,8 @@
 import server/scenarios { TestClient, wait }
 import ../share/figures { sample }
 import ../share/lander { Happening }
-import ./answers { Cast, acceptance, accepted, agreed, proposed, question }
+import ./answers { acceptance, accepted, question }
+import ./cast { Cast, both_agreed, both_proposed }
 import ./instruments { withdrawal }
 import ./main { play }
 import ./state { Event }
@@ -12,49 +13,49 @@ fn inbox(person: TestClient) -> List<Text> {
 
 test "a thread is between its customer and the engineers" with scenarios {
   play(() => {
-    Cast { eve, ann, bo, drill, camera, .. } = proposed()
-    bo.send(Server.messages.send(camera, "When is the review?"))
+    Cast { eve, ann, bo, camera, mirror, .. } = both_proposed()
+    bo.send(Server.messages.send(mirror, "When is the review?"))
     wait(1m)
-    ann.send(Server.messages.send(drill, "Can we face the sun?"))
-    eve.send(Server.messages.send(drill, "Yes."))
+    ann.send(Server.messages.send(camera, "Can we face the sun?"))
+    eve.send(Server.messages.send(camera, "Yes."))
 
-    read = ann.send(Server.messages.thread(drill)).map(it => (it.author, it.is_from_customer))
-    expect read == [("ann", true), ("Eve", false)]
-    expect inbox(eve) == ["Drill: Yes.", "Camera: When is the review?"]
-    expect inbox(ann) == ["Drill: Yes."]
-    expect bo.send(Server.messages.thread(drill)) fails e and e.kind is :forbidden
-    expect bo.send(Server.messages.send(drill, "Hello")) fails e and e.kind is :forbidden
+    read = ann.send(Server.messages.thread(camera)).map(it => (it.author, it.is_from_customer))
+    expect read == [("Ann", true), ("Eve", false)]
+    expect inbox(eve) == ["Camera: Yes.", "Mirror: When is the review?"]
+    expect inbox(ann) == ["Camera: Yes."]
+    expect bo.send(Server.messages.thread(camera)) fails e and e.kind is :forbidden
+    expect bo.send(Server.messages.send(camera, "Hello")) fails e and e.kind is :forbidden
   })
 }
 
 test "a concern takes back just that acceptance, and its reason goes to the engineers"
     with scenarios {
   play(() => {
-    Cast { eve, ann, bo, drill, .. } = agreed()
-    concern = Server.answers.raise_concern(question(ann, drill), "Too tight.")
+    Cast { eve, ann, bo, camera, .. } = both_agreed()
+    concern = Server.answers.raise_concern(question(ann, camera), "Too tight.")
     expect bo.send(concern) fails e and e.kind is :forbidden
     ann.send(concern)
-    expect accepted(bo) == "Camera Mirror" and inbox(eve) == ["Drill: Too tight."]
-    ann.send(acceptance(ann, drill))
-    expect accepted(bo) == "Drill Camera Mirror"
+    expect accepted(bo) == "Mirror Drill" and inbox(eve) == ["Camera: Too tight."]
+    ann.send(acceptance(ann, camera))
+    expect accepted(bo) == "Camera Mirror Drill"
   })
 }
 
 test "a late acceptance doesn't undo a newer concern" with scenarios {
   play(() => {
-    Cast { ann, drill, .. } = proposed()
-    late = acceptance(ann, drill)
-    ann.send(Server.answers.raise_concern(question(ann, drill), "Too tight."))
+    Cast { ann, camera, .. } = both_proposed()
+    late = acceptance(ann, camera)
+    ann.send(Server.answers.raise_concern(question(ann, camera), "Too tight."))
     expect ann.send(late) fails e and e.code == "changed_elsewhere"
   })
 }
 
 test "withdrawing an instrument leaves its customer's other threads" with scenarios {
   play(() => {
-    Cast { eve, bo, camera, mirror, .. } = proposed()
-    for id in [camera, mirror, camera] { bo.send(Server.messages.send(id, "Hello")) }
-    bo.send(withdrawal(bo, camera))
-    expect inbox(eve) == ["Mirror: Hello"]
+    Cast { eve, bo, mirror, drill, .. } = both_proposed()
+    for id in [mirror, drill, mirror] { bo.send(Server.messages.send(id, "Hello")) }
+    bo.send(withdrawal(bo, mirror))
+    expect inbox(eve) == ["Drill: Hello"]
   })
 }
 

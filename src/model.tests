@@ -6,8 +6,9 @@ import ../share/features { Features, ground, sky, views }
 import ../share/figures { Amount, sample }
 import ../share/lander { Answer, Deck, Instrument, Lander }
 import ../share/matching
-import ./answers { Cast, agreed, question }
+import ./answers { question }
 import ./any_order { is_safe }
+import ./cast { Cast, both_agreed }
 import ./decks { change_features, change_limit }
 import ./instruments { withdrawal }
 import ./main { play }
@@ -37,7 +38,7 @@ const offers: List<Features> = [Features {}, views, Features { ..views, ground_a
 test "the server agrees with a plain model of the rules" (steps: [Step; 20]) with scenarios {
   set_time_limit(5m)
   play(() => {
-    cast = agreed()
+    cast = both_agreed()
     var model = Model { cast, lander: cast.eve.send(Server.overview.get()) }
     wait(1m)
     for step in steps {
@@ -47,13 +48,13 @@ test "the server agrees with a plain model of the rules" (steps: [Step; 20]) wit
       expect real.instruments == model.lander.instruments
       expect real.decks.map(it => it.details()) == model.lander.decks.map(it => it.details())
       for deck in model.lander.decks {
-        for (name, person) in [("eve", cast.eve), ("ann", cast.ann)] {
+        for (name, person) in [("Eve", cast.eve), ("Ann", cast.ann)] {
           expect cells(person, deck.id) == model.sheet(deck, name)
         }
       }
 
       wait(1m)
-      for customer in ["ann", "bo"] { check_mail(customer, actor, was, model.lander, since) }
+      for customer in ["Ann", "Bo"] { check_mail(customer, actor, was, model.lander, since) }
     }
   })
 }
@@ -69,7 +70,7 @@ fn check_mail(customer: Str, actor: Str, was: Lander, now: Lander, since: Checkp
       and (later.deck_id != it.deck_id or later.answer != it.answer)
   })
 
-  mails = since.outgoing_calls("MAIL {customer}@example.com")
+  mails = since.outgoing_calls("MAIL {customer.lower_ascii()}@example.com")
   expect mails.size == gone.size + min(changed.size, 1)
   for it in gone + changed {
     expect mails.any(mail => last_as_reply([mail]).body.contains("{it.name}: "))
@@ -96,7 +97,7 @@ fn Model.sheet(self, deck: Deck, reader: Str) -> List<List<Text>> {
       (none, false) => "Not answered"
     }
 
-    has_reason = answer.ends_with("concern") and (reader == "eve" or reader == it.customer)
+    has_reason = answer.ends_with("concern") and (reader == "Eve" or reader == it.customer)
     [
       deck.name,
       written(deck.mass_limit.units),
@@ -167,12 +168,12 @@ fn Model.actor(self, step: Step) -> Text {
       | :save_again(which)
       | :ask(which, _, _, _)
       | :withdraw(which, false) => @lander.instruments[which % @lander.instruments.size].customer
-    :propose(_) | :set_limit(_, _) | :set_features(_, _) | :withdraw(_, true) | :crash => "eve"
+    :propose(_) | :set_limit(_, _) | :set_features(_, _) | :withdraw(_, true) | :crash => "Eve"
   }
 }
 
 fn Model.owner(self, id: Str) -> TestClient {
-  if id == @cast.drill { @cast.ann } else { @cast.bo }
+  if id == @cast.camera { @cast.ann } else { @cast.bo }
 }
 
 fn Model.clear(edit self, deck_id: Text?) {

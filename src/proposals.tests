@@ -2,7 +2,8 @@ import calls { ExportCall }
 import tasks
 import server/scenarios { TestClient }
 import ../share/figures { sample }
-import ./answers { Cast, accepted, agreed }
+import ./answers { accepted }
+import ./cast { Cast, both_agreed }
 import ./decks { added_deck }
 import ./instruments { entered }
 import ./main { play }
@@ -58,9 +59,9 @@ test "two full decks can swap their instruments" with scenarios {
 
 test "a proposal does what its preview showed, even if a move goes nowhere" with scenarios {
   play(() => {
-    Cast { eve, top, side, drill, mirror, .. } = agreed()
-    moves = moves_to(each(some(top), some(side), none), [drill])
-      + moves_to(each(some(top), some(side), none), [mirror])
+    Cast { eve, top, side, camera, drill, .. } = both_agreed()
+    moves = moves_to(each(some(top), some(side), none), [camera])
+      + moves_to(each(some(top), some(side), none), [drill])
     was = eve.send(Server.overview.get())
     eve.send(proposal(eve, moves))
     now = eve.send(Server.overview.get())
@@ -71,10 +72,10 @@ test "a proposal does what its preview showed, even if a move goes nowhere" with
 
 test "a proposal can't clear a deck by moving an instrument away and back" with scenarios {
   play(() => {
-    Cast { eve, top, side, drill, .. } = agreed()
-    expect eve.send(proposal(eve, moves_to(side, [drill]) + moves_to(top, [drill]))) fails e
+    Cast { eve, top, side, camera, .. } = both_agreed()
+    expect eve.send(proposal(eve, moves_to(side, [camera]) + moves_to(top, [camera]))) fails e
       and e.message == "A proposal can only move an instrument once."
-    expect accepted(eve) == "Drill Camera Mirror"
+    expect accepted(eve) == "Camera Mirror Drill"
   })
 }
 

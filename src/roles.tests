@@ -2,14 +2,15 @@
 import tasks
 import test_tabs { css }
 import server/scenarios { TestClient, wait }
+import ../share/figures { modest }
 import ../share/lander { Details }
 import ./account { signed_in }
+import ./cast { Cast, top_proposed }
 import ./instruments { entered, withdrawal }
 import ./main { play }
 import ./messages
 import ./overview
 import ./people { id_of, invited }
-import ./small_lander { SmallLander, modest, small_lander }
 
 fn role_of(admin: TestClient, id: Str) -> Role? {
   admin.send(Server.people.list()).first_where(it => it.id == id)?.role
@@ -17,7 +18,8 @@ fn role_of(admin: TestClient, id: Str) -> Role? {
 
 test "nobody who has an instrument is made staff, whether it's on a deck or not" with scenarios {
   play(() => {
-    SmallLander { admin, ann, cy, mirror, .. } = small_lander()
+    Cast { ann, cy, mirror, .. } = top_proposed()
+    admin = signed_in("admin")
     for (person, id) in [(ann, id_of("Ann")), (cy, id_of("Cy"))] {
       for role in [Role.engineer, Role.admin] {
         expect admin.send(Server.people.set_role(id, role)) fails e and e.kind is :invalid
@@ -32,8 +34,8 @@ test "nobody who has an instrument is made staff, whether it's on a deck or not"
 test "the admin is told why, and can give the role once the instrument is withdrawn"
     with scenarios, test_tabs {
   play(() => {
-    SmallLander { admin, cy, probe, .. } = small_lander()
-    cy_id = id_of("Cy")
+    Cast { cy, drill, .. } = top_proposed()
+    (admin, cy_id) = (signed_in("admin"), id_of("Cy"))
     office = admin.open_tab("/people")
     office.click("Change cy@example.com")
     office.click("Make engineer")
@@ -42,7 +44,7 @@ test "the admin is told why, and can give the role once the instrument is withdr
       "Cy has an instrument, so can't be made an engineer or an admin until it's withdrawn.",
     )
 
-    cy.send(withdrawal(cy, probe))
+    cy.send(withdrawal(cy, drill))
     office.click("Change cy@example.com")
     office.click("Make engineer")
     expect role_of(admin, cy_id) == Role.engineer
@@ -53,9 +55,9 @@ test "the admin is told why, and can give the role once the instrument is withdr
 test "an instrument that's on its way when its customer is made an engineer is refused"
     with scenarios {
   play(() => {
-    SmallLander { admin, cy, probe, .. } = small_lander()
-    cy_id = id_of("Cy")
-    cy.send(withdrawal(cy, probe))
+    Cast { cy, drill, .. } = top_proposed()
+    (admin, cy_id) = (signed_in("admin"), id_of("Cy"))
+    cy.send(withdrawal(cy, drill))
     adding = Server.instruments.add(Details { name: "Lamp", description: "", figures: modest() })
     replies = tasks.map_index(2, i => if i == 0 {
       cy.with_slow_body(2s).post_call(adding)

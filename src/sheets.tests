@@ -3,6 +3,7 @@ import server/scenarios { TestClient, anonymous, kill, start }
 import ../share/figures { sample }
 import ../share/lander { DeckDetails, Details, Name }
 import ./answers { acceptance, question }
+import ./cast { Cast, all_on_top }
 import ./decks { added_deck, removal }
 import ./instruments { entered, new_figures, shown }
 import ./main { play }
@@ -10,33 +11,6 @@ import ./people { engineer, id_of, invited }
 import ./proposals { place }
 
 with scenarios
-
-pub data Review {
-  eve: TestClient,
-  ann: TestClient,
-  bo: TestClient,
-  cy: TestClient,
-  top: Text,
-  belly: Text,
-  camera: Text,
-  mirror: Text,
-  drill: Text,
-}
-
-// Ann's camera, Bo's mirror and Cy's drill have all accepted the top deck. Eve is the engineer.
-pub fn before_review() -> Review {
-  (eve, ann, bo, cy) = (engineer(), invited("Ann"), invited("Bo"), invited("Cy"))
-  (top, belly) = (added_deck(eve, "Top", 40), added_deck(eve, "Belly", 20))
-  camera = entered(ann, "Camera", sample(5, 1.5, 10, 2, 8))
-  mirror = entered(bo, "Mirror", sample(12.5, 0, 6, 0.5, 20))
-  drill = entered(cy, "Drill", sample(18, 4, 1200, 6, 30))
-  place(eve, top, [drill, camera, mirror])
-  for (customer, id) in [(ann, camera), (bo, mirror), (cy, drill)] {
-    customer.send(acceptance(customer, id))
-  }
-
-  Review { eve, ann, bo, cy, top, belly, camera, mirror, drill }
-}
 
 // The whole of a file that has these rows.
 pub fn file_with(rows: [Str]) -> Text {
@@ -64,7 +38,7 @@ fn rename(customer: TestClient, id: Str, name: Name) {
 
 test "a reason isn't mixed up with the messages around it, and a neighbor doesn't get it" {
   play(() => {
-    Review { eve, ann, bo, top, mirror, .. } = before_review()
+    Cast { eve, ann, bo, top, mirror, .. } = all_on_top()
     bo.send(Server.messages.send(mirror, "When is the review?"))
     raise_concern(bo, mirror, "Too dusty, we think.")
     eve.send(Server.messages.send(mirror, "We will look."))
@@ -85,7 +59,7 @@ test "a reason isn't mixed up with the messages around it, and a neighbor doesn'
 
 test "an earlier concern keeps its reason, until its customer answers again" {
   play(() => {
-    Review { eve, ann, bo, cy, top, mirror, drill, .. } = before_review()
+    Cast { eve, ann, bo, cy, top, mirror, drill, .. } = all_on_top()
     raise_concern(bo, mirror, "Too dusty.")
     _ = cy.send(new_figures(cy, drill, sample(18, 3, 1200, 6, 30)))
     expect sheet(eve, top) == file_with([
@@ -107,7 +81,7 @@ test "an earlier concern keeps its reason, until its customer answers again" {
 
 test "raising a concern that already stands doesn't replace its reason" {
   play(() => {
-    Review { eve, bo, top, mirror, .. } = before_review()
+    Cast { eve, bo, top, mirror, .. } = all_on_top()
     for reason in ["Too dusty.", "Did you get that?"] { raise_concern(bo, mirror, reason) }
     expect cells(eve, top)[1][12] == "Too dusty."
   })
@@ -115,7 +89,7 @@ test "raising a concern that already stands doesn't replace its reason" {
 
 test "a reason doesn't run as a formula, even if the spreadsheet splits it at a line break" {
   play(() => {
-    Review { eve, ann, bo, top, camera, mirror, .. } = before_review()
+    Cast { eve, ann, bo, top, camera, mirror, .. } = all_on_top()
     raise_concern(ann, camera, "=1+1")
     raise_concern(bo, mirror, "Two things:\n- dust")
     expect cells(eve, top).map(it => it[12]) == ["'=1+1", "Two things:\n'- dust", ""]
@@ -124,20 +98,20 @@ test "a reason doesn't run as a formula, even if the spreadsheet splits it at a 
 
 test "a move changes both decks' sheets, and leaves a concern behind" {
   play(() => {
-    Review { eve, bo, top, belly, mirror, .. } = before_review()
+    Cast { eve, bo, top, side, mirror, .. } = all_on_top()
     raise_concern(bo, mirror, "Too dusty.")
-    place(eve, belly, [mirror])
+    place(eve, side, [mirror])
     expect sheet(eve, top) == file_with([
       "Top,40,Camera,Ann,5,1.5,4,10,2,6,8,Not answered,",
       "Top,40,Drill,Cy,18,4,1.5,1200,6,2,30,Not answered,",
     ])
-    expect sheet(eve, belly) == file_with(["Belly,20,Mirror,Bo,12.5,0,0,6,0.5,0,20,Not answered,"])
+    expect sheet(eve, side) == file_with(["Side,20,Mirror,Bo,12.5,0,0,6,0.5,0,20,Not answered,"])
   })
 }
 
 test "commas, quotation marks, accents and line breaks come through, and a formula doesn't run" {
   play(() => {
-    Review { eve, ann, bo, cy, top, camera, mirror, drill, .. } = before_review()
+    Cast { eve, ann, bo, cy, top, camera, mirror, drill, .. } = all_on_top()
     rename(ann, camera, `Caméra "B", wide`)
     rename(cy, drill, "=1+1")
     was = DeckDetails { name: "Top", mass_limit: 40 }
@@ -164,16 +138,16 @@ test "nor does a formula in the name of a deck or a customer" {
 
 test "an empty deck gives just the heading, and a removed one gives no file" {
   play(() => {
-    Review { eve, cy, belly, .. } = before_review()
-    expect sheet(cy, belly) == file_with([])
-    eve.send(removal(eve, belly))
-    expect sheet(cy, belly) fails e and e.message.starts_with("There's no such deck.")
+    Cast { eve, cy, side, .. } = all_on_top()
+    expect sheet(cy, side) == file_with([])
+    eve.send(removal(eve, side))
+    expect sheet(cy, side) fails e and e.message.starts_with("There's no such deck.")
   })
 }
 
 test "neither a visitor nor a disabled customer gets a sheet" {
   play(() => {
-    Review { eve, ann, top, .. } = before_review()
+    Cast { eve, ann, top, .. } = all_on_top()
     eve.send(Server.people.set_disabled(id_of("Ann"), true))
     for person in [anonymous(), ann] {
       expect person.send(Server.sheets.of_deck(top)) fails e and e.kind is :signed_out

@@ -1,13 +1,14 @@
 // What stays before the engineers.
 import test_tabs { css }
 import server/scenarios { TestClient, becomes_true, checkpoint, kill, start, wait }
+import /share/figures { modest }
 import /src/answers { acceptance, question }
+import /src/cast { Cast, top_agreed, top_proposed }
 import /src/instruments { new_figures }
 import /src/main { play }
 import /src/messages
 import /src/people { id_of }
 import /src/proposals { place }
-import /src/small_lander { SmallLander, modest, small_lander }
 
 with scenarios, test_tabs
 
@@ -29,7 +30,7 @@ fn listed(person: TestClient, list: Str) -> List<Text> {
 
 test "a concern outlasts a neighbor's changes and a restart, until its customer answers again" {
   play(() => {
-    SmallLander { eve, ann, bo, camera, mirror, .. } = small_lander()
+    Cast { eve, ann, bo, camera, mirror, .. } = top_proposed()
     ann.send(acceptance(ann, camera))
     raise_concern(bo, mirror)
     wait(1m)
@@ -38,17 +39,17 @@ test "a concern outlasts a neighbor's changes and a restart, until its customer 
     wait(1m)
     expect since.outgoing_calls("MAIL bo@example.com").size == 1
     expect on_decks(ann) == ["Camera", "Not answered", "Mirror", "Earlier concern"]
-    expect needs(eve) == ["Mirror", "Earlier concern", "Probe", "No deck yet"]
+    expect needs(eve) == ["Mirror", "Earlier concern", "Drill", "No deck yet"]
     kill()
     start([])
-    expect needs(eve) == ["Mirror", "Earlier concern", "Probe", "No deck yet"]
+    expect needs(eve) == ["Mirror", "Earlier concern", "Drill", "No deck yet"]
 
     tab = bo.open_tab("/")
     expect tab.texts(css(".deck-cards .spread .badge")) == ["0 of 2 accepted", "Empty"]
     tab.click("Review for Mirror")
     tab.click("Accept for Mirror")
     expect on_decks(ann) == ["Camera", "Not answered", "Mirror", "Accepted"]
-    expect needs(eve) == ["Probe", "No deck yet"]
+    expect needs(eve) == ["Drill", "No deck yet"]
 
     _ = ann.send(new_figures(ann, camera, modest(6)))
     expect on_decks(ann) == ["Camera", "Not answered", "Mirror", "Not answered"]
@@ -57,23 +58,23 @@ test "a concern outlasts a neighbor's changes and a restart, until its customer 
 
 test "a concern outlasts a neighbor's move, but not its own instrument's" {
   play(() => {
-    SmallLander { eve, bo, top, side, camera, mirror, .. } = small_lander()
+    Cast { eve, bo, top, side, camera, mirror, .. } = top_proposed()
     raise_concern(bo, mirror)
     place(eve, side, [camera])
     expect on_decks(eve) == ["Mirror", "Earlier concern", "Camera", "Not answered"]
 
     place(eve, side, [mirror])
     expect on_decks(eve) == ["Camera", "Not answered", "Mirror", "Not answered"]
-    expect needs(eve) == ["Probe", "No deck yet"]
+    expect needs(eve) == ["Drill", "No deck yet"]
     place(eve, top, [mirror])
     expect on_decks(eve) == ["Mirror", "Not answered", "Camera", "Not answered"]
-    expect needs(eve) == ["Probe", "No deck yet"]
+    expect needs(eve) == ["Drill", "No deck yet"]
   })
 }
 
 test "every screen shows an earlier concern, and a neighbor still can't read its reason" {
   play(() => {
-    SmallLander { eve, ann, bo, top, camera, mirror, .. } = small_lander()
+    Cast { eve, ann, bo, top, camera, mirror, .. } = top_proposed()
     raise_concern(bo, mirror)
     _ = ann.send(new_figures(ann, camera, modest(6)))
     tab = ann.open_tab("/")
@@ -82,7 +83,7 @@ test "every screen shows an earlier concern, and a neighbor still can't read its
     tab.visit("/decks/{top}")
     expect tab.texts(css("td .badge")) == ["Not answered", "Earlier concern"]
     tab.visit("/instruments")
-    expect tab.texts(css("td .badge")) == ["Not answered", "Earlier concern", "No deck yet"]
+    expect tab.texts(css("td .badge")) == ["Not answered", "No deck yet", "Earlier concern"]
     tab.visit("/instruments/{mirror}")
     expect tab.texts(css("hgroup .badge")) == ["Earlier concern"]
     expect ann.send(Server.messages.thread(mirror)) fails e and e.kind is :forbidden
@@ -92,21 +93,20 @@ test "every screen shows an earlier concern, and a neighbor still can't read its
 
 test "a deck that waits on a disabled customer needs an engineer, and only staff are told why" {
   play(() => {
-    SmallLander { eve, ann, bo, camera, mirror, .. } = small_lander()
-    for (customer, id) in [(ann, camera), (bo, mirror)] { customer.send(acceptance(customer, id)) }
+    Cast { eve, ann, camera, .. } = top_agreed()
     eve.send(Server.people.set_disabled(id_of("Bo"), true))
     office = eve.open_tab("/")
     expect office.texts(css(".deck-cards .spread .badge")) == ["Agreed", "Empty"]
-    expect needs(eve) == ["Probe", "No deck yet"]
+    expect needs(eve) == ["Drill", "No deck yet"]
 
     _ = ann.send(new_figures(ann, camera, modest(6)))
-    expect needs(eve) == ["Mirror", "Not answered", "Customer disabled", "Probe", "No deck yet"]
+    expect needs(eve) == ["Mirror", "Not answered", "Customer disabled", "Drill", "No deck yet"]
     expect on_decks(ann) == ["Camera", "Not answered", "Mirror", "Not answered"]
     expect not ann.open_tab("/").screen().contains("disabled")
     expect becomes_true(15s, () => office.is_visible("Customer disabled"))
 
     eve.send(Server.people.set_disabled(id_of("Bo"), false))
-    expect needs(eve) == ["Probe", "No deck yet"]
+    expect needs(eve) == ["Drill", "No deck yet"]
     expect becomes_true(15s, () => not office.is_visible("Customer disabled"))
   })
 }
@@ -122,7 +122,7 @@ table Situation     | badge: Str        | is_stuck: Bool | holds_up_deck: Bool {
 
 test "an instrument is listed once if only an engineer can move things on, and otherwise isn't" {
   play(() => {
-    SmallLander { eve, ann, bo, camera, mirror, .. } = small_lander()
+    Cast { eve, ann, bo, camera, mirror, .. } = top_proposed()
     (situation, is_disabled) = (each(Situation.all), each(false, true))
     match situation {
       :unplaced => place(eve, none, [mirror])
@@ -138,6 +138,6 @@ test "an instrument is listed once if only an engineer can move things on, and o
     var row = List<Text>()
     if situation.is_stuck or is_marked { row = ["Mirror", situation.badge] }
     if is_marked { row.push("Customer disabled") }
-    expect needs(eve) == row + ["Probe", "No deck yet"]
+    expect needs(eve) == row + ["Drill", "No deck yet"]
   })
 }

@@ -1,7 +1,8 @@
 import test_tabs { css }
 import server/scenarios
 import /share/features { views }
-import /src/answers { Cast, accepted, agreed }
+import /src/answers { accepted }
+import /src/cast { Cast, both_agreed }
 import /src/decks { change_features }
 import /src/main { play }
 import /src/people { engineer, invited }
@@ -33,13 +34,13 @@ test "an engineer ticks a deck's features, and everyone sees them" {
 
 test "new features clear nothing, and saving them again adds nothing to the history" {
   play(() => {
-    Cast { eve, ann, top, .. } = agreed()
+    Cast { eve, ann, top, .. } = both_agreed()
     for _ in 0..2 { _ = eve.send(change_features(eve, top, views)) }
-    expect accepted(ann) == "Drill Camera Mirror"
+    expect accepted(ann) == "Camera Mirror Drill"
     tab = ann.open_tab("/")
     expect tab.texts(css(".history p"))[..2] == [
       "Eve changed the features of Top: added Sky view and Earth view.",
-      "bo accepted Side for Mirror.",
+      "Bo accepted Side for Drill.",
     ]
     expect tab.count(css(".history .warning")) == 0
   })

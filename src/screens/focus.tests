@@ -1,9 +1,10 @@
 // Whatever a press removes from the screen, someone who uses only the keyboard keeps their place.
 import test_tabs { BrowserTab, css }
 import server/scenarios { wait }
+import /share/figures { modest }
+import /src/cast { Cast, top_proposed }
 import /src/instruments { new_figures }
 import /src/main { play }
-import /src/small_lander { SmallLander, modest, small_lander }
 
 with scenarios, test_tabs
 
@@ -11,7 +12,7 @@ fn has_focus(tab: BrowserTab, part: Str) -> Bool { tab.count(css("{part}:focus-w
 
 test "on every screen that has a history, the focus stays in it from any page to any other" {
   play(() => {
-    SmallLander { ann, top, camera, .. } = small_lander()
+    Cast { ann, top, camera, .. } = top_proposed()
     for _ in 0..8 {
       for figures in [modest(6), modest(5)] { _ = ann.send(new_figures(ann, camera, figures)) }
     }
@@ -30,7 +31,7 @@ test "on every screen that has a history, the focus stays in it from any page to
 
 test "the focus stays on an answer's card when its button goes" {
   play(() => {
-    SmallLander { ann, top, .. } = small_lander()
+    Cast { ann, top, .. } = top_proposed()
     tab = ann.open_tab("/decks/{top}")
     tab.press_in("Accept for Camera", "enter")
     expect has_focus(tab, ".answer")

@@ -2,6 +2,7 @@ import test_tabs { css }
 import server/scenarios
 import /share/figures { sample }
 import /src/answers { accepted }
+import /src/cast { Cast, top_proposed }
 import /src/decks { added_deck }
 import /src/history
 import /src/instruments { entered, new_figures }
@@ -10,7 +11,6 @@ import /src/messages
 import /src/overview
 import /src/people { engineer, invited }
 import /src/proposals { moves_to, proposal }
-import /src/small_lander { SmallLander, small_lander }
 import ./mission { planned }
 
 with scenarios, test_tabs
@@ -128,18 +128,18 @@ test "a customer and an engineer write to each other, and a neighbor has no such
 
 test "a neighbor who follows a link to the messages is shown the Neighbors tab" {
   play(() => {
-    SmallLander { ann, bo, mirror, .. } = small_lander()
+    Cast { ann, bo, mirror, .. } = top_proposed()
     bo.send(Server.messages.send(mirror, "It rattles."))
     tab = ann.open_tab("/instruments/{mirror}?tab=messages")
     expect tab.texts(css("[role=tab][aria-selected=true]")) == ["Neighbors"]
-    expect tab.texts(css("[role=tabpanel] .possible a")) == ["Camera", "Probe"]
+    expect tab.texts(css("[role=tabpanel] .possible a")) == ["Camera", "Drill"]
     expect not tab.screen().contains("rattles")
   })
 }
 
 test "whoever opens whichever tab's address, one tab is chosen and its panel has something in it" {
   play(() => {
-    SmallLander { eve, ann, bo, mirror, .. } = small_lander()
+    Cast { eve, ann, bo, mirror, .. } = top_proposed()
     for (person, may_discuss) in [(eve, true), (bo, true), (ann, false)] {
       for asked in ["Neighbors", "Messages", "History"] {
         tab = person.open_tab("/instruments/{mirror}?tab={asked.lower_ascii()}")

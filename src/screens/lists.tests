@@ -2,14 +2,15 @@ import calls { Edit }
 import test_tabs { BrowserTab, css }
 import server/scenarios { checkpoint, kill, start, wait }
 import /share/features { sky }
+import /share/figures { modest }
 import /share/lander { Details }
 import /src/answers { accepted, question }
+import /src/cast { Cast, with_features }
 import /src/history
 import /src/instruments { entered, fill_in_drill, new_list, shown, withdrawal }
 import /src/main { play }
 import /src/overview
 import /src/proposals { loads, place }
-import /src/small_lander { FeaturedLander, featured_lander, modest }
 import ./planner { choose }
 
 with scenarios, test_tabs
@@ -21,7 +22,7 @@ pub fn add_to_list(tab: BrowserTab, name: Str) {
 
 test "listing an instrument on no deck clears nothing, is shown to all, and outlasts a restart" {
   play(() => {
-    FeaturedLander { eve, ann, cy, camera, drill, .. } = featured_lander()
+    Cast { eve, ann, cy, camera, drill, .. } = with_features()
     wait(1m)
     since = checkpoint()
     tab = ann.open_tab("/instruments/{camera}/edit")
@@ -56,7 +57,7 @@ test "listing an instrument on no deck clears nothing, is shown to all, and outl
 
 test "listing a neighbor is saved after a warning, and it's the one who asked that leaves" {
   play(() => {
-    FeaturedLander { eve, ann, bo, camera, mirror, .. } = featured_lander()
+    Cast { eve, ann, bo, camera, mirror, .. } = with_features()
     bo.send(Server.answers.raise_concern(question(bo, mirror), "Too dusty."))
     wait(1m)
     since = checkpoint()
@@ -74,7 +75,7 @@ test "listing a neighbor is saved after a warning, and it's the one who asked th
 
 test "the planner has a reason for each side that asked, under the names that they have now" {
   play(() => {
-    FeaturedLander { eve, ann, bo, top, camera, mirror, .. } = featured_lander()
+    Cast { eve, ann, bo, top, camera, mirror, .. } = with_features()
     _ = ann.send(new_list(ann, camera, [mirror]))
     was = shown(bo, mirror).details()
     _ = bo.send(Server.instruments.update(mirror, Edit.of(was, Details { ..was, name: "Prism" })))
@@ -101,7 +102,7 @@ test "the planner has a reason for each side that asked, under the names that th
 
 test "a form that names a withdrawn instrument is saved without it, at the first press" {
   play(() => {
-    FeaturedLander { ann, cy, camera, drill, .. } = featured_lander()
+    Cast { ann, cy, camera, drill, .. } = with_features()
     _ = ann.send(new_list(ann, camera, [drill]))
     tab = ann.open_tab("/instruments/{camera}/edit")
     (has_begun, hears_of_it) = (each(false, true), each(false, true))
@@ -126,7 +127,7 @@ test "a form that names a withdrawn instrument is saved without it, at the first
 
 test "an open form takes in a list that its customer has changed in another tab" {
   play(() => {
-    FeaturedLander { ann, camera, drill, .. } = featured_lander()
+    Cast { ann, camera, drill, .. } = with_features()
     tab = ann.open_tab("/instruments/{camera}/edit")
     _ = ann.send(new_list(ann, camera, [drill]))
     wait(15s)
@@ -139,7 +140,7 @@ test "an open form takes in a list that its customer has changed in another tab"
 
 test "a new instrument can have needs, and list its customer's own" {
   play(() => {
-    FeaturedLander { cy, .. } = featured_lander()
+    Cast { cy, .. } = with_features()
     tab = cy.open_tab("/instruments/new")
     fill_in_drill(tab)
     tab.type("Name", "Scoop")

@@ -1,13 +1,14 @@
 import test_tabs { css }
 import server/scenarios { checkpoint, wait }
 import /share/features { Features, ground_and_shade, sky, views }
+import /share/figures { modest }
 import /src/answers { accepted }
+import /src/cast { Cast, with_features }
 import /src/decks { change_features }
 import /src/instruments { entered, new_figures, new_list, new_needs, shown }
 import /src/main { play }
 import /src/people { engineer, invited }
 import /src/proposals { loads, moves_to, place, proposal }
-import /src/small_lander { FeaturedLander, featured_lander, modest }
 import ./concerns { needs }
 import ./planner { choose }
 
@@ -15,7 +16,7 @@ with scenarios, test_tabs
 
 test "the planner says what a deck lacks, and a proposal that's sent anyway is refused whole" {
   play(() => {
-    FeaturedLander { eve, cy, top, drill, .. } = featured_lander()
+    Cast { eve, cy, top, drill, .. } = with_features()
     lacks = "Drill needs Ground access, which this deck lacks."
     tab = eve.open_tab("/planner")
     expect tab.texts(css(".pool .term")) == ["Needs Ground access"]
@@ -32,7 +33,7 @@ test "the planner says what a deck lacks, and a proposal that's sent anyway is r
 
 test "a need that its deck meets clears nothing, and keeps that feature there" {
   play(() => {
-    FeaturedLander { eve, ann, bo, top, camera, .. } = featured_lander()
+    Cast { eve, ann, bo, top, camera, .. } = with_features()
     wait(1m)
     since = checkpoint()
     tab = ann.open_tab("/instruments/{camera}/edit")
@@ -59,7 +60,7 @@ test "a need that its deck meets clears nothing, and keeps that feature there" {
 
 test "a need that its deck lacks is saved after a warning, and takes just that instrument off" {
   play(() => {
-    FeaturedLander { eve, ann, camera, .. } = featured_lander()
+    Cast { eve, ann, camera, .. } = with_features()
     tab = ann.open_tab("/instruments/{camera}/edit")
     tab.click("Shade")
     expect tab.is_visible("Saving takes it off Top, and clears every acceptance there.")
@@ -78,7 +79,7 @@ test "a need that its deck lacks is saved after a warning, and takes just that i
 
 test "needs are their customer's alone to change" {
   play(() => {
-    FeaturedLander { eve, cy, camera, .. } = featured_lander()
+    Cast { eve, cy, camera, .. } = with_features()
     for person in [eve, cy] {
       expect person.send(new_needs(person, camera, views)) fails e and e.kind is :forbidden
     }
@@ -87,26 +88,26 @@ test "needs are their customer's alone to change" {
 
 test "an instrument that no deck suits is marked, until an engineer gives one what it needs" {
   play(() => {
-    FeaturedLander { eve, cy, belly, drill, .. } = featured_lander()
+    Cast { eve, cy, side, drill, .. } = with_features()
     expect needs(eve) == ["Drill", "No deck yet"]
-    late = proposal(eve, moves_to(belly, [drill]))
+    late = proposal(eve, moves_to(side, [drill]))
     _ = cy.send(new_needs(cy, drill, Features { sky_view: true, ground_access: true }))
     expect eve.send(late) fails e and e.code == "changed_elsewhere"
-    expect place(eve, belly, [drill]) fails e and e.message.contains("Drill needs Sky view")
+    expect place(eve, side, [drill]) fails e and e.message.contains("Drill needs Sky view")
     expect needs(eve) == ["Drill", "No deck yet", "No deck suits it"]
     expect cy.open_tab("/instruments/{drill}").texts(css(".empty"))
       == ["No deck has all that it needs."]
 
-    _ = eve.send(change_features(eve, belly, Features { ..ground_and_shade, sky_view: true }))
+    _ = eve.send(change_features(eve, side, Features { ..ground_and_shade, sky_view: true }))
     expect needs(eve) == ["Drill", "No deck yet"]
-    place(eve, belly, [drill])
+    place(eve, side, [drill])
     expect loads(eve) == ["Camera Mirror", "Drill"]
   })
 }
 
 test "Suggest sends an instrument to the deck that suits it" {
   play(() => {
-    FeaturedLander { eve, .. } = featured_lander()
+    Cast { eve, .. } = with_features()
     tab = eve.open_tab("/planner")
     for button in ["Suggest", "Regroup every deck", "Propose", "Send to customers"] {
       tab.click(button)
@@ -125,7 +126,7 @@ test "while there are no decks, no instrument is marked" {
 
 test "an instrument that only an unsuitable deck could carry isn't told that it needs one to itself" {
   play(() => {
-    FeaturedLander { cy, drill, .. } = featured_lander()
+    Cast { cy, drill, .. } = with_features()
     _ = cy.send(new_figures(cy, drill, modest(20.1)))
     expect cy.open_tab("/instruments/{drill}").texts(css(".empty"))
       == ["It's too heavy for every deck that suits it, even by itself."]
@@ -134,7 +135,7 @@ test "an instrument that only an unsuitable deck could carry isn't told that it 
 
 test "the Neighbors tab, Pairs and the forecast all follow needs and lists" {
   play(() => {
-    FeaturedLander { ann, bo, camera, mirror, drill, .. } = featured_lander()
+    Cast { ann, bo, camera, mirror, drill, .. } = with_features()
     tab = ann.open_tab("/instruments/{camera}/edit")
     expect tab.has_text(css(".forecast"), "It could share with 2 of 2.")
     tab.click("Sky view")

@@ -2,7 +2,7 @@
 import random
 import test_tabs { BrowserTab, css }
 import server/scenarios { wait }
-import /src/answers { Cast, proposed }
+import /src/cast { Cast, both_proposed }
 import /src/main { play }
 import /src/people { engineer }
 import /src/proposals { place }
@@ -16,7 +16,7 @@ type Step =
   | colleague_moves(instrument: Choice, place: Choice)
   | return_by(Route)
 
-const names: List<Text> = ["Drill", "Camera", "Mirror"]
+const names: List<Text> = ["Camera", "Mirror", "Drill"]
 const choices: List<Text> = ["Top Fits", "Side Fits", "Take it off its deck"]
 
 fn leave_and_return(tab: BrowserTab, route: Route) {
@@ -43,9 +43,9 @@ test "a plan has just the moves that its engineer has chosen, and nobody has mad
     with scenarios, test_tabs {
   set_time_limit(5m)
   play(() => {
-    Cast { eve, top, side, drill, camera, mirror, .. } = proposed()
+    Cast { eve, top, side, camera, mirror, drill, .. } = both_proposed()
     (flo, tab) = (engineer("flo"), eve.open_tab("/planner"))
-    ids: List<Text> = [drill, camera, mirror]
+    ids: List<Text> = [camera, mirror, drill]
     places: List<Text?> = [top, side, none]
     var saved: List<Int> = [0, 0, 1], planned: List<Int> = [0, 0, 1]
     for step in drawn_steps(each(1, 2, 3, 4, 5, 6)) {

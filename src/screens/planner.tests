@@ -4,13 +4,13 @@ import /share/figures { sample }
 import /share/lander { Name }
 import /share/suggest { Scope }
 import /src/answers { acceptance, accepted }
+import /src/cast { top_agreed }
 import /src/decks { added_deck }
 import /src/instruments { entered, withdrawal }
 import /src/main { play }
 import /src/overview
 import /src/people { engineer, invited }
 import /src/proposals { loads, place }
-import /src/small_lander { SmallLander, small_lander }
 import ./mission { planned }
 
 with scenarios, test_tabs
@@ -119,9 +119,7 @@ test "a suggestion spares the agreed deck, says who is left out, and can be prop
 
 test "regrouping every deck leaves an agreed one alone if an empty one will do" {
   play(() => {
-    SmallLander { eve, ann, bo, camera, mirror, .. } = small_lander()
-    for (customer, id) in [(ann, camera), (bo, mirror)] { customer.send(acceptance(customer, id)) }
-    tab = eve.open_tab("/planner")
+    tab = top_agreed().eve.open_tab("/planner")
     tab.click("Suggest")
     tab.click("Regroup every deck")
     expect tab.is_visible("1 move. This changes Side, and clears no acceptances.")

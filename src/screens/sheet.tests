@@ -2,13 +2,14 @@
 import csv
 import test_tabs { BrowserTab, css }
 import server/scenarios { checkpoint, move_clock, wait }
+import /src/cast { Cast, all_on_top }
 import /src/decks { added_deck, removal }
 import /src/history
 import /src/main { play }
 import /src/overview
 import /src/people { engineer }
 import /src/proposals { place }
-import /src/sheets { Review, before_review, file_with }
+import /src/sheets { file_with }
 import ./mission { planned }
 import ./planner { choose }
 
@@ -22,13 +23,13 @@ fn files(tab: BrowserTab) -> List<(Text, Text)> {
 test "a customer and an engineer with an unsent plan get the deck as it's saved, and nothing changes" {
   play(() => {
     move_clock(-1248h)  // from 1 March to 8 January
-    Review { eve, ann, top, .. } = before_review()
+    Cast { eve, ann, top, .. } = all_on_top()
     wait(1m)
     (lander, events) =
       (eve.send(Server.overview.get()), eve.send(Server.history.recent(none, none)))
     since = checkpoint()
     office = eve.open_tab("/planner")
-    choose(office, "Mirror", "Belly Fits")
+    choose(office, "Mirror", "Side Fits")
     office.visit("/decks/{top}")
     expected = file_with([
       "Top,40,Camera,Ann,5,1.5,4,10,2,6.5,8,Accepted,",
@@ -70,15 +71,15 @@ test "each deck's sheet reads as its page does" {
 
 test "a second download has the day and the deck as they are by then" {
   play(() => {
-    Review { eve, cy, belly, mirror, .. } = before_review()
-    tab = cy.open_tab("/decks/{belly}")
+    Cast { eve, cy, side, mirror, .. } = all_on_top()
+    tab = cy.open_tab("/decks/{side}")
     tab.click("Download sheet")
     move_clock(15h)  // to just after midnight in UTC
-    place(eve, belly, [mirror])
+    place(eve, side, [mirror])
     tab.click("Download sheet")
     expect files(tab) == [
-      ("Belly 2027-03-01.csv", file_with([])),
-      ("Belly 2027-03-02.csv", file_with(["Belly,20,Mirror,Bo,12.5,0,0,6,0.5,0,20,Not answered,"])),
+      ("Side 2027-03-01.csv", file_with([])),
+      ("Side 2027-03-02.csv", file_with(["Side,20,Mirror,Bo,12.5,0,0,6,0.5,0,20,Not answered,"])),
     ]
   })
 }
@@ -96,11 +97,11 @@ test "a deck whose name has a slash and an accent can be downloaded" {
 
 test "a deck that's removed just as its sheet is asked for gives no file, and the page says why" {
   play(() => {
-    Review { eve, cy, belly, .. } = before_review()
-    tab = cy.open_tab("/decks/{belly}")
+    Cast { eve, cy, side, .. } = all_on_top()
+    tab = cy.open_tab("/decks/{side}")
     tab.set_network(:late_request(5s), only: "sheets/of_deck")
     tab.click("Download sheet")
-    eve.send(removal(eve, belly))
+    eve.send(removal(eve, side))
     wait(6s)
     expect files(tab).is_empty() and tab.screen().contains("There's no such deck.")
   })
