@@ -5,7 +5,7 @@ import server/two_worlds
 import ../share/features { ground_and_shade, views }
 import ../share/figures { sample }
 import ./account { signed_in }
-import ./answers { acceptance, question }
+import ./answers { acceptance, concern }
 import ./cast { Cast, both_proposed }
 import ./decks { added_deck, change_features, removal }
 import ./instruments { entered, new_figures, withdrawal }
@@ -52,20 +52,21 @@ test "a neighbor can't tell why a customer has a concern, or whether they got a 
   set_time_limit(5m)
   two_worlds.run(play, worlds => {
     Cast { eve, ann, bo, side, camera, mirror, drill, .. } = both_proposed()
-    asked = question(ann, camera)
+    rattling = concern(ann, camera, "Their mirror rattles.")
+    doubting = concern(ann, camera, "We doubt their figures.")
     _ = worlds.secretly_either(
       owner: ann,
       outsiders: [bo, anonymous()],
-      () => ann.post_call(Server.answers.raise_concern(asked, "Their mirror rattles.")),
+      () => ann.post_call(rattling),
       () => {
-        ann.send(Server.answers.raise_concern(asked, "We doubt their figures."))
+        ann.send(doubting)
         eve.post_call(Server.messages.send(camera, "So do we."))
       },
     )
 
     _ = bo.send(new_figures(bo, mirror, sample()))
     bo.send(acceptance(bo, mirror))
-    bo.send(Server.answers.raise_concern(question(bo, mirror), "Why?"))
+    bo.send(concern(bo, mirror, "Why?"))
     bo.send(withdrawal(bo, drill))
     expect bo.send(proposal(bo, moves_to(side, [camera]))) fails e and e.kind is :forbidden
   })
@@ -115,7 +116,7 @@ fn set_up_users(name: Str) -> Customer {
   // The first of each of these puts itself out of date, but the second can be sent again.
   for _ in 0..2 {
     place(leaver, deck, [drill, camera])
-    user.send(Server.answers.raise_concern(question(user, camera), "{name} is worried"))
+    user.send(concern(user, camera, "{name} is worried"))
     user.send(acceptance(user, drill))
   }
 

@@ -6,7 +6,7 @@ import ./proposals { moves_to, place, proposal }
 import ./overview
 
 // What this person's screen would be asking about an instrument that's on a deck.
-pub fn question(person: TestClient, id: Str) -> Seen<Question> {
+fn question(person: TestClient, id: Str) -> Seen<Question> {
   for group in person.send(Server.overview.get()).groups() {
     if group.instruments.first_where(it => it.id == id) is some(it) {
       return Seen.of(group.question_for(it))
@@ -18,6 +18,10 @@ pub fn question(person: TestClient, id: Str) -> Seen<Question> {
 
 pub fn acceptance(person: TestClient, id: Str) -> ExportCall<()> {
   Server.answers.accept(question(person, id))
+}
+
+pub fn concern(person: TestClient, id: Str, reason: Str) -> ExportCall<()> {
+  Server.answers.raise_concern(question(person, id), reason)
 }
 
 // The names of the instruments that have accepted.
@@ -52,7 +56,7 @@ test "neither a neighbor nor an engineer can accept for a customer" with scenari
 test "an acceptance leaves a neighbor's concern standing" with scenarios {
   play(() => {
     Cast { ann, bo, camera, mirror, .. } = both_proposed()
-    bo.send(Server.answers.raise_concern(question(bo, mirror), "Too dusty."))
+    bo.send(concern(bo, mirror, "Too dusty."))
     ann.send(acceptance(ann, camera))
     expect ann.send(Server.overview.get()).instruments.map(it => it.answer)
       == [some(Answer.accepted), some(Answer.concerned), none]

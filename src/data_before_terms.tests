@@ -4,7 +4,7 @@ import test_tabs { css }
 import server/scenarios
 import ../share/features { Features, sky }
 import ../share/lander { Answer }
-import ./answers { question }
+import ./answers { concern }
 import ./decks { change_features }
 import ./earlier_data { returned }
 import ./instruments { new_list, new_needs }
@@ -74,7 +74,7 @@ test "a sheet has the reason for a concern that was saved before reasons were ma
     expect [admin, bo, ann].map(person => cells(person, top)[1][11..].join(": "))
       == ["Earlier concern: Too dusty.", "Earlier concern: Too dusty.", "Earlier concern: "]
 
-    bo.send(Server.answers.raise_concern(question(bo, mirror), "Still dusty."))
+    bo.send(concern(bo, mirror, "Still dusty."))
     expect cells(admin, top)[1][11..].join(": ") == "Has a concern: Still dusty."
   })
 }

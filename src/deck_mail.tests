@@ -1,6 +1,6 @@
 import server/scenarios { Checkpoint, checkpoint, last_as_reply, set_peer, wait }
 import ../share/figures { sample }
-import ./answers { acceptance, question }
+import ./answers { acceptance, concern }
 import ./cast { Cast, both_agreed }
 import ./instruments { new_figures, withdrawal }
 import ./main { play }
@@ -46,8 +46,8 @@ test "answers and messages bring no mail, but a neighbor's withdrawal does" with
     Cast { eve, ann, bo, camera, drill, .. } = both_agreed()
     wait(1m)
     since = checkpoint()
-    bo.send(Server.answers.raise_concern(question(bo, drill), "Too dark."))
-    ann.send(Server.answers.raise_concern(question(ann, camera), "Too tight."))
+    bo.send(concern(bo, drill, "Too dark."))
+    ann.send(concern(ann, camera, "Too tight."))
     eve.send(Server.messages.send(camera, "It fits."))
     ann.send(acceptance(ann, camera))
     wait(1m)

@@ -5,7 +5,7 @@ import test_tabs { css }
 import server/scenarios { TestClient, anonymous, checkpoint }
 import ../share/figures { modest }
 import ./account { mailed_code, signed_in }
-import ./answers { acceptance, accepted, question }
+import ./answers { acceptance, accepted, concern }
 import ./instruments { new_figures }
 import ./main { play_with_files }
 import ./overview
@@ -40,8 +40,7 @@ test "staff keep their instruments and answers, but can't answer until they're a
   play_on_earlier_data(() => {
     (admin, ann) = (returned("admin"), returned("ann"))
     (camera, ann_id) = (camera_of(ann), id_of("ann"))
-    expect ann.send(Server.answers.raise_concern(question(ann, camera), "Why?")) fails e
-      and e.kind is :forbidden
+    expect ann.send(concern(ann, camera, "Why?")) fails e and e.kind is :forbidden
     expect accepted(ann) == "Camera"
 
     _ = ann.send(new_figures(ann, camera, modest(6)))

@@ -1,7 +1,7 @@
 import server/scenarios { TestClient, wait }
 import ../share/figures { sample }
 import ../share/lander { Happening }
-import ./answers { acceptance, accepted, question }
+import ./answers { acceptance, accepted, concern }
 import ./cast { Cast, both_agreed, both_proposed }
 import ./instruments { withdrawal }
 import ./main { play }
@@ -32,9 +32,9 @@ test "a concern takes back just that acceptance, and its reason goes to the engi
     with scenarios {
   play(() => {
     Cast { eve, ann, bo, camera, .. } = both_agreed()
-    concern = Server.answers.raise_concern(question(ann, camera), "Too tight.")
-    expect bo.send(concern) fails e and e.kind is :forbidden
-    ann.send(concern)
+    raising = concern(ann, camera, "Too tight.")
+    expect bo.send(raising) fails e and e.kind is :forbidden
+    ann.send(raising)
     expect accepted(bo) == "Mirror Drill" and inbox(eve) == ["Camera: Too tight."]
     ann.send(acceptance(ann, camera))
     expect accepted(bo) == "Camera Mirror Drill"
@@ -45,7 +45,7 @@ test "a late acceptance doesn't undo a newer concern" with scenarios {
   play(() => {
     Cast { ann, camera, .. } = both_proposed()
     late = acceptance(ann, camera)
-    ann.send(Server.answers.raise_concern(question(ann, camera), "Too tight."))
+    ann.send(concern(ann, camera, "Too tight."))
     expect ann.send(late) fails e and e.code == "changed_elsewhere"
   })
 }

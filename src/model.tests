@@ -6,7 +6,7 @@ import ../share/features { Features, ground, sky, views }
 import ../share/figures { Amount, sample }
 import ../share/lander { Answer, Deck, Instrument, Lander }
 import ../share/matching
-import ./answers { question }
+import ./answers { acceptance, concern }
 import ./any_order { is_safe }
 import ./cast { Cast, both_agreed }
 import ./decks { change_features, change_limit }
@@ -192,11 +192,10 @@ fn Model.move(edit self, at: Size, to: Text?) {
 fn Model.answer(edit self, at: Size, answer: Answer) {
   if @lander.instruments[at].deck_id is none { return }
   id = copy @lander.instruments[at].id
-  asked = question(@owner(id), id)
   reason = "Worry {@concerns_sent}"
   @owner(id).send(match answer {
-    :accepted => Server.answers.accept(asked)
-    :concerned => Server.answers.raise_concern(asked, reason)
+    :accepted => acceptance(@owner(id), id)
+    :concerned => concern(@owner(id), id, reason)
   })
 
   if answer is :concerned {

@@ -2,7 +2,7 @@ import calls { Edit }
 import server/scenarios { TestClient, anonymous, kill, start }
 import ../share/figures { sample }
 import ../share/lander { DeckDetails, Details, Name }
-import ./answers { acceptance, question }
+import ./answers { acceptance, concern }
 import ./cast { Cast, all_on_top }
 import ./decks { added_deck, removal }
 import ./instruments { entered, new_figures, shown }
@@ -27,10 +27,6 @@ pub fn cells(person: TestClient, deck_id: Str) -> List<List<Text>> {
   csv.rows(sheet(person, deck_id), ',')[1..]
 }
 
-fn raise_concern(customer: TestClient, id: Str, reason: Str) {
-  customer.send(Server.answers.raise_concern(question(customer, id), reason))
-}
-
 fn rename(customer: TestClient, id: Str, name: Name) {
   was = shown(customer, id).details()
   _ = customer.send(Server.instruments.update(id, Edit.of(was, Details { ..was, name })))
@@ -40,7 +36,7 @@ test "a reason isn't mixed up with the messages around it, and a neighbor doesn'
   play(() => {
     Cast { eve, ann, bo, top, mirror, .. } = all_on_top()
     bo.send(Server.messages.send(mirror, "When is the review?"))
-    raise_concern(bo, mirror, "Too dusty, we think.")
+    bo.send(concern(bo, mirror, "Too dusty, we think."))
     eve.send(Server.messages.send(mirror, "We will look."))
     bo.send(Server.messages.send(mirror, "Any news?"))
     if each(false, true) {
@@ -60,7 +56,7 @@ test "a reason isn't mixed up with the messages around it, and a neighbor doesn'
 test "an earlier concern keeps its reason, until its customer answers again" {
   play(() => {
     Cast { eve, ann, bo, cy, top, mirror, drill, .. } = all_on_top()
-    raise_concern(bo, mirror, "Too dusty.")
+    bo.send(concern(bo, mirror, "Too dusty."))
     _ = cy.send(new_figures(cy, drill, sample(18, 3, 1200, 6, 30)))
     expect sheet(eve, top) == file_with([
       "Top,40,Camera,Ann,5,1.5,3,10,2,6.5,8,Not answered,",
@@ -74,7 +70,7 @@ test "an earlier concern keeps its reason, until its customer answers again" {
       expect sheet(eve, top).lines()[2].ends_with(",Accepted,")
     }
 
-    raise_concern(bo, mirror, "Still dusty.")
+    bo.send(concern(bo, mirror, "Still dusty."))
     expect sheet(eve, top).lines()[2].ends_with(",Has a concern,Still dusty.")
   })
 }
@@ -82,7 +78,7 @@ test "an earlier concern keeps its reason, until its customer answers again" {
 test "raising a concern that already stands doesn't replace its reason" {
   play(() => {
     Cast { eve, bo, top, mirror, .. } = all_on_top()
-    for reason in ["Too dusty.", "Did you get that?"] { raise_concern(bo, mirror, reason) }
+    for reason in ["Too dusty.", "Did you get that?"] { bo.send(concern(bo, mirror, reason)) }
     expect cells(eve, top)[1][12] == "Too dusty."
   })
 }
@@ -90,8 +86,8 @@ test "raising a concern that already stands doesn't replace its reason" {
 test "a reason doesn't run as a formula, even if the spreadsheet splits it at a line break" {
   play(() => {
     Cast { eve, ann, bo, top, camera, mirror, .. } = all_on_top()
-    raise_concern(ann, camera, "=1+1")
-    raise_concern(bo, mirror, "Two things:\n- dust")
+    ann.send(concern(ann, camera, "=1+1"))
+    bo.send(concern(bo, mirror, "Two things:\n- dust"))
     expect cells(eve, top).map(it => it[12]) == ["'=1+1", "Two things:\n'- dust", ""]
   })
 }
@@ -99,7 +95,7 @@ test "a reason doesn't run as a formula, even if the spreadsheet splits it at a 
 test "a move changes both decks' sheets, and leaves a concern behind" {
   play(() => {
     Cast { eve, bo, top, side, mirror, .. } = all_on_top()
-    raise_concern(bo, mirror, "Too dusty.")
+    bo.send(concern(bo, mirror, "Too dusty."))
     place(eve, side, [mirror])
     expect sheet(eve, top) == file_with([
       "Top,40,Camera,Ann,5,1.5,4,10,2,6,8,Not answered,",
@@ -116,7 +112,7 @@ test "commas, quotation marks, accents and line breaks come through, and a formu
     rename(cy, drill, "=1+1")
     was = DeckDetails { name: "Top", mass_limit: 40 }
     _ = eve.send(Server.decks.update(top, Edit.of(was, DeckDetails { ..was, name: "Fore/aft" })))
-    raise_concern(bo, mirror, "Too dusty.\nToo loud.")
+    bo.send(concern(bo, mirror, "Too dusty.\nToo loud."))
 
     rows = cells(eve, top)
     expect rows.map(it => it.size) == [13, 13, 13] and rows.all(it => it[0] == "Fore/aft")

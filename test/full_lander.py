@@ -4,7 +4,7 @@
 # they're split between two decks, each listing all those on the other. On the way, the deck's sheet
 # is downloaded, with the longest reason in every row.
 import timeit
-from served import invited, running_server, sheet_rows, signed_in
+from served import invited, raise_concern, running_server, sheet_rows, signed_in
 
 COUNT = 200
 HOME_QUERIES = ["overview/get", "overview/of_disabled_customers", "history/recent", "messages/latest"]
@@ -48,8 +48,7 @@ def download_full_sheet(admin, ann, bo):
     lander = ann.call("overview/get")
     deck, reason = lander["decks"][0], '🌒", \né' * 333 + "!!"
     for it in lander["instruments"]:
-        seen = {"instrument_id": it["id"], "deck_id": deck["id"], "round": deck["round"]}
-        ann.call("answers/raise_concern", seen=seen, reason=reason)
+        raise_concern(ann, it["id"], reason)
     noise = sum(range(COUNT))
     for client, shown in [(admin, reason), (ann, reason), (bo, "")]:
         expected = [

@@ -2,18 +2,12 @@
 # A thread that's too large to open stops nobody from downloading a sheet with its reason.
 import pathlib, shutil, timeit
 from concurrent.futures import ThreadPoolExecutor
-from served import Client, invited, running_server, sheet_rows, signed_in, with_mailed_password
+from served import Client, invited, question, raise_concern, running_server, sheet_rows, signed_in, with_mailed_password
 
 
 def flood(customer, instrument_id):
     with ThreadPoolExecutor(4) as pool:
         list(pool.map(lambda _: customer.call("messages/send", id=instrument_id, text="🌒" * 2000), range(18_000)))
-
-
-def question(customer, instrument_id):
-    lander = customer.call("overview/get")
-    deck, (it,) = lander["decks"][0], [it for it in lander["instruments"] if it["id"] == instrument_id]
-    return {"instrument_id": instrument_id, "deck_id": deck["id"], "round": deck["round"], "answer": it.get("answer")}
 
 
 # The Answer and Reason in each row of the first deck's sheet.
@@ -37,14 +31,14 @@ with running_server():
     moves = [{"instrument_id": it, "to": top} for it in [camera, mirror, drill]]
     admin.call("proposals/propose", seen=admin.call("overview/get"), moves=moves)
     bo = signed_in("bo")
-    bo.call("answers/raise_concern", seen=question(bo, mirror), reason="Too dusty.")
+    raise_concern(bo, mirror, "Too dusty.")
     flood(bo, mirror)
     expect_reason("Too dusty.")
 
 with running_server():
     expect_reason("Too dusty.")
     bo.call("answers/accept", seen=question(bo, mirror))
-    bo.call("answers/raise_concern", seen=question(bo, mirror), reason="Still dusty.")
+    raise_concern(bo, mirror, "Still dusty.")
     expect_reason("Still dusty.")
     bo.call("instruments/withdraw", seen=bo.call("overview/get")["instruments"][1])
     assert endings(admin) == ["Not answered,"] * 2

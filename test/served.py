@@ -57,6 +57,18 @@ def with_mailed_password(name):
     return signed_in(name)
 
 
+# What this customer's screen would be asking about an instrument that's on a deck.
+def question(customer, instrument_id):
+    lander = customer.call("overview/get")
+    (it,) = [it for it in lander["instruments"] if it["id"] == instrument_id]
+    (deck,) = [deck for deck in lander["decks"] if deck["id"] == it["deck_id"]]
+    return {"instrument_id": instrument_id, "deck_id": deck["id"], "round": deck["round"], "answer": it.get("answer")}
+
+
+def raise_concern(customer, instrument_id, reason):
+    customer.call("answers/raise_concern", seen=question(customer, instrument_id), reason=reason)
+
+
 def sheet_rows(client, deck):
     text = client.call("sheets/of_deck", id=deck["id"])["text"]
     return list(csv.reader(io.StringIO(text, newline="")))[1:]

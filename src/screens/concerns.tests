@@ -2,7 +2,7 @@
 import test_tabs { css }
 import server/scenarios { TestClient, becomes_true, checkpoint, kill, start, wait }
 import /share/figures { modest }
-import /src/answers { acceptance, question }
+import /src/answers { acceptance, concern }
 import /src/cast { Cast, top_agreed, top_proposed }
 import /src/instruments { new_figures }
 import /src/main { play }
@@ -12,12 +12,10 @@ import /src/proposals { place }
 
 with scenarios, test_tabs
 
-fn raise_concern(customer: TestClient, id: Str) {
-  customer.send(Server.answers.raise_concern(question(customer, id), "Too dusty."))
-}
-
 // Each instrument under "Needs an engineer", with its badges.
-pub fn needs(engineer: TestClient) -> List<Text> { listed(engineer, "aside .list:not(.inbox)") }
+pub fn needing_an_engineer(engineer: TestClient) -> List<Text> {
+  listed(engineer, "aside .list:not(.inbox)")
+}
 
 fn on_decks(person: TestClient) -> List<Text> { listed(person, ".deck-cards .list") }
 
@@ -32,24 +30,24 @@ test "a concern outlasts a neighbor's changes and a restart, until its customer 
   play(() => {
     Cast { eve, ann, bo, camera, mirror, .. } = top_proposed()
     ann.send(acceptance(ann, camera))
-    raise_concern(bo, mirror)
+    bo.send(concern(bo, mirror, "Too dusty."))
     wait(1m)
     since = checkpoint()
     for figures in [modest(5.1), modest(5)] { _ = ann.send(new_figures(ann, camera, figures)) }
     wait(1m)
     expect since.outgoing_calls("MAIL bo@example.com").size == 1
     expect on_decks(ann) == ["Camera", "Not answered", "Mirror", "Earlier concern"]
-    expect needs(eve) == ["Mirror", "Earlier concern", "Drill", "No deck yet"]
+    expect needing_an_engineer(eve) == ["Mirror", "Earlier concern", "Drill", "No deck yet"]
     kill()
     start([])
-    expect needs(eve) == ["Mirror", "Earlier concern", "Drill", "No deck yet"]
+    expect needing_an_engineer(eve) == ["Mirror", "Earlier concern", "Drill", "No deck yet"]
 
     tab = bo.open_tab("/")
     expect tab.texts(css(".deck-cards .spread .badge")) == ["0 of 2 accepted", "Empty"]
     tab.click("Review for Mirror")
     tab.click("Accept for Mirror")
     expect on_decks(ann) == ["Camera", "Not answered", "Mirror", "Accepted"]
-    expect needs(eve) == ["Drill", "No deck yet"]
+    expect needing_an_engineer(eve) == ["Drill", "No deck yet"]
 
     _ = ann.send(new_figures(ann, camera, modest(6)))
     expect on_decks(ann) == ["Camera", "Not answered", "Mirror", "Not answered"]
@@ -59,23 +57,23 @@ test "a concern outlasts a neighbor's changes and a restart, until its customer 
 test "a concern outlasts a neighbor's move, but not its own instrument's" {
   play(() => {
     Cast { eve, bo, top, side, camera, mirror, .. } = top_proposed()
-    raise_concern(bo, mirror)
+    bo.send(concern(bo, mirror, "Too dusty."))
     place(eve, side, [camera])
     expect on_decks(eve) == ["Mirror", "Earlier concern", "Camera", "Not answered"]
 
     place(eve, side, [mirror])
     expect on_decks(eve) == ["Camera", "Not answered", "Mirror", "Not answered"]
-    expect needs(eve) == ["Drill", "No deck yet"]
+    expect needing_an_engineer(eve) == ["Drill", "No deck yet"]
     place(eve, top, [mirror])
     expect on_decks(eve) == ["Mirror", "Not answered", "Camera", "Not answered"]
-    expect needs(eve) == ["Drill", "No deck yet"]
+    expect needing_an_engineer(eve) == ["Drill", "No deck yet"]
   })
 }
 
 test "every screen shows an earlier concern, and a neighbor still can't read its reason" {
   play(() => {
     Cast { eve, ann, bo, top, camera, mirror, .. } = top_proposed()
-    raise_concern(bo, mirror)
+    bo.send(concern(bo, mirror, "Too dusty."))
     _ = ann.send(new_figures(ann, camera, modest(6)))
     tab = ann.open_tab("/")
     expect tab.is_visible("Mirror, 5 MU: Earlier concern")
@@ -97,16 +95,17 @@ test "a deck that waits on a disabled customer needs an engineer, and only staff
     eve.send(Server.people.set_disabled(id_of("Bo"), true))
     office = eve.open_tab("/")
     expect office.texts(css(".deck-cards .spread .badge")) == ["Agreed", "Empty"]
-    expect needs(eve) == ["Drill", "No deck yet"]
+    expect needing_an_engineer(eve) == ["Drill", "No deck yet"]
 
     _ = ann.send(new_figures(ann, camera, modest(6)))
-    expect needs(eve) == ["Mirror", "Not answered", "Customer disabled", "Drill", "No deck yet"]
+    expect needing_an_engineer(eve)
+      == ["Mirror", "Not answered", "Customer disabled", "Drill", "No deck yet"]
     expect on_decks(ann) == ["Camera", "Not answered", "Mirror", "Not answered"]
     expect not ann.open_tab("/").screen().contains("disabled")
     expect becomes_true(15s, () => office.is_visible("Customer disabled"))
 
     eve.send(Server.people.set_disabled(id_of("Bo"), false))
-    expect needs(eve) == ["Drill", "No deck yet"]
+    expect needing_an_engineer(eve) == ["Drill", "No deck yet"]
     expect becomes_true(15s, () => not office.is_visible("Customer disabled"))
   })
 }
@@ -128,7 +127,7 @@ test "an instrument is listed once if only an engineer can move things on, and o
       :unplaced => place(eve, none, [mirror])
       :unanswered => {}
       :accepted => bo.send(acceptance(bo, mirror))
-      :concerned | :concerned_earlier => raise_concern(bo, mirror)
+      :concerned | :concerned_earlier => bo.send(concern(bo, mirror, "Too dusty."))
     }
 
     if situation is :concerned_earlier { _ = ann.send(new_figures(ann, camera, modest(6))) }
@@ -138,6 +137,6 @@ test "an instrument is listed once if only an engineer can move things on, and o
     var row = List<Text>()
     if situation.is_stuck or is_marked { row = ["Mirror", situation.badge] }
     if is_marked { row.push("Customer disabled") }
-    expect needs(eve) == row + ["Drill", "No deck yet"]
+    expect needing_an_engineer(eve) == row + ["Drill", "No deck yet"]
   })
 }

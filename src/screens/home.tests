@@ -1,6 +1,6 @@
 import test_tabs { css }
 import server/scenarios
-import /src/answers { question }
+import /src/answers { concern }
 import /src/main { play }
 import /src/overview
 import /src/people { invited }
@@ -27,9 +27,7 @@ test "a customer sees their own instruments, and is led to the one that needs an
 test "an engineer sees concerns first, and then the instruments with no deck" {
   play(() => {
     crew = planned()
-    crew.tycho.send(
-      Server.answers.raise_concern(question(crew.tycho, crew.id("Dust counter")), "Too tight.")
-    )
+    crew.tycho.send(concern(crew.tycho, crew.id("Dust counter"), "Too tight."))
     tab = crew.imani.open_tab("/")
     expect tab.texts(css("aside .list:not(.inbox) a"))
       == ["Dust counter", "Infrared camera", "Retroreflector", "Ice oven"]

@@ -4,7 +4,7 @@ import server/scenarios { checkpoint, kill, start, wait }
 import /share/features { sky }
 import /share/figures { modest }
 import /share/lander { Details }
-import /src/answers { accepted, question }
+import /src/answers { accepted, concern }
 import /src/cast { Cast, with_features }
 import /src/history
 import /src/instruments { entered, fill_in_drill, new_list, shown, withdrawal }
@@ -58,7 +58,7 @@ test "listing an instrument on no deck clears nothing, is shown to all, and outl
 test "listing a neighbor is saved after a warning, and it's the one who asked that leaves" {
   play(() => {
     Cast { eve, ann, bo, camera, mirror, .. } = with_features()
-    bo.send(Server.answers.raise_concern(question(bo, mirror), "Too dusty."))
+    bo.send(concern(bo, mirror, "Too dusty."))
     wait(1m)
     since = checkpoint()
     tab = ann.open_tab("/instruments/{camera}/edit")

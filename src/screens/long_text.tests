@@ -3,7 +3,7 @@ import test_tabs { BoundingBox, BrowserTab, css, role }
 import server/scenarios { TestClient, wait }
 import /share/figures { sample }
 import /share/lander { Details, Name }
-import /src/answers { question }
+import /src/answers { concern }
 import /src/decks { added_deck }
 import /src/instruments { entered, new_list }
 import /src/messages
@@ -77,7 +77,7 @@ fn with_longest_texts() -> Crew {
   _ = bo.send(new_list(bo, entered(bo, longest("D")), [mine, neighbor]))
   _ = ann.send(new_list(ann, entered(ann, longest("W")), [neighbor]))
   place(eve, deck, [mine, neighbor])
-  bo.send(Server.answers.raise_concern(question(bo, neighbor), link))
+  bo.send(concern(bo, neighbor, link))
   for text in [longest("W", 2_000), link] { ann.send(Server.messages.send(mine, text)) }
   Crew { eve, ann, deck, mine, neighbor }
 }

@@ -9,7 +9,7 @@ import /src/instruments { entered, new_figures, new_list, new_needs, shown }
 import /src/main { play }
 import /src/people { engineer, invited }
 import /src/proposals { loads, moves_to, place, proposal }
-import ./concerns { needs }
+import ./concerns { needing_an_engineer }
 import ./planner { choose }
 
 with scenarios, test_tabs
@@ -89,17 +89,17 @@ test "needs are their customer's alone to change" {
 test "an instrument that no deck suits is marked, until an engineer gives one what it needs" {
   play(() => {
     Cast { eve, cy, side, drill, .. } = with_features()
-    expect needs(eve) == ["Drill", "No deck yet"]
+    expect needing_an_engineer(eve) == ["Drill", "No deck yet"]
     late = proposal(eve, moves_to(side, [drill]))
     _ = cy.send(new_needs(cy, drill, Features { sky_view: true, ground_access: true }))
     expect eve.send(late) fails e and e.code == "changed_elsewhere"
     expect place(eve, side, [drill]) fails e and e.message.contains("Drill needs Sky view")
-    expect needs(eve) == ["Drill", "No deck yet", "No deck suits it"]
+    expect needing_an_engineer(eve) == ["Drill", "No deck yet", "No deck suits it"]
     expect cy.open_tab("/instruments/{drill}").texts(css(".empty"))
       == ["No deck has all that it needs."]
 
     _ = eve.send(change_features(eve, side, Features { ..ground_and_shade, sky_view: true }))
-    expect needs(eve) == ["Drill", "No deck yet"]
+    expect needing_an_engineer(eve) == ["Drill", "No deck yet"]
     place(eve, side, [drill])
     expect loads(eve) == ["Camera Mirror", "Drill"]
   })
@@ -120,7 +120,7 @@ test "Suggest sends an instrument to the deck that suits it" {
 test "while there are no decks, no instrument is marked" {
   play(() => {
     _ = entered(invited("ann"), "Camera", needs: sky)
-    expect needs(engineer()) == ["Camera", "No deck yet"]
+    expect needing_an_engineer(engineer()) == ["Camera", "No deck yet"]
   })
 }
 
