@@ -1,10 +1,21 @@
 import random
 import ./features { Features, ground, ground_and_shade, sky, views }
-import ./figures { Amount, sample }
+import ./figures { Amount, Figures, Mass, modest, sample }
 import ./lander { Answer, Deck }
 
-fn instrument(id: Str, figures: Figures, deck_id: Text? = none) -> Instrument {
-  Instrument { id, name: "Instrument", figures, deck_id }
+fn instrument(
+  id: Str,
+  figures: Figures,
+  deck_id: Text? = none,
+  answer: Answer? = none,
+  needs: Features = Features {},
+) -> Instrument {
+  Instrument { id, name: "Instrument", figures, deck_id, answer, needs }
+}
+
+// Copies of an instrument, whose ids end in 0, 1 and so on.
+fn several(count: Size, like: Instrument) -> List<Instrument> {
+  List.filled_by(count, i => Instrument { ..like, id: "{like.id} {i}" })
 }
 
 fn with_two_decks(instruments: [Instrument]) -> Lander {
@@ -33,23 +44,22 @@ test "each scope disturbs no more than it says" {
 }
 
 test "a search that's cut short says so, and still gives its best plan" {
-  lander = with_two_decks(List.filled_by(30, i => instrument("{i}", sample(mass: 3))))
+  lander = with_two_decks(several(30, instrument("probe", sample(3))))
   found = suggest(lander, [], :gaps, max_tries: 200)
   expect not found.is_best and found.left_out == 21 and works(plan.preview(lander, found.moves))
 }
 
 // The camera has accepted the top deck, which it shares with the mirror. The probe has no deck.
 fn with_probe(mirror_answer: Answer?, side_limit: Mass = 40) -> Lander {
-  figures = sample(5, 1, 10, 1, 10)
   Lander {
     decks: [
       Deck { id: "top", name: "Top", mass_limit: 40 },
       Deck { id: "side", name: "Side", mass_limit: side_limit },
     ],
     instruments: [
-      Instrument { ..instrument("camera", figures, "top"), answer: :accepted },
-      Instrument { ..instrument("mirror", figures, "top"), answer: mirror_answer },
-      instrument("probe", figures),
+      instrument("camera", modest(), "top", :accepted),
+      instrument("mirror", modest(), "top", mirror_answer),
+      instrument("probe", modest()),
     ],
   }
 }
@@ -74,8 +84,7 @@ test "an agreed deck is reopened if that places one more, but only when regroupi
 
 test "of two agreed decks, the one with fewer acceptances is reopened" {
   var lander = with_probe(:accepted)
-  lamp = instrument("lamp", sample(5, 1, 10, 1, 10), "side")
-  lander.instruments.push(Instrument { ..lamp, answer: :accepted })
+  lander.instruments.push(instrument("lamp", modest(), "side", :accepted))
   expect suggested(lander, :all_decks) == ("probe to side", 1)
 }
 
@@ -251,16 +260,6 @@ test "even in a search that's cut short, sparing acceptances costs no place and 
 
 // ## Needs and lists
 
-fn modest(
-  id: Str,
-  mass: Mass = 5,
-  deck_id: Text? = none,
-  needs: Features = Features {},
-) -> Instrument {
-  answer: Answer? = if deck_id is none { none } else { :accepted }
-  Instrument { ..instrument(id, sample(mass, 1, 10, 1, 10), deck_id), needs, answer }
-}
-
 // The camera and the mirror have accepted the top deck. The drill needs what only the belly has.
 fn with_drill() -> Lander {
   Lander {
@@ -269,9 +268,9 @@ fn with_drill() -> Lander {
       Deck { id: "belly", name: "Belly", mass_limit: 20, features: ground_and_shade },
     ],
     instruments: [
-      modest("camera", 5, "top"),
-      modest("mirror", 5, "top"),
-      modest("drill", needs: ground),
+      instrument("camera", modest(), "top", :accepted),
+      instrument("mirror", modest(), "top", :accepted),
+      instrument("drill", modest(), needs: ground),
     ],
   }
 }
@@ -287,7 +286,7 @@ test "an instrument goes to the deck that suits it, and is left out if none does
 
 test "an instrument isn't put back beside one that it lists" {
   var lander = with_drill()
-  lander.instruments[0] = Instrument { ..modest("camera"), apart_from: ["mirror"] }
+  lander.instruments[0] = Instrument { ..instrument("camera", modest()), apart_from: ["mirror"] }
   lander.instruments[1].answer = none
   for scope in Scope.all {
     expect suggested(lander, scope) == ("camera to belly, drill to belly", 0)
@@ -296,7 +295,7 @@ test "an instrument isn't put back beside one that it lists" {
 
 test "regrouping every deck makes room where it's needed, and moves whoever lists the newcomer" {
   var lander = with_drill()
-  lander.instruments.push(modest("lamp", 16, "belly"))
+  lander.instruments.push(instrument("lamp", modest(16), "belly", :accepted))
   expect suggested(lander, :all_decks) == ("drill to belly, lamp to top", 3)
   expect suggested(lander, each(Scope.gaps, Scope.open_decks)) == ("", 0)
   lander.instruments[0].apart_from = ["lamp"]
@@ -315,18 +314,10 @@ fn with_scarce_deck(scarce: Int) -> Lander {
   Lander { decks, instruments: [] }
 }
 
-fn several(
-  count: Size,
-  name: Str,
-  mass: Mass = 10,
-  needs: Features = Features {},
-) -> List<Instrument> {
-  List.filled_by(count, i => modest("{name} {i}", mass, none, needs))
-}
-
 test "a scarce deck is saved for those that need it, wherever they come in the order" {
   var lander = with_scarce_deck(each(0..5))
-  (drills, others) = (several(4, "drill", needs: ground), several(16, "probe"))
+  drills = several(4, instrument("drill", modest(10), needs: ground))
+  others = several(16, instrument("probe", modest(10)))
   lander.instruments = if each(true, false) { drills + others } else { others + drills }
   for scope in Scope.all { expect outcome(lander, scope) == some((0, 0, 0)) }
 }
@@ -338,7 +329,8 @@ fn outcome(lander: Lander, scope: Scope) -> (Int, Int, Int)? {
 test "a scarce deck that others have filled is freed, with no more moves than that takes" {
   scarce = each(0..5)
   var lander = with_scarce_deck(scarce)
-  lander.instruments = several(16, "probe") + several(4, "drill", needs: ground)
+  lander.instruments = several(16, instrument("probe", modest(10)))
+    + several(4, instrument("drill", modest(10), needs: ground))
   for i in 0..16 { lander.instruments[i].deck_id = "{(scarce + i / 4) % 5}" }
   expect outcome(lander, :gaps) == some((4, 0, 0))
   for scope in [Scope.open_decks, Scope.all_decks] {
@@ -348,8 +340,9 @@ test "a scarce deck that others have filled is freed, with no more moves than th
 
 test "those that are moved off a scarce deck go where they clear no acceptances" {
   var lander = with_scarce_deck(0)
-  lander.instruments =
-    several(8, "probe") + several(18, "chip", mass: 1) + several(4, "drill", needs: ground)
+  lander.instruments = several(8, instrument("probe", modest(10)))
+    + several(18, instrument("chip", modest(1)))
+    + several(4, instrument("drill", modest(10), needs: ground))
   for i in 0..26 {
     lander.instruments[i].deck_id = "{if i < 8 { i / 4 * 4 } else { 1 + i % 2 }}"
     if i >= 8 { lander.instruments[i].answer = :accepted }
@@ -360,7 +353,8 @@ test "those that are moved off a scarce deck go where they clear no acceptances"
 
 test "a scarce deck isn't saved for one instrument at the cost of several" {
   var lander = with_scarce_deck(each(0..5))
-  lander.instruments = several(1, "crane", 40, ground) + several(20, "probe")
+  lander.instruments =
+    [instrument("crane", modest(40), needs: ground)] + several(20, instrument("probe", modest(10)))
   for scope in Scope.all { expect outcome(lander, scope) == some((1, 0, 0)) }
 }
 
@@ -376,7 +370,7 @@ test "a large lander with overlapping needs is filled, wherever its instruments 
   for at in 0..5 { lander.decks[at].features = drawn_features[20 + at] }
   for i in 0..20 {
     (has, wanted) = (copy lander.decks[i % 5].features, drawn_features[i])
-    lander.instruments.push(modest("{i}", 10, none, Features {
+    lander.instruments.push(instrument("{i}", modest(10), needs: Features {
       sky_view: has.sky_view and wanted.sky_view,
       earth_view: has.earth_view and wanted.earth_view,
       ground_access: has.ground_access and wanted.ground_access,
@@ -441,12 +435,9 @@ fn with_rover(probes: [Instrument]) -> Lander {
   }
 }
 
-fn light_probes(count: Size, mass: Mass, deck_id: Text? = none) -> List<Instrument> {
-  List.filled_by(count, i => instrument("probe {i}", sample(mass), deck_id))
-}
-
 test "the one strong deck is saved for the rover" {
-  lander = with_rover(each(light_probes(8, 10), light_probes(24, 5)))
+  (count, mass): (Size, Mass) = each((8, 10), (24, 5))
+  lander = with_rover(several(count, instrument("probe", sample(mass))))
   for scope in Scope.all {
     expect outcome(lander, scope) == some((0, 0, 0))
     expect suggest(lander, [], scope).is_best
@@ -454,7 +445,7 @@ test "the one strong deck is saved for the rover" {
 }
 
 test "it isn't saved for the rover if the probes have nowhere else to go" {
-  var lander = with_rover(light_probes(8, 10))
+  var lander = with_rover(several(8, instrument("probe", sample(10))))
   lander.decks.truncate(1)
   for scope in Scope.all {
     planned = plan.preview(lander, suggest(lander, [], scope).moves)
@@ -463,7 +454,7 @@ test "it isn't saved for the rover if the probes have nowhere else to go" {
 }
 
 test "probes that were proposed for it make way for the rover, but only in a regrouping" {
-  lander = with_rover(light_probes(8, 10, "top"))
+  lander = with_rover(several(8, instrument("probe", sample(10), "top")))
   expect suggest(lander, [], :gaps).moves.is_empty()
   for scope in [Scope.open_decks, Scope.all_decks] {
     expect outcome(lander, scope) == some((0, 8, 0))
@@ -513,16 +504,16 @@ test "on a lander that is too large to search, strong decks still go to what nee
 
 // Each crate fits on any deck by itself, but only the top one can take two.
 test "a strong deck is also saved for several that need it between them" {
-  crates = List.filled_by(4, i => instrument("crate {i}", sample(35)))
+  crates = several(4, instrument("crate", sample(35)))
   var lander = with_rover([])
-  lander.instruments = light_probes(14, 5) + crates
+  lander.instruments = several(14, instrument("probe", sample(5))) + crates
   for scope in Scope.all { expect outcome(lander, scope) == some((0, 0, 0)) }
 }
 
 // These are the sizes in README.md. The last instrument fits nowhere, so no plan ends the search.
 test "a small lander's search is never cut short" {
   (decks, count) = each((2, 9), (3, 7), (4, 6))
-  var lander = with_rover(light_probes(count - 1, 1))
+  var lander = with_rover(several(count - 1, instrument("probe", sample(1))))
   lander.decks.truncate(decks)
   lander.instruments[0].figures.mass = 101
   for scope in Scope.all { expect suggest(lander, [], scope).is_best }
@@ -602,7 +593,8 @@ test "from any unsent plan, a suggestion is the best there is, or is allowed and
 test "on a large lander too, planned decks are taken back just if that places more" {
   var lander = with_scarce_deck(0)
   (probes, dropped) = each((3, 1), (1, 0), (20, 5))
-  lander.instruments = several(5, "crate", 40) + several(probes, "probe")
+  lander.instruments =
+    several(5, instrument("crate", modest(40))) + several(probes, instrument("probe", modest(10)))
   unsent = List.filled_by(5, i => Move { instrument_id: "crate {i}", to: "{i}" })
   expect suggest(lander, unsent, :gaps).moves.is_empty()
   planned = plan.preview(lander, unsent)
