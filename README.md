@@ -72,7 +72,7 @@ The proofs trust Stet's store and its sign-in, and don't cover what the page sho
 - That no other reply gives away anything of another customer's messages, and that none gives away their email address, or that they're disabled.
 - Suggestions in each scope, with and without agreed decks, against every layout of five instruments on two decks, with and without needs, lists and an unsent plan, and of six on three. On a large lander the search stops early, and says so. That it still saves a scarce or a strong deck is tested on landers of up to 30 instruments.
 - What's listed under "Needs an engineer", and finding the instruments whose customers are disabled.
-- That an earlier release's data still works, with its concerns, any staff who have instruments, and any names that would now be refused. src/earlier_data.tests, src/data_before_terms.tests and src/data_with_hidden_names.tests each start on a store that one saved.
+- That an earlier release's data still works, with its concerns, any staff who have instruments, and any names that would now be refused. src/data_before_separate_roles.tests, src/data_before_terms.tests and src/data_with_hidden_names.tests each start on a store that one saved.
 - That a sheet has the page's figures and answers and the right reason, against the model and against the page, and for concerns that earlier releases saved. The same goes for its name, its quoting, its apostrophes, that downloading changes nothing and mails nobody, and that a visitor or a disabled person gets none. The tests read it back with CSV readers, and not with a spreadsheet.
 - Who is mailed, and about which instruments, against the same model.
 - Everything on the page: its figures, lists, wording, drawing and focus. src/screens/plan.tests compares the planner's unsent plan with a model, and src/screens/long_text.tests measures each screen with the longest texts, in Chromium at 1,280 and 390 pixels.

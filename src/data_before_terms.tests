@@ -4,11 +4,11 @@ import test_tabs { css }
 import server/scenarios
 import ../share/features { Features, sky }
 import ../share/lander { Answer }
+import ./account { returned }
 import ./answers { concern }
 import ./decks { change_features }
-import ./earlier_data { returned }
 import ./instruments { new_list, new_needs }
-import ./main { play_with_files }
+import ./main { SavedStore, play_on }
 import ./messages
 import ./overview
 import ./proposals { loads }
@@ -17,17 +17,11 @@ import ./sheets { cells }
 const state_0: [u8] = embed "../test/data_before_terms/state.0"
 const state_1: [u8] = embed "../test/data_before_terms/state.1"
 const state_end: [u8] = embed "../test/data_before_terms/state.end"
-
-fn play_on_saved_data(scene: fn()) {
-  play_with_files(
-    [("data/state.0", state_0), ("data/state.1", state_1), ("data/state.end", state_end)],
-    scene,
-  )
-}
+const store = SavedStore { state_0, state_1, state_end }
 
 test "a lander that was saved with no terms opens as it was, and can be given some"
     with scenarios, test_tabs {
-  play_on_saved_data(() => {
+  play_on(store, () => {
     (admin, ann) = (returned("admin"), returned("ann"))
     saved = admin.send(Server.overview.get())
     [camera, mirror, _] = saved.instruments else panic("there were three")
@@ -66,7 +60,7 @@ test "a lander that was saved with no terms opens as it was, and can be given so
 
 test "a sheet has the reason for a concern that was saved before reasons were marked"
     with scenarios {
-  play_on_saved_data(() => {
+  play_on(store, () => {
     (admin, ann, bo) = (returned("admin"), returned("ann"), returned("bo"))
     saved = admin.send(Server.overview.get())
     (top, mirror) = (saved.decks[0].id, saved.instruments[1].id)

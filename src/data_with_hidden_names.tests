@@ -2,8 +2,8 @@
 // that no later build accepts, and the instruments are all Ann's.
 import test_tabs { css }
 import server/scenarios
-import ./earlier_data { returned }
-import ./main { play_with_files }
+import ./account { returned }
+import ./main { SavedStore, play_on }
 import ./overview
 import ./proposals { loads, place }
 
@@ -12,19 +12,13 @@ with scenarios, test_tabs
 const state_0: [u8] = embed "../test/data_with_hidden_names/state.0"
 const state_1: [u8] = embed "../test/data_with_hidden_names/state.1"
 const state_end: [u8] = embed "../test/data_with_hidden_names/state.end"
-
-fn play_on_saved_names(scene: fn()) {
-  play_with_files(
-    [("data/state.0", state_0), ("data/state.1", state_1), ("data/state.end", state_end)],
-    scene,
-  )
-}
+const store = SavedStore { state_0, state_1, state_end }
 
 const instrument_names: List<Text> = ["Camera\t5", "Drill\n5", "Lens\r5", "\u{2800}"]
 const deck_names: List<Text> = ["Top\t1", "Side\n2"]
 
 test "an instrument's saved name stays through other edits, and can be replaced" {
-  play_on_saved_names(() => {
+  play_on(store, () => {
     (admin, ann) = (returned("admin"), returned("ann"))
     saved = ann.send(Server.overview.get())
     tab = ann.open_tab("/")
@@ -46,7 +40,7 @@ test "an instrument's saved name stays through other edits, and can be replaced"
 }
 
 test "so does a deck's" {
-  play_on_saved_names(() => {
+  play_on(store, () => {
     admin = returned("admin")
     tab = admin.open_tab("/planner")
     for at in 1..=2 {

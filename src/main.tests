@@ -5,8 +5,18 @@ import ./screens/mission { crowded, planned }  // so that stet eval has them
 // Starts the server and runs a scene.
 pub fn play(scene: fn()) { play_with_files([], scene) }
 
-// Put any settings that the server needs here, as in "LIMIT=5".
-pub fn play_with_files(files: [(Str, [u8])], scene: fn()) {
+// The files that an earlier release left in its data folder.
+pub data SavedStore { state_0: [u8], state_1: [u8], state_end: [u8] }
+
+pub fn play_on(store: SavedStore, scene: fn()) {
+  SavedStore { state_0, state_1, state_end } = store
+  play_with_files(
+    [("data/state.0", state_0), ("data/state.1", state_1), ("data/state.end", state_end)],
+    scene,
+  )
+}
+
+fn play_with_files(files: [(Str, [u8])], scene: fn()) {
   settings: [Str] = [
     "ADMIN_EMAIL=admin@example.com",
     "ADMIN_PASSWORD=a-password",
