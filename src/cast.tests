@@ -65,6 +65,11 @@ pub fn top_agreed(setting: Setting = Setting {}) -> Cast {
   cast
 }
 
+// The top deck is agreed, and has both views. Nothing gives off anything.
+pub fn with_views() -> Cast {
+  top_agreed(Setting { top_has: views, camera: sample(5), mirror: sample(5), drill: sample(5) })
+}
+
 // The top deck is agreed. The drill needs the ground, which only the weaker side deck has.
 pub fn with_features() -> Cast {
   top_agreed(Setting {

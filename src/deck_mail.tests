@@ -9,7 +9,7 @@ import ./messages
 import ./people { id_of }
 
 // The first lines of the one mail that this person has had.
-fn only_mail(name: Str, since: Checkpoint, lines: Size) -> Text {
+pub fn only_mail(name: Str, since: Checkpoint, lines: Size) -> Text {
   mails = since.outgoing_calls("MAIL {name}@example.com")
   expect mails.size == 1
   last_as_reply(mails).body.lines()[..lines].join(" ")

@@ -1,11 +1,12 @@
 // Names are built from words that a reader can tell apart, and written in ways that they can't.
 import calls { Edit }
-import test_tabs
+import test_tabs { css }
 import server/scenarios { Reply, TestClient }
 import ../share/figures { sample }
 import ../share/lander { DeckDetails, Details, Name }
+import ./cast { Cast, with_views }
 import ./decks { added_deck }
-import ./instruments { entered }
+import ./instruments { entered, shown }
 import ./main { play }
 import ./overview
 import ./people { engineer, invited }
@@ -128,6 +129,25 @@ test "the form says why a pasted tab or a blank name is refused" with scenarios,
     tab.paste("Name", each("Camera\t5", "\u{2800}", "  ", "\t", "\u{a0}"))
     tab.click("Save")
     expect tab.is_visible(refusal)
+  })
+}
+
+test "a name that's too long is told so first, and an instrument and a deck may share one"
+    with scenarios, test_tabs {
+  play(() => {
+    Cast { eve, cy, drill, .. } = with_views()
+    tab = cy.open_tab("/instruments/{drill}/edit")
+    too_long = "Enter a name of up to 40 characters."
+    for (letter, count, said) in [("W", 41, too_long), (" ", 41, too_long), (" ", 40, refusal)] {
+      tab.type("Name", letter.repeat(count))
+      tab.click("Save")
+      expect tab.texts(css(".field-error")) == [said]
+    }
+
+    tab.type("Name", "Top")
+    tab.click("Save")
+    expect shown(cy, drill).name == "Top"
+    expect added_deck(eve, "Camera", 10) succeeds
   })
 }
 

@@ -3,10 +3,11 @@ import server/scenarios { checkpoint, wait }
 import /share/features { Features, ground_and_shade, sky, views }
 import /share/figures { modest }
 import /src/answers { accepted }
-import /src/cast { Cast, with_features }
+import /src/cast { Cast, with_features, with_views }
 import /src/decks { change_features }
 import /src/instruments { entered, new_figures, new_list, new_needs, shown }
 import /src/main { play }
+import /src/overview
 import /src/people { engineer, invited }
 import /src/proposals { loads, moves_to, place, proposal }
 import ./concerns { needing_an_engineer }
@@ -55,6 +56,26 @@ test "a need that its deck meets clears nothing, and keeps that feature there" {
     expect planner.texts(css(".field-error")) == ["Camera is on this deck, and needs Sky view."]
     _ = eve.send(change_features(eve, top, sky))
     expect accepted(eve) == "Camera Mirror"
+  })
+}
+
+test "taking away features names each need, unless the limit is too low as well" {
+  play(() => {
+    Cast { eve, ann, bo, camera, mirror, .. } = with_views()
+    _ = ann.send(new_needs(ann, camera, views))
+    _ = bo.send(new_needs(bo, mirror, sky))
+    was = eve.send(Server.overview.get())
+    tab = eve.open_tab("/planner")
+    for target in ["Edit Top", "Sky view", "Earth view", "Save"] { tab.click(target) }
+    expect tab.texts(css(".field-error")) == [
+      "Camera is on this deck, and needs Sky view. Camera is on this deck, and needs Earth view. Mirror is on this deck, and needs Sky view.",
+    ]
+
+    tab.type("Mass limit", "9.9")
+    tab.click("Save")
+    expect tab.texts(css(".field-error"))
+      == ["This deck already carries 10 MU. Take something off first."]
+    expect eve.send(Server.overview.get()) == was and accepted(eve) == "Camera Mirror"
   })
 }
 

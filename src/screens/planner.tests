@@ -262,3 +262,34 @@ test "nor one that was only planned, if that would place no more" {
     expect tab.texts(css(".moved .named a")) == ["Drill"]
   })
 }
+
+test "of two plans that place as many, the one that takes back fewer planned decks is suggested" {
+  play(() => {
+    (eve, ann) = (engineer(), invited("Ann"))
+    _ = added_deck(eve, "Top", 20)
+    _ = entered(ann, "Crate", sample(12))
+    _ = entered(ann, "Drill", sample(8))
+    for i in 0..3 { _ = entered(ann, "Probe {i}", sample(6)) }
+    tab = eve.open_tab("/planner")
+    for name in ["Crate", "Drill"] { choose(tab, name, "Top Fits") }
+    ask_for(tab, :all_decks)
+    expect tab.texts(css(".decks .named a")) == ["Drill", "Probe 0", "Probe 1"]
+    expect tab.is_visible("3 moves. This changes Top, and clears no acceptances.")
+    expect tab.is_visible("The best such plan leaves 2 instruments with no deck.")
+  })
+}
+
+test "a suggestion that puts an instrument back leaves no move, and its deck agreed" {
+  play(() => {
+    (eve, ann) = (engineer(), invited("Ann"))
+    camera = entered(ann, "Camera", sample(5))
+    place(eve, added_deck(eve, "Top", 20), [camera])
+    ann.send(acceptance(ann, camera))
+    tab = eve.open_tab("/planner")
+    choose(tab, "Camera", "Take it off its deck")
+    expect tab.is_visible("1 move. This changes Top, and clears 1 acceptance.")
+    ask_for(tab, :gaps)
+    expect tab.count(css(".moved")) == 0 and tab.is_disabled("Propose")
+    expect tab.is_visible("Agreed") and tab.is_visible("Every instrument has a deck in this plan.")
+  })
+}
