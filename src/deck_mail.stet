@@ -40,17 +40,13 @@ pub fn queue(before: State, after: State, edit tx: Tx) {
   var customers = Set<Text>()
   for (deck_id, deck) in after.decks.all().to_list() {
     if before.decks.get(deck_id)?.round == deck.round { continue }
-    for (id, instrument) in on_deck(before, deck_id) + on_deck(after, deck_id) {
+    for (id, instrument) in before.instruments_on(deck_id) + after.instruments_on(deck_id) {
       if instrument.owner_id == tx.user_id or not after.instruments.has(id) { continue }
       if place_of(before, id) != place_of(after, id) { customers.add(instrument.owner_id) }
     }
   }
 
   for customer in customers { DeckMails {}.add(edit tx, customer, customer) }
-}
-
-fn on_deck(db: State, deck_id: Str) -> List<(Text, Instrument)> {
-  db.instruments.all_with_key(it => it.deck, deck_id).to_list()
 }
 
 // An instrument's deck, if it has one, and its answer there.

@@ -41,7 +41,7 @@ export mutation update(
   DeckDetails { name, mass_limit, features } = details
   if name != saved.name { check_name(db, id, name) }
   db.decks.put(id, state.Deck { ..saved, name, mass_limit, features })
-  if not db.deck_works(id) {
+  if not db.deck_meets_limits(id) {
     load = plain(fit.total_mass(db.figures_on(id)))
     fail calls.invalid(
       "This deck already carries {load} {mass_unit}. Take something off first.",
@@ -68,7 +68,7 @@ export mutation remove(staff: Staff, edit db: State, seen: Seen<Deck>) {
 }
 
 fn still_needed(db: State, id: Str, kept: Features) -> calls.CallError {
-  reasons = db.instruments.all_with_key(it => it.deck, id).values().flat_map(it => {
+  reasons = db.instruments_on(id).flat_map(((_, it)) => {
     it.needs.missing_from(kept)
       .map(feature => "{it.name} is on this deck, and needs {feature.label}.")
   })

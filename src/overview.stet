@@ -7,7 +7,7 @@ import ./account
 import ./state { database, State }
 
 export query get(user: User, db: State) -> Lander {
-  claim if db.is_valid() { succeeds }
+  claim if db.are_limits_met() { succeeds }
   claim if succeeds { shows(result, db, user.id) }
 
   lander_for(db, user)
@@ -86,10 +86,10 @@ pub proof fn group_is_real(shown: [Instrument], db: State, user_id: Text, deck_i
 }
 
 pub fn lander_for(db: State, user: User) -> Lander {
-  claim if db.is_valid() { succeeds }
+  claim if db.are_limits_met() { succeeds }
   claim if succeeds { shows(result, db, user.id) }
 
-  prove if db.is_valid() {
+  prove if db.are_limits_met() {
     every (id, saved) in db.instruments.entries() {
       db.instruments.row(id) == saved
         and if saved.deck_id is some(deck_id) { db.decks.row(deck_id) is not none }

@@ -36,7 +36,7 @@ const heading: List<Text> = [
 const byte_order_mark = "\u{feff}"
 
 export query of_deck(user: User, db: State, now: Now, id: Text) -> Sheet {
-  claim if db.is_valid() { succeeds == (db.decks.row(id) is not none) }
+  claim if db.are_limits_met() { succeeds == (db.decks.row(id) is not none) }
 
   group = overview.lander_for(db, user).group(id)
     else fail calls.not_found("There's no such deck. It may have been removed.")

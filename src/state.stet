@@ -12,7 +12,7 @@ import ../share/lander { Answer, Description, Happening, Name }
 import ./deck_mail
 import ./roles { Role }
 
-part proofs/state
+part state/lookups, state/specs, proofs/state
 
 // A form shows the message that follows each `where`.
 pub type UserName = Text
@@ -118,152 +118,6 @@ pub type State {
 }
 
 pub State is store.Tables
-
-pub spec fn State.answer_for(self, id: Str) -> Answer? {
-  deck_id = try @instruments.row(id)?.deck_id
-  deck = try @decks.row(deck_id)
-  deck.answers.get(id)
-}
-
-pub spec fn State.has_earlier_concern(self, id: Str) -> Bool {
-  @instruments.row(id)?.deck_id is some(deck_id)
-    and @decks.row(deck_id) is some(deck)
-    and deck.earlier_concerns.has(id)
-}
-
-// The id and the figures of each instrument on a deck, found without the index.
-pub spec fn State.aboard(self, deck_id: Str) -> [(Text, Figures)] {
-  claim result.all_distinct(it => it.0)
-  claim every (id, figures) in result {
-    @instruments.row(id) is some(it) and it.deck_id == deck_id and it.figures == figures
-  }
-
-  claim every id: Text {
-    if @instruments.row(id) is some(it) and it.deck_id == deck_id { result.has((id, it.figures)) }
-  }
-
-  @instruments.entries()
-    .filter(((_, it)) => it.deck_id == deck_id)
-    .map(((id, it)) => (id, it.figures))
-}
-
-// Whether the deck exists, and its group is within its mass limit and every tolerance.
-pub spec fn State.is_within_limits(self, deck_id: Str) -> Bool {
-  opaque
-
-  claim if result { @decks.row(deck_id) is not none }
-
-  @decks.row(deck_id) is some(deck)
-    and fit.is_within_limits(@aboard(deck_id).map(it => it.1), deck.mass_limit)
-}
-
-// Whether every deck that has an instrument exists, and is within its limits.
-pub spec fn State.is_valid(self) -> Bool {
-  every id: Text {
-    if @instruments.row(id)?.deck_id is some(deck_id) { @is_within_limits(deck_id) }
-  }
-}
-
-// Whether each message is about an instrument that's still there, and belongs to its customer.
-pub spec fn State.are_messages_filed(self) -> Bool {
-  every key: (Text, Int) {
-    if @messages.row(key) is some(it) { @instruments.row(key.0)?.owner_id == it.owner }
-  }
-}
-
-// Whether the deck suits this instrument, and has none that it lists.
-pub spec fn State.meets_terms_on(self, deck_id: Text, instrument: Instrument) -> Bool {
-  @decks.row(deck_id) is some(deck)
-    and features.suits(deck.features, instrument.needs)
-    and every other in instrument.apart_from { @instruments.row(other)?.deck_id != deck_id }
-}
-
-pub spec fn State.has_its_terms(self, id: Str) -> Bool {
-  if @instruments.row(id) is some(it) and it.deck_id is some(deck_id) {
-    @meets_terms_on(deck_id, it)
-  }
-}
-
-pub spec fn State.are_terms_met(self) -> Bool {
-  every id: Text { @has_its_terms(id) }
-}
-
-pub proof fn new_state_is_valid() {
-  claim State {}.is_valid() and State {}.are_terms_met() and State {}.are_messages_filed()
-}
-
-pub proof fn every_deck_is_within_limits(db: State, deck_id: Text) {
-  require db.is_valid() and db.decks.row(deck_id) is not none
-  claim db.is_within_limits(deck_id)
-}
-
-// The rules and the mutations both call these, so only their own claims would notice a slip.
-pub fn State.figures_on(self, deck_id: Str) -> List<Figures> {
-  claim is_permutation(result, @aboard(deck_id).map(it => it.1))
-
-  rows = @instruments.all_with_key(it => it.deck, deck_id).to_list()
-  spec found = rows.map(((id, it)) => (id, it.figures))
-  proof same_rows_reordered(found, @aboard(deck_id))
-  prove found.map(it => it.1) == rows.map(((_, it)) => it.figures)
-  rows.map(((_, it)) => it.figures)
-}
-
-pub fn State.is_empty_deck(self, id: Str) -> Bool {
-  claim result == every key: Text { @instruments.row(key)?.deck_id != id }
-
-  @instruments.count_by(it => it.deck, id) == 0
-}
-
-pub fn State.has_instruments(self, user_id: Str) -> Bool {
-  claim result == any id: Text { @instruments.row(id)?.owner_id == user_id }
-
-  @instruments.all().values().any(it => it.owner_id == user_id)
-}
-
-pub fn State.listers_of(self, id: Str) -> List<Text> {
-  claim every key: Text {
-    result.has(key) == (@instruments.row(key) is some(it) and it.apart_from.has(id))
-  }
-
-  @instruments.all().to_list().filter(((_, it)) => it.apart_from.has(id)).map(it => it.0)
-}
-
-pub fn State.deck_works(self, id: Str) -> Bool {
-  claim result == @is_within_limits(id)
-
-  deck = @decks.get(id) else return false
-  group = @figures_on(id)
-  proof fit.order_is_ignored(group, @aboard(id).map(it => it.1), deck.mass_limit)
-  fit.can_share(group, deck.mass_limit)
-}
-
-pub fn State.deck_meets_terms(self, deck_id: Str) -> Bool {
-  claim result == every id: Text {
-    if @instruments.row(id)?.deck_id == deck_id { @has_its_terms(id) }
-  }
-
-  deck = @decks.get(deck_id)
-  aboard = @instruments.all_with_key(it => it.deck, deck_id).to_list()
-  ids = Set.of(aboard.map(it => it.0))
-  prove every id: Text { ids.has(id) == (@instruments.row(id)?.deck_id == deck_id) }
-  prove every (id, it) in aboard { @instruments.row(id) == it and it.deck_id == deck_id }
-  aboard.all(((_, it)) => {
-    deck is some(found)
-      and found.features.cover(it.needs)
-      and not it.apart_from.any(other => ids.has(other))
-  })
-}
-
-// The id of a deck that has instruments and doesn't work, if there is one.
-pub fn State.broken_deck(self) -> Text? {
-  claim (result is none) == (@is_valid() and @are_terms_met())
-
-  for id in Set.of(@instruments.all().values().filter_map(it => it.deck_id)) {
-    if not (@deck_works(id) and @deck_meets_terms(id)) { return id }
-  }
-
-  none
-}
 
 pub const database = saved_state.Database<State>.new()
 
@@ -396,7 +250,7 @@ pub State is saved_state.Stored {
 
     concerns_stay = decks.all_changes(before.decks, (deck_id, was, now) => {
       (some(old_deck), some(deck)) = (was, now) else return true
-      before.instruments.all_with_key(it => it.deck, deck_id).to_list().all(((id, it)) => {
+      before.instruments_on(deck_id).all(((id, it)) => {
         not old_deck.has_concern(id)
           or deck.has_concern(id)
           or (deck.answers.has(id) and it.owner_id == tx.user_id)
@@ -465,14 +319,14 @@ pub State is saved_state.Stored {
     groups_work = instruments.all_new_values(
       before.instruments,
       it => (it.deck_id, it.figures),
-      ((deck_id, _)) => if deck_id is some(id) { after.deck_works(id) } else { true },
+      ((deck_id, _)) => if deck_id is some(id) { after.deck_meets_limits(id) } else { true },
     )
     kept_groups = checks.keeps_rule("a deck's group is within every limit", groups_work)
     proved require kept_groups
 
     // A new deck needs no test, since the rule above covers whatever is put on it.
     decks_hold = decks.all_changes(before.decks, (id, was, now) => match now {
-      some(deck) => was is none or was?.mass_limit == deck.mass_limit or after.deck_works(id)
+      some(deck) => was is none or was?.mass_limit == deck.mass_limit or after.deck_meets_limits(id)
       none => after.is_empty_deck(id)
     })
 
@@ -509,8 +363,8 @@ pub State is saved_state.Stored {
     checks.guard_rule("the saved decks are within every limit", starts_valid)
 
     // So every deck is within its limits after every change, even one that wasn't tested.
-    proof stays_valid(before, after)
-    proved require if before.is_valid() and checks.have_passed() { after.is_valid() }
+    proof limits_stay_met(before, after)
+    proved require if before.are_limits_met() and checks.have_passed() { after.are_limits_met() }
     proved require if before.are_terms_met() and checks.have_passed() { after.are_terms_met() }
 
     are_filed = messages.all_changes(before.messages, ((id, _), _, now) => {
@@ -558,7 +412,7 @@ fn is_reopened(before: State, after: State, deck_id: Text?) -> Bool {
 fn has_gained(was: State, now: State, deck_id: Str) -> Bool {
   claim result != gains_nothing(was, now, deck_id)
 
-  now.instruments.all_with_key(it => it.deck, deck_id).to_list().any(((id, it)) => {
+  now.instruments_on(deck_id).any(((id, it)) => {
     earlier = was.instruments.get(id)
     earlier?.deck_id != deck_id or earlier?.figures != it.figures
   })

@@ -74,7 +74,7 @@ proof fn preview_comes_true(
 
   spec planned = plan.outcome(shown, moves)
   claim overview.shows_instruments(planned, after, user_id)
-  claim after.is_valid() == all_fit(shown.decks, planned)
+  claim after.are_limits_met() == all_fit(shown.decks, planned)
   claim after.are_terms_met() == all_meet_terms(shown.decks, planned)
 
   prove every it in shown.instruments {
@@ -111,7 +111,7 @@ proof fn preview_comes_true(
   }
 
   prove every deck in shown.decks {
-    if after.is_valid() { after.is_within_limits(deck.id) }
+    if after.are_limits_met() { after.is_within_limits(deck.id) }
   } by {
     state.every_deck_is_within_limits(after, deck.id)
   }

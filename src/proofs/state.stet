@@ -1,16 +1,25 @@
 // Why it's enough for a change to test the decks that it adds to or weakens.
 part of state
 
-proof fn stays_valid(before: State, after: State) {
-  claim if before.is_valid() and arrivals_fit(before, after) and limits_hold(before, after) {
-    after.is_valid()
+pub proof fn new_state_is_sound() {
+  claim State {}.are_limits_met() and State {}.are_terms_met() and State {}.are_messages_filed()
+}
+
+pub proof fn every_deck_is_within_limits(db: State, deck_id: Text) {
+  require db.are_limits_met() and db.decks.row(deck_id) is not none
+  claim db.is_within_limits(deck_id)
+}
+
+proof fn limits_stay_met(before: State, after: State) {
+  claim if before.are_limits_met() and arrivals_fit(before, after) and limits_hold(before, after) {
+    after.are_limits_met()
   }
 
-  if before.is_valid() and arrivals_fit(before, after) and limits_hold(before, after) {
+  if before.are_limits_met() and arrivals_fit(before, after) and limits_hold(before, after) {
     prove every id: Text {
       if after.instruments.row(id)?.deck_id is some(deck_id) { after.is_within_limits(deck_id) }
     } by {
-      its_deck_stays_valid(before, after, id)
+      its_deck_stays_within_limits(before, after, id)
     }
   }
 }
@@ -38,8 +47,8 @@ spec fn was_there(before: State, id: Text, now: Instrument) -> Bool {
     and was.figures == now.figures
 }
 
-proof fn its_deck_stays_valid(before: State, after: State, id: Text) {
-  require before.is_valid() and arrivals_fit(before, after) and limits_hold(before, after)
+proof fn its_deck_stays_within_limits(before: State, after: State, id: Text) {
+  require before.are_limits_met() and arrivals_fit(before, after) and limits_hold(before, after)
   claim if after.instruments.row(id)?.deck_id is some(deck_id) { after.is_within_limits(deck_id) }
 
   if after.instruments.row(id)?.deck_id is some(deck_id) and not after.is_within_limits(deck_id) {
