@@ -1,12 +1,14 @@
 # Notes
 
 ## Rules that always hold
+Each of the first seven has a file of the same name in src/rules/, with the checks that every saved change has to pass. `State.rules` in src/state.stet has the eighth's.
+
 1. **Limits.** A deck never carries more than its mass limit, and no instrument on it gets more heat or noise than it tolerates. What it gets is the sum from all its neighbors, leaving out its own output. Nobody may waive a tolerance.
-2. **Places.** An instrument is on one deck at most. That deck exists, has all that the instrument needs, and carries none that it lists.
-3. **Ownership.** Only an instrument's customer can change its details, which include its needs and its list, or answer for it. Editing an instrument never moves another. Only an engineer or an admin can set up a deck, or put an instrument on one.
-4. **Answers.** Nobody is held to companions that they didn't accept. New figures, an arrival or a departure clear every answer on that deck, and an answer from an out-of-date screen is refused. Otherwise an answer stands until its customer changes it.
+2. **Terms.** An instrument is on one deck at most. That deck exists, has all that the instrument needs, and carries none that it lists.
+3. **Ownership.** Only an instrument's customer can change its details, which include its needs and its list. Editing an instrument never moves another. Only an engineer or an admin can set up a deck, or put an instrument on one.
+4. **Answers.** Only an instrument's customer answers for it, and not while they're an engineer or an admin. Nobody is held to companions that they didn't accept. New figures, an arrival or a departure clear every answer on that deck, and an answer from an out-of-date screen is refused. Otherwise an answer stands until its customer changes it.
 5. **Concerns.** A concern stays before the engineers until its own customer answers again, or the instrument leaves that deck.
-6. **Staff.** Nobody who has an instrument is made an engineer or an admin, and nobody enters an instrument or answers for one while they're either. Someone whom an earlier release promoted keeps their instruments and answers, and can edit or withdraw those instruments, but can be given no role except customer.
+6. **Staff.** Nobody who has an instrument is made an engineer or an admin, and nobody enters an instrument while they're either. Someone whom an earlier release promoted keeps their instruments and answers, and can edit or withdraw those instruments, but can be given no role except customer.
 7. **Messages.** What a customer and the engineers write to each other is hidden from every other customer. That includes a concern's reason, even in a sheet.
 8. **History.** The history is never rewritten.
 9. **Sheets.** Anyone who is signed in can download a deck's sheet, however long its threads are, and nobody else can. It has the figures and answers that the deck's page would show at that moment. Downloading it changes nothing, adds nothing to the history, and mails nobody.

@@ -20,7 +20,9 @@ pub fn recheck(edit db: State, edit tx: Tx, id: Str, was: Instrument, now: Instr
   deck_id = now.deck_id else return
   if now.figures != was.figures {
     _ = db.decks.update(deck_id, deck => reopen(edit deck))
-    if not db.deck_meets_limits(deck_id) { return take_off(edit db, edit tx, id, now, :stopped_fitting) }
+    if not db.deck_meets_limits(deck_id) {
+      return take_off(edit db, edit tx, id, now, :stopped_fitting)
+    }
   }
 
   has_new_terms = now.needs != was.needs or now.apart_from != was.apart_from
