@@ -19,7 +19,7 @@ pub fn destination(instrument: Instrument, moves: [Move]) -> Text? {
 }
 
 // Whether an instrument leaves this deck or joins it.
-pub spec fn regroups(now: Lander, moves: [Move], deck_id: Text) -> Bool {
+pub spec fn changes_group(now: Lander, moves: [Move], deck_id: Text) -> Bool {
   any it in now.instruments {
     (it.deck_id == deck_id) != (destination(it, moves) == deck_id)
   }
@@ -27,7 +27,7 @@ pub spec fn regroups(now: Lander, moves: [Move], deck_id: Text) -> Bool {
 
 pub spec fn is_asked_again(instrument: Instrument, now: Lander, moves: [Move]) -> Bool {
   destination(instrument, moves) != instrument.deck_id or any deck in now.decks {
-    instrument.deck_id == deck.id and regroups(now, moves, deck.id)
+    instrument.deck_id == deck.id and changes_group(now, moves, deck.id)
   }
 }
 
@@ -63,7 +63,7 @@ pub fn preview(now: Lander, moves: [Move]) -> Lander {
 // The part of the lander that a plan depends on: the instruments that move, the decks that they
 // leave or join, and everything else on those decks.
 pub fn affected(now: Lander, moves: [Move]) -> Lander {
-  claim result.decks == now.decks.filter(it => regroups(now, moves, it.id))
+  claim result.decks == now.decks.filter(it => changes_group(now, moves, it.id))
   claim result.instruments == now.instruments.filter(it => is_asked_again(it, now, moves))
 
   // So its acceptances are those that the plan clears.
@@ -73,7 +73,7 @@ pub fn affected(now: Lander, moves: [Move]) -> Lander {
 
   moving = now.instruments.filter(it => destination(it, moves) != it.deck_id)
   ends = moving.map(it => it.deck_id) + moving.map(it => destination(it, moves))
-  prove every deck in now.decks { ends.has(deck.id) == regroups(now, moves, deck.id) }
+  prove every deck in now.decks { ends.has(deck.id) == changes_group(now, moves, deck.id) }
   decks = now.decks.filter(deck => ends.has(deck.id))
   instruments =
     now.instruments.filter(it => moving.has(it) or decks.any(deck => it.deck_id == deck.id))

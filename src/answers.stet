@@ -58,7 +58,7 @@ fn give(edit db: State, edit tx: Tx, user: User, seen: Seen<Question>, answer: A
   )
 
   if deck.answers.get(id) == answer { return }
-  history.record(edit db, edit tx, id, instrument, :answered(answer))
+  history.record(edit db, edit tx, history.subject(id, instrument), :answered(answer))
   deck.answers[id] = answer
   _ = deck.earlier_concerns.swap_remove(id)
   db.decks.put(deck_id, deck)

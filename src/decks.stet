@@ -4,7 +4,7 @@ import server/backend { Staff, Tx }
 import ../share/features { Features }
 import ../share/figures { mass_unit, plain }
 import ../share/fit
-import ../share/lander { Deck, DeckDetails }
+import ../share/lander { Deck, DeckDetails, Happening }
 import ./access
 import ./history
 import ./names
@@ -51,7 +51,8 @@ export mutation update(
 
   if features != saved.features {
     if not db.deck_meets_terms(id) { fail still_needed(db, id, features) }
-    history.record_of_deck(edit db, edit tx, id, name, :features_changed(saved.features, features))
+    what: Happening = :features_changed(saved.features, features)
+    history.record(edit db, edit tx, history.Subject { deck_id: id }, what)
   }
 
   details

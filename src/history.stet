@@ -5,36 +5,26 @@ import ./access
 import ./account
 import ./state { Event, Instrument, State }
 
-// Call this before the deck is reopened, while it still has the acceptances that will be cleared.
-pub fn record(edit db: State, edit tx: Tx, id: Str, instrument: Instrument, what: Happening) {
-  deck = if instrument.deck_id is some(deck_id) { db.decks.get(deck_id) } else { none }
-  acceptances = deck?.answers.count((_, answer) => answer is :accepted) else 0
-  db.events.insert(tx.new_id(), Event {
-    at: tx.now,
-    actor_id: tx.user_id,
-    what,
-    instrument_id: id,
-    instrument_name: instrument.name,
-    deck_id: instrument.deck_id,
-    deck_name: deck?.name else "",
-    cleared: if what is :answered(_) | :needs_changed(_, _) | :list_changed(_, _) {
-      0
-    } else {
-      acceptances
-    },
-  })
+// What an entry is about: an instrument and any deck that it's on, or just a deck.
+pub data Subject { instrument_id: Text? = none, instrument_name: Text = "", deck_id: Text? }
+
+pub fn subject(id: Str, instrument: Instrument) -> Subject {
+  Subject { instrument_id: id, instrument_name: instrument.name, deck_id: instrument.deck_id }
 }
 
-pub fn record_of_deck(edit db: State, edit tx: Tx, id: Str, name: Str, what: Happening) {
+// Whatever reopens a deck is told by placing.stet how many acceptances it cleared, and passes that.
+pub fn record(edit db: State, edit tx: Tx, about: Subject, what: Happening, cleared: Int = 0) {
+  Subject { instrument_id, instrument_name, deck_id } = about
+  deck = if deck_id is some(id) { db.decks.get(id) } else { none }
   db.events.insert(tx.new_id(), Event {
     at: tx.now,
     actor_id: tx.user_id,
     what,
-    instrument_id: none,
-    instrument_name: "",
-    deck_id: id,
-    deck_name: name,
-    cleared: 0,
+    instrument_id,
+    instrument_name,
+    deck_id,
+    deck_name: deck?.name else "",
+    cleared,
   })
 }
 

@@ -20,7 +20,7 @@ export mutation add(user: User, edit db: State, edit tx: Tx, details: Details) -
   id = tx.new_id()
   check_name(db, id, name)
   instrument = Instrument { owner_id: user.id, name, description, figures, needs, apart_from }
-  history.record(edit db, edit tx, id, instrument, :entered)
+  history.record(edit db, edit tx, history.subject(id, instrument), :entered)
   db.instruments.insert(id, instrument)
   id
 }
@@ -84,24 +84,25 @@ export mutation update(
 
   edited = Instrument { ..saved, name, description, figures, needs, apart_from }
   db.instruments.put(id, edited)
-  record_edits(edit db, edit tx, id, saved, edited)
-  placing.recheck(edit db, edit tx, id, saved, edited)
+  if figures != saved.figures {
+    placing.follow_new_figures(edit db, edit tx, id, saved, edited)
+  }
+
+  record_new_terms(edit db, edit tx, id, saved, edited)
+  placing.take_off_if_unfit(edit db, edit tx, id, saved, edited)
   details
 }
 
-fn record_edits(edit db: State, edit tx: Tx, id: Str, was: Instrument, now: Instrument) {
-  if now.figures != was.figures {
-    history.record(edit db, edit tx, id, now, :changed(was.figures, now.figures))
-  }
-
+fn record_new_terms(edit db: State, edit tx: Tx, id: Str, was: Instrument, now: Instrument) {
+  subject = history.subject(id, now)
   if now.needs != was.needs {
-    history.record(edit db, edit tx, id, now, :needs_changed(was.needs, now.needs))
+    history.record(edit db, edit tx, subject, :needs_changed(was.needs, now.needs))
   }
 
   if now.apart_from != was.apart_from {
     added = names_of(db, now.apart_from.filter(it => not was.apart_from.has(it)))
     removed = names_of(db, was.apart_from.filter(it => not now.apart_from.has(it)))
-    history.record(edit db, edit tx, id, now, :list_changed(added, removed))
+    history.record(edit db, edit tx, subject, :list_changed(added, removed))
   }
 }
 
@@ -116,8 +117,7 @@ export mutation withdraw(user: User, edit db: State, edit tx: Tx, seen: Seen<lan
   id = seen.value.id
   saved = access.instrument(db, user, id, :withdraw)
   seen.check_unchanged(overview.shown_instrument(db, user, id, saved))
-  history.record(edit db, edit tx, id, saved, :withdrawn)
-  placing.regroup(edit db, saved.deck_id, id)
+  placing.join_or_leave(edit db, edit tx, id, saved, :withdrawn)
   db.instruments.remove(id)
   unlist(edit db, id)
   _ = db.messages.remove_range(:under(id))

@@ -106,14 +106,14 @@ fn make_moves(edit db: State, edit tx: Tx, staff: Staff, moves: [Move]) {
   claim if succeeds { are_possible(moves, old db) }
   claim if succeeds {
     are_made(moves, old db, db)
-      and reopens_regrouped(old db, db)
+      and reopens_changed_decks(old db, db)
       and carries_concerns(old db, db)
       and keeps_ids_and_names(old db, db)
   }
 
   for at, move in moves {
     invariant are_made(moves[..at], old db, db)
-    invariant reopens_regrouped(old db, db)
+    invariant reopens_changed_decks(old db, db)
     invariant carries_concerns(old db, db)
 
     instrument = access.instrument(db, User.of_staff(staff), move.instrument_id, :move)

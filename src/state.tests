@@ -42,7 +42,7 @@ fn set_features(edit db: State, has: Features) {
 }
 
 // Saves an instrument, and reopens the top deck as a mutation would.
-fn regroup(edit db: State, id: Str, instrument: Instrument) {
+fn put_and_reopen(edit db: State, id: Str, instrument: Instrument) {
   db.instruments.put(id, instrument)
   db.decks.put("top", Deck { name: "Top", mass_limit: 30, round: 1 })
 }
@@ -107,8 +107,8 @@ test "only an engineer can set up a deck" {
 
 test "only an engineer can put an instrument on a deck" {
   drill = on_top("ann", "Drill")
-  expect broken_rule("eve", :engineer, db => regroup(edit db, "drill", drill)) == ""
-  expect broken_rule("ann", db => regroup(edit db, "drill", drill))
+  expect broken_rule("eve", :engineer, db => put_and_reopen(edit db, "drill", drill)) == ""
+  expect broken_rule("ann", db => put_and_reopen(edit db, "drill", drill))
     == "only an engineer can put an instrument on a deck"
 }
 
@@ -119,10 +119,10 @@ test "a deck's group is within every limit" {
     "Drill",
     each(sample(mass: 20.1), sample(noise: 5.1), sample(heat_tolerance: 4.9)),
   )
-  expect broken_rule("ann", :engineer, db => regroup(edit db, "drill", drill)) == rule
+  expect broken_rule("ann", :engineer, db => put_and_reopen(edit db, "drill", drill)) == rule
   expect broken_rule(
     "bo",
-    db => regroup(edit db, "camera", on_top("bo", "Camera", sample(mass: 31))),
+    db => put_and_reopen(edit db, "camera", on_top("bo", "Camera", sample(mass: 31))),
   ) == rule
 
   adrift = Instrument { ..owned_by("ann", "Drill"), deck_id: "nowhere" }
@@ -144,7 +144,7 @@ test "no instrument is on a deck that doesn't suit it" {
   camera = Instrument { ..on_top("bo", "Camera", camera_figures), needs: features.sky }
   drill = Instrument { ..on_top("ann", "Drill"), needs: features.ground }
   expect broken_rule("bo", db => db.instruments.put("camera", camera)) == rule
-  expect broken_rule("ann", :engineer, db => regroup(edit db, "drill", drill)) == rule
+  expect broken_rule("ann", :engineer, db => put_and_reopen(edit db, "drill", drill)) == rule
 
   var before = usual_state()
   set_features(edit before, features.views)
@@ -186,8 +186,12 @@ test "a list names just other instruments that are still there" {
 test "no instrument shares a deck with one that it lists, whichever came first" {
   rule = "a deck's group has its terms met"
   drill = on_top("ann", "Drill")
-  expect broken_rule_from(with_list(), "eve", :engineer, db => regroup(edit db, "drill", drill))
-    == rule
+  expect broken_rule_from(
+    with_list(),
+    "eve",
+    :engineer,
+    db => put_and_reopen(edit db, "drill", drill),
+  ) == rule
 
   var together = usual_state()
   together.instruments.put("drill", drill)
@@ -251,8 +255,11 @@ test "only a changed group starts a new round" {
     ("camera", on_top("bo", "Renamed", camera_figures)),
     ("elsewhere", owned_by("bo", "Mirror")),
   )
-  expect broken_rule("bo", each(Role.customer, Role.admin), db => regroup(edit db, id, changed))
-    == "only a changed group starts a new round"
+  expect broken_rule(
+    "bo",
+    each(Role.customer, Role.admin),
+    db => put_and_reopen(edit db, id, changed),
+  ) == "only a changed group starts a new round"
 }
 
 test "a deck's round never goes back" {
@@ -268,7 +275,7 @@ test "new figures or companions clear a deck's answers" {
     ("camera", owned_by("bo", "Camera", camera_figures)),
     ("drill", on_top("ann", "Drill")),
   )
-  expect broken_rule("bo", :engineer, db => regroup(edit db, id, changed)) == ""
+  expect broken_rule("bo", :engineer, db => put_and_reopen(edit db, id, changed)) == ""
   expect broken_rule("bo", :engineer, db => db.instruments.put(id, changed)) == rule
   expect broken_rule("bo", :engineer, db => {
     db.instruments.put(id, changed)
@@ -298,7 +305,7 @@ test "a concern stays until its customer answers again, or it leaves" {
   rule = "a concern stays until its customer answers again, or it leaves"
   before = with_concern(each(false, true))
   expect broken_rule_from(before, "eve", :admin, db => {
-    regroup(edit db, "drill", on_top("ann", "Drill"))
+    put_and_reopen(edit db, "drill", on_top("ann", "Drill"))
     keep_concern(edit db, "camera")
   }) == ""
 
@@ -306,13 +313,13 @@ test "a concern stays until its customer answers again, or it leaves" {
     before,
     "eve",
     :admin,
-    db => regroup(edit db, "drill", on_top("ann", "Drill")),
+    db => put_and_reopen(edit db, "drill", on_top("ann", "Drill")),
   ) == rule
   expect broken_rule_from(
     before,
     "bo",
     :customer,
-    db => regroup(edit db, "camera", on_top("bo", "Camera")),
+    db => put_and_reopen(edit db, "camera", on_top("bo", "Camera")),
   ) == rule
 }
 
@@ -323,9 +330,10 @@ test "an earlier concern is one that was raised there" {
 
 test "a concern ends when its instrument leaves the deck" {
   (before, camera) = (with_concern(each(false, true)), owned_by("bo", "Camera", camera_figures))
-  expect broken_rule_from(before, "eve", :engineer, db => regroup(edit db, "camera", camera)) == ""
+  expect broken_rule_from(before, "eve", :engineer, db => put_and_reopen(edit db, "camera", camera))
+    == ""
   expect broken_rule_from(before, "eve", :engineer, db => {
-    regroup(edit db, "camera", camera)
+    put_and_reopen(edit db, "camera", camera)
     keep_concern(edit db, "camera")
   }) == "a concern ends when its instrument leaves the deck"
 }
@@ -337,7 +345,7 @@ test "a customer can't move or withdraw another's instrument" {
   expect broken_rule("bo", db => db.instruments.remove("drill")) == rule
   expect broken_rule(
     "ann",
-    db => regroup(edit db, "camera", owned_by("bo", "Camera", camera_figures)),
+    db => put_and_reopen(edit db, "camera", owned_by("bo", "Camera", camera_figures)),
   ) == rule
 }
 

@@ -17,10 +17,10 @@ spec fn are_made(moves: [Move], before: State, after: State) -> Bool {
 }
 
 // Whether the decks that an instrument has left or joined were reopened, and the rest left alone.
-spec fn reopens_regrouped(before: State, after: State) -> Bool {
+spec fn reopens_changed_decks(before: State, after: State) -> Bool {
   every id: Text {
     match (before.decks.row(id), after.decks.row(id)) {
-      (some(was), some(now)) => if is_regrouped(before, after, id) {
+      (some(was), some(now)) => if has_new_group(before, after, id) {
         now.name == was.name
           and now.mass_limit == was.mass_limit
           and now.features == was.features
@@ -47,7 +47,7 @@ spec fn carries_concerns(before: State, after: State) -> Bool {
   }
 }
 
-spec fn is_regrouped(before: State, after: State, deck_id: Text) -> Bool {
+spec fn has_new_group(before: State, after: State, deck_id: Text) -> Bool {
   any id: Text {
     (before.instruments.row(id)?.deck_id == deck_id)
       != (after.instruments.row(id)?.deck_id == deck_id)
@@ -68,7 +68,7 @@ proof fn preview_comes_true(
 ) {
   require overview.shows(shown, before, user_id) and are_possible(moves, before)
   require are_made(moves, before, after)
-    and reopens_regrouped(before, after)
+    and reopens_changed_decks(before, after)
     and carries_concerns(before, after)
     and keeps_ids_and_names(before, after)
 
@@ -94,7 +94,7 @@ proof fn preview_comes_true(
   }
 
   prove every id: Text {
-    plan.regroups(shown, moves, id) == is_regrouped(before, after, id)
+    plan.changes_group(shown, moves, id) == has_new_group(before, after, id)
   }
 
   prove planned.map(it => it.id) == shown.instruments.map(it => it.id)
