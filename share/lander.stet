@@ -1,15 +1,8 @@
 // The lander as the page is shown it. The saved types are in src/state.stet.
-import unicode
 import ./features { Features }
 import ./figures { Figures, Mass, mass_unit, plain }
 import ./fit { Problem }
-
-pub type ShortText = Text
-  where not it.is_empty() and it.char_count() <= 40, "Enter a name of up to 40 characters."
-
-// src/names.stet has the rest of the rules for a new name.
-pub type Name = ShortText
-  where not unicode.trim(it).is_empty(), "Enter a name with no hidden characters."
+import ./names { Name }
 
 pub type Description = Text where it.char_count() <= 300, "Keep this to 300 characters."
 

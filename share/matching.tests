@@ -1,6 +1,6 @@
 import ./features { ground, ground_and_shade, sky, views }
 import ./figures { Mass, sample }
-import ./lander { Name }
+import ./names { Name }
 
 fn instrument(name: Name, figures: Figures) -> Instrument { Instrument { id: name, name, figures } }
 

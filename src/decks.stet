@@ -5,9 +5,9 @@ import ../share/features { Features }
 import ../share/figures { mass_unit, plain }
 import ../share/fit
 import ../share/lander { Deck, DeckDetails, Happening }
+import ../share/names
 import ./access
 import ./history
-import ./names
 import ./overview
 import ./state { State }
 
@@ -18,7 +18,7 @@ export mutation add(_: Staff, edit db: State, edit tx: Tx, details: DeckDetails)
 
   DeckDetails { name, mass_limit, features } = details
   id = tx.new_id()
-  check_name(db, id, name)
+  names.check_new(name, "deck", db.deck_names(except: id))
   db.decks.insert(id, state.Deck { name, mass_limit, features })
   id
 }
@@ -39,7 +39,7 @@ export mutation update(
   saved = access.deck_to_change(db, staff, id)
   details = change.over(overview.shown_deck(id, saved).details())
   DeckDetails { name, mass_limit, features } = details
-  if name != saved.name { check_name(db, id, name) }
+  if name != saved.name { names.check_new(name, "deck", db.deck_names(except: id)) }
   db.decks.put(id, state.Deck { ..saved, name, mass_limit, features })
   if not db.deck_meets_limits(id) {
     load = plain(fit.total_mass(db.figures_on(id)))
@@ -75,11 +75,6 @@ fn still_needed(db: State, id: Str, kept: Features) -> calls.CallError {
   })
 
   calls.invalid(reasons.join(" "), field: "features")
-}
-
-fn check_name(db: State, id: Str, name: Str) {
-  others = db.decks.all().to_list().filter(((other, _)) => other != id)
-  names.check(name, "deck", others.map(((_, it)) => it.name))
 }
 
 spec fn details_of(saved: state.Deck) -> DeckDetails {

@@ -1,7 +1,7 @@
 import server/scenarios { TestClient }
 import ../share/features { Features }
 import ../share/figures { Mass }
-import ../share/lander { Name }
+import ../share/names { Name }
 import ./answers { acceptance, accepted }
 import ./cast { Cast, both_proposed }
 import ./instruments { entered }

@@ -2,10 +2,10 @@
 import calls { Edit, Seen }
 import server/backend { Tx, User }
 import ../share/lander { Details }
+import ../share/names
 import ./access
 import ./deck_mail
 import ./history
-import ./names
 import ./overview
 import ./placing
 import ./state { Instrument, State }
@@ -18,7 +18,7 @@ export mutation add(user: User, edit db: State, edit tx: Tx, details: Details) -
   access.check_is_customer(user, tx)
   Details { name, description, figures, needs, apart_from } = without_withdrawn(db, details)
   id = tx.new_id()
-  check_name(db, id, name)
+  names.check_new(name, "instrument", db.instrument_names(except: id))
   instrument = Instrument { owner_id: user.id, name, description, figures, needs, apart_from }
   history.record(edit db, edit tx, history.subject(id, instrument), :entered)
   db.instruments.insert(id, instrument)
@@ -77,7 +77,10 @@ export mutation update(
   })
 
   Details { name, description, figures, needs, apart_from } = details
-  if name != saved.name { check_name(db, id, name) }
+  if name != saved.name {
+    names.check_new(name, "instrument", db.instrument_names(except: id))
+  }
+
   if apart_from.has(id) {
     fail calls.invalid("An instrument can't be kept apart from itself.", field: "apart_from")
   }
@@ -143,11 +146,6 @@ fn unlist(edit db: State, gone: Text) {
 
     _ = db.instruments.update(lister, it => it.apart_from.retain(other => other != gone))
   }
-}
-
-fn check_name(db: State, id: Str, name: Str) {
-  others = db.instruments.all().to_list().filter(((other, _)) => other != id)
-  names.check(name, "instrument", others.map(((_, it)) => it.name))
 }
 
 // This also puts the list in order, and drops any repeats.

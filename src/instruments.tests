@@ -4,7 +4,7 @@ import test_tabs { BrowserTab, css }
 import server/scenarios { TestClient, anonymous, wait }
 import ../share/features { Features }
 import ../share/figures { Figures, sample }
-import ../share/lander { Name }
+import ../share/names { Name }
 import ./answers { acceptance, accepted }
 import ./cast { Cast, both_agreed, both_proposed }
 import ./main { play }

@@ -3,7 +3,8 @@ import calls { Edit }
 import test_tabs { css }
 import server/scenarios { Reply, TestClient }
 import ../share/figures { sample }
-import ../share/lander { DeckDetails, Details, Name }
+import ../share/lander { DeckDetails, Details }
+import ../share/names { Name, check_new }
 import ./cast { Cast, with_views }
 import ./decks { added_deck }
 import ./instruments { entered, shown }
@@ -86,8 +87,8 @@ test "a name is accepted just if it shows something, has no control character, a
 }
 
 test "names in other scripts are accepted, with their joiners, and a control character isn't" {
-  check(each("ダスト計", "مته\u{200c}ی ماه", "👩\u{200d}🚀"), "instrument", ["Drill"])
-  expect check("Dr\u{0}ill", "instrument", []) fails _
+  check_new(each("ダスト計", "مته\u{200c}ی ماه", "👩\u{200d}🚀"), "instrument", ["Drill"])
+  expect check_new("Dr\u{0}ill", "instrument", []) fails _
 }
 
 const refusal = "Enter a name with no hidden characters."
@@ -158,14 +159,14 @@ test "of all the characters, just the controls, separators and direction marks s
     c = Char.of(code) else continue
     if spoilers.has(c) {
       for name in ["{c}AB", "A{c}B", "AB{c}"] {
-        expect check(name, "deck", []) fails e and e.message == refusal
+        expect check_new(name, "deck", []) fails e and e.message == refusal
       }
     } else {
-      expect check("A{c}B", "deck", []) succeeds
+      expect check_new("A{c}B", "deck", []) succeeds
     }
   }
 }
 
 test "a blank Braille cell may be part of a name, where it isn't a space" {
-  expect check("A\u{2800}B", "deck", ["A B", "AB"]) succeeds
+  expect check_new("A\u{2800}B", "deck", ["A B", "AB"]) succeeds
 }

@@ -1,7 +1,8 @@
 import calls { Edit }
 import server/scenarios { TestClient, anonymous, kill, start }
 import ../share/figures { sample }
-import ../share/lander { DeckDetails, Details, Name }
+import ../share/lander { DeckDetails, Details }
+import ../share/names { Name }
 import ./answers { acceptance, concern }
 import ./cast { Cast, all_on_top }
 import ./decks { added_deck, removal }

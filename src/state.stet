@@ -8,7 +8,8 @@ import server/store
 import ../share/features { Features }
 import ../share/figures { Figures, Mass }
 import ../share/fit
-import ../share/lander { Answer, Description, Happening, Name }
+import ../share/lander { Answer, Description, Happening }
+import ../share/names { Name }
 import ./deck_mail
 import ./roles { Role }
 

@@ -2,7 +2,8 @@
 import test_tabs { BoundingBox, BrowserTab, css, role }
 import server/scenarios { TestClient, wait }
 import /share/figures { sample }
-import /share/lander { Details, Name }
+import /share/lander { Details }
+import /share/names { Name }
 import /src/answers { concern }
 import /src/decks { added_deck }
 import /src/instruments { entered, new_list }

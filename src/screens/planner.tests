@@ -1,7 +1,7 @@
 import test_tabs { BrowserTab, css }
 import server/scenarios { TestClient, becomes_true, wait }
 import /share/figures { sample }
-import /share/lander { Name }
+import /share/names { Name }
 import /share/suggest { Scope }
 import /src/answers { acceptance, accepted }
 import /src/cast { top_agreed }

@@ -37,6 +37,14 @@ pub fn State.listers_of(self, id: Str) -> List<Text> {
   @instruments.all().to_list().filter(((_, it)) => it.apart_from.has(id)).map(it => it.0)
 }
 
+pub fn State.instrument_names(self, except: Str) -> List<Name> {
+  @instruments.all().to_list().filter(((id, _)) => id != except).map(((_, it)) => it.name)
+}
+
+pub fn State.deck_names(self, except: Str) -> List<Name> {
+  @decks.all().to_list().filter(((id, _)) => id != except).map(((_, it)) => it.name)
+}
+
 // A deck works if it meets both its limits and its terms. Its limits are its mass limit and each
 // instrument's tolerances.
 pub fn State.deck_meets_limits(self, id: Str) -> Bool {
