@@ -118,13 +118,7 @@ pub proof fn no_neighbor_is_too_much(
   claim group[theirs].noise <= group[mine].noise_tolerance
 }
 
-// An instrument that leaves never spoils the deck for those that stay.
-pub proof fn leaving_hurts_nobody(group: [Figures], mass_limit: Amount, leaver: Size) {
-  require is_within_limits(group, mass_limit) and leaver < group.size
-  claim is_within_limits(group.without(leaver), mass_limit)
-}
-
-// Nor do several that leave at once.
+// Instruments that leave never spoil the deck for those that stay.
 pub proof fn less_hurts_nobody(part: [Figures], group: [Figures], mass_limit: Amount) {
   require is_within_limits(group, mass_limit) and every it in part { group.has(it) }
   require part.sum(it => it.mass.units) <= group.sum(it => it.mass.units)

@@ -89,7 +89,7 @@ test "a neighbor can't tell that a customer is disabled" with scenarios {
   })
 }
 
-// List what a lower role may use after `except`, so that a route that's added later is refused too.
+// What an engineer may use comes after `except`, so a route that's added later has to refuse them.
 const only_for_admins = """
   /_calls/people/* except /_calls/people/list /_calls/people/invite /_calls/people/withdraw
   /_calls/people/set_disabled

@@ -1,22 +1,17 @@
 import test_tabs { BrowserTab, open_tab }
 import server/scenarios {
-  Checkpoint, Reply, TestClient, anonymous, as_user, becomes_true, checkpoint, last_as_reply, wait,
+  Checkpoint, TestClient, anonymous, as_user, becomes_true, checkpoint, last_as_reply, wait,
 }
 import ./main { play }
 import ./people { invited }
 import ./reset
 
-fn post_join(name: Str, code: Text?) -> Reply {
-  anonymous().post_call(Server.account.join(name, "{name}@example.com", "a-password", code))
-}
-
-// Returns the code in the newest mail to them, which starts with that or with a link that ends in
-// it.
+// Returns the code at the end of the link in the newest mail to them.
 pub fn mailed_code(name: Str, since: Checkpoint) -> Text {
   to_them: Text = "MAIL {name.lower_ascii()}@example.com"
   expect becomes_true(20s, () => not since.outgoing_calls(to_them).is_empty())
   line = copy last_as_reply(since.outgoing_calls(to_them)).body.lines()[0]
-  Text(line.cut('#').1 else line)
+  Text(line.cut('#').1 else panic("the mail begins with a link"))
 }
 
 // The settings in `play` add an admin, who is `signed_in("admin")`.
@@ -54,17 +49,6 @@ test "signing in takes the right password, which its owner can change" with scen
   })
 }
 
-test "nobody joins without the code that was mailed to their address" with scenarios {
-  play(() => {
-    since = checkpoint()
-    _ = post_join("ann", none)
-    code = if anyone_may_join { mailed_code("ann", since) } else { "" }
-    refusal = if anyone_may_join { "That code is wrong" } else { "You need an invitation" }
-    expect post_join("bo", code).contains(refusal)
-    expect anonymous().send(Server.account.sign_in("bo@example.com", "a-password")) fails _
-  })
-}
-
 test "a visitor is told to ask for an invitation, and a call to join is refused"
     with scenarios, test_tabs {
   play(() => {
@@ -75,6 +59,10 @@ test "a visitor is told to ask for an invitation, and a call to join is refused"
       reply = anonymous().post_call(Server.account.join("Bo", "bo@example.com", "a-password", code))
       expect reply.status() == 403 and reply.contains("You need an invitation to join.")
     }
+
+    // A call that's built from the export would follow a change to its parameters' names.
+    written = `{"name": "Bo", "email": "bo@example.com", "password": "a-password"}`
+    expect anonymous().post("/_calls/account/join", written).status() == 403
 
     wait(1m)
     expect since.outgoing_calls("MAIL").is_empty()

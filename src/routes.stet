@@ -16,7 +16,7 @@ import ./reset
 import ./sheets
 import ./state { database }
 
-// To keep one user from filling the server, add `calls_per_tenant` (`stet doc OVERLOAD`).
+// This sets no limit on one person's calls, since everyone here has been invited.
 pub fn config() -> http.Config {
   http.Config {
     logged_params: ["id"],  // The log shows each mutation's id, so it mustn't be a secret.
@@ -37,7 +37,6 @@ pub fn add(edit router: backend.Router) {
   reset.add_routes(edit router)
   sheets.add_routes(edit router)
   backend.add_sign_out(edit router, database)
-  router.background(() => account_mail.send_codes(database))
   router.background(() => account_mail.send_links(database))
   router.background(() => deck_mail.send_deck_mails())
   router.background(() => deck_mail.send_withdrawal_mails())
