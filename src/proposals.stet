@@ -109,12 +109,14 @@ fn make_moves(edit db: State, edit tx: Tx, staff: Staff, moves: [Move]) {
       and reopens_changed_decks(old db, db)
       and carries_concerns(old db, db)
       and keeps_ids_and_names(old db, db)
+      and keeps_history(old db, db)
   }
 
   for at, move in moves {
     invariant are_made(moves[..at], old db, db)
     invariant reopens_changed_decks(old db, db)
     invariant carries_concerns(old db, db)
+    invariant keeps_history(old db, db)
 
     instrument = access.instrument(db, User.of_staff(staff), move.instrument_id, :move)
     prove (old db).instruments.row(move.instrument_id) == instrument

@@ -59,6 +59,12 @@ spec fn keeps_ids_and_names(before: State, after: State) -> Bool {
     and identical(after.names, before.names)
 }
 
+spec fn keeps_history(before: State, after: State) -> Bool {
+  every id: Text {
+    if before.events.row(id) is not none { identical(after.events.row(id), before.events.row(id)) }
+  }
+}
+
 proof fn preview_comes_true(
   before: State,
   after: State,
