@@ -8,7 +8,7 @@ Each of the first seven has a file of the same name in src/rules/, with the chec
 3. **Ownership.** Only an instrument's customer can change its details, which include its needs and its list. Editing an instrument never moves another. Only an engineer or an admin can set up a deck, or put an instrument on one.
 4. **Answers.** Only an instrument's customer answers for it, and not while they're an engineer or an admin. Nobody is held to companions that they didn't accept. New figures, an arrival or a departure clear every answer on that deck, and an answer from an out-of-date screen is refused. Otherwise an answer stands until its customer changes it.
 5. **Concerns.** A concern stays before the engineers until its own customer answers again, or the instrument leaves that deck.
-6. **Staff.** Nobody who has an instrument is made an engineer or an admin, and nobody enters an instrument while they're either. Someone whom an earlier release promoted keeps their instruments and answers, and can edit or withdraw those instruments, but can be given no role except customer.
+6. **Staff.** Nobody who has an instrument is made an engineer or an admin, and nobody enters an instrument while they're either. An admin who tries to promote such a person is told why. Someone whom an earlier release promoted keeps their instruments and answers, and can edit or withdraw those instruments, but can be given no role except customer.
 7. **Messages.** What a customer and the engineers write to each other is hidden from every other customer. That includes a concern's reason, even in a sheet.
 8. **History.** The history is never rewritten.
 9. **Sheets.** Anyone who is signed in can download a deck's sheet, however long its threads are, and nobody else can. It has the figures and answers that the deck's page would show at that moment. Downloading it changes nothing, adds nothing to the history, and mails nobody.
@@ -25,17 +25,15 @@ Each of the first seven has a file of the same name in src/rules/, with the chec
 ## Other rules
 ### Instruments and decks
 - There's one lander, and a customer is one account.
-- The units are the lander company's, the same for every customer, so nothing is converted. They're shown as MU (mass), HU (heat) and NU (noise). Noise is added up, so its unit has to be a linear one, and not decibels.
 - A figure has at most one decimal place, and is at most 1,000,000. A mass is above zero, and the others may be zero. Being exactly at a limit or a tolerance is allowed.
-- The features are Sky view, Earth view, Ground access and Shade. A deck suits an instrument if it has all that the instrument needs.
-- A name has up to 40 characters. A new one has to show something besides spaces, blank Braille cells (U+2800) and the characters that Unicode calls ignorable, and can't hold a control character, U+2028, U+2029 or a mark that reverses text. It has to differ from the other instruments' names, or the other decks', by more than capitals, spacing or invisible characters. Characters that merely look alike, such as O and 0, count as different.
+- A name has up to 40 characters. A new one has to show something besides spaces, blank Braille cells (U+2800) and the characters that Unicode calls ignorable, and can't hold a control character, U+2028, U+2029 or a mark that reverses text. It has to differ from the other instruments' names, or the other decks', by more than capitals, spacing or invisible characters. Characters that merely look alike, such as O and 0, count as different. share/names.stet has these rules.
 - An instrument's list ("Keep apart from") names any others, and never itself. One side's word is enough, and only that side can lift it. It survives renaming, and is shown in the order that its instruments were entered.
 - New figures, needs and lists are always saved. If the instrument can no longer stay, it comes off its deck. The form warns of this first, but it happens even if a neighbor changed a moment before.
 - Withdrawing an instrument deletes its messages, and drops it from every list. A form that still names it is saved without it, and isn't held up as out of date.
 - A deck's limit can't be set below what it carries, a feature can't be taken away while an instrument there needs it, and only an empty deck can be removed.
 
 ### Answers and mail
-- A customer can change their answer at any time. A deck is agreed when it has instruments and every one of them has accepted, even if there's only one.
+- A customer can change their answer at any time. Their neighbors see it, but not a concern's reason.
 - An instrument whose concern has been cleared shows "Earlier concern" to everyone, in place of "Not answered" and on its card in the planner. That's so even if its own customer made the change.
 - A customer is mailed just when someone else's change moves or withdraws their instrument, or clears their answer. While they still owe an answer, more changes to that deck send nothing.
 - A disabled customer gets no mail, and their instruments and answers stay. While one is on a deck and isn't accepted, staff see it marked "Customer disabled".

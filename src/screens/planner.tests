@@ -207,7 +207,7 @@ test "a rover gets the only deck that can carry it, and eight probes get the oth
   })
 }
 
-fn ask_for(tab: BrowserTab, scope: Scope) {
+pub fn ask_for(tab: BrowserTab, scope: Scope) {
   tab.click("Suggest")
   tab.click(scope.label)
 }
