@@ -190,12 +190,12 @@ pub State is saved_state.Stored {
     // rules/limits.stet
     new_groups_are_within_limits(before, after, edit checks)
     decks_keep_carrying_their_loads(before, after, edit checks)
-    saved_decks_work_at_a_start(before, after, edit checks)
 
     // rules/terms.stet
     new_terms_are_met(before, after, edit checks)
     needed_features_stay(before, after, edit checks)
     lists_name_real_instruments(before, after, edit checks)
+    saved_decks_work_at_a_start(before, after, edit checks)
 
     // rules/messages.stet
     messages_belong_to_the_customer(before, after, edit checks)

@@ -22,10 +22,3 @@ fn decks_keep_carrying_their_loads(before: State, after: State, edit checks: sav
   kept = checks.keeps_rule("a deck isn't weakened or removed under its load", decks_hold)
   proved require kept
 }
-
-// At a start, `before` is empty. The rules here and in terms.stet then test every row, but in a way
-// that a proof can't follow.
-fn saved_decks_work_at_a_start(before: State, after: State, edit checks: saved_state.Checks) {
-  all_work = before.instruments.size() > 0 or after.broken_deck() is none
-  checks.guard_rule("the saved decks are within every limit", all_work)
-}

@@ -35,3 +35,15 @@ fn lists_name_real_instruments(before: State, after: State, edit checks: saved_s
 
   checks.guard_rule("a list names just other instruments that are still there", lists_are_real)
 }
+
+// At a start, `before` is empty. The rules above and in limits.stet then test every row, but in a
+// way that a proof can't follow. This comes after them, since they say more about what's wrong.
+fn saved_decks_work_at_a_start(before: State, after: State, edit checks: saved_state.Checks) {
+  all_work = before.instruments.size() > 0 or after.broken_deck() is none
+  checks.guard_rule("the saved decks are within every limit", all_work)
+
+  // Without this step, the search for the proof of a start gives up.
+  prove if before.instruments.size() == 0 and checks.have_passed() {
+    after.are_limits_met() and after.are_terms_met()
+  }
+}
